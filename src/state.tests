@@ -11,15 +11,15 @@ fn is_allowed(user_id: Str, role: Int = 0, make_edit: fn(edit State)) -> Bool {
   tx.broken_rule is none  // It's an Error, whose text() is the rule's message, or else its name.
 }
 
-test "only staff can set someone else's name" {
+test "only engineers can set someone else's name" {
   expect is_allowed("ann", current => current.names.put("ann", "Ann"))
   expect not is_allowed("bo", current => current.names.put("ann", "Ann"))
-  expect is_allowed("bo", Role.staff.rank(), current => current.names.put("ann", "Ann"))
+  expect is_allowed("bo", Role.engineer.rank(), current => current.names.put("ann", "Ann"))
 }
 
 test "only engineers change the masts" {
   (id, mast) = (each("hill", "new"), Mast { name: "Quarry" })
-  expect is_allowed("eve", Role.staff.rank(), db => db.masts.put(id, mast))
+  expect is_allowed("eve", Role.engineer.rank(), db => db.masts.put(id, mast))
   expect not is_allowed("ann", db => db.masts.put(id, mast))
   expect not is_allowed("ann", db => db.masts.remove("hill"))
 }

@@ -28,7 +28,7 @@ pub view Entrance(children: view()) in Layout {
 // Goes around the screens that need an account.
 pub view Shell(children: view()) in Layout {
   live name = await Server.account.my_name()
-  live is_staff = await Server.account.is_staff()
+  live is_engineer = await Server.account.is_engineer()
 
   // Keeps each screen up to date with what other people do.
   task live { await Server.follow_changes() }
@@ -40,7 +40,7 @@ pub view Shell(children: view()) in Layout {
         <a href="/" aria-current={if is_at("") or is_at("masts") { "page" }}>
           <Icon name={icons.map_pin}/>"Masts"
         </a>
-        if @is_staff {
+        if @is_engineer {
           <a href="/people" aria-current={if is_at("people") { "page" }}>
             <Icon name={icons.users}/>"People"
           </a>

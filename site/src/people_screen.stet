@@ -26,7 +26,7 @@ view PeopleScreen() at "/people" in Shell {
     <label>
       "Their role"
       <select name="role">
-        for role in Role.all.filter(it => @is_admin or it is :member) key role {
+        for role in Role.all.filter(it => @is_admin or it is :installer) key role {
           <option value={role}>{role.name}</option>
         }
       </select>
