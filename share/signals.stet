@@ -1,0 +1,51 @@
+// Frequencies, the bands that signals fill, and when one band reaches another.
+
+// Three decimal places of a megahertz are whole kilohertz, which `units` counts.
+pub type Megahertz = Decimal(3)
+
+pub type Frequency = Megahertz where 1 <= it <= 100_000, "Enter 1 to 100,000 MHz."
+pub type Width = Int where 1 <= it <= 20_000, "Enter 1 to 20,000 kHz."
+
+// What a channel sets a radio to.
+pub data Tuning { transmit: Frequency, receive: Frequency, width: Width }
+
+// A stretch of the spectrum, in kilohertz. Half of its width is on each side of its center.
+pub data Band { center: Int, width: Int }
+
+pub fn Tuning.transmit_band(self) -> Band { Band { center: @transmit.units, width: @width } }
+pub fn Tuning.receive_band(self) -> Band { Band { center: @receive.units, width: @width } }
+
+// The stray signal at twice one transmitter's frequency minus another's. Doubling a signal doubles
+// its width too, and a frequency below zero is the same wave as its opposite.
+pub fn stray(doubled: Tuning, other: Tuning) -> Band {
+  Band {
+    center: (2 * doubled.transmit.units - other.transmit.units).abs(),
+    width: 2 * doubled.width + other.width,
+  }
+}
+
+// Bands that only touch count too. The distance is doubled so that an odd width is never halved
+// and rounded.
+pub fn Band.reaches(self, other: Band) -> Bool {
+  2 * (@center - other.center).abs() <= @width + other.width
+}
+
+spec fn is_in_channel(kilohertz: Int, center: Frequency, width: Width) -> Bool {
+  2 * center.units - width <= 2 * kilohertz <= 2 * center.units + width
+}
+
+// Whichever kilohertz of its channel each transmitter is on, a mix that lands anywhere in the
+// receiver's channel is noticed.
+pub proof fn no_kilohertz_is_missed(
+  doubled: Tuning,
+  other: Tuning,
+  victim: Tuning,
+  a: Int,
+  b: Int,
+) {
+  require is_in_channel(a, doubled.transmit, doubled.width)
+  require is_in_channel(b, other.transmit, other.width)
+  require is_in_channel(2 * a - b, victim.receive, victim.width)
+    or is_in_channel(b - 2 * a, victim.receive, victim.width)
+  claim stray(doubled, other).reaches(victim.receive_band())
+}
