@@ -1,0 +1,149 @@
+// The clashes among the radios on one mast. Each radio is known by its position in a list.
+import ./signals { Tuning, stray }
+
+pub type Clash =
+  // Two transmitters' stray signal reaches a receiver.
+  | mix(doubled: Int, other: Int, victim: Int)
+  | direct(source: Int, victim: Int)         // One radio transmits into another's receiver.
+  | same_frequency(first: Int, second: Int)  // Two radios transmit on the same frequency.
+
+// The two radios that cause it.
+pub fn Clash.pair(self) -> (Int, Int) {
+  match self {
+    :mix(a, b, _) | :direct(a, b) | :same_frequency(a, b) => (a, b)
+  }
+}
+
+// ## What a clash is
+
+pub spec fn has_clash(radios: [Tuning], clash: Clash) -> Bool {
+  match clash {
+    :mix(a, b, victim) => are_two(radios, a, b)
+      and 0 <= victim < radios.size
+      and stray(radios[a], radios[b]).reaches(radios[victim].receive_band())
+    :direct(a, b) =>
+      are_two(radios, a, b) and radios[a].transmit_band().reaches(radios[b].receive_band())
+    :same_frequency(a, b) =>
+      are_two(radios, a, b) and a < b and radios[a].transmit == radios[b].transmit
+  }
+}
+
+spec fn are_two(radios: [Tuning], a: Int, b: Int) -> Bool {
+  0 <= a < radios.size and 0 <= b < radios.size and a != b
+}
+
+pub spec fn is_clean(radios: [Tuning]) -> Bool {
+  every a in 0..radios.size {
+    every b in 0..radios.size { a == b or does_no_harm(radios[a], radios[b], radios) }
+  }
+}
+
+spec fn does_no_harm(source: Tuning, other: Tuning, radios: [Tuning]) -> Bool {
+  source.transmit != other.transmit
+    and not source.transmit_band().reaches(other.receive_band())
+    and every victim in radios { not stray(source, other).reaches(victim.receive_band()) }
+}
+
+// ## Finding them
+
+pub fn find(radios: [Tuning]) -> List<Clash> {
+  claim every clash: Clash { result.has(clash) == has_clash(radios, clash) }
+
+  var found = List<Clash>()
+  for a in 0..radios.size {
+    invariant every clash: Clash {
+      found.has(clash) == (has_clash(radios, clash) and clash.pair().0 < a)
+    }
+
+    for b in 0..radios.size {
+      invariant every clash: Clash {
+        found.has(clash) == (has_clash(radios, clash) and clash.pair() < (a, b))
+      }
+
+      if a != b { found += of_pair(radios, a, b) }
+    }
+  }
+
+  found
+}
+
+fn of_pair(radios: [Tuning], a: Int, b: Int) -> List<Clash> {
+  proved require are_two(radios, a, b)
+  claim every clash: Clash {
+    result.has(clash) == (has_clash(radios, clash) and clash.pair() == (a, b))
+  }
+
+  (source, other) = (radios[a], radios[b])
+  var found = List<Clash>()
+  if a < b and source.transmit == other.transmit { found.push(:same_frequency(a, b)) }
+  if source.transmit_band().reaches(other.receive_band()) { found.push(:direct(a, b)) }
+
+  signal = stray(source, other)
+  for at, victim in radios {
+    invariant every clash: Clash {
+      found.has(clash)
+        == (has_clash(radios, clash)
+          and clash.pair() == (a, b)
+          and not (clash is :mix(_, _, later) and later >= at))
+    }
+
+    if signal.reaches(victim.receive_band()) { found.push(:mix(a, b, at)) }
+  }
+
+  found
+}
+
+// Whether a clean mast would stay clean with one more radio. This looks only at what the newcomer
+// takes part in, so it's quick enough to ask of every channel in the plan.
+pub fn fits(radios: [Tuning], newcomer: Tuning) -> Bool {
+  claim if is_clean(radios) { result == is_clean(radios + [newcomer]) }
+
+  radios.all(
+    radio => gets_along(radio, newcomer, [newcomer]) and gets_along(radio, newcomer, radios)
+  ) and not is_deafened(newcomer, radios)
+}
+
+fn gets_along(a: Tuning, b: Tuning, victims: [Tuning]) -> Bool {
+  is_harmless(a, b, victims) and is_harmless(b, a, victims)
+}
+
+// Whether `source` leaves `other` alone, and makes no stray with it that any of `victims` hears.
+fn is_harmless(source: Tuning, other: Tuning, victims: [Tuning]) -> Bool {
+  signal = stray(source, other)
+  source.transmit != other.transmit
+    and not source.transmit_band().reaches(other.receive_band())
+    and victims.all(victim => not signal.reaches(victim.receive_band()))
+}
+
+// On a clean mast, the transmit frequency tells two radios apart.
+fn is_deafened(victim: Tuning, radios: [Tuning]) -> Bool {
+  radios.any(
+    a => radios.any(b => a.transmit != b.transmit and stray(a, b).reaches(victim.receive_band()))
+  )
+}
+
+// ## What follows
+
+pub proof fn clean_means_no_clash(radios: [Tuning]) {
+  claim is_clean(radios) == every clash: Clash { not has_clash(radios, clash) }
+
+  if every clash: Clash { not has_clash(radios, clash) } {
+    prove every a in 0..radios.size {
+      every b in 0..radios.size { a == b or does_no_harm(radios[a], radios[b], radios) }
+    } by {
+      prove not has_clash(radios, :same_frequency(min(a, b), max(a, b)))
+      prove not has_clash(radios, :direct(a, b))
+      prove every victim in 0..radios.size { not has_clash(radios, :mix(a, b, victim)) }
+    }
+  }
+}
+
+pub proof fn order_makes_no_difference(radios: [Tuning], reordered: [Tuning]) {
+  require is_permutation(radios, reordered)
+  claim is_clean(radios) == is_clean(reordered)
+}
+
+pub proof fn removing_a_radio_is_safe(radios: [Tuning], at: Int) {
+  require is_clean(radios) and 0 <= at < radios.size
+  claim is_clean(radios[..at] + radios[at + 1..])
+}
