@@ -1,5 +1,7 @@
 // The masts, which engineers list.
-import server/backend { User }
+import calls { Edit, Seen }
+import unicode
+import server/backend { Staff, Tx, User }
 import ./access
 import ./state { State }
 
@@ -10,6 +12,36 @@ fn shown(id: Str, saved: state.Mast) -> Mast {
   Mast { id, details: Details { name: saved.name, location: saved.location } }
 }
 
-export query list(user: User, db: State) -> List<Mast> {
-  access.masts(db, user).map(((id, saved)) => shown(id, saved))
+export query list(_: User, db: State) -> List<Mast> {
+  access.masts(db).map(((id, saved)) => shown(id, saved))
+}
+
+export query one(_: User, db: State, id: Text) -> Mast { shown(id, access.mast(db, id)) }
+
+export mutation add(_: Staff, edit db: State, edit tx: Tx, details: Details) -> Text {
+  id = tx.new_id()
+  save(edit db, id, details)
+  id
+}
+
+export mutation update(_: Staff, edit db: State, id: Text, change: Edit<Details>) -> Details {
+  details = change.over(shown(id, access.mast(db, id)).details)
+  save(edit db, id, details)
+  details
+}
+
+export mutation remove(_: Staff, edit db: State, seen: Seen<Mast>) {
+  id = seen.value.id
+  seen.check_unchanged(shown(id, access.mast(db, id)))
+  db.masts.remove(id)
+}
+
+fn save(edit db: State, id: Str, details: Details) {
+  Details { name, location } = details
+  if db.masts.find(it => it.name, unicode.name_key(name)) is some((other_id, other))
+      and other_id != id {
+    fail calls.invalid("There's already a mast called {other.name}.", field: "name")
+  }
+
+  db.masts.put(id, state.Mast { name, location })
 }

@@ -1,7 +1,8 @@
-import test_tabs
+import test_tabs { css }
 import server/scenarios { anonymous }
-import ./account { joined }
+import ./account { joined, signed_in }
 import ./main { play }
+import ./people { invited }
 
 with scenarios
 
@@ -9,5 +10,53 @@ test "a new register has no masts, and a visitor can't read it" with test_tabs {
   play(() => {
     expect joined("ann").open_tab("/").is_visible("No masts are listed yet.")
     expect anonymous().send(Server.masts.list()) fails e and e.kind is :signed_out
+  })
+}
+
+test "an engineer adds, edits and removes a mast" with test_tabs {
+  play(() => {
+    tab = invited("eve", :engineer).0.open_tab("/")
+    tab.click("Add mast")
+    tab.type("Name", "Hill")
+    tab.click("Save")
+    tab.click("Edit mast")
+    tab.type("Location", "North road")
+    tab.click("Save")
+    expect tab.texts(css("h1")) == ["Hill"] and tab.is_visible("North road")
+    tab.click("Remove mast")
+    tab.click("Remove")
+    expect tab.is_visible("No masts are listed yet.")
+  })
+}
+
+test "masts are listed by name and found by location, and a name is used once" with test_tabs {
+  play(() => {
+    admin = signed_in("admin")
+    _ = admin.send(Server.masts.add(Details { name: "Quarry", location: "North road" }))
+    _ = admin.send(Server.masts.add(Details { name: "hill" }))
+    tab = admin.open_tab("/")
+    expect tab.texts(css(".mast-cards h2")) == ["hill", "Quarry"]
+    tab.type("Find a mast", "north")
+    expect tab.texts(css(".mast-cards h2")) == ["Quarry"]
+
+    tab.click("Add mast")
+    tab.type("Name", " QUARRY")
+    tab.click("Save")
+    expect tab.is_visible("There's already a mast called Quarry.")
+  })
+}
+
+test "an installer can't change the masts, with the page or without it" with test_tabs {
+  play(() => {
+    (ann, details) = (joined("ann"), Details { name: "Mine" })
+    id = signed_in("admin").send(Server.masts.add(Details { name: "Hill" }))
+    expect not ann.open_tab("/").is_visible("Add mast")
+    expect not ann.open_tab("/masts/{id}").is_visible("Edit mast")
+
+    mast = ann.send(Server.masts.one(id))
+    expect ann.send(Server.masts.add(details)) fails e and e.kind is :forbidden
+    expect ann.send(Server.masts.update(id, Edit.of(mast.details, details))) fails e
+      and e.kind is :forbidden
+    expect ann.send(Server.masts.remove(Seen.of(mast))) fails e and e.kind is :forbidden
   })
 }

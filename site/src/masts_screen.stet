@@ -1,14 +1,46 @@
 // The first screen, which has a card for each mast.
-import ../../src/masts
+import icons { Icon }
+import text_search
+import ../../src/account
+import ../../src/masts { Mast }
 import ./layout { Shell }
+import ./mast_dialogs { AddMastDialog }
 
-view MastsScreen() at "/" in Shell {
+view MastsScreen(edit search: Text = "") at "/" in Shell {
   live all_masts = await Server.masts.list()
+  live is_engineer = await Server.account.is_engineer()
+  live found = @all_masts.filter(mast => matches(mast, @search))
+  var is_adding = false
 
   <title>"Masts"</title>
-  <h1>"Masts"</h1>
-  if @all_masts.is_empty() { <p class="empty">"No masts are listed yet."</p> }
-  <ul class="list">
-    for mast in @all_masts { <li>{mast.details.name}</li> }
+  <header>
+    <hgroup><h1>"Masts"</h1><p>"Choose a mast to try a radio on it."</p></hgroup>
+    <input type="search" aria-label="Find a mast" placeholder="Find a mast" value={edit @search}/>
+    if @is_engineer {
+      <button class="primary" on.click={@is_adding = true}>
+        <Icon name={icons.plus}/>"Add mast"
+      </button>
+    }
+  </header>
+  if @all_masts.is_empty() {
+    <p class="empty">"No masts are listed yet."</p>
+  } else if @found.is_empty() {
+    <p class="empty">"No mast matches that."</p>
+  }
+  <ul class="mast-cards">
+    for mast in @found { <MastCard mast={mast}/> }
   </ul>
+  if @is_adding { <AddMastDialog on.close={@is_adding = false}/> }
+}
+
+fn matches(mast: Mast, search: Str) -> Bool {
+  text_search.contains("{mast.details.name} {mast.details.location}", search)
+}
+
+view MastCard(mast: Mast) {
+  <li>
+    <a class="card stack" href="/masts/{mast.id}">
+      <hgroup><h2>{mast.details.name}</h2><p>{mast.details.location}</p></hgroup>
+    </a>
+  </li>
 }
