@@ -15,6 +15,7 @@ test "each route keeps users apart" with scenarios {
     :shared("/_calls/reset/*"),
     :shared("/_calls/masts/list"),
     :shared("/_calls/masts/one"),
+    :shared("/_calls/channels/list"),
   ])
 }
 
@@ -50,7 +51,11 @@ fn set_up_users(name: Str) -> Customer {
   Customer {
     people: [user],
     staff: [copy admin, copy clerk],  // They may see every user's data.
-    staff_only: ["/_calls/people/*", "/_calls/masts/* except /_calls/masts/list /_calls/masts/one"],
+    staff_only: [
+      "/_calls/people/*",
+      "/_calls/channels/* except /_calls/channels/list",
+      "/_calls/masts/* except /_calls/masts/list /_calls/masts/one",
+    ],
     refused: [(signed_out, "/_calls/account/my_name"), (clerk, only_for_admins)],
     leavers: [(leaver, admin.new_call(Server.people.set_disabled(leaver_id, true)))],
   }

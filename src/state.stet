@@ -4,6 +4,7 @@ import unicode
 import server/members
 import server/saved_state
 import server/store
+import ../share/signals { Tuning }
 import ./roles { Role }
 
 // A form shows the message that follows each `where`.
@@ -24,10 +25,23 @@ pub MastIndexes is store.Indexes<Text, Mast> {
   fn add_keys(edit self, _id: Text, mast: Mast) { @name.add_unique(unicode.name_key(mast.name)) }
 }
 
+// A channel that isn't permitted has been withdrawn, and takes no more radios.
+pub data Channel { name: Name, tuning: Tuning, is_permitted: Bool }
+
+pub data ChannelIndexes { name: store.Index<Text> }
+
+pub ChannelIndexes is store.Indexes<Text, Channel> {
+  fn add_keys(edit self, _id: Text, channel: Channel) {
+    @name.add_unique(unicode.name_key(channel.name))
+  }
+}
+
 pub type State {
   // By user id. Show these to others, and not email addresses.
   pub names: store.Table<Text, UserName> = store.Table(),
   pub masts: store.Table<Text, Mast, store.InMemory, MastIndexes> = store.Table(),  // by id
+  // by id
+  pub channels: store.Table<Text, Channel, store.InMemory, ChannelIndexes> = store.Table(),
 }
 
 pub State is store.Tables
@@ -50,22 +64,18 @@ pub State is saved_state.Stored {
   keeps_jobs = true
   staff_role = Role.engineer.rank()  // The lowest rank for an export that takes `Staff`.
 
-  // This runs after every change, whichever mutation, job or sign-up made it. If a rule is broken,
-  // nothing is saved. To add a rule, copy one of these, and test it in state.tests.
+  // This runs after every change. If a rule is broken, nothing is saved.
   fn rules(before: State, after: State, edit tx: saved_state.Tx) {
-    // A new table won't compile until it's listed here. Give it a rule, or write `name: _`.
-    State { names, masts } = after
+    State { names, masts, channels } = after
+    is_engineer = tx.role >= Role.engineer.rank()
 
     only_own_name = names.all_changes(before.names, (member_id, _, _) => member_id == tx.user_id)
-    tx.guard_rule(
-      "only engineers can set someone else's name",
-      only_own_name or tx.role >= Role.engineer.rank(),
-    )
+    tx.guard_rule("only engineers can set someone else's name", only_own_name or is_engineer)
 
-    masts_are_fixed = masts.all_changes(before.masts, (_, _, _) => false)
-    tx.guard_rule(
-      "only engineers change the masts",
-      masts_are_fixed or tx.role >= Role.engineer.rank(),
-    )
+    plan_is_unchanged = masts.all_changes(before.masts, (_, _, _) => false)
+      and channels.all_changes(before.channels, (_, _, _) => false)
+    kept_plan =
+      tx.keeps_rule("only engineers change masts and channels", plan_is_unchanged or is_engineer)
+    proved require kept_plan
   }
 }

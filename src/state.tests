@@ -1,5 +1,6 @@
 // These tests break each rule in `State.rules` on purpose. The mutations never do, so nothing else
-// would notice if a rule were weakened or removed. The same works for a rule that you add.
+// would notice if a rule were weakened or removed.
+import ../share/signals { tuned }
 
 // Returns whether the rules let `user_id` make this edit, starting from a State with one mast.
 fn is_allowed(user_id: Str, role: Int = 0, make_edit: fn(edit State)) -> Bool {
@@ -22,4 +23,10 @@ test "only engineers change the masts" {
   expect is_allowed("eve", Role.engineer.rank(), db => db.masts.put(id, mast))
   expect not is_allowed("ann", db => db.masts.put(id, mast))
   expect not is_allowed("ann", db => db.masts.remove("hill"))
+}
+
+test "only engineers change the channels" {
+  channel = Channel { name: "New", tuning: tuned(440_000, 445_000), is_permitted: true }
+  expect is_allowed("eve", Role.engineer.rank(), db => db.channels.put("new", channel))
+  expect not is_allowed("ann", db => db.channels.put("new", channel))
 }

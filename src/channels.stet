@@ -1,0 +1,98 @@
+// The channel plan, which engineers keep.
+import calls { Edit, Seen }
+import unicode
+import server/backend { Staff, Tx, User }
+import ../share/signals { Frequency, Megahertz, Tuning }
+import ./access
+import ./state { Name, State }
+
+const max_channels = 1_000
+
+pub data Details { name: Name, tuning: Tuning, is_permitted: Bool = true }
+pub data Channel { key id: Text, details: Details }
+
+pub type Prefix = Text where it.char_count() <= 40, "Keep the prefix to 40 characters."
+pub type FirstNumber = Int where 0 <= it <= 99_999, "Enter a number from 0 to 99,999."
+pub type Count = Int where 1 <= it <= 200, "Add from 1 to 200 channels at a time."
+
+// Evenly spaced channels, such as UHF 1 to UHF 20. The spacing is in kilohertz.
+pub data Series {
+  prefix: Prefix,
+  first_number: FirstNumber = 1,
+  count: Count,
+  spacing: signals.Width,
+  first: Tuning,
+}
+
+pub fn shown(id: Str, saved: state.Channel) -> Channel {
+  Channel {
+    id,
+    details: Details { name: saved.name, tuning: saved.tuning, is_permitted: saved.is_permitted },
+  }
+}
+
+// These are in order of their transmit frequencies.
+pub fn plan(db: State) -> List<Channel> {
+  access.channels(db).map(((id, saved)) => shown(id, saved))
+}
+
+export query list(_: User, db: State) -> List<Channel> { plan(db) }
+
+export mutation add(_: Staff, edit db: State, edit tx: Tx, details: Details) {
+  check_room(db, 1)
+  save(edit db, tx.new_id(), details)
+}
+
+// If any of them is refused, none is added.
+export mutation add_series(_: Staff, edit db: State, edit tx: Tx, series: Series) {
+  check_room(db, series.count)
+  for step in 0..series.count {
+    name = Name.of(Text("{series.prefix.trim()} {series.first_number + step}".trim()))
+      else panic("a prefix and a number fit in a name")
+    save(edit db, tx.new_id(), Details {
+      name,
+      tuning: shifted(series.first, step * series.spacing),
+    })
+  }
+}
+
+export mutation update(_: Staff, edit db: State, id: Text, change: Edit<Details>) -> Details {
+  details = change.over(shown(id, access.channel(db, id)).details)
+  save(edit db, id, details)
+  details
+}
+
+export mutation remove(_: Staff, edit db: State, seen: Seen<Channel>) {
+  id = seen.value.id
+  seen.check_unchanged(shown(id, access.channel(db, id)))
+  db.channels.remove(id)
+}
+
+fn shifted(tuning: Tuning, kilohertz: Int) -> Tuning {
+  Tuning {
+    ..tuning,
+    transmit: raised(tuning.transmit, kilohertz),
+    receive: raised(tuning.receive, kilohertz),
+  }
+}
+
+fn raised(frequency: Frequency, kilohertz: Int) -> Frequency {
+  Frequency.of(Megahertz.units(frequency.units + kilohertz))
+    else fail calls.invalid("That series would go past 100,000 MHz.")
+}
+
+fn check_room(db: State, count: Int) {
+  if db.channels.size() + count > max_channels {
+    fail calls.invalid("The plan holds up to {max_channels.with_commas()} channels.")
+  }
+}
+
+fn save(edit db: State, id: Str, details: Details) {
+  Details { name, tuning, is_permitted } = details
+  if db.channels.find(it => it.name, unicode.name_key(name)) is some((other_id, other))
+      and other_id != id {
+    fail calls.invalid("There's already a channel called {other.name}.", field: "name")
+  }
+
+  db.channels.put(id, state.Channel { name, tuning, is_permitted })
+}
