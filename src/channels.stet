@@ -65,6 +65,10 @@ export mutation update(_: Staff, edit db: State, id: Text, change: Edit<Details>
 export mutation remove(_: Staff, edit db: State, seen: Seen<Channel>) {
   id = seen.value.id
   seen.check_unchanged(shown(id, access.channel(db, id)))
+  if db.radios.count_by(it => it.channel, id) > 0 {
+    fail calls.invalid("Radios still use this channel. Move them first, or withdraw it instead.")
+  }
+
   db.channels.remove(id)
 }
 

@@ -33,6 +33,10 @@ export mutation update(_: Staff, edit db: State, id: Text, change: Edit<Details>
 export mutation remove(_: Staff, edit db: State, seen: Seen<Mast>) {
   id = seen.value.id
   seen.check_unchanged(shown(id, access.mast(db, id)))
+  if db.radios.count_by(it => it.mast, id) > 0 {
+    fail calls.invalid("This mast still has radios on it. Remove those first.")
+  }
+
   db.masts.remove(id)
 }
 

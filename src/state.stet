@@ -4,6 +4,7 @@ import unicode
 import server/members
 import server/saved_state
 import server/store
+import ../share/clashes
 import ../share/signals { Tuning }
 import ./roles { Role }
 
@@ -36,15 +37,51 @@ pub ChannelIndexes is store.Indexes<Text, Channel> {
   }
 }
 
+pub const max_radios_on_mast = 60
+
+pub data Radio { name: Name, mast_id: Text, channel_id: Text, installer_id: Text }
+
+pub data RadioIndexes {
+  mast: store.Index<Text>,
+  channel: store.Index<Text>,
+  name: store.Index<(Text, Text)>,
+}
+
+pub RadioIndexes is store.Indexes<Text, Radio> {
+  fn add_keys(edit self, _id: Text, radio: Radio) {
+    @mast.add(radio.mast_id)
+    @channel.add(radio.channel_id)
+    @name.add_unique((radio.mast_id, unicode.name_key(radio.name)))
+  }
+}
+
 pub type State {
   // By user id. Show these to others, and not email addresses.
   pub names: store.Table<Text, UserName> = store.Table(),
   pub masts: store.Table<Text, Mast, store.InMemory, MastIndexes> = store.Table(),  // by id
   // by id
   pub channels: store.Table<Text, Channel, store.InMemory, ChannelIndexes> = store.Table(),
+  pub radios: store.Table<Text, Radio, store.InMemory, RadioIndexes> = store.Table(),  // by id
 }
 
 pub State is store.Tables
+
+// These are in the order that they were added.
+pub fn State.radios_on(self, mast_id: Str) -> List<(Text, Radio)> {
+  @radios.all_with_key(it => it.mast, mast_id).to_list()
+}
+
+pub fn State.radios_using(self, channel_id: Str) -> List<Radio> {
+  @radios.all_with_key(it => it.channel, channel_id).values()
+}
+
+pub fn State.channel_of(self, radio: Radio) -> Channel {
+  @channels.get(radio.channel_id) else panic("every radio is on a listed channel")
+}
+
+pub fn State.is_clean(self, mast_id: Str) -> Bool {
+  clashes.find(@radios_on(mast_id).map(((_, radio)) => @channel_of(radio).tuning)).is_empty()
+}
 
 pub const database = saved_state.Database<State>.new()
 
@@ -66,7 +103,7 @@ pub State is saved_state.Stored {
 
   // This runs after every change. If a rule is broken, nothing is saved.
   fn rules(before: State, after: State, edit tx: saved_state.Tx) {
-    State { names, masts, channels } = after
+    State { names, masts, channels, radios } = after
     is_engineer = tx.role >= Role.engineer.rank()
 
     only_own_name = names.all_changes(before.names, (member_id, _, _) => member_id == tx.user_id)
@@ -77,5 +114,68 @@ pub State is saved_state.Stored {
     kept_plan =
       tx.keeps_rule("only engineers change masts and channels", plan_is_unchanged or is_engineer)
     proved require kept_plan
+
+    only_own_radios = radios.all_old_rows(before.radios, radio => radio.installer_id == tx.user_id)
+    kept_own_radios =
+      tx.keeps_rule("installers change only their own radios", only_own_radios or is_engineer)
+    proved require kept_own_radios
+
+    stays_put = radios.all_changes(before.radios, (_, old_radio, new_radio) => {
+      radio = new_radio else return true
+      previous = old_radio else return radio.installer_id == tx.user_id
+      radio.installer_id == previous.installer_id and radio.mast_id == previous.mast_id
+    })
+
+    kept_stays_put = tx.keeps_rule("a radio stays with whoever added it, on its mast", stays_put)
+    proved require kept_stays_put
+
+    is_permitted = radios.all_new_values(
+      before.radios,
+      radio => radio.channel_id,
+      id => channels.get(id)?.is_permitted != false,
+    )
+    kept_permitted = tx.keeps_rule("no radio is put on a withdrawn channel", is_permitted)
+    proved require kept_permitted
+
+    has_room = radios.all_new_values(
+      before.radios,
+      radio => radio.mast_id,
+      id => radios.count_by(it => it.mast, id) <= max_radios_on_mast,
+    )
+    tx.guard_rule(
+      "a mast isn't overfilled",
+      has_room,
+      message: "This mast can't take any more radios.",
+    )
+  }
+
+  // These are true of all the rows, so a new release also tests the rows that it starts with.
+  fn invariants(before: State, after: State, edit checks: saved_state.Checks) {
+    State { masts, channels, radios, .. } = after
+
+    are_listed = radios.all_new_values(before.radios, radio => radio.mast_id, id => masts.has(id))
+      and radios.all_new_values(before.radios, radio => radio.channel_id, id => channels.has(id))
+      and masts.all_changes(
+        before.masts,
+        (id, _, _) => masts.has(id) or radios.count_by(it => it.mast, id) == 0,
+      )
+      and channels.all_changes(
+        before.channels,
+        (id, _, _) => channels.has(id) or radios.count_by(it => it.channel, id) == 0,
+      )
+    kept_listed = checks.keeps_rule("every radio's mast and channel are listed", are_listed)
+    proved require kept_listed
+    if not are_listed { return }
+
+    // Removing a radio needs no check, as clashes.removing_a_radio_is_safe proves.
+    are_clean = radios.all_changes(before.radios, (_, _, new_radio) => {
+      radio = new_radio else return true
+      after.is_clean(radio.mast_id)
+    })
+      and channels.all_changes(
+        before.channels,
+        (id, _, _) => after.radios_using(id).all(radio => after.is_clean(radio.mast_id)),
+      )
+    checks.guard_rule("no mast has a clash", are_clean)
   }
 }

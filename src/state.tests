@@ -1,32 +1,98 @@
-// These tests break each rule in `State.rules` on purpose. The mutations never do, so nothing else
-// would notice if a rule were weakened or removed.
+// These tests break each rule on purpose. The mutations never do, so nothing else would notice if
+// a rule were weakened or removed.
 import ../share/signals { tuned }
 
-// Returns whether the rules let `user_id` make this edit, starting from a State with one mast.
-fn is_allowed(user_id: Str, role: Int = 0, make_edit: fn(edit State)) -> Bool {
-  var before = State {}
-  before.masts.insert("hill", Mast { name: "Hill" })
-  var after = copy before, tx = saved_state.fake_tx(user_id, Moment.epoch(), role)
+fn channel(name: Name, transmit: Int, receive: Int, is_permitted: Bool = true) -> Channel {
+  Channel { name, tuning: tuned(transmit, receive), is_permitted }
+}
+
+fn radio(installer_id: Str, channel_id: Name, mast_id: Str = "hill") -> Radio {
+  Radio { name: channel_id, mast_id, channel_id, installer_id }
+}
+
+// Ann has radios on channels a and b at Hill. Together they'd deafen one on c, but not one on d.
+fn sample_state() -> State {
+  var db = State {}
+  db.masts.insert("hill", Mast { name: "Hill" })
+  db.masts.insert("quarry", Mast { name: "Quarry" })
+  db.channels.insert("a", channel("a", 453_000, 459_500))
+  db.channels.insert("b", channel("b", 456_000, 462_500))
+  db.channels.insert("c", channel("c", 452_400, 459_000))
+  db.channels.insert("d", channel("d", 452_700, 459_200))
+  db.channels.insert("old", channel("old", 165_000, 170_000, is_permitted: false))
+  db.radios.insert("1", radio("ann", "a"))
+  db.radios.insert("2", radio("ann", "b"))
+  db
+}
+
+// Returns the name of the rule that the edit breaks, or "". Only Eve is an engineer.
+fn broken(user_id: Str, make_edit: fn(edit State)) -> Text {
+  (before, role) = (sample_state(), if user_id == "eve" { Role.engineer } else { Role.installer })
+  var after = copy before, tx = saved_state.fake_tx(user_id, Moment.epoch(), role.rank())
   make_edit(edit after)
   saved_state.run_rules(before, after, edit tx)
-  tx.broken_rule is none  // It's an Error, whose text() is the rule's message, or else its name.
+  if tx.broken_rule is some(rule) { "{rule.text()}" } else { "" }
 }
 
 test "only engineers can set someone else's name" {
-  expect is_allowed("ann", current => current.names.put("ann", "Ann"))
-  expect not is_allowed("bo", current => current.names.put("ann", "Ann"))
-  expect is_allowed("bo", Role.engineer.rank(), current => current.names.put("ann", "Ann"))
+  expect broken(each("ann", "eve"), db => db.names.put("ann", "Ann")) == ""
+  expect broken("bo", db => db.names.put("ann", "Ann")).contains("someone else's name")
 }
 
-test "only engineers change the masts" {
-  (id, mast) = (each("hill", "new"), Mast { name: "Quarry" })
-  expect is_allowed("eve", Role.engineer.rank(), db => db.masts.put(id, mast))
-  expect not is_allowed("ann", db => db.masts.put(id, mast))
-  expect not is_allowed("ann", db => db.masts.remove("hill"))
+test "only engineers change masts and channels" {
+  (rule, id) = ("only engineers change masts and channels", each("quarry", "d"))
+  expect broken("eve", db => db.masts.put(id, Mast { name: "New" })) == ""
+  expect broken("ann", db => db.masts.put(id, Mast { name: "New" })) == rule
+  expect broken("ann", db => db.masts.remove("quarry")) == rule
+  expect broken("eve", db => db.channels.put(id, channel("e", 440_000, 445_000))) == ""
+  expect broken("ann", db => db.channels.put(id, channel("e", 440_000, 445_000))) == rule
+  expect broken("ann", db => db.channels.remove("d")) == rule
 }
 
-test "only engineers change the channels" {
-  channel = Channel { name: "New", tuning: tuned(440_000, 445_000), is_permitted: true }
-  expect is_allowed("eve", Role.engineer.rank(), db => db.channels.put("new", channel))
-  expect not is_allowed("ann", db => db.channels.put("new", channel))
+test "installers change only their own radios" {
+  rule = "installers change only their own radios"
+  expect broken(each("ann", "eve"), db => db.radios.put("1", radio("ann", "d"))) == ""
+  expect broken("bo", db => db.radios.put("1", radio("ann", "d"))) == rule
+  expect broken("bo", db => db.radios.remove("1")) == rule
+}
+
+test "a radio stays with whoever added it, on its mast" {
+  (id, changed) = each(
+    ("3", radio("ann", "d")),
+    ("1", radio("eve", "a")),
+    ("1", radio("ann", "a", mast_id: "quarry")),
+  )
+  expect broken("eve", db => db.radios.put(id, changed)).contains("stays with whoever added it")
+}
+
+test "no radio is put on a withdrawn channel" {
+  id = each("1", "3")
+  expect broken("ann", db => db.radios.put(id, radio("ann", "old"))).contains("withdrawn")
+}
+
+test "every radio's mast and channel are listed" {
+  rule = "every radio's mast and channel are listed"
+  expect broken("bo", db => db.radios.put("3", radio("bo", "z"))) == rule
+  expect broken("bo", db => db.radios.put("3", radio("bo", "d", mast_id: "z"))) == rule
+  expect broken("eve", db => db.masts.remove("hill")) == rule
+  expect broken("eve", db => db.channels.remove("a")) == rule
+}
+
+test "no mast has a clash" {
+  rule = "no mast has a clash"
+  expect broken("bo", db => db.radios.put("3", radio("bo", "d"))) == ""
+  expect broken("bo", db => db.radios.put("3", radio("bo", "c", mast_id: "quarry"))) == ""
+  expect broken("bo", db => db.radios.put("3", radio("bo", "c"))) == rule
+  expect broken("ann", db => db.radios.put("1", Radio { ..radio("ann", "b"), name: "a" })) == rule
+  expect broken("eve", db => db.channels.put("b", channel("b", 456_250, 462_750))) == rule
+}
+
+test "a mast holds sixty radios" {
+  (total, refusal) = each((60, ""), (61, "This mast can't take any more radios."))
+  expect refusal == broken("eve", db => {
+    for number in 3..=total {
+      db.channels.put("{number}", channel("{number}", 900_000 + number, 950_000))
+      db.radios.put("{number}", radio("eve", "{number}"))
+    }
+  })
 }
