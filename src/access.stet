@@ -1,9 +1,11 @@
 // Who may see and do what. Queries and mutations get their rows from these functions, and don't
 // test the user themselves. An export that's only for engineers takes `Staff` instead.
 import calls
-import ./state { Channel, Mast, State }
+import server/backend { User }
+import ./roles { Role }
+import ./state { Channel, Mast, Radio, State }
 
-// Masts are shared, so everyone who is signed in sees all of them, and all the channels.
+// Masts are shared, so everyone who is signed in sees every mast, channel and radio.
 pub fn masts(db: State) -> List<(Text, Mast)> { db.masts.all_by(it => it.name).to_list() }
 
 pub fn mast(db: State, id: Str) -> Mast {
@@ -16,4 +18,17 @@ pub fn channels(db: State) -> List<(Text, Channel)> {
 
 pub fn channel(db: State, id: Str) -> Channel {
   db.channels.get(id) else fail calls.not_found("That channel isn't in the plan any more.")
+}
+
+pub fn radios(db: State) -> List<(Text, Radio)> { db.radios.all().to_list() }
+
+// Lists ask this too, so the page offers only what the server would allow.
+pub fn may_change(user: User, radio: Radio) -> Bool {
+  radio.installer_id == user.id or user.role >= Role.engineer.rank()
+}
+
+pub fn radio_to_change(db: State, user: User, id: Str) -> Radio {
+  radio = db.radios.get(id) else fail calls.not_found("That radio has been removed.")
+  if not may_change(user, radio) { fail calls.forbidden("You can only change your own radios.") }
+  radio
 }

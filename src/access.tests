@@ -16,6 +16,7 @@ test "each route keeps users apart" with scenarios {
     :shared("/_calls/masts/list"),
     :shared("/_calls/masts/one"),
     :shared("/_calls/channels/list"),
+    :shared("/_calls/radios/list"),
   ])
 }
 

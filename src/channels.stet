@@ -4,6 +4,7 @@ import unicode
 import server/backend { Staff, Tx, User }
 import ../share/signals { Frequency, Megahertz, Tuning }
 import ./access
+import ./mast_check
 import ./state { Name, State }
 
 const max_channels = 1_000
@@ -59,6 +60,7 @@ export mutation add_series(_: Staff, edit db: State, edit tx: Tx, series: Series
 export mutation update(_: Staff, edit db: State, id: Text, change: Edit<Details>) -> Details {
   details = change.over(shown(id, access.channel(db, id)).details)
   save(edit db, id, details)
+  for radio in db.radios_using(id) { mast_check.refuse_clashes(db, radio.mast_id) }
   details
 }
 

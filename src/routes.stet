@@ -6,6 +6,7 @@ import ./account_mail
 import ./channels
 import ./masts
 import ./people
+import ./radios
 import ./reset
 import ./state { database }
 
@@ -22,6 +23,7 @@ pub fn add(edit router: backend.Router) {
   channels.add_routes(edit router)
   masts.add_routes(edit router)
   people.add_routes(edit router)
+  radios.add_routes(edit router)
   reset.add_routes(edit router)
   backend.add_sign_out(edit router, database)
   router.background(() => account_mail.send_codes(database))

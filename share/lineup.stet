@@ -1,0 +1,19 @@
+// The radios on a mast as people know them, and their clashes in words.
+import ./clashes { Clash }
+import ./signals { Megahertz, Tuning, stray }
+
+pub data Mounted { name: Text, installer: Text, channel: Text, tuning: Tuning }
+
+pub fn explain(clash: Clash, radios: [Mounted]) -> Text {
+  (first, second) = (radios[clash.pair().0], radios[clash.pair().1])
+  match clash {
+    :mix(_, _, victim) => {
+      frequency = Megahertz.units(stray(first.tuning, second.tuning).center)
+      "{first.name} and {second.name} would mix at {frequency} MHz and deafen {radios[victim].name}."
+    }
+    :direct(_, _) =>
+      "{first.name} would transmit at {first.tuning.transmit} MHz and deafen {second.name}."
+    :same_frequency(_, _) =>
+      "{first.name} and {second.name} would both transmit at {first.tuning.transmit} MHz."
+  }
+}

@@ -1,0 +1,70 @@
+// The register that scenes start from. On Hill, Ann has Taxi on A and Harbor on B, whose stray
+// signals are at 450.000 and 459.000 MHz. Quarry is empty.
+import calls { Edit, ExportCall, Seen }
+import server/scenarios { TestClient }
+import ../share/signals { Tuning, tuned }
+import ./account { joined, signed_in }
+import ./channels { Channel }
+import ./masts
+import ./radios { ListedRadio }
+import ./state { Name }
+
+const plan: List<(Name, Tuning)> = [
+  ("A", tuned(453_000, 459_500)),
+  ("B", tuned(456_000, 462_500)),
+  ("C", tuned(452_400, 459_000)),  // A and B deafen this.
+  ("D", tuned(452_700, 459_200)),
+  ("E", tuned(455_950, 462_450)),  // This is clean alone, but mixes with D to deafen it.
+  ("F", tuned(452_500, 458_800)),  // This mixes with B to deafen A.
+  ("V", tuned(165_000, 170_000, width: 12)),
+]
+
+pub data Hill { id: Text, quarry_id: Text, engineer: TestClient, ann: TestClient, bo: TestClient }
+
+pub fn set_up() -> Hill {
+  engineer = signed_in("admin")
+  for (name, tuning) in plan {
+    engineer.send(Server.channels.add(channels.Details { name, tuning }))
+  }
+
+  id = engineer.send(Server.masts.add(masts.Details { name: "Hill" }))
+  quarry_id = engineer.send(Server.masts.add(masts.Details { name: "Quarry" }))
+  hill = Hill { id, quarry_id, engineer, ann: joined("ann"), bo: joined("bo") }
+  hill.ann.send(hill.adding("Taxi", "A"))
+  hill.ann.send(hill.adding("Harbor", "B"))
+  hill
+}
+
+pub fn Hill.channel(self, name: Str) -> Channel {
+  @engineer.send(Server.channels.list()).first_where(it => it.details.name == name)
+    else panic("no such channel")
+}
+
+pub fn Hill.radio(self, name: Str) -> ListedRadio {
+  @engineer.send(Server.radios.list()).first_where(it => it.radio.name == name)
+    else panic("no such radio")
+}
+
+// Each saved radio, as in "Taxi on A".
+pub fn Hill.saved(self) -> List<Text> {
+  @engineer.send(Server.radios.list()).map(it => "{it.radio.name} on {it.mounted.channel}")
+}
+
+pub fn Hill.adding(self, name: Name, channel: Str) -> ExportCall<()> {
+  Server.radios.add(@id, Seen.of(@channel(channel)), radios.Details { name })
+}
+
+pub fn Hill.moving(self, name: Str, channel: Str) -> ExportCall<()> {
+  Server.radios.move(Seen.of(@radio(name).radio), Seen.of(@channel(channel)))
+}
+
+pub fn Hill.removing(self, name: Str) -> ExportCall<()> {
+  Server.radios.remove(Seen.of(@radio(name).radio))
+}
+
+pub fn Hill.edit_channel(self, name: Str, make_edit: fn(edit channels.Details)) {
+  channel = @channel(name)
+  var details = copy channel.details
+  make_edit(edit details)
+  _ = @engineer.send(Server.channels.update(channel.id, Edit.of(channel.details, details)))
+}

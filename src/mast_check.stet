@@ -1,0 +1,30 @@
+// The check that ends every change to what's on a mast. Changes are made one at a time, so it sees
+// any radio that was added a moment earlier, and a refusal undoes the whole change.
+import calls
+import ../share/clashes
+import ../share/lineup { Mounted }
+import ./account
+import ./state { Radio, State }
+
+pub fn mounted(db: State, radio: Radio) -> Mounted {
+  channel = db.channel_of(radio)
+  Mounted {
+    name: radio.name,
+    installer: account.name_of(db, radio.installer_id),
+    channel: channel.name,
+    tuning: channel.tuning,
+  }
+}
+
+pub fn refuse_clashes(db: State, mast_id: Str) {
+  claim succeeds == db.is_clean(mast_id)
+
+  if not db.is_clean(mast_id) { fail calls.invalid(first_clash(db, mast_id)) }
+}
+
+fn first_clash(db: State, mast_id: Str) -> Text {
+  mast = db.masts.get(mast_id) else panic("every radio is on a listed mast")
+  radios = db.radios_on(mast_id).map(((_, radio)) => mounted(db, radio))
+  found = clashes.find(radios.map(radio => radio.tuning))
+  "That would leave a clash on {mast.name}. {lineup.explain(found[0], radios)}"
+}

@@ -1,0 +1,106 @@
+// The radios on the masts, which installers add, move to other channels and remove.
+import calls { Edit, Seen }
+import unicode
+import server/backend { Tx, User }
+import ../share/lineup { Mounted }
+import ./access
+import ./channels { Channel }
+import ./mast_check
+import ./state { State }
+
+pub data Details { name: state.Name }
+
+// What someone saw of a radio when they chose to move or remove it.
+pub data Radio { key id: Text, name: Text, channel_id: Text }
+
+pub data ListedRadio {
+  radio: Radio,
+  details: Details,
+  mounted: Mounted,
+  mast_id: Text,
+  mast: Text,
+  is_mine: Bool,
+  may_change: Bool,
+}
+
+fn shown(id: Str, saved: state.Radio) -> Radio {
+  Radio { id, name: saved.name, channel_id: saved.channel_id }
+}
+
+pub fn listed(db: State, user: User, id: Str, saved: state.Radio) -> ListedRadio {
+  ListedRadio {
+    radio: shown(id, saved),
+    details: Details { name: saved.name },
+    mounted: mast_check.mounted(db, saved),
+    mast_id: saved.mast_id,
+    mast: access.mast(db, saved.mast_id).name,
+    is_mine: saved.installer_id == user.id,
+    may_change: access.may_change(user, saved),
+  }
+}
+
+export query list(user: User, db: State) -> List<ListedRadio> {
+  access.radios(db).map(((id, saved)) => listed(db, user, id, saved))
+}
+
+export mutation add(
+  user: User,
+  edit db: State,
+  edit tx: Tx,
+  mast_id: Text,
+  channel: Seen<Channel>,
+  details: Details,
+) {
+  _ = access.mast(db, mast_id)
+  radio = state.Radio {
+    name: details.name,
+    mast_id,
+    channel_id: permitted_id(db, channel),
+    installer_id: user.id,
+  }
+
+  save(edit db, tx.new_id(), radio)
+}
+
+export mutation move(user: User, edit db: State, seen: Seen<Radio>, channel: Seen<Channel>) {
+  id = seen.value.id
+  saved = access.radio_to_change(db, user, id)
+  seen.check_unchanged(shown(id, saved))
+  save(edit db, id, state.Radio { ..saved, channel_id: permitted_id(db, channel) })
+}
+
+export mutation update(user: User, edit db: State, id: Text, change: Edit<Details>) -> Details {
+  saved = access.radio_to_change(db, user, id)
+  details = change.over(listed(db, user, id, saved).details)
+  save(edit db, id, state.Radio { ..saved, name: details.name })
+  details
+}
+
+export mutation remove(user: User, edit db: State, seen: Seen<Radio>) {
+  id = seen.value.id
+  saved = access.radio_to_change(db, user, id)
+  seen.check_unchanged(shown(id, saved))
+  db.radios.remove(id)
+}
+
+// An installer sets their radio to the frequencies that they saw, so those mustn't have changed.
+fn permitted_id(db: State, seen: Seen<Channel>) -> Text {
+  id = seen.value.id
+  channel = access.channel(db, id)
+  if not channel.is_permitted {
+    fail calls.invalid("{channel.name} has been withdrawn. Choose another channel.")
+  }
+
+  seen.check_unchanged(channels.shown(id, channel))
+  id
+}
+
+fn save(edit db: State, id: Str, radio: state.Radio) {
+  namesake = db.radios.find(it => it.name, (radio.mast_id, unicode.name_key(radio.name)))
+  if namesake is some((other_id, other)) and other_id != id {
+    fail calls.invalid("This mast already has a radio called {other.name}.", field: "name")
+  }
+
+  db.radios.put(id, radio)
+  mast_check.refuse_clashes(db, radio.mast_id)
+}
