@@ -6,13 +6,13 @@ import ./roles { Role }
 import ./state { Channel, Mast, Radio, State }
 
 // Masts are shared, so everyone who is signed in sees every mast, channel and radio.
-pub fn masts(db: State) -> List<(Text, Mast)> { db.masts.all_by(it => it.name).to_list() }
+pub fn all_masts(db: State) -> List<(Text, Mast)> { db.masts.all_by(it => it.name).to_list() }
 
 pub fn mast(db: State, id: Str) -> Mast {
   db.masts.get(id) else fail calls.not_found("That mast isn't in the register any more.")
 }
 
-pub fn channels(db: State) -> List<(Text, Channel)> {
+pub fn all_channels(db: State) -> List<(Text, Channel)> {
   db.channels.all().to_list().sorted_by(((_, saved)) => saved.tuning.transmit.units)
 }
 
@@ -20,7 +20,7 @@ pub fn channel(db: State, id: Str) -> Channel {
   db.channels.get(id) else fail calls.not_found("That channel isn't in the plan any more.")
 }
 
-pub fn radios(db: State) -> List<(Text, Radio)> { db.radios.all().to_list() }
+pub fn all_radios(db: State) -> List<(Text, Radio)> { db.radios.all().to_list() }
 
 // Lists ask this too, so the page offers only what the server would allow.
 pub fn may_change(user: User, radio: Radio) -> Bool {

@@ -1,13 +1,17 @@
+import calls { Edit, Seen }
 import server/access_test { Customer }
-import server/scenarios { anonymous }
+import server/scenarios { TestClient, anonymous }
 import server/two_worlds
+import ../share/signals { tuned }
 import ./account { joined, signed_in }
+import ./channels
 import ./main { play }
+import ./masts
 import ./people { invited }
+import ./radios
 
-// This fails if a user can see or change what's another's, or use what's only for staff. It finds
-// each export by itself, so keep it when you replace the example. If the app is meant to share
-// something, list that here.
+// This fails if a user can see or change what's another's, or use what's only for engineers. It
+// finds each export by itself. Everyone may read the register, and use any mast or channel.
 test "each route keeps users apart" with scenarios {
   set_time_limit(5m)
   access_test.run(play, set_up_users, [
@@ -17,6 +21,8 @@ test "each route keeps users apart" with scenarios {
     :shared("/_calls/masts/one"),
     :shared("/_calls/channels/list"),
     :shared("/_calls/radios/list"),
+    :shared_input("POST /_calls/radios/add", "mast_id"),
+    :shared_input("POST /_calls/radios/*", "channel"),
   ])
 }
 
@@ -49,6 +55,7 @@ fn set_up_users(name: Str) -> Customer {
   expect signed_out.post("/_calls/sign_out", "").status() == 204
   ((clerk, _), (leaver, leaver_id)) =
     (invited("clerk-{name}", :engineer), invited("left-{name}", :engineer))
+  add_radios(admin, user, name)
   Customer {
     people: [user],
     staff: [copy admin, copy clerk],  // They may see every user's data.
@@ -60,4 +67,27 @@ fn set_up_users(name: Str) -> Customer {
     refused: [(signed_out, "/_calls/account/my_name"), (clerk, only_for_admins)],
     leavers: [(leaver, admin.new_call(Server.people.set_disabled(leaver_id, true)))],
   }
+}
+
+// The test can't guess a mast and a channel that go together, so this shows it each radio's route.
+fn add_radios(engineer: TestClient, user: TestClient, name: Str) {
+  mast_id = engineer.send(Server.masts.add(masts.Details { name: "Mast {name}" }))
+  engineer.send(Server.channels.add(channels.Details {
+    name: "Channel {name}",
+    tuning: tuned(453_000, 459_500),
+  }))
+
+  seen = Seen.of(user.send(Server.channels.list()).last() else panic("it was just added"))
+  (first, renamed) =
+    (radios.Details { name: "First {name}" }, radios.Details { name: "Renamed {name}" })
+
+  user.send(Server.radios.add(mast_id, seen, first))
+  user.send(Server.radios.move(Seen.of(newest_radio(user)), seen))
+  _ = user.send(Server.radios.update(newest_radio(user).id, Edit.of(first, renamed)))
+  user.send(Server.radios.remove(Seen.of(newest_radio(user))))
+  user.send(Server.radios.add(mast_id, seen, first))
+}
+
+fn newest_radio(user: TestClient) -> radios.Radio {
+  user.send(Server.radios.list()).last()?.radio else panic("it was just added")
 }

@@ -34,14 +34,14 @@ pub fn shown(id: Str, saved: state.Channel) -> Channel {
 
 // These are in order of their transmit frequencies.
 pub fn plan(db: State) -> List<Channel> {
-  access.channels(db).map(((id, saved)) => shown(id, saved))
+  access.all_channels(db).map(((id, saved)) => shown(id, saved))
 }
 
 export query list(_: User, db: State) -> List<Channel> { plan(db) }
 
 export mutation add(_: Staff, edit db: State, edit tx: Tx, details: Details) {
   check_room(db, 1)
-  save(edit db, tx.new_id(), details)
+  insert(edit db, tx.new_id(), details)
 }
 
 // If any of them is refused, none is added.
@@ -50,7 +50,7 @@ export mutation add_series(_: Staff, edit db: State, edit tx: Tx, series: Series
   for step in 0..series.count {
     name = Name.of(Text("{series.prefix.trim()} {series.first_number + step}".trim()))
       else panic("a prefix and a number fit in a name")
-    save(edit db, tx.new_id(), Details {
+    insert(edit db, tx.new_id(), Details {
       name,
       tuning: shifted(series.first, step * series.spacing),
     })
@@ -59,7 +59,7 @@ export mutation add_series(_: Staff, edit db: State, edit tx: Tx, series: Series
 
 export mutation update(_: Staff, edit db: State, id: Text, change: Edit<Details>) -> Details {
   details = change.over(shown(id, access.channel(db, id)).details)
-  save(edit db, id, details)
+  db.channels.put(id, row_to_save(db, id, details))
   for radio in db.radios_using(id) { mast_check.refuse_clashes(db, radio.mast_id) }
   details
 }
@@ -93,12 +93,16 @@ fn check_room(db: State, count: Int) {
   }
 }
 
-fn save(edit db: State, id: Str, details: Details) {
+fn insert(edit db: State, id: Str, details: Details) {
+  db.channels.insert(id, row_to_save(db, id, details))
+}
+
+fn row_to_save(db: State, id: Str, details: Details) -> state.Channel {
   Details { name, tuning, is_permitted } = details
   if db.channels.find(it => it.name, unicode.name_key(name)) is some((other_id, other))
       and other_id != id {
     fail calls.invalid("There's already a channel called {other.name}.", field: "name")
   }
 
-  db.channels.put(id, state.Channel { name, tuning, is_permitted })
+  state.Channel { name, tuning, is_permitted }
 }

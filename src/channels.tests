@@ -29,7 +29,7 @@ test "a series is added whole or not at all" {
 test "the plan holds a thousand channels" {
   var db = State {}
   for number in 1..=999 {
-    save(edit db, "{number}", Details { name: "{number}", tuning: uhf.first })
+    insert(edit db, "{number}", Details { name: "{number}", tuning: uhf.first })
   }
 
   check_room(db, 1)

@@ -13,7 +13,7 @@ fn shown(id: Str, saved: state.Mast) -> Mast {
 }
 
 export query list(_: User, db: State) -> List<Mast> {
-  access.masts(db).map(((id, saved)) => shown(id, saved))
+  access.all_masts(db).map(((id, saved)) => shown(id, saved))
 }
 
 export query one(_: User, db: State, id: Text) -> Mast { shown(id, access.mast(db, id)) }

@@ -40,7 +40,7 @@ pub fn listed(db: State, user: User, id: Str, saved: state.Radio) -> ListedRadio
 }
 
 export query list(user: User, db: State) -> List<ListedRadio> {
-  access.radios(db).map(((id, saved)) => listed(db, user, id, saved))
+  access.all_radios(db).map(((id, saved)) => listed(db, user, id, saved))
 }
 
 export mutation add(
@@ -52,6 +52,8 @@ export mutation add(
   details: Details,
 ) {
   _ = access.mast(db, mast_id)
+  id = tx.new_id()
+  check_name_is_free(db, id, mast_id, details.name)
   radio = state.Radio {
     name: details.name,
     mast_id,
@@ -59,20 +61,23 @@ export mutation add(
     installer_id: user.id,
   }
 
-  save(edit db, tx.new_id(), radio)
+  db.radios.insert(id, radio)
+  mast_check.refuse_clashes(db, mast_id)
 }
 
 export mutation move(user: User, edit db: State, seen: Seen<Radio>, channel: Seen<Channel>) {
   id = seen.value.id
   saved = access.radio_to_change(db, user, id)
   seen.check_unchanged(shown(id, saved))
-  save(edit db, id, state.Radio { ..saved, channel_id: permitted_id(db, channel) })
+  db.radios.put(id, state.Radio { ..saved, channel_id: permitted_id(db, channel) })
+  mast_check.refuse_clashes(db, saved.mast_id)
 }
 
 export mutation update(user: User, edit db: State, id: Text, change: Edit<Details>) -> Details {
   saved = access.radio_to_change(db, user, id)
   details = change.over(listed(db, user, id, saved).details)
-  save(edit db, id, state.Radio { ..saved, name: details.name })
+  check_name_is_free(db, id, saved.mast_id, details.name)
+  db.radios.put(id, state.Radio { ..saved, name: details.name })
   details
 }
 
@@ -95,12 +100,9 @@ fn permitted_id(db: State, seen: Seen<Channel>) -> Text {
   id
 }
 
-fn save(edit db: State, id: Str, radio: state.Radio) {
-  namesake = db.radios.find(it => it.name, (radio.mast_id, unicode.name_key(radio.name)))
+fn check_name_is_free(db: State, id: Str, mast_id: Str, name: Str) {
+  namesake = db.radios.find(it => it.name, (mast_id, unicode.name_key(name)))
   if namesake is some((other_id, other)) and other_id != id {
     fail calls.invalid("This mast already has a radio called {other.name}.", field: "name")
   }
-
-  db.radios.put(id, radio)
-  mast_check.refuse_clashes(db, radio.mast_id)
 }

@@ -1,7 +1,10 @@
 // These call the server directly, as anyone who is signed in could.
-import server/scenarios
+import tasks
+import server/scenarios { kill, start }
+import ../share/signals { tuned }
 import ./hill { set_up }
 import ./main { play }
+import ./masts
 
 with scenarios
 
@@ -47,5 +50,86 @@ test "only its installer or an engineer can change a radio" {
     site.engineer.send(site.moving("Cab", "V"))
     site.ann.send(site.removing("Harbor"))
     expect site.saved() == ["Cab on V"] and site.radio("Cab").mounted.installer == "ann"
+  })
+}
+
+test "of two additions at once that are each clean alone, exactly one is saved" {
+  set_time_limit(2m)
+  play(() => {
+    site = set_up()
+    attempts = [(copy site.ann, site.adding("Ferry", "D")), (copy site.bo, site.adding("Bus", "E"))]
+    replies =
+      simulate(only: [], () => tasks.map_index(2, i => attempts[i].0.post_call(attempts[i].1)))
+    expect replies.count(reply => reply.contains("That would leave a clash on Hill.")) == 1
+    winner = if replies[0].contains("clash") { "Bus on E" } else { "Ferry on D" }
+    expect site.saved() == ["Taxi on A", "Harbor on B", winner]
+  })
+}
+
+test "a radio is added once, even if it's sent again after a restart" {
+  play(() => {
+    site = set_up()
+    (same_call, adding) = (site.bo.with_header("idempotency-key", "k1"), site.adding("Ferry", "D"))
+    same_call.send(adding)
+    kill()
+    start([])
+    same_call.send(adding)
+    expect site.saved() == ["Taxi on A", "Harbor on B", "Ferry on D"]
+    expect site.ann.send(site.adding("Bus", "E")) fails e and e.message.contains("deafen Ferry")
+  })
+}
+
+test "a screen that's out of date can't decide on a channel or a radio that has changed" {
+  play(() => {
+    site = set_up()
+    stale = [site.adding("Ferry", "V"), site.removing("Taxi"), site.moving("Taxi", "C")]
+    site.edit_channel("V", it => { it.tuning = tuned(166_000, 171_000) })
+    site.engineer.send(site.moving("Taxi", "D"))
+    for call in stale {
+      expect site.ann.send(call) fails e and e.code == "changed_elsewhere"
+    }
+  })
+}
+
+test "an edit to a channel can't leave a clash on any mast that uses it" {
+  play(() => {
+    site = set_up()
+    site.bo.send(Server.radios.add(site.quarry_id, Seen.of(site.channel("D")), Details {
+      name: "Crane",
+    }))
+
+    site.bo.send(site.adding("Ferry", "D"))
+
+    // D receives 100 kHz from its own stray with B, which is 50 kHz wider than D is.
+    site.edit_channel("D", it => { it.tuning.width = 74 })
+    expect site.edit_channel("D", it => { it.tuning.width = 75 }) fails e
+      and e.message
+        == "That would leave a clash on Hill. Harbor and Ferry would mix at 459.300 MHz and deafen Ferry."
+    expect site.channel("D").details.tuning.width == 74
+  })
+}
+
+test "a withdrawn channel takes no more radios, but those on it still count" {
+  play(() => {
+    site = set_up()
+    for name in ["A", "D"] {
+      site.edit_channel(name, it => { it.is_permitted = false })
+    }
+
+    refusal = "D has been withdrawn. Choose another channel."
+    expect site.bo.send(site.adding("Ferry", "D")) fails e and e.message == refusal
+    expect site.ann.send(site.moving("Taxi", "D")) fails e and e.message == refusal
+    expect site.bo.send(site.adding("Ferry", "C")) fails e and e.message.contains("Taxi")
+  })
+}
+
+test "a mast or a channel can't be removed while a radio uses it" {
+  play(() => {
+    site = set_up()
+    mast = site.bo.send(Server.masts.one(site.id))
+    expect site.engineer.send(Server.masts.remove(Seen.of(mast))) fails e
+      and e.message.contains("still has radios")
+    expect site.engineer.send(Server.channels.remove(Seen.of(site.channel("A")))) fails e
+      and e.message.contains("Radios still use")
   })
 }

@@ -167,15 +167,19 @@ pub State is saved_state.Stored {
     proved require kept_listed
     if not are_listed { return }
 
-    // Removing a radio needs no check, as clashes.removing_a_radio_is_safe proves.
-    are_clean = radios.all_changes(before.radios, (_, _, new_radio) => {
-      radio = new_radio else return true
-      after.is_clean(radio.mast_id)
-    })
+    // Removing a radio needs no check, as clashes.removing_a_radio_is_safe proves. Nor does a new
+    // channel, since any radio on it has just been put there.
+    are_clean = radios.all_new_values(
+      before.radios,
+      radio => (radio.mast_id, radio.channel_id),
+      ((mast_id, _)) => after.is_clean(mast_id),
+    )
       and channels.all_changes(
         before.channels,
-        (id, _, _) => after.radios_using(id).all(radio => after.is_clean(radio.mast_id)),
+        (id, old_channel, _) => old_channel is none
+          or after.radios_using(id).all(radio => after.is_clean(radio.mast_id)),
       )
-    checks.guard_rule("no mast has a clash", are_clean)
+    kept_clean = checks.keeps_rule("no mast has a clash", are_clean)
+    proved require kept_clean
   }
 }
