@@ -21,6 +21,7 @@ test "each route keeps users apart" with scenarios {
     :shared("/_calls/masts/one"),
     :shared("/_calls/channels/list"),
     :shared("/_calls/radios/list"),
+    :shared("/_calls/survey/*"),
     :shared_input("POST /_calls/radios/add", "mast_id"),
     :shared_input("POST /_calls/radios/*", "channel"),
   ])
@@ -55,6 +56,7 @@ fn set_up_users(name: Str) -> Customer {
   expect signed_out.post("/_calls/sign_out", "").status() == 204
   ((clerk, _), (leaver, leaver_id)) =
     (invited("clerk-{name}", :engineer), invited("left-{name}", :engineer))
+  add_spares(admin, name)
   add_radios(admin, user, name)
   Customer {
     people: [user],
@@ -67,6 +69,13 @@ fn set_up_users(name: Str) -> Customer {
     refused: [(signed_out, "/_calls/account/my_name"), (clerk, only_for_admins)],
     leavers: [(leaver, admin.new_call(Server.people.set_disabled(leaver_id, true)))],
   }
+}
+
+// These come first in their lists and have no radios, so that the test can remove them.
+fn add_spares(engineer: TestClient, name: Str) {
+  _ = engineer.send(Server.masts.add(masts.Details { name: "Empty {name}" }))
+  spare = channels.Details { name: "Spare {name}", tuning: tuned(165_000, 170_000) }
+  engineer.send(Server.channels.add(spare))
 }
 
 // The test can't guess a mast and a channel that go together, so this shows it each radio's route.
@@ -89,5 +98,6 @@ fn add_radios(engineer: TestClient, user: TestClient, name: Str) {
 }
 
 fn newest_radio(user: TestClient) -> radios.Radio {
-  user.send(Server.radios.list()).last()?.radio else panic("it was just added")
+  user.send(Server.radios.list()).last_where(it => it.is_mine)?.radio
+    else panic("it was just added")
 }

@@ -8,7 +8,7 @@ import ./state { State }
 pub data Details { name: state.Name, location: state.Location = "" }
 pub data Mast { key id: Text, details: Details }
 
-fn shown(id: Str, saved: state.Mast) -> Mast {
+pub fn shown(id: Str, saved: state.Mast) -> Mast {
   Mast { id, details: Details { name: saved.name, location: saved.location } }
 }
 

@@ -39,8 +39,11 @@ pub fn listed(db: State, user: User, id: Str, saved: state.Radio) -> ListedRadio
   }
 }
 
+// The user's own come first.
 export query list(user: User, db: State) -> List<ListedRadio> {
-  access.all_radios(db).map(((id, saved)) => listed(db, user, id, saved))
+  access.all_radios(db)
+    .map(((id, saved)) => listed(db, user, id, saved))
+    .sorted_by(it => not it.is_mine)
 }
 
 export mutation add(

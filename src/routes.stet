@@ -9,6 +9,7 @@ import ./people
 import ./radios
 import ./reset
 import ./state { database }
+import ./survey
 
 // To keep one user from filling the server, add `calls_per_tenant` (`stet doc OVERLOAD`).
 pub fn config() -> http.Config {
@@ -25,6 +26,7 @@ pub fn add(edit router: backend.Router) {
   people.add_routes(edit router)
   radios.add_routes(edit router)
   reset.add_routes(edit router)
+  survey.add_routes(edit router)
   backend.add_sign_out(edit router, database)
   router.background(() => account_mail.send_codes(database))
   router.background(() => account_mail.send_links(database))

@@ -1,0 +1,81 @@
+// What's on a mast, and what would happen with one more radio, or with one on another channel.
+// Nothing here is saved.
+import server/backend { User }
+import ../share/clashes { Clash }
+import ../share/lineup { Mounted }
+import ../share/signals { Tuning }
+import ./access
+import ./account
+import ./channels { Channel }
+import ./masts { Mast }
+import ./radios { ListedRadio }
+import ./state { State }
+import ./suggestions { suggest }
+
+pub type Status = clean | clash | in_use
+
+// A permitted channel, and how it would do on this mast.
+pub data Choice { channel: Channel, status: Status }
+
+// `position` and the clashes refer to the survey's lineup.
+pub data Trial { channel: Channel, position: Int, clashes: List<Clash>, suggestions: List<Channel> }
+
+// This is one reply, so that every part of a screen is from the same moment.
+pub data Survey {
+  mast: Mast,
+  radios: List<ListedRadio>,
+  moving: ListedRadio?,
+  choices: List<Choice>,
+  lineup: List<Mounted>,  // The same radios in the same order, as they'd be after the trial.
+  trial: Trial? = none,
+}
+
+// Tries `channel_id` for a new radio, or for the one that's `moving_id`. There's no trial if that
+// channel is no longer permitted.
+export query of_mast(user: User, db: State, id: Text, channel_id: Text, moving_id: Text) -> Survey {
+  mast = masts.shown(id, access.mast(db, id))
+  listed =
+    access.radios_on(db, id).map(((radio_id, saved)) => radios.listed(db, user, radio_id, saved))
+  moving_at = listed.find_where(it => it.radio.id == moving_id and it.may_change)
+  var lineup = listed.map(it => it.mounted)
+  var staying = lineup.map(it => it.tuning)
+  if moving_at is some(at) { _ = staying.remove(at) }
+
+  choices = choices_for(channels.plan(db), listed.map(it => it.radio.channel_id), staying)
+  survey = Survey { mast, radios: listed, moving: moving_at.map(at => listed[at]), choices, lineup }
+  tried = choices.first_where(it => it.channel.id == channel_id)?.channel else return survey
+
+  (channel, tuning) = (tried.details.name, tried.details.tuning)
+  if moving_at is some(at) {
+    lineup[at] = Mounted { ..lineup[at], channel, tuning }
+  } else {
+    lineup.push(Mounted {
+      name: "New radio",
+      installer: account.name_of(db, user.id),
+      channel,
+      tuning,
+    })
+  }
+
+  found = clashes.find(lineup.map(it => it.tuning))
+  unused = choices.filter(it => it.status != :in_use).map(it => it.channel)
+  trial = Trial {
+    channel: tried,
+    position: moving_at else listed.size,
+    suggestions: if found.is_empty() { [] } else { suggest(staying, unused, tuning.transmit) },
+    clashes: found,
+  }
+
+  Survey { ..survey, lineup, trial }
+}
+
+fn choices_for(plan: [Channel], ids_in_use: [Text], staying: [Tuning]) -> List<Choice> {
+  plan
+    .filter(channel => channel.details.is_permitted)
+    .map(channel => Choice { channel, status: status_of(channel, ids_in_use, staying) })
+}
+
+fn status_of(channel: Channel, ids_in_use: [Text], staying: [Tuning]) -> Status {
+  if ids_in_use.has(channel.id) { return :in_use }
+  if clashes.fits(staying, channel.details.tuning) { :clean } else { :clash }
+}
