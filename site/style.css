@@ -2,6 +2,8 @@
 
 @palette { color: #1d5fb8; gray: cool }
 
+.field-row { display: grid; grid-template-columns: repeat(auto-fit, minmax(7rem, 1fr)); gap: .75rem }
+
 .entrance { padding-top: 10vh }
 .entrance > .brand { display: flex; gap: .5rem; align-items: center; justify-content: center; font-size: 1.5rem; font-weight: 650; text-decoration: none }
 .sign-in { width: 100%; max-width: 24rem; margin-inline: auto }

@@ -24,6 +24,8 @@ pub fn all_radios(db: State) -> List<(Text, Radio)> { db.radios.all().to_list() 
 
 pub fn radios_on(db: State, mast_id: Str) -> List<(Text, Radio)> { db.radios_on(mast_id) }
 
+pub fn radios_using(db: State, channel_id: Str) -> List<Radio> { db.radios_using(channel_id) }
+
 // Lists ask this too, so the page offers only what the server would allow.
 pub fn may_change(user: User, radio: Radio) -> Bool {
   radio.installer_id == user.id or user.role >= Role.engineer.rank()

@@ -86,7 +86,7 @@ fn add_radios(engineer: TestClient, user: TestClient, name: Str) {
     tuning: tuned(453_000, 459_500),
   }))
 
-  seen = Seen.of(user.send(Server.channels.list()).last() else panic("it was just added"))
+  seen = Seen.of(user.send(Server.channels.list()).last()?.channel else panic("it was just added"))
   (first, renamed) =
     (radios.Details { name: "First {name}" }, radios.Details { name: "Renamed {name}" })
 

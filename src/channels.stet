@@ -12,6 +12,9 @@ const max_channels = 1_000
 pub data Details { name: Name, tuning: Tuning, is_permitted: Bool = true }
 pub data Channel { key id: Text, details: Details }
 
+// `masts` has the names of those that it's in use on.
+pub data ListedChannel { channel: Channel, masts: List<Text> }
+
 pub type Prefix = Text where it.char_count() <= 40, "Keep the prefix to 40 characters."
 pub type FirstNumber = Int where 0 <= it <= 99_999, "Enter a number from 0 to 99,999."
 pub type Count = Int where 1 <= it <= 200, "Add from 1 to 200 channels at a time."
@@ -37,7 +40,14 @@ pub fn plan(db: State) -> List<Channel> {
   access.all_channels(db).map(((id, saved)) => shown(id, saved))
 }
 
-export query list(_: User, db: State) -> List<Channel> { plan(db) }
+export query list(_: User, db: State) -> List<ListedChannel> {
+  plan(db).map(channel => ListedChannel {
+    channel,
+    masts: access.radios_using(db, channel.id)
+      .map(radio => Text(access.mast(db, radio.mast_id).name))
+      .sorted(),
+  })
+}
 
 export mutation add(_: Staff, edit db: State, edit tx: Tx, details: Details) {
   check_room(db, 1)

@@ -1,6 +1,8 @@
+import test_tabs { css }
 import server/scenarios
 import ../share/signals { tuned }
 import ./account { joined, signed_in }
+import ./hill { rows, set_up }
 import ./main { play }
 
 with scenarios
@@ -40,12 +42,64 @@ test "an installer can't change the plan" {
   play(() => {
     ann = joined("ann")
     signed_in("admin").send(Server.channels.add_series(uhf))
-    channel = copy ann.send(Server.channels.list())[0]
+    channel = copy ann.send(Server.channels.list())[0].channel
     renamed = Details { ..channel.details, name: "Mine" }
     expect ann.send(Server.channels.add(renamed)) fails e and e.kind is :forbidden
     expect ann.send(Server.channels.add_series(uhf)) fails e and e.kind is :forbidden
     expect ann.send(Server.channels.update(channel.id, Edit.of(channel.details, renamed))) fails e
       and e.kind is :forbidden
     expect ann.send(Server.channels.remove(Seen.of(channel))) fails e and e.kind is :forbidden
+  })
+}
+
+test "an engineer adds a series, withdraws one channel and removes another" with test_tabs {
+  play(() => {
+    tab = signed_in("admin").open_tab("/channels")
+    expect tab.is_visible("No channels are listed yet.")
+    tab.click("Add a series")
+    tab.type("Names start with", "UHF")
+    tab.type("First number", "9")
+    tab.type("How many", "3")
+    tab.type("Spacing in kHz", "50")
+    tab.type("Transmit MHz", "453")
+    tab.type("Receive MHz", "459.5")
+    tab.type("Width kHz", "25")
+    tab.click("Save")
+
+    tab.click("Edit UHF 11")
+    tab.click("Permitted for new radios")
+    tab.click("Save")
+    tab.click("Remove UHF 10")
+    tab.click("Remove")
+    expect rows(tab) == [
+      "UHF 9 | 453.000 | 459.500 | 25 | Permitted",
+      "UHF 11 | 453.100 | 459.600 | 25 | Withdrawn",
+    ]
+  })
+}
+
+test "a frequency that isn't whole kilohertz is explained, and not saved" with test_tabs {
+  play(() => {
+    tab = signed_in("admin").open_tab("/channels")
+    tab.click("Add channel")
+    tab.type("Name", "Narrow")
+    tab.type("Transmit MHz", "453.0125")
+    tab.type("Receive MHz", "459.512")
+    tab.type("Width kHz", "14")
+    tab.click("Save")
+    expect tab.texts(css(".field-error"))
+      == ["Enter a plain number such as 0.500, with at most 3 decimal places."]
+    tab.type("Transmit MHz", "453.012")
+    tab.click("Save")
+    expect rows(tab) == ["Narrow | 453.012 | 459.512 | 14 | Permitted"]
+  })
+}
+
+test "an installer sees where each channel is in use, and no buttons to change it" with test_tabs {
+  play(() => {
+    tab = set_up().bo.open_tab("/channels")
+    expect rows(tab)[3..5]
+      == ["D | 452.700 | 459.200 | 25 | Permitted", "A | 453.000 | 459.500 | 25 | Permitted | Hill"]
+    expect not tab.is_visible("Add channel") and not tab.is_visible("Edit A")
   })
 }

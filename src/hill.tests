@@ -1,6 +1,7 @@
 // The register that scenes start from. On Hill, Ann has Taxi on A and Harbor on B, whose stray
 // signals are at 450.000 and 459.000 MHz. Quarry is empty.
 import calls { Edit, ExportCall, Seen }
+import test_tabs { BrowserTab, css }
 import server/scenarios { TestClient }
 import ../share/signals { Tuning, tuned }
 import ./account { joined, signed_in }
@@ -36,7 +37,9 @@ pub fn set_up() -> Hill {
 }
 
 pub fn Hill.channel(self, name: Str) -> Channel {
-  @engineer.send(Server.channels.list()).first_where(it => it.details.name == name)
+  @engineer.send(Server.channels.list())
+      .map(it => it.channel)
+      .first_where(it => it.details.name == name)
     else panic("no such channel")
 }
 
@@ -67,4 +70,11 @@ pub fn Hill.edit_channel(self, name: Str, make_edit: fn(edit channels.Details)) 
   var details = copy channel.details
   make_edit(edit details)
   _ = @engineer.send(Server.channels.update(channel.id, Edit.of(channel.details, details)))
+}
+
+// The rows of the table on a screen, with bars between the cells that have text.
+pub fn rows(tab: BrowserTab) -> List<Text> {
+  cells = tab.texts(css("tbody td"))
+  width = cells.size / tab.count(css("tbody tr"))
+  cells.chunks(width).map(row => row.filter(cell => not cell.is_blank()).join(" | "))
 }

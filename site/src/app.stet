@@ -4,6 +4,7 @@ import calls { CallError }
 import site
 import ./layout { Entrance }
 import ./account_screen
+import ./channels_screen
 import ./mast_screen
 import ./masts_screen
 import ./people_screen

@@ -4,6 +4,7 @@ import icons { Icon }
 import router
 import widgets/dialog
 import widgets/toasts
+import widgets/tooltips
 import ../../src/account
 import ./sign_in { SignInAgain }
 
@@ -42,6 +43,9 @@ pub view Shell(children: view()) in Layout {
         <a href="/" aria-current={if is_at("") or is_at("masts") { "page" }}>
           <Icon name={icons.map_pin}/>"Masts"
         </a>
+        <a href="/channels" aria-current={if is_at("channels") { "page" }}>
+          <Icon name={icons.audio_lines}/>"Channels"
+        </a>
         if @is_engineer {
           <a href="/people" aria-current={if is_at("people") { "page" }}>
             <Icon name={icons.users}/>"People"
@@ -60,6 +64,7 @@ pub view Shell(children: view()) in Layout {
   </div>
   <dialog.ConfirmDialog/>
   <toasts.ToastList/>
+  <tooltips.Tooltips/>
 }
 
 fn is_at(section: Str) -> Bool { (router.segments().first() else "") == section }
