@@ -2,6 +2,9 @@
 
 @palette { color: #1d5fb8; gray: cool }
 
+/* A radio's number, which is the same on the frequency line, in a clash and in the table. */
+.tag { display: inline-block; min-width: 1.25rem; padding-inline: .3rem; border-radius: 1rem; background: var(--foreground); color: var(--background); font-size: .72rem; font-weight: 650; line-height: 1.25rem; text-align: center }
+
 .field-row { display: grid; grid-template-columns: repeat(auto-fit, minmax(7rem, 1fr)); gap: .75rem }
 
 .entrance { padding-top: 10vh }

@@ -18,7 +18,6 @@ test "each route keeps users apart" with scenarios {
     :shared("/_calls/account/join"),
     :shared("/_calls/reset/*"),
     :shared("/_calls/masts/list"),
-    :shared("/_calls/masts/one"),
     :shared("/_calls/channels/list"),
     :shared("/_calls/radios/list"),
     :shared("/_calls/survey/*"),
@@ -64,7 +63,7 @@ fn set_up_users(name: Str) -> Customer {
     staff_only: [
       "/_calls/people/*",
       "/_calls/channels/* except /_calls/channels/list",
-      "/_calls/masts/* except /_calls/masts/list /_calls/masts/one",
+      "/_calls/masts/* except /_calls/masts/list",
     ],
     refused: [(signed_out, "/_calls/account/my_name"), (clerk, only_for_admins)],
     leavers: [(leaver, admin.new_call(Server.people.set_disabled(leaver_id, true)))],

@@ -16,8 +16,6 @@ export query list(_: User, db: State) -> List<Mast> {
   access.all_masts(db).map(((id, saved)) => shown(id, saved))
 }
 
-export query one(_: User, db: State, id: Text) -> Mast { shown(id, access.mast(db, id)) }
-
 export mutation add(_: Staff, edit db: State, edit tx: Tx, details: Details) -> Text {
   id = tx.new_id()
   save(edit db, id, details)

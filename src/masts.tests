@@ -53,7 +53,7 @@ test "an installer can't change the masts, with the page or without it" with tes
     expect not ann.open_tab("/").is_visible("Add mast")
     expect not ann.open_tab("/masts/{id}").is_visible("Edit mast")
 
-    mast = ann.send(Server.masts.one(id))
+    mast = copy ann.send(Server.masts.list())[0]
     expect ann.send(Server.masts.add(details)) fails e and e.kind is :forbidden
     expect ann.send(Server.masts.update(id, Edit.of(mast.details, details))) fails e
       and e.kind is :forbidden

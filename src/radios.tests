@@ -126,7 +126,7 @@ test "a withdrawn channel takes no more radios, but those on it still count" {
 test "a mast or a channel can't be removed while a radio uses it" {
   play(() => {
     site = set_up()
-    mast = site.bo.send(Server.masts.one(site.id))
+    mast = copy site.bo.send(Server.masts.list())[0]
     expect site.engineer.send(Server.masts.remove(Seen.of(mast))) fails e
       and e.message.contains("still has radios")
     expect site.engineer.send(Server.channels.remove(Seen.of(site.channel("A")))) fails e

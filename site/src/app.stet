@@ -8,6 +8,7 @@ import ./channels_screen
 import ./mast_screen
 import ./masts_screen
 import ./people_screen
+import ./radios_screen
 import ./reset_screens
 import ./sign_in { SignInForm }
 

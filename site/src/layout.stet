@@ -43,6 +43,9 @@ pub view Shell(children: view()) in Layout {
         <a href="/" aria-current={if is_at("") or is_at("masts") { "page" }}>
           <Icon name={icons.map_pin}/>"Masts"
         </a>
+        <a href="/radios" aria-current={if is_at("radios") { "page" }}>
+          <Icon name={icons.radio}/>"Radios"
+        </a>
         <a href="/channels" aria-current={if is_at("channels") { "page" }}>
           <Icon name={icons.audio_lines}/>"Channels"
         </a>
