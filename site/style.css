@@ -2,8 +2,20 @@
 
 @palette { color: #1d5fb8; gray: cool }
 
+:root {
+  --clean: light-dark(#12703f, #5fd394);
+  --clash: light-dark(#c0262d, #ff8585);
+  --transmit: light-dark(#1d5fb8, #7db2ff);
+  --receive: light-dark(#0b7f86, #4fd0d6);
+  --stray: light-dark(#b9770e, #e9b04a);
+}
+
+h1, h2, h3, hgroup p { overflow-wrap: anywhere }
+.chips { display: grid; grid-template-columns: repeat(auto-fill, minmax(5.75rem, 1fr)); gap: .4rem }
+
 /* A radio's number, which is the same on the frequency line, in a clash and in the table. */
 .tag { display: inline-block; min-width: 1.25rem; padding-inline: .3rem; border-radius: 1rem; background: var(--foreground); color: var(--background); font-size: .72rem; font-weight: 650; line-height: 1.25rem; text-align: center }
+.tag.on-trial { background: var(--transmit) }
 
 .field-row { display: grid; grid-template-columns: repeat(auto-fit, minmax(7rem, 1fr)); gap: .75rem }
 

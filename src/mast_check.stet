@@ -19,7 +19,9 @@ pub fn mounted(db: State, radio: Radio) -> Mounted {
 pub fn refuse_clashes(db: State, mast_id: Str) {
   claim succeeds == db.is_clean(mast_id)
 
-  if not db.is_clean(mast_id) { fail calls.invalid(first_clash(db, mast_id)) }
+  if not db.is_clean(mast_id) {
+    fail calls.invalid(first_clash(db, mast_id)).with_code("clash")
+  }
 }
 
 fn first_clash(db: State, mast_id: Str) -> Text {

@@ -28,10 +28,10 @@ pub data Survey {
   choices: List<Choice>,
   lineup: List<Mounted>,  // The same radios in the same order, as they'd be after the trial.
   trial: Trial? = none,
+  is_channel_gone: Bool = false,  // The channel to try has been withdrawn or removed.
 }
 
-// Tries `channel_id` for a new radio, or for the one that's `moving_id`. There's no trial if that
-// channel is no longer permitted.
+// Tries `channel_id` for a new radio, or for the one that's `moving_id`. Either may be blank.
 export query of_mast(user: User, db: State, id: Text, channel_id: Text, moving_id: Text) -> Survey {
   mast = masts.shown(id, access.mast(db, id))
   listed =
@@ -43,7 +43,8 @@ export query of_mast(user: User, db: State, id: Text, channel_id: Text, moving_i
 
   choices = choices_for(channels.plan(db), listed.map(it => it.radio.channel_id), staying)
   survey = Survey { mast, radios: listed, moving: moving_at.map(at => listed[at]), choices, lineup }
-  tried = choices.first_where(it => it.channel.id == channel_id)?.channel else return survey
+  tried = choices.first_where(it => it.channel.id == channel_id)?.channel
+    else return Survey { ..survey, is_channel_gone: not channel_id.is_empty() }
 
   (channel, tuning) = (tried.details.name, tried.details.tuning)
   if moving_at is some(at) {

@@ -1,16 +1,39 @@
-// One mast.
+// One mast: what's on it, and a place to try a radio before adding it.
 import ../../src/account
 import ../../src/survey
+import ./channel_picker { ChannelPicker }
 import ./layout { Shell }
 import ./mast_header { MastHeader }
 import ./radio_table { RadioTable }
+import ./verdict { Verdict }
 
-view MastScreen(id: Text) at "/masts/{id}" in Shell {
-  live site = await Server.survey.of_mast(id, "", "")
+// The trial is kept in the address, so that it can be sent to a colleague.
+view MastScreen(
+  id: Text,
+  edit channel: Text = "",
+  edit moving: Text = "",
+) at "/masts/{id}" in Shell {
+  live site = await Server.survey.of_mast(id, @channel, @moving)
   live is_engineer = await Server.account.is_engineer()
+
+  fn end_trial() { (@channel, @moving) = ("", "") }
 
   <title>{@site.mast.details.name}</title>
   <MastHeader mast={@site.mast} may_change={@is_engineer}/>
+  <div class="bench" id="try">
+    <ChannelPicker site={@site} on.pick={@channel = value} on.cancel={end_trial()}/>
+    <div class="result">
+      if @site.trial is some(trial) {
+        <Verdict site={@site} trial={trial} on.pick={@channel = value} on.done={end_trial()}/>
+      } else if @site.is_channel_gone {
+        <p class="alert warning">"That channel is no longer permitted. Choose another."</p>
+      } else {
+        <p class="empty">
+          "Choose a channel to see what it would do here. Trying one saves nothing."
+        </p>
+      }
+    </div>
+  </div>
   <section>
     <h2>"Radios on this mast"</h2>
     <RadioTable all={@site.radios} is_one_mast={true} empty="There are no radios here yet."/>

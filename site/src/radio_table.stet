@@ -51,8 +51,7 @@ fn columns(is_one_mast: Bool) -> List<data_table.Column> {
 pub view RadioTable(all: List<ListedRadio>, empty: Str, is_one_mast: Bool = false) {
   live by_id = Map.of(all, it => (it.radio.id, it))
   live rows = List.filled_by(all.size, at => Row(all[at], at + 1))
-  live table =
-    data_table.table(@rows, row => row.id, columns(is_one_mast), is_paged: not is_one_mast)
+  live table = data_table.table(@rows, row => row.id, columns(is_one_mast))
   var editing_id = ""
 
   if not is_one_mast { <data_table.Toolbar table={@table}/> }
@@ -72,7 +71,7 @@ pub view RadioTable(all: List<ListedRadio>, empty: Str, is_one_mast: Bool = fals
       }
     }
   </data_table.Table>
-  if not is_one_mast { <data_table.Footer table={@table}/> }
+  if all.size > (data_table.Query {}).page_size { <data_table.Footer table={@table}/> }
   if @by_id.get(@editing_id) is some(listed) {
     <EditRadioDialog listed={listed} on.close={@editing_id = ""}/>
   }

@@ -1,0 +1,23 @@
+input[type=search] { flex: 1; width: 8rem }
+.scrolling { max-height: 19rem; overflow-y: auto; margin: -4px; padding: 4px }
+
+.channel {
+  --tint: var(--muted-foreground);
+  display: grid;
+  grid-template-columns: minmax(0, 1fr) auto;
+  align-items: center;
+  gap: 0 .25rem;
+  padding: .35rem .5rem;
+  border: 1px solid color-mix(in srgb, var(--tint) 30%, transparent);
+  border-radius: .5rem;
+  background: color-mix(in srgb, var(--tint) 8%, transparent);
+  color: var(--tint);
+  font-size: .85rem;
+  text-align: start;
+}
+.channel strong { overflow: hidden; text-overflow: ellipsis; white-space: nowrap }
+.channel small { font-variant-numeric: tabular-nums }
+.channel:hover { border-color: var(--tint) }
+.channel[aria-pressed=true] { box-shadow: 0 0 0 2px var(--tint) }
+.is-clean { --tint: var(--clean) }
+.is-clash { --tint: var(--clash) }

@@ -1,0 +1,82 @@
+// Every permitted channel, marked with how it would do on this mast.
+import icons { Icon }
+import text_search
+import ../../src/survey { Choice, Status, Survey }
+
+table label(status: Status) -> Str {
+  :clean  => "clean"
+  :clash  => "would clash"
+  :in_use => "in use"
+}
+
+pub view ChannelPicker(site: Survey, on.pick: Text, on.cancel) {
+  var search = ""
+  var only_clean = false
+  live found =
+    site.choices.filter(it => matches(it, @search) and (it.status is :clean or not @only_clean))
+  live clean_count = site.choices.count(it => it.status is :clean)
+
+  <div class="card stack picker">
+    <div class="row">
+      <hgroup>
+        <h2>
+          if site.moving is some(moving) { "Move {moving.radio.name}" } else { "Try a radio" }
+        </h2>
+        <p>"{@clean_count} of {site.choices.size.with_noun("channel", "channels")} clean"</p>
+      </hgroup>
+      if site.trial is not none or site.moving is not none {
+        <button class="ghost small end" on.click={on.cancel()}>
+          <Icon name={icons.x}/>"End trial"
+        </button>
+      }
+    </div>
+    <div class="row">
+      <input
+        type="search"
+        aria-label="Find a channel"
+        placeholder="Name or frequency"
+        value={edit @search}
+      />
+      <label><input type="checkbox" role="switch" checked={edit @only_clean}/>"Only clean"</label>
+    </div>
+    if site.choices.is_empty() {
+      <p class="empty">"No channels are permitted yet. An engineer lists them under Channels."</p>
+    } else if @found.is_empty() {
+      <p class="empty">"No channel matches that."</p>
+    }
+    <div class="chips scrolling">
+      for choice in @found key choice.channel.id {
+        <ChannelChip
+          choice={choice}
+          aria-pressed={site.trial?.channel.id == choice.channel.id}
+          on.click={on.pick(choice.channel.id)}
+        />
+      }
+    </div>
+  </div>
+}
+
+fn matches(choice: Choice, search: Str) -> Bool {
+  details = choice.channel.details
+  text_search.contains("{details.name} {details.tuning.transmit} {details.tuning.receive}", search)
+}
+
+pub view ChannelChip(choice: Choice, verb: Str = "Try", ...button) {
+  live details = choice.channel.details
+
+  <button
+    type="button"
+    class="plain channel is-{choice.status.name}"
+    aria-label="{verb} {@details.name}, {label(choice.status)}"
+    data-tip="{@details.name}: {label(choice.status)}"
+    ...
+  >
+    <strong>{@details.name}</strong>
+    match choice.status {
+      :clean => <Icon name={icons.check}/>
+      :clash => <Icon name={icons.zap}/>
+      :in_use => <Icon name={icons.radio_tower}/>
+    }
+    <small>"{@details.tuning.transmit}"</small>
+  </button>
+}

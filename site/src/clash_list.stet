@@ -1,0 +1,45 @@
+// Names the radios behind each clash.
+import ../../share/clashes { Clash }
+import ../../share/lineup { Mounted, explain }
+import ../../src/survey { Trial }
+
+const shown_at_first = 3
+
+pub view ClashList(radios: List<Mounted>, trial: Trial) {
+  var limit = shown_at_first
+  live hidden_count = trial.clashes.size - @limit
+
+  <ol class="clashes">
+    for at, clash in trial.clashes[..min(@limit, trial.clashes.size)] key at {
+      <li>
+        <p>{explain(clash, radios)}</p>
+        <ul>
+          for (position, part) in parts(clash) key part {
+            radio = radios[position]
+            <li>
+              <span class="tag" class.on-trial={position == trial.position}>"{position + 1}"</span>
+              " {radio.name} "
+              <span class="muted">"{part} on {radio.channel} · {radio.installer}"</span>
+            </li>
+          }
+        </ul>
+      </li>
+    }
+  </ol>
+  if @hidden_count > 0 {
+    <button on.click={@limit += 20}>"Show more ({@hidden_count} left)"</button>
+  }
+}
+
+// Each radio's position, and its part in the clash.
+fn parts(clash: Clash) -> List<(Int, Text)> {
+  match clash {
+    :mix(doubled, other, victim) => [
+      (doubled, "is doubled"),
+      (other, "is subtracted"),
+      (victim, "is deafened"),
+    ]
+    :direct(source, victim) => [(source, "transmits"), (victim, "is deafened")]
+    :same_frequency(first, second) => [(first, "transmits"), (second, "also transmits")]
+  }
+}

@@ -1,0 +1,127 @@
+// What a trial found, and the form that makes it real.
+import calls
+import icons { Icon }
+import widgets/toasts
+import ../../src/channels { Channel }
+import ../../src/radios { Radio }
+import ../../src/survey { Choice, Survey, Trial }
+import ./channel_picker { ChannelChip }
+import ./clash_list { ClashList }
+import ./layout { Field }
+
+pub view Verdict(site: Survey, trial: Trial, on.pick: Text, on.done) {
+  live is_clean = trial.clashes.is_empty()
+
+  <div class="card stack verdict" class.is-clean={@is_clean}>
+    <Headline trial={trial}/>
+    if not @is_clean {
+      <Suggestions all={trial.suggestions} on.pick={on.pick(value)}/>
+      <ClashList key={trial.channel.id} radios={site.lineup} trial={trial}/>
+    }
+    if site.moving is some(moving) {
+      if @is_clean {
+        <MoveButton
+          key={trial.channel.id}
+          radio={moving.radio}
+          channel={trial.channel}
+          on.done={on.done()}
+        />
+      }
+    } else {
+      <AddForm
+        mast_id={site.mast.id}
+        channel={trial.channel}
+        is_clean={@is_clean}
+        on.done={on.done()}
+      />
+    }
+  </div>
+}
+
+view Headline(trial: Trial) {
+  live details = trial.channel.details
+  live count = trial.clashes.size
+
+  <hgroup role="status">
+    <h2>
+      if @count == 0 {
+        <Icon name={icons.circle_check}/>"{@details.name} is clean"
+      } else {
+        <Icon name={icons.zap}/>"{@details.name} would cause {@count.with_noun("clash", "clashes")}"
+      }
+    </h2>
+    tuning = @details.tuning
+    <p>"Transmit {tuning.transmit} MHz, receive {tuning.receive} MHz, {tuning.width} kHz wide"</p>
+  </hgroup>
+}
+
+view Suggestions(all: [Channel], on.pick: Text) {
+  if all.is_empty() {
+    <p class="alert warning">
+      "No other channel is clean here. Try another mast, or ask an engineer for more channels."
+    </p>
+  } else {
+    <h3>"Nearest clean channels"</h3>
+    <div class="chips suggestions">
+      for channel in all {
+        <ChannelChip
+          choice={Choice { channel, status: :clean }}
+          verb="Switch to"
+          on.click={on.pick(channel.id)}
+        />
+      }
+    </div>
+  }
+}
+
+// This is hidden and not removed while there's a clash, so that what's been typed is still there
+// if someone else takes the channel first.
+view AddForm(mast_id: Text, channel: Channel, is_clean: Bool, on.done) {
+  live decision = calls.deciding_on(channel)
+
+  <form
+    hidden={not is_clean}
+    on.submit={
+      await Server.radios.add(mast_id, @decision.seen, form) catch refusal {
+        if refusal.code != "clash" { fail refusal }
+
+        // The clash is about to hide this form, so the reason has to show somewhere else.
+        return toasts.show(
+          "Your radio wasn't added. {refusal.message}",
+          kind: :error,
+          duration: 30s,
+        )
+      }
+
+      form.reset()
+      toasts.show("Your radio has been added.", kind: :success)
+      await on.done()
+    }
+  >
+    <Field
+      label="Radio name"
+      name="name"
+      placeholder="Such as Harbor taxis"
+      required
+      autocomplete="off"
+    />
+    <button class="primary">"Add radio on {channel.details.name}"</button>
+  </form>
+}
+
+view MoveButton(radio: Radio, channel: Channel, on.done) {
+  live radio_decision = calls.deciding_on(radio)
+  live channel_decision = calls.deciding_on(channel)
+
+  fn move() {
+    await Server.radios.move(@radio_decision.seen, @channel_decision.seen)
+    toasts.show("{radio.name} has been moved.", kind: :success)
+    await on.done()
+  }
+
+  if radio.channel_id == channel.id {
+    <p class="muted">"{radio.name} is on this channel now."</p>
+  } else {
+    <button class="primary" on.click={await move()}>"Move to {channel.details.name}"</button>
+  }
+}

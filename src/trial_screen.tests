@@ -1,0 +1,111 @@
+// Trying a radio on a mast, through the page.
+import test_tabs { BrowserTab, css }
+import server/scenarios { becomes_true, wait }
+import ./hill { set_up }
+import ./main { play }
+
+with scenarios, test_tabs
+
+fn marked(tab: BrowserTab, status: Str) -> List<Text> {
+  tab.texts(css(".picker .is-{status} strong"))
+}
+
+test "an installer sees who is behind a clash, and takes a suggested channel" {
+  play(() => {
+    site = set_up()
+    tab = site.bo.open_tab("/masts/{site.id}")
+    expect tab.is_visible("3 of 7 channels clean") and marked(tab, "clean") == ["V", "D", "E"]
+    expect marked(tab, "clash") == ["C", "F"] and marked(tab, "in_use") == ["A", "B"]
+
+    tab.click("Try F, would clash")
+    expect tab.is_visible("F would cause 1 clash") and not tab.is_visible("Add radio on F")
+    expect tab.is_visible("Transmit 452.500 MHz, receive 458.800 MHz, 25 kHz wide")
+    expect tab.is_visible("Harbor and New radio would mix at 459.500 MHz and deafen Taxi.")
+    expect tab.texts(css(".clashes ul li")) == [
+      "2 Harbor is doubled on B · ann",
+      "3 New radio is subtracted on F · bo",
+      "1 Taxi is deafened on A · ann",
+    ]
+    expect tab.texts(css(".suggestions strong")) == ["D", "E", "V"]
+
+    tab.click("Switch to D, clean")
+    tab.type("Radio name", "Ferry")
+    tab.click("Add radio on D")
+    expect site.saved() == ["Taxi on A", "Harbor on B", "Ferry on D"]
+    expect tab.address() == "/masts/{site.id}" and marked(tab, "clean") == ["V"]
+  })
+}
+
+test "the channels can be narrowed to the clean ones, or by frequency" {
+  play(() => {
+    site = set_up()
+    tab = site.bo.open_tab("/masts/{site.id}")
+    tab.type("Find a channel", "452.")
+    expect tab.texts(css(".picker strong")) == ["C", "F", "D"]
+    tab.click("Only clean")
+    expect tab.texts(css(".picker strong")) == ["D"]
+  })
+}
+
+test "an installer moves a radio to a channel that only it was blocking" {
+  play(() => {
+    site = set_up()
+    tab = site.ann.open_tab("/radios")
+    tab.click("Move Harbor")
+    tab.click("Try F, clean")
+    tab.click("Try C, clean")
+    tab.click("Move to C")
+    expect site.saved() == ["Taxi on A", "Harbor on C"] and tab.is_visible("Try a radio")
+  })
+}
+
+test "the loser of a race is told why, and keeps what they typed" {
+  play(() => {
+    site = set_up()
+    tab = site.bo.open_tab("/masts/{site.id}")
+    tab.click("Try E, clean")
+    tab.type("Radio name", "Bus")
+    tab.set_network(:late_request(2s))
+    tab.click("Add radio on E")
+    site.ann.send(site.adding("Ferry", "D"))
+    tab.set_network(:ok)
+    wait(20s)
+    expect tab.has_text(
+      css(".toasts"),
+      "Your radio wasn't added. That would leave a clash on Hill.",
+    )
+    expect tab.is_visible("New radio and Ferry would mix at 459.200 MHz and deafen Ferry.")
+
+    tab.click("Switch to V, clean")
+    expect not tab.has_text(css(".verdict"), "clash")
+    tab.click("Add radio on V")
+    expect site.saved()[2..] == ["Ferry on D", "Bus on V"]
+  })
+}
+
+test "a radio is added once, whatever the network does" {
+  play(() => {
+    site = set_up()
+    tab = site.bo.open_tab("/masts/{site.id}?channel={site.channel("D").id}")
+    tab.type("Radio name", "Ferry")
+    tab.set_network(each(:lost_request(1), :lost_reply(1), :repeat(5s)))
+    tab.click("Add radio on D")
+    wait(45s)
+    expect site.saved()[2..] == ["Ferry on D"] and tab.count(css(".verdict")) == 0
+  })
+}
+
+test "an open trial follows the engineer's withdrawals" {
+  play(() => {
+    site = set_up()
+    tab = site.bo.open_tab("/masts/{site.id}")
+    tab.click("Try C, would clash")
+    for name in ["D", "E", "V"] {
+      site.edit_channel(name, it => { it.is_permitted = false })
+    }
+
+    expect becomes_true(20s, () => tab.has_text(css(".verdict"), "No other channel is clean here."))
+    site.edit_channel("C", it => { it.is_permitted = false })
+    expect becomes_true(20s, () => tab.has_text(css(".result"), "no longer permitted"))
+  })
+}
