@@ -1,0 +1,91 @@
+// What a frequency line shows, and where. Frequencies here are in kilohertz.
+import ./signals { Band, Megahertz, Tuning, stray }
+
+// Channels that are further apart than this are looked at separately, as VHF and UHF are.
+const widest_gap = 30_000
+
+const narrowest_span = 200
+
+// The part of the spectrum that's in view.
+pub data Span { low: Int, high: Int } where 0 <= low < high
+
+// `doubled` and `other` are the positions of the radios that make it.
+pub data Stray { doubled: Int, other: Int, band: Band }
+
+pub fn strays(radios: [Tuning]) -> List<Stray> {
+  var found = List<Stray>()
+  for doubled, a in radios {
+    for other, b in radios {
+      if doubled != other { found.push(Stray { doubled, other, band: stray(a, b) }) }
+    }
+  }
+
+  found
+}
+
+pub fn channel_bands(radios: [Tuning]) -> List<Band> {
+  radios.map(it => it.transmit_band()) + radios.map(it => it.receive_band())
+}
+
+pub fn around(center: Int, size: Int) -> Span {
+  kept_size = size.clamp(narrowest_span, 400_000_000)
+  low = max(0, center - kept_size / 2)
+  Span { low, high: low + kept_size }
+}
+
+// A span that shows all of the bands, with a margin.
+pub fn covering(bands: [Band]) -> Span? {
+  low = try bands.map(it => it.center - it.width).min()
+  high = try bands.map(it => it.center + it.width).max()
+  around((low + high) / 2, (high - low) * 6 / 5)
+}
+
+// A span for each cluster of bands, from the lowest to the highest.
+pub fn clusters(bands: [Band]) -> List<Span> {
+  sorted = bands.sorted_by(it => it.center)
+  var spans = List<Span>(), start = 0
+  for end in 1..=sorted.size {
+    if end < sorted.size and sorted[end].center - sorted[end - 1].center <= widest_gap { continue }
+    spans.push(covering(sorted[start..end]) else panic("a cluster has a band"))
+    start = end
+  }
+
+  spans
+}
+
+pub fn Span.size(self) -> Int { @high - @low }
+pub fn Span.center(self) -> Int { (@low + @high) / 2 }
+pub fn Span.label(self) -> Text { "{@low / 1_000}–{@high.ceil_div(1_000)} MHz" }
+
+pub fn Span.shows(self, band: Band) -> Bool {
+  2 * @low <= 2 * band.center + band.width and 2 * band.center - band.width <= 2 * @high
+}
+
+// How far along the line a frequency is, from 0 to 100 if it's in view.
+pub fn Span.percent_at(self, frequency: Int) -> F64 { @percent_of(frequency - @low) }
+pub fn Span.percent_of(self, width: Int) -> F64 { 100.0 * F64(width) / F64(@size()) }
+
+// Round frequencies to mark, and their labels in megahertz. There are at most `most` of them.
+pub fn Span.ticks(self, most: Int) -> List<(Int, Text)> {
+  step = round_step(@size() / most + 1)
+  var marks = List<(Int, Text)>()
+  for multiple in @low.ceil_div(step)..=@high / step {
+    marks.push((multiple * step, tick_label(multiple * step, step)))
+  }
+
+  marks
+}
+
+// The smallest of 1, 2, 5, 10, 20 and so on that's at least `least`.
+fn round_step(least: Int) -> Int {
+  var power = 1
+  while 5 * power < least { power *= 10 }
+  if power >= least { power } else if 2 * power >= least { 2 * power } else { 5 * power }
+}
+
+// Leaves out the decimal places that are zero at every step.
+fn tick_label(frequency: Int, step: Int) -> Text {
+  full = "{Megahertz.units(frequency)}"
+  spare = if step >= 1_000 { 4 } else if step >= 100 { 2 } else if step >= 10 { 1 } else { 0 }
+  full[..full.size - spare]
+}
