@@ -1,5 +1,5 @@
 // The clashes among the radios on one mast. Each radio is known by its position in a list.
-import ./signals { Tuning, stray }
+import ./signals { Band, Tuning, stray }
 
 pub type Clash =
   // Two transmitters' stray signal reaches a receiver.
@@ -11,6 +11,15 @@ pub type Clash =
 pub fn Clash.pair(self) -> (Int, Int) {
   match self {
     :mix(a, b, _) | :direct(a, b) | :same_frequency(a, b) => (a, b)
+  }
+}
+
+// The signal that does the harm, and the band that it lands on.
+pub fn Clash.bands(self, radios: [Tuning]) -> (Band, Band) {
+  match self {
+    :mix(a, b, victim) => (stray(radios[a], radios[b]), radios[victim].receive_band())
+    :direct(a, b) => (radios[a].transmit_band(), radios[b].receive_band())
+    :same_frequency(a, b) => (radios[a].transmit_band(), radios[b].transmit_band())
   }
 }
 

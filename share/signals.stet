@@ -15,6 +15,8 @@ pub data Band { center: Int, width: Int }
 pub fn Tuning.transmit_band(self) -> Band { Band { center: @transmit.units, width: @width } }
 pub fn Tuning.receive_band(self) -> Band { Band { center: @receive.units, width: @width } }
 
+pub fn Band.label(self) -> Text { "{Megahertz.units(@center)} MHz, {@width} kHz wide" }
+
 // The stray signal at twice one transmitter's frequency minus another's. Doubling a signal doubles
 // its width too, and a frequency below zero is the same wave as its opposite.
 pub fn stray(doubled: Tuning, other: Tuning) -> Band {

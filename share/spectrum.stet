@@ -89,3 +89,20 @@ fn tick_label(frequency: Int, step: Int) -> Text {
   spare = if step >= 1_000 { 4 } else if step >= 100 { 2 } else if step >= 10 { 1 } else { 0 }
   full[..full.size - spare]
 }
+
+// Moves labels apart until they're at least `gap` from each other, and between 0 and 100.
+// `wanted` has to be in order.
+pub fn spread(wanted: [F64], gap: F64) -> List<F64> {
+  var places = List<F64>(), least = gap / 2.0, most = 100.0 - gap / 2.0
+  for place in wanted {
+    places.push(max(place, least))
+    least = max(place, least) + gap
+  }
+
+  for at in reverse 0..places.size {
+    places[at] = min(places[at], most)
+    most = places[at] - gap
+  }
+
+  places
+}

@@ -32,3 +32,7 @@ test "ticks are at round frequencies, with no more digits than they need" {
   expect around(459_000, 300).ticks(5).map(it => it.1) == ["458.9", "459.0", "459.1"]
   expect around(0, 0).ticks(5).map(it => it.1) == ["0.00", "0.05", "0.10", "0.15", "0.20"]
 }
+
+test "labels only move if they'd cover each other or leave the line" {
+  expect spread([0.0, 30.0, 31.0, 60.0, 99.0, 100.0], 4.0) == [2.0, 30.0, 34.0, 60.0, 94.0, 98.0]
+}

@@ -7,6 +7,7 @@
   --clash: light-dark(#c0262d, #ff8585);
   --transmit: light-dark(#1d5fb8, #7db2ff);
   --receive: light-dark(#0b7f86, #4fd0d6);
+  --spare: light-dark(#b9c1cd, #4d5766);
   --stray: light-dark(#b9770e, #e9b04a);
 }
 

@@ -1,10 +1,12 @@
 // One mast: what's on it, and a place to try a radio before adding it.
+import ../../share/spectrum { Span }
 import ../../src/account
 import ../../src/survey
 import ./channel_picker { ChannelPicker }
 import ./layout { Shell }
 import ./mast_header { MastHeader }
 import ./radio_table { RadioTable }
+import ./spectrum_card { SpectrumCard }
 import ./verdict { Verdict }
 
 // The trial is kept in the address, so that it can be sent to a colleague.
@@ -15,16 +17,19 @@ view MastScreen(
 ) at "/masts/{id}" in Shell {
   live site = await Server.survey.of_mast(id, @channel, @moving)
   live is_engineer = await Server.account.is_engineer()
+  var span: Span? = none
 
+  fn try_channel(channel_id: Str) { (@channel, @span) = (channel_id, none) }
   fn end_trial() { (@channel, @moving) = ("", "") }
 
   <title>{@site.mast.details.name}</title>
   <MastHeader mast={@site.mast} may_change={@is_engineer}/>
+  <SpectrumCard site={@site} chosen={edit @span}/>
   <div class="bench" id="try">
-    <ChannelPicker site={@site} on.pick={@channel = value} on.cancel={end_trial()}/>
+    <ChannelPicker site={@site} on.pick={try_channel(value)} on.cancel={end_trial()}/>
     <div class="result">
       if @site.trial is some(trial) {
-        <Verdict site={@site} trial={trial} on.pick={@channel = value} on.done={end_trial()}/>
+        <Verdict site={@site} trial={trial} on.pick={try_channel(value)} on.done={end_trial()}/>
       } else if @site.is_channel_gone {
         <p class="alert warning">"That channel is no longer permitted. Choose another."</p>
       } else {

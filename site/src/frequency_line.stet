@@ -1,0 +1,191 @@
+// Draws a mast's transmitters, their stray signals and its receivers, in three lanes over one axis.
+// Places across are percentages and places down are pixels, so text keeps its size at any width.
+import ../../share/clashes { Clash }
+import ../../share/signals { Band, Tuning }
+import ../../share/spectrum { Span, Stray }
+import ../../src/survey { Survey }
+
+const mark_height = 26
+const stray_top = 82
+const axis_y = 194
+const tag_spacing = 22
+
+table Lane | top: Int | tag_y: Int | verb: Str {
+  transmit | 34       | 11         | "transmits"
+  receive  | 130      | 179        | "receives"
+}
+
+fn Lane.band(self, tuning: Tuning) -> Band {
+  if self is :transmit { tuning.transmit_band() } else { tuning.receive_band() }
+}
+
+// `on.zoom` gets the frequency of a mark that's clicked.
+pub view FrequencyLine(site: Survey, strays: [Stray], span: Span, on.zoom: Int) {
+  var window_width = Window.size().0
+
+  // This only has to be near enough to space the labels by.
+  live pixels = (@window_width - 80).clamp(240, 1_000)
+  live tunings = site.lineup.map(it => it.tuning)
+  live found: List<Clash> = site.trial?.clashes else []
+
+  task follow_width {
+    loop {
+      await Window.wait_for(["resize"])
+      @window_width = Window.size().0
+    }
+  }
+
+  <svg
+    class="line"
+    width="100%"
+    height="216"
+    role="img"
+    aria-label="Channels and stray signals, {span.label()}"
+  >
+    <Axis span={span} most_ticks={@pixels / 70}/>
+    for at, clash in @found key at {
+      <ClashLines clash={clash} tunings={@tunings} span={span}/>
+    }
+    <StrayLane site={site} strays={strays} found={@found} span={span} on.zoom={on.zoom(value)}/>
+    for lane in Lane.all {
+      <g class="lane-{lane.name}">
+        <Tags lane={lane} site={site} span={span} pixels={@pixels}/>
+        <RadioLane lane={lane} site={site} span={span} on.zoom={on.zoom(value)}/>
+      </g>
+    }
+  </svg>
+}
+
+view Axis(span: Span, most_ticks: Int) {
+  for top in [Lane.transmit.top, stray_top, Lane.receive.top] {
+    <rect class="track" x="0" y={top} width="100%" height={mark_height} rx="4"/>
+  }
+  for (frequency, label) in span.ticks(most_ticks) key frequency {
+    x = span.percent_at(frequency)
+    <line class="grid" x1="{x}%" x2="{x}%" y1={Lane.transmit.top} y2={axis_y + 5}/>
+    <text class="tick" class.at-start={x < 6.0} class.at-end={x > 94.0} x="{x}%" y={axis_y + 18}>
+      {label}
+    </text>
+  }
+  <line class="axis" x1="0" x2="100%" y1={axis_y} y2={axis_y}/>
+}
+
+view RadioLane(lane: Lane, site: Survey, span: Span, on.zoom: Int) {
+  for choice in site.choices key choice.channel.id {
+    band = lane.band(choice.channel.details.tuning)
+    if choice.status is :in_use or not span.shows(band) { continue }
+    <Mark class="spare" band={band} span={span} y={lane.top + mark_height - 7} height="7"/>
+  }
+  for at, radio in site.lineup key at {
+    band = lane.band(radio.tuning)
+    if not span.shows(band) { continue }
+    <Mark
+      class="mark"
+      band={band}
+      span={span}
+      y={lane.top}
+      height={mark_height}
+      data-tip="{radio.name} {lane.verb} at {band.label()}"
+      on.click={on.zoom(band.center)}
+    />
+  }
+}
+
+// During a trial, the stray signals that it has no part in are faded.
+view StrayLane(site: Survey, strays: [Stray], found: [Clash], span: Span, on.zoom: Int) {
+  live clashing = Set.of(found.filter(it => it is :mix(_, _, _)).map(it => it.pair()))
+
+  <g class="lane-stray">
+    for at, signal in strays key at {
+      if not span.shows(signal.band) { continue }
+      (a, b) = (signal.doubled, signal.other)
+      <Mark
+        class="mark"
+        class.is-clash={@clashing.has((a, b))}
+        class.is-faded={site.trial is some(trial) and trial.position != a and trial.position != b}
+        band={signal.band}
+        span={span}
+        y={stray_top}
+        height={mark_height}
+        data-tip="2 × {site.lineup[a].name} − {site.lineup[b].name} = {signal.band.label()}"
+        on.click={on.zoom(signal.band.center)}
+      />
+    }
+  </g>
+}
+
+// A band, drawn to scale.
+pub view Mark(band: Band, span: Span, ...rect) {
+  width = span.percent_of(band.width)
+  <rect
+    x="{(span.percent_at(band.center) - width / 2.0).to_fixed(3)}%"
+    width="{max(width, 0.001).to_fixed(3)}%"
+    ...
+  />
+}
+
+// Each radio's number. If they wouldn't all fit, only the one on trial is numbered.
+view Tags(lane: Lane, site: Survey, span: Span, pixels: Int) {
+  live in_view = List
+    .filled_by(
+      site.lineup.size,
+      at => (span.percent_at(lane.band(site.lineup[at].tuning).center), at),
+    )
+    .filter(((x, _)) => 0.0 <= x <= 100.0)
+    .sorted_by(((x, _)) => x)
+  live tagged = @in_view.filter(
+    ((_, at)) => @in_view.size * tag_spacing <= pixels or site.trial?.position == at
+  )
+  live places = spectrum.spread(@tagged.map(it => it.0), 100.0 * F64(tag_spacing) / F64(pixels))
+
+  for order, (x, at) in @tagged key at {
+    place = @places[order]
+    <g class="number" class.on-trial={site.trial?.position == at}>
+      <line
+        x1="{place}%"
+        y1={lane.tag_y}
+        x2="{x}%"
+        y2={lane.tag_y.clamp(lane.top, lane.top + mark_height)}
+      />
+      <circle cx="{place}%" cy={lane.tag_y} r="9.5"/>
+      <text x="{place}%" y={lane.tag_y + 4}>"{at + 1}"</text>
+    </g>
+  }
+}
+
+// Joins the transmitters behind a clash to their signal, and that to what it lands on.
+view ClashLines(clash: Clash, tunings: [Tuning], span: Span) {
+  x = span.percent_at(clash.bands(tunings).0.center)
+  below_transmitters = Lane.transmit.top + mark_height
+
+  <g class="clash-lines">
+    match clash {
+      :mix(doubled, other, _) => {
+        for source in [doubled, other] {
+          <line
+            class="cause"
+            x1="{span.percent_at(tunings[source].transmit.units)}%"
+            y1={below_transmitters}
+            x2="{x}%"
+            y2={stray_top}
+          />
+        }
+        <line class="hit" x1="{x}%" x2="{x}%" y1={stray_top} y2={Lane.receive.top + mark_height}/>
+      }
+      :direct(_, _) => <line
+        class="hit"
+        x1="{x}%"
+        x2="{x}%"
+        y1={Lane.transmit.top}
+        y2={Lane.receive.top + mark_height}
+      />
+      :same_frequency(_, _) => <line
+        class="hit"
+        x1="{x}%"
+        x2="{x}%"
+        y1={Lane.transmit.top}
+        y2={below_transmitters}
+      />
+    }
+  </g>
+}

@@ -1,0 +1,80 @@
+// A mast's frequency line, with the buttons that choose which part of it is in view.
+import icons { Icon }
+import ../../share/signals { Tuning }
+import ../../share/spectrum { Span, around, channel_bands }
+import ../../src/survey { Survey }
+import ./frequency_line { FrequencyLine }
+
+// `chosen` is none until the person picks a span, and until then the line follows the trial.
+pub view SpectrumCard(site: Survey, edit chosen: Span?) {
+  live tunings = site.lineup.map(it => it.tuning)
+  live strays = spectrum.strays(@tunings)
+  live span = if @chosen is some(picked) { some(picked) } else { usual_span(site, @tunings) }
+
+  shown = @span else return
+
+  <figure class="card stack">
+    <div class="row">
+      <h2>"Frequency line"</h2>
+      <Controls tunings={@tunings} strays={@strays} span={shown} on.choose={@chosen = value}/>
+    </div>
+    <FrequencyLine
+      site={site}
+      strays={@strays}
+      span={shown}
+      on.zoom={@chosen = around(value, shown.size() / 4)}
+    />
+    <figcaption class="row">
+      <span class="key is-transmit">"Transmit"</span>
+      <span class="key is-stray">"Stray signal"</span>
+      <span class="key is-receive">"Receive"</span>
+      <span class="key is-clash">"Clash"</span>
+      <span class="key is-spare">"Unused channel"</span>
+      in_view = @strays.count(it => shown.shows(it.band))
+      <span class="end">"{in_view} of {@strays.size} stray signals in view"</span>
+    </figcaption>
+  </figure>
+}
+
+// The cluster that has the first deafened receiver, or the radio on trial, or the most radios.
+fn usual_span(site: Survey, tunings: [Tuning]) -> Span? {
+  bands = channel_bands(tunings)
+  spans = spectrum.clusters(bands)
+  trial = site.trial else return spans.max_by(span => bands.count(band => span.shows(band)))
+  focus = match trial.clashes.first() {
+    some(clash) => clash.bands(tunings).1
+    none => trial.channel.details.tuning.transmit_band()
+  }
+
+  spans.first_where(span => span.shows(focus))
+}
+
+view Controls(tunings: [Tuning], strays: [spectrum.Stray], span: Span, on.choose: Span) {
+  live bands = channel_bands(tunings)
+  live whole = spectrum.covering(@bands + strays.map(it => it.band)) else span
+
+  fn pan(direction: Int) {
+    on.choose(around(span.center() + direction * span.size() / 3, span.size()))
+  }
+
+  fn resize(size: Int) { on.choose(around(span.center(), size)) }
+
+  <div class="segmented end" role="group" aria-label="Frequencies to show">
+    for at, cluster in spectrum.clusters(@bands) key at {
+      <button class="small" aria-pressed={span == cluster} on.click={on.choose(cluster)}>
+        {cluster.label()}
+      </button>
+    }
+    <button class="small" aria-pressed={span == @whole} on.click={on.choose(@whole)}>"All"</button>
+  </div>
+  <div role="group" aria-label="Pan and zoom">
+    <Tool label="Lower frequencies" on.click={pan(-1)}><Icon name={icons.chevron_left}/></Tool>
+    <Tool label="Zoom out" on.click={resize(span.size() * 2)}><Icon name={icons.zoom_out}/></Tool>
+    <Tool label="Zoom in" on.click={resize(span.size() / 2)}><Icon name={icons.zoom_in}/></Tool>
+    <Tool label="Higher frequencies" on.click={pan(1)}><Icon name={icons.chevron_right}/></Tool>
+  </div>
+}
+
+view Tool(label: Str, children: view(), ...button) {
+  <button class="ghost icon small" aria-label={label} data-tip="{label}" ...>children()</button>
+}

@@ -1,0 +1,53 @@
+// What the frequency line draws. Hill's channels are from 453.000 to 462.500 MHz, so with margins
+// the line starts at 452.020 MHz and is 11,460 kHz long.
+import test_tabs { BrowserTab, css }
+import server/scenarios
+import ./hill { set_up }
+import ./main { play }
+
+with scenarios, test_tabs
+
+// The left edge and the width of the mark that has this tooltip.
+fn place_of(tab: BrowserTab, lane: Str, tip: Str) -> Text {
+  mark = css(".lane-{lane} .mark[data-tip='{tip}']")
+  "{tab.attribute(mark, "x") else ""} {tab.attribute(mark, "width") else ""}"
+}
+
+test "channels and stray signals are drawn to scale, at their frequencies" {
+  play(() => {
+    site = set_up()
+    tab = site.bo.open_tab("/masts/{site.id}")
+
+    // This one's left edge is 452,987.5 − 452,020 = 967.5 kHz along.
+    expect place_of(tab, "transmit", "Taxi transmits at 453.000 MHz, 25 kHz wide")
+      == "8.442% 0.218%"
+    expect place_of(tab, "receive", "Harbor receives at 462.500 MHz, 25 kHz wide")
+      == "91.339% 0.218%"
+    expect place_of(tab, "stray", "2 × Harbor − Taxi = 459.000 MHz, 75 kHz wide")
+      == "60.580% 0.654%"
+    expect tab.is_visible("1 of 2 stray signals in view") and tab.count(css(".line .is-clash")) == 0
+    expect tab.count(css(".lane-transmit .spare")) == 4
+    tab.click("All")
+    expect tab.is_visible("2 of 2 stray signals in view")
+      and tab.count(css(".lane-stray .mark")) == 2
+  })
+}
+
+test "a trial adds its radio to the line, and marks just the stray signal that clashes" {
+  play(() => {
+    site = set_up()
+    tab = site.bo.open_tab("/masts/{site.id}")
+    tab.click("Try F, would clash")
+    expect tab.texts(css(".lane-transmit .number text")) == ["3", "1", "2"]
+    expect tab.attribute(css(".line .is-clash"), "data-tip")
+      == "2 × Harbor − New radio = 459.500 MHz, 75 kHz wide"
+    expect tab.count(css(".line .cause")) == 2
+
+    tab.click("Zoom in")
+    expect tab.attribute(css(".line"), "aria-label") == "Channels and stray signals, 454–461 MHz"
+    tab.click("Higher frequencies")
+    expect tab.attribute(css(".line"), "aria-label") == "Channels and stray signals, 456–463 MHz"
+    tab.click("Try V, clean")
+    expect tab.attribute(css(".line"), "aria-label") == "Channels and stray signals, 164–171 MHz"
+  })
+}
