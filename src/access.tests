@@ -62,6 +62,7 @@ fn set_up_users(name: Str) -> Customer {
     staff: [copy admin, copy clerk],  // They may see every user's data.
     staff_only: [
       "/_calls/people/*",
+      "/_calls/sample/*",
       "/_calls/channels/* except /_calls/channels/list",
       "/_calls/masts/* except /_calls/masts/list",
     ],

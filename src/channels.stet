@@ -56,6 +56,10 @@ export mutation add(_: Staff, edit db: State, edit tx: Tx, details: Details) {
 
 // If any of them is refused, none is added.
 export mutation add_series(_: Staff, edit db: State, edit tx: Tx, series: Series) {
+  insert_series(edit db, edit tx, series)
+}
+
+pub fn insert_series(edit db: State, edit tx: Tx, series: Series) {
   check_room(db, series.count)
   for step in 0..series.count {
     name = Name.of(Text("{series.prefix.trim()} {series.first_number + step}".trim()))

@@ -8,6 +8,7 @@ import ./masts
 import ./people
 import ./radios
 import ./reset
+import ./sample
 import ./state { database }
 import ./survey
 
@@ -26,6 +27,7 @@ pub fn add(edit router: backend.Router) {
   people.add_routes(edit router)
   radios.add_routes(edit router)
   reset.add_routes(edit router)
+  sample.add_routes(edit router)
   survey.add_routes(edit router)
   backend.add_sign_out(edit router, database)
   router.background(() => account_mail.send_codes(database))

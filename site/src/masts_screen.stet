@@ -5,6 +5,7 @@ import ../../src/account
 import ../../src/masts { Mast }
 import ./layout { Shell }
 import ./mast_dialogs { AddMastDialog }
+import ../../src/sample
 
 view MastsScreen(edit search: Text = "") at "/" in Shell {
   live all_masts = await Server.masts.list()
@@ -23,7 +24,7 @@ view MastsScreen(edit search: Text = "") at "/" in Shell {
     }
   </header>
   if @all_masts.is_empty() {
-    <p class="empty">"No masts are listed yet."</p>
+    <NoMasts is_engineer={@is_engineer}/>
   } else if @found.is_empty() {
     <p class="empty">"No mast matches that."</p>
   }
@@ -43,4 +44,17 @@ view MastCard(mast: Mast) {
       <hgroup><h2>{mast.details.name}</h2><p>{mast.details.location}</p></hgroup>
     </a>
   </li>
+}
+
+view NoMasts(is_engineer: Bool) {
+  <div class="empty">
+    <Icon name={icons.radio_tower}/>
+    <h2>"No masts are listed yet."</h2>
+    if is_engineer {
+      <p>"Add your masts and channels, and then invite your installers. Or look around first."</p>
+      <button on.click={await Server.sample.load()}>"Load a sample register"</button>
+    } else {
+      <p>"They'll be here as soon as an engineer adds them."</p>
+    }
+  </div>
 }

@@ -1,0 +1,65 @@
+// A made-up register, which an engineer can load to try the app.
+import calls
+import unicode
+import server/backend { Staff, Tx }
+import ../share/signals { Tuning }
+import ./channels { Series }
+import ./mast_check
+import ./state { Mast, Name, Radio, State }
+
+const plan: List<Series> = [
+  Series {
+    prefix: "VHF",
+    count: 5,
+    spacing: 25,
+    first: Tuning { transmit: 165.05, receive: 169.85, width: 12 },
+  },
+  Series {
+    prefix: "UHF",
+    count: 15,
+    spacing: 75,
+    first: Tuning { transmit: 453, receive: 459.5, width: 25 },
+  },
+  Series {
+    prefix: "UHF",
+    first_number: 16,
+    count: 10,
+    spacing: 100,
+    first: Tuning { transmit: 456, receive: 461.5, width: 25 },
+  },
+]
+
+// Each mast, with the names of its radios and their channels.
+const sites: List<(Mast, List<(Name, Text)>)> = [
+  (
+    Mast { name: "Beacon Hill", location: "Ridge Road, above the reservoir" },
+    [
+      ("City taxis", "UHF 1"), ("Bus control", "UHF 10"), ("Water works", "UHF 21"),
+      ("Hill rescue", "VHF 2"),
+    ],
+  ),
+  (
+    Mast { name: "Harbor Light", location: "The end of the north pier" },
+    [("Ferry crew", "UHF 3"), ("Dock cranes", "UHF 24")],
+  ),
+  (Mast { name: "Old Quarry", location: "Quarry Lane, by the east gate" }, []),
+]
+
+export mutation load(_: Staff, edit db: State, edit tx: Tx) {
+  if db.masts.size() > 0 or db.channels.size() > 0 {
+    fail calls.invalid("The sample can only be loaded while there are no masts or channels.")
+  }
+
+  for series in plan { channels.insert_series(edit db, edit tx, series) }
+  for (mast, radios) in sites {
+    mast_id = tx.new_id()
+    db.masts.insert(mast_id, mast)
+    for (name, channel) in radios {
+      (channel_id, _) = db.channels.find(it => it.name, unicode.name_key(channel))
+        else panic("it's in the sample's plan")
+      db.radios.insert(tx.new_id(), Radio { name, mast_id, channel_id, installer_id: tx.user_id })
+    }
+  }
+
+  for radio in db.radios.all().values() { mast_check.refuse_clashes(db, radio.mast_id) }
+}
