@@ -12,7 +12,7 @@
 }
 
 h1, h2, h3, hgroup p { overflow-wrap: anywhere }
-.chips { display: grid; grid-template-columns: repeat(auto-fill, minmax(5.75rem, 1fr)); gap: .4rem }
+.chips { display: grid; grid-template-columns: repeat(auto-fill, minmax(5.75rem, 1fr)); grid-auto-rows: max-content; gap: .4rem }
 
 /* A radio's number, which is the same on the frequency line, in a clash and in the table. */
 .tag { display: inline-block; min-width: 1.25rem; padding-inline: .3rem; border-radius: 1rem; background: var(--foreground); color: var(--background); font-size: .72rem; font-weight: 650; line-height: 1.25rem; text-align: center }

@@ -66,10 +66,12 @@ test "an engineer adds a series, withdraws one channel and removes another" with
     tab.type("Width kHz", "25")
     tab.click("Save")
 
-    tab.click("Edit UHF 11")
+    tab.click("Change UHF 11")
+    tab.click("Edit or withdraw")
     tab.click("Permitted for new radios")
     tab.click("Save")
-    tab.click("Remove UHF 10")
+    tab.click("Change UHF 10")
+    tab.click("Remove channel")
     tab.click("Remove")
     expect rows(tab) == [
       "UHF 9 | 453.000 | 459.500 | 25 | Permitted",
@@ -100,6 +102,6 @@ test "an installer sees where each channel is in use, and no buttons to change i
     tab = set_up().bo.open_tab("/channels")
     expect rows(tab)[3..5]
       == ["D | 452.700 | 459.200 | 25 | Permitted", "A | 453.000 | 459.500 | 25 | Permitted | Hill"]
-    expect not tab.is_visible("Add channel") and not tab.is_visible("Edit A")
+    expect not tab.is_visible("Add channel") and not tab.is_visible("Change A")
   })
 }

@@ -51,7 +51,8 @@ test "an installer moves a radio to a channel that only it was blocking" {
   play(() => {
     site = set_up()
     tab = site.ann.open_tab("/radios")
-    tab.click("Move Harbor")
+    tab.click("Change Harbor")
+    tab.click("Move to another channel")
     tab.click("Try F, clean")
     tab.click("Try C, clean")
     tab.click("Move to C")

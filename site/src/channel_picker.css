@@ -1,5 +1,5 @@
 input[type=search] { flex: 1; width: 8rem }
-.scrolling { max-height: 19rem; overflow-y: auto; margin: -4px; padding: 4px }
+.scrolling { max-height: min(23.5rem, 55vw); overflow-y: auto; margin: -4px; padding: 4px }
 
 .channel {
   --tint: var(--muted-foreground);

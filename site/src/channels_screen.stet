@@ -4,11 +4,12 @@ import fields
 import icons { Icon }
 import extra/data_table { DataTable, column }
 import widgets/dialog
+import widgets/menus { MenuItem }
 import ../../share/signals { Megahertz }
 import ../../src/account
 import ../../src/channels { Channel, ListedChannel }
 import ./channel_dialogs { AddChannelDialog, AddSeriesDialog, EditChannelDialog }
-import ./layout { Shell }
+import ./layout { RowMenu, Shell }
 
 data Row {
   id: Text,
@@ -44,7 +45,7 @@ fn columns(is_engineer: Bool) -> List<data_table.Column> {
     column("status", "Status", filter: true),
     column("masts", "In use on", cell_class: "wrap"),
   ]
-  if is_engineer { all.push(data_table.actions_column("Actions", width: 96)) }
+  if is_engineer { all.push(data_table.actions_column("Actions")) }
   all
 }
 
@@ -74,7 +75,7 @@ view ChannelsScreen() at "/channels" in Shell {
         "status" => <span class="badge" class.warning={not channel.details.is_permitted}>
           {row.status}
         </span>
-        "actions" => <ChannelButtons channel={channel} on.open={@open = :editing(row.id)}/>
+        "actions" => <ChannelMenu channel={channel} on.open={@open = :editing(row.id)}/>
         else => "{@table.cell_text(row, field)}"
       }
     }
@@ -86,7 +87,7 @@ view ChannelsScreen() at "/channels" in Shell {
   }
 }
 
-view ChannelButtons(channel: Channel, on.open) {
+view ChannelMenu(channel: Channel, on.open) {
   live name = channel.details.name
   live decision = calls.deciding_on(channel)
 
@@ -100,15 +101,8 @@ view ChannelButtons(channel: Channel, on.open) {
     }
   }
 
-  <button class="ghost icon small" aria-label="Edit {@name}" data-tip="Edit" on.click={on.open()}>
-    <Icon name={icons.pencil}/>
-  </button>
-  <button
-    class="ghost icon small"
-    aria-label="Remove {@name}"
-    data-tip="Remove"
-    on.click={await remove()}
-  >
-    <Icon name={icons.trash_2}/>
-  </button>
+  <RowMenu name={@name}>
+    <MenuItem on.click={on.open()}>"Edit or withdraw"</MenuItem>
+    <MenuItem on.click={await remove()}>"Remove channel"</MenuItem>
+  </RowMenu>
 }

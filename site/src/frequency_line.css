@@ -25,5 +25,5 @@ text { text-anchor: middle }
 .number text { fill: var(--background); font-weight: 650 }
 
 .clash-lines { stroke: var(--clash) }
-.cause { stroke-dasharray: 4 3 }
+.cause { stroke-width: 1.5; stroke-linecap: round }
 .hit { stroke-width: 16; stroke-linecap: round; stroke-opacity: .25 }

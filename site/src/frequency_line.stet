@@ -24,7 +24,7 @@ pub view FrequencyLine(site: Survey, strays: [Stray], span: Span, on.zoom: Int) 
   var window_width = Window.size().0
 
   // This only has to be near enough to space the labels by.
-  live pixels = (@window_width - 80).clamp(240, 1_000)
+  live pixels = (@window_width - 150).clamp(300, 1_000)
   live tunings = site.lineup.map(it => it.tuning)
   live found: List<Clash> = site.trial?.clashes else []
 
@@ -42,7 +42,7 @@ pub view FrequencyLine(site: Survey, strays: [Stray], span: Span, on.zoom: Int) 
     role="img"
     aria-label="Channels and stray signals, {span.label()}"
   >
-    <Axis span={span} most_ticks={@pixels / 70}/>
+    <Axis span={span} most_ticks={@pixels / 50}/>
     for at, clash in @found key at {
       <ClashLines clash={clash} tunings={@tunings} span={span}/>
     }
@@ -162,13 +162,12 @@ view ClashLines(clash: Clash, tunings: [Tuning], span: Span) {
     match clash {
       :mix(doubled, other, _) => {
         for source in [doubled, other] {
-          <line
-            class="cause"
-            x1="{span.percent_at(tunings[source].transmit.units)}%"
-            y1={below_transmitters}
-            x2="{x}%"
-            y2={stray_top}
-          />
+          (from, turn) = (span.percent_at(tunings[source].transmit.units), below_transmitters + 9)
+          <g class="cause">
+            <line x1="{from}%" x2="{from}%" y1={below_transmitters} y2={turn}/>
+            <line x1="{from.clamp(-1.0, 101.0)}%" x2="{x.clamp(-1.0, 101.0)}%" y1={turn} y2={turn}/>
+            <line x1="{x}%" x2="{x}%" y1={turn} y2={stray_top}/>
+          </g>
         }
         <line class="hit" x1="{x}%" x2="{x}%" y1={stray_top} y2={Lane.receive.top + mark_height}/>
       }

@@ -3,6 +3,7 @@ import avatar { Avatar }
 import icons { Icon }
 import router
 import widgets/dialog
+import widgets/menus
 import widgets/toasts
 import widgets/tooltips
 import ../../src/account
@@ -81,4 +82,11 @@ pub view DialogButtons(accept: Str, on.cancel) {
     <button type="button" on.click={on.cancel()}>"Cancel"</button>
     <button class="primary">{accept}</button>
   </footer>
+}
+
+pub view RowMenu(name: Str, children: view()) {
+  <menus.Menu class="ghost icon small" aria-label="Change {name}">
+    view label() { <Icon name={icons.ellipsis}/> }
+    children()
+  </menus.Menu>
 }

@@ -1,9 +1,9 @@
-// A table of radios, with buttons on those that the user may change.
+// A table of radios, with a menu on those that the user may change.
 import fields
 import extra/data_table { column }
 import ../../share/signals { Megahertz }
 import ../../src/radios { ListedRadio }
-import ./radio_buttons { EditRadioDialog, RadioButtons }
+import ./radio_menu { EditRadioDialog, RadioMenu }
 
 data Row {
   id: Text,
@@ -43,7 +43,7 @@ fn columns(is_one_mast: Bool) -> List<data_table.Column> {
     column("receive", "Receive (MHz)"),
     column("width", "Width (kHz)"),
     column("installer", "Installer", filter: true),
-    data_table.actions_column("Actions", width: 132),
+    data_table.actions_column("Actions"),
   ]
 }
 
@@ -65,7 +65,7 @@ pub view RadioTable(all: List<ListedRadio>, empty: Str, is_one_mast: Bool = fals
         }
         "mast" => <a href="/masts/{listed.mast_id}">{row.mast}</a>
         "actions" => if listed.may_change {
-          <RadioButtons listed={listed} on.open={@editing_id = row.id}/>
+          <RadioMenu listed={listed} on.open={@editing_id = row.id}/>
         }
         else => "{@table.cell_text(row, field)}"
       }

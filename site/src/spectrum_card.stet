@@ -18,12 +18,17 @@ pub view SpectrumCard(site: Survey, edit chosen: Span?) {
       <h2>"Frequency line"</h2>
       <Controls tunings={@tunings} strays={@strays} span={shown} on.choose={@chosen = value}/>
     </div>
-    <FrequencyLine
-      site={site}
-      strays={@strays}
-      span={shown}
-      on.zoom={@chosen = around(value, shown.size() / 4)}
-    />
+    <div class="lanes">
+      <div class="lane-names wide-only" aria-hidden="true">
+        <div>"Transmit"</div><div>"Stray"</div><div>"Receive"</div><div>"MHz"</div>
+      </div>
+      <FrequencyLine
+        site={site}
+        strays={@strays}
+        span={shown}
+        on.zoom={@chosen = around(value, shown.size() / 4)}
+      />
+    </div>
     <figcaption class="row">
       <span class="key is-transmit">"Transmit"</span>
       <span class="key is-stray">"Stray signal"</span>
@@ -59,7 +64,7 @@ view Controls(tunings: [Tuning], strays: [spectrum.Stray], span: Span, on.choose
 
   fn resize(size: Int) { on.choose(around(span.center(), size)) }
 
-  <div class="segmented end" role="group" aria-label="Frequencies to show">
+  <div class="segmented" role="group" aria-label="Frequencies to show">
     for at, cluster in spectrum.clusters(@bands) key at {
       <button class="small" aria-pressed={span == cluster} on.click={on.choose(cluster)}>
         {cluster.label()}

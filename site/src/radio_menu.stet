@@ -1,12 +1,12 @@
 // What someone can do to a radio that's theirs.
 import calls
 import editing { Draft }
-import icons { Icon }
 import widgets/dialog { Dialog }
+import widgets/menus { MenuItem, MenuLink }
 import ../../src/radios { ListedRadio }
-import ./layout { DialogButtons, Field }
+import ./layout { DialogButtons, Field, RowMenu }
 
-pub view RadioButtons(listed: ListedRadio, on.open) {
+pub view RadioMenu(listed: ListedRadio, on.open) {
   live name = listed.radio.name
   live decision = calls.deciding_on(listed.radio)
 
@@ -22,25 +22,13 @@ pub view RadioButtons(listed: ListedRadio, on.open) {
     }
   }
 
-  <a
-    class="button ghost icon small"
-    href="/masts/{listed.mast_id}?moving={listed.radio.id}#try"
-    aria-label="Move {@name}"
-    data-tip="Move to another channel"
-  >
-    <Icon name={icons.arrow_left_right}/>
-  </a>
-  <button class="ghost icon small" aria-label="Edit {@name}" data-tip="Edit" on.click={on.open()}>
-    <Icon name={icons.pencil}/>
-  </button>
-  <button
-    class="ghost icon small"
-    aria-label="Remove {@name}"
-    data-tip="Remove"
-    on.click={await remove()}
-  >
-    <Icon name={icons.trash_2}/>
-  </button>
+  <RowMenu name={@name}>
+    <MenuLink href="/masts/{listed.mast_id}?moving={listed.radio.id}#try">
+      "Move to another channel"
+    </MenuLink>
+    <MenuItem on.click={on.open()}>"Edit radio"</MenuItem>
+    <MenuItem on.click={await remove()}>"Remove radio"</MenuItem>
+  </RowMenu>
 }
 
 pub view EditRadioDialog(listed: ListedRadio, on.close) {
