@@ -51,3 +51,21 @@ test "a trial adds its radio to the line, and marks just the stray signal that c
     expect tab.attribute(css(".line"), "aria-label") == "Channels and stray signals, 164–171 MHz"
   })
 }
+
+test "a close-up gives a clash's sum and its overlap, and zooms the line to it" {
+  play(() => {
+    site = set_up()
+    site.edit_channel("C", it => { it.tuning.receive = 459.04 })
+    tab = site.bo.open_tab("/masts/{site.id}")
+    tab.click("Try C, would clash")
+    expect tab.texts(css(".close-up small"))
+      == ["2 × 456.000 − 453.000 = 459.000 MHz", "40 kHz apart, where 51 kHz is needed"]
+
+    // It shows 200 kHz, from 458.900 MHz.
+    expect tab.attribute(css(".signal"), "x") == "31.250%"
+      and tab.attribute(css(".signal"), "width") == "37.500%"
+    expect tab.attribute(css(".target"), "x") == "63.750%"
+    tab.click(css(".close-up"))
+    expect tab.attribute(css(".line .is-clash"), "width") == "37.500%"
+  })
+}

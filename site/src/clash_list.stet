@@ -1,11 +1,13 @@
 // Names the radios behind each clash.
 import ../../share/clashes { Clash }
 import ../../share/lineup { Mounted, explain }
+import ../../share/spectrum { Span }
 import ../../src/survey { Trial }
+import ./close_up { CloseUp }
 
 const shown_at_first = 3
 
-pub view ClashList(radios: List<Mounted>, trial: Trial) {
+pub view ClashList(radios: List<Mounted>, trial: Trial, on.show: Span) {
   var limit = shown_at_first
   live hidden_count = trial.clashes.size - @limit
 
@@ -23,6 +25,7 @@ pub view ClashList(radios: List<Mounted>, trial: Trial) {
             </li>
           }
         </ul>
+        <CloseUp clash={clash} tunings={radios.map(it => it.tuning)} on.show={on.show(value)}/>
       </li>
     }
   </ol>

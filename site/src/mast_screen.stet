@@ -22,6 +22,11 @@ view MastScreen(
   fn try_channel(channel_id: Str) { (@channel, @span) = (channel_id, none) }
   fn end_trial() { (@channel, @moving) = ("", "") }
 
+  fn show(close_up: Span) {
+    @span = close_up
+    Window.scroll_into_view("spectrum")
+  }
+
   <title>{@site.mast.details.name}</title>
   <MastHeader mast={@site.mast} may_change={@is_engineer}/>
   <SpectrumCard site={@site} chosen={edit @span}/>
@@ -29,7 +34,13 @@ view MastScreen(
     <ChannelPicker site={@site} on.pick={try_channel(value)} on.cancel={end_trial()}/>
     <div class="result">
       if @site.trial is some(trial) {
-        <Verdict site={@site} trial={trial} on.pick={try_channel(value)} on.done={end_trial()}/>
+        <Verdict
+          site={@site}
+          trial={trial}
+          on.pick={try_channel(value)}
+          on.show={show(value)}
+          on.done={end_trial()}
+        />
       } else if @site.is_channel_gone {
         <p class="alert warning">"That channel is no longer permitted. Choose another."</p>
       } else {

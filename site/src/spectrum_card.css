@@ -1,4 +1,4 @@
-figure { --gap: .5rem; margin-inline: 0 }
+figure { --gap: .5rem; margin-inline: 0; scroll-margin-top: 4rem }
 h2 { flex: 1 0 10rem }
 figcaption { --gap: .25rem 1rem; color: var(--muted-foreground); font-size: .8rem }
 .segmented { flex-wrap: wrap }

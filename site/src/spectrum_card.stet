@@ -13,7 +13,7 @@ pub view SpectrumCard(site: Survey, edit chosen: Span?) {
 
   shown = @span else return
 
-  <figure class="card stack">
+  <figure id="spectrum" class="card stack">
     <div class="row">
       <h2>"Frequency line"</h2>
       <Controls tunings={@tunings} strays={@strays} span={shown} on.choose={@chosen = value}/>

@@ -2,6 +2,7 @@
 import calls
 import icons { Icon }
 import widgets/toasts
+import ../../share/spectrum { Span }
 import ../../src/channels { Channel }
 import ../../src/radios { Radio }
 import ../../src/survey { Choice, Survey, Trial }
@@ -9,14 +10,19 @@ import ./channel_picker { ChannelChip }
 import ./clash_list { ClashList }
 import ./layout { Field }
 
-pub view Verdict(site: Survey, trial: Trial, on.pick: Text, on.done) {
+pub view Verdict(site: Survey, trial: Trial, on.pick: Text, on.show: Span, on.done) {
   live is_clean = trial.clashes.is_empty()
 
   <div class="card stack verdict" class.is-clean={@is_clean}>
     <Headline trial={trial}/>
     if not @is_clean {
       <Suggestions all={trial.suggestions} on.pick={on.pick(value)}/>
-      <ClashList key={trial.channel.id} radios={site.lineup} trial={trial}/>
+      <ClashList
+        key={trial.channel.id}
+        radios={site.lineup}
+        trial={trial}
+        on.show={on.show(value)}
+      />
     }
     if site.moving is some(moving) {
       if @is_clean {

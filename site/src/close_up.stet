@@ -1,0 +1,43 @@
+// One clash at a scale where the overlap shows, with the sum behind it.
+import ../../share/clashes { Clash }
+import ../../share/signals { Megahertz, Tuning }
+import ../../share/spectrum { Span }
+import ./frequency_line { Mark }
+
+pub view CloseUp(clash: Clash, tunings: [Tuning], on.show: Span) {
+  (signal, target) = clash.bands(tunings)
+  span = spectrum.covering([signal, target]) else panic("there are two bands")
+  least_clear = (signal.width + target.width) / 2 + 1
+
+  <button
+    type="button"
+    class="plain close-up"
+    data-tip="Show this on the frequency line"
+    on.click={on.show(span)}
+  >
+    <svg aria-hidden="true">
+      <Mark class="target" band={target} span={span} y="1" height="34"/>
+      <Mark class="signal" band={signal} span={span} y="14" height="21"/>
+    </svg>
+    <span>
+      if clash is :mix(doubled, other, _) { <small>{sum(tunings[doubled], tunings[other])}</small> }
+      <small>
+        "{(signal.center - target.center).abs()} kHz apart, where {least_clear} kHz is needed"
+      </small>
+    </span>
+  </button>
+}
+
+fn sum(doubled: Tuning, other: Tuning) -> Text {
+  frequency = Megahertz.units(signals.stray(doubled, other).center)
+  if 2 * doubled.transmit.units >= other.transmit.units {
+    "2 × {doubled.transmit} − {other.transmit} = {frequency} MHz"
+  } else {
+    "{other.transmit} − 2 × {doubled.transmit} = {frequency} MHz"
+  }
+}
+
+expect sum(
+  Tuning { transmit: 150, receive: 155, width: 25 },
+  Tuning { transmit: 460, receive: 465, width: 25 },
+) == "460.000 − 2 × 150.000 = 160.000 MHz"
