@@ -17,7 +17,6 @@ test "each route keeps users apart" with scenarios {
   access_test.run(play, set_up_users, [
     :shared("/_calls/account/join"),
     :shared("/_calls/reset/*"),
-    :shared("/_calls/masts/list"),
     :shared("/_calls/channels/list"),
     :shared("/_calls/radios/list"),
     :shared("/_calls/survey/*"),
@@ -64,7 +63,7 @@ fn set_up_users(name: Str) -> Customer {
       "/_calls/people/*",
       "/_calls/sample/*",
       "/_calls/channels/* except /_calls/channels/list",
-      "/_calls/masts/* except /_calls/masts/list",
+      "/_calls/masts/*",
     ],
     refused: [(signed_out, "/_calls/account/my_name"), (clerk, only_for_admins)],
     leavers: [(leaver, admin.new_call(Server.people.set_disabled(leaver_id, true)))],

@@ -1,7 +1,7 @@
 // The masts, which engineers list.
 import calls { Edit, Seen }
 import unicode
-import server/backend { Staff, Tx, User }
+import server/backend { Staff, Tx }
 import ./access
 import ./state { State }
 
@@ -10,10 +10,6 @@ pub data Mast { key id: Text, details: Details }
 
 pub fn shown(id: Str, saved: state.Mast) -> Mast {
   Mast { id, details: Details { name: saved.name, location: saved.location } }
-}
-
-export query list(_: User, db: State) -> List<Mast> {
-  access.all_masts(db).map(((id, saved)) => shown(id, saved))
 }
 
 export mutation add(_: Staff, edit db: State, edit tx: Tx, details: Details) -> Text {

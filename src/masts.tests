@@ -1,15 +1,17 @@
 import test_tabs { css }
 import server/scenarios { anonymous }
 import ./account { joined, signed_in }
+import ./hill { set_up }
 import ./main { play }
 import ./people { invited }
+import ./survey
 
 with scenarios
 
 test "a new register has no masts, and a visitor can't read it" with test_tabs {
   play(() => {
     expect joined("ann").open_tab("/").is_visible("No masts are listed yet.")
-    expect anonymous().send(Server.masts.list()) fails e and e.kind is :signed_out
+    expect anonymous().send(Server.survey.of_all_masts()) fails e and e.kind is :signed_out
   })
 }
 
@@ -53,10 +55,22 @@ test "an installer can't change the masts, with the page or without it" with tes
     expect not ann.open_tab("/").is_visible("Add mast")
     expect not ann.open_tab("/masts/{id}").is_visible("Edit mast")
 
-    mast = copy ann.send(Server.masts.list())[0]
+    mast = copy ann.send(Server.survey.of_all_masts())[0].mast
     expect ann.send(Server.masts.add(details)) fails e and e.kind is :forbidden
     expect ann.send(Server.masts.update(id, Edit.of(mast.details, details))) fails e
       and e.kind is :forbidden
     expect ann.send(Server.masts.remove(Seen.of(mast))) fails e and e.kind is :forbidden
+  })
+}
+
+test "each mast's card counts its radios, and the permitted channels that are clean"
+    with test_tabs {
+  play(() => {
+    site = set_up()
+    site.bo.send(site.adding("Ferry", "D"))
+    site.edit_channel("C", it => { it.is_permitted = false })
+    tab = site.ann.open_tab("/")
+    expect tab.texts(css(".mast-cards .badge")) == ["3 radios", "2 yours", "0 radios"]
+    expect tab.texts(css(".room")) == ["1 of 6 channels clean", "6 of 6 channels clean"]
   })
 }

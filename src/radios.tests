@@ -5,6 +5,7 @@ import ../share/signals { tuned }
 import ./hill { set_up }
 import ./main { play }
 import ./masts
+import ./survey
 
 with scenarios
 
@@ -126,7 +127,7 @@ test "a withdrawn channel takes no more radios, but those on it still count" {
 test "a mast or a channel can't be removed while a radio uses it" {
   play(() => {
     site = set_up()
-    mast = copy site.bo.send(Server.masts.list())[0]
+    mast = copy site.bo.send(Server.survey.of_all_masts())[0].mast
     expect site.engineer.send(Server.masts.remove(Seen.of(mast))) fails e
       and e.message.contains("still has radios")
     expect site.engineer.send(Server.channels.remove(Seen.of(site.channel("A")))) fails e

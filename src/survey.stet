@@ -31,6 +31,30 @@ pub data Survey {
   is_channel_gone: Bool = false,  // The channel to try has been withdrawn or removed.
 }
 
+// How much room a mast has left. The last two count permitted channels.
+pub data Summary {
+  mast: Mast,
+  radio_count: Int,
+  my_radio_count: Int,
+  clean_count: Int,
+  channel_count: Int,
+}
+
+export query of_all_masts(user: User, db: State) -> List<Summary> {
+  permitted = channels.plan(db).filter(it => it.details.is_permitted).map(it => it.details.tuning)
+  access.all_masts(db).map(((id, saved)) => {
+    mounted = access.radios_on(db, id).map(((_, radio)) => radio)
+    tunings = mounted.map(radio => db.channel_of(radio).tuning)
+    Summary {
+      mast: masts.shown(id, saved),
+      radio_count: mounted.size,
+      my_radio_count: mounted.count(radio => radio.installer_id == user.id),
+      clean_count: permitted.count(tuning => clashes.fits(tunings, tuning)),
+      channel_count: permitted.size,
+    }
+  })
+}
+
 // Tries `channel_id` for a new radio, or for the one that's `moving_id`. Either may be blank.
 export query of_mast(user: User, db: State, id: Text, channel_id: Text, moving_id: Text) -> Survey {
   mast = masts.shown(id, access.mast(db, id))

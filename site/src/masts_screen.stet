@@ -3,14 +3,15 @@ import icons { Icon }
 import text_search
 import ../../src/account
 import ../../src/masts { Mast }
+import ../../src/survey { Summary }
 import ./layout { Shell }
 import ./mast_dialogs { AddMastDialog }
 import ../../src/sample
 
 view MastsScreen(edit search: Text = "") at "/" in Shell {
-  live all_masts = await Server.masts.list()
+  live all_masts = await Server.survey.of_all_masts()
   live is_engineer = await Server.account.is_engineer()
-  live found = @all_masts.filter(mast => matches(mast, @search))
+  live found = @all_masts.filter(it => matches(it.mast, @search))
   var is_adding = false
 
   <title>"Masts"</title>
@@ -29,7 +30,7 @@ view MastsScreen(edit search: Text = "") at "/" in Shell {
     <p class="empty">"No mast matches that."</p>
   }
   <ul class="mast-cards">
-    for mast in @found { <MastCard mast={mast}/> }
+    for summary in @found key summary.mast.id { <MastCard summary={summary}/> }
   </ul>
   if @is_adding { <AddMastDialog on.close={@is_adding = false}/> }
 }
@@ -38,10 +39,29 @@ fn matches(mast: Mast, search: Str) -> Bool {
   text_search.contains("{mast.details.name} {mast.details.location}", search)
 }
 
-view MastCard(mast: Mast) {
+view MastCard(summary: Summary) {
+  live details = summary.mast.details
+
   <li>
-    <a class="card stack" href="/masts/{mast.id}">
-      <hgroup><h2>{mast.details.name}</h2><p>{mast.details.location}</p></hgroup>
+    <a class="card" href="/masts/{summary.mast.id}">
+      <div class="heading">
+        <span class="emblem"><Icon name={icons.radio_tower}/></span>
+        <hgroup><h2>{@details.name}</h2><p>{@details.location}</p></hgroup>
+      </div>
+      <div class="row">
+        <span class="badge">{summary.radio_count.with_noun("radio", "radios")}</span>
+        if summary.my_radio_count > 0 {
+          <span class="badge primary">"{summary.my_radio_count} yours"</span>
+        }
+      </div>
+      <div>
+        <small class="room">
+          "{summary.clean_count} of {summary.channel_count.with_noun("channel", "channels")} clean"
+        </small>
+        <div class="gauge">
+          <div style.width="{100 * summary.clean_count / max(1, summary.channel_count)}%"></div>
+        </div>
+      </div>
     </a>
   </li>
 }
