@@ -2,8 +2,9 @@
 // test the user themselves. An export that's only for engineers takes `Staff` instead.
 import calls
 import server/backend { User }
+import server/private_rows
 import ./roles { Role }
-import ./state { Channel, Mast, Radio, State }
+import ./state { Channel, Mast, NoteText, Radio, State }
 
 // Masts are shared, so everyone who is signed in sees every mast, channel and radio.
 pub fn all_masts(db: State) -> List<(Text, Mast)> { db.masts.all_by(it => it.name).to_list() }
@@ -35,4 +36,16 @@ pub fn radio_to_change(db: State, user: User, id: Str) -> Radio {
   radio = db.radios.get(id) else fail calls.not_found("That radio has been removed.")
   if not may_change(user, radio) { fail calls.forbidden("You can only change your own radios.") }
   radio
+}
+
+// A radio's private note, which is blank for anyone who may not see it.
+pub fn note(db: State, user: User, radio_id: Str) -> NoteText {
+  claim result.is_empty()
+    or db.notes.get(radio_id)?.owner == user.id
+    or user.role >= Role.engineer.rank()
+
+  stored = db.notes.get(radio_id) else return ""
+  reader =
+    private_rows.read_as(if user.role >= Role.engineer.rank() { stored.owner } else { user.id })
+  stored.read(reader)?.text else ""
 }

@@ -5,10 +5,13 @@ import server/two_worlds
 import ../share/signals { tuned }
 import ./account { joined, signed_in }
 import ./channels
+import ./hill
 import ./main { play }
 import ./masts
 import ./people { invited }
 import ./radios
+import ./sample
+import ./survey
 
 // This fails if a user can see or change what's another's, or use what's only for engineers. It
 // finds each export by itself. Everyone may read the register, and use any mast or channel.
@@ -26,8 +29,7 @@ test "each route keeps users apart" with scenarios {
 }
 
 // The test above lets a `:shared` route send anything. This one plays a scene twice, changing only
-// a secret, and fails if any route then sends an outsider something different. Copy it for each
-// thing that your app hides, such as a private title or a bid.
+// a secret, and fails if any route then sends an outsider something different.
 test "only engineers can tell what someone's email address is" with scenarios {
   set_time_limit(5m)
   two_worlds.run(play, worlds => {
@@ -38,6 +40,24 @@ test "only engineers can tell what someone's email address is" with scenarios {
       () => admin.post_call(Server.people.invite("Ann", "ann@example.com", :installer)),
       () => admin.post_call(Server.people.invite("Ann", "amy@example.com", :installer)),
     )
+
+    for outsider in [bo, anonymous()] { _ = outsider.post_call(Server.sample.load()) }
+  })
+}
+
+test "no reply to another installer depends on a private note" with scenarios {
+  set_time_limit(5m)
+  two_worlds.run(play, worlds => {
+    site = hill.set_up()
+    taxi = site.radio("Taxi")
+    _ = worlds.secretly(owner: site.ann, outsiders: [site.bo], () => {
+      noted = radios.Details { name: "Taxi", note: "The gate code is 4711" }
+      site.ann.post_call(Server.radios.update(taxi.radio.id, Edit.of(taxi.details, noted)))
+    })
+
+    _ = site.bo.post_call(Server.survey.of_mast(site.id, taxi.radio.channel_id, taxi.radio.id))
+    _ = site.bo.post_call(Server.radios.update(taxi.radio.id, Edit.of(taxi.details, taxi.details)))
+    _ = site.bo.post_call(Server.sample.load())
   })
 }
 

@@ -1,5 +1,5 @@
 // The tables of radios, as people use them.
-import test_tabs
+import test_tabs { css }
 import server/scenarios
 import ./hill { rows, set_up }
 import ./main { play }
@@ -38,5 +38,26 @@ test "an installer finds their own radios, renames one and removes another" {
     expect rows(tab) == ["Cab | Hill | A | 453.000 | 459.500 | 25 | ann"]
     tab.click("Everyone's")
     expect rows(tab)[1..] == ["Ferry | Hill | V | 165.000 | 170.000 | 12 | bo"]
+  })
+}
+
+test "a private note shows only to its installer and to engineers, who can edit it" {
+  play(() => {
+    site = set_up()
+    tab = site.bo.open_tab("/masts/{site.id}")
+    tab.click("Try D, clean")
+    tab.type("Radio name", "Ferry")
+    tab.type("Private note", "Rack 4")
+    tab.click("Add radio on D")
+    expect site.ann.open_tab("/masts/{site.id}").count(css(".note")) == 0
+
+    office = site.engineer.open_tab("/masts/{site.id}")
+    expect office.texts(css(".note")) == ["Rack 4"]
+    office.click("Change Ferry")
+    office.click("Edit radio")
+    office.type("Private note", "Rack 5")
+    office.click("Save")
+    tab.reload()
+    expect tab.texts(css(".note")) == ["Rack 5"]
   })
 }

@@ -2,13 +2,14 @@
 import calls { Edit, Seen }
 import unicode
 import server/backend { Tx, User }
+import server/private_rows { Private }
 import ../share/lineup { Mounted }
 import ./access
 import ./channels { Channel }
 import ./mast_check
-import ./state { State }
+import ./state { Note, State }
 
-pub data Details { name: state.Name }
+pub data Details { name: state.Name, note: state.NoteText = "" }
 
 // What someone saw of a radio when they chose to move or remove it.
 pub data Radio { key id: Text, name: Text, channel_id: Text }
@@ -30,7 +31,7 @@ fn shown(id: Str, saved: state.Radio) -> Radio {
 pub fn listed(db: State, user: User, id: Str, saved: state.Radio) -> ListedRadio {
   ListedRadio {
     radio: shown(id, saved),
-    details: Details { name: saved.name },
+    details: Details { name: saved.name, note: access.note(db, user, id) },
     mounted: mast_check.mounted(db, saved),
     mast_id: saved.mast_id,
     mast: access.mast(db, saved.mast_id).name,
@@ -65,6 +66,7 @@ export mutation add(
   }
 
   db.radios.insert(id, radio)
+  db.notes.insert(id, Private(user.id, Note { text: details.note }))
   mast_check.refuse_clashes(db, mast_id)
 }
 
@@ -81,6 +83,7 @@ export mutation update(user: User, edit db: State, id: Text, change: Edit<Detail
   details = change.over(listed(db, user, id, saved).details)
   check_name_is_free(db, id, saved.mast_id, details.name)
   db.radios.put(id, state.Radio { ..saved, name: details.name })
+  db.notes.put(id, Private(saved.installer_id, Note { text: details.note }))
   details
 }
 
@@ -89,6 +92,7 @@ export mutation remove(user: User, edit db: State, seen: Seen<Radio>) {
   saved = access.radio_to_change(db, user, id)
   seen.check_unchanged(shown(id, saved))
   db.radios.remove(id)
+  db.notes.remove(id)
 }
 
 // An installer sets their radio to the frequencies that they saw, so those mustn't have changed.

@@ -2,6 +2,7 @@
 // synced to a log on disk before the reply is sent.
 import unicode
 import server/members
+import server/private_rows { Private }
 import server/saved_state
 import server/store
 import ../share/clashes
@@ -55,6 +56,11 @@ pub RadioIndexes is store.Indexes<Text, Radio> {
   }
 }
 
+pub type NoteText = Text where it.char_count() <= 500, "Keep the note to 500 characters."
+
+// Rival installers share a mast, so a radio's customer or contact is kept apart from the radio.
+pub data Note { text: NoteText }
+
 pub type State {
   // By user id. Show these to others, and not email addresses.
   pub names: store.Table<Text, UserName> = store.Table(),
@@ -62,6 +68,7 @@ pub type State {
   // by id
   pub channels: store.Table<Text, Channel, store.InMemory, ChannelIndexes> = store.Table(),
   pub radios: store.Table<Text, Radio, store.InMemory, RadioIndexes> = store.Table(),  // by id
+  pub notes: store.Table<Text, Private<Note>> = store.Table(),  // by radio id
 }
 
 pub State is store.Tables
@@ -103,7 +110,7 @@ pub State is saved_state.Stored {
 
   // This runs after every change. If a rule is broken, nothing is saved.
   fn rules(before: State, after: State, edit tx: saved_state.Tx) {
-    State { names, masts, channels, radios } = after
+    State { names, masts, channels, radios, notes } = after
     is_engineer = tx.role >= Role.engineer.rank()
 
     only_own_name = names.all_changes(before.names, (member_id, _, _) => member_id == tx.user_id)
@@ -128,6 +135,16 @@ pub State is saved_state.Stored {
 
     kept_stays_put = tx.keeps_rule("a radio stays with whoever added it, on its mast", stays_put)
     proved require kept_stays_put
+
+    notes_follow_radios = notes.all_changes(before.notes, (id, old_note, new_note) => {
+      note = new_note else return is_engineer or old_note?.owner == tx.user_id
+      radios.get(id)?.installer_id == note.owner and (is_engineer or note.owner == tx.user_id)
+    }) and radios.all_changes(before.radios, (id, _, _) => radios.has(id) or not notes.has(id))
+
+    tx.guard_rule(
+      "a note is its radio's installer's, and goes when the radio does",
+      notes_follow_radios,
+    )
 
     is_permitted = radios.all_new_values(
       before.radios,

@@ -22,8 +22,11 @@ fn sample_state() -> State {
   db.channels.insert("old", channel("old", 165_000, 170_000, is_permitted: false))
   db.radios.insert("1", radio("ann", "a"))
   db.radios.insert("2", radio("ann", "b"))
+  db.notes.insert("1", note_of("ann"))
   db
 }
+
+fn note_of(owner: Str) -> Private<Note> { Private(owner, Note { text: "Rack 4" }) }
 
 // Returns the name of the rule that the edit breaks, or "". Only Eve is an engineer.
 fn broken(user_id: Str, make_edit: fn(edit State)) -> Text {
@@ -95,4 +98,13 @@ test "a mast holds sixty radios" {
       db.radios.put("{number}", radio("eve", "{number}"))
     }
   })
+}
+
+test "a note is its radio's installer's, and goes when the radio does" {
+  rule = "a note is its radio's installer's, and goes when the radio does"
+  expect broken(each("ann", "eve"), db => db.notes.put("2", note_of("ann"))) == ""
+  expect broken("bo", db => db.notes.put("2", note_of("ann"))) == rule
+  expect broken("bo", db => db.notes.put("1", note_of("bo"))) == rule
+  expect broken("bo", db => db.notes.remove("1")) == rule
+  expect broken("ann", db => db.radios.remove("1")) == rule
 }

@@ -90,3 +90,13 @@ pub view RowMenu(name: Str, children: view()) {
     children()
   </menus.Menu>
 }
+
+pub view NoteField(...textarea) {
+  <div>
+    <label>
+      "Private note"
+      <textarea rows="2" placeholder="A customer, a contact or a rack" ...></textarea>
+    </label>
+    <small class="muted">"Only the radio's installer and the engineers can see this."</small>
+  </div>
+}

@@ -4,7 +4,7 @@ import editing { Draft }
 import widgets/dialog { Dialog }
 import widgets/menus { MenuItem, MenuLink }
 import ../../src/radios { ListedRadio }
-import ./layout { DialogButtons, Field, RowMenu }
+import ./layout { DialogButtons, Field, NoteField, RowMenu }
 
 pub view RadioMenu(listed: ListedRadio, on.open) {
   live name = listed.radio.name
@@ -45,6 +45,7 @@ pub view EditRadioDialog(listed: ListedRadio, on.close) {
     >
       <h2>"Radio details"</h2>
       <Field label="Name" value={edit @draft.name} required autofocus/>
+      <NoteField value={edit @draft.note}/>
       <DialogButtons accept="Save" on.cancel={on.close()}/>
     </form>
   </Dialog>

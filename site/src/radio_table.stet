@@ -62,6 +62,9 @@ pub view RadioTable(all: List<ListedRadio>, empty: Str, is_one_mast: Bool = fals
         "name" => {
           if is_one_mast { <span class="tag">"{row.number}"</span> " " }
           "{row.name}"
+          if not listed.details.note.is_blank() {
+            <small class="note">{listed.details.note}</small>
+          }
         }
         "mast" => <a href="/masts/{listed.mast_id}">{row.mast}</a>
         "actions" => if listed.may_change {

@@ -8,7 +8,7 @@ import ../../src/radios { Radio }
 import ../../src/survey { Choice, Survey, Trial }
 import ./channel_picker { ChannelChip }
 import ./clash_list { ClashList }
-import ./layout { Field }
+import ./layout { Field, NoteField }
 
 pub view Verdict(site: Survey, trial: Trial, on.pick: Text, on.show: Span, on.done) {
   live is_clean = trial.clashes.is_empty()
@@ -111,6 +111,7 @@ view AddForm(mast_id: Text, channel: Channel, is_clean: Bool, on.done) {
       required
       autocomplete="off"
     />
+    <NoteField name="note"/>
     <button class="primary">"Add radio on {channel.details.name}"</button>
   </form>
 }
