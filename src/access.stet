@@ -3,8 +3,9 @@
 import calls
 import server/backend { User }
 import server/private_rows
+import server/store
 import ./roles { Role }
-import ./state { Channel, Mast, NoteText, Radio, State }
+import ./state { Channel, Event, Mast, NoteText, Radio, State }
 
 // Masts are shared, so everyone who is signed in sees every mast, channel and radio.
 pub fn all_masts(db: State) -> List<(Text, Mast)> { db.masts.all_by(it => it.name).to_list() }
@@ -26,6 +27,13 @@ pub fn all_radios(db: State) -> List<(Text, Radio)> { db.radios.all().to_list() 
 pub fn radios_on(db: State, mast_id: Str) -> List<(Text, Radio)> { db.radios_on(mast_id) }
 
 pub fn radios_using(db: State, channel_id: Str) -> List<Radio> { db.radios_using(channel_id) }
+
+pub fn history(db: State, mast_id: Str, cursor: Str, limit: Int) -> store.Page<(Text, Event)> {
+  db.history.all()
+    .under(mast_id)
+    .reversed()
+    .page(cursor, limit, (key, event) => some((key.1, event)))
+}
 
 // Lists ask this too, so the page offers only what the server would allow.
 pub fn may_change(user: User, radio: Radio) -> Bool {

@@ -21,6 +21,7 @@ test "each route keeps users apart" with scenarios {
     :shared("/_calls/account/join"),
     :shared("/_calls/reset/*"),
     :shared("/_calls/channels/list"),
+    :shared("/_calls/history/of_mast"),
     :shared("/_calls/radios/list"),
     :shared("/_calls/survey/*"),
     :shared_input("POST /_calls/radios/add", "mast_id"),

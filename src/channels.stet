@@ -4,6 +4,7 @@ import unicode
 import server/backend { Staff, Tx, User }
 import ../share/signals { Frequency, Megahertz, Tuning }
 import ./access
+import ./history
 import ./mast_check
 import ./state { Name, State }
 
@@ -71,8 +72,21 @@ pub fn insert_series(edit db: State, edit tx: Tx, series: Series) {
   }
 }
 
-export mutation update(_: Staff, edit db: State, id: Text, change: Edit<Details>) -> Details {
-  details = change.over(shown(id, access.channel(db, id)).details)
+export mutation update(
+  _: Staff,
+  edit db: State,
+  edit tx: Tx,
+  id: Text,
+  change: Edit<Details>,
+) -> Details {
+  saved = access.channel(db, id)
+  details = change.over(shown(id, saved).details)
+  if details.tuning != saved.tuning {
+    for radio in db.radios_using(id) {
+      history.record(edit db, edit tx, radio, :retuned(saved.name))
+    }
+  }
+
   db.channels.put(id, row_to_save(db, id, details))
   for radio in db.radios_using(id) { mast_check.refuse_clashes(db, radio.mast_id) }
   details

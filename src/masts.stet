@@ -32,6 +32,7 @@ export mutation remove(_: Staff, edit db: State, seen: Seen<Mast>) {
   }
 
   db.masts.remove(id)
+  for key in db.history.all().under(id).keys() { db.history.remove(key) }
 }
 
 fn save(edit db: State, id: Str, details: Details) {

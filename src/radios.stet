@@ -6,6 +6,7 @@ import server/private_rows { Private }
 import ../share/lineup { Mounted }
 import ./access
 import ./channels { Channel }
+import ./history
 import ./mast_check
 import ./state { Note, State }
 
@@ -67,32 +68,59 @@ export mutation add(
 
   db.radios.insert(id, radio)
   db.notes.insert(id, Private(user.id, Note { text: details.note }))
+  history.record(edit db, edit tx, radio, :added(db.channel_of(radio).name))
   mast_check.refuse_clashes(db, mast_id)
 }
 
-export mutation move(user: User, edit db: State, seen: Seen<Radio>, channel: Seen<Channel>) {
+export mutation move(
+  user: User,
+  edit db: State,
+  edit tx: Tx,
+  seen: Seen<Radio>,
+  channel: Seen<Channel>,
+) {
   id = seen.value.id
   saved = access.radio_to_change(db, user, id)
   seen.check_unchanged(shown(id, saved))
-  db.radios.put(id, state.Radio { ..saved, channel_id: permitted_id(db, channel) })
+  moved = state.Radio { ..saved, channel_id: permitted_id(db, channel) }
+  if moved == saved { return }
+
+  db.radios.put(id, moved)
+  history.record(
+    edit db,
+    edit tx,
+    saved,
+    :moved(db.channel_of(saved).name, db.channel_of(moved).name),
+  )
   mast_check.refuse_clashes(db, saved.mast_id)
 }
 
-export mutation update(user: User, edit db: State, id: Text, change: Edit<Details>) -> Details {
+export mutation update(
+  user: User,
+  edit db: State,
+  edit tx: Tx,
+  id: Text,
+  change: Edit<Details>,
+) -> Details {
   saved = access.radio_to_change(db, user, id)
   details = change.over(listed(db, user, id, saved).details)
   check_name_is_free(db, id, saved.mast_id, details.name)
   db.radios.put(id, state.Radio { ..saved, name: details.name })
   db.notes.put(id, Private(saved.installer_id, Note { text: details.note }))
+  if details.name != saved.name {
+    history.record(edit db, edit tx, saved, :renamed(details.name))
+  }
+
   details
 }
 
-export mutation remove(user: User, edit db: State, seen: Seen<Radio>) {
+export mutation remove(user: User, edit db: State, edit tx: Tx, seen: Seen<Radio>) {
   id = seen.value.id
   saved = access.radio_to_change(db, user, id)
   seen.check_unchanged(shown(id, saved))
   db.radios.remove(id)
   db.notes.remove(id)
+  history.record(edit db, edit tx, saved, :removed(db.channel_of(saved).name))
 }
 
 // An installer sets their radio to the frequencies that they saw, so those mustn't have changed.

@@ -4,6 +4,7 @@ import server/http
 import ./account
 import ./account_mail
 import ./channels
+import ./history
 import ./masts
 import ./people
 import ./radios
@@ -23,6 +24,7 @@ pub fn config() -> http.Config {
 pub fn add(edit router: backend.Router) {
   account.add_routes(edit router)
   channels.add_routes(edit router)
+  history.add_routes(edit router)
   masts.add_routes(edit router)
   people.add_routes(edit router)
   radios.add_routes(edit router)

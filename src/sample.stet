@@ -4,6 +4,7 @@ import unicode
 import server/backend { Staff, Tx }
 import ../share/signals { Tuning }
 import ./channels { Series }
+import ./history
 import ./mast_check
 import ./state { Mast, Name, Radio, State }
 
@@ -57,7 +58,9 @@ export mutation load(_: Staff, edit db: State, edit tx: Tx) {
     for (name, channel) in radios {
       (channel_id, _) = db.channels.find(it => it.name, unicode.name_key(channel))
         else panic("it's in the sample's plan")
-      db.radios.insert(tx.new_id(), Radio { name, mast_id, channel_id, installer_id: tx.user_id })
+      radio = Radio { name, mast_id, channel_id, installer_id: tx.user_id }
+      db.radios.insert(tx.new_id(), radio)
+      history.record(edit db, edit tx, radio, :added(channel))
     }
   }
 

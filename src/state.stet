@@ -61,6 +61,16 @@ pub type NoteText = Text where it.char_count() <= 500, "Keep the note to 500 cha
 // Rival installers share a mast, so a radio's customer or contact is kept apart from the radio.
 pub data Note { text: NoteText }
 
+// The history has names as they were at the time, so it outlasts the radios and channels in it.
+pub type Happening =
+  | added(channel: Text)
+  | moved(from: Text, to: Text)
+  | renamed(to: Text)
+  | retuned(channel: Text)  // An engineer changed the frequencies or the width of its channel.
+  | removed(channel: Text)
+
+pub data Event { at: Moment, user_id: Text, radio: Text, what: Happening }
+
 pub type State {
   // By user id. Show these to others, and not email addresses.
   pub names: store.Table<Text, UserName> = store.Table(),
@@ -69,6 +79,7 @@ pub type State {
   pub channels: store.Table<Text, Channel, store.InMemory, ChannelIndexes> = store.Table(),
   pub radios: store.Table<Text, Radio, store.InMemory, RadioIndexes> = store.Table(),  // by id
   pub notes: store.Table<Text, Private<Note>> = store.Table(),  // by radio id
+  pub history: store.Table<(Text, Text), Event> = store.Table(),  // by mast id, oldest first
 }
 
 pub State is store.Tables
@@ -110,7 +121,7 @@ pub State is saved_state.Stored {
 
   // This runs after every change. If a rule is broken, nothing is saved.
   fn rules(before: State, after: State, edit tx: saved_state.Tx) {
-    State { names, masts, channels, radios, notes } = after
+    State { names, masts, channels, radios, notes, history } = after
     is_engineer = tx.role >= Role.engineer.rank()
 
     only_own_name = names.all_changes(before.names, (member_id, _, _) => member_id == tx.user_id)
@@ -153,6 +164,16 @@ pub State is saved_state.Stored {
     )
     kept_permitted = tx.keeps_rule("no radio is put on a withdrawn channel", is_permitted)
     proved require kept_permitted
+
+    history_is_fixed = history.all_changes(before.history, (key, old_event, new_event) => {
+      if old_event is none {
+        new_event?.user_id == tx.user_id
+      } else {
+        new_event is none and not masts.has(key.0)
+      }
+    })
+
+    tx.guard_rule("a mast's history is never rewritten or forged", history_is_fixed)
 
     has_room = radios.all_new_values(
       before.radios,

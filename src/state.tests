@@ -23,7 +23,12 @@ fn sample_state() -> State {
   db.radios.insert("1", radio("ann", "a"))
   db.radios.insert("2", radio("ann", "b"))
   db.notes.insert("1", note_of("ann"))
+  db.history.insert(("hill", "1"), event_by("ann"))
   db
+}
+
+fn event_by(user_id: Str) -> Event {
+  Event { at: Moment.epoch(), user_id, radio: "a", what: :added("a") }
 }
 
 fn note_of(owner: Str) -> Private<Note> { Private(owner, Note { text: "Rack 4" }) }
@@ -107,4 +112,12 @@ test "a note is its radio's installer's, and goes when the radio does" {
   expect broken("bo", db => db.notes.put("1", note_of("bo"))) == rule
   expect broken("bo", db => db.notes.remove("1")) == rule
   expect broken("ann", db => db.radios.remove("1")) == rule
+}
+
+test "a mast's history is never rewritten or forged" {
+  rule = "a mast's history is never rewritten or forged"
+  expect broken("eve", db => db.history.put(("hill", "2"), event_by("eve"))) == ""
+  expect broken("eve", db => db.history.put(("hill", "2"), event_by("ann"))) == rule
+  expect broken("eve", db => db.history.put(("hill", "1"), event_by("eve"))) == rule
+  expect broken("eve", db => db.history.remove(("hill", "1"))) == rule
 }

@@ -5,6 +5,7 @@ import ../../src/survey
 import ./channel_picker { ChannelPicker }
 import ./layout { Shell }
 import ./mast_header { MastHeader }
+import ./mast_history { MastHistory }
 import ./radio_table { RadioTable }
 import ./spectrum_card { SpectrumCard }
 import ./verdict { Verdict }
@@ -54,4 +55,5 @@ view MastScreen(
     <h2>"Radios on this mast"</h2>
     <RadioTable all={@site.radios} is_one_mast={true} empty="There are no radios here yet."/>
   </section>
+  <MastHistory mast_id={id}/>
 }

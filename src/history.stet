@@ -1,0 +1,40 @@
+// Who did what to the radios on a mast.
+import server/backend { Tx, User }
+import ./access
+import ./account
+import ./state { Event, Happening, Radio, State }
+
+const page_size = 10
+
+pub data Entry { key id: Text, at: Moment, person: Text, deed: Text }
+
+// `next` is the cursor for the older entries, if there are any.
+pub data HistoryPage { entries: List<Entry>, next: Text? }
+
+// The newest come first, and the first cursor is blank.
+export query of_mast(_: User, db: State, id: Text, cursor: Text) -> HistoryPage {
+  page = access.history(db, id, cursor, page_size)
+  entries = page.items.map(((event_id, event)) => Entry {
+    id: event_id,
+    at: event.at,
+    person: account.name_of(db, event.user_id),
+    deed: deed(event),
+  })
+
+  HistoryPage { entries, next: page.next }
+}
+
+fn deed(event: Event) -> Text {
+  match event.what {
+    :added(channel) => "added {event.radio} on {channel}"
+    :moved(from, to) => "moved {event.radio} from {from} to {to}"
+    :renamed(to) => "renamed {event.radio} to {to}"
+    :retuned(channel) => "retuned {event.radio} by editing {channel}"
+    :removed(channel) => "removed {event.radio} from {channel}"
+  }
+}
+
+pub fn record(edit db: State, edit tx: Tx, radio: Radio, what: Happening) {
+  event = Event { at: tx.now, user_id: tx.user_id, radio: radio.name, what }
+  db.history.insert((radio.mast_id, tx.new_id()), event)
+}
