@@ -22,6 +22,15 @@ pub fn channel(db: State, id: Str) -> Channel {
   db.channels.get(id) else fail calls.not_found("That channel isn't in the plan any more.")
 }
 
+pub fn channel_to_use(db: State, id: Str) -> Channel {
+  found = channel(db, id)
+  if not found.is_permitted {
+    fail calls.invalid("{found.name} has been withdrawn. Choose another channel.")
+  }
+
+  found
+}
+
 pub fn all_radios(db: State) -> List<(Text, Radio)> { db.radios.all().to_list() }
 
 pub fn radios_on(db: State, mast_id: Str) -> List<(Text, Radio)> { db.radios_on(mast_id) }

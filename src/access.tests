@@ -12,6 +12,7 @@ import ./people { invited }
 import ./radios
 import ./sample
 import ./survey
+import ./history
 
 // This fails if a user can see or change what's another's, or use what's only for engineers. It
 // finds each export by itself. Everyone may read the register, and use any mast or channel.
@@ -58,6 +59,7 @@ test "no reply to another installer depends on a private note" with scenarios {
 
     _ = site.bo.post_call(Server.survey.of_mast(site.id, taxi.radio.channel_id, taxi.radio.id))
     _ = site.bo.post_call(Server.radios.update(taxi.radio.id, Edit.of(taxi.details, taxi.details)))
+    _ = site.bo.post_call(Server.history.of_mast(site.id, ""))
     _ = site.bo.post_call(Server.sample.load())
   })
 }

@@ -126,12 +126,7 @@ export mutation remove(user: User, edit db: State, edit tx: Tx, seen: Seen<Radio
 // An installer sets their radio to the frequencies that they saw, so those mustn't have changed.
 fn permitted_id(db: State, seen: Seen<Channel>) -> Text {
   id = seen.value.id
-  channel = access.channel(db, id)
-  if not channel.is_permitted {
-    fail calls.invalid("{channel.name} has been withdrawn. Choose another channel.")
-  }
-
-  seen.check_unchanged(channels.shown(id, channel))
+  seen.check_unchanged(channels.shown(id, access.channel_to_use(db, id)))
   id
 }
 

@@ -3,6 +3,7 @@ import calls
 import unicode
 import server/backend { Staff, Tx }
 import ../share/signals { Tuning }
+import ./access
 import ./channels { Series }
 import ./history
 import ./mast_check
@@ -55,12 +56,25 @@ export mutation load(_: Staff, edit db: State, edit tx: Tx) {
   for (mast, radios) in sites {
     mast_id = tx.new_id()
     db.masts.insert(mast_id, mast)
-    for (name, channel) in radios {
-      (channel_id, _) = db.channels.find(it => it.name, unicode.name_key(channel))
-        else panic("it's in the sample's plan")
-      radio = Radio { name, mast_id, channel_id, installer_id: tx.user_id }
-      db.radios.insert(tx.new_id(), radio)
-      history.record(edit db, edit tx, radio, :added(channel))
+    for (name, channel) in radios { add_radio(edit db, edit tx, mast_id, name, channel) }
+  }
+
+  check_every_mast(db)
+}
+
+fn add_radio(edit db: State, edit tx: Tx, mast_id: Str, name: Name, channel_name: Str) {
+  (channel_id, _) = db.channels.find(it => it.name, unicode.name_key(channel_name))
+    else panic("it's in the sample's plan")
+  channel = access.channel_to_use(db, channel_id)
+  radio = Radio { name, mast_id, channel_id, installer_id: tx.user_id }
+  db.radios.insert(tx.new_id(), radio)
+  history.record(edit db, edit tx, radio, :added(channel.name))
+}
+
+fn check_every_mast(db: State) {
+  claim if succeeds {
+    every id: Text {
+      if db.radios.row(id) is some(radio) { db.is_clean(radio.mast_id) }
     }
   }
 

@@ -118,6 +118,7 @@ view StrayLane(site: Survey, strays: [Stray], found: [Clash], span: Span, on.zoo
 pub view Mark(band: Band, span: Span, ...rect) {
   width = span.percent_of(band.width)
   <rect
+    role="presentation"
     x="{(span.percent_at(band.center) - width / 2.0).to_fixed(3)}%"
     width="{max(width, 0.001).to_fixed(3)}%"
     ...
