@@ -20,7 +20,7 @@ h1, h2, h3, hgroup p { overflow-wrap: anywhere }
 
 .field-row { display: grid; grid-template-columns: repeat(auto-fit, minmax(7rem, 1fr)); gap: .75rem }
 
-.entrance { padding-top: 10vh }
+.entrance { max-width: 28rem; padding-top: 10vh }
 .entrance > .brand { display: flex; gap: .5rem; align-items: center; justify-content: center; font-size: 1.5rem; font-weight: 650; text-decoration: none }
 .sign-in { width: 100%; max-width: 24rem; margin-inline: auto }
 .signed-out { visibility: hidden }

@@ -69,3 +69,11 @@ test "a close-up gives a clash's sum and its overlap, and zooms the line to it" 
     expect tab.attribute(css(".line .is-clash"), "width") == "37.500%"
   })
 }
+
+test "an empty mast's line shows the plan's channels" {
+  play(() => {
+    site = set_up()
+    tab = site.bo.open_tab("/masts/{site.quarry_id}")
+    expect tab.count(css(".lane-receive .spare")) == 6 and tab.count(css(".line .mark")) == 0
+  })
+}

@@ -22,9 +22,9 @@ test "an installer sees who is behind a clash, and takes a suggested channel" {
     expect tab.is_visible("Transmit 452.500 MHz, receive 458.800 MHz, 25 kHz wide")
     expect tab.is_visible("Harbor and New radio would mix at 459.500 MHz and deafen Taxi.")
     expect tab.texts(css(".clashes ul li")) == [
-      "2 Harbor is doubled on B · ann",
-      "3 New radio is subtracted on F · bo",
-      "1 Taxi is deafened on A · ann",
+      "2 Harbor on B is doubled · ann",
+      "3 New radio on F is subtracted · bo",
+      "1 Taxi on A is deafened · ann",
     ]
     expect tab.texts(css(".suggestions strong")) == ["D", "E", "V"]
 

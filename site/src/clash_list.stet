@@ -21,7 +21,7 @@ pub view ClashList(radios: List<Mounted>, trial: Trial, on.show: Span) {
             <li>
               <span class="tag" class.on-trial={position == trial.position}>"{position + 1}"</span>
               " {radio.name} "
-              <span class="muted">"{part} on {radio.channel} · {radio.installer}"</span>
+              <span class="muted">"on {radio.channel} {part} · {radio.installer}"</span>
             </li>
           }
         </ul>

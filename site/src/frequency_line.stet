@@ -9,6 +9,7 @@ const mark_height = 26
 const stray_top = 82
 const axis_y = 194
 const tag_spacing = 22
+const most_clash_lines = 100  // A very wide channel can cause thousands, which would be a blur.
 
 table Lane | top: Int | tag_y: Int | verb: Str {
   transmit | 34       | 11         | "transmits"
@@ -42,8 +43,8 @@ pub view FrequencyLine(site: Survey, strays: [Stray], span: Span, on.zoom: Int) 
     role="img"
     aria-label="Channels and stray signals, {span.label()}"
   >
-    <Axis span={span} most_ticks={@pixels / 50}/>
-    for at, clash in @found key at {
+    <Axis span={span} pixels={@pixels}/>
+    for at, clash in @found[..min(@found.size, most_clash_lines)] key at {
       <ClashLines clash={clash} tunings={@tunings} span={span}/>
     }
     <StrayLane site={site} strays={strays} found={@found} span={span} on.zoom={on.zoom(value)}/>
@@ -56,14 +57,21 @@ pub view FrequencyLine(site: Survey, strays: [Stray], span: Span, on.zoom: Int) 
   </svg>
 }
 
-view Axis(span: Span, most_ticks: Int) {
+view Axis(span: Span, pixels: Int) {
   for top in [Lane.transmit.top, stray_top, Lane.receive.top] {
     <rect class="track" x="0" y={top} width="100%" height={mark_height} rx="4"/>
   }
-  for (frequency, label) in span.ticks(most_ticks) key frequency {
+  for (frequency, label) in span.ticks(pixels / 50) key frequency {
     x = span.percent_at(frequency)
+    margin = 350.0 * F64(label.size) / F64(pixels)  // Half of the label, at 7 pixels a digit.
     <line class="grid" x1="{x}%" x2="{x}%" y1={Lane.transmit.top} y2={axis_y + 5}/>
-    <text class="tick" class.at-start={x < 6.0} class.at-end={x > 94.0} x="{x}%" y={axis_y + 18}>
+    <text
+      class="tick"
+      class.at-start={x < margin}
+      class.at-end={x > 100.0 - margin}
+      x="{x}%"
+      y={axis_y + 18}
+    >
       {label}
     </text>
   }

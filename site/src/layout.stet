@@ -10,7 +10,7 @@ import ../../src/account
 import ./sign_in { SignInAgain }
 
 // Goes around every screen.
-view Layout(children: view()) {
+pub view Layout(children: view()) {
   <title>"Channel Check"</title>
   if Server.session_ended { <SignInAgain/> }
 
@@ -22,7 +22,9 @@ view Layout(children: view()) {
 }
 
 // Goes around the screens that a visitor can reach.
-pub view Entrance(children: view()) in Layout {
+pub view Entrance(children: view()) in Layout { <Branded>children()</Branded> }
+
+pub view Branded(children: view()) {
   <main class="flow narrow entrance">
     <a class="brand" href="/"><Icon name={icons.radio_tower}/>"Channel Check"</a>
     children()

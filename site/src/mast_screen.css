@@ -3,3 +3,7 @@
 @media (min-width: 56rem) {
   .bench { grid-template-columns: minmax(0, 1fr) minmax(0, 1fr) }
 }
+
+.guide { padding: 1.25rem; border: 1px dashed var(--spare); border-radius: .65rem }
+.is-clean { color: var(--clean) }
+.is-clash { color: var(--clash) }

@@ -1,4 +1,5 @@
 // One mast: what's on it, and a place to try a radio before adding it.
+import icons { Icon }
 import ../../share/spectrum { Span }
 import ../../src/account
 import ../../src/survey
@@ -45,9 +46,7 @@ view MastScreen(
       } else if @site.is_channel_gone {
         <p class="alert warning">"That channel is no longer permitted. Choose another."</p>
       } else {
-        <p class="empty">
-          "Choose a channel to see what it would do here. Trying one saves nothing."
-        </p>
+        <Guide/>
       }
     </div>
   </div>
@@ -56,4 +55,17 @@ view MastScreen(
     <RadioTable all={@site.radios} is_one_mast={true} empty="There are no radios here yet."/>
   </section>
   <MastHistory mast_id={id}/>
+}
+
+view Guide() {
+  <div class="stack guide">
+    <h2>"Choose a channel to see what it would do here"</h2>
+    <p class="muted">
+      "Two transmitters can mix and make a stray signal, at twice one's frequency minus the other's. If that lands in a receiver's channel, the receiver is deafened."
+    </p>
+    <p class="row is-clean"><Icon name={icons.check}/>"Clean, and ready to use"</p>
+    <p class="row is-clash"><Icon name={icons.zap}/>"Would clash. Try it to see why"</p>
+    <p class="row muted"><Icon name={icons.radio_tower}/>"Already in use on this mast"</p>
+    <p class="muted">"Trying a channel saves nothing."</p>
+  </div>
 }

@@ -1,4 +1,3 @@
-header input { width: 12rem }
 .mast-cards { display: grid; grid-template-columns: repeat(auto-fill, minmax(min(19rem, 100%), 1fr)); gap: 1rem; padding: 0; list-style: none }
 .mast-cards li { display: grid; margin: 0 }
 .card { display: grid; grid-template-rows: 1fr; gap: 1rem; color: inherit; text-decoration: none; overflow-wrap: anywhere }

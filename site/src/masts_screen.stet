@@ -17,7 +17,9 @@ view MastsScreen(edit search: Text = "") at "/" in Shell {
   <title>"Masts"</title>
   <header>
     <hgroup><h1>"Masts"</h1><p>"Choose a mast to try a radio on it."</p></hgroup>
-    <input type="search" aria-label="Find a mast" placeholder="Find a mast" value={edit @search}/>
+    <div>
+      <input type="search" aria-label="Find a mast" placeholder="Find a mast" value={edit @search}/>
+    </div>
     if @is_engineer {
       <button class="primary" on.click={@is_adding = true}>
         <Icon name={icons.plus}/>"Add mast"

@@ -1,6 +1,6 @@
 // A mast's frequency line, with the buttons that choose which part of it is in view.
 import icons { Icon }
-import ../../share/signals { Tuning }
+import ../../share/signals { Band, Tuning }
 import ../../share/spectrum { Span, around, channel_bands }
 import ../../src/survey { Survey }
 import ./frequency_line { FrequencyLine }
@@ -9,14 +9,23 @@ import ./frequency_line { FrequencyLine }
 pub view SpectrumCard(site: Survey, edit chosen: Span?) {
   live tunings = site.lineup.map(it => it.tuning)
   live strays = spectrum.strays(@tunings)
-  live span = if @chosen is some(picked) { some(picked) } else { usual_span(site, @tunings) }
+
+  // A mast with no radios shows the plan's channels, so the screen doesn't jump at the first trial.
+  live bands = channel_bands(
+    if @tunings.is_empty() { site.choices.map(it => it.channel.details.tuning) } else { @tunings }
+  )
+  live span = if @chosen is some(picked) {
+    some(picked)
+  } else {
+    usual_span(site, @tunings, @bands)
+  }
 
   shown = @span else return
 
   <figure id="spectrum" class="card stack">
     <div class="row">
       <h2>"Frequency line"</h2>
-      <Controls tunings={@tunings} strays={@strays} span={shown} on.choose={@chosen = value}/>
+      <Controls bands={@bands} strays={@strays} span={shown} on.choose={@chosen = value}/>
     </div>
     <div class="lanes">
       <div class="lane-names wide-only" aria-hidden="true">
@@ -42,8 +51,7 @@ pub view SpectrumCard(site: Survey, edit chosen: Span?) {
 }
 
 // The cluster that has the first deafened receiver, or the radio on trial, or the most radios.
-fn usual_span(site: Survey, tunings: [Tuning]) -> Span? {
-  bands = channel_bands(tunings)
+fn usual_span(site: Survey, tunings: [Tuning], bands: [Band]) -> Span? {
   spans = spectrum.clusters(bands)
   trial = site.trial else return spans.max_by(span => bands.count(band => span.shows(band)))
   focus = match trial.clashes.first() {
@@ -54,9 +62,8 @@ fn usual_span(site: Survey, tunings: [Tuning]) -> Span? {
   spans.first_where(span => span.shows(focus))
 }
 
-view Controls(tunings: [Tuning], strays: [spectrum.Stray], span: Span, on.choose: Span) {
-  live bands = channel_bands(tunings)
-  live whole = spectrum.covering(@bands + strays.map(it => it.band)) else span
+view Controls(bands: [Band], strays: [spectrum.Stray], span: Span, on.choose: Span) {
+  live whole = spectrum.covering(bands + strays.map(it => it.band)) else span
 
   fn pan(direction: Int) {
     on.choose(around(span.center() + direction * span.size() / 3, span.size()))
@@ -65,7 +72,7 @@ view Controls(tunings: [Tuning], strays: [spectrum.Stray], span: Span, on.choose
   fn resize(size: Int) { on.choose(around(span.center(), size)) }
 
   <div class="segmented" role="group" aria-label="Frequencies to show">
-    for at, cluster in spectrum.clusters(@bands) key at {
+    for at, cluster in spectrum.clusters(bands) key at {
       <button class="small" aria-pressed={span == cluster} on.click={on.choose(cluster)}>
         {cluster.label()}
       </button>
