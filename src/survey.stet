@@ -28,7 +28,7 @@ pub data Survey {
   choices: List<Choice>,
   lineup: List<Mounted>,  // The same radios in the same order, as they'd be after the trial.
   trial: Trial? = none,
-  is_channel_gone: Bool = false,  // The channel to try has been withdrawn or removed.
+  notice: Text? = none,  // Why the trial that was asked for can't be made.
 }
 
 // How much room a mast has left. The last two count permitted channels.
@@ -61,32 +61,43 @@ export query of_mast(user: User, db: State, id: Text, channel_id: Text, moving_i
   listed =
     access.radios_on(db, id).map(((radio_id, saved)) => radios.listed(db, user, radio_id, saved))
   moving_at = listed.find_where(it => it.radio.id == moving_id and it.may_change)
-  var lineup = listed.map(it => it.mounted)
+  lineup = listed.map(it => it.mounted)
   var staying = lineup.map(it => it.tuning)
   if moving_at is some(at) { _ = staying.remove(at) }
 
   choices = choices_for(channels.plan(db), listed.map(it => it.radio.channel_id), staying)
   survey = Survey { mast, radios: listed, moving: moving_at.map(at => listed[at]), choices, lineup }
-  tried = choices.first_where(it => it.channel.id == channel_id)?.channel
-    else return Survey { ..survey, is_channel_gone: not channel_id.is_empty() }
+  if moving_at is none and not moving_id.is_empty() {
+    return Survey { ..survey, notice: "That radio has been removed, or isn't yours to move." }
+  }
 
+  if channel_id.is_empty() { return survey }
+  tried = choices.first_where(it => it.channel.id == channel_id)
+    else return Survey { ..survey, notice: "That channel is no longer permitted." }
+  with_trial(survey, tried.channel, moving_at, staying, account.name_of(db, user.id))
+}
+
+// `staying` has the tunings of all the radios but the one on trial.
+fn with_trial(
+  survey: Survey,
+  tried: Channel,
+  moving_at: Size?,
+  staying: [Tuning],
+  installer: Str,
+) -> Survey {
   (channel, tuning) = (tried.details.name, tried.details.tuning)
+  var lineup = copy survey.lineup
   if moving_at is some(at) {
     lineup[at] = Mounted { ..lineup[at], channel, tuning }
   } else {
-    lineup.push(Mounted {
-      name: "New radio",
-      installer: account.name_of(db, user.id),
-      channel,
-      tuning,
-    })
+    lineup.push(Mounted { name: "New radio", installer, channel, tuning })
   }
 
   found = clashes.find(lineup.map(it => it.tuning))
-  unused = choices.filter(it => it.status != :in_use).map(it => it.channel)
+  unused = survey.choices.filter(it => it.status != :in_use).map(it => it.channel)
   trial = Trial {
     channel: tried,
-    position: moving_at else listed.size,
+    position: moving_at else staying.size,
     suggestions: if found.is_empty() { [] } else { suggest(staying, unused, tuning.transmit) },
     clashes: found,
   }

@@ -110,3 +110,48 @@ test "an open trial follows the engineer's withdrawals" {
     expect becomes_true(20s, () => tab.has_text(css(".result"), "no longer permitted"))
   })
 }
+
+test "a move doesn't turn into an addition if the radio is removed meanwhile" {
+  play(() => {
+    site = set_up()
+    tab = site.ann.open_tab("/masts/{site.id}")
+    tab.click("Change Harbor")
+    tab.click("Move to another channel")
+    tab.click("Try D, clean")
+    expect tab.is_visible("Move to D")
+    site.engineer.send(site.removing("Harbor"))
+    expect becomes_true(20s, () => tab.has_text(css(".result"), "That radio has been removed"))
+    tab.click("Start again")
+    tab.click("Try D, clean")
+    expect tab.is_visible("Add radio on D")
+  })
+}
+
+test "a move that loses a race is explained" {
+  play(() => {
+    site = set_up()
+    tab = site.ann.open_tab("/masts/{site.id}?moving={site.radio("Harbor").radio.id}")
+    tab.click("Try E, clean")
+    tab.set_network(:late_request(2s))
+    tab.click("Move to E")
+    site.bo.send(site.adding("Ferry", "D"))
+    tab.set_network(:ok)
+    expect becomes_true(10s, () => tab.has_text(css("body"), "That would leave a clash on Hill."))
+    expect site.saved() == ["Taxi on A", "Harbor on B", "Ferry on D"]
+  })
+}
+
+test "Add is stopped once if the channel's frequencies have changed on the screen" {
+  play(() => {
+    site = set_up()
+    tab = site.bo.open_tab("/masts/{site.id}")
+    tab.click("Try V, clean")
+    tab.type("Radio name", "Ferry")
+    site.edit_channel("V", it => { it.tuning.transmit = 166 })
+    wait(20s)
+    tab.click("Add radio on V")
+    expect tab.has_text(css("body"), "has changed since") and site.saved().size == 2
+    tab.click("Add radio on V")
+    expect site.saved()[2..] == ["Ferry on V"]
+  })
+}

@@ -43,8 +43,11 @@ view MastScreen(
           on.show={show(value)}
           on.done={end_trial()}
         />
-      } else if @site.is_channel_gone {
-        <p class="alert warning">"That channel is no longer permitted. Choose another."</p>
+      } else if @site.notice is some(notice) {
+        <div class="stack">
+          <p class="alert warning">{notice}</p>
+          <button on.click={end_trial()}>"Start again"</button>
+        </div>
       } else {
         <Guide/>
       }
