@@ -67,6 +67,7 @@ test "a close-up gives a clash's sum and its overlap, and zooms the line to it" 
     expect tab.attribute(css(".target"), "x") == "63.750%"
     tab.click(css(".close-up"))
     expect tab.attribute(css(".line .is-clash"), "width") == "37.500%"
+    expect (tab.attribute(css(".line .hit"), "x1") else "").starts_with("50")
   })
 }
 

@@ -72,5 +72,6 @@ test "each mast's card counts its radios, and the permitted channels that are cl
     tab = site.ann.open_tab("/")
     expect tab.texts(css(".mast-cards .badge")) == ["3 radios", "2 yours", "0 radios"]
     expect tab.texts(css(".room")) == ["1 of 6 channels clean", "6 of 6 channels clean"]
+    expect (tab.attribute(css("li:first-child .gauge > div"), "style") else "").contains(" 16%")
   })
 }

@@ -1,6 +1,7 @@
 // Trying a radio on a mast, through the page.
 import test_tabs { BrowserTab, css }
 import server/scenarios { becomes_true, wait }
+import ../share/signals { tuned }
 import ./hill { set_up }
 import ./main { play }
 
@@ -153,5 +154,27 @@ test "Add is stopped once if the channel's frequencies have changed on the scree
     expect tab.has_text(css("body"), "has changed since") and site.saved().size == 2
     tab.click("Add radio on V")
     expect site.saved()[2..] == ["Ferry on V"]
+  })
+}
+
+test "every clash is listed, of whatever kind, three at first" {
+  play(() => {
+    site = set_up()
+
+    // This transmits on A's receiver, and listens where A and B mix below them.
+    site.edit_channel("C", it => { it.tuning = tuned(459_500, 450_000, width: 1_300) })
+    tab = site.bo.open_tab("/masts/{site.id}")
+    tab.click("Try C, would clash")
+    expect tab.texts(css(".clashes p")) == [
+      "Taxi and Harbor would mix at 450.000 MHz and deafen New radio.",
+      "New radio would transmit at 459.500 MHz and deafen Taxi.",
+      "New radio and Harbor would mix at 463.000 MHz and deafen Harbor.",
+    ]
+
+    site.edit_channel("C", it => { it.tuning.width = 2_500 })
+    expect becomes_true(20s, () => tab.is_visible("C would cause 4 clashes"))
+    tab.click("Show more (1 left)")
+    expect tab.count(css(".clashes p")) == 4
+    expect tab.is_visible("Harbor and New radio would mix at 452.500 MHz and deafen New radio.")
   })
 }
