@@ -13,9 +13,9 @@ The brief leaves these open. Each has the answer that the app gives today.
 ## Rules that always hold
 
 ### Who may see and do what
-- A visitor sees nothing but the sign-in form.
+- A visitor can only sign in or reset a password.
 - Everyone who is signed in sees every mast, channel and radio, and can try any permitted channel on any mast.
-- Installers add radios in their own name, and change only their own.
+- Installers add radios in their own name, and change only their own. They can't see email addresses.
 - Only engineers change the masts and the channel plan. They can also change any radio, and invite installers. An admin is an engineer who also gives out roles.
 - A radio's private note is seen only by its installer and by engineers.
 
@@ -38,4 +38,7 @@ The brief leaves these open. Each has the answer that the app gives today.
 - Suggestions are the five clean, permitted channels whose transmit frequencies are nearest to the one that was tried.
 - Radios on a withdrawn channel stay where they are, and still count in every check.
 - No two masts have the same name, nor two channels, nor two radios on one mast. Capitals and spaces at the ends make no difference.
-- Frequencies are from 1 to 100,000 MHz, and widths from 1 to 20,000 kHz. A mast holds up to 60 radios and the plan up to 1,000 channels, which keeps every check quick.
+- Frequencies are from 1 to 100,000 MHz, and widths from 1 to 20,000 kHz. A mast holds up to 60 radios and the plan up to 1,000 channels.
+- A series adds up to 200 channels, and adds none if any is refused.
+- Editing a channel's frequencies or width changes them for every radio on it.
+- The sample can only be loaded while there are no masts or channels, and its radios belong to whoever loads it.
