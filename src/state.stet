@@ -119,9 +119,10 @@ pub State is saved_state.Stored {
   keeps_jobs = true
   staff_role = Role.engineer.rank()  // The lowest rank for an export that takes `Staff`.
 
-  // This runs after every change. If a rule is broken, nothing is saved.
+  // This runs after every change. If a rule is broken, nothing is saved. The proved rules are
+  // written out here, since the prover only follows them through a loop when they are.
   fn rules(before: State, after: State, edit tx: saved_state.Tx) {
-    State { names, masts, channels, radios, notes, history } = after
+    State { names, masts, channels, radios, notes: _, history: _ } = after
     is_engineer = tx.role >= Role.engineer.rank()
 
     only_own_name = names.all_changes(before.names, (member_id, _, _) => member_id == tx.user_id)
@@ -147,11 +148,7 @@ pub State is saved_state.Stored {
     kept_stays_put = tx.keeps_rule("a radio stays with whoever added it, on its mast", stays_put)
     proved require kept_stays_put
 
-    notes_follow_radios = notes.all_changes(before.notes, (id, old_note, new_note) => {
-      note = new_note else return is_engineer or old_note?.owner == tx.user_id
-      radios.get(id)?.installer_id == note.owner and (is_engineer or note.owner == tx.user_id)
-    }) and radios.all_changes(before.radios, (id, _, _) => radios.has(id) or not notes.has(id))
-
+    notes_follow_radios = notes_match_radios(before, after, tx.user_id, is_engineer)
     tx.guard_rule(
       "a note is its radio's installer's, and goes when the radio does",
       notes_follow_radios,
@@ -165,14 +162,7 @@ pub State is saved_state.Stored {
     kept_permitted = tx.keeps_rule("no radio is put on a withdrawn channel", is_permitted)
     proved require kept_permitted
 
-    history_is_fixed = history.all_changes(before.history, (key, old_event, new_event) => {
-      if old_event is none {
-        new_event?.user_id == tx.user_id
-      } else {
-        new_event is none and not masts.has(key.0)
-      }
-    })
-
+    history_is_fixed = history_only_grows(before, after, tx.user_id)
     tx.guard_rule("a mast's history is never rewritten or forged", history_is_fixed)
 
     has_room = radios.all_new_values(
@@ -220,4 +210,23 @@ pub State is saved_state.Stored {
     kept_clean = checks.keeps_rule("no mast has a clash", are_clean)
     proved require kept_clean
   }
+}
+
+fn notes_match_radios(before: State, after: State, user_id: Str, is_engineer: Bool) -> Bool {
+  State { notes, radios, .. } = after
+  notes.all_changes(before.notes, (id, old_note, new_note) => {
+    note = new_note else return is_engineer or old_note?.owner == user_id
+    radios.get(id)?.installer_id == note.owner and (is_engineer or note.owner == user_id)
+  }) and radios.all_changes(before.radios, (id, _, _) => radios.has(id) or not notes.has(id))
+}
+
+fn history_only_grows(before: State, after: State, user_id: Str) -> Bool {
+  State { history, masts, .. } = after
+  history.all_changes(before.history, (key, old_event, new_event) => {
+    if old_event is none {
+      new_event?.user_id == user_id
+    } else {
+      new_event is none and not masts.has(key.0)
+    }
+  })
 }
