@@ -12,7 +12,7 @@ A channel register for shared radio masts. Two transmitters can make a stray sig
 
     ADMIN_EMAIL=you@example.com ADMIN_PASSWORD=choose-a-long-one stet run --watch
 
-Open http://127.0.0.1:8081 and sign in. To look around, press **Load a sample register**, open Beacon Hill, and try UHF 8. Invite others under People. With no mail settings, their links are printed in the terminal. The server starts without an admin too, but nobody can sign in until there is one. Any admin can demote or disable another.
+Open http://127.0.0.1:8081 and sign in. To look around, press **Load a sample register**, open Beacon Hill, and try UHF 8. Invite others under People. With no mail settings, `stet run` prints their links, as a built server does with SMTP=log. The server starts without an admin too, but nobody can sign in until there is one. Any admin can demote or disable another.
 
     stet prove             # proves the claims
     stet test --scripts    # runs the tests, which need Node 22.15 or later and Python 3.9 or later

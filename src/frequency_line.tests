@@ -42,6 +42,13 @@ test "a trial adds its radio to the line, and marks just the stray signal that c
     expect tab.attribute(css(".line .is-clash"), "data-tip")
       == "2 × Harbor − New radio = 459.500 MHz, 75 kHz wide"
     expect tab.count(css(".line .cause")) == 2
+    expect tab.attribute(css(".line .is-faded"), "data-tip")
+      == "2 × Harbor − Taxi = 459.000 MHz, 75 kHz wide"
+
+    // The line now starts at 451.470 MHz and is 12,060 kHz long, so Harbor is 37.56% along it.
+    expect (tab.attribute(css(".cause:first-child line:first-child"), "x1") else "").starts_with(
+      "37.56"
+    )
 
     tab.click("Zoom in")
     expect tab.attribute(css(".line"), "aria-label") == "Channels and stray signals, 454–461 MHz"

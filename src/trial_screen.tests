@@ -28,6 +28,7 @@ test "an installer sees who is behind a clash, and takes a suggested channel" {
       "1 Taxi on A is deafened · ann",
     ]
     expect tab.texts(css(".suggestions strong")) == ["D", "E", "V"]
+    expect tab.texts(css(".suggestions small")) == ["452.700", "455.950", "165.000"]
 
     tab.click("Switch to D, clean")
     tab.type("Radio name", "Ferry")
