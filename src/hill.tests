@@ -23,17 +23,22 @@ const plan: List<(Name, Tuning)> = [
 pub data Hill { id: Text, quarry_id: Text, engineer: TestClient, ann: TestClient, bo: TestClient }
 
 pub fn set_up() -> Hill {
+  hill = set_up_empty(plan)
+  hill.ann.send(hill.adding("Taxi", "A"))
+  hill.ann.send(hill.adding("Harbor", "B"))
+  hill
+}
+
+// The same people and masts, with these channels and no radios.
+pub fn set_up_empty(permitted: [(Name, Tuning)]) -> Hill {
   engineer = signed_in("admin")
-  for (name, tuning) in plan {
+  for (name, tuning) in permitted {
     engineer.send(Server.channels.add(channels.Details { name, tuning }))
   }
 
   id = engineer.send(Server.masts.add(masts.Details { name: "Hill" }))
   quarry_id = engineer.send(Server.masts.add(masts.Details { name: "Quarry" }))
-  hill = Hill { id, quarry_id, engineer, ann: joined("ann"), bo: joined("bo") }
-  hill.ann.send(hill.adding("Taxi", "A"))
-  hill.ann.send(hill.adding("Harbor", "B"))
-  hill
+  Hill { id, quarry_id, engineer, ann: joined("ann"), bo: joined("bo") }
 }
 
 pub fn Hill.channel(self, name: Str) -> Channel {

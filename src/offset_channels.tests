@@ -1,0 +1,127 @@
+// A plan with offset channels. X overlaps both W and Y, which only touch each other.
+import tasks
+import test_tabs { css }
+import server/scenarios
+import ../share/signals { Tuning, tuned }
+import ./hill { Hill, set_up_empty }
+import ./history
+import ./main { play }
+import ./state { Name }
+import ./survey { Status }
+
+with scenarios
+
+const plan: List<(Name, Tuning)> = [
+  ("W", tuned(453_000, 459_500)),
+  ("X", tuned(453_012, 459_512)),
+  ("Y", tuned(453_025, 459_525)),
+]
+
+fn with_taxi_on_w(more_channels: [(Name, Tuning)] = []) -> Hill {
+  site = set_up_empty(plan + more_channels)
+  site.ann.send(site.adding("Taxi", "W"))
+  site
+}
+
+// The names of the channels that have this status on a mast, from the lowest to the highest.
+fn marked(site: Hill, mast_id: Str, status: Status) -> List<Text> {
+  choices = site.bo.send(Server.survey.of_mast(mast_id, "", "")).choices
+  choices.filter(it => it.status == status).map(it => Text(it.channel.details.name))
+}
+
+test "a channel that overlaps a transmitter is marked as clashing, and isn't suggested"
+    with test_tabs {
+  play(() => {
+    site = with_taxi_on_w()
+    tab = site.bo.open_tab("/")
+    expect tab.texts(css(".room")) == ["1 of 3 channels clean", "3 of 3 channels clean"]
+
+    tab.visit("/masts/{site.id}")
+    tab.click("Try W, in use")
+    expect tab.texts(css(".close-up small")) == ["0 kHz apart, where 25 kHz is needed"]
+    expect tab.texts(css(".suggestions strong")) == ["Y"]
+
+    tab.click("Try X, would clash")
+    expect tab.texts(css(".clashes p")) == [
+      "Taxi and New radio would transmit on overlapping channels, at 453.000 and 453.012 MHz. They need to be 25 kHz apart.",
+    ]
+    expect tab.texts(css(".clashes ul li"))
+      == ["1 Taxi on W transmits · ann", "2 New radio on X also transmits · bo"]
+    expect tab.texts(css(".close-up small")) == ["12 kHz apart, where 25 kHz is needed"]
+    expect tab.texts(css(".suggestions strong")) == ["Y"]
+  })
+}
+
+test "an overlapping transmitter is refused, whichever comes first" {
+  play(() => {
+    site = set_up_empty(plan)
+    (first, second) = each((("Taxi", "W"), ("Bus", "X")), (("Bus", "X"), ("Taxi", "W")))
+    site.ann.send(site.adding(first.0, first.1))
+    expect site.bo.send(site.adding(second.0, second.1)) fails e and e.code == "clash"
+    expect site.saved() == ["{first.0} on {first.1}"]
+  })
+}
+
+test "transmit channels may touch on either side, but not share a kilohertz" {
+  play(() => {
+    site = with_taxi_on_w([
+      ("24 above", tuned(453_024, 459_524)),
+      ("24 below", tuned(452_976, 459_476)),
+      ("25 below", tuned(452_975, 459_475)),
+    ])
+    expect marked(site, site.id, :clash) == ["24 below", "X", "24 above"]
+    expect marked(site, site.id, :clean) == ["25 below", "Y"]
+  })
+}
+
+test "a wide and a narrow transmitter need half of each one's width between them" {
+  play(() => {
+    more_channels: List<(Name, Tuning)> = [
+      ("Wide", tuned(453_000, 459_500, width: 200)),
+      ("105 above", tuned(453_105, 465_000, width: 12)),
+      ("106 above", tuned(453_106, 465_000, width: 12)),
+    ]
+    site = set_up_empty(plan + more_channels)
+    site.ann.send(site.adding("Link", "Wide"))
+    expect marked(site, site.id, :clash) == ["W", "X", "Y", "105 above"]
+    expect marked(site, site.id, :clean) == ["106 above"]
+  })
+}
+
+test "a move or a channel edit that would make transmitters overlap changes nothing" {
+  play(() => {
+    site = with_taxi_on_w()
+    site.bo.send(site.adding("Bus", "Y"))
+    earlier_history = site.bo.send(Server.history.of_mast(site.id, ""))
+    expect site.bo.send(site.moving("Bus", "X")) fails e and e.code == "clash"
+    expect site.edit_channel("Y", it => { it.tuning.width = 26 }) fails e
+      and e.message.ends_with("at 453.000 and 453.025 MHz. They need to be 26 kHz apart.")
+    expect site.saved() == ["Taxi on W", "Bus on Y"]
+    expect site.channel("Y").details.tuning.width == 25
+    expect site.bo.send(Server.history.of_mast(site.id, "")) == earlier_history
+
+    site.bo.send(site.removing("Bus"))
+    site.ann.send(site.moving("Taxi", "X"))
+    expect site.saved() == ["Taxi on X"]
+  })
+}
+
+test "of two overlapping transmitters that are added at once, exactly one is saved" {
+  set_time_limit(2m)
+  play(() => {
+    site = set_up_empty(plan)
+    attempts = [(copy site.ann, site.adding("Taxi", "W")), (copy site.bo, site.adding("Bus", "X"))]
+    replies =
+      simulate(only: [], () => tasks.map_index(2, i => attempts[i].0.post_call(attempts[i].1)))
+    expect replies.count(reply => reply.contains("That would leave a clash on Hill.")) == 1
+    expect site.saved() == [if replies[0].contains("clash") { "Bus on X" } else { "Taxi on W" }]
+  })
+}
+
+test "sharing only a receive frequency is no clash, and nor is an overlap with another mast" {
+  play(() => {
+    site = with_taxi_on_w([("Same receiver", tuned(454_000, 459_500))])
+    expect marked(site, site.id, :clean) == ["Y", "Same receiver"]
+    expect marked(site, site.quarry_id, :clean) == ["W", "X", "Y", "Same receiver"]
+  })
+}
