@@ -147,6 +147,24 @@ pub proof fn clean_means_no_clash(radios: [Tuning]) {
   }
 }
 
+// This counts the spectrum in half kilohertz, since a channel of odd width ends on a half.
+spec fn transmits_in(radio: Tuning, half: Int) -> Bool {
+  2 * radio.transmit.units - radio.width <= half < 2 * radio.transmit.units + radio.width
+}
+
+pub proof fn clean_transmitters_share_nothing(radios: [Tuning], a: Int, b: Int, half: Int) {
+  require is_clean(radios) and are_two(radios, a, b)
+  claim not (transmits_in(radios[a], half) and transmits_in(radios[b], half))
+}
+
+// So transmit channels that only touch are allowed.
+pub proof fn clashing_transmitters_share_something(radios: [Tuning], a: Int, b: Int) {
+  require has_clash(radios, :same_frequency(a, b))
+  claim any half: Int {
+    transmits_in(radios[a], half) and transmits_in(radios[b], half)
+  }
+}
+
 pub proof fn order_makes_no_difference(radios: [Tuning], reordered: [Tuning]) {
   require is_permutation(radios, reordered)
   claim is_clean(radios) == is_clean(reordered)

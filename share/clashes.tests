@@ -66,3 +66,24 @@ test "the mixes that are found are those that trying every kilohertz finds" (
     }
   }
 }
+
+// These often overlap or touch, and their receivers are far from any signal.
+type NarrowWidth = Int where 1 <= it <= 30
+data Neighbor { offset: Offset, width: NarrowWidth }
+
+// A slow model, which lists each half kilohertz that a transmitter fills.
+fn Neighbor.halves(self) -> List<Int> {
+  List.filled_by(2 * @width, step => 2 * @offset - @width + step)
+}
+
+test "each pair of transmitters that shares any spectrum is one clash" (neighbors: [Neighbor; 3]) {
+  radios = neighbors.map(it => tuned(453_000 + it.offset, 470_000, it.width))
+  var sharing = List<Clash>()
+  for (a, b) in [(0, 1), (0, 2), (1, 2)] {
+    is_shared = neighbors[a].halves().any(half => neighbors[b].halves().has(half))
+    expect fits([radios[a]], radios[b]) == not is_shared
+    if is_shared { sharing.push(:same_frequency(a, b)) }
+  }
+
+  expect find(radios) == sharing
+}
