@@ -4,13 +4,13 @@ import ./signals { Band, Tuning, stray }
 pub type Clash =
   // Two transmitters' stray signal reaches a receiver.
   | mix(doubled: Int, other: Int, victim: Int)
-  | direct(source: Int, victim: Int)         // One radio transmits into another's receiver.
-  | same_frequency(first: Int, second: Int)  // Two radios transmit on the same frequency.
+  | direct(source: Int, victim: Int)  // One radio transmits into another's receiver.
+  | overlap(first: Int, second: Int)  // Two radios' transmit channels overlap.
 
 // The two radios that cause it.
 pub fn Clash.pair(self) -> (Int, Int) {
   match self {
-    :mix(a, b, _) | :direct(a, b) | :same_frequency(a, b) => (a, b)
+    :mix(a, b, _) | :direct(a, b) | :overlap(a, b) => (a, b)
   }
 }
 
@@ -19,8 +19,16 @@ pub fn Clash.bands(self, radios: [Tuning]) -> (Band, Band) {
   match self {
     :mix(a, b, victim) => (stray(radios[a], radios[b]), radios[victim].receive_band())
     :direct(a, b) => (radios[a].transmit_band(), radios[b].receive_band())
-    :same_frequency(a, b) => (radios[a].transmit_band(), radios[b].transmit_band())
+    :overlap(a, b) => (radios[a].transmit_band(), radios[b].transmit_band())
   }
+}
+
+// How many kilohertz apart the centers of those bands need to be. A transmitter may touch another,
+// but no signal may touch a receiver.
+pub fn Clash.least_clear(self, radios: [Tuning]) -> Int {
+  (signal, target) = @bands(radios)
+  widths = signal.width + target.width
+  if self is :overlap(_, _) { widths.ceil_div(2) } else { widths / 2 + 1 }
 }
 
 // ## What a clash is
@@ -32,8 +40,9 @@ pub spec fn has_clash(radios: [Tuning], clash: Clash) -> Bool {
       and stray(radios[a], radios[b]).reaches(radios[victim].receive_band())
     :direct(a, b) =>
       are_two(radios, a, b) and radios[a].transmit_band().reaches(radios[b].receive_band())
-    :same_frequency(a, b) =>
-      are_two(radios, a, b) and a < b and radios[a].transmit == radios[b].transmit
+    :overlap(a, b) => are_two(radios, a, b)
+      and a < b
+      and radios[a].transmit_band().overlaps(radios[b].transmit_band())
   }
 }
 
@@ -48,7 +57,7 @@ pub spec fn is_clean(radios: [Tuning]) -> Bool {
 }
 
 spec fn does_no_harm(source: Tuning, other: Tuning, radios: [Tuning]) -> Bool {
-  source.transmit != other.transmit
+  not source.transmit_band().overlaps(other.transmit_band())
     and not source.transmit_band().reaches(other.receive_band())
     and every victim in radios { not stray(source, other).reaches(victim.receive_band()) }
 }
@@ -84,7 +93,7 @@ fn of_pair(radios: [Tuning], a: Int, b: Int) -> List<Clash> {
 
   (source, other) = (radios[a], radios[b])
   var found = List<Clash>()
-  if a < b and source.transmit == other.transmit { found.push(:same_frequency(a, b)) }
+  if a < b and source.transmit_band().overlaps(other.transmit_band()) { found.push(:overlap(a, b)) }
   if source.transmit_band().reaches(other.receive_band()) { found.push(:direct(a, b)) }
 
   signal = stray(source, other)
@@ -119,7 +128,7 @@ fn gets_along(a: Tuning, b: Tuning, victims: [Tuning]) -> Bool {
 // Whether `source` leaves `other` alone, and makes no stray with it that any of `victims` hears.
 fn is_harmless(source: Tuning, other: Tuning, victims: [Tuning]) -> Bool {
   signal = stray(source, other)
-  source.transmit != other.transmit
+  not source.transmit_band().overlaps(other.transmit_band())
     and not source.transmit_band().reaches(other.receive_band())
     and victims.all(victim => not signal.reaches(victim.receive_band()))
 }
@@ -140,7 +149,7 @@ pub proof fn clean_means_no_clash(radios: [Tuning]) {
     prove every a in 0..radios.size {
       every b in 0..radios.size { a == b or does_no_harm(radios[a], radios[b], radios) }
     } by {
-      prove not has_clash(radios, :same_frequency(min(a, b), max(a, b)))
+      prove not has_clash(radios, :overlap(min(a, b), max(a, b)))
       prove not has_clash(radios, :direct(a, b))
       prove every victim in 0..radios.size { not has_clash(radios, :mix(a, b, victim)) }
     }
@@ -159,10 +168,15 @@ pub proof fn clean_transmitters_share_nothing(radios: [Tuning], a: Int, b: Int, 
 
 // So transmit channels that only touch are allowed.
 pub proof fn clashing_transmitters_share_something(radios: [Tuning], a: Int, b: Int) {
-  require has_clash(radios, :same_frequency(a, b))
+  require has_clash(radios, :overlap(a, b))
   claim any half: Int {
     transmits_in(radios[a], half) and transmits_in(radios[b], half)
   }
+
+  // Both have the first half kilohertz of the channel that starts higher.
+  (first, second) = (radios[a], radios[b])
+  start = max(2 * first.transmit.units - first.width, 2 * second.transmit.units - second.width)
+  prove transmits_in(first, start) and transmits_in(second, start)
 }
 
 pub proof fn order_makes_no_difference(radios: [Tuning], reordered: [Tuning]) {

@@ -27,7 +27,25 @@ test "two radios can deafen one of themselves" {
 
 test "a transmitter can't be on another radio's receive or transmit frequency" {
   expect find([taxi, tuned(459_510, 470_000)]) == [:direct(1, 0)]
-  expect find([taxi, taxi]) == [:same_frequency(0, 1)]
+  expect find([taxi, taxi]) == [:overlap(0, 1)]
+}
+
+test "a transmitter may touch another transmitter, but not a receiver" {
+  expect find([taxi, tuned(453_025, 470_000)]).is_empty()
+  expect find([taxi, tuned(459_525, 470_000)]) == [:direct(1, 0)]
+}
+
+test "the distance that a clash asks for is the least that clears it" {
+  (clash, center) = each((Clash.overlap(0, 1), 453_000), (Clash.direct(1, 0), 459_500))
+  (side, width) = (each(-1, 1), each(12, 25, 26))
+  needed = clash.least_clear([taxi, tuned(center, 470_000, width)])
+  expect find([taxi, tuned(center + side * (needed - 1), 470_000, width)]) == [clash]
+  expect find([taxi, tuned(center + side * needed, 470_000, width)]).is_empty()
+}
+
+test "neighboring 12.5 kHz channels overlap once they're rounded outward" {
+  neighbor = tuned(each(453_000, 453_025), 470_000, width: 13)
+  expect find([tuned(453_012, 459_512, width: 14), neighbor]) == [:overlap(0, 1)]
 }
 
 // These are crowded enough that a few radios often clash, and low enough to mix below zero.
@@ -82,7 +100,7 @@ test "each pair of transmitters that shares any spectrum is one clash" (neighbor
   for (a, b) in [(0, 1), (0, 2), (1, 2)] {
     is_shared = neighbors[a].halves().any(half => neighbors[b].halves().has(half))
     expect fits([radios[a]], radios[b]) == not is_shared
-    if is_shared { sharing.push(:same_frequency(a, b)) }
+    if is_shared { sharing.push(:overlap(a, b)) }
   }
 
   expect find(radios) == sharing

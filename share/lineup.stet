@@ -13,7 +13,8 @@ pub fn explain(clash: Clash, radios: [Mounted]) -> Text {
     }
     :direct(_, _) =>
       "{first.name} would transmit at {first.tuning.transmit} MHz and deafen {second.name}."
-    :same_frequency(_, _) =>
-      "{first.name} and {second.name} would both transmit at {first.tuning.transmit} MHz."
+    :overlap(_, _) => "{first.name} and {second.name} would transmit on overlapping channels, "
+      + "at {first.tuning.transmit} and {second.tuning.transmit} MHz. "
+      + "They need to be {clash.least_clear(radios.map(it => it.tuning))} kHz apart."
   }
 }

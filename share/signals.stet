@@ -32,6 +32,11 @@ pub fn Band.reaches(self, other: Band) -> Bool {
   2 * (@center - other.center).abs() <= @width + other.width
 }
 
+// Bands that only touch don't overlap.
+pub fn Band.overlaps(self, other: Band) -> Bool {
+  2 * (@center - other.center).abs() < @width + other.width
+}
+
 spec fn is_in_channel(kilohertz: Int, center: Frequency, width: Width) -> Bool {
   2 * center.units - width <= 2 * kilohertz <= 2 * center.units + width
 }

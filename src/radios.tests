@@ -15,7 +15,10 @@ test "a radio that would be deafened, or would deafen another, is refused by nam
     for (channel, reason) in [
       ("C", "Harbor and Taxi would mix at 459.000 MHz and deafen Ferry."),
       ("F", "Harbor and Ferry would mix at 459.500 MHz and deafen Taxi."),
-      ("A", "Taxi and Ferry would both transmit at 453.000 MHz."),
+      (
+        "A",
+        "Taxi and Ferry would transmit on overlapping channels, at 453.000 and 453.000 MHz. They need to be 25 kHz apart.",
+      ),
     ] {
       expect site.bo.send(site.adding("Ferry", channel)) fails e
         and e.message == "That would leave a clash on Hill. {reason}"

@@ -93,13 +93,15 @@ test "no mast has a clash" {
   expect broken("bo", db => db.radios.put("3", radio("bo", "c"))) == rule
   expect broken("ann", db => db.radios.put("1", Radio { ..radio("ann", "b"), name: "a" })) == rule
   expect broken("eve", db => db.channels.put("b", channel("b", 456_250, 462_750))) == rule
+  expect broken("eve", db => db.channels.put("b", channel("b", 453_024, 462_500))) == rule
+  expect broken("eve", db => db.channels.put("b", channel("b", 453_025, 462_500))) == ""
 }
 
 test "a mast holds sixty radios" {
   (total, refusal) = each((60, ""), (61, "This mast can't take any more radios."))
   expect refusal == broken("eve", db => {
     for number in 3..=total {
-      db.channels.put("{number}", channel("{number}", 900_000 + number, 950_000))
+      db.channels.put("{number}", channel("{number}", 900_000 + 25 * number, 950_000))
       db.radios.put("{number}", radio("eve", "{number}"))
     }
   })

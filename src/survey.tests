@@ -32,7 +32,7 @@ test "a radio that's moving is left out of the check, and isn't offered its own 
     site = set_up()
     asking = Server.survey.of_mast(site.id, site.channel("B").id, site.radio("Taxi").radio.id)
     trial = site.ann.send(asking).trial else never
-    expect trial.position == 0 and trial.clashes == [:same_frequency(0, 1)]
+    expect trial.position == 0 and trial.clashes == [:overlap(0, 1)]
     expect trial.suggestions.map(it => it.details.name) == ["E", "D", "F", "C", "V"]
     expect site.bo.send(asking).moving is none
   })

@@ -43,6 +43,6 @@ fn parts(clash: Clash) -> List<(Int, Text)> {
       (victim, "is deafened"),
     ]
     :direct(source, victim) => [(source, "transmits"), (victim, "is deafened")]
-    :same_frequency(first, second) => [(first, "transmits"), (second, "also transmits")]
+    :overlap(first, second) => [(first, "transmits"), (second, "also transmits")]
   }
 }

@@ -7,7 +7,7 @@ import ./frequency_line { Mark }
 pub view CloseUp(clash: Clash, tunings: [Tuning], on.show: Span) {
   (signal, target) = clash.bands(tunings)
   span = spectrum.covering([signal, target]) else panic("there are two bands")
-  least_clear = (signal.width + target.width) / 2 + 1
+  least_clear = clash.least_clear(tunings)
 
   <button
     type="button"

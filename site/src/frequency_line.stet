@@ -187,7 +187,7 @@ view ClashLines(clash: Clash, tunings: [Tuning], span: Span) {
         y1={Lane.transmit.top}
         y2={Lane.receive.top + mark_height}
       />
-      :same_frequency(_, _) => <line
+      :overlap(_, _) => <line
         class="hit"
         x1="{x}%"
         x2="{x}%"
