@@ -27,6 +27,13 @@ pub fn channel_bands(radios: [Tuning]) -> List<Band> {
   radios.map(it => it.transmit_band()) + radios.map(it => it.receive_band())
 }
 
+// The middle of the stretch that two overlapping bands share.
+pub fn middle_of_overlap(a: Band, b: Band) -> Int {
+  twice_low = max(2 * a.center - a.width, 2 * b.center - b.width)
+  twice_high = min(2 * a.center + a.width, 2 * b.center + b.width)
+  (twice_low + twice_high) / 4
+}
+
 pub fn around(center: Int, size: Int) -> Span {
   kept_size = size.clamp(narrowest_span, 400_000_000)
   low = max(0, center - kept_size / 2)

@@ -2,7 +2,8 @@
 // the line starts at 452.020 MHz and is 11,460 kHz long.
 import test_tabs { BrowserTab, css }
 import server/scenarios
-import ./hill { set_up }
+import ../share/signals { tuned }
+import ./hill { set_up, set_up_empty }
 import ./main { play }
 
 with scenarios, test_tabs
@@ -72,9 +73,30 @@ test "a close-up gives a clash's sum and its overlap, and zooms the line to it" 
     expect tab.attribute(css(".signal"), "x") == "31.250%"
       and tab.attribute(css(".signal"), "width") == "37.500%"
     expect tab.attribute(css(".target"), "x") == "63.750%"
+    expect tab.count(css(".target.is-transmit")) == 0
     tab.click(css(".close-up"))
     expect tab.attribute(css(".line .is-clash"), "width") == "37.500%"
     expect (tab.attribute(css(".line .hit"), "x1") else "").starts_with("50")
+  })
+}
+
+test "two transmitters' clash is marked where they overlap, whichever came first" {
+  play(() => {
+    site = set_up_empty([
+      ("Wide", tuned(453_000, 459_500, width: 200)),
+      ("Narrow", tuned(453_102, 465_000, width: 12)),
+    ])
+    (first, second, signal_x, target_x) =
+      each(("Wide", "Narrow", "29.167%", "70.000%"), ("Narrow", "Wide", "70.000%", "29.167%"))
+    site.ann.send(site.adding("Link", first))
+    tab = site.bo.open_tab("/masts/{site.id}")
+    tab.click("Try {second}, would clash")
+
+    // The close-up shows 480 kHz, from 452.760 MHz. The two share 453.096 to 453.100 MHz.
+    expect tab.attribute(css(".signal"), "x") == signal_x
+    expect tab.attribute(css(".target.is-transmit"), "x") == target_x
+    tab.click(css(".close-up"))
+    expect (tab.attribute(css(".line .hit"), "x1") else "").starts_with("70.41")
   })
 }
 

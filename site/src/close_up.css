@@ -2,4 +2,5 @@
 svg { flex: 1; width: 7rem; height: 36px; border-bottom: 1px solid var(--muted-foreground) }
 small { display: block; font-variant-numeric: tabular-nums }
 .target { fill: var(--receive); fill-opacity: .35; stroke: var(--receive) }
+.target.is-transmit { fill: var(--transmit); stroke: var(--transmit) }
 .signal { fill: var(--clash); fill-opacity: .4; stroke: var(--clash) }

@@ -164,7 +164,10 @@ view Tags(lane: Lane, site: Survey, span: Span, pixels: Int) {
 
 // Joins the transmitters behind a clash to their signal, and that to what it lands on.
 view ClashLines(clash: Clash, tunings: [Tuning], span: Span) {
-  x = span.percent_at(clash.bands(tunings).0.center)
+  (signal, target) = clash.bands(tunings)
+  x = span.percent_at(
+    if clash is :overlap(_, _) { spectrum.middle_of_overlap(signal, target) } else { signal.center }
+  )
   below_transmitters = Lane.transmit.top + mark_height
 
   <g class="clash-lines">
