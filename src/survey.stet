@@ -106,6 +106,15 @@ fn with_trial(
 }
 
 fn choices_for(plan: [Channel], ids_in_use: [Text], staying: [Tuning]) -> List<Choice> {
+  // A channel is marked clean just when it's unused and would create no clash.
+  claim if clashes.is_clean(staying) {
+    every choice in result {
+      (choice.status is :clean)
+        == (not ids_in_use.has(choice.channel.id)
+          and clashes.is_clean(staying + [choice.channel.details.tuning]))
+    }
+  }
+
   plan
     .filter(channel => channel.details.is_permitted)
     .map(channel => Choice { channel, status: status_of(channel, ids_in_use, staying) })
