@@ -1,8 +1,10 @@
 // A plan with offset channels. X overlaps both W and Y, which only touch each other.
+import calls { Edit }
 import tasks
 import test_tabs { css }
 import server/scenarios
 import ../share/signals { Tuning, tuned }
+import ./channels
 import ./hill { Hill, set_up_empty }
 import ./history
 import ./main { play }
@@ -115,6 +117,25 @@ test "of two overlapping transmitters that are added at once, exactly one is sav
       simulate(only: [], () => tasks.map_index(2, i => attempts[i].0.post_call(attempts[i].1)))
     expect replies.count(reply => reply.contains("That would leave a clash on Hill.")) == 1
     expect site.saved() == [if replies[0].contains("clash") { "Bus on X" } else { "Taxi on W" }]
+  })
+}
+
+test "of a move and a channel edit at once that would overlap together, exactly one is saved" {
+  set_time_limit(2m)
+  play(() => {
+    site = with_taxi_on_w([("Far", tuned(454_000, 460_500))])
+    site.bo.send(site.adding("Bus", "Far"))
+    channel = site.channel("W")
+    wider = channels.Details { ..channel.details, tuning: tuned(453_000, 459_500, width: 26) }
+    widening = Server.channels.update(channel.id, Edit.of(channel.details, wider))
+    moving = site.moving("Bus", "Y")
+    replies = simulate(only: [], () => tasks.map_index(2, i => {
+      if i == 0 { site.bo.post_call(moving) } else { site.engineer.post_call(widening) }
+    }))
+
+    expect replies.count(reply => reply.contains("That would leave a clash on Hill.")) == 1
+    (bus, width) = if replies[0].contains("clash") { ("Bus on Far", 26) } else { ("Bus on Y", 25) }
+    expect site.saved() == ["Taxi on W", bus] and site.channel("W").details.tuning.width == width
   })
 }
 

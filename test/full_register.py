@@ -83,6 +83,17 @@ def check_race(plan):
         assert len(refusals) == 3 and all("leave a clash" in it for it in refusals), refusals
 
 
+def check_widest_channel(mast_id, unused):
+    """Widens a channel in the middle of a full mast's, so that it overlaps most of them."""
+    wide = unused["details"] | {"tuning": {"transmit": 411, "receive": 2000, "width": 20000}}
+    call("channels/remove", seen=unused)
+    call("channels/add", details=wide)
+    [channel] = [it["channel"] for it in call("channels/list") if it["channel"]["details"] == wide]
+    survey = timed("survey/of_mast", id=mast_id, channel_id=channel["id"], moving_id="")
+    covered = [it for it in survey["lineup"][:60] if 401 <= it["tuning"]["transmit"] <= 421]
+    assert len(survey["trial"]["clashes"]) == len(covered) >= 50
+
+
 def check_full_register(plan):
     mast_ids = [fill_mast(f"Mast {number}", plan) for number in range(20)]
     summaries = timed("survey/of_all_masts")
@@ -90,6 +101,7 @@ def check_full_register(plan):
     survey = timed("survey/of_mast", id=mast_ids[0], channel_id=plan[1]["id"], moving_id="")
     assert len(survey["choices"]) == 1000 and survey["trial"]["clashes"] == []
     assert len(timed("radios/list")) == 1200
+    check_widest_channel(mast_ids[0], plan[451])
 
 
 def main():
