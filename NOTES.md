@@ -1,7 +1,10 @@
 # Notes
 
 ## Open questions
-The brief leaves these open. Each has the answer that the app gives today.
+None.
+
+## Settled questions
+The brief left these open, and the owner has confirmed each answer.
 
 1. **Whose "full width" counts?** All three channels'. A stray signal is as wide as twice the doubled transmitter's channel plus the other's, and it clashes if any of it reaches a receiver's channel, even just at the edge. For three 25 kHz channels, that's within 50 kHz of the receive frequency. Counting only the receiver's width would allow more channels, and miss some real interference.
 2. **Is a stray signal the only kind of clash?** No. It would be harmful to call a channel clean when it transmits straight into another radio's receiver, or when its transmit channel overlaps another radio's, so those are clashes too. Transmit channels overlap when their frequencies are less than half the sum of their widths apart. Those that only touch are allowed, though a transmitter that touches a receiver's channel clashes. Sharing only a receive frequency is no clash.

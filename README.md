@@ -8,6 +8,8 @@ A channel register for shared radio masts. Two transmitters can make a stray sig
 
 [NOTES.md](NOTES.md) says exactly what counts as a clash, and who may do what.
 
+Two radios on a mast also clash if their transmit channels overlap, though they may touch. Frequencies are whole kilohertz, so a 12.5 kHz channel has to be rounded outward: enter 453.0125 MHz as 453.012 MHz and 14 kHz wide. **Neighboring 12.5 kHz channels overlap once they're rounded that way, so they can't share a mast.**
+
 ## Starting it
 
     ADMIN_EMAIL=you@example.com ADMIN_PASSWORD=choose-a-long-one stet run --watch
@@ -24,9 +26,10 @@ Start reading at share/signals.stet and share/clashes.stet, which say what a cla
 
 About the arithmetic, for any radios at all:
 - If any kilohertz of one transmitter's channel mixes with any of another's and lands in a receiver's channel, that's a clash.
+- No two transmitters on a clean mast share any part of their channels, and two are only said to overlap if they do share some.
 - The search reports every clash that there is, and no others.
 - Whether a mast is clean doesn't depend on the order of its radios, and removing one leaves it clean.
-- Given a clean mast's radios, each suggested channel is permitted and creates no clash. A clean channel is only left out for five that are at least as near. Handing that function the right radios and channels is only tested.
+- Given a clean mast's radios, each suggested channel is permitted and creates no clash. A clean channel is only left out for five that are at least as near. An unused channel is marked clean on a mast's screen just when it would create no clash. Handing those functions the right radios and channels is only tested, as is the count on a mast's card.
 
 About every change that the server can make, trusting Stet's store:
 - No addition, move or channel edit is saved if it leaves a clash on a mast that it affects. Each of them checks that on every call, inside its transaction, and the proof is that none skips the check. Gathering a mast's radios for the check is only tested.
@@ -42,8 +45,8 @@ Only one function can open a private note, and it's proved to give nothing to an
 - That clean additions are accepted, and that of two which race, just one is. Other scenes cover lost replies, restarts, stale screens and direct calls by the wrong person.
 - That a note belongs to its radio's installer, that history isn't rewritten, and that a mast isn't overfilled. These are also checked on every change.
 - That no reply to another installer depends on a note.
-- Everything on the page, including the drawing and the wording of a clash.
-- The limits. test/full_register.py runs the built server with 1,000 channels and 20 masts of 60 radios. There a trial took about 0.05 s, and the list of masts about 0.6 s, since it checks every channel on every mast.
+- Everything on the page, including the drawing and the wording of a clash, and the distance that it says is needed.
+- The limits. test/full_register.py runs the built server with 1,000 channels and 20 masts of 60 radios. There a trial took about 0.05 s, and the list of masts 0.6 to 0.8 s, since it checks every channel on every mast.
 
 The app knows nothing of power, filters, harmonics or mixes of three transmitters, so "clean" means only what NOTES.md says.
 
