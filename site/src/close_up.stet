@@ -16,7 +16,14 @@ pub view CloseUp(clash: Clash, tunings: [Tuning], on.show: Span) {
     on.click={on.show(span)}
   >
     <svg aria-hidden="true">
-      <Mark class="target" class.is-transmit={clash is :overlap(_, _)} band={target} span={span} y="1" height="34"/>
+      <Mark
+        class="target"
+        class.is-transmit={clash is :overlap(_, _)}
+        band={target}
+        span={span}
+        y="1"
+        height="34"
+      />
       <Mark class="signal" band={signal} span={span} y="14" height="21"/>
     </svg>
     <span>
