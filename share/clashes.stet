@@ -16,6 +16,10 @@ pub fn Clash.pair(self) -> (Int, Int) {
 
 // The signal that does the harm, and the band that it lands on.
 pub fn Clash.bands(self, radios: [Tuning]) -> (Band, Band) {
+  claim if has_clash(radios, self) {
+    (result.0.center - result.1.center).abs() == distance(radios, self)
+  }
+
   match self {
     :mix(a, b, victim) => (stray(radios[a], radios[b]), radios[victim].receive_band())
     :direct(a, b) => (radios[a].transmit_band(), radios[b].receive_band())
@@ -187,4 +191,25 @@ pub proof fn order_makes_no_difference(radios: [Tuning], reordered: [Tuning]) {
 pub proof fn removing_a_radio_is_safe(radios: [Tuning], at: Int) {
   require is_clean(radios) and 0 <= at < radios.size
   claim is_clean(radios[..at] + radios[at + 1..])
+}
+
+// The distance that a clash asks for is just what decides it. So it's more than the two have now,
+// it's enough to clear the clash, and a kilohertz less isn't. `retuned` is the same radios on any
+// other frequencies.
+pub proof fn least_clear_is_exact(radios: [Tuning], clash: Clash, retuned: [Tuning]) {
+  require has_clash(radios, clash)
+  require retuned.size == radios.size
+    and every at, radio in radios { retuned[at].width == radio.width }
+  claim has_clash(retuned, clash) == (distance(retuned, clash) < clash.least_clear(radios))
+}
+
+// How many kilohertz the harmful signal is from the frequency that it harms.
+spec fn distance(radios: [Tuning], clash: Clash) -> Int {
+  match clash {
+    :mix(a, b, victim) => (
+      (2 * radios[a].transmit.units - radios[b].transmit.units).abs() - radios[victim].receive.units
+    ).abs()
+    :direct(a, b) => (radios[a].transmit.units - radios[b].receive.units).abs()
+    :overlap(a, b) => (radios[a].transmit.units - radios[b].transmit.units).abs()
+  }
 }

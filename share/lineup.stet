@@ -5,6 +5,13 @@ import ./signals { Megahertz, Tuning, stray }
 pub data Mounted { name: Text, installer: Text, channel: Text, tuning: Tuning }
 
 pub fn explain(clash: Clash, radios: [Mounted]) -> Text {
+  // Two transmitters are told to be half the sum of their widths apart, rounded up.
+  claim if clash is :overlap(a, b) {
+    result.ends_with(
+      "They need to be {(radios[a].tuning.width + radios[b].tuning.width + 1) / 2} kHz apart."
+    )
+  }
+
   (first, second) = (radios[clash.pair().0], radios[clash.pair().1])
   match clash {
     :mix(_, _, victim) => {

@@ -56,3 +56,49 @@ pub proof fn no_kilohertz_is_missed(
     or is_in_channel(b - 2 * a, victim.receive, victim.width)
   claim stray(doubled, other).reaches(victim.receive_band())
 }
+
+// This counts in half kilohertz, since a channel of odd width ends on a half. The edges count.
+spec fn has_point(center: Frequency, width: Width, half: Int) -> Bool {
+  2 * center.units - width <= half <= 2 * center.units + width
+}
+
+// Whether the point `a` of one transmitter and `b` of the other mix into the victim's channel.
+spec fn mix_into(doubled: Tuning, other: Tuning, victim: Tuning, a: Int, b: Int) -> Bool {
+  has_point(doubled.transmit, doubled.width, a)
+    and has_point(other.transmit, other.width, b)
+    and has_point(victim.receive, victim.width, (2 * a - b).abs())
+}
+
+// A stray signal is exactly as wide as the mixes that its two channels can make.
+pub proof fn stray_is_exact(doubled: Tuning, other: Tuning, victim: Tuning) {
+  claim stray(doubled, other).reaches(victim.receive_band()) == any a: Int {
+    any b: Int { mix_into(doubled, other, victim, a, b) }
+  }
+
+  if stray(doubled, other).reaches(victim.receive_band()) {
+    // Of all the mixes, take the one that's nearest to the middle of the victim's channel.
+    middle = 4 * doubled.transmit.units - 2 * other.transmit.units
+    spread = 2 * doubled.width + other.width
+    target = if middle < 0 { -2 * victim.receive.units } else { 2 * victim.receive.units }
+    mix = max(middle - spread, min(target, middle + spread))
+    a = min(
+      2 * doubled.transmit.units + doubled.width,
+      (mix + 2 * other.transmit.units + other.width).floor_div(2),
+    )
+    prove mix_into(doubled, other, victim, a, 2 * a - mix)
+  }
+}
+
+// A transmitter reaches a receiver just when their channels have a point in common.
+pub proof fn direct_hit_is_exact(source: Tuning, victim: Tuning) {
+  claim source.transmit_band().reaches(victim.receive_band()) == any half: Int {
+    has_point(source.transmit, source.width, half) and has_point(victim.receive, victim.width, half)
+  }
+
+  // If they have any, they have the first point of the channel that starts higher.
+  start = max(2 * source.transmit.units - source.width, 2 * victim.receive.units - victim.width)
+  prove if source.transmit_band().reaches(victim.receive_band()) {
+    has_point(source.transmit, source.width, start)
+      and has_point(victim.receive, victim.width, start)
+  }
+}
