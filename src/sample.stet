@@ -6,8 +6,8 @@ import ../share/signals { Tuning }
 import ./access
 import ./channels { Series }
 import ./history
-import ./mast_check
 import ./state { Mast, Name, Radio, State }
+import ./validity { is_valid }
 
 const plan: List<Series> = [
   Series {
@@ -72,11 +72,11 @@ fn add_radio(edit db: State, edit tx: Tx, mast_id: Str, name: Name, channel_name
 }
 
 fn check_every_mast(db: State) {
-  claim if succeeds {
-    every id: Text {
-      if db.radios.row(id) is some(radio) { db.is_clean(radio.mast_id) }
-    }
+  claim every id: Text {
+    if db.radios.row(id) is some(radio) { db.is_clean(radio.mast_id) }
   }
 
-  for radio in db.radios.all().values() { mast_check.refuse_clashes(db, radio.mast_id) }
+  claim is_valid(db)
+
+  if not db.all_rows_pass() { panic("the sample has no clash") }
 }

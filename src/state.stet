@@ -8,6 +8,7 @@ import server/store
 import ../share/clashes
 import ../share/signals { Tuning }
 import ./roles { Role }
+import ./validity { has_no_clash, is_valid, tunings_on }
 
 // A form shows the message that follows each `where`.
 pub type UserName = Text
@@ -86,10 +87,26 @@ pub State is store.Tables
 
 // These are in the order that they were added.
 pub fn State.radios_on(self, mast_id: Str) -> List<(Text, Radio)> {
+  // It has every radio that's on the mast, just once, and no others.
+  claim every (id, radio) in result { @radios.row(id) == radio and radio.mast_id == mast_id }
+  claim every id: Text {
+    if @radios.row(id) is some(radio) and radio.mast_id == mast_id {
+      any i in 0..result.size { result[i].0 == id }
+    }
+  }
+
+  claim every i in 0..result.size {
+    every j in 0..i { result[i].0 != result[j].0 }
+  }
+
   @radios.all_with_key(it => it.mast, mast_id).to_list()
 }
 
 pub fn State.radios_using(self, channel_id: Str) -> List<Radio> {
+  claim every id: Text {
+    if @radios.row(id) is some(radio) and radio.channel_id == channel_id { result.has(radio) }
+  }
+
   @radios.all_with_key(it => it.channel, channel_id).values()
 }
 
@@ -98,7 +115,21 @@ pub fn State.channel_of(self, radio: Radio) -> Channel {
 }
 
 pub fn State.is_clean(self, mast_id: Str) -> Bool {
-  clashes.find(@radios_on(mast_id).map(((_, radio)) => @channel_of(radio).tuning)).is_empty()
+  claim result == has_no_clash(tunings_on(self, mast_id))
+
+  radios = @radios_on(mast_id)
+  tunings = radios.map(((_, radio)) => @channel_of(radio).tuning)
+  proof validity.list_decides(tunings_on(self, mast_id), radios.map(((id, _)) => id), tunings)
+  proof clashes.clean_means_no_clash(tunings)
+  clashes.find(tunings).is_empty()
+}
+
+// This reads the whole register, so it's too slow for every change.
+pub fn State.all_rows_pass(self) -> Bool {
+  claim result == is_valid(self)
+
+  @radios.all().values().all(it => @masts.has(it.mast_id) and @channels.has(it.channel_id))
+    and @masts.all().keys().all(id => @is_clean(id))
 }
 
 pub const database = saved_state.Database<State>.new()
@@ -209,6 +240,16 @@ pub State is saved_state.Stored {
       )
     kept_clean = checks.keeps_rule("no mast has a clash", are_clean)
     proved require kept_clean
+
+    // At a start, `before` is empty. The prover needs a plain walk to vouch for the stored rows.
+    checks.guard_rule(
+      "the whole register is valid",
+      before.masts.size() > 0 or after.all_rows_pass(),
+    )
+
+    // This would fail if a change and the rules above both overlooked a radio or a mast.
+    proof validity.other_masts_stay_clean(before, after)
+    proved require if is_valid(before) and checks.have_passed() { is_valid(after) }
   }
 }
 

@@ -35,7 +35,11 @@ fn note_of(owner: Str) -> Private<Note> { Private(owner, Note { text: "Rack 4" }
 
 // Returns the name of the rule that the edit breaks, or "". Only Eve is an engineer.
 fn broken(user_id: Str, make_edit: fn(edit State)) -> Text {
-  (before, role) = (sample_state(), if user_id == "eve" { Role.engineer } else { Role.installer })
+  broken_from(sample_state(), user_id, make_edit)
+}
+
+fn broken_from(before: State, user_id: Str, make_edit: fn(edit State)) -> Text {
+  role = if user_id == "eve" { Role.engineer } else { Role.installer }
   var after = copy before, tx = saved_state.fake_tx(user_id, Moment.epoch(), role.rank())
   make_edit(edit after)
   saved_state.run_rules(before, after, edit tx)
@@ -95,6 +99,28 @@ test "no mast has a clash" {
   expect broken("eve", db => db.channels.put("b", channel("b", 456_250, 462_750))) == rule
   expect broken("eve", db => db.channels.put("b", channel("b", 453_024, 462_500))) == rule
   expect broken("eve", db => db.channels.put("b", channel("b", 453_025, 462_500))) == ""
+}
+
+test "an edit to a channel is checked on each mast that uses it" {
+  (receive, refusal) = each((459_000, "no mast has a clash"), (459_100, ""))
+  var before = sample_state()
+  before.radios.insert(each("3", "5"), radio("bo", "d", mast_id: "quarry"))
+  before.radios.insert("4", radio("bo", "d"))
+  retuned = channel("d", 452_700, receive)
+  expect broken_from(before, "eve", db => db.channels.put("d", retuned)) == refusal
+}
+
+test "the whole register is valid" {
+  var db = sample_state()
+  expect db.all_rows_pass()
+  db.radios.put("3", each(radio("bo", "c"), radio("bo", "z"), radio("bo", "d", mast_id: "z")))
+  expect not db.all_rows_pass()
+}
+
+test "while there are no masts, even rows that haven't changed are checked" {
+  var db = State {}
+  db.radios.insert("1", radio("ann", "a"))
+  expect broken_from(db, "eve", _ => {}) == "the whole register is valid"
 }
 
 test "a mast holds sixty radios" {

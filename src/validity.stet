@@ -1,0 +1,126 @@
+// What's always true of the saved register. It's stated over the rows themselves and uses no index,
+// so a mistake in how the code gathers a mast's radios can't change its meaning.
+import ../share/clashes
+import ../share/signals { Tuning, stray }
+import ./state { State }
+
+pub spec fn is_valid(db: State) -> Bool {
+  all_are_listed(db) and every mast_id: Text { has_no_clash(tunings_on(db, mast_id)) }
+}
+
+pub proof fn new_register_is_valid() { claim is_valid(State {}) }
+
+pub spec fn all_are_listed(db: State) -> Bool {
+  every id: Text {
+    if db.radios.row(id) is some(radio) {
+      db.masts.row(radio.mast_id) is not none and db.channels.row(radio.channel_id) is not none
+    }
+  }
+}
+
+// The tuning of each radio on a mast, by the radio's id.
+pub spec fn tunings_on(db: State, mast_id: Str) -> SpecMap<Text, Tuning> {
+  opaque
+
+  claim every id: Text { result.get(id) == tuning_on(db, mast_id, id) }
+
+  tunings_among(db, mast_id, db.radios.contents().keys())
+}
+
+spec fn tunings_among(db: State, mast_id: Str, ids: [Text]) -> SpecMap<Text, Tuning> {
+  claim every id: Text {
+    result.get(id) == if ids.has(id) { tuning_on(db, mast_id, id) } else { none }
+  }
+
+  last = ids.last() else return SpecMap<Text, Tuning>()
+  others = tunings_among(db, mast_id, ids[..ids.size - 1])
+  if tuning_on(db, mast_id, last) is some(tuning) {
+    others.with_entry(last, tuning)
+  } else {
+    others
+  }
+}
+
+spec fn tuning_on(db: State, mast_id: Str, radio_id: Str) -> Tuning? {
+  radio = try db.radios.row(radio_id)
+  if radio.mast_id == mast_id { db.channels.row(radio.channel_id)?.tuning } else { none }
+}
+
+pub spec fn has_no_clash(mast: SpecMap<Text, Tuning>) -> Bool {
+  opaque
+
+  every a: Text {
+    every b: Text {
+      every victim: Text {
+        a == b or not would_clash(mast.get(a), mast.get(b), mast.get(victim))
+      }
+    }
+  }
+}
+
+spec fn would_clash(first: Tuning?, second: Tuning?, third: Tuning?) -> Bool {
+  (some(source), some(other), some(victim)) = (first, second, third) else return false
+  source.transmit_band().overlaps(other.transmit_band())
+    or source.transmit_band().reaches(other.receive_band())
+    or stray(source, other).reaches(victim.receive_band())
+}
+
+// ## From rows to lists
+
+// Whether two lists have the id and the tuning of each of the mast's radios, just once.
+pub spec fn lists_all(mast: SpecMap<Text, Tuning>, ids: [Text], tunings: [Tuning]) -> Bool {
+  ids.size == tunings.size
+    and every at, id in ids { mast.get(id) == tunings[at] }
+    and every at, id in ids {
+      every earlier in 0..at { ids[earlier] != id }
+    }
+    and every id: Text { mast.get(id) is none or ids.has(id) }
+}
+
+pub proof fn list_decides(mast: SpecMap<Text, Tuning>, ids: [Text], tunings: [Tuning]) {
+  require lists_all(mast, ids, tunings)
+  claim clashes.is_clean(tunings) == has_no_clash(mast)
+
+  if has_no_clash(mast) {
+    prove every a in 0..ids.size {
+      every b in 0..ids.size {
+        every victim in 0..ids.size {
+          a == b or not would_clash(tunings[a], tunings[b], tunings[victim])
+        }
+      }
+    } by {
+      prove a == b or not would_clash(mast.get(ids[a]), mast.get(ids[b]), mast.get(ids[victim]))
+    }
+  }
+}
+
+// ## From one state to the next
+
+// A mast can only gain a clash if one of its radios is new there, or has a new tuning.
+pub spec fn changed_masts_are_clean(before: State, after: State) -> Bool {
+  every id: Text {
+    if after.radios.row(id) is some(radio) {
+      tuning_on(after, radio.mast_id, id) == tuning_on(before, radio.mast_id, id)
+        or has_no_clash(tunings_on(after, radio.mast_id))
+    }
+  }
+}
+
+pub proof fn other_masts_stay_clean(before: State, after: State) {
+  claim if is_valid(before) and all_are_listed(after) and changed_masts_are_clean(before, after) {
+    is_valid(after)
+  }
+
+  if is_valid(before) and changed_masts_are_clean(before, after) {
+    prove every mast_id: Text { has_no_clash(tunings_on(after, mast_id)) } by {
+      part_is_clean(tunings_on(after, mast_id), tunings_on(before, mast_id))
+    }
+  }
+}
+
+pub proof fn part_is_clean(part: SpecMap<Text, Tuning>, whole: SpecMap<Text, Tuning>) {
+  claim if has_no_clash(whole)
+      and every id: Text { part.get(id) is none or part.get(id) == whole.get(id) } {
+    has_no_clash(part)
+  }
+}
