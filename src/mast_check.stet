@@ -1,4 +1,4 @@
-// The check that ends every change to what's on a mast. Changes are made one at a time, so it sees
+// The checks that end every change to what's on a mast. Changes are made one at a time, so they see
 // any radio that was added a moment earlier, and a refusal undoes the whole change.
 import calls
 import ../share/clashes
@@ -21,6 +21,14 @@ pub fn refuse_clashes(db: State, mast_id: Str) {
 
   if not db.is_clean(mast_id) {
     fail calls.invalid(first_clash(db, mast_id)).with_code("clash")
+  }
+}
+
+pub fn refuse_overfilling(db: State, mast_id: Str) {
+  claim succeeds == (db.radios.rows_with(it => it.mast, mast_id).size() <= 60)
+
+  if db.radios.count_by(it => it.mast, mast_id) > state.max_radios_on_mast {
+    fail calls.invalid("This mast can't take any more radios.")
   }
 }
 

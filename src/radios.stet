@@ -70,6 +70,7 @@ export mutation add(
   db.notes.insert(id, Private(user.id, Note { text: details.note }))
   history.record(edit db, edit tx, radio, :added(db.channel_of(radio).name))
   mast_check.refuse_clashes(db, mast_id)
+  mast_check.refuse_overfilling(db, mast_id)
 }
 
 export mutation move(

@@ -137,3 +137,23 @@ test "a mast or a channel can't be removed while a radio uses it" {
       and e.message.contains("Radios still use")
   })
 }
+
+test "a full mast refuses another radio and says why, but its radios can still move" {
+  set_time_limit(2m)
+  play(() => {
+    site = hill.set_up_empty([])
+    series = channels.Series { prefix: "", count: 61, spacing: 25, first: tuned(400_000, 900_000) }
+    site.engineer.send(Server.channels.add_series(series))
+    for listed in site.bo.send(Server.channels.list())[..60] {
+      details = Details { name: listed.channel.details.name }
+      site.ann.send(Server.radios.add(site.id, Seen.of(listed.channel), details))
+    }
+
+    expect site.bo.send(site.adding("Ferry", "61")) fails e
+      and e.message == "This mast can't take any more radios."
+    site.ann.send(site.moving("1", "61"))
+    site.ann.send(site.removing("2"))
+    site.bo.send(site.adding("Ferry", "1"))
+    expect site.saved().size == 60
+  })
+}

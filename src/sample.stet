@@ -6,6 +6,7 @@ import ../share/signals { Tuning }
 import ./access
 import ./channels { Series }
 import ./history
+import ./mast_check
 import ./state { Mast, Name, Radio, State }
 import ./validity { is_valid }
 
@@ -77,6 +78,14 @@ fn check_every_mast(db: State) {
   }
 
   claim is_valid(db)
+  claim if succeeds {
+    every id: Text {
+      if db.radios.row(id) is some(radio) {
+        db.radios.rows_with(it => it.mast, radio.mast_id).size() <= 60
+      }
+    }
+  }
 
   if not db.all_rows_pass() { panic("the sample has no clash") }
+  for radio in db.radios.all().values() { mast_check.refuse_overfilling(db, radio.mast_id) }
 }

@@ -130,6 +130,7 @@ pub fn State.all_rows_pass(self) -> Bool {
 
   @radios.all().values().all(it => @masts.has(it.mast_id) and @channels.has(it.channel_id))
     and @masts.all().keys().all(id => @is_clean(id))
+    and @notes.all().to_list().all(((id, note)) => @radios.get(id)?.installer_id == note.owner)
 }
 
 pub const database = saved_state.Database<State>.new()
@@ -153,7 +154,7 @@ pub State is saved_state.Stored {
   // This runs after every change. If a rule is broken, nothing is saved. The proved rules are
   // written out here, since the prover only follows them through a loop when they are.
   fn rules(before: State, after: State, edit tx: saved_state.Tx) {
-    State { names, masts, channels, radios, notes: _, history: _ } = after
+    State { names, masts, channels, radios, notes: _, history } = after
     is_engineer = tx.role >= Role.engineer.rank()
 
     only_own_name = names.all_changes(before.names, (member_id, _, _) => member_id == tx.user_id)
@@ -185,6 +186,11 @@ pub State is saved_state.Stored {
       notes_follow_radios,
     )
 
+    // This proof needs to know that each note was its radio's installer's beforehand.
+    if not tx.skips_proof {
+      proved require if is_valid(before) { notes_follow_radios }
+    }
+
     is_permitted = radios.all_new_values(
       before.radios,
       radio => radio.channel_id,
@@ -193,19 +199,24 @@ pub State is saved_state.Stored {
     kept_permitted = tx.keeps_rule("no radio is put on a withdrawn channel", is_permitted)
     proved require kept_permitted
 
-    history_is_fixed = history_only_grows(before, after, tx.user_id)
-    tx.guard_rule("a mast's history is never rewritten or forged", history_is_fixed)
+    history_is_fixed = history.all_changes(before.history, (key, old_event, new_event) => {
+      if old_event is none {
+        new_event?.user_id == tx.user_id
+      } else {
+        new_event is none and not masts.has(key.0)
+      }
+    })
+
+    kept_history = tx.keeps_rule("a mast's history is never rewritten or forged", history_is_fixed)
+    proved require kept_history
 
     has_room = radios.all_new_values(
       before.radios,
       radio => radio.mast_id,
       id => radios.count_by(it => it.mast, id) <= max_radios_on_mast,
     )
-    tx.guard_rule(
-      "a mast isn't overfilled",
-      has_room,
-      message: "This mast can't take any more radios.",
-    )
+    kept_room = tx.keeps_rule("a mast isn't overfilled", has_room)
+    proved require kept_room
   }
 
   // These are true of all the rows, so a new release also tests the rows that it starts with.
@@ -259,15 +270,4 @@ fn notes_match_radios(before: State, after: State, user_id: Str, is_engineer: Bo
     note = new_note else return is_engineer or old_note?.owner == user_id
     radios.get(id)?.installer_id == note.owner and (is_engineer or note.owner == user_id)
   }) and radios.all_changes(before.radios, (id, _, _) => radios.has(id) or not notes.has(id))
-}
-
-fn history_only_grows(before: State, after: State, user_id: Str) -> Bool {
-  State { history, masts, .. } = after
-  history.all_changes(before.history, (key, old_event, new_event) => {
-    if old_event is none {
-      new_event?.user_id == user_id
-    } else {
-      new_event is none and not masts.has(key.0)
-    }
-  })
 }

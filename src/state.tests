@@ -117,6 +117,12 @@ test "the whole register is valid" {
   expect not db.all_rows_pass()
 }
 
+test "a register isn't valid if a note has no radio, or someone else's" {
+  var db = sample_state()
+  db.notes.put(each("2", "3"), note_of("bo"))
+  expect not db.all_rows_pass()
+}
+
 test "while there are no masts, even rows that haven't changed are checked" {
   var db = State {}
   db.radios.insert("1", radio("ann", "a"))
@@ -124,7 +130,7 @@ test "while there are no masts, even rows that haven't changed are checked" {
 }
 
 test "a mast holds sixty radios" {
-  (total, refusal) = each((60, ""), (61, "This mast can't take any more radios."))
+  (total, refusal) = each((60, ""), (61, "a mast isn't overfilled"))
   expect refusal == broken("eve", db => {
     for number in 3..=total {
       db.channels.put("{number}", channel("{number}", 900_000 + 25 * number, 950_000))

@@ -5,17 +5,27 @@ import ../share/signals { Tuning, stray }
 import ./state { State }
 
 pub spec fn is_valid(db: State) -> Bool {
-  all_are_listed(db) and every mast_id: Text { has_no_clash(tunings_on(db, mast_id)) }
+  all_are_listed(db) and all_are_clean(db) and installers_own_notes(db)
 }
 
 pub proof fn new_register_is_valid() { claim is_valid(State {}) }
 
-pub spec fn all_are_listed(db: State) -> Bool {
+spec fn all_are_listed(db: State) -> Bool {
   every id: Text {
     if db.radios.row(id) is some(radio) {
       db.masts.row(radio.mast_id) is not none and db.channels.row(radio.channel_id) is not none
     }
   }
+}
+
+spec fn installers_own_notes(db: State) -> Bool {
+  every id: Text {
+    if db.notes.row(id) is some(note) { db.radios.row(id)?.installer_id == note.owner }
+  }
+}
+
+spec fn all_are_clean(db: State) -> Bool {
+  every mast_id: Text { has_no_clash(tunings_on(db, mast_id)) }
 }
 
 // The tuning of each radio on a mast, by the radio's id.
@@ -97,7 +107,7 @@ pub proof fn list_decides(mast: SpecMap<Text, Tuning>, ids: [Text], tunings: [Tu
 // ## From one state to the next
 
 // A mast can only gain a clash if one of its radios is new there, or has a new tuning.
-pub spec fn changed_masts_are_clean(before: State, after: State) -> Bool {
+spec fn changed_masts_are_clean(before: State, after: State) -> Bool {
   every id: Text {
     if after.radios.row(id) is some(radio) {
       tuning_on(after, radio.mast_id, id) == tuning_on(before, radio.mast_id, id)
@@ -107,11 +117,9 @@ pub spec fn changed_masts_are_clean(before: State, after: State) -> Bool {
 }
 
 pub proof fn other_masts_stay_clean(before: State, after: State) {
-  claim if is_valid(before) and all_are_listed(after) and changed_masts_are_clean(before, after) {
-    is_valid(after)
-  }
+  claim if all_are_clean(before) and changed_masts_are_clean(before, after) { all_are_clean(after) }
 
-  if is_valid(before) and changed_masts_are_clean(before, after) {
+  if all_are_clean(before) and changed_masts_are_clean(before, after) {
     prove every mast_id: Text { has_no_clash(tunings_on(after, mast_id)) } by {
       part_is_clean(tunings_on(after, mast_id), tunings_on(before, mast_id))
     }
