@@ -36,8 +36,16 @@ pub fn shown(id: Str, saved: state.Channel) -> Channel {
   }
 }
 
+pub spec fn is_saved(db: State, channel: Channel) -> Bool {
+  Details { name, tuning, is_permitted } = channel.details
+  db.channels.row(channel.id) == state.Channel { name, tuning, is_permitted }
+}
+
 // These are in order of their transmit frequencies.
 pub fn plan(db: State) -> List<Channel> {
+  claim every channel: Channel { result.has(channel) == is_saved(db, channel) }
+  claim result.size == db.channels.size()
+
   access.all_channels(db).map(((id, saved)) => shown(id, saved))
 }
 

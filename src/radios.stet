@@ -41,6 +41,33 @@ pub fn listed(db: State, user: User, id: Str, saved: state.Radio) -> ListedRadio
   }
 }
 
+// These are in the order that they were added.
+pub fn listed_on(db: State, user: User, mast_id: Str) -> List<ListedRadio> {
+  claim if succeeds {
+    result.size == db.radios_on(mast_id).size and every at, (id, saved) in db.radios_on(mast_id) {
+      describes(db, user, result[at], id, saved)
+    }
+  }
+
+  rows = access.radios_on(db, mast_id)
+  var found = List<ListedRadio>()
+  for done, (id, saved) in rows {
+    invariant found.size == done
+    invariant every at in 0..done { describes(db, user, found[at], rows[at].0, rows[at].1) }
+
+    found.push(listed(db, user, id, saved))
+  }
+
+  found
+}
+
+spec fn describes(db: State, user: User, row: ListedRadio, id: Str, saved: state.Radio) -> Bool {
+  row.radio.id == id
+    and row.mounted.name == saved.name
+    and row.mounted.tuning == db.channels.row(saved.channel_id)?.tuning
+    and row.may_change == access.may_change(user, saved)
+}
+
 // The user's own come first.
 export query list(user: User, db: State) -> List<ListedRadio> {
   access.all_radios(db)

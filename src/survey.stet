@@ -8,9 +8,11 @@ import ./access
 import ./account
 import ./channels { Channel }
 import ./masts { Mast }
+import ./neighbors { Neighbors, is_in_use, is_on_trial, would_fit }
 import ./radios { ListedRadio }
 import ./state { State }
 import ./suggestions { suggest }
+import ./validity { is_valid }
 
 pub type Status = clean | clash | in_use
 
@@ -41,32 +43,51 @@ pub data Summary {
 }
 
 export query of_all_masts(user: User, db: State) -> List<Summary> {
-  permitted = channels.plan(db).filter(it => it.details.is_permitted).map(it => it.details.tuning)
+  plan = channels.plan(db)
   access.all_masts(db).map(((id, saved)) => {
     mounted = access.radios_on(db, id).map(((_, radio)) => radio)
-    tunings = mounted.map(radio => db.channel_of(radio).tuning)
+    Neighbors { ids_in_use, staying } = neighbors.on(db, id, none)
+    choices = choices_for(plan, ids_in_use, staying)
     Summary {
       mast: masts.shown(id, saved),
       radio_count: mounted.size,
       my_radio_count: mounted.count(radio => radio.installer_id == user.id),
-      clean_count: permitted.count(tuning => clashes.fits(tunings, tuning)),
-      channel_count: permitted.size,
+      clean_count: choices.count(choice => choice.status is :clean),
+      channel_count: choices.size,
     }
   })
 }
 
 // Tries `channel_id` for a new radio, or for the one that's `moving_id`. Either may be blank.
 export query of_mast(user: User, db: State, id: Text, channel_id: Text, moving_id: Text) -> Survey {
+  // It's a move just when that radio is on this mast, and is the user's to change.
+  claim if succeeds {
+    result.moving?.radio.id
+      == if db.radios.row(moving_id) is some(radio)
+          and radio.mast_id == id
+          and access.may_change(user, radio) {
+            some(moving_id)
+          } else {
+            none
+          }
+  }
+
+  claim if succeeds { offers_the_plan(db, result.choices) }
+  claim if succeeds and is_valid(db) {
+    marks_are_true(db, id, result.moving?.radio.id, result.choices)
+  }
+
   mast = masts.shown(id, access.mast(db, id))
-  listed =
-    access.radios_on(db, id).map(((radio_id, saved)) => radios.listed(db, user, radio_id, saved))
+  listed = radios.listed_on(db, user, id)
   moving_at = listed.find_where(it => it.radio.id == moving_id and it.may_change)
   lineup = listed.map(it => it.mounted)
-  var staying = lineup.map(it => it.tuning)
-  if moving_at is some(at) { _ = staying.remove(at) }
+  moving = moving_at.map(at => listed[at])
+  Neighbors { ids_in_use, staying } = neighbors.on(db, id, moving?.radio.id)
+  choices = choices_for(channels.plan(db), ids_in_use, staying)
+  prove offers_the_plan(db, choices)
+  prove if is_valid(db) { marks_are_true(db, id, moving?.radio.id, choices) }
 
-  choices = choices_for(channels.plan(db), listed.map(it => it.radio.channel_id), staying)
-  survey = Survey { mast, radios: listed, moving: moving_at.map(at => listed[at]), choices, lineup }
+  survey = Survey { mast, radios: listed, moving, choices, lineup }
   if moving_at is none and not moving_id.is_empty() {
     return Survey { ..survey, notice: "That radio has been removed, or isn't yours to move." }
   }
@@ -123,4 +144,34 @@ fn choices_for(plan: [Channel], ids_in_use: [Text], staying: [Tuning]) -> List<C
 fn status_of(channel: Channel, ids_in_use: [Text], staying: [Tuning]) -> Status {
   if ids_in_use.has(channel.id) { return :in_use }
   if clashes.fits(staying, channel.details.tuning) { :clean } else { :clash }
+}
+
+// ## What a survey has to say
+
+// The choices are the permitted channels, as they're saved.
+spec fn offers_the_plan(db: State, choices: [Choice]) -> Bool {
+  every choice in choices { is_permitted(db, choice.channel) } and every channel: Channel {
+    if is_permitted(db, channel) {
+      any choice in choices { choice.channel == channel }
+    }
+  }
+}
+
+spec fn is_permitted(db: State, channel: Channel) -> Bool {
+  channels.is_saved(db, channel) and channel.details.is_permitted
+}
+
+spec fn marks_are_true(db: State, mast_id: Str, moving_id: Text?, choices: [Choice]) -> Bool {
+  every radio_id: Text {
+    every choice in choices {
+      if is_on_trial(db, moving_id, radio_id) {
+        choice.status == true_status(db, mast_id, radio_id, choice.channel)
+      }
+    }
+  }
+}
+
+spec fn true_status(db: State, mast_id: Str, radio_id: Text, channel: Channel) -> Status {
+  if is_in_use(db, mast_id, channel.id) { return :in_use }
+  if would_fit(db, mast_id, radio_id, channel.details.tuning) { :clean } else { :clash }
 }

@@ -1,0 +1,66 @@
+// The radios that a channel is tried against. Every mark, count and suggestion gets them from here.
+import ../share/clashes
+import ../share/signals { Tuning }
+import ./access
+import ./state { State }
+import ./validity { has_no_clash, is_valid, lists_all, tunings_on }
+
+// A radio that's moving isn't among those `staying`, but its channel is still in use.
+pub data Neighbors { ids_in_use: List<Text>, staying: List<Tuning> }
+
+// `moving_id` is none for a new radio.
+pub fn on(db: State, mast_id: Str, moving_id: Text?) -> Neighbors {
+  claim every channel_id: Text {
+    result.ids_in_use.has(channel_id) == is_in_use(db, mast_id, channel_id)
+  }
+
+  claim if is_valid(db) { clashes.is_clean(result.staying) }
+
+  // Trying a tuning against them is the same as saving it and checking the whole mast.
+  claim every radio_id: Text {
+    every tuning: Tuning {
+      if is_on_trial(db, moving_id, radio_id) {
+        clashes.is_clean(result.staying + [tuning]) == would_fit(db, mast_id, radio_id, tuning)
+      }
+    }
+  }
+
+  var radios = access.radios_on(db, mast_id)
+  ids_in_use = radios.map(((_, radio)) => radio.channel_id)
+  if radios.find_where(((id, _)) => id == moving_id) is some(at) { _ = radios.remove(at) }
+  staying = radios.map(((_, radio)) => db.channel_of(radio).tuning)
+
+  spec mast = tunings_on(db, mast_id)
+  spec others = if moving_id is some(id) { mast.without(id) } else { mast }
+  spec ids = radios.map(((id, _)) => id)
+  prove lists_all(others, ids, staying)
+  proof validity.list_decides(others, ids, staying)
+  proof validity.part_is_clean(others, mast)
+  prove every radio_id: Text {
+    every tuning: Tuning {
+      if is_on_trial(db, moving_id, radio_id) {
+        clashes.is_clean(staying + [tuning]) == would_fit(db, mast_id, radio_id, tuning)
+      }
+    }
+  } by {
+    validity.list_decides(mast.with_entry(radio_id, tuning), ids + [radio_id], staying + [tuning])
+  }
+
+  Neighbors { ids_in_use, staying }
+}
+
+pub spec fn is_in_use(db: State, mast_id: Str, channel_id: Str) -> Bool {
+  any id: Text {
+    db.radios.row(id) is some(radio) and radio.mast_id == mast_id and radio.channel_id == channel_id
+  }
+}
+
+// A new radio may get any id that no other has.
+pub spec fn is_on_trial(db: State, moving_id: Text?, radio_id: Text) -> Bool {
+  if moving_id is some(id) { radio_id == id } else { db.radios.row(radio_id) is none }
+}
+
+// Whether the mast would have no clash with this radio on this tuning, and the rest as they are.
+pub spec fn would_fit(db: State, mast_id: Str, radio_id: Text, tuning: Tuning) -> Bool {
+  has_no_clash(tunings_on(db, mast_id).with_entry(radio_id, tuning))
+}
