@@ -43,11 +43,7 @@ pub fn listed(db: State, user: User, id: Str, saved: state.Radio) -> ListedRadio
 
 // These are in the order that they were added.
 pub fn listed_on(db: State, user: User, mast_id: Str) -> List<ListedRadio> {
-  claim if succeeds {
-    result.size == db.radios_on(mast_id).size and every at, (id, saved) in db.radios_on(mast_id) {
-      describes(db, user, result[at], id, saved)
-    }
-  }
+  claim if succeeds { lists_mast(db, user, mast_id, result) }
 
   rows = access.radios_on(db, mast_id)
   var found = List<ListedRadio>()
@@ -59,6 +55,23 @@ pub fn listed_on(db: State, user: User, mast_id: Str) -> List<ListedRadio> {
   }
 
   found
+}
+
+// Whether it has each radio that's on the mast, just once, and no others.
+pub spec fn lists_mast(db: State, user: User, mast_id: Str, rows: [ListedRadio]) -> Bool {
+  every row in rows {
+    db.radios.row(row.radio.id) is some(saved)
+      and saved.mast_id == mast_id
+      and describes(db, user, row, row.radio.id, saved)
+  }
+    and every at, row in rows {
+      every earlier in 0..at { rows[earlier].radio.id != row.radio.id }
+    }
+    and every id: Text {
+      if db.radios.row(id)?.mast_id == mast_id {
+        any row in rows { row.radio.id == id }
+      }
+    }
 }
 
 spec fn describes(db: State, user: User, row: ListedRadio, id: Str, saved: state.Radio) -> Bool {

@@ -8,10 +8,14 @@ import ./access
 import ./account
 import ./channels { Channel }
 import ./masts { Mast }
-import ./neighbors { Neighbors, is_in_use, is_on_trial, would_fit }
+import ./neighbors { Neighbors }
 import ./radios { ListedRadio }
 import ./state { State }
 import ./suggestions { suggest }
+import ./survey_spec {
+  is_permitted, marks_are_true, movable_id, names_every_clash, offers_the_plan,
+  suggests_nearest_clean, verdict_is_true,
+}
 import ./validity { is_valid }
 
 pub type Status = clean | clash | in_use
@@ -60,21 +64,29 @@ export query of_all_masts(user: User, db: State) -> List<Summary> {
 
 // Tries `channel_id` for a new radio, or for the one that's `moving_id`. Either may be blank.
 export query of_mast(user: User, db: State, id: Text, channel_id: Text, moving_id: Text) -> Survey {
-  // It's a move just when that radio is on this mast, and is the user's to change.
+  claim if succeeds { radios.lists_mast(db, user, id, result.radios) }
   claim if succeeds {
-    result.moving?.radio.id
-      == if db.radios.row(moving_id) is some(radio)
-          and radio.mast_id == id
-          and access.may_change(user, radio) {
-            some(moving_id)
-          } else {
-            none
-          }
+    result.moving?.radio.id == movable_id(db, user, id, moving_id)
   }
 
   claim if succeeds { offers_the_plan(db, result.choices) }
   claim if succeeds and is_valid(db) {
     marks_are_true(db, id, result.moving?.radio.id, result.choices)
+  }
+
+  // A permitted channel is always tried, unless the radio that was to move can't.
+  claim if succeeds
+      and not channel_id.is_empty()
+      and (moving_id.is_empty() or result.moving is not none) {
+    (result.trial is not none) == (db.channels.row(channel_id)?.is_permitted == true)
+  }
+
+  claim if succeeds and is_valid(db) and result.trial is some(trial) {
+    trial.channel.id == channel_id
+      and is_permitted(db, trial.channel)
+      and names_every_clash(result.radios, result.moving?.radio.id, result.lineup, trial)
+      and verdict_is_true(db, id, result.moving?.radio.id, trial)
+      and suggests_nearest_clean(result.choices, trial)
   }
 
   mast = masts.shown(id, access.mast(db, id))
@@ -85,6 +97,7 @@ export query of_mast(user: User, db: State, id: Text, channel_id: Text, moving_i
   Neighbors { ids_in_use, staying } = neighbors.on(db, id, moving?.radio.id)
   choices = choices_for(channels.plan(db), ids_in_use, staying)
   prove offers_the_plan(db, choices)
+  prove if is_valid(db) { are_marked_against(choices, staying) }
   prove if is_valid(db) { marks_are_true(db, id, moving?.radio.id, choices) }
 
   survey = Survey { mast, radios: listed, moving, choices, lineup }
@@ -93,9 +106,15 @@ export query of_mast(user: User, db: State, id: Text, channel_id: Text, moving_i
   }
 
   if channel_id.is_empty() { return survey }
+  prove if db.channels.row(channel_id) is some(saved) and saved.is_permitted {
+    is_permitted(db, channels.shown(channel_id, saved))
+  }
+
   tried = choices.first_where(it => it.channel.id == channel_id)
     else return Survey { ..survey, notice: "That channel is no longer permitted." }
-  with_trial(survey, tried.channel, moving_at, staying, account.name_of(db, user.id))
+  reply = with_trial(survey, tried.channel, moving_at, staying, account.name_of(db, user.id))
+  proof survey_spec.lineup_decides(db, user, id, reply)
+  reply
 }
 
 // `staying` has the tunings of all the radios but the one on trial.
@@ -106,6 +125,21 @@ fn with_trial(
   staying: [Tuning],
   installer: Str,
 ) -> Survey {
+  proved require survey.lineup == survey.radios.map(it => it.mounted)
+  proved require if moving_at is some(at) {
+    at < survey.radios.size and survey.moving?.radio.id == survey.radios[at].radio.id
+  } else {
+    survey.moving is none
+  }
+
+  claim identical(result, Survey { ..survey, lineup: result.lineup, trial: result.trial })
+  claim result.trial is some(made)
+    and made.channel == tried
+    and names_every_clash(survey.radios, survey.moving?.radio.id, result.lineup, made)
+  claim if clashes.is_clean(staying) and are_marked_against(survey.choices, staying) {
+    result.trial is some(made) and suggests_nearest_clean(survey.choices, made)
+  }
+
   (channel, tuning) = (tried.details.name, tried.details.tuning)
   var lineup = copy survey.lineup
   if moving_at is some(at) {
@@ -118,12 +152,20 @@ fn with_trial(
   unused = survey.choices.filter(it => it.status != :in_use).map(it => it.channel)
   trial = Trial {
     channel: tried,
-    position: moving_at else staying.size,
+    position: moving_at else survey.lineup.size,
     suggestions: if found.is_empty() { [] } else { suggest(staying, unused, tuning.transmit) },
     clashes: found,
   }
 
   Survey { ..survey, lineup, trial }
+}
+
+spec fn are_marked_against(choices: [Choice], staying: [Tuning]) -> Bool {
+  every choice in choices {
+    choice.channel.details.is_permitted
+      and (choice.status is :in_use
+        or (choice.status is :clean) == clashes.is_clean(staying + [choice.channel.details.tuning]))
+  }
 }
 
 fn choices_for(plan: [Channel], ids_in_use: [Text], staying: [Tuning]) -> List<Choice> {
@@ -144,34 +186,4 @@ fn choices_for(plan: [Channel], ids_in_use: [Text], staying: [Tuning]) -> List<C
 fn status_of(channel: Channel, ids_in_use: [Text], staying: [Tuning]) -> Status {
   if ids_in_use.has(channel.id) { return :in_use }
   if clashes.fits(staying, channel.details.tuning) { :clean } else { :clash }
-}
-
-// ## What a survey has to say
-
-// The choices are the permitted channels, as they're saved.
-spec fn offers_the_plan(db: State, choices: [Choice]) -> Bool {
-  every choice in choices { is_permitted(db, choice.channel) } and every channel: Channel {
-    if is_permitted(db, channel) {
-      any choice in choices { choice.channel == channel }
-    }
-  }
-}
-
-spec fn is_permitted(db: State, channel: Channel) -> Bool {
-  channels.is_saved(db, channel) and channel.details.is_permitted
-}
-
-spec fn marks_are_true(db: State, mast_id: Str, moving_id: Text?, choices: [Choice]) -> Bool {
-  every radio_id: Text {
-    every choice in choices {
-      if is_on_trial(db, moving_id, radio_id) {
-        choice.status == true_status(db, mast_id, radio_id, choice.channel)
-      }
-    }
-  }
-}
-
-spec fn true_status(db: State, mast_id: Str, radio_id: Text, channel: Channel) -> Status {
-  if is_in_use(db, mast_id, channel.id) { return :in_use }
-  if would_fit(db, mast_id, radio_id, channel.details.tuning) { :clean } else { :clash }
 }
