@@ -36,7 +36,12 @@ pub fn shown(id: Str, saved: state.Channel) -> Channel {
   }
 }
 
-pub spec fn is_saved(db: State, channel: Channel) -> Bool {
+// Whether the plan has this very channel, and permits it.
+pub spec fn is_on_offer(db: State, channel: Channel) -> Bool {
+  is_saved(db, channel) and channel.details.is_permitted
+}
+
+spec fn is_saved(db: State, channel: Channel) -> Bool {
   Details { name, tuning, is_permitted } = channel.details
   db.channels.row(channel.id) == state.Channel { name, tuning, is_permitted }
 }

@@ -64,3 +64,23 @@ pub spec fn is_on_trial(db: State, moving_id: Text?, radio_id: Text) -> Bool {
 pub spec fn would_fit(db: State, mast_id: Str, radio_id: Text, tuning: Tuning) -> Bool {
   has_no_clash(tunings_on(db, mast_id).with_entry(radio_id, tuning))
 }
+
+pub proof fn saving_matches_trial(
+  before: State,
+  after: State,
+  mast_id: Str,
+  radio_id: Text,
+  tuning: Tuning,
+) {
+  require every id: Text {
+    tunings_on(after, mast_id).get(id)
+      == if id == radio_id { some(tuning) } else { tunings_on(before, mast_id).get(id) }
+  }
+
+  claim has_no_clash(tunings_on(after, mast_id)) == would_fit(before, mast_id, radio_id, tuning)
+
+  (saved, tried) =
+    (tunings_on(after, mast_id), tunings_on(before, mast_id).with_entry(radio_id, tuning))
+  validity.part_is_clean(saved, tried)
+  validity.part_is_clean(tried, saved)
+}

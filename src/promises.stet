@@ -1,8 +1,13 @@
 // What one reply promises about another call. Nothing runs these functions. Each makes the page's
 // own calls in a row, and `stet prove` shows that it returns true for any register and any user.
-import server/backend { User }
+import calls { Seen }
+import unicode
+import server/backend { Tx, User }
+import ./channels { Channel }
+import ./radios { Details }
 import ./state { State }
-import ./survey
+import ./survey { Choice, Survey }
+import ./validity { is_valid }
 
 // A mast's card counts the marks that its screen has for a new radio.
 pub fn card_matches_screen(user: User, db: State, at: Int, tried_id: Text) -> Bool {
@@ -15,4 +20,57 @@ pub fn card_matches_screen(user: User, db: State, at: Int, tried_id: Text) -> Bo
   card.clean_count == screen.choices.count(choice => choice.status is :clean)
     and card.channel_count == screen.choices.size
     and card.radio_count == screen.radios.size
+}
+
+// The three ways in which a mast's screen calls a channel clean.
+fn calls_clean(screen: Survey, channel: Channel) -> Bool {
+  if screen.choices.has(Choice { channel, status: :clean }) { return true }
+  trial = screen.trial else return false
+  trial.suggestions.has(channel) or (trial.channel == channel and trial.clashes.is_empty())
+}
+
+// A radio is accepted on a channel that was called clean, if its name is free and there's room.
+pub fn clean_channel_takes_a_new_radio(
+  user: User,
+  edit db: State,
+  edit tx: Tx,
+  mast_id: Text,
+  tried_id: Text,
+  channel: Channel,
+  details: Details,
+) -> Bool fails nothing {
+  claim if is_valid(old db) { result }
+
+  screen = survey.of_mast(user, db, mast_id, tried_id, "") catch _ { return true }
+  if screen.moving is not none or not calls_clean(screen, channel) { return true }
+  if db.radios.count_by(it => it.mast, mast_id) >= 60 { return true }
+  if db.radios.find(it => it.name, (mast_id, unicode.name_key(details.name))) is not none {
+    return true
+  }
+
+  radios.add(user, edit db, edit tx, mast_id, Seen.of(channel), details) catch _ { return false }
+  true
+}
+
+// A move to a channel that was called clean is always accepted.
+pub fn clean_channel_takes_a_moving_radio(
+  user: User,
+  edit db: State,
+  edit tx: Tx,
+  mast_id: Text,
+  tried_id: Text,
+  moving_id: Text,
+  channel: Channel,
+) -> Bool fails nothing {
+  claim if is_valid(old db) { result }
+
+  screen = survey.of_mast(user, db, mast_id, tried_id, moving_id) catch _ { return true }
+  moving = screen.moving else return true
+  if not calls_clean(screen, channel) { return true }
+
+  radios.move(user, edit db, edit tx, Seen.of(moving.radio), Seen.of(channel)) catch _ {
+    return false
+  }
+
+  db.radios.get(moving_id)?.channel_id == channel.id
 }

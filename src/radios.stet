@@ -5,9 +5,10 @@ import server/backend { Tx, User }
 import server/private_rows { Private }
 import ../share/lineup { Mounted }
 import ./access
-import ./channels { Channel }
+import ./channels { Channel, is_on_offer }
 import ./history
 import ./mast_check
+import ./neighbors { would_fit }
 import ./state { Note, State }
 
 pub data Details { name: state.Name, note: state.NoteText = "" }
@@ -44,6 +45,7 @@ pub fn listed(db: State, user: User, id: Str, saved: state.Radio) -> ListedRadio
 // These are in the order that they were added.
 pub fn listed_on(db: State, user: User, mast_id: Str) -> List<ListedRadio> {
   claim if succeeds { lists_mast(db, user, mast_id, result) }
+  claim if succeeds { result.size == db.radios_on(mast_id).size }
 
   rows = access.radios_on(db, mast_id)
   var found = List<ListedRadio>()
@@ -75,7 +77,7 @@ pub spec fn lists_mast(db: State, user: User, mast_id: Str, rows: [ListedRadio])
 }
 
 spec fn describes(db: State, user: User, row: ListedRadio, id: Str, saved: state.Radio) -> Bool {
-  row.radio.id == id
+  row.radio == Radio { id, name: saved.name, channel_id: saved.channel_id }
     and row.mounted.name == saved.name
     and row.mounted.tuning == db.channels.row(saved.channel_id)?.tuning
     and row.may_change == access.may_change(user, saved)
@@ -96,6 +98,37 @@ export mutation add(
   channel: Seen<Channel>,
   details: Details,
 ) {
+  // It's accepted whenever all of this is true.
+  spec has_room = (old db).radios.rows_with(it => it.mast, mast_id).size() < 60
+  spec is_name_free =
+    (old db).radios.rows_with(it => it.name, (mast_id, unicode.name_key(details.name))).is_empty()
+  spec is_clean = every id: Text {
+    (old db).radios.row(id) is not none
+      or would_fit(old db, mast_id, id, channel.value.details.tuning)
+  }
+
+  claim if (old db).masts.row(mast_id) is not none
+      and is_on_offer(old db, channel.value)
+      and has_room
+      and is_name_free
+      and is_clean {
+    succeeds
+  }
+
+  // What's saved is what the installer saw and asked for.
+  claim if succeeds {
+    is_on_offer(db, channel.value) and any id: Text {
+      (old db).radios.row(id) is none
+        and db.radios.row(id) == state.Radio {
+          name: details.name,
+          mast_id,
+          channel_id: channel.value.id,
+          installer_id: user.id,
+        }
+    }
+  }
+
+  spec before = db
   _ = access.mast(db, mast_id)
   id = tx.new_id()
   check_name_is_free(db, id, mast_id, details.name)
@@ -109,6 +142,7 @@ export mutation add(
   db.radios.insert(id, radio)
   db.notes.insert(id, Private(user.id, Note { text: details.note }))
   history.record(edit db, edit tx, radio, :added(db.channel_of(radio).name))
+  proof neighbors.saving_matches_trial(before, db, mast_id, id, channel.value.details.tuning)
   mast_check.refuse_clashes(db, mast_id)
   mast_check.refuse_overfilling(db, mast_id)
 }
@@ -120,6 +154,20 @@ export mutation move(
   seen: Seen<Radio>,
   channel: Seen<Channel>,
 ) {
+  // It's accepted whenever all of this is true.
+  claim if (old db).radios.row(seen.value.id) is some(saved)
+      and access.may_change(user, saved)
+      and seen.value == shown(seen.value.id, saved)
+      and is_on_offer(old db, channel.value)
+      and would_fit(old db, saved.mast_id, seen.value.id, channel.value.details.tuning) {
+    succeeds
+  }
+
+  claim if succeeds {
+    is_on_offer(db, channel.value) and db.radios.row(seen.value.id)?.channel_id == channel.value.id
+  }
+
+  spec before = db
   id = seen.value.id
   saved = access.radio_to_change(db, user, id)
   seen.check_unchanged(shown(id, saved))
@@ -133,6 +181,7 @@ export mutation move(
     saved,
     :moved(db.channel_of(saved).name, db.channel_of(moved).name),
   )
+  proof neighbors.saving_matches_trial(before, db, saved.mast_id, id, channel.value.details.tuning)
   mast_check.refuse_clashes(db, saved.mast_id)
 }
 

@@ -6,15 +6,15 @@ import ../share/lineup { Mounted }
 import ../share/signals { Tuning }
 import ./access
 import ./account
-import ./channels { Channel }
+import ./channels { Channel, is_on_offer }
 import ./masts { Mast }
 import ./neighbors { Neighbors }
 import ./radios { ListedRadio }
 import ./state { State }
 import ./suggestions { suggest }
 import ./survey_spec {
-  is_permitted, marks_are_true, movable_id, names_every_clash, offers_the_plan,
-  suggests_nearest_clean, verdict_is_true,
+  marks_are_true, movable_id, names_every_clash, offers_the_plan, suggests_nearest_clean,
+  verdict_is_true,
 }
 import ./validity { is_valid }
 
@@ -83,7 +83,7 @@ export query of_mast(user: User, db: State, id: Text, channel_id: Text, moving_i
 
   claim if succeeds and is_valid(db) and result.trial is some(trial) {
     trial.channel.id == channel_id
-      and is_permitted(db, trial.channel)
+      and is_on_offer(db, trial.channel)
       and names_every_clash(result.radios, result.moving?.radio.id, result.lineup, trial)
       and verdict_is_true(db, id, result.moving?.radio.id, trial)
       and suggests_nearest_clean(result.choices, trial)
@@ -107,7 +107,7 @@ export query of_mast(user: User, db: State, id: Text, channel_id: Text, moving_i
 
   if channel_id.is_empty() { return survey }
   prove if db.channels.row(channel_id) is some(saved) and saved.is_permitted {
-    is_permitted(db, channels.shown(channel_id, saved))
+    is_on_offer(db, channels.shown(channel_id, saved))
   }
 
   tried = choices.first_where(it => it.channel.id == channel_id)

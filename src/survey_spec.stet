@@ -4,7 +4,7 @@ import server/backend { User }
 import ../share/clashes { Clash }
 import ../share/lineup { Mounted }
 import ../share/signals
-import ./channels { Channel }
+import ./channels { Channel, is_on_offer }
 import ./neighbors { is_in_use, is_on_trial, would_fit }
 import ./radios { ListedRadio }
 import ./roles { Role }
@@ -21,15 +21,11 @@ pub spec fn movable_id(db: State, user: User, mast_id: Str, radio_id: Text) -> T
 
 // The choices are the permitted channels, as they're saved.
 pub spec fn offers_the_plan(db: State, choices: [Choice]) -> Bool {
-  every choice in choices { is_permitted(db, choice.channel) } and every channel: Channel {
-    if is_permitted(db, channel) {
+  every choice in choices { is_on_offer(db, choice.channel) } and every channel: Channel {
+    if is_on_offer(db, channel) {
       any choice in choices { choice.channel == channel }
     }
   }
-}
-
-pub spec fn is_permitted(db: State, channel: Channel) -> Bool {
-  channels.is_saved(db, channel) and channel.details.is_permitted
 }
 
 pub spec fn marks_are_true(db: State, mast_id: Str, moving_id: Text?, choices: [Choice]) -> Bool {
