@@ -30,10 +30,11 @@ fn shown(id: Str, saved: state.Radio) -> Radio {
   Radio { id, name: saved.name, channel_id: saved.channel_id }
 }
 
-pub fn listed(db: State, user: User, id: Str, saved: state.Radio) -> ListedRadio {
+// This leaves the note blank.
+fn listed(db: State, user: User, id: Str, saved: state.Radio) -> ListedRadio {
   ListedRadio {
     radio: shown(id, saved),
-    details: Details { name: saved.name, note: access.note(db, user, id) },
+    details: Details { name: saved.name },
     mounted: mast_check.mounted(db, saved),
     mast_id: saved.mast_id,
     mast: access.mast(db, saved.mast_id).name,
@@ -42,7 +43,7 @@ pub fn listed(db: State, user: User, id: Str, saved: state.Radio) -> ListedRadio
   }
 }
 
-// These are in the order that they were added.
+// These are in the order that they were added, and their notes are blank.
 pub fn listed_on(db: State, user: User, mast_id: Str) -> List<ListedRadio> {
   claim if succeeds { lists_mast(db, user, mast_id, result) }
   claim if succeeds { result.size == db.radios_on(mast_id).size }
@@ -57,6 +58,14 @@ pub fn listed_on(db: State, user: User, mast_id: Str) -> List<ListedRadio> {
   }
 
   found
+}
+
+// Notes are fetched apart from the rest, so that src/privacy.stet can follow where they go.
+pub fn with_notes(db: State, user: User, rows: [ListedRadio]) -> List<ListedRadio> {
+  rows.map(row => ListedRadio {
+    ..row,
+    details: Details { ..row.details, note: access.note(db, user, row.radio.id) },
+  })
 }
 
 // Whether it has each radio that's on the mast, just once, and no others.
@@ -85,9 +94,10 @@ spec fn describes(db: State, user: User, row: ListedRadio, id: Str, saved: state
 
 // The user's own come first.
 export query list(user: User, db: State) -> List<ListedRadio> {
-  access.all_radios(db)
+  rows = access.all_radios(db)
     .map(((id, saved)) => listed(db, user, id, saved))
     .sorted_by(it => not it.is_mine)
+  with_notes(db, user, rows)
 }
 
 export mutation add(
@@ -193,7 +203,7 @@ export mutation update(
   change: Edit<Details>,
 ) -> Details {
   saved = access.radio_to_change(db, user, id)
-  details = change.over(listed(db, user, id, saved).details)
+  details = change.over(Details { name: saved.name, note: access.note(db, user, id) })
   check_name_is_free(db, id, saved.mast_id, details.name)
   db.radios.put(id, state.Radio { ..saved, name: details.name })
   db.notes.put(id, Private(saved.installer_id, Note { text: details.note }))

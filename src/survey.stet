@@ -90,7 +90,8 @@ export query of_mast(user: User, db: State, id: Text, channel_id: Text, moving_i
   }
 
   mast = masts.shown(id, access.mast(db, id))
-  listed = radios.listed_on(db, user, id)
+  listed = radios.with_notes(db, user, radios.listed_on(db, user, id))
+  prove radios.lists_mast(db, user, id, listed)
   moving_at = listed.find_where(it => it.radio.id == moving_id and it.may_change)
   lineup = listed.map(it => it.mounted)
   moving = moving_at.map(at => listed[at])
