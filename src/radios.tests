@@ -70,6 +70,25 @@ test "of two additions at once that are each clean alone, exactly one is saved" 
   })
 }
 
+test "of three additions at once that only clash all together, exactly two are saved" {
+  set_time_limit(2m)
+  play(() => {
+    site = hill.set_up_empty([
+      ("A", tuned(453_000, 459_500)), ("B", tuned(456_000, 462_500)),
+      ("C", tuned(452_400, 459_000)),
+    ])
+    attempts = [site.adding("1", "A"), site.adding("2", "B"), site.adding("3", "C")]
+    people = [copy site.ann, copy site.bo, copy site.engineer]
+    replies = simulate(only: [], () => tasks.map_index(3, i => people[i].post_call(attempts[i])))
+    loser = replies.find_where(
+      reply => reply.contains("2 and 1 would mix at 459.000 MHz and deafen 3.")
+    ) else never
+    var winners: List<Text> = ["1 on A", "2 on B", "3 on C"]
+    _ = winners.remove(loser)
+    expect site.saved().sorted() == winners
+  })
+}
+
 test "a radio is added once, even if it's sent again after a restart" {
   play(() => {
     site = set_up()
