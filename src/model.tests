@@ -3,7 +3,6 @@
 import calls { Edit, Seen }
 import server/scenarios
 import ../share/signals { tuned }
-import ./channels
 import ./hill { Hill, set_up_empty }
 import ./main { play }
 import ./radios

@@ -52,6 +52,12 @@ pub fn mast_screen_hides_it(
 
   before = outcome(() => survey.of_mast(user, db, mast_id, tried_id, moving_id))
   rewrite_if_hidden(edit db, user, radio_id, note)
+
+  // Only this part of the reply reads any notes.
+  prove if radios.listed_on(db, user, mast_id) returns rows {
+    identical(radios.with_notes(db, user, rows), radios.with_notes(old db, user, rows))
+  }
+
   after = outcome(() => survey.of_mast(user, db, mast_id, tried_id, moving_id))
   proof_only(identical(before, after))
 }

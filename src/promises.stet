@@ -11,7 +11,7 @@ import ./validity { is_valid }
 
 // A mast's card counts the marks that its screen has for a new radio.
 pub fn card_matches_screen(user: User, db: State, at: Int, tried_id: Text) -> Bool {
-  claim if succeeds { result }
+  claim succeeds and result
 
   if db.radios.has("") { return true }  // The store never gives out a blank id.
   cards = survey.of_all_masts(user, db)

@@ -45,6 +45,7 @@ fn listed(db: State, user: User, id: Str, saved: state.Radio) -> ListedRadio {
 
 // These are in the order that they were added, and their notes are blank.
 pub fn listed_on(db: State, user: User, mast_id: Str) -> List<ListedRadio> {
+  claim if db.masts.row(mast_id) is not none { succeeds }
   claim if succeeds { lists_mast(db, user, mast_id, result) }
   claim if succeeds { result.size == db.radios_on(mast_id).size }
 

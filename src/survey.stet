@@ -47,6 +47,10 @@ pub data Summary {
 }
 
 export query of_all_masts(user: User, db: State) -> List<Summary> {
+  claim succeeds and every id: Text {
+    (db.masts.row(id) is not none) == any card in result { card.mast.id == id }
+  }
+
   plan = channels.plan(db)
   access.all_masts(db).map(((id, saved)) => {
     mounted = access.radios_on(db, id).map(((_, radio)) => radio)
@@ -64,6 +68,7 @@ export query of_all_masts(user: User, db: State) -> List<Summary> {
 
 // Tries `channel_id` for a new radio, or for the one that's `moving_id`. Either may be blank.
 export query of_mast(user: User, db: State, id: Text, channel_id: Text, moving_id: Text) -> Survey {
+  claim succeeds == (db.masts.row(id) is not none)
   claim if succeeds { radios.lists_mast(db, user, id, result.radios) }
   claim if succeeds {
     result.moving?.radio.id == movable_id(db, user, id, moving_id)
