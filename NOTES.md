@@ -20,7 +20,7 @@ The brief left these open, and the owner has confirmed each answer.
 - Everyone who is signed in sees every mast, channel and radio, and can try any permitted channel on any mast.
 - Installers add radios in their own name, and change only their own. They can't see email addresses.
 - Only engineers change the masts and the channel plan. They can also change any radio, and invite installers. An admin is an engineer who also gives out roles.
-- A radio's private note is seen only by its installer and by engineers.
+- A radio's private note belongs to its installer, and goes when the radio does. It's seen only by them and by engineers.
 
 ### Clashes
 - No mast is ever left with a clash, whether by two additions at once, by a move to another channel, or by an edit to a channel that's in use.
@@ -43,6 +43,7 @@ The brief left these open, and the owner has confirmed each answer.
 - Radios on a withdrawn channel stay where they are, and still count in every check.
 - No two masts have the same name, nor two channels, nor two radios on one mast. Capitals and spaces at the ends make no difference.
 - Frequencies are from 1 to 100,000 MHz, and widths from 1 to 20,000 kHz. A mast holds up to 60 radios and the plan up to 1,000 channels.
+- A full mast still marks and suggests clean channels. It's only when a radio is added that it says it can't take any more.
 - A series adds up to 200 channels, and adds none if any is refused.
 - Editing a channel's frequencies or width changes them for every radio on it.
 - A register that was saved with overlapping transmitters on a mast is refused at the start, and left as it is. The log names the rule, "no mast has a clash", and the id of a radio on that mast.

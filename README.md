@@ -20,32 +20,52 @@ Open http://127.0.0.1:8081 and sign in. To look around, press **Load a sample re
     stet test --scripts    # runs the tests, which need Node 22.15 or later and Python 3.9 or later
     stet accept            # records the saved types, after they change
 
-Start reading at share/signals.stet and share/clashes.stet, which say what a clash is, and then src/state.stet, which has the saved data and its rules. The rest of the server is in src/, and the page is in site/.
+Start reading at share/signals.stet and share/clashes.stet, which say what a clash is, and then src/state.stet, which has the saved data and its rules. src/validity.stet, src/survey_spec.stet, src/promises.stet and src/privacy.stet only state what's proved, and never run. The rest of the server is in src/, and the page is in site/.
 
 ## What's proved
 
-About the arithmetic, for any radios at all:
-- If any kilohertz of one transmitter's channel mixes with any of another's and lands in a receiver's channel, that's a clash.
+The proofs are about calls that return, and don't rule out a panic. Those about the server trust Stet's store and sign-in, and stop at the reply.
+
+About the arithmetic, for any radios at all (share/):
+- A stray signal reaches a receiver just when some point of one transmitter's channel and some point of the other's mix into the receiver's channel. So no kilohertz is missed, and no signal is treated as wider than it is. Points are half a kilohertz apart, since a channel of odd width ends on a half. Likewise, a transmitter reaches a receiver just when their channels have a point in common.
 - No two transmitters on a clean mast share any part of their channels, and two are only said to overlap if they do share some.
 - The search reports every clash that there is, and no others.
+- The distance that's worked out for a clash is enough to clear that clash, and a kilohertz less isn't. The sentence about two overlapping transmitters gives that distance.
 - Whether a mast is clean doesn't depend on the order of its radios, and removing one leaves it clean.
-- Given a clean mast's radios, each suggested channel is permitted and creates no clash. A clean channel is only left out for five that are at least as near. An unused channel is marked clean on a mast's screen just when it would create no clash. Handing those functions the right radios and channels is only tested, as is the count on a mast's card.
 
-About every change that the server can make, trusting Stet's store:
-- No addition, move or channel edit is saved if it leaves a clash on a mast that it affects. Each of them checks that on every call, inside its transaction, and the proof is that none skips the check. Gathering a mast's radios for the check is only tested.
+About every change that the server can make (src/state.stet and src/validity.stet):
+- No mast is ever left with a clash. Each addition, move and channel edit checks that on every call. The proof is that those checks are enough: they miss no radio, and no mast that the change affects.
 - Installers change only their own radios, and only engineers change masts and channels.
 - A radio stays with whoever added it, on its mast, and is never put on a withdrawn channel.
-- No change leaves a radio on a mast or a channel that isn't listed.
+- No change leaves a radio on a mast or a channel that isn't listed, or takes a mast past 60 radios.
+- Every note belongs to its radio's installer and goes when the radio does. Only they or an engineer can change it.
+- A history entry is made in the name of whoever made the change, is never edited, and is only removed along with its mast.
 
-Only one function can open a private note, and it's proved to give nothing to anyone but the note's owner and engineers.
+Rows that another build saved are checked at the start, and it's proved that the check lets through no clash, no unlisted mast or channel, and no note that isn't its radio's installer's. The sample gets the same check each time it's loaded.
+
+About the replies that an installer gets, for a new radio or a move (src/survey_spec.stet and src/promises.stet):
+- Every listed mast has a card and a screen. The screen has all of the mast's radios and all of the permitted channels, as they're saved, and no others.
+- A channel is marked in use just when a radio on that mast is on it. Any other is marked clean just when saving the radio on it would leave the mast with no clash.
+- A trial lists just the clashes that saving it would make, and points to the right radios for each.
+- Each suggestion is marked clean. When a trial clashes, a channel that's marked clean is only left out for five that are at least as near.
+- A channel that's suggested, marked clean or found clean by a trial is then accepted, if the register hasn't changed meanwhile. A new radio also needs a free name, and room on the mast. The radio is saved on the channel that the installer saw.
+- A mast's card has the same numbers of radios, channels and clean marks as its screen has for a new radio.
+
+About private notes (src/access.stet and src/privacy.stet):
+- Only one function can open a note, and it gives nothing to anyone but the note's owner and engineers.
+- What a note says makes no difference to the reply, or the refusal, that another installer gets from the lists of radios, masts and channels, a mast's screen or history, or an edit to a radio's name and note. That says nothing of timing.
+
+## What's only checked as it runs
+
+- That only engineers can set someone else's name, that names are unique, and that the plan holds at most 1,000 channels.
 
 ## What's only tested
 
-- That a stray signal isn't treated as wider than it is. It's compared with a slow model that tries every kilohertz.
-- That clean additions are accepted, and that of two which race, just one is. Other scenes cover lost replies, restarts, stale screens and direct calls by the wrong person.
-- That a note belongs to its radio's installer, that history isn't rewritten, and that a mast isn't overfilled. These are also checked on every change.
-- That no reply to another installer depends on a note.
-- Everything on the page, including the drawing and the wording of a clash, and the distance that it says is needed.
+- That the other changes are accepted when they should be, such as a removal or a harmless channel edit. src/model.tests plays generated changes and trials on the server, and on a plain model with its own arithmetic.
+- That changes which race are made one at a time. Other scenes cover lost replies, restarts, stale screens and direct calls by the wrong person.
+- That each change to a radio gets the right entry in the history, and that suggestions come nearest first.
+- That no other call gives away a note, and that installers can't learn an email address.
+- Everything on the page, including the drawing, the rest of a clash's wording, and that it shows the marks and distances as they were worked out.
 - The limits. test/full_register.py runs the built server with 1,000 channels and 20 masts of 60 radios. There a trial took about 0.05 s, and the list of masts 0.6 to 0.8 s, since it checks every channel on every mast.
 
 The app knows nothing of power, filters, harmonics or mixes of three transmitters, so "clean" means only what NOTES.md says.
