@@ -100,6 +100,20 @@ test "two transmitters' clash is marked where they overlap, whichever came first
   })
 }
 
+test "a wide transmitter's clash is marked on the receiver that it deafens" {
+  play(() => {
+    site = set_up()
+    site.edit_channel("C", it => { it.tuning = tuned(467_000, 900_000, width: 10_000) })
+    tab = site.bo.open_tab("/masts/{site.id}")
+    tab.click("Try C, would clash")
+    expect tab.texts(css(".clashes p"))
+      == ["New radio would transmit at 467.000 MHz and deafen Harbor."]
+
+    // The line starts at 450.572 MHz and is 28,830 kHz long, and Harbor receives at 462.500 MHz.
+    expect (tab.attribute(css(".line .hit"), "x1") else "").starts_with("41.37")
+  })
+}
+
 test "an empty mast's line shows the plan's channels" {
   play(() => {
     site = set_up()
