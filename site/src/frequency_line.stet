@@ -164,10 +164,7 @@ view Tags(lane: Lane, site: Survey, span: Span, pixels: Int) {
 
 // Joins the transmitters behind a clash to their signal, and that to what it lands on.
 view ClashLines(clash: Clash, tunings: [Tuning], span: Span) {
-  (signal, target) = clash.bands(tunings)
-  x = span.percent_at(
-    if clash is :overlap(_, _) { spectrum.middle_of_overlap(signal, target) } else { signal.center }
-  )
+  x = span.percent_at(spectrum.place_of(clash, tunings))
   below_transmitters = Lane.transmit.top + mark_height
 
   <g class="clash-lines">
