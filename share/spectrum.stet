@@ -28,27 +28,22 @@ pub fn channel_bands(radios: [Tuning]) -> List<Band> {
   radios.map(it => it.transmit_band()) + radios.map(it => it.receive_band())
 }
 
-// Where to mark a clash.
+// Where to mark a clash, which is the middle of the stretch that its two bands share.
 pub fn place_of(clash: Clash, radios: [Tuning]) -> Int {
   // The mark is on the signal that does the harm, and on the channel that's harmed.
   claim if clashes.has_clash(radios, clash) {
     is_on(clash.bands(radios).0, result) and is_on(clash.bands(radios).1, result)
   }
 
-  (signal, target) = clash.bands(radios)
-  if clash is :overlap(_, _) { middle_of_overlap(signal, target) } else { signal.center }
+  (a, b) = clash.bands(radios)
+  twice_low = max(2 * a.center - a.width, 2 * b.center - b.width)
+  twice_high = min(2 * a.center + a.width, 2 * b.center + b.width)
+  (twice_low + twice_high) / 4
 }
 
 // This allows half a kilohertz, since two bands of odd width may only touch on a half.
 spec fn is_on(band: Band, frequency: Int) -> Bool {
   2 * (frequency - band.center).abs() <= band.width + 1
-}
-
-// The middle of the stretch that two overlapping bands share.
-fn middle_of_overlap(a: Band, b: Band) -> Int {
-  twice_low = max(2 * a.center - a.width, 2 * b.center - b.width)
-  twice_high = min(2 * a.center + a.width, 2 * b.center + b.width)
-  (twice_low + twice_high) / 4
 }
 
 pub fn around(center: Int, size: Int) -> Span {

@@ -76,7 +76,9 @@ test "a close-up gives a clash's sum and its overlap, and zooms the line to it" 
     expect tab.count(css(".target.is-transmit")) == 0
     tab.click(css(".close-up"))
     expect tab.attribute(css(".line .is-clash"), "width") == "37.500%"
-    expect (tab.attribute(css(".line .hit"), "x1") else "").starts_with("50")
+
+    // The signal and the receiver share 459.0275 to 459.0375 MHz.
+    expect (tab.attribute(css(".line .hit"), "x1") else "").starts_with("66")
   })
 }
 
