@@ -14,6 +14,13 @@ fn place_of(tab: BrowserTab, lane: Str, tip: Str) -> Text {
   "{tab.attribute(mark, "x") else ""} {tab.attribute(mark, "width") else ""}"
 }
 
+fn stray_tips(tab: BrowserTab) -> List<Text> {
+  List.filled_by(
+    tab.count(css(".lane-stray .mark")),
+    at => tab.attribute(css(".lane-stray .mark:nth-child({at + 1})"), "data-tip") else "",
+  )
+}
+
 test "channels and stray signals are drawn to scale, at their frequencies" {
   play(() => {
     site = set_up()
@@ -113,6 +120,19 @@ test "a wide transmitter's clash is marked on the receiver that it deafens" {
 
     // The line starts at 450.572 MHz and is 28,830 kHz long, and Harbor receives at 462.500 MHz.
     expect (tab.attribute(css(".line .hit"), "x1") else "").starts_with("41.37")
+  })
+}
+
+test "a VHF and a UHF radio's stray signals are described by sums that are true" {
+  play(() => {
+    site = set_up()
+    site.ann.send(site.moving("Taxi", "V"))
+    tab = site.bo.open_tab("/masts/{site.id}")
+    tab.click("All")
+    expect stray_tips(tab) == [
+      "Harbor − 2 × Taxi = 126.000 MHz, 49 kHz wide",
+      "2 × Harbor − Taxi = 747.000 MHz, 62 kHz wide",
+    ]
   })
 }
 
