@@ -2,7 +2,7 @@
 // the line starts at 452.020 MHz and is 11,460 kHz long.
 import test_tabs { BrowserTab, css }
 import server/scenarios
-import ../share/signals { tuned }
+import ../share/signals { Megahertz, tuned }
 import ./hill { set_up, set_up_empty }
 import ./main { play }
 
@@ -133,6 +133,37 @@ test "a VHF and a UHF radio's stray signals are described by sums that are true"
       "Harbor − 2 × Taxi = 126.000 MHz, 49 kHz wide",
       "2 × Harbor − Taxi = 747.000 MHz, 62 kHz wide",
     ]
+  })
+}
+
+// Works out a sum such as "2 × 165.000 − 153.000", in kilohertz.
+fn value_of(sum: Str) -> Int {
+  if sum.cut_text(" − ") is (left, some(right)) { return value_of(left) - value_of(right) }
+  if sum.strip_prefix("2 × ") is some(doubled) { return 2 * value_of(doubled) }
+  Megahertz.read(sum)?.units else panic("it's a frequency")
+}
+
+test "every sum on a mast's screen is true" {
+  set_time_limit(2m)
+
+  // These are hundreds of megahertz, so that mixes come out above zero, below it and on it.
+  (first, second) = (each(1..=3), each(1..=3))
+  play(() => {
+    // The second radio listens on a mix, so that there's a close-up too.
+    mix = max(1_000, 100_000 * (2 * first - second).abs())
+    (a, b) = (tuned(100_000 * first, 950_000), tuned(100_000 * second, mix, width: 1_000))
+    site = set_up_empty([("A", a), ("B", b)])
+    site.ann.send(site.adding("Taxi", "A"))
+    tab = site.bo.open_tab("/masts/{site.id}?channel={site.channel("B").id}")
+    tab.click("All")
+
+    sums = (stray_tips(tab) + tab.texts(css("small"))).filter(it => it.contains(" = "))
+    expect sums.size >= 3
+    for sum in sums {
+      figures = sum.replace("Taxi", "{a.transmit}").replace("New radio", "{b.transmit}")
+      (left, right) = figures.cut_text(" MHz").0.cut_text(" = ")
+      expect value_of(left) == value_of(right else "")
+    }
   })
 }
 
