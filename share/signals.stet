@@ -26,6 +26,15 @@ pub fn stray(doubled: Tuning, other: Tuning) -> Band {
   }
 }
 
+// The sum that gives that signal's frequency, with these labels for the two transmitters.
+pub fn stray_sum(doubled: Tuning, other: Tuning, doubled_label: Str, other_label: Str) -> Text {
+  if 2 * doubled.transmit.units >= other.transmit.units {
+    "2 × {doubled_label} − {other_label}"
+  } else {
+    "{other_label} − 2 × {doubled_label}"
+  }
+}
+
 // Bands that only touch count too. The distance is doubled so that an odd width is never halved
 // and rounded.
 pub fn Band.reaches(self, other: Band) -> Bool {

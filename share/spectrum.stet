@@ -1,5 +1,6 @@
 // What a frequency line shows, and where. Frequencies here are in kilohertz.
 import ./clashes { Clash }
+import ./lineup { Mounted }
 import ./signals { Band, Megahertz, Tuning, stray }
 
 // Channels that are further apart than this are looked at separately, as VHF and UHF are.
@@ -12,6 +13,12 @@ pub data Span { low: Int, high: Int } where 0 <= low < high
 
 // `doubled` and `other` are the positions of the radios that make it.
 pub data Stray { doubled: Int, other: Int, band: Band }
+
+// As in "2 × Harbor − Taxi".
+pub fn Stray.sum(self, radios: [Mounted]) -> Text {
+  (a, b) = (radios[@doubled], radios[@other])
+  signals.stray_sum(a.tuning, b.tuning, a.name, b.name)
+}
 
 pub fn strays(radios: [Tuning]) -> List<Stray> {
   var found = List<Stray>()

@@ -37,11 +37,8 @@ pub view CloseUp(clash: Clash, tunings: [Tuning], on.show: Span) {
 
 fn sum(doubled: Tuning, other: Tuning) -> Text {
   frequency = Megahertz.units(signals.stray(doubled, other).center)
-  if 2 * doubled.transmit.units >= other.transmit.units {
-    "2 × {doubled.transmit} − {other.transmit} = {frequency} MHz"
-  } else {
-    "{other.transmit} − 2 × {doubled.transmit} = {frequency} MHz"
-  }
+  terms = signals.stray_sum(doubled, other, "{doubled.transmit}", "{other.transmit}")
+  "{terms} = {frequency} MHz"
 }
 
 expect sum(

@@ -115,7 +115,7 @@ view StrayLane(site: Survey, strays: [Stray], found: [Clash], span: Span, on.zoo
         span={span}
         y={stray_top}
         height={mark_height}
-        data-tip="2 × {site.lineup[a].name} − {site.lineup[b].name} = {signal.band.label()}"
+        data-tip="{signal.sum(site.lineup)} = {signal.band.label()}"
         on.click={on.zoom(signal.band.center)}
       />
     }
