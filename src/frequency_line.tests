@@ -167,6 +167,20 @@ test "every sum on a mast's screen is true" {
   })
 }
 
+test "with only a keyboard, an installer can find out what makes each stray signal in view" {
+  play(() => {
+    site = set_up()
+    tab = site.bo.open_tab("/masts/{site.id}")
+    tab.press_in("1 of 2 stray signals in view", "enter")
+    expect tab.texts(css("#spectrum td")) == ["2 × Harbor − Taxi", "459.000", "75"]
+    tab.press_in("All", "enter")
+    expect tab.texts(css("#spectrum td"))
+      == ["2 × Taxi − Harbor", "450.000", "75", "2 × Harbor − Taxi", "459.000", "75"]
+    tab.press_in("2 of 2 stray signals in view", "enter")
+    expect tab.count(css("#spectrum td")) == 0
+  })
+}
+
 test "an empty mast's line shows the plan's channels" {
   play(() => {
     site = set_up()
