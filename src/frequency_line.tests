@@ -14,11 +14,10 @@ fn place_of(tab: BrowserTab, lane: Str, tip: Str) -> Text {
   "{tab.attribute(mark, "x") else ""} {tab.attribute(mark, "width") else ""}"
 }
 
-fn stray_tips(tab: BrowserTab) -> List<Text> {
-  List.filled_by(
-    tab.count(css(".lane-stray .mark")),
-    at => tab.attribute(css(".lane-stray .mark:nth-child({at + 1})"), "data-tip") else "",
-  )
+fn tips_in(tab: BrowserTab, lane: Str) -> List<Text> {
+  List
+    .filled_by(tab.count(css(".lane-{lane} > *")), at => at + 1)
+    .filter_map(child => tab.attribute(css(".lane-{lane} > :nth-child({child})"), "data-tip"))
 }
 
 test "channels and stray signals are drawn to scale, at their frequencies" {
@@ -129,7 +128,7 @@ test "a VHF and a UHF radio's stray signals are described by sums that are true"
     site.ann.send(site.moving("Taxi", "V"))
     tab = site.bo.open_tab("/masts/{site.id}")
     tab.click("All")
-    expect stray_tips(tab) == [
+    expect tips_in(tab, "stray") == [
       "Harbor − 2 × Taxi = 126.000 MHz, 49 kHz wide",
       "2 × Harbor − Taxi = 747.000 MHz, 62 kHz wide",
     ]
@@ -157,7 +156,7 @@ test "every sum on a mast's screen is true" {
     tab = site.bo.open_tab("/masts/{site.id}?channel={site.channel("B").id}")
     tab.click("All")
 
-    sums = (stray_tips(tab) + tab.texts(css("small"))).filter(it => it.contains(" = "))
+    sums = (tips_in(tab, "stray") + tab.texts(css("small"))).filter(it => it.contains(" = "))
     expect sums.size >= 3
     for sum in sums {
       figures = sum.replace("Taxi", "{a.transmit}").replace("New radio", "{b.transmit}")
@@ -178,6 +177,26 @@ test "with only a keyboard, an installer can find out what makes each stray sign
       == ["2 × Taxi − Harbor", "450.000", "75", "2 × Harbor − Taxi", "459.000", "75"]
     tab.press_in("2 of 2 stray signals in view", "enter")
     expect tab.count(css("#spectrum td")) == 0
+  })
+}
+
+test "a keyboard can bring every figure in the line's tooltips onto the screen" {
+  set_time_limit(2m)
+  play(() => {
+    site = set_up()
+    tab = site.bo.open_tab("/masts/{site.id}")
+    tab.press_in(each("Try D, clean", "Try F, would clash", "Try V, clean"), "enter")
+    tab.press_in("All", "enter")
+    folded = css("#spectrum [aria-expanded=false]")
+    if tab.count(folded) > 0 { tab.press_in(folded, "enter") }
+
+    tips = ["transmit", "stray", "receive"].flat_map(lane => tips_in(tab, lane))
+    expect tips.size == 12
+    for tip in tips {
+      for word in tip.split(' ') {
+        if word[0].is_digit() { expect tab.screen().contains(word) }
+      }
+    }
   })
 }
 
