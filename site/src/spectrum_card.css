@@ -1,6 +1,6 @@
 figure { --gap: .5rem; margin-inline: 0; scroll-margin-top: 4rem }
 h2 { flex: 1 0 10rem }
-figcaption { --gap: .25rem 1rem; color: var(--muted-foreground); font-size: .8rem }
+.legend { --gap: .25rem 1rem; color: var(--muted-foreground); font-size: .8rem }
 .segmented { flex-wrap: wrap }
 .key::before { content: ""; display: inline-block; width: .6rem; height: .6rem; margin-inline-end: .35rem; border-radius: 2px; background: var(--tint) }
 .is-transmit { --tint: var(--transmit) }

@@ -4,9 +4,11 @@ import ../../share/signals { Band, Tuning }
 import ../../share/spectrum { Span, around, channel_bands }
 import ../../src/survey { Survey }
 import ./frequency_line { FrequencyLine }
+import ./stray_table { StrayTable }
 
 // `chosen` is none until the person picks a span, and until then the line follows the trial.
 pub view SpectrumCard(site: Survey, edit chosen: Span?) {
+  var is_listing = false
   live tunings = site.lineup.map(it => it.tuning)
   live strays = spectrum.strays(@tunings)
 
@@ -21,6 +23,7 @@ pub view SpectrumCard(site: Survey, edit chosen: Span?) {
   }
 
   shown = @span else return
+  in_view = @strays.filter(it => shown.shows(it.band))
 
   <figure id="spectrum" class="card stack">
     <div class="row">
@@ -38,15 +41,18 @@ pub view SpectrumCard(site: Survey, edit chosen: Span?) {
         on.zoom={@chosen = around(value, shown.size() / 4)}
       />
     </div>
-    <figcaption class="row">
+    <div class="row legend">
       <span class="key is-transmit">"Transmit"</span>
       <span class="key is-stray">"Stray signal"</span>
       <span class="key is-receive">"Receive"</span>
       <span class="key is-clash">"Clash"</span>
       <span class="key is-spare">"Unused channel"</span>
-      in_view = @strays.count(it => shown.shows(it.band))
-      <span class="end">"{in_view} of {@strays.size} stray signals in view"</span>
-    </figcaption>
+      <button class="ghost small end" aria-expanded={@is_listing} on.click={@is_listing = not @is_listing}>
+        "{in_view.size} of {@strays.size} stray signals in view"
+        <Icon name={if @is_listing { icons.chevron_up } else { icons.chevron_down }}/>
+      </button>
+    </div>
+    if @is_listing { <StrayTable strays={in_view} radios={site.lineup}/> }
   </figure>
 }
 
