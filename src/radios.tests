@@ -176,3 +176,12 @@ test "a full mast refuses another radio and says why, but its radios can still m
     expect site.saved().size == 60
   })
 }
+
+test "a radio's name can't hide it in a clash, or turn the rest of the sentence backward" {
+  play(() => {
+    site = set_up()
+    expect site.bo.send(site.adding(each("\u{200b}", "Ferry\u{202e}"), "D")) fails e
+      and e.message == "That name has hidden characters in it. Type it again."
+    expect site.saved() == ["Taxi on A", "Harbor on B"]
+  })
+}
