@@ -7,6 +7,7 @@ import server/saved_state
 import server/store
 import ../share/clashes
 import ../share/signals { Tuning }
+import ./naming { is_readable }
 import ./roles { Role }
 import ./validity { has_no_clash, is_valid, tunings_on }
 
@@ -217,6 +218,13 @@ pub State is saved_state.Stored {
     )
     kept_room = tx.keeps_rule("a mast isn't overfilled", has_room)
     proved require kept_room
+
+    are_readable = radios.all_new_values(before.radios, it => it.name, name => is_readable(name))
+      and masts.all_new_values(before.masts, it => it.name, name => is_readable(name))
+      and channels.all_new_values(before.channels, it => it.name, name => is_readable(name))
+      and names.all_new_values(before.names, it => it, name => is_readable(name))
+    kept_readable = tx.keeps_rule("every new name can be read", are_readable)
+    proved require kept_readable
   }
 
   // These are true of all the rows, so a new release also tests the rows that it starts with.

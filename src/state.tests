@@ -155,3 +155,19 @@ test "a mast's history is never rewritten or forged" {
   expect broken("eve", db => db.history.put(("hill", "1"), event_by("eve"))) == rule
   expect broken("eve", db => db.history.remove(("hill", "1"))) == rule
 }
+
+test "every new name can be read" {
+  (name, rule) = each((Name("New"), ""), (Name("New\u{202e}"), "every new name can be read"))
+  expect broken("eve", db => db.names.put("ann", UserName(name))) == rule
+  expect broken("eve", db => db.masts.put("hill", Mast { name })) == rule
+  expect broken("eve", db => db.channels.put("d", channel(name, 452_700, 459_200))) == rule
+  expect broken("eve", db => db.radios.put("1", Radio { ..radio("ann", "a"), name })) == rule
+}
+
+test "a radio that was saved with an unreadable name can still move" {
+  var before = sample_state()
+  saved = Radio { ..radio("ann", "a"), name: "\u{200b}" }
+  before.radios.put("1", saved)
+  expect broken_from(before, "ann", db => db.radios.put("1", Radio { ..saved, channel_id: "d" }))
+    == ""
+}
