@@ -6,6 +6,7 @@ import ../share/signals { Frequency, Megahertz, Tuning }
 import ./access
 import ./history
 import ./mast_check
+import ./naming
 import ./state { Name, State }
 
 const max_channels = 1_000
@@ -76,6 +77,11 @@ export mutation add_series(_: Staff, edit db: State, edit tx: Tx, series: Series
 pub fn insert_series(edit db: State, edit tx: Tx, series: Series) {
   check_room(db, series.count)
   for step in 0..series.count {
+    invariant identical(db, State { ..old db, channels: db.channels })
+    invariant every id: Text {
+      (old db).channels.row(id) is none or db.channels.row(id) == (old db).channels.row(id)
+    }
+
     name = Name.of(Text("{series.prefix.trim()} {series.first_number + step}".trim()))
       else panic("a prefix and a number fit in a name")
     insert(edit db, tx.new_id(), Details {
@@ -140,6 +146,7 @@ fn insert(edit db: State, id: Str, details: Details) {
 
 fn row_to_save(db: State, id: Str, details: Details) -> state.Channel {
   Details { name, tuning, is_permitted } = details
+  naming.refuse_unreadable(name)
   if db.channels.find(it => it.name, unicode.name_key(name)) is some((other_id, other))
       and other_id != id {
     fail calls.invalid("There's already a channel called {other.name}.", field: "name")

@@ -3,6 +3,7 @@ import calls { Edit, Seen }
 import unicode
 import server/backend { Staff, Tx }
 import ./access
+import ./naming
 import ./state { State }
 
 pub data Details { name: state.Name, location: state.Location = "" }
@@ -37,6 +38,7 @@ export mutation remove(_: Staff, edit db: State, seen: Seen<Mast>) {
 
 fn save(edit db: State, id: Str, details: Details) {
   Details { name, location } = details
+  naming.refuse_unreadable(name)
   if db.masts.find(it => it.name, unicode.name_key(name)) is some((other_id, other))
       and other_id != id {
     fail calls.invalid("There's already a mast called {other.name}.", field: "name")

@@ -1,6 +1,15 @@
 // Names go into sentences that other people read, such as a clash or a line of the history. This
 // isn't part of a name's type, since a register that was saved with any other name has to open.
+import error
 import unicode
+
+pub fn refuse_unreadable(name: Str) {
+  claim succeeds == is_readable(name)
+
+  if not is_readable(name) {
+    fail error.bad_request("That name has hidden characters in it. Type it again.")
+  }
+}
 
 // Whether it shows as something, and can't break or reverse the text around it.
 pub fn is_readable(name: Str) -> Bool {

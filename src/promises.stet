@@ -4,6 +4,7 @@ import calls { Seen }
 import unicode
 import server/backend { Tx, User }
 import ./channels { Channel }
+import ./naming
 import ./radios { Details }
 import ./state { State }
 import ./survey { Choice, Survey }
@@ -29,7 +30,7 @@ fn calls_clean(screen: Survey, channel: Channel) -> Bool {
   trial.suggestions.has(channel) or (trial.channel == channel and trial.clashes.is_empty())
 }
 
-// A radio is accepted on a channel that was called clean, if its name is free and there's room.
+// A radio is accepted on a channel that was called clean, if its name will do and there's room.
 pub fn clean_channel_takes_a_new_radio(
   user: User,
   edit db: State,
@@ -44,6 +45,7 @@ pub fn clean_channel_takes_a_new_radio(
   screen = survey.of_mast(user, db, mast_id, tried_id, "") catch _ { return true }
   if screen.moving is not none or not calls_clean(screen, channel) { return true }
   if db.radios.count_by(it => it.mast, mast_id) >= 60 { return true }
+  if not naming.is_readable(details.name) { return true }
   if db.radios.find(it => it.name, (mast_id, unicode.name_key(details.name))) is not none {
     return true
   }

@@ -8,6 +8,7 @@ import ./access
 import ./channels { Channel, is_on_offer }
 import ./history
 import ./mast_check
+import ./naming
 import ./neighbors { would_fit }
 import ./state { Note, State }
 
@@ -122,6 +123,7 @@ export mutation add(
       and is_on_offer(old db, channel.value)
       and has_room
       and is_name_free
+      and naming.is_readable(details.name)
       and is_clean {
     succeeds
   }
@@ -142,7 +144,7 @@ export mutation add(
   spec before = db
   _ = access.mast(db, mast_id)
   id = tx.new_id()
-  check_name_is_free(db, id, mast_id, details.name)
+  check_name(db, id, mast_id, details.name)
   radio = state.Radio {
     name: details.name,
     mast_id,
@@ -205,7 +207,7 @@ export mutation update(
 ) -> Details {
   saved = access.radio_to_change(db, user, id)
   details = change.over(Details { name: saved.name, note: access.note(db, user, id) })
-  check_name_is_free(db, id, saved.mast_id, details.name)
+  check_name(db, id, saved.mast_id, details.name)
   db.radios.put(id, state.Radio { ..saved, name: details.name })
   db.notes.put(id, Private(saved.installer_id, Note { text: details.note }))
   if details.name != saved.name {
@@ -231,7 +233,8 @@ fn permitted_id(db: State, seen: Seen<Channel>) -> Text {
   id
 }
 
-fn check_name_is_free(db: State, id: Str, mast_id: Str, name: Str) {
+fn check_name(db: State, id: Str, mast_id: Str, name: Str) {
+  naming.refuse_unreadable(name)
   namesake = db.radios.find(it => it.name, (mast_id, unicode.name_key(name)))
   if namesake is some((other_id, other)) and other_id != id {
     fail calls.invalid("This mast already has a radio called {other.name}.", field: "name")

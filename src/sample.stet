@@ -7,6 +7,7 @@ import ./access
 import ./channels { Series }
 import ./history
 import ./mast_check
+import ./naming
 import ./state { Mast, Name, Radio, State }
 import ./validity { is_valid }
 
@@ -55,6 +56,7 @@ export mutation load(_: Staff, edit db: State, edit tx: Tx) {
 
   for series in plan { channels.insert_series(edit db, edit tx, series) }
   for (mast, radios) in sites {
+    naming.refuse_unreadable(mast.name)
     mast_id = tx.new_id()
     db.masts.insert(mast_id, mast)
     for (name, channel) in radios { add_radio(edit db, edit tx, mast_id, name, channel) }
@@ -64,6 +66,7 @@ export mutation load(_: Staff, edit db: State, edit tx: Tx) {
 }
 
 fn add_radio(edit db: State, edit tx: Tx, mast_id: Str, name: Name, channel_name: Str) {
+  naming.refuse_unreadable(name)
   (channel_id, _) = db.channels.find(it => it.name, unicode.name_key(channel_name))
     else panic("it's in the sample's plan")
   channel = access.channel_to_use(db, channel_id)
