@@ -1,6 +1,6 @@
 import calls { Edit, Seen }
 import test_tabs { css }
-import server/scenarios
+import server/scenarios { kill, start, wait }
 import ./hill { set_up }
 import ./main { play }
 import ./masts
@@ -49,5 +49,28 @@ test "a mast's history goes with it" {
     expect site.bo.send(Server.history.of_mast(site.id, "")).entries.is_empty()
     expect site.bo.send(site.adding("Ferry", "D")) fails e
       and e.message == "That mast isn't in the register any more."
+  })
+}
+
+test "one installer can't go on adding to the history until the server is full" {
+  set_time_limit(5m)
+  play(() => {
+    site = set_up()
+    site.bo.send(site.adding("1", "D"))
+    id = copy site.radio("1").radio.id
+    for number in 2..=2_000 {
+      (was, now) = (radios.Details { name: "{number - 1}" }, radios.Details { name: "{number}" })
+      _ = site.bo.send(Server.radios.update(id, Edit.of(was, now)))
+    }
+
+    kill()
+    start([])
+    expect site.bo.send(site.moving("2000", "V")) fails e
+      and e.message == "You've made 2,000 changes today. Try again tomorrow, or ask an engineer."
+    site.ann.send(site.removing("Taxi"))
+    site.engineer.send(site.moving("2000", "A"))
+    wait(15h)
+    site.bo.send(site.moving("2000", "V"))
+    expect site.saved() == ["Harbor on B", "2000 on V"]
   })
 }
