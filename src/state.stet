@@ -73,6 +73,19 @@ pub type Happening =
 
 pub data Event { at: Moment, user_id: Text, radio: Text, what: Happening }
 
+// The history only grows, so without this one installer could fill the server's memory. It's enough
+// to fill thirty masts in a day.
+pub const max_daily_changes = 2_000
+
+// Who made it, and on which day in UTC.
+pub fn Event.author_day(self) -> (Text, Int) { (@user_id, @at.seconds() / 86_400) }
+
+pub data EventIndexes { author_day: store.Index<(Text, Int)> }
+
+pub EventIndexes is store.Indexes<(Text, Text), Event> {
+  fn add_keys(edit self, _key: (Text, Text), event: Event) { @author_day.add(event.author_day()) }
+}
+
 pub type State {
   // By user id. Show these to others, and not email addresses.
   pub names: store.Table<Text, UserName> = store.Table(),
@@ -81,7 +94,8 @@ pub type State {
   pub channels: store.Table<Text, Channel, store.InMemory, ChannelIndexes> = store.Table(),
   pub radios: store.Table<Text, Radio, store.InMemory, RadioIndexes> = store.Table(),  // by id
   pub notes: store.Table<Text, Private<Note>> = store.Table(),  // by radio id
-  pub history: store.Table<(Text, Text), Event> = store.Table(),  // by mast id, oldest first
+  // by mast id, oldest first
+  pub history: store.Table<(Text, Text), Event, store.InMemory, EventIndexes> = store.Table(),
 }
 
 pub State is store.Tables
@@ -210,6 +224,14 @@ pub State is saved_state.Stored {
 
     kept_history = tx.keeps_rule("a mast's history is never rewritten or forged", history_is_fixed)
     proved require kept_history
+
+    is_modest = history.all_new_values(
+      before.history,
+      event => event.author_day(),
+      key => history.count_by(it => it.author_day, key) <= max_daily_changes,
+    )
+    kept_modest = tx.keeps_rule("an installer can't flood the history", is_modest or is_engineer)
+    proved require kept_modest
 
     has_room = radios.all_new_values(
       before.radios,

@@ -156,6 +156,17 @@ test "a mast's history is never rewritten or forged" {
   expect broken("eve", db => db.history.remove(("hill", "1"))) == rule
 }
 
+test "an installer can't flood the history" {
+  (user_id, total, refusal) = each(
+    ("bo", 2_000, ""),
+    ("bo", 2_001, "an installer can't flood the history"),
+    ("eve", 2_001, ""),
+  )
+  expect refusal == broken(user_id, db => {
+    for number in 1..=total { db.history.put(("quarry", "{number}"), event_by(user_id)) }
+  })
+}
+
 test "every new name can be read" {
   (name, rule) = each((Name("New"), ""), (Name("New\u{202e}"), "every new name can be read"))
   expect broken("eve", db => db.names.put("ann", UserName(name))) == rule
