@@ -1,8 +1,10 @@
 // Who did what to the radios on a mast.
+import calls
 import server/backend { Tx, User }
 import ./access
 import ./account
-import ./state { Event, Happening, Radio, State }
+import ./roles { Role }
+import ./state { Event, Happening, Radio, State, author_day, max_daily_changes }
 
 const page_size = 10
 
@@ -34,7 +36,19 @@ fn deed(event: Event) -> Text {
   }
 }
 
+// Engineers have no limit, since one edit to a channel makes an entry for every radio on it.
+pub fn has_changes_left(db: State, tx: Tx) -> Bool {
+  tx.role >= Role.engineer.rank()
+    or db.history.count_by(it => it.author_day, author_day(tx.user_id, tx.now)) < max_daily_changes
+}
+
 pub fn record(edit db: State, edit tx: Tx, radio: Radio, what: Happening) {
+  if not has_changes_left(db, tx) {
+    fail calls.invalid(
+      "You've made {max_daily_changes.with_commas()} changes today. Try again tomorrow, or ask an engineer."
+    )
+  }
+
   event = Event { at: tx.now, user_id: tx.user_id, radio: radio.name, what }
   db.history.insert((radio.mast_id, tx.new_id()), event)
 }

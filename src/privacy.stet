@@ -103,6 +103,9 @@ pub fn editing_a_radio_hides_it(
   edited_id: Text,
   change: Edit<radios.Details>,
 ) -> ProofOnly<Bool> fails nothing {
+  // It's the same call both times, so it's by the same person at the same moment.
+  require (first_tx.user_id, first_tx.role, first_tx.now)
+    == (second_tx.user_id, second_tx.role, second_tx.now)
   claim result
 
   second = copy first

@@ -4,6 +4,7 @@ import calls { Seen }
 import unicode
 import server/backend { Tx, User }
 import ./channels { Channel }
+import ./history
 import ./naming
 import ./radios { Details }
 import ./state { State }
@@ -42,6 +43,7 @@ pub fn clean_channel_takes_a_new_radio(
 ) -> Bool fails nothing {
   claim if is_valid(old db) { result }
 
+  if not history.has_changes_left(db, tx) { return true }
   screen = survey.of_mast(user, db, mast_id, tried_id, "") catch _ { return true }
   if screen.moving is not none or not calls_clean(screen, channel) { return true }
   if db.radios.count_by(it => it.mast, mast_id) >= 60 { return true }
@@ -54,7 +56,7 @@ pub fn clean_channel_takes_a_new_radio(
   true
 }
 
-// A move to a channel that was called clean is always accepted.
+// A move to a channel that was called clean is accepted, unless the day's changes are used up.
 pub fn clean_channel_takes_a_moving_radio(
   user: User,
   edit db: State,
@@ -66,6 +68,7 @@ pub fn clean_channel_takes_a_moving_radio(
 ) -> Bool fails nothing {
   claim if is_valid(old db) { result }
 
+  if not history.has_changes_left(db, tx) { return true }
   screen = survey.of_mast(user, db, mast_id, tried_id, moving_id) catch _ { return true }
   moving = screen.moving else return true
   if not calls_clean(screen, channel) { return true }

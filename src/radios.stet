@@ -122,6 +122,7 @@ export mutation add(
   claim if (old db).masts.row(mast_id) is not none
       and is_on_offer(old db, channel.value)
       and has_room
+      and history.has_changes_left(old db, old tx)
       and is_name_free
       and naming.is_readable(details.name)
       and is_clean {
@@ -170,6 +171,7 @@ export mutation move(
   // It's accepted whenever all of this is true.
   claim if (old db).radios.row(seen.value.id) is some(saved)
       and access.may_change(user, saved)
+      and history.has_changes_left(old db, old tx)
       and seen.value == shown(seen.value.id, saved)
       and is_on_offer(old db, channel.value)
       and would_fit(old db, saved.mast_id, seen.value.id, channel.value.details.tuning) {

@@ -77,13 +77,15 @@ pub data Event { at: Moment, user_id: Text, radio: Text, what: Happening }
 // to fill thirty masts in a day.
 pub const max_daily_changes = 2_000
 
-// Who made it, and on which day in UTC.
-pub fn Event.author_day(self) -> (Text, Int) { (@user_id, @at.seconds() / 86_400) }
+// What those changes are counted under: who made them, and on which day in UTC.
+pub fn author_day(user_id: Str, at: Moment) -> (Text, Int) { (user_id, at.seconds() / 86_400) }
 
 pub data EventIndexes { author_day: store.Index<(Text, Int)> }
 
 pub EventIndexes is store.Indexes<(Text, Text), Event> {
-  fn add_keys(edit self, _key: (Text, Text), event: Event) { @author_day.add(event.author_day()) }
+  fn add_keys(edit self, _key: (Text, Text), event: Event) {
+    @author_day.add(author_day(event.user_id, event.at))
+  }
 }
 
 pub type State {
@@ -227,7 +229,7 @@ pub State is saved_state.Stored {
 
     is_modest = history.all_new_values(
       before.history,
-      event => event.author_day(),
+      event => author_day(event.user_id, event.at),
       key => history.count_by(it => it.author_day, key) <= max_daily_changes,
     )
     kept_modest = tx.keeps_rule("an installer can't flood the history", is_modest or is_engineer)
