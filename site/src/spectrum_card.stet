@@ -47,7 +47,11 @@ pub view SpectrumCard(site: Survey, edit chosen: Span?) {
       <span class="key is-receive">"Receive"</span>
       <span class="key is-clash">"Clash"</span>
       <span class="key is-spare">"Unused channel"</span>
-      <button class="ghost small end" aria-expanded={@is_listing} on.click={@is_listing = not @is_listing}>
+      <button
+        class="ghost small end"
+        aria-expanded={@is_listing}
+        on.click={@is_listing = not @is_listing}
+      >
         "{in_view.size} of {@strays.size} stray signals in view"
         <Icon name={if @is_listing { icons.chevron_up } else { icons.chevron_down }}/>
       </button>
