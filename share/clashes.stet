@@ -68,16 +68,25 @@ spec fn does_no_harm(source: Tuning, other: Tuning, radios: [Tuning]) -> Bool {
 
 // ## Finding them
 
+pub spec fn has_no_repeats(found: [Clash]) -> Bool {
+  every at, clash in found {
+    every earlier in 0..at { found[earlier] != clash }
+  }
+}
+
 pub fn find(radios: [Tuning]) -> List<Clash> {
   claim every clash: Clash { result.has(clash) == has_clash(radios, clash) }
+  claim has_no_repeats(result)
 
   var found = List<Clash>()
   for a in 0..radios.size {
+    invariant has_no_repeats(found)
     invariant every clash: Clash {
       found.has(clash) == (has_clash(radios, clash) and clash.pair().0 < a)
     }
 
     for b in 0..radios.size {
+      invariant has_no_repeats(found)
       invariant every clash: Clash {
         found.has(clash) == (has_clash(radios, clash) and clash.pair() < (a, b))
       }
@@ -91,6 +100,7 @@ pub fn find(radios: [Tuning]) -> List<Clash> {
 
 fn of_pair(radios: [Tuning], a: Int, b: Int) -> List<Clash> {
   proved require are_two(radios, a, b)
+  claim has_no_repeats(result)
   claim every clash: Clash {
     result.has(clash) == (has_clash(radios, clash) and clash.pair() == (a, b))
   }
@@ -102,6 +112,7 @@ fn of_pair(radios: [Tuning], a: Int, b: Int) -> List<Clash> {
 
   signal = stray(source, other)
   for at, victim in radios {
+    invariant has_no_repeats(found)
     invariant every clash: Clash {
       found.has(clash)
         == (has_clash(radios, clash)

@@ -5,6 +5,15 @@ import ./signals { Megahertz, Tuning, stray }
 pub data Mounted { name: Text, installer: Text, channel: Text, tuning: Tuning }
 
 pub fn explain(clash: Clash, radios: [Mounted]) -> Text {
+  // It begins with the radios that cause the clash, and ends with any that's deafened.
+  claim match clash {
+    :mix(a, b, victim) => result.starts_with("{radios[a].name} and {radios[b].name} would ")
+      and result.ends_with(" deafen {radios[victim].name}.")
+    :direct(a, victim) => result.starts_with("{radios[a].name} would ")
+      and result.ends_with(" deafen {radios[victim].name}.")
+    :overlap(a, b) => result.starts_with("{radios[a].name} and {radios[b].name} would ")
+  }
+
   // Two transmitters are told to be half the sum of their widths apart, rounded up.
   claim if clash is :overlap(a, b) {
     result.ends_with(

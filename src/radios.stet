@@ -90,6 +90,8 @@ pub spec fn lists_mast(db: State, user: User, mast_id: Str, rows: [ListedRadio])
 spec fn describes(db: State, user: User, row: ListedRadio, id: Str, saved: state.Radio) -> Bool {
   row.radio == Radio { id, name: saved.name, channel_id: saved.channel_id }
     and row.mounted.name == saved.name
+    and row.mounted.installer == (db.names.row(saved.installer_id) else "")
+    and row.mounted.channel == db.channels.row(saved.channel_id)?.name
     and row.mounted.tuning == db.channels.row(saved.channel_id)?.tuning
     and row.may_change == access.may_change(user, saved)
 }

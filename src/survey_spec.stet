@@ -73,7 +73,7 @@ spec fn distance(channel: Channel, wanted: signals.Frequency) -> Int {
 }
 
 // The lineup is the mast's radios, with the one on trial added or retuned, and the trial has just
-// the clashes among those.
+// the clashes among those, once each.
 pub spec fn names_every_clash(
   listed: [ListedRadio],
   moving_id: Text?,
@@ -93,6 +93,7 @@ pub spec fn names_every_clash(
   is_in_place
     and lineup[at].tuning == trial.channel.details.tuning
     and every other, row in listed { other == at or lineup[other] == row.mounted }
+    and clashes.has_no_repeats(trial.clashes)
     and every clash: Clash {
       trial.clashes.has(clash) == clashes.has_clash(lineup.map(it => it.tuning), clash)
     }
