@@ -141,6 +141,7 @@ export mutation add(
           channel_id: channel.value.id,
           installer_id: user.id,
         }
+        and changes_only(old db, db, id)
     }
   }
 
@@ -181,7 +182,10 @@ export mutation move(
   }
 
   claim if succeeds {
-    is_on_offer(db, channel.value) and db.radios.row(seen.value.id)?.channel_id == channel.value.id
+    is_on_offer(db, channel.value)
+      and db.radios.row(seen.value.id)?.channel_id == channel.value.id
+      and db.radios.row(seen.value.id)?.name == seen.value.name
+      and changes_only(old db, db, seen.value.id)
   }
 
   spec before = db
@@ -209,6 +213,12 @@ export mutation update(
   id: Text,
   change: Edit<Details>,
 ) -> Details {
+  claim if succeeds {
+    (old db).radios.row(id) is some(was)
+      and db.radios.row(id) == state.Radio { ..was, name: result.name }
+      and changes_only(old db, db, id)
+  }
+
   saved = access.radio_to_change(db, user, id)
   details = change.over(Details { name: saved.name, note: access.note(db, user, id) })
   check_name(db, id, saved.mast_id, details.name)
@@ -222,12 +232,27 @@ export mutation update(
 }
 
 export mutation remove(user: User, edit db: State, edit tx: Tx, seen: Seen<Radio>) {
+  claim if succeeds {
+    db.radios.row(seen.value.id) is none and changes_only(old db, db, seen.value.id)
+  }
+
   id = seen.value.id
   saved = access.radio_to_change(db, user, id)
   seen.check_unchanged(shown(id, saved))
   db.radios.remove(id)
   db.notes.remove(id)
   history.record(edit db, edit tx, saved, :removed(db.channel_of(saved).name))
+}
+
+// The store's rules would let an engineer's change to one radio alter any other, or the plan.
+spec fn changes_only(before: State, after: State, radio_id: Text) -> Bool {
+  identical(after.masts, before.masts)
+    and identical(after.channels, before.channels)
+    and every id: Text {
+      id == radio_id
+        or (after.radios.row(id) == before.radios.row(id)
+          and identical(after.notes.row(id), before.notes.row(id)))
+    }
 }
 
 // An installer sets their radio to the frequencies that they saw, so those mustn't have changed.

@@ -11,6 +11,11 @@ pub table Role.rank(self) -> Int {
   :admin     => 5
 }
 
+// Every rule about engineers goes by rank, and would say nothing if an installer's were as high.
+claim every role: Role {
+  (role.rank() >= Role.engineer.rank()) == (role is not :installer)
+}
+
 pub fn with_rank(rank: Int) -> Role {
   Role.all.filter(role => role.rank() <= rank).max_by(role => role.rank()) else :installer
 }
