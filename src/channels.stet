@@ -47,10 +47,17 @@ spec fn is_saved(db: State, channel: Channel) -> Bool {
   db.channels.row(channel.id) == state.Channel { name, tuning, is_permitted }
 }
 
+pub spec fn are_distinct(channels: [Channel]) -> Bool {
+  every at, channel in channels {
+    every earlier in 0..at { channels[earlier] != channel }
+  }
+}
+
 // These are in order of their transmit frequencies.
 pub fn plan(db: State) -> List<Channel> {
   claim every channel: Channel { result.has(channel) == is_saved(db, channel) }
   claim result.size == db.channels.size()
+  claim are_distinct(result)
 
   access.all_channels(db).map(((id, saved)) => shown(id, saved))
 }

@@ -1,7 +1,7 @@
 // The clean channels to offer in place of one that clashes.
 import ../share/clashes { is_clean }
 import ../share/signals { Frequency, Tuning }
-import ./channels { Channel }
+import ./channels { Channel, are_distinct }
 
 const max_suggestions = 5
 
@@ -21,6 +21,13 @@ pub fn suggest(radios: [Tuning], plan: [Channel], wanted: Frequency) -> List<Cha
       }
     }
   }
+
+  claim result.size <= 5
+  claim every at in 1..result.size {
+    distance(result[at - 1], wanted) <= distance(result[at], wanted)
+  }
+
+  claim if are_distinct(plan) { are_distinct(result) }
 
   var found = plan.filter(
     channel => channel.details.is_permitted and clashes.fits(radios, channel.details.tuning)

@@ -131,6 +131,7 @@ fn with_trial(
   staying: [Tuning],
   installer: Str,
 ) -> Survey {
+  proved require channels.are_distinct(survey.choices.map(it => it.channel))
   proved require survey.lineup == survey.radios.map(it => it.mounted)
   proved require if moving_at is some(at) {
     at < survey.radios.size and survey.moving?.radio.id == survey.radios[at].radio.id
@@ -183,6 +184,8 @@ fn choices_for(plan: [Channel], ids_in_use: [Text], staying: [Tuning]) -> List<C
           and clashes.is_clean(staying + [choice.channel.details.tuning]))
     }
   }
+
+  claim if channels.are_distinct(plan) { channels.are_distinct(result.map(it => it.channel)) }
 
   plan
     .filter(channel => channel.details.is_permitted)

@@ -52,11 +52,16 @@ pub spec fn verdict_is_true(db: State, mast_id: Str, moving_id: Text?, trial: Tr
   }
 }
 
-// Each suggestion is marked clean. If the trial clashes, a channel that's marked clean is only left
-// out for five that are at least as near.
+// There are up to five different suggestions, nearest first, and each is marked clean. If the trial
+// clashes, a channel that's marked clean is only left out for five that are at least as near.
 pub spec fn suggests_nearest_clean(choices: [Choice], trial: Trial) -> Bool {
   wanted = trial.channel.details.tuning.transmit
   every channel in trial.suggestions { choices.has(Choice { channel, status: :clean }) }
+    and trial.suggestions.size <= 5
+    and channels.are_distinct(trial.suggestions)
+    and every at in 1..trial.suggestions.size {
+      distance(trial.suggestions[at - 1], wanted) <= distance(trial.suggestions[at], wanted)
+    }
     and every choice in choices {
       if choice.status is :clean
           and not trial.clashes.is_empty()
