@@ -1,7 +1,12 @@
 # Notes
 
 ## Open questions
-None.
+1. **Should a mix of three transmitters be a clash?** The brief only has twice one minus another, so one plus another minus a third isn't checked, and a "clean" channel can still deafen someone. In the sample, UHF 16 is clean on Beacon Hill, yet UHF 16 + Water works − City taxis is 459.500 MHz, which is exactly where City taxis receives. Counting those would leave fewer clean channels, and some saved masts would have to be mended first.
+2. **Should the history say when an engineer edits an installer's note?** It doesn't, so a note can be wiped with no trace, although settled question 5 says that the history tells who changed a radio. An entry would tell rivals that the note had changed, unless it were hidden from them.
+3. **Is 2,000 changes a day right for an installer?** It keeps one account from filling the server in minutes. The history is still kept for good, so a script at that limit could fill a 256 MB server in a few months, and a full server can refuse to remove a mast until it's given more memory. The alternative is to let old entries go.
+4. **Should a full mast say so sooner, and should an installer have a share of it?** It marks and suggests clean channels, and only refuses once the form is sent. One installer may take all 60 places.
+5. **Should names that only look alike be refused?** "UHF 1" with one space and with two are different names, though the page shows them alike. Two people may have the very same name, and a clash or the history then can't tell them apart.
+6. **How many masts will there be?** There's no limit, and the list of masts checks every channel on each, again after every change. With 1,000 channels and 60 radios on each mast, 100 masts took 3 s and 600 took 15 s. At those sizes it would need pages.
 
 ## Settled questions
 The brief left these open, and the owner has confirmed each answer.
@@ -35,6 +40,8 @@ The brief left these open, and the owner has confirmed each answer.
 - A radio is only put on a channel that's permitted at the time.
 - A radio keeps its installer and its mast.
 - A mast's history is never rewritten. It goes only when the mast does.
+- An installer adds, moves, renames or removes radios at most 2,000 times in a day, which begins at midnight UTC. Engineers have no limit.
+- Every new name shows as something, and has no control character or mark that changes the direction of text.
 
 ## Other rules that you'd notice
 - A stray signal can deafen any receiver on its mast, including those of the two radios that make it. Masts don't affect each other.
@@ -43,8 +50,9 @@ The brief left these open, and the owner has confirmed each answer.
 - Radios on a withdrawn channel stay where they are, and still count in every check.
 - No two masts have the same name, nor two channels, nor two radios on one mast. Capitals and spaces at the ends make no difference.
 - Frequencies are from 1 to 100,000 MHz, and widths from 1 to 20,000 kHz. A mast holds up to 60 radios and the plan up to 1,000 channels.
-- A full mast still marks and suggests clean channels. It's only when a radio is added that it says it can't take any more.
+- A register that has an unreadable name still opens, and such a radio can be moved or removed. The name has to be retyped before its form can be saved.
+- An edit to a note alone makes no entry in the history, and doesn't count toward the day's changes.
 - A series adds up to 200 channels, and adds none if any is refused.
 - Editing a channel's frequencies or width changes them for every radio on it.
-- A register that was saved with overlapping transmitters on a mast is refused at the start, and left as it is. The log names the rule, "no mast has a clash", and the id of a radio on that mast.
+- A register that was saved with overlapping transmitters on a mast is refused at the start, and left as it is. The log names the rule, "no mast has a clash", and the id of a radio on that mast. To mend it, put the log's `skip-invariants:` line in DATA/state.through, start the server and remove one of the two radios.
 - The sample can only be loaded while there are no masts or channels, and its radios belong to whoever loads it.

@@ -4,6 +4,7 @@ A channel register for shared radio masts. Two transmitters can make a stray sig
 
 - **Engineers** list the masts and the permitted channels, and invite installers.
 - **Installers** open a mast, where each channel is marked as clean, clashing or in use. Trying one draws it and its stray signals on a frequency line, names the radios behind each clash, and offers the nearest clean channels. They can then add a radio, or move one of their own.
+- The count of stray signals under the line opens a table of those in view, and what makes each.
 - Each mast has a history, each radio can have a private note, and screens follow other people's changes.
 
 [NOTES.md](NOTES.md) says exactly what counts as a clash, and who may do what.
@@ -29,7 +30,8 @@ The proofs are about calls that return, and don't rule out a panic. Those about 
 About the arithmetic, for any radios at all (share/):
 - A stray signal reaches a receiver just when some point of one transmitter's channel and some point of the other's mix into the receiver's channel. So no kilohertz is missed, and no signal is treated as wider than it is. Points are half a kilohertz apart, since a channel of odd width ends on a half. Likewise, a transmitter reaches a receiver just when their channels have a point in common.
 - No two transmitters on a clean mast share any part of their channels, and two are only said to overlap if they do share some.
-- The search reports every clash that there is, and no others.
+- The search reports every clash that there is, once, and no others.
+- A clash's sentence names the radios that cause it, and the one that's deafened. The place that's worked out for its mark is on both of the bands that meet, to within half a kilohertz.
 - The distance that's worked out for a clash is enough to clear that clash, and a kilohertz less isn't. The sentence about two overlapping transmitters gives that distance.
 - Whether a mast is clean doesn't depend on the order of its radios, and removing one leaves it clean.
 
@@ -39,16 +41,20 @@ About every change that the server can make (src/state.stet and src/validity.ste
 - A radio stays with whoever added it, on its mast, and is never put on a withdrawn channel.
 - No change leaves a radio on a mast or a channel that isn't listed, or takes a mast past 60 radios.
 - Every note belongs to its radio's installer and goes when the radio does. Only they or an engineer can change it.
-- A history entry is made in the name of whoever made the change, is never edited, and is only removed along with its mast.
+- A history entry is made in the name of whoever made the change, is never edited, and is only removed along with its mast. An installer makes at most 2,000 in a day.
+- No new name is saved without passing the test that it can be read. Which names pass is only tested.
+
+About adding, moving, editing or removing a radio (src/radios.stet):
+- If it's accepted, that radio is added, moved or removed as was asked, or has the name that the edit's reply gives. No other radio or its note changes, nor any mast or channel.
 
 Rows that another build saved are checked at the start, and it's proved that the check lets through no clash, no unlisted mast or channel, and no note that isn't its radio's installer's. The sample gets the same check each time it's loaded.
 
 About the replies that an installer gets, for a new radio or a move (src/survey_spec.stet and src/promises.stet):
 - Every listed mast has a card and a screen. The screen has all of the mast's radios and all of the permitted channels, as they're saved, and no others.
 - A channel is marked in use just when a radio on that mast is on it. Any other is marked clean just when saving the radio on it would leave the mast with no clash.
-- A trial lists just the clashes that saving it would make, and points to the right radios for each.
-- Each suggestion is marked clean. When a trial clashes, a channel that's marked clean is only left out for five that are at least as near.
-- A channel that's suggested, marked clean or found clean by a trial is then accepted, if the register hasn't changed meanwhile. A new radio also needs a free name, and room on the mast. The radio is saved on the channel that the installer saw.
+- A trial lists just the clashes that saving it would make, once each, and points to the right radios for each.
+- There are at most five suggestions, all different and nearest first, and each is marked clean. When a trial clashes, a channel that's marked clean is only left out for five that are at least as near.
+- A channel that's suggested, marked clean or found clean by a trial is then accepted, if the register hasn't changed meanwhile and the installer has changes left that day. A new radio also needs a free, readable name, and room on the mast. The radio is saved on the channel that the installer saw.
 - A mast's card has the same numbers of radios, channels and clean marks as its screen has for a new radio.
 
 About private notes (src/access.stet and src/privacy.stet):
@@ -63,7 +69,8 @@ About private notes (src/access.stet and src/privacy.stet):
 
 - That the other changes are accepted when they should be, such as a removal or a harmless channel edit. src/model.tests plays generated changes and trials on the server, and on a plain model with its own arithmetic.
 - That changes which race are made one at a time. Other scenes cover lost replies, restarts, stale screens and direct calls by the wrong person.
-- That each change to a radio gets the right entry in the history, and that suggestions come nearest first.
+- That each addition, move, renaming, retuning and removal gets the right entry in the history.
+- That a note is saved as it was typed, and that its owner and engineers do see it.
 - That no other call gives away a note, and that installers can't learn an email address.
 - Everything on the page, including the drawing, the rest of a clash's wording, and that it shows the marks and distances as they were worked out.
 - The limits. test/full_register.py runs the built server with 1,000 channels and 20 masts of 60 radios. There a trial took about 0.05 s, and the list of masts 0.6 to 0.8 s, since it checks every channel on every mast.
