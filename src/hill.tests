@@ -83,3 +83,8 @@ pub fn rows(tab: BrowserTab) -> List<Text> {
   width = cells.size / tab.count(css("tbody tr"))
   cells.chunks(width).map(row => row.filter(cell => not cell.is_blank()).join(" | "))
 }
+
+// The names of the channels that a mast's screen marks with this status.
+pub fn marked(tab: BrowserTab, status: Str) -> List<Text> {
+  tab.texts(css(".picker .is-{status} strong"))
+}

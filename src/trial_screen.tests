@@ -1,15 +1,11 @@
 // Trying a radio on a mast, through the page.
-import test_tabs { BrowserTab, css }
+import test_tabs { css }
 import server/scenarios { becomes_true, wait }
 import ../share/signals { tuned }
-import ./hill { set_up }
+import ./hill { marked, set_up }
 import ./main { play }
 
 with scenarios, test_tabs
-
-fn marked(tab: BrowserTab, status: Str) -> List<Text> {
-  tab.texts(css(".picker .is-{status} strong"))
-}
 
 test "an installer sees who is behind a clash, and takes a suggested channel" {
   play(() => {
