@@ -31,7 +31,8 @@ fn calls_clean(screen: Survey, channel: Channel) -> Bool {
   trial.suggestions.has(channel) or (trial.channel == channel and trial.clashes.is_empty())
 }
 
-// A radio is accepted on a channel that was called clean, if its name will do and there's room.
+// A radio is accepted on a channel that was called clean, if its name will do. So a full mast
+// can't call any clean.
 pub fn clean_channel_takes_a_new_radio(
   user: User,
   edit db: State,
@@ -46,7 +47,6 @@ pub fn clean_channel_takes_a_new_radio(
   if not history.has_changes_left(db, tx) { return true }
   screen = survey.of_mast(user, db, mast_id, tried_id, "") catch _ { return true }
   if screen.moving is not none or not calls_clean(screen, channel) { return true }
-  if db.radios.count_by(it => it.mast, mast_id) >= 60 { return true }
   if not naming.is_readable(details.name) { return true }
   if db.radios.find(it => it.name, (mast_id, unicode.name_key(details.name))) is not none {
     return true
