@@ -33,6 +33,7 @@ The brief left these open, and the owner has confirmed each answer.
 - Clashes are tested in whole kilohertz, across each channel's full width.
 - The order that radios were added in makes no difference.
 - A channel that's suggested or marked clean never creates a clash of any kind.
+- Nor is it refused for lack of room, unless the register has changed since.
 - Trying a radio saves nothing.
 
 ### The register
@@ -50,6 +51,8 @@ The brief left these open, and the owner has confirmed each answer.
 - Radios on a withdrawn channel stay where they are, and still count in every check.
 - No two masts have the same name, nor two channels, nor two radios on one mast. Capitals and spaces at the ends make no difference.
 - Frequencies are from 1 to 100,000 MHz, and widths from 1 to 20,000 kHz. A mast holds up to 60 radios and the plan up to 1,000 channels.
+- A full mast's card says "Full", and its gauge is empty. For a new radio, its screen says that it's full, marks and suggests nothing as clean, and shows no form. A channel can still be tried, and one with no clash is marked "no clash, but the mast is full". A move needs no room, so it has its usual marks and suggestions.
+- Someone who loses a mast's last place to another is told why, and what they typed is back in the form if there's room again.
 - A register that has an unreadable name still opens, and such a radio can be moved or removed. The name has to be retyped before its form can be saved.
 - An edit to a note alone makes no entry in the history, and doesn't count toward the day's changes.
 - A series adds up to 200 channels, and adds none if any is refused.

@@ -3,7 +3,7 @@
 A channel register for shared radio masts. Two transmitters can make a stray signal at twice one's frequency minus the other's, and deafen a receiver beside them. This app finds that before anyone climbs the mast.
 
 - **Engineers** list the masts and the permitted channels, and invite installers.
-- **Installers** open a mast, where each channel is marked as clean, clashing or in use. Trying one draws it and its stray signals on a frequency line, names the radios behind each clash, and offers the nearest clean channels. They can then add a radio, or move one of their own.
+- **Installers** open a mast, where each channel is marked as clean, clashing or in use. Trying one draws it and its stray signals on a frequency line, names the radios behind each clash, and offers the nearest clean channels. They can then add a radio, or move one of their own. A mast with 60 radios says that it's full, and offers nothing for a new one.
 - The count of stray signals under the line opens a table of those in view, and what makes each.
 - Each mast has a history, each radio can have a private note, and screens follow other people's changes.
 
@@ -51,11 +51,12 @@ Rows that another build saved are checked at the start, and it's proved that the
 
 About the replies that an installer gets, for a new radio or a move (src/survey_spec.stet and src/promises.stet):
 - Every listed mast has a card and a screen. The screen has all of the mast's radios and all of the permitted channels, as they're saved, and no others.
-- A channel is marked in use just when a radio on that mast is on it. Any other is marked clean just when saving the radio on it would leave the mast with no clash.
+- A channel is marked in use just when a radio on that mast is on it. Any other is marked as clashing just when saving the radio on it would leave the mast with a clash. The rest are marked clean, unless the mast is full.
+- A mast is called full just when it has 60 radios or more and the radio is a new one. It then has no clean mark and no suggestion.
 - A trial lists just the clashes that saving it would make, once each, and points to the right radios for each.
 - There are at most five suggestions, all different and nearest first, and each is marked clean. When a trial clashes, a channel that's marked clean is only left out for five that are at least as near.
-- A channel that's suggested, marked clean or found clean by a trial is then accepted, if the register hasn't changed meanwhile and the installer has changes left that day. A new radio also needs a free, readable name, and room on the mast. The radio is saved on the channel that the installer saw.
-- A mast's card has the same numbers of radios, channels and clean marks as its screen has for a new radio.
+- A channel that's suggested, marked clean or found clean by a trial is then accepted, if the register hasn't changed meanwhile and the installer has changes left that day. A new radio also needs a free, readable name. It's never refused for lack of room. The radio is saved on the channel that the installer saw.
+- A mast's card has the same numbers of radios, channels and clean marks as its screen has for a new radio, and is full just when that is.
 
 About private notes (src/access.stet and src/privacy.stet):
 - Only one function can open a note, and it gives nothing to anyone but the note's owner and engineers.

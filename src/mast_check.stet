@@ -28,7 +28,7 @@ pub fn refuse_overfilling(db: State, mast_id: Str) {
   claim succeeds == (db.radios.rows_with(it => it.mast, mast_id).size() <= 60)
 
   if db.radios.count_by(it => it.mast, mast_id) > state.max_radios_on_mast {
-    fail calls.invalid("This mast can't take any more radios.")
+    fail calls.invalid("This mast can't take any more radios.").with_code("full")
   }
 }
 

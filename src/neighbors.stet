@@ -2,11 +2,12 @@
 import ../share/clashes
 import ../share/signals { Tuning }
 import ./access
-import ./state { State }
+import ./state { State, max_radios_on_mast }
 import ./validity { has_no_clash, is_valid, lists_all, tunings_on }
 
-// A radio that's moving isn't among those `staying`, but its channel is still in use.
-pub data Neighbors { ids_in_use: List<Text>, staying: List<Tuning> }
+// A radio that's moving isn't among those `staying`, but its channel is still in use. It keeps its
+// place too, so a mast is only ever full for a new radio.
+pub data Neighbors { ids_in_use: List<Text>, staying: List<Tuning>, is_full: Bool }
 
 // `moving_id` is none for a new radio.
 pub fn on(db: State, mast_id: Str, moving_id: Text?) -> Neighbors {
@@ -14,6 +15,7 @@ pub fn on(db: State, mast_id: Str, moving_id: Text?) -> Neighbors {
     result.ids_in_use.has(channel_id) == is_in_use(db, mast_id, channel_id)
   }
 
+  claim result.is_full == lacks_room(db, mast_id, moving_id)
   claim if is_valid(db) { clashes.is_clean(result.staying) }
 
   // Trying a tuning against them is the same as saving it and checking the whole mast.
@@ -46,7 +48,12 @@ pub fn on(db: State, mast_id: Str, moving_id: Text?) -> Neighbors {
     validity.list_decides(mast.with_entry(radio_id, tuning), ids + [radio_id], staying + [tuning])
   }
 
-  Neighbors { ids_in_use, staying }
+  is_full = moving_id is none and db.radios.count_by(it => it.mast, mast_id) >= max_radios_on_mast
+  Neighbors { ids_in_use, staying, is_full }
+}
+
+pub spec fn lacks_room(db: State, mast_id: Str, moving_id: Text?) -> Bool {
+  moving_id is none and db.radios.rows_with(it => it.mast, mast_id).size() >= 60
 }
 
 pub spec fn is_in_use(db: State, mast_id: Str, channel_id: Str) -> Bool {

@@ -11,7 +11,7 @@ import ./state { State }
 import ./survey { Choice, Survey }
 import ./validity { is_valid }
 
-// A mast's card counts the marks that its screen has for a new radio.
+// A mast's card counts the marks that its screen has for a new radio, and is full when that is.
 pub fn card_matches_screen(user: User, db: State, at: Int, tried_id: Text) -> Bool {
   claim succeeds and result
 
@@ -22,13 +22,15 @@ pub fn card_matches_screen(user: User, db: State, at: Int, tried_id: Text) -> Bo
   card.clean_count == screen.choices.count(choice => choice.status is :clean)
     and card.channel_count == screen.choices.size
     and card.radio_count == screen.radios.size
+    and card.is_full == screen.is_full
 }
 
 // The three ways in which a mast's screen calls a channel clean.
 fn calls_clean(screen: Survey, channel: Channel) -> Bool {
   if screen.choices.has(Choice { channel, status: :clean }) { return true }
   trial = screen.trial else return false
-  trial.suggestions.has(channel) or (trial.channel == channel and trial.clashes.is_empty())
+  trial.suggestions.has(channel)
+    or (trial.channel == channel and trial.clashes.is_empty() and not screen.is_full)
 }
 
 // A radio is accepted on a channel that was called clean, if its name will do. So a full mast

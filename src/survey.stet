@@ -8,7 +8,7 @@ import ./access
 import ./account
 import ./channels { Channel, is_on_offer }
 import ./masts { Mast }
-import ./neighbors { Neighbors }
+import ./neighbors { Neighbors, lacks_room }
 import ./radios { ListedRadio }
 import ./state { State }
 import ./suggestions { suggest }
@@ -18,7 +18,8 @@ import ./survey_spec {
 }
 import ./validity { is_valid }
 
-pub type Status = clean | clash | in_use
+// `no_room` is for a channel that has no clash, on a mast that's full.
+pub type Status = clean | clash | in_use | no_room
 
 // A permitted channel, and how it would do on this mast.
 pub data Choice { channel: Channel, status: Status }
@@ -31,6 +32,7 @@ pub data Survey {
   mast: Mast,
   radios: List<ListedRadio>,
   moving: ListedRadio?,
+  is_full: Bool,  // This is false during a move, which needs no more room.
   choices: List<Choice>,
   lineup: List<Mounted>,  // The same radios in the same order, as they'd be after the trial.
   trial: Trial? = none,
@@ -42,6 +44,7 @@ pub data Summary {
   mast: Mast,
   radio_count: Int,
   my_radio_count: Int,
+  is_full: Bool,
   clean_count: Int,
   channel_count: Int,
 }
@@ -54,12 +57,13 @@ export query of_all_masts(user: User, db: State) -> List<Summary> {
   plan = channels.plan(db)
   access.all_masts(db).map(((id, saved)) => {
     mounted = access.radios_on(db, id).map(((_, radio)) => radio)
-    Neighbors { ids_in_use, staying } = neighbors.on(db, id, none)
-    choices = choices_for(plan, ids_in_use, staying)
+    others = neighbors.on(db, id, none)
+    choices = choices_for(plan, others)
     Summary {
       mast: masts.shown(id, saved),
       radio_count: mounted.size,
       my_radio_count: mounted.count(radio => radio.installer_id == user.id),
+      is_full: others.is_full,
       clean_count: choices.count(choice => choice.status is :clean),
       channel_count: choices.size,
     }
@@ -72,6 +76,10 @@ export query of_mast(user: User, db: State, id: Text, channel_id: Text, moving_i
   claim if succeeds { radios.lists_mast(db, user, id, result.radios) }
   claim if succeeds {
     result.moving?.radio.id == movable_id(db, user, id, moving_id)
+  }
+
+  claim if succeeds {
+    result.is_full == lacks_room(db, id, result.moving?.radio.id)
   }
 
   claim if succeeds { offers_the_plan(db, result.choices) }
@@ -100,13 +108,13 @@ export query of_mast(user: User, db: State, id: Text, channel_id: Text, moving_i
   moving_at = listed.find_where(it => it.radio.id == moving_id and it.may_change)
   lineup = listed.map(it => it.mounted)
   moving = moving_at.map(at => listed[at])
-  Neighbors { ids_in_use, staying } = neighbors.on(db, id, moving?.radio.id)
-  choices = choices_for(channels.plan(db), ids_in_use, staying)
+  others = neighbors.on(db, id, moving?.radio.id)
+  choices = choices_for(channels.plan(db), others)
   prove offers_the_plan(db, choices)
-  prove if is_valid(db) { are_marked_against(choices, staying) }
+  prove if is_valid(db) { are_marked_against(choices, others.staying) }
   prove if is_valid(db) { marks_are_true(db, id, moving?.radio.id, choices) }
 
-  survey = Survey { mast, radios: listed, moving, choices, lineup }
+  survey = Survey { mast, radios: listed, moving, is_full: others.is_full, choices, lineup }
   if moving_at is none and not moving_id.is_empty() {
     return Survey { ..survey, notice: "That radio has been removed, or isn't yours to move." }
   }
@@ -118,7 +126,7 @@ export query of_mast(user: User, db: State, id: Text, channel_id: Text, moving_i
 
   tried = choices.first_where(it => it.channel.id == channel_id)
     else return Survey { ..survey, notice: "That channel is no longer permitted." }
-  reply = with_trial(survey, tried.channel, moving_at, staying, account.name_of(db, user.id))
+  reply = with_trial(survey, tried.channel, moving_at, others.staying, account.name_of(db, user.id))
   proof survey_spec.lineup_decides(db, user, id, reply)
   reply
 }
@@ -156,11 +164,11 @@ fn with_trial(
   }
 
   found = clashes.find(lineup.map(it => it.tuning))
-  unused = survey.choices.filter(it => it.status != :in_use).map(it => it.channel)
+  clean = survey.choices.filter(it => it.status is :clean).map(it => it.channel)
   trial = Trial {
     channel: tried,
     position: moving_at else survey.lineup.size,
-    suggestions: if found.is_empty() { [] } else { suggest(staying, unused, tuning.transmit) },
+    suggestions: if found.is_empty() { [] } else { suggest(staying, clean, tuning.transmit) },
     clashes: found,
   }
 
@@ -170,18 +178,18 @@ fn with_trial(
 spec fn are_marked_against(choices: [Choice], staying: [Tuning]) -> Bool {
   every choice in choices {
     choice.channel.details.is_permitted
-      and (choice.status is :in_use
-        or (choice.status is :clean) == clashes.is_clean(staying + [choice.channel.details.tuning]))
+      and if choice.status is :clean { clashes.is_clean(staying + [choice.channel.details.tuning]) }
   }
 }
 
-fn choices_for(plan: [Channel], ids_in_use: [Text], staying: [Tuning]) -> List<Choice> {
-  // A channel is marked clean just when it's unused and would create no clash.
-  claim if clashes.is_clean(staying) {
+fn choices_for(plan: [Channel], others: Neighbors) -> List<Choice> {
+  // A channel is marked clean just when there's room, and it's unused and would create no clash.
+  claim if clashes.is_clean(others.staying) {
     every choice in result {
       (choice.status is :clean)
-        == (not ids_in_use.has(choice.channel.id)
-          and clashes.is_clean(staying + [choice.channel.details.tuning]))
+        == (not others.is_full
+          and not others.ids_in_use.has(choice.channel.id)
+          and clashes.is_clean(others.staying + [choice.channel.details.tuning]))
     }
   }
 
@@ -189,10 +197,11 @@ fn choices_for(plan: [Channel], ids_in_use: [Text], staying: [Tuning]) -> List<C
 
   plan
     .filter(channel => channel.details.is_permitted)
-    .map(channel => Choice { channel, status: status_of(channel, ids_in_use, staying) })
+    .map(channel => Choice { channel, status: status_of(channel, others) })
 }
 
-fn status_of(channel: Channel, ids_in_use: [Text], staying: [Tuning]) -> Status {
-  if ids_in_use.has(channel.id) { return :in_use }
-  if clashes.fits(staying, channel.details.tuning) { :clean } else { :clash }
+fn status_of(channel: Channel, others: Neighbors) -> Status {
+  if others.ids_in_use.has(channel.id) { return :in_use }
+  if not clashes.fits(others.staying, channel.details.tuning) { return :clash }
+  if others.is_full { :no_room } else { :clean }
 }

@@ -5,7 +5,7 @@ import ../share/clashes { Clash }
 import ../share/lineup { Mounted }
 import ../share/signals
 import ./channels { Channel, is_on_offer }
-import ./neighbors { is_in_use, is_on_trial, would_fit }
+import ./neighbors { is_in_use, is_on_trial, lacks_room, would_fit }
 import ./radios { ListedRadio }
 import ./roles { Role }
 import ./state { State }
@@ -32,15 +32,22 @@ pub spec fn marks_are_true(db: State, mast_id: Str, moving_id: Text?, choices: [
   every radio_id: Text {
     every choice in choices {
       if is_on_trial(db, moving_id, radio_id) {
-        choice.status == true_status(db, mast_id, radio_id, choice.channel)
+        choice.status == true_status(db, mast_id, moving_id, radio_id, choice.channel)
       }
     }
   }
 }
 
-pub spec fn true_status(db: State, mast_id: Str, radio_id: Text, channel: Channel) -> Status {
+pub spec fn true_status(
+  db: State,
+  mast_id: Str,
+  moving_id: Text?,
+  radio_id: Text,
+  channel: Channel,
+) -> Status {
   if is_in_use(db, mast_id, channel.id) { return :in_use }
-  if would_fit(db, mast_id, radio_id, channel.details.tuning) { :clean } else { :clash }
+  if not would_fit(db, mast_id, radio_id, channel.details.tuning) { return :clash }
+  if lacks_room(db, mast_id, moving_id) { :no_room } else { :clean }
 }
 
 // A trial finds no clash just when saving it would leave none.

@@ -7,6 +7,7 @@ import tempfile
 import time
 import urllib.error
 import urllib.request
+from collections import Counter
 from concurrent.futures import ThreadPoolExecutor
 
 URL = os.environ["URL"]
@@ -94,13 +95,31 @@ def check_widest_channel(mast_id, unused):
     assert len(survey["trial"]["clashes"]) == len(covered) >= 50
 
 
+def room(card):
+    return card["radio_count"], card["is_full"], card["clean_count"]
+
+
+def marks(survey):
+    return Counter(choice["status"] for choice in survey["choices"])
+
+
 def check_full_register(plan):
     mast_ids = [fill_mast(f"Mast {number}", plan) for number in range(20)]
     summaries = timed("survey/of_all_masts")
-    assert [(it["radio_count"], it["clean_count"]) for it in summaries] == [(60, 940)] * 20
+    assert [room(it) for it in summaries] == [(60, True, 0)] * 20
     survey = timed("survey/of_mast", id=mast_ids[0], channel_id=plan[1]["id"], moving_id="")
     assert len(survey["choices"]) == 1000 and survey["trial"]["clashes"] == []
-    assert len(timed("radios/list")) == 1200
+    assert marks(survey) == {"in_use": 60, "no_room": 940}
+    moving_id = survey["radios"][0]["radio"]["id"]
+    move = timed("survey/of_mast", id=mast_ids[0], channel_id=plan[1]["id"], moving_id=moving_id)
+    assert marks(move) == {"in_use": 60, "clean": 940}
+    radios = timed("radios/list")
+    assert len(radios) == 1200
+    last_radios = {it["mast_id"]: it["radio"] for it in radios}
+    for mast_id in mast_ids[1:]:
+        call("radios/remove", seen=last_radios[mast_id])
+    summaries = timed("survey/of_all_masts")
+    assert [room(it) for it in summaries] == [(60, True, 0)] + [(59, False, 941)] * 19
     check_widest_channel(mast_ids[0], plan[451])
 
 

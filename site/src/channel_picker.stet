@@ -4,9 +4,10 @@ import text_search
 import ../../src/survey { Choice, Status, Survey }
 
 table label(status: Status) -> Str {
-  :clean  => "clean"
-  :clash  => "would clash"
-  :in_use => "in use"
+  :clean   => "clean"
+  :clash   => "would clash"
+  :in_use  => "in use"
+  :no_room => "no clash, but the mast is full"
 }
 
 pub view ChannelPicker(site: Survey, on.pick: Text, on.cancel) {
@@ -22,7 +23,9 @@ pub view ChannelPicker(site: Survey, on.pick: Text, on.cancel) {
         <h2>
           if site.moving is some(moving) { "Move {moving.radio.name}" } else { "Try a radio" }
         </h2>
-        <p>"{@clean_count} of {site.choices.size.with_noun("channel", "channels")} clean"</p>
+        if not site.is_full {
+          <p>"{@clean_count} of {site.choices.size.with_noun("channel", "channels")} clean"</p>
+        }
       </hgroup>
       if site.trial is not none or site.moving is not none {
         <button class="ghost small end" on.click={on.cancel()}>
@@ -30,6 +33,9 @@ pub view ChannelPicker(site: Survey, on.pick: Text, on.cancel) {
         </button>
       }
     </div>
+    if site.is_full {
+      <p class="alert warning">"This mast is full at {site.radios.size} radios."</p>
+    }
     <div class="row">
       <input
         type="search"
@@ -76,6 +82,7 @@ pub view ChannelChip(choice: Choice, verb: Str = "Try", ...button) {
       :clean => <Icon name={icons.check}/>
       :clash => <Icon name={icons.zap}/>
       :in_use => <Icon name={icons.radio_tower}/>
+      :no_room => <Icon name={icons.ban}/>
     }
     <small>"{@details.tuning.transmit}"</small>
   </button>

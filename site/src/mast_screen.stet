@@ -49,7 +49,7 @@ view MastScreen(
           <button on.click={end_trial()}>"Start again"</button>
         </div>
       } else {
-        <Guide/>
+        <Guide is_full={@site.is_full}/>
       }
     </div>
   </div>
@@ -60,13 +60,17 @@ view MastScreen(
   <MastHistory mast_id={id}/>
 }
 
-view Guide() {
+view Guide(is_full: Bool) {
   <div class="stack guide">
     <h2>"Choose a channel to see what it would do here"</h2>
     <p class="muted">
       "Two transmitters can mix and make a stray signal, at twice one's frequency minus the other's. If that lands in a receiver's channel, the receiver is deafened."
     </p>
-    <p class="row is-clean"><Icon name={icons.check}/>"Clean, and ready to use"</p>
+    if is_full {
+      <p class="row muted"><Icon name={icons.ban}/>"No clash, but the mast is full"</p>
+    } else {
+      <p class="row is-clean"><Icon name={icons.check}/>"Clean, and ready to use"</p>
+    }
     <p class="row is-clash"><Icon name={icons.zap}/>"Would clash. Try it to see why"</p>
     <p class="row muted"><Icon name={icons.radio_tower}/>"Already in use on this mast"</p>
     <p class="muted">"Trying a channel saves nothing."</p>

@@ -58,7 +58,11 @@ view MastCard(summary: Summary) {
       </div>
       <div>
         <small class="room">
-          "{summary.clean_count} of {summary.channel_count.with_noun("channel", "channels")} clean"
+          if summary.is_full {
+            "Full"
+          } else {
+            "{summary.clean_count} of {summary.channel_count.with_noun("channel", "channels")} clean"
+          }
         </small>
         <div class="gauge">
           <div style.width="{100 * summary.clean_count / max(1, summary.channel_count)}%"></div>

@@ -1,3 +1,4 @@
-.verdict { --tint: var(--clash); border-color: var(--tint) }
+.verdict { --tint: var(--muted-foreground); border-color: var(--tint) }
 .verdict.is-clean { --tint: var(--clean) }
+.verdict.is-clash { --tint: var(--clash) }
 h2 { display: flex; align-items: center; gap: .5rem; color: var(--tint) }

@@ -11,12 +11,15 @@ import ./clash_list { ClashList }
 import ./layout { Field, NoteField }
 
 pub view Verdict(site: Survey, trial: Trial, on.pick: Text, on.show: Span, on.done) {
-  live is_clean = trial.clashes.is_empty()
+  live has_clash = not trial.clashes.is_empty()
+  live is_clean = not @has_clash and not site.is_full
 
-  <div class="card stack verdict" class.is-clean={@is_clean}>
-    <Headline trial={trial}/>
-    if not @is_clean {
-      <Suggestions all={trial.suggestions} on.pick={on.pick(value)}/>
+  <div class="card stack verdict" class.is-clean={@is_clean} class.is-clash={@has_clash}>
+    <Headline trial={trial} is_full={site.is_full}/>
+    if @has_clash {
+      if not site.is_full {
+        <Suggestions all={trial.suggestions} on.pick={on.pick(value)}/>
+      }
       <ClashList
         key={trial.channel.id}
         radios={site.lineup}
@@ -44,16 +47,18 @@ pub view Verdict(site: Survey, trial: Trial, on.pick: Text, on.show: Span, on.do
   </div>
 }
 
-view Headline(trial: Trial) {
+view Headline(trial: Trial, is_full: Bool) {
   live details = trial.channel.details
   live count = trial.clashes.size
 
   <hgroup role="status">
     <h2>
-      if @count == 0 {
-        <Icon name={icons.circle_check}/>"{@details.name} is clean"
-      } else {
+      if @count > 0 {
         <Icon name={icons.zap}/>"{@details.name} would cause {@count.with_noun("clash", "clashes")}"
+      } else if is_full {
+        <Icon name={icons.ban}/>"{@details.name} has no clash, but the mast is full"
+      } else {
+        <Icon name={icons.circle_check}/>"{@details.name} is clean"
       }
     </h2>
     tuning = @details.tuning
@@ -80,8 +85,8 @@ view Suggestions(all: [Channel], on.pick: Text) {
   }
 }
 
-// This is hidden and not removed while there's a clash, so that what's been typed is still there
-// if someone else takes the channel first.
+// This is hidden and not removed while there's a clash or no room, so that what's been typed is
+// still there if someone else takes the channel or the last place first.
 view AddForm(mast_id: Text, channel: Channel, is_clean: Bool, on.done) {
   live decision = calls.deciding_on(channel)
 
@@ -89,9 +94,9 @@ view AddForm(mast_id: Text, channel: Channel, is_clean: Bool, on.done) {
     hidden={not is_clean}
     on.submit={
       await Server.radios.add(mast_id, @decision.seen, form) catch refusal {
-        if refusal.code != "clash" { fail refusal }
+        if refusal.code != "clash" and refusal.code != "full" { fail refusal }
 
-        // The clash is about to hide this form, so the reason has to show somewhere else.
+        // This form is about to be hidden, so the reason has to show somewhere else.
         return toasts.show(
           "Your radio wasn't added. {refusal.message}",
           kind: :error,
