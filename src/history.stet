@@ -33,6 +33,7 @@ fn deed(event: Event) -> Text {
     :renamed(to) => "renamed {event.radio} to {to}"
     :retuned(channel) => "retuned {event.radio} by editing {channel}"
     :removed(channel) => "removed {event.radio} from {channel}"
+    :note_changed(_) => "changed the note on {event.radio}"
   }
 }
 

@@ -70,6 +70,7 @@ pub type Happening =
   | renamed(to: Text)
   | retuned(channel: Text)  // An engineer changed the frequencies or the width of its channel.
   | removed(channel: Text)
+  | note_changed(installer_id: Text)  // Someone other than that installer changed its note.
 
 pub data Event { at: Moment, user_id: Text, radio: Text, what: Happening }
 
@@ -203,9 +204,13 @@ pub State is saved_state.Stored {
       notes_follow_radios,
     )
 
-    // This proof needs to know that each note was its radio's installer's beforehand.
+    notes_are_traced = note_changes_are_recorded(before, after, tx.user_id, tx.now)
+    tx.guard_rule("the history says who changed someone else's note", notes_are_traced)
+
+    // These proofs need to know that each note was its radio's installer's beforehand.
     if not tx.skips_proof {
       proved require if is_valid(before) { notes_follow_radios }
+      proved require if is_valid(before) { notes_are_traced }
     }
 
     is_permitted = radios.all_new_values(
@@ -302,4 +307,19 @@ fn notes_match_radios(before: State, after: State, user_id: Str, is_engineer: Bo
     note = new_note else return is_engineer or old_note?.owner == user_id
     radios.get(id)?.installer_id == note.owner and (is_engineer or note.owner == user_id)
   }) and radios.all_changes(before.radios, (id, _, _) => radios.has(id) or not notes.has(id))
+}
+
+// A radio with no note, like the sample's, counts as having a blank one.
+fn note_changes_are_recorded(before: State, after: State, user_id: Str, now: Moment) -> Bool {
+  after.notes.all_changes(before.notes, (id, old_note, new_note) => {
+    Radio { name, mast_id, installer_id, .. } = after.radios.get(id) else return true
+    blank = Private(installer_id, Note { text: "" })
+    if installer_id == user_id or (old_note else blank) == (new_note else blank) { return true }
+
+    entry = Event { at: now, user_id, radio: name, what: :note_changed(installer_id) }
+    not after.history.all_changes(
+      before.history,
+      (key, _, event) => key.0 != mast_id or event != entry,
+    )
+  })
 }

@@ -141,11 +141,33 @@ test "a mast holds sixty radios" {
 
 test "a note is its radio's installer's, and goes when the radio does" {
   rule = "a note is its radio's installer's, and goes when the radio does"
-  expect broken(each("ann", "eve"), db => db.notes.put("2", note_of("ann"))) == ""
+  expect broken("ann", db => db.notes.put("2", note_of("ann"))) == ""
   expect broken("bo", db => db.notes.put("2", note_of("ann"))) == rule
   expect broken("bo", db => db.notes.put("1", note_of("bo"))) == rule
   expect broken("bo", db => db.notes.remove("1")) == rule
   expect broken("ann", db => db.radios.remove("1")) == rule
+}
+
+test "the history says who changed someone else's note" {
+  rule = "the history says who changed someone else's note"
+  expect broken("eve", db => db.notes.put("2", note_of("ann"))) == rule
+  expect broken("eve", db => db.notes.put("1", Private("ann", Note { text: "" }))) == rule
+  expect broken("eve", db => db.notes.remove("1")) == rule
+  expect broken("eve", db => db.notes.put("1", note_of("ann"))) == ""
+  expect broken("eve", db => db.notes.put("2", Private("ann", Note { text: "" }))) == ""
+
+  entry = Event { ..event_by("eve"), radio: "b", what: :note_changed("ann") }
+  (mast_id, event, refusal) = each(
+    ("hill", entry, ""),
+    ("quarry", entry, rule),
+    ("hill", Event { ..entry, radio: "a" }, rule),
+    ("hill", Event { ..entry, what: :note_changed("bo") }, rule),
+    ("hill", Event { ..entry, what: :renamed("b") }, rule),
+  )
+  expect refusal == broken("eve", db => {
+    db.notes.put("2", note_of("ann"))
+    db.history.put((mast_id, "2"), event)
+  })
 }
 
 test "a mast's history is never rewritten or forged" {
