@@ -26,6 +26,8 @@ The brief left these open, and the owner has confirmed each answer.
 - Installers add radios in their own name, and change only their own. They can't see email addresses.
 - Only engineers change the masts and the channel plan. They can also change any radio, and invite installers. An admin is an engineer who also gives out roles.
 - A radio's private note belongs to its installer, and goes when the radio does. It's seen only by them and by engineers.
+- Whenever someone else changes an installer's note, the mast's history says who, with none of the note's words. Only that installer and engineers see the entry, also after the radio is removed.
+- Nothing that another installer can read shows what a note says, or that it was changed. For them the history reads, and divides into pages, as if it had never been touched.
 
 ### Clashes
 - No mast is ever left with a clash, whether by two additions at once, by a move to another channel, or by an edit to a channel that's in use.
@@ -54,7 +56,9 @@ The brief left these open, and the owner has confirmed each answer.
 - A full mast's card says "Full", and its gauge is empty. For a new radio, its screen says that it's full, marks and suggests nothing as clean, and shows no form. A channel can still be tried, and one with no clash is marked "no clash, but the mast is full". A move needs no room, so it has its usual marks and suggestions.
 - Someone who loses a mast's last place to another is told why, and what they typed is back in the form if there's room again.
 - A register that has an unreadable name still opens, and such a radio can be moved or removed. The name has to be retyped before its form can be saved.
-- An edit to a note alone makes no entry in the history, and doesn't count toward the day's changes.
+- Changing the note on your own radio makes no entry in the history, and nor does saving a note unchanged. No edit to a note counts toward the day's changes.
+- Someone else's edit to both name and note makes the renaming's entry, which everyone sees, and then the note's, which has the new name.
+- Who sees a note's entry goes by their role today, so an engineer who becomes an installer no longer sees the ones that they made.
 - A series adds up to 200 channels, and adds none if any is refused.
 - Editing a channel's frequencies or width changes them for every radio on it.
 - A register that was saved with overlapping transmitters on a mast is refused at the start, and left as it is. The log names the rule, "no mast has a clash", and the id of a radio on that mast. To mend it, put the log's `skip-invariants:` line in DATA/state.through, start the server and remove one of the two radios.

@@ -5,7 +5,8 @@ A channel register for shared radio masts. Two transmitters can make a stray sig
 - **Engineers** list the masts and the permitted channels, and invite installers.
 - **Installers** open a mast, where each channel is marked as clean, clashing or in use. Trying one draws it and its stray signals on a frequency line, names the radios behind each clash, and offers the nearest clean channels. They can then add a radio, or move one of their own. A mast with 60 radios says that it's full, and offers nothing for a new one.
 - The count of stray signals under the line opens a table of those in view, and what makes each.
-- Each mast has a history, each radio can have a private note, and screens follow other people's changes.
+- Each mast has a history, and each radio can have a private note. If an engineer changes an installer's note, the history says so, to that installer and engineers only.
+- Screens follow other people's changes.
 
 [NOTES.md](NOTES.md) says exactly what counts as a clash, and who may do what.
 
@@ -41,11 +42,13 @@ About every change that the server can make (src/state.stet and src/validity.ste
 - A radio stays with whoever added it, on its mast, and is never put on a withdrawn channel.
 - No change leaves a radio on a mast or a channel that isn't listed, or takes a mast past 60 radios.
 - Every note belongs to its radio's installer and goes when the radio does. Only they or an engineer can change it.
+- Whenever someone else changes the note on a radio that stays, that mast's history gains an entry in their name, addressed to the radio's installer. That the installer is then shown it is only tested.
 - A history entry is made in the name of whoever made the change, is never edited, and is only removed along with its mast. An installer makes at most 2,000 in a day.
 - No new name is saved without passing the test that it can be read. Which names pass is only tested.
 
 About adding, moving, editing or removing a radio (src/radios.stet):
 - If it's accepted, that radio is added, moved or removed as was asked, or has the name that the edit's reply gives. No other radio or its note changes, nor any mast or channel.
+- An edit only makes a history entry for a new name, or for a change to someone else's note.
 
 Rows that another build saved are checked at the start, and it's proved that the check lets through no clash, no unlisted mast or channel, and no note that isn't its radio's installer's. The sample gets the same check each time it's loaded.
 
@@ -58,9 +61,10 @@ About the replies that an installer gets, for a new radio or a move (src/survey_
 - A channel that's suggested, marked clean or found clean by a trial is then accepted, if the register hasn't changed meanwhile and the installer has changes left that day. A new radio also needs a free, readable name. It's never refused for lack of room. The radio is saved on the channel that the installer saw.
 - A mast's card has the same numbers of radios, channels and clean marks as its screen has for a new radio, and is full just when that is.
 
-About private notes (src/access.stet and src/privacy.stet):
+About private notes (src/access.stet, src/history.stet and src/privacy.stet):
 - Only one function can open a note, and it gives nothing to anyone but the note's owner and engineers.
 - What a note says makes no difference to the reply, or the refusal, that another installer gets from the lists of radios, masts and channels, a mast's screen or history, or an edit to a radio's name and note. That says nothing of timing.
+- No page of history that an installer gets has an entry about someone else's note.
 
 ## What's only checked as it runs
 
@@ -72,6 +76,7 @@ About private notes (src/access.stet and src/privacy.stet):
 - That changes which race are made one at a time. Other scenes cover lost replies, restarts, stale screens and direct calls by the wrong person.
 - That each addition, move, renaming, retuning and removal gets the right entry in the history.
 - That a note is saved as it was typed, and that its owner and engineers do see it.
+- That another installer can't tell in any other way that a note was changed, as from the history's pages, cursors or ids. src/access.tests plays a scene with the change and without it, and compares every reply.
 - That no other call gives away a note, and that installers can't learn an email address.
 - Everything on the page, including the drawing, the rest of a clash's wording, and that it shows the marks and distances as they were worked out.
 - The limits. test/full_register.py runs the built server with 1,000 channels and 20 masts of 60 radios. There a trial took about 0.05 s, and the list of masts 0.6 to 0.8 s, since it checks every channel on every mast.
@@ -89,7 +94,7 @@ The page uses Stet's look, data tables, dialogs, menus, toasts, tooltips and ico
 ## Putting it online
 Stet's pages are experimental, and `stet doc KNOWN.pages` lists their known bugs.
 
-For a hosting service, run `stet release --verify --target x86_64-linux-gnu` and then `stet deploy docker`, which adds a Dockerfile and out/backup. Ship everything in out/, and give it these settings. `stet doc DEPLOY BACKUPS` has the rest.
+For a hosting service, run `stet release --verify --target x86_64-linux-gnu` and then `stet deploy docker`, which adds a Dockerfile and out/backup. Ship everything in out/, and give it these settings. `stet doc DEPLOY BACKUPS` has the rest. Back up before an upgrade: once the history has an entry about a note, a release from before those entries can't open the register.
 - HOST=0.0.0.0 serves other machines, and PORT is 8080 by default. HOSTS lists the names that people call it by, separated by commas, such as notes.example.com or a router's nas.lan or nas.fritz.box. The server refuses any other, apart from an address or a local name such as localhost.
 - STET_BEHIND_PROXY=https says that a proxy in front of it handles TLS. With no proxy, as on a local network, set it to `none`. Passwords and cookies then travel unencrypted.
 - DATA is the folder that it saves in, which has to be on a disk that lasts. After the first start, set DATA_THERE=1, so that it won't start empty if that disk is missing. Back it up with `out/backup --from FOLDER --to NEW_FOLDER`, and never with cp.

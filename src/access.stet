@@ -37,11 +37,28 @@ pub fn radios_on(db: State, mast_id: Str) -> List<(Text, Radio)> { db.radios_on(
 
 pub fn radios_using(db: State, channel_id: Str) -> List<Radio> { db.radios_using(channel_id) }
 
-pub fn history(db: State, mast_id: Str, cursor: Str, limit: Int) -> store.Page<(Text, Event)> {
+// What's hidden is left out before the page is cut, so it takes no place on one.
+pub fn history(
+  db: State,
+  user: User,
+  mast_id: Str,
+  cursor: Str,
+  limit: Int,
+) -> store.Page<(Text, Event)> {
   db.history.all()
     .under(mast_id)
     .reversed()
-    .page(cursor, limit, (key, event) => some((key.1, event)))
+    .page(cursor, limit, (key, event) => if may_see(user, event) {
+      some((key.1, event))
+    } else {
+      none
+    })
+}
+
+// That a note was changed is as private as the note.
+fn may_see(user: User, event: Event) -> Bool {
+  :note_changed(installer_id) = event.what else return true
+  installer_id == user.id or user.role >= Role.engineer.rank()
 }
 
 // Lists ask this too, so the page offers only what the server would allow.

@@ -11,6 +11,7 @@ import ./masts
 import ./people { invited }
 import ./radios
 import ./sample
+import ./state
 import ./survey
 import ./history
 
@@ -62,6 +63,44 @@ test "no reply to another installer depends on a private note" with scenarios {
     _ = site.bo.post_call(Server.history.of_mast(site.id, ""))
     _ = site.bo.post_call(Server.sample.load())
   })
+}
+
+// The replies have each entry's id and each page's cursor, so those mustn't give it away either.
+test "no reply to another installer shows that an engineer changed a note" with scenarios {
+  set_time_limit(5m)
+  name = each(state.Name("Taxi"), state.Name("Cab"))
+  two_worlds.run(play, worlds => {
+    site = hill.set_up()
+    taxi = site.radio("Taxi")
+    _ = worlds.secretly_either(
+      owner: site.ann,
+      outsiders: [site.bo],
+      () => site.engineer.post_call(editing(taxi, radios.Details { name, note: "Rack 4" })),
+      () => site.engineer.post_call(editing(taxi, radios.Details { name })),
+    )
+
+    // This brings the hidden entry to the end of Bo's first page, and then past it.
+    for _ in 0..6 {
+      site.bo.send(site.adding("Ferry", "D"))
+      _ = site.bo.post_call(Server.history.of_mast(site.id, ""))
+      site.bo.send(site.removing("Ferry"))
+      next = site.bo.send(Server.history.of_mast(site.id, "")).next
+      _ = site.bo.post_call(Server.history.of_mast(site.id, next else ""))
+    }
+
+    for moving_id in ["", taxi.radio.id[..]] {
+      _ = site.bo.post_call(Server.survey.of_mast(site.id, taxi.radio.channel_id, moving_id))
+    }
+
+    _ = site.bo.post_call(Server.sample.load())
+  })
+}
+
+fn editing(
+  listed: radios.ListedRadio,
+  details: radios.Details,
+) -> calls.ExportCall<radios.Details> {
+  Server.radios.update(listed.radio.id, Edit.of(listed.details, details))
 }
 
 // List what a lower role may use after `except`, so that a route that's added later is refused too.

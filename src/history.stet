@@ -14,8 +14,19 @@ pub data Entry { key id: Text, at: Moment, person: Text, deed: Text }
 pub data HistoryPage { entries: List<Entry>, next: Text? }
 
 // The newest come first, and the first cursor is blank.
-export query of_mast(_: User, db: State, id: Text, cursor: Text) -> HistoryPage {
-  page = access.history(db, id, cursor, page_size)
+export query of_mast(user: User, db: State, id: Text, cursor: Text) -> HistoryPage {
+  // An installer is never sent an entry about someone else's note.
+  claim if succeeds and user.role < Role.engineer.rank() {
+    every entry in result.entries {
+      any key: (Text, Text) {
+        db.history.row(key) is some(event)
+          and (entry.id, entry.deed) == (key.1, deed(event))
+          and if event.what is :note_changed(installer_id) { installer_id == user.id }
+      }
+    }
+  }
+
+  page = access.history(db, user, id, cursor, page_size)
   entries = page.items.map(((event_id, event)) => Entry {
     id: event_id,
     at: event.at,

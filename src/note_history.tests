@@ -1,12 +1,17 @@
 // What the history says when a radio's private note is changed, and to whom.
-import calls { Edit }
+import calls { Edit, Seen }
+import tasks
 import test_tabs { css }
 import server/scenarios { TestClient, kill, start }
 import ../share/signals { tuned }
 import ./hill { Hill, set_up_empty }
 import ./main { play }
+import ./history
+import ./masts
 import ./people { invited }
 import ./radios { Details }
+import ./sample
+import ./survey
 
 with scenarios, test_tabs
 
@@ -14,7 +19,7 @@ with scenarios, test_tabs
 fn set_up() -> Hill {
   site = set_up_empty([("A", tuned(453_000, 459_500))])
   details = Details { name: "City taxis", note: "Call the depot first" }
-  site.ann.send(Server.radios.add(site.id, calls.Seen.of(site.channel("A")), details))
+  site.ann.send(Server.radios.add(site.id, Seen.of(site.channel("A")), details))
   site
 }
 
@@ -74,5 +79,81 @@ test "an engineer's change to a note is in the history, for its installer and en
     }
 
     expect pages(site, site.bo) == [[removed, renamed, added]]
+  })
+}
+
+test "entries that are hidden between and beyond the others don't shorten or add a page" {
+  set_time_limit(2m)
+  play(() => {
+    site = set_up()
+    rename_count = each(9, 10)
+    for number in 1..=rename_count {
+      name = copy site.engineer.send(Server.radios.list())[0].radio.name
+      edit_radio(site, site.engineer, name, it => { it.note = "Before {number}" })
+      edit_radio(site, site.engineer, name, it => { it = Details { name: "Cab {number}" } })
+    }
+
+    seen = pages(site, site.bo)
+    expect seen.map(it => it.size) == if rename_count == 9 { [10] } else { [10, 1] }
+    expect not seen.any(page => page.any(entry => entry.contains("note")))
+  })
+}
+
+test "an engineer's own note makes no entry, and nor does a blank one left blank" {
+  play(() => {
+    site = set_up_empty([])
+    for card in site.ann.send(Server.survey.of_all_masts()) {
+      site.engineer.send(Server.masts.remove(Seen.of(card.mast)))
+    }
+
+    // The sample's radios are the admin's, and have never had a note.
+    site.engineer.send(Server.sample.load())
+    beacon = Hill { ..site, id: site.radio("City taxis").mast_id }
+    before = pages(beacon, site.engineer)
+    (eve, _) = invited("eve", :engineer)
+    edit_radio(site, eve, "City taxis", _ => {})
+    edit_radio(site, site.engineer, "Bus control", it => { it.note = "Rack 4" })
+    expect pages(beacon, site.engineer) == before
+    edit_radio(site, eve, "Water works", it => { it.note = "Rack 5" })
+    expect pages(beacon, site.engineer)[0][0] == "eve changed the note on Water works"
+  })
+}
+
+test "of two engineers who change a note at once, only the one whose edit is saved is named" {
+  set_time_limit(2m)
+  play(() => {
+    site = set_up()
+    listed = site.radio("City taxis")
+    (people, names) = ([invited("eve", :engineer).0, invited("flo", :engineer).0], ["eve", "flo"])
+    edits = names.map(name => {
+      details = Details { ..listed.details, note: "{name}" }
+      Server.radios.update(listed.radio.id, Edit.of(listed.details, details))
+    })
+
+    _ = simulate(only: [], () => tasks.map_index(2, i => people[i].post_call(edits[i])))
+    entries = site.ann.send(Server.history.of_mast(site.id, "")).entries
+    expect entries.map(it => "{it.person} {it.deed}")
+      == ["{site.radio("City taxis").details.note} changed the note on City taxis", added]
+  })
+}
+
+test "an engineer who becomes an installer can't see their edits to notes, and isn't charged for them" {
+  set_time_limit(5m)
+  play(() => {
+    (site, (eve, eve_id)) = (set_up(), invited("eve", :engineer))
+    listed = site.radio("City taxis")
+    var saved = copy listed.details
+    for number in 1..=2_000 {
+      details = Details { ..saved, note: "Rack {number}" }
+      saved = eve.send(Server.radios.update(listed.radio.id, Edit.of(saved, details)))
+    }
+
+    site.engineer.send(Server.people.set_role(eve_id, :installer))
+    expect pages(site, eve) == [[added]]
+    eve.send(Server.radios.add(site.quarry_id, Seen.of(site.channel("A")), Details {
+      name: "Crane",
+    }))
+
+    expect site.saved() == ["City taxis on A", "Crane on A"]
   })
 }

@@ -219,13 +219,32 @@ export mutation update(
       and changes_only(old db, db, id)
   }
 
+  // It only makes an entry for a new name, or for a change to someone else's note.
+  claim if succeeds and (old db).radios.row(id) is some(was) {
+    every key: (Text, Text) {
+      if db.history.row(key) is some(event) and (old db).history.row(key) is none {
+        (event.what == :renamed(result.name) and result.name != was.name)
+          or (event.what == :note_changed(was.installer_id)
+            and user.id != was.installer_id
+            and result.note != access.note(old db, user, id))
+      }
+    }
+  }
+
   saved = access.radio_to_change(db, user, id)
-  details = change.over(Details { name: saved.name, note: access.note(db, user, id) })
+  old_note = access.note(db, user, id)
+  details = change.over(Details { name: saved.name, note: old_note })
   check_name(db, id, saved.mast_id, details.name)
-  db.radios.put(id, state.Radio { ..saved, name: details.name })
+  edited = state.Radio { ..saved, name: details.name }
+  db.radios.put(id, edited)
   db.notes.put(id, Private(saved.installer_id, Note { text: details.note }))
   if details.name != saved.name {
     history.record(edit db, edit tx, saved, :renamed(details.name))
+  }
+
+  // This comes last. A change's ids count up, so the renaming's would show that one came before it.
+  if details.note != old_note and saved.installer_id != user.id {
+    history.record(edit db, edit tx, edited, :note_changed(saved.installer_id))
   }
 
   details

@@ -85,6 +85,7 @@ pub data EventIndexes { author_day: store.Index<(Text, Int)> }
 
 pub EventIndexes is store.Indexes<(Text, Text), Event> {
   fn add_keys(edit self, _key: (Text, Text), event: Event) {
+    if event.what is :note_changed(_) { return }  // An edit to a note isn't one of those changes.
     @author_day.add(author_day(event.user_id, event.at))
   }
 }
@@ -237,6 +238,10 @@ pub State is saved_state.Stored {
       event => author_day(event.user_id, event.at),
       key => history.count_by(it => it.author_day, key) <= max_daily_changes,
     )
+      and history.all_changes(
+        before.history,
+        (_, _, event) => event?.what is not some(:note_changed(_)),
+      )
     kept_modest = tx.keeps_rule("an installer can't flood the history", is_modest or is_engineer)
     proved require kept_modest
 
@@ -317,9 +322,10 @@ fn note_changes_are_recorded(before: State, after: State, user_id: Str, now: Mom
     if installer_id == user_id or (old_note else blank) == (new_note else blank) { return true }
 
     entry = Event { at: now, user_id, radio: name, what: :note_changed(installer_id) }
-    not after.history.all_changes(
-      before.history,
-      (key, _, event) => key.0 != mast_id or event != entry,
-    )
+    after.history.total_change(before.history, event => if event == entry { 1 } else { 0 }) > 0
+      and after.history.all_changes(
+        before.history,
+        (key, _, event) => event != entry or key.0 == mast_id,
+      )
   })
 }

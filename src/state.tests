@@ -189,6 +189,12 @@ test "an installer can't flood the history" {
   })
 }
 
+test "only an engineer makes the entries that aren't counted toward a day's changes" {
+  (user_id, refusal) = each(("bo", "an installer can't flood the history"), ("eve", ""))
+  event = Event { ..event_by(user_id), what: :note_changed("ann") }
+  expect broken(user_id, db => db.history.put(("hill", "2"), event)) == refusal
+}
+
 test "every new name can be read" {
   (name, rule) = each((Name("New"), ""), (Name("New\u{202e}"), "every new name can be read"))
   expect broken("eve", db => db.names.put("ann", UserName(name))) == rule
