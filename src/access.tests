@@ -1,5 +1,7 @@
 import calls { Edit, Seen }
+import tasks
 import server/access_test { Customer }
+import server/scenarios
 import server/scenarios { TestClient, anonymous }
 import server/two_worlds
 import ../share/signals { tuned }
@@ -94,6 +96,34 @@ test "no reply to another installer shows that an engineer changed a note" with 
 
     _ = site.bo.post_call(Server.sample.load())
   })
+}
+
+test "a change at the same moment as an engineer's edit to a note doesn't show it" with scenarios {
+  set_time_limit(5m)
+  two_worlds.run(play, worlds => {
+    site = hill.set_up()
+    taxi = site.radio("Taxi")
+    _ = worlds.secretly_either(
+      owner: site.ann,
+      outsiders: [site.bo],
+      () => edit_as_bo_adds(site, editing(taxi, radios.Details { name: "Taxi", note: "Rack 4" })),
+      () => edit_as_bo_adds(site, editing(taxi, taxi.details)),
+    )
+
+    _ = site.bo.post_call(Server.survey.of_mast(site.id, taxi.radio.channel_id, taxi.radio.id))
+    _ = site.bo.post_call(Server.sample.load())
+  })
+}
+
+fn edit_as_bo_adds(site: hill.Hill, call: calls.ExportCall<radios.Details>) -> scenarios.Reply {
+  adding = site.adding("Ferry", "D")
+  replies = tasks.map_index(2, i => if i == 0 {
+    site.engineer.post_call(call)
+  } else {
+    site.bo.post_call(adding)
+  })
+
+  replies[0]
 }
 
 fn editing(
