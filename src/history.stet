@@ -55,6 +55,9 @@ pub fn has_changes_left(db: State, tx: Tx) -> Bool {
 }
 
 pub fn record(edit db: State, edit tx: Tx, radio: Radio, what: Happening) {
+  // A hidden entry leaves no mark outside the history, such as a gap in the ids that others see.
+  claim if what is :note_changed(_) { identical(tx, old tx) }
+
   if not has_changes_left(db, tx) {
     fail calls.invalid(
       "You've made {max_daily_changes.with_commas()} changes today. Try again tomorrow, or ask an engineer."
