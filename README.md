@@ -64,7 +64,7 @@ About the replies that an installer gets, for a new radio or a move (src/survey_
 About private notes (src/access.stet, src/history.stet and src/privacy.stet):
 - Only one function can open a note, and it gives nothing to anyone but the note's owner and engineers.
 - What a note says makes no difference to the reply, or the refusal, that another installer gets from the lists of radios, masts and channels, a mast's screen or history, or an edit to a radio's name and note. That says nothing of timing.
-- No page of history that an installer gets has an entry about someone else's note.
+- No page of history that an installer gets has an entry about someone else's note. Making such an entry uses up none of the store's ids, so it leaves no gap in those that others see.
 
 ## What's only checked as it runs
 

@@ -111,6 +111,7 @@ test "a change at the same moment as an engineer's edit to a note doesn't show i
     )
 
     _ = site.bo.post_call(Server.survey.of_mast(site.id, taxi.radio.channel_id, taxi.radio.id))
+    _ = site.bo.post_call(Server.history.of_mast(site.id, ""))
     _ = site.bo.post_call(Server.sample.load())
   })
 }

@@ -65,5 +65,17 @@ pub fn record(edit db: State, edit tx: Tx, radio: Radio, what: Happening) {
   }
 
   event = Event { at: tx.now, user_id: tx.user_id, radio: radio.name, what }
-  db.history.insert((radio.mast_id, tx.new_id()), event)
+  id = if what is :note_changed(_) { hidden_id(db, radio.mast_id) } else { tx.new_id() }
+  db.history.insert((radio.mast_id, id), event)
+}
+
+// This is the mast's newest id from the store, and then a count. So it sorts after every entry so
+// far, and before any id that the store gives out later.
+fn hidden_id(db: State, mast_id: Str) -> Text {
+  claim db.history.row((mast_id, result)) is none
+
+  newest = db.history.all().under(mast_id).reversed().limit(1).keys().first()?.1 else ""
+  id = "{newest.cut('-').0}-{db.history.count_under(mast_id).zero_pad(16)}"
+  if db.history.has((mast_id, id)) { panic("a mast's count of entries only grows") }
+  id
 }

@@ -96,6 +96,10 @@ test "entries that are hidden between and beyond the others don't shorten or add
     seen = pages(site, site.bo)
     expect seen.map(it => it.size) == if rename_count == 9 { [10] } else { [10, 1] }
     expect not seen.any(page => page.any(entry => entry.contains("note")))
+
+    // Ann has each one in its place: a note, a renaming, and that edit's own change to the note.
+    deeds = pages(site, site.ann).flat_map(it => it).reversed()[1..].map(it => it.contains("note"))
+    expect deeds == List.filled_by(3 * rename_count, at => at % 3 != 1)
   })
 }
 

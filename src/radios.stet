@@ -242,7 +242,6 @@ export mutation update(
     history.record(edit db, edit tx, saved, :renamed(details.name))
   }
 
-  // This comes last. A change's ids count up, so the renaming's would show that one came before it.
   if details.note != old_note and saved.installer_id != user.id {
     history.record(edit db, edit tx, edited, :note_changed(saved.installer_id))
   }
