@@ -1,12 +1,7 @@
 # Notes
 
 ## Open questions
-1. **Should a mix of three transmitters be a clash?** The brief only has twice one minus another, so one plus another minus a third isn't checked, and a "clean" channel can still deafen someone. In the sample, UHF 16 is clean on Beacon Hill, yet UHF 16 + Water works − City taxis is 459.500 MHz, which is exactly where City taxis receives. Counting those would leave fewer clean channels, and some saved masts would have to be mended first.
-2. **Should the history say when an engineer edits an installer's note?** It doesn't, so a note can be wiped with no trace, although settled question 5 says that the history tells who changed a radio. An entry would tell rivals that the note had changed, unless it were hidden from them.
-3. **Is 2,000 changes a day right for an installer?** It keeps one account from filling the server in minutes. The history is still kept for good, so a script at that limit could fill a 256 MB server in a few months, and a full server can refuse to remove a mast until it's given more memory. The alternative is to let old entries go.
-4. **Should a full mast say so sooner, and should an installer have a share of it?** It marks and suggests clean channels, and only refuses once the form is sent. One installer may take all 60 places.
-5. **Should names that only look alike be refused?** "UHF 1" with one space and with two are different names, though the page shows them alike. Two people may have the very same name, and a clash or the history then can't tell them apart.
-6. **How many masts will there be?** There's no limit, and the list of masts checks every channel on each, again after every change. With 1,000 channels and 60 radios on each mast, 100 masts took 3 s and 600 took 15 s. At those sizes it would need pages.
+There are none.
 
 ## Settled questions
 The brief left these open, and the owner has confirmed each answer.
@@ -17,6 +12,12 @@ The brief left these open, and the owner has confirmed each answer.
 4. **Are channels permitted mast by mast?** No. There's one channel plan for every mast.
 5. **May an engineer change an installer's radio?** Yes, or a radio would be stuck once its installer had left. The mast's history says who did it.
 6. **Who may join?** Only people who are invited, since a stranger could otherwise read the register and use up a mast's channels.
+7. **Is a mix of three transmitters a clash?** No. Only twice one frequency minus another is a stray signal.
+8. **Does the history say when an engineer edits an installer's note?** Yes, to that installer and engineers only.
+9. **Is 2,000 changes a day right for an installer?** Yes, and the history is kept for good.
+10. **Does a full mast say so, and has an installer a share of it?** It says so from the start. There are no shares, and one installer may take all 60 places.
+11. **Are names that only look alike refused?** No, and nor are two people with one name. Engineers type all but the radios' names, and a clash gives each radio's number and channel.
+12. **How many masts will there be?** Up to about 100. There's no limit, and the list has no pages.
 
 ## Rules that always hold
 

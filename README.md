@@ -43,7 +43,7 @@ About every change that the server can make (src/state.stet and src/validity.ste
 - No change leaves a radio on a mast or a channel that isn't listed, or takes a mast past 60 radios.
 - Every note belongs to its radio's installer and goes when the radio does. Only they or an engineer can change it.
 - Whenever someone else changes the note on a radio that stays, that mast's history gains an entry in their name, addressed to the radio's installer. That the installer is then shown it is only tested.
-- A history entry is made in the name of whoever made the change, is never edited, and is only removed along with its mast. An installer makes at most 2,000 in a day.
+- A history entry is made in the name of whoever made the change, is never edited, and is only removed along with its mast. An installer makes at most 2,000 in a day, and none about a note.
 - No new name is saved without passing the test that it can be read. Which names pass is only tested.
 
 About adding, moving, editing or removing a radio (src/radios.stet):
@@ -64,24 +64,31 @@ About the replies that an installer gets, for a new radio or a move (src/survey_
 About private notes (src/access.stet, src/history.stet and src/privacy.stet):
 - Only one function can open a note, and it gives nothing to anyone but the note's owner and engineers.
 - What a note says makes no difference to the reply, or the refusal, that another installer gets from the lists of radios, masts and channels, a mast's screen or history, or an edit to a radio's name and note. That says nothing of timing.
-- No page of history that an installer gets has an entry about someone else's note. Making such an entry uses up none of the store's ids, so it leaves no gap in those that others see.
+- No page of history that an installer gets has an entry about someone else's note. Recording such an entry uses up none of the store's ids, so it leaves no gap in those that others see.
 
 ## What's only checked as it runs
 
-- That only engineers can set someone else's name, that names are unique, and that the plan holds at most 1,000 channels.
+- That only engineers can set someone else's name, that names are unique, that the plan holds at most 1,000 channels, and that the id which is made for a note's entry is free.
 
 ## What's only tested
 
 - That the other changes are accepted when they should be, such as a removal or a harmless channel edit. src/model.tests plays generated changes and trials on the server, and on a plain model with its own arithmetic.
 - That changes which race are made one at a time. Other scenes cover lost replies, restarts, stale screens and direct calls by the wrong person.
-- That each addition, move, renaming, retuning and removal gets the right entry in the history.
+- That each addition, move, renaming, retuning and removal gets the right entry in the history, and that the entries are in order.
 - That a note is saved as it was typed, and that its owner and engineers do see it.
 - That another installer can't tell in any other way that a note was changed, as from the history's pages, cursors or ids. src/access.tests plays a scene with the change and without it, and compares every reply.
 - That no other call gives away a note, and that installers can't learn an email address.
 - Everything on the page, including the drawing, the rest of a clash's wording, and that it shows the marks and distances as they were worked out.
 - The limits. test/full_register.py runs the built server with 1,000 channels and 20 masts of 60 radios. There a trial took about 0.05 s, and the list of masts 0.6 to 0.8 s, since it checks every channel on every mast.
 
-The app knows nothing of power, filters, harmonics or mixes of three transmitters, so "clean" means only what NOTES.md says.
+## Limits
+
+- **A clean channel can still deafen someone.** The app knows nothing of power, filters, harmonics or mixes of three transmitters, so "clean" means only what NOTES.md says. In the sample, UHF 16 is clean on Beacon Hill, yet UHF 16 + Water works − City taxis is 459.500 MHz, where City taxis receives.
+- **The history is kept for good, in memory.** An installer gets 2,000 changes a day, and engineers have no limit. A script at an installer's limit could fill a 256 MB server in a few months, and a full server can refuse to remove a mast until it's given more memory.
+- **One installer may take all 60 places** on a mast.
+- **Names that only look alike are accepted,** such as "UHF 1" with one space and with two. Two people may have the very same name, and a clash or the history then can't tell them apart. A clash does give each radio's number and channel.
+- **It's meant for up to about 100 masts.** There's no limit, and the list of masts has no pages. It checks every channel on each mast, again after every change. With 1,000 channels and 60 radios on each, 100 masts took 3 s and 600 took 15 s.
+- **Timing isn't hidden.** An installer's history is slower for each entry about a note that it has to skip, by about 0.03 s for 88,000.
 
 ## Stet's parts
 
