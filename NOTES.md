@@ -12,7 +12,7 @@ The brief left these open, and the owner has confirmed each answer.
 4. **Are channels permitted mast by mast?** No. There's one channel plan for every mast.
 5. **May an engineer change an installer's radio?** Yes, or a radio would be stuck once its installer had left. The mast's history says who did it.
 6. **Who may join?** Only people who are invited, since a stranger could otherwise read the register and use up a mast's channels.
-7. **Is a mix of three transmitters a clash?** No. Only twice one frequency minus another is a stray signal.
+7. **Is a mix of three transmitters a clash?** On a strict mast it is, and on a standard one it's a warning. Any three different radios make a signal at two transmit frequencies added, minus the third, which is as wide as the three channels together. It's a *three-way hit* on each receiver of that mast whose channel it reaches, even just at the edge, and those three radios' own count too. A + B − C and B + A − C are one signal.
 8. **Does the history say when an engineer edits an installer's note?** Yes, to that installer and engineers only.
 9. **Is 2,000 changes a day right for an installer?** Yes, and the history is kept for good.
 10. **Does a full mast say so, and has an installer a share of it?** It says so from the start. There are no shares, and one installer may take all 60 places.
@@ -25,7 +25,7 @@ The brief left these open, and the owner has confirmed each answer.
 - A visitor can only sign in or reset a password.
 - Everyone who is signed in sees every mast, channel and radio, and can try any permitted channel on any mast.
 - Installers add radios in their own name, and change only their own. They can't see email addresses.
-- Only engineers change the masts and the channel plan. They can also change any radio, and invite installers. An admin is an engineer who also gives out roles.
+- Only engineers change the masts, including whether one is strict, and the channel plan. They can also change any radio, and invite installers. An admin is an engineer who also gives out roles.
 - A radio's private note belongs to its installer, and goes when the radio does. It's seen only by them and by engineers.
 - Whenever someone else changes an installer's note, the mast's history says who, with none of the note's words. Only that installer and engineers see the entry, also after the radio is removed.
 - Nothing that another installer can read shows what a note says, or that it was changed. For them the history reads, and divides into pages, as if it had never been touched.
@@ -33,10 +33,13 @@ The brief left these open, and the owner has confirmed each answer.
 ### Clashes
 - No mast is ever left with a clash, whether by two additions at once, by a move to another channel, or by an edit to a channel that's in use.
 - No two transmitters on a mast overlap.
+- A strict mast never has a three-way hit, even when changes, or the switch to strict, are made at once. So that switch is refused while the mast has one, and none of the edit is saved.
+- On a standard mast, a three-way hit stops nothing, and a mast can always be made standard.
 - Clashes are tested in whole kilohertz, across each channel's full width.
 - The order that radios were added in makes no difference.
 - A channel that's suggested or marked clean never creates a clash of any kind.
 - Nor is it refused for lack of room, unless the register has changed since.
+- On any mast, a channel that's offered as clean with no warning never brings a new three-way hit.
 - Trying a radio saves nothing.
 
 ### The register
@@ -49,12 +52,17 @@ The brief left these open, and the owner has confirmed each answer.
 
 ## Other rules that you'd notice
 - A stray signal can deafen any receiver on its mast, including those of the two radios that make it. Masts don't affect each other.
-- If twice one frequency minus the other is below zero, the stray signal is that far above zero. So 150 and 460 MHz make one at 160 MHz.
-- Suggestions are the five clean, permitted channels whose transmit frequencies are nearest to the one that was tried.
+- If twice one frequency minus the other is below zero, the stray signal is that far above zero. So 150 and 460 MHz make one at 160 MHz. A three-way signal is the same, and its close-up then gives the sum as C − (A + B).
+- Suggestions are the five clean, permitted channels whose transmit frequencies are nearest to the one that was tried. After a clash, any that has a warning is marked so. After a warning, only those with no warning are suggested.
+- A mast is standard unless an engineer makes it strict, and its card and screen say when it's strict. A switch is in the history, for everyone. Adding a mast as strict is no switch, and makes no entry.
+- A standard mast's screen lists the warnings that it has, and its card gives their number, if any. That list stays as it is during a trial, apart from the trial's own.
+- A clean channel is marked "clean, with a warning" if the tried radio would take part in a hit there, as a transmitter or as the one deafened. In a move, its old channel is left out. The channel still counts as clean, and trying it names just those hits and keeps the form. A trial that clashes names no warnings.
+- Of over 50 three-way hits, the exact number is given and 50 are named. Other clashes are all named, and come first.
+- The frequency line draws each hit that's named, and its signal is in the count and the table of stray signals, once. No other three-way signal is. The line opens on the first clash or warning, and during a trial the mast's own warnings are faded.
 - Radios on a withdrawn channel stay where they are, and still count in every check.
 - No two masts have the same name, nor two channels, nor two radios on one mast. Capitals and spaces at the ends make no difference.
 - Frequencies are from 1 to 100,000 MHz, and widths from 1 to 20,000 kHz. A mast holds up to 60 radios and the plan up to 1,000 channels.
-- A full mast's card says "Full", and its gauge is empty. For a new radio, its screen says that it's full, marks and suggests nothing as clean, and shows no form. A channel can still be tried, and one with no clash is marked "no clash, but the mast is full". A move needs no room, so it has its usual marks and suggestions.
+- A full mast's card says "Full", and its gauge is empty. For a new radio, its screen says that it's full, marks and suggests nothing as clean, and shows no form. A channel can still be tried, and one with no clash is marked "no clash, but the mast is full". Its trial names its warnings. A move needs no room, so it has its usual marks and suggestions.
 - Someone who loses a mast's last place to another is told why, and what they typed is back in the form if there's room again.
 - A register that has an unreadable name still opens, and such a radio can be moved or removed. The name has to be retyped before its form can be saved.
 - Changing the note on your own radio makes no entry in the history, and nor does saving a note unchanged. No edit to a note counts toward the day's changes.
