@@ -1,16 +1,19 @@
 // The clashes among the radios on one mast. Each radio is known by its position in a list.
-import ./signals { Band, Tuning, stray }
+import ./signals { Band, Tuning, stray, three_way_stray }
 
 pub type Clash =
   // Two transmitters' stray signal reaches a receiver.
   | mix(doubled: Int, other: Int, victim: Int)
   | direct(source: Int, victim: Int)  // One radio transmits into another's receiver.
   | overlap(first: Int, second: Int)  // Two radios' transmit channels overlap.
+  // Three transmitters' stray signal reaches a receiver. This is a three-way hit, which is only a
+  // warning on a standard mast. So three_way.stet looks for those, and `find` and `fits` don't.
+  | three_way(first: Int, second: Int, subtracted: Int, victim: Int)
 
-// The two radios that cause it.
+// The first two radios that cause it.
 pub fn Clash.pair(self) -> (Int, Int) {
   match self {
-    :mix(a, b, _) | :direct(a, b) | :overlap(a, b) => (a, b)
+    :mix(a, b, _) | :direct(a, b) | :overlap(a, b) | :three_way(a, b, _, _) => (a, b)
   }
 }
 
@@ -24,6 +27,8 @@ pub fn Clash.bands(self, radios: [Tuning]) -> (Band, Band) {
     :mix(a, b, victim) => (stray(radios[a], radios[b]), radios[victim].receive_band())
     :direct(a, b) => (radios[a].transmit_band(), radios[b].receive_band())
     :overlap(a, b) => (radios[a].transmit_band(), radios[b].transmit_band())
+    :three_way(a, b, c, victim) =>
+      (three_way_stray(radios[a], radios[b], radios[c]), radios[victim].receive_band())
   }
 }
 
@@ -47,6 +52,7 @@ pub spec fn has_clash(radios: [Tuning], clash: Clash) -> Bool {
     :overlap(a, b) => are_two(radios, a, b)
       and a < b
       and radios[a].transmit_band().overlaps(radios[b].transmit_band())
+    :three_way(_, _, _, _) => false
   }
 }
 
@@ -222,5 +228,9 @@ spec fn distance(radios: [Tuning], clash: Clash) -> Int {
     ).abs()
     :direct(a, b) => (radios[a].transmit.units - radios[b].receive.units).abs()
     :overlap(a, b) => (radios[a].transmit.units - radios[b].transmit.units).abs()
+    :three_way(a, b, c, victim) => (
+      (radios[a].transmit.units + radios[b].transmit.units - radios[c].transmit.units).abs()
+        - radios[victim].receive.units
+    ).abs()
   }
 }

@@ -1,6 +1,6 @@
 // The radios on a mast as people know them, and their clashes in words.
 import ./clashes { Clash }
-import ./signals { Megahertz, Tuning, stray }
+import ./signals { Megahertz, Tuning, stray, three_way_stray }
 
 pub data Mounted { name: Text, installer: Text, channel: Text, tuning: Tuning }
 
@@ -12,6 +12,9 @@ pub fn explain(clash: Clash, radios: [Mounted]) -> Text {
     :direct(a, victim) => result.starts_with("{radios[a].name} would ")
       and result.ends_with(" deafen {radios[victim].name}.")
     :overlap(a, b) => result.starts_with("{radios[a].name} and {radios[b].name} would ")
+    :three_way(a, b, c, victim) => result.starts_with(
+      "{radios[a].name} + {radios[b].name} − {radios[c].name} makes "
+    ) and result.ends_with(" deafens {radios[victim].name}.")
   }
 
   // Two transmitters are told to be half the sum of their widths apart, rounded up.
@@ -32,5 +35,12 @@ pub fn explain(clash: Clash, radios: [Mounted]) -> Text {
     :overlap(_, _) => "{first.name} and {second.name} would transmit on overlapping channels, "
       + "at {first.tuning.transmit} and {second.tuning.transmit} MHz. "
       + "They need to be {clash.least_clear(radios.map(it => it.tuning))} kHz apart."
+    // This doesn't say "would", since a standard mast may have the hit already.
+    :three_way(_, _, subtracted, victim) => {
+      third = radios[subtracted]
+      frequency = Megahertz.units(three_way_stray(first.tuning, second.tuning, third.tuning).center)
+      "{first.name} + {second.name} − {third.name} makes a signal at {frequency} MHz, "
+        + "which deafens {radios[victim].name}."
+    }
   }
 }

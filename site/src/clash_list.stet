@@ -16,7 +16,7 @@ pub view ClashList(radios: List<Mounted>, trial: Trial, on.show: Span) {
       <li>
         <p>{explain(clash, radios)}</p>
         <ul>
-          for (position, part) in parts(clash) key part {
+          for order, (position, part) in parts(clash) key order {
             radio = radios[position]
             <li>
               <span class="tag" class.on-trial={position == trial.position}>"{position + 1}"</span>
@@ -44,5 +44,11 @@ fn parts(clash: Clash) -> List<(Int, Text)> {
     ]
     :direct(source, victim) => [(source, "transmits"), (victim, "is deafened")]
     :overlap(first, second) => [(first, "transmits"), (second, "also transmits")]
+    :three_way(first, second, subtracted, victim) => [
+      (first, "is added"),
+      (second, "is added"),
+      (subtracted, "is subtracted"),
+      (victim, "is deafened"),
+    ]
   }
 }

@@ -28,6 +28,9 @@ pub view CloseUp(clash: Clash, tunings: [Tuning], on.show: Span) {
     </svg>
     <span>
       if clash is :mix(doubled, other, _) { <small>{sum(tunings[doubled], tunings[other])}</small> }
+      if clash is :three_way(a, b, c, _) {
+        <small>{three_way_sum(tunings[a], tunings[b], tunings[c])}</small>
+      }
       <small>
         "{(signal.center - target.center).abs()} kHz apart, where {least_clear} kHz is needed"
       </small>
@@ -38,6 +41,12 @@ pub view CloseUp(clash: Clash, tunings: [Tuning], on.show: Span) {
 fn sum(doubled: Tuning, other: Tuning) -> Text {
   frequency = Megahertz.units(signals.stray(doubled, other).center)
   terms = signals.stray_sum(doubled, other, "{doubled.transmit}", "{other.transmit}")
+  "{terms} = {frequency} MHz"
+}
+
+fn three_way_sum(a: Tuning, b: Tuning, c: Tuning) -> Text {
+  frequency = Megahertz.units(signals.three_way_stray(a, b, c).center)
+  terms = signals.three_way_sum(a, b, c, ("{a.transmit}", "{b.transmit}", "{c.transmit}"))
   "{terms} = {frequency} MHz"
 }
 

@@ -169,17 +169,8 @@ view ClashLines(clash: Clash, tunings: [Tuning], span: Span) {
 
   <g class="clash-lines">
     match clash {
-      :mix(doubled, other, _) => {
-        for source in [doubled, other] {
-          (from, turn) = (span.percent_at(tunings[source].transmit.units), below_transmitters + 9)
-          <g class="cause">
-            <line x1="{from}%" x2="{from}%" y1={below_transmitters} y2={turn}/>
-            <line x1="{from.clamp(-1.0, 101.0)}%" x2="{x.clamp(-1.0, 101.0)}%" y1={turn} y2={turn}/>
-            <line x1="{x}%" x2="{x}%" y1={turn} y2={stray_top}/>
-          </g>
-        }
-        <line class="hit" x1="{x}%" x2="{x}%" y1={stray_top} y2={Lane.receive.top + mark_height}/>
-      }
+      :mix(a, b, _) => <MixLines sources={[a, b]} x={x} tunings={tunings} span={span}/>
+      :three_way(a, b, c, _) => <MixLines sources={[a, b, c]} x={x} tunings={tunings} span={span}/>
       :direct(_, _) => <line
         class="hit"
         x1="{x}%"
@@ -196,4 +187,18 @@ view ClashLines(clash: Clash, tunings: [Tuning], span: Span) {
       />
     }
   </g>
+}
+
+view MixLines(sources: List<Int>, x: F64, tunings: [Tuning], span: Span) {
+  below_transmitters = Lane.transmit.top + mark_height
+
+  for source in sources {
+    (from, turn) = (span.percent_at(tunings[source].transmit.units), below_transmitters + 9)
+    <g class="cause">
+      <line x1="{from}%" x2="{from}%" y1={below_transmitters} y2={turn}/>
+      <line x1="{from.clamp(-1.0, 101.0)}%" x2="{x.clamp(-1.0, 101.0)}%" y1={turn} y2={turn}/>
+      <line x1="{x}%" x2="{x}%" y1={turn} y2={stray_top}/>
+    </g>
+  }
+  <line class="hit" x1="{x}%" x2="{x}%" y1={stray_top} y2={Lane.receive.top + mark_height}/>
 }
