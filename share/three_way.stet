@@ -54,3 +54,57 @@ fn is_wanted(trio: Trio, victim: Int, involving: Int?) -> Bool {
   radio = involving else return true
   radio == trio.first or radio == trio.second or radio == trio.subtracted or radio == victim
 }
+
+// ## Trying every channel in the plan
+
+// What a mast's transmitters can mix with one more radio. It's worked out once, and a channel then
+// takes a few searches for each receiver, in place of some 400,000 comparisons on a full mast.
+pub type Mixes {
+  radios: List<Tuning>,
+  sums: Coverage,         // A + B
+  differences: Coverage,  // A − C, which may be below zero
+  signals: Coverage,      // A + B − C
+}
+
+pub fn Mixes.of(radios: [Tuning]) -> Mixes {
+  var sums = List<Band>(), differences = List<Band>()
+  for a, first in radios {
+    for b, second in radios {
+      if a < b { sums.push(sum(first, second)) }
+      if a != b { differences.push(difference(first, second)) }
+    }
+  }
+
+  Mixes {
+    radios,
+    sums: Coverage.of(sums),
+    differences: Coverage.of(differences),
+    signals: Coverage.of(trios(radios.size).map(trio => trio.signal(radios))),
+  }
+}
+
+fn sum(a: Tuning, b: Tuning) -> Band {
+  Band { center: a.transmit.units + b.transmit.units, width: a.width + b.width }
+}
+
+fn difference(a: Tuning, c: Tuning) -> Band {
+  Band { center: a.transmit.units - c.transmit.units, width: a.width + c.width }
+}
+
+// Whether the newcomer would take part in a hit, as a transmitter or as the one deafened.
+pub fn Mixes.would_involve(self, newcomer: Tuning) -> Bool {
+  @signals.reaches(newcomer.receive_band())
+    or @would_deafen(newcomer, newcomer)
+    or @radios.any(victim => @would_deafen(newcomer, victim))
+}
+
+// A receiver hears a mix at its own frequency, or as far below zero. For the newcomer N to make one
+// at F, the others need an A − C at F − N, or an A + B at F + N.
+fn Mixes.would_deafen(self, newcomer: Tuning, victim: Tuning) -> Bool {
+  (sent, heard, width) =
+    (newcomer.transmit.units, victim.receive.units, newcomer.width + victim.width)
+  @differences.reaches(Band { center: heard - sent, width })
+    or @differences.reaches(Band { center: -heard - sent, width })
+    or @sums.reaches(Band { center: heard + sent, width })
+    or @sums.reaches(Band { center: -heard + sent, width })
+}

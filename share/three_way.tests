@@ -85,3 +85,24 @@ test "the hits that are found are those that trying every kilohertz finds" (
 
   expect find(radios) == Hits { count: heard.size, named: heard }
 }
+
+test "a newcomer takes part as either transmitter, or as the one deafened, on either side of zero" {
+  (a, b, c) =
+    each((p, q, r), (tuned(150_000, 140_000), tuned(151_000, 141_000), tuned(460_000, 159_000)))
+  expect Mixes.of([a, b]).would_involve(c) and Mixes.of([c, a]).would_involve(b)
+  expect Mixes.of([b, c]).would_involve(a) and not Mixes.of([a]).would_involve(b)
+}
+
+test "a newcomer takes no part in a hit among the others" {
+  expect Mixes.of([p, q, r]).would_involve(tuned(440_000, 459_450))
+  expect not Mixes.of([p, q, r]).would_involve(tuned(440_000, 459_449))
+}
+
+test "the quick check of a newcomer agrees with the full search" (
+  small: [SmallRadio; 3],
+  tried: SmallRadio,
+) {
+  (radios, newcomer) = (small[..each(2, 3)].map(radio => radio.tuning()), tried.tuning())
+  expect Mixes.of(radios).would_involve(newcomer)
+    == (find(radios + [newcomer], involving: radios.size).count > 0)
+}
