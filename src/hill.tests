@@ -7,8 +7,11 @@ import ../share/signals { Tuning, tuned }
 import ./account { joined, signed_in }
 import ./channels { Channel }
 import ./masts
+import ./people { invited }
 import ./radios { ListedRadio }
+import ./sample
 import ./state { Name }
+import ./survey
 
 const plan: List<(Name, Tuning)> = [
   ("A", tuned(453_000, 459_500)),
@@ -40,6 +43,30 @@ pub fn set_up_empty(permitted: [(Name, Tuning)]) -> Hill {
   quarry_id = engineer.send(Server.masts.add(masts.Details { name: "Quarry" }))
   Hill { id, quarry_id, engineer, ann: joined("ann"), bo: joined("bo") }
 }
+
+// Radios on P, Q and R make a three-way hit: Q + R − P is 459.500 MHz, 50 kHz from P's receiver.
+pub const trio_plan: List<(Name, Tuning)> = [
+  ("P", tuned(453_000, 459_550)),
+  ("Q", tuned(456_100, 470_000)),
+  ("R", tuned(456_400, 480_000)),
+]
+
+// The sample register, with Beacon Hill in place of Hill, and Eve as the engineer.
+pub fn set_up_sample() -> Hill {
+  (engineer, _) = invited("eve", :engineer)
+  engineer.send(Server.sample.load())
+  ids = engineer.send(Server.survey.of_all_masts()).map(it => it.mast.id)
+  Hill { id: ids[0], quarry_id: ids[2], engineer, ann: joined("ann"), bo: joined("bo") }
+}
+
+pub fn Hill.mast(self) -> masts.Details { @engineer.send(Server.survey.of_mast(@id, "", "")).mast.details }
+
+pub fn Hill.switching(self, is_strict: Bool) -> ExportCall<masts.Details> {
+  details = @mast()
+  Server.masts.update(@id, Edit.of(details, masts.Details { ..details, is_strict }))
+}
+
+pub fn Hill.make_strict(self, is_strict: Bool = true) { _ = @engineer.send(@switching(is_strict)) }
 
 pub fn Hill.channel(self, name: Str) -> Channel {
   @engineer.send(Server.channels.list())

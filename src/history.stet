@@ -1,4 +1,4 @@
-// Who did what to the radios on a mast.
+// Who did what to a mast, and to the radios on it.
 import calls
 import server/backend { Tx, User }
 import ./access
@@ -45,6 +45,8 @@ fn deed(event: Event) -> Text {
     :retuned(channel) => "retuned {event.radio} by editing {channel}"
     :removed(channel) => "removed {event.radio} from {channel}"
     :note_changed(_) => "changed the note on {event.radio}"
+    :made_strict => "made the mast strict"
+    :made_standard => "made the mast standard"
   }
 }
 
@@ -67,6 +69,13 @@ pub fn record(edit db: State, edit tx: Tx, radio: Radio, what: Happening) {
   event = Event { at: tx.now, user_id: tx.user_id, radio: radio.name, what }
   id = if what is :note_changed(_) { hidden_id(db, radio.mast_id) } else { tx.new_id() }
   db.history.insert((radio.mast_id, id), event)
+}
+
+// Only engineers switch a mast, so the day's limit doesn't come into it.
+pub fn record_switch(edit db: State, edit tx: Tx, mast_id: Str, is_strict: Bool) {
+  what: Happening = if is_strict { :made_strict } else { :made_standard }
+  event = Event { at: tx.now, user_id: tx.user_id, radio: "", what }
+  db.history.insert((mast_id, tx.new_id()), event)
 }
 
 // This is the mast's newest id from the store, and then a count. So it sorts after every entry so

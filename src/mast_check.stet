@@ -3,6 +3,7 @@
 import calls
 import ../share/clashes
 import ../share/lineup { Mounted }
+import ../share/three_way
 import ./account
 import ./state { Radio, State }
 
@@ -20,7 +21,17 @@ pub fn refuse_clashes(db: State, mast_id: Str) {
   claim succeeds == db.is_clean(mast_id)
 
   if not db.is_clean(mast_id) {
-    fail calls.invalid(first_clash(db, mast_id)).with_code("clash")
+    mast = db.masts.get(mast_id) else panic("every radio is on a listed mast")
+    fail calls.invalid("That would leave a clash on {mast.name}. {first_clash(db, mast_id)}").with_code("clash")
+  }
+}
+
+// This is for a mast that has just been made strict, so any clash was a warning until now.
+pub fn refuse_warnings(db: State, mast_id: Str) {
+  claim succeeds == db.is_clean(mast_id)
+
+  if not db.is_clean(mast_id) {
+    fail calls.invalid("This mast can't be strict while it has a warning. {first_clash(db, mast_id)}").with_code("clash")
   }
 }
 
@@ -33,8 +44,7 @@ pub fn refuse_overfilling(db: State, mast_id: Str) {
 }
 
 fn first_clash(db: State, mast_id: Str) -> Text {
-  mast = db.masts.get(mast_id) else panic("every radio is on a listed mast")
   radios = db.radios_on(mast_id).map(((_, radio)) => mounted(db, radio))
-  found = clashes.find(radios.map(radio => radio.tuning))
-  "That would leave a clash on {mast.name}. {lineup.explain(found[0], radios)}"
+  tunings = radios.map(radio => radio.tuning)
+  lineup.explain(clashes.find(tunings).first() else three_way.find(tunings).named[0], radios)
 }

@@ -3,14 +3,19 @@ import calls { Edit, Seen }
 import unicode
 import server/backend { Staff, Tx }
 import ./access
+import ./history
+import ./mast_check
 import ./naming
 import ./state { State }
 
-pub data Details { name: state.Name, location: state.Location = "" }
+pub data Details { name: state.Name, location: state.Location = "", is_strict: Bool = false }
 pub data Mast { key id: Text, details: Details }
 
 pub fn shown(id: Str, saved: state.Mast) -> Mast {
-  Mast { id, details: Details { name: saved.name, location: saved.location } }
+  Mast {
+    id,
+    details: Details { name: saved.name, location: saved.location, is_strict: saved.is_strict },
+  }
 }
 
 export mutation add(_: Staff, edit db: State, edit tx: Tx, details: Details) -> Text {
@@ -19,9 +24,21 @@ export mutation add(_: Staff, edit db: State, edit tx: Tx, details: Details) -> 
   id
 }
 
-export mutation update(_: Staff, edit db: State, id: Text, change: Edit<Details>) -> Details {
-  details = change.over(shown(id, access.mast(db, id)).details)
+export mutation update(
+  _: Staff,
+  edit db: State,
+  edit tx: Tx,
+  id: Text,
+  change: Edit<Details>,
+) -> Details {
+  saved = access.mast(db, id)
+  details = change.over(shown(id, saved).details)
   save(edit db, id, details)
+  if details.is_strict != saved.is_strict {
+    history.record_switch(edit db, edit tx, id, details.is_strict)
+    if details.is_strict { mast_check.refuse_warnings(db, id) }
+  }
+
   details
 }
 
@@ -37,12 +54,12 @@ export mutation remove(_: Staff, edit db: State, seen: Seen<Mast>) {
 }
 
 fn save(edit db: State, id: Str, details: Details) {
-  Details { name, location } = details
+  Details { name, location, is_strict } = details
   naming.refuse_unreadable(name)
   if db.masts.find(it => it.name, unicode.name_key(name)) is some((other_id, other))
       and other_id != id {
     fail calls.invalid("There's already a mast called {other.name}.", field: "name")
   }
 
-  db.masts.put(id, state.Mast { name, location })
+  db.masts.put(id, state.Mast { name, location, is_strict })
 }

@@ -7,6 +7,7 @@ import server/saved_state
 import server/store
 import ../share/clashes
 import ../share/signals { Tuning }
+import ../share/three_way
 import ./naming { is_readable }
 import ./roles { Role }
 import ./validity { has_no_clash, is_valid, tunings_on }
@@ -21,7 +22,8 @@ pub type Name = Text
 
 pub type Location = Text where it.char_count() <= 200, "Keep the location to 200 characters."
 
-pub data Mast { name: Name, location: Location = "" }
+// A three-way hit is a clash on a strict mast, and only a warning on a standard one.
+pub data Mast { name: Name, location: Location = "", is_strict: Bool = false }
 
 pub data MastIndexes { name: store.Index<Text> }
 
@@ -71,7 +73,10 @@ pub type Happening =
   | retuned(channel: Text)  // An engineer changed the frequencies or the width of its channel.
   | removed(channel: Text)
   | note_changed(installer_id: Text)  // Someone other than that installer changed its note.
+  | made_strict
+  | made_standard
 
+// `radio` is blank if it happened to the mast itself.
 pub data Event { at: Moment, user_id: Text, radio: Text, what: Happening }
 
 // The history only grows, so without this one installer could fill the server's memory. It's enough
@@ -133,6 +138,8 @@ pub fn State.channel_of(self, radio: Radio) -> Channel {
   @channels.get(radio.channel_id) else panic("every radio is on a listed channel")
 }
 
+pub fn State.is_strict(self, mast_id: Str) -> Bool { @masts.get(mast_id)?.is_strict == true }
+
 pub fn State.is_clean(self, mast_id: Str) -> Bool {
   claim result == has_no_clash(tunings_on(self, mast_id))
 
@@ -141,6 +148,7 @@ pub fn State.is_clean(self, mast_id: Str) -> Bool {
   proof validity.list_decides(tunings_on(self, mast_id), radios.map(((id, _)) => id), tunings)
   proof clashes.clean_means_no_clash(tunings)
   clashes.find(tunings).is_empty()
+    and (not @is_strict(mast_id) or three_way.find(tunings).count == 0)
 }
 
 // This reads the whole register, so it's too slow for every change.
@@ -290,6 +298,10 @@ pub State is saved_state.Stored {
         before.channels,
         (id, old_channel, _) => old_channel is none
           or after.radios_using(id).all(radio => after.is_clean(radio.mast_id)),
+      )
+      and masts.all_changes(
+        before.masts,
+        (id, _, _) => before.is_strict(id) or not after.is_strict(id) or after.is_clean(id),
       )
     kept_clean = checks.keeps_rule("no mast has a clash", are_clean)
     proved require kept_clean

@@ -101,6 +101,29 @@ test "no mast has a clash" {
   expect broken("eve", db => db.channels.put("b", channel("b", 453_025, 462_500))) == ""
 }
 
+test "a strict mast has no three-way hit, however it would come by one" {
+  (is_strict, refusal) = each((true, "no mast has a clash"), (false, ""))
+  hill = Mast { name: "Hill", is_strict }
+  var before = sample_state()
+  before.masts.put("hill", hill)
+
+  // 456.000 + 456.500 − 453.000 is where the first radio receives.
+  hitting = channel("e", 456_500, 470_000)
+  before.channels.put("e", hitting)
+  expect broken_from(before, "bo", db => db.radios.put("3", radio("bo", "e"))) == refusal
+
+  before.channels.put("e", channel("e", 456_600, 470_000))
+  before.radios.put("3", radio("bo", "e"))
+  expect broken_from(before, "eve", db => db.channels.put("e", hitting)) == refusal
+
+  before.masts.put("hill", Mast { name: "Hill" })
+  before.channels.put("e", hitting)
+  expect broken_from(before, "eve", db => db.masts.put("hill", hill)) == refusal
+
+  before.masts.put("hill", hill)
+  expect before.all_rows_pass() == not is_strict
+}
+
 test "an edit to a channel is checked on each mast that uses it" {
   (receive, refusal) = each((459_000, "no mast has a clash"), (459_100, ""))
   var before = sample_state()

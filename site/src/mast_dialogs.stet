@@ -46,4 +46,8 @@ pub view EditMastDialog(mast: Mast, on.close) {
 view MastFields(edit mast: Draft<Details>) {
   <Field label="Name" value={edit @mast.name} required autofocus/>
   <Field label="Location" value={edit @mast.location} placeholder="An address or a grid reference"/>
+  <label><input type="checkbox" role="switch" checked={edit @mast.is_strict}/>"Strict"</label>
+  <p class="muted">
+    "Three transmitters can mix and deafen a receiver. A strict mast refuses that as a clash, and a standard one only warns of it."
+  </p>
 }

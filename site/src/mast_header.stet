@@ -20,6 +20,9 @@ pub view MastHeader(mast: Mast, may_change: Bool) {
 
   <header>
     <hgroup><h1>{mast.details.name}</h1><p>{mast.details.location}</p></hgroup>
+    if mast.details.is_strict {
+      <span class="badge" data-tip="A three-way hit is a clash on this mast">"Strict"</span>
+    }
     if may_change {
       <button class="ghost" on.click={@is_editing = true}>
         <Icon name={icons.pencil}/>"Edit mast"

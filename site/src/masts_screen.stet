@@ -55,6 +55,7 @@ view MastCard(summary: Summary) {
         if summary.my_radio_count > 0 {
           <span class="badge primary">"{summary.my_radio_count} yours"</span>
         }
+        if @details.is_strict { <span class="badge">"Strict"</span> }
       </div>
       <div>
         <small class="room">
