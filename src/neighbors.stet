@@ -7,7 +7,7 @@ import ./validity { has_no_clash, is_valid, lists_all, tunings_on }
 
 // A radio that's moving isn't among those `staying`, but its channel is still in use. It keeps its
 // place too, so a mast is only ever full for a new radio.
-pub data Neighbors { ids_in_use: List<Text>, staying: List<Tuning>, is_full: Bool }
+pub data Neighbors { ids_in_use: List<Text>, staying: List<Tuning>, is_full: Bool, is_strict: Bool }
 
 // `moving_id` is none for a new radio.
 pub fn on(db: State, mast_id: Str, moving_id: Text?) -> Neighbors {
@@ -49,7 +49,7 @@ pub fn on(db: State, mast_id: Str, moving_id: Text?) -> Neighbors {
   }
 
   is_full = moving_id is none and db.radios.count_by(it => it.mast, mast_id) >= max_radios_on_mast
-  Neighbors { ids_in_use, staying, is_full }
+  Neighbors { ids_in_use, staying, is_full, is_strict: db.is_strict(mast_id) }
 }
 
 pub spec fn lacks_room(db: State, mast_id: Str, moving_id: Text?) -> Bool {

@@ -3,7 +3,7 @@ import tasks
 import test_tabs { css }
 import server/scenarios { becomes_true, kill, start }
 import ../share/signals { tuned }
-import ./hill { set_up_empty, set_up_sample, trio_plan }
+import ./hill { marked, set_up_empty, set_up_sample, trio_plan }
 import ./history
 import ./main { play }
 import ./state { Name }
@@ -108,6 +108,75 @@ test "a strict mast takes any two radios of a hit, and the third once it's a kil
     site.ann.send(site.adding(order[2], order[2]))
     expect site.bo.send(site.adding("S", "S")) fails e
       and e.message.ends_with(" − P makes a signal at 459.500 MHz, which deafens S.")
+  })
+}
+
+test "a hit on a strict mast is a clash on its card, in its marks and in a trial" {
+  play(() => {
+    site = set_up_sample()
+    site.ann.send(site.adding("Couriers", "UHF 17"))
+    tab = site.ann.open_tab("/")
+    site.make_strict()
+    expect becomes_true(5s, () => tab.texts(css(".room"))[0] == "15 of 30 channels clean")
+
+    tab.visit("/masts/{site.id}?moving={site.radio("Couriers").radio.id}")
+    tab.click("Try UHF 16, would clash")
+    expect tab.is_visible("UHF 16 would cause 1 clash") and not tab.is_visible("Move to UHF 16")
+    expect tab.texts(css(".clashes p")) == [
+      "Water works + Couriers − City taxis makes a signal at 459.500 MHz, which deafens City taxis.",
+    ]
+
+    tab.click("Try UHF 22, would clash")
+    expect not marked(tab, "clean").has("UHF 23")
+    expect tab.texts(css(".suggestions strong"))
+      == ["UHF 20", "UHF 24", "UHF 19", "UHF 18", "UHF 15"]
+  })
+}
+
+test "a hit is explained by its radios, its sum and the distance that it needs" {
+  play(() => {
+    site = set_up_empty(trio_plan + [(Name("S"), tuned(440_000, 459_480))])
+    site.make_strict()
+    site.ann.send(site.adding("Taxi", "P"))
+    site.ann.send(site.adding("Bus", "Q"))
+    tab = site.bo.open_tab("/masts/{site.id}")
+    tab.click("Try R, would clash")
+    expect tab.texts(css(".clashes ul li")) == [
+      "2 Bus on Q is added · ann",
+      "3 New radio on R is added · bo",
+      "1 Taxi on P is subtracted · ann",
+      "1 Taxi on P is deafened · ann",
+    ]
+    expect tab.texts(css(".close-up small"))
+      == ["456.100 + 456.400 − 453.000 = 459.500 MHz", "50 kHz apart, where 51 kHz is needed"]
+
+    site.edit_channel("P", it => { it.tuning.receive = 459.551 })
+    expect becomes_true(5s, () => tab.is_visible("R is clean"))
+    site.bo.send(site.adding("Ferry", "R"))
+    expect becomes_true(5s, () => tab.is_visible("Try S, would clash"))
+    tab.click("Try S, would clash")
+    expect tab.is_visible("S would cause 1 clash")
+    expect tab.texts(css(".clashes p"))
+      == ["Bus + Ferry − Taxi makes a signal at 459.500 MHz, which deafens New radio."]
+  })
+}
+
+test "a trial counts every hit and names fifty, after all of its other clashes" {
+  set_time_limit(2m)
+  play(() => {
+    // The last one hears the six others, their 30 stray signals and their 60 three-way ones. Each
+    // of its own signals is 200 MHz away or more.
+    plan = List.filled_by(6, at => (Name("{at}"), tuned(400_000 + 25 * at, 900_000)))
+    site = set_up_empty(plan + [(Name("Wide"), tuned(100_000, 400_000, width: 1_000))])
+    site.make_strict()
+    for (name, _) in plan { site.ann.send(site.adding(name, name)) }
+    tab = site.bo.open_tab("/masts/{site.id}")
+    tab.click("Try Wide, would clash")
+    expect tab.is_visible("Wide would cause 96 clashes")
+    expect tab.is_visible("50 of the 60 three-way hits are named.")
+    for left in [83, 63, 43, 23, 3] { tab.click("Show more ({left} left)") }
+    sentences = tab.texts(css(".clashes p"))
+    expect Set.of(sentences).size == 86 and sentences[36..].all(it => it.contains(" + "))
   })
 }
 

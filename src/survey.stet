@@ -4,6 +4,7 @@ import server/backend { User }
 import ../share/clashes { Clash }
 import ../share/lineup { Mounted }
 import ../share/signals { Tuning }
+import ../share/three_way { Mixes }
 import ./access
 import ./account
 import ./channels { Channel, is_on_offer }
@@ -25,7 +26,13 @@ pub type Status = clean | clash | in_use | no_room
 pub data Choice { channel: Channel, status: Status }
 
 // `position` and the clashes refer to the survey's lineup.
-pub data Trial { channel: Channel, position: Int, clashes: List<Clash>, suggestions: List<Channel> }
+pub data Trial {
+  channel: Channel,
+  position: Int,
+  clashes: List<Clash>,
+  clash_count: Int,  // This includes the three-way hits that there were too many to name.
+  suggestions: List<Channel>,
+}
 
 // This is one reply, so that every part of a screen is from the same moment.
 pub data Survey {
@@ -163,13 +170,21 @@ fn with_trial(
     lineup.push(Mounted { name: "New radio", installer, channel, tuning })
   }
 
-  found = clashes.find(lineup.map(it => it.tuning))
+  (position, tunings) = (moving_at else survey.lineup.size, lineup.map(it => it.tuning))
+  var found = clashes.find(tunings), clash_count = found.size
+  if survey.mast.details.is_strict {
+    hits = three_way.find(tunings, involving: position)
+    found += hits.named
+    clash_count += hits.count
+  }
+
   clean = survey.choices.filter(it => it.status is :clean).map(it => it.channel)
   trial = Trial {
     channel: tried,
-    position: moving_at else survey.lineup.size,
+    position,
     suggestions: if found.is_empty() { [] } else { suggest(staying, clean, tuning.transmit) },
     clashes: found,
+    clash_count,
   }
 
   Survey { ..survey, lineup, trial }
@@ -195,13 +210,15 @@ fn choices_for(plan: [Channel], others: Neighbors) -> List<Choice> {
 
   claim if channels.are_distinct(plan) { channels.are_distinct(result.map(it => it.channel)) }
 
+  mixes = Mixes.of(others.staying)
   plan
     .filter(channel => channel.details.is_permitted)
-    .map(channel => Choice { channel, status: status_of(channel, others) })
+    .map(channel => Choice { channel, status: status_of(channel, others, mixes) })
 }
 
-fn status_of(channel: Channel, others: Neighbors) -> Status {
+fn status_of(channel: Channel, others: Neighbors, mixes: Mixes) -> Status {
   if others.ids_in_use.has(channel.id) { return :in_use }
   if not clashes.fits(others.staying, channel.details.tuning) { return :clash }
+  if others.is_strict and mixes.would_involve(channel.details.tuning) { return :clash }
   if others.is_full { :no_room } else { :clean }
 }

@@ -2,24 +2,25 @@
 import ../../share/clashes { Clash }
 import ../../share/lineup { Mounted, explain }
 import ../../share/spectrum { Span }
-import ../../src/survey { Trial }
 import ./close_up { CloseUp }
 
 const shown_at_first = 3
 
-pub view ClashList(radios: List<Mounted>, trial: Trial, on.show: Span) {
+// `count` includes any that weren't named, and `tried` is the position of the radio on trial.
+pub view ClashList(radios: List<Mounted>, found: List<Clash>, count: Int, tried: Int, on.show: Span) {
   var limit = shown_at_first
-  live hidden_count = trial.clashes.size - @limit
+  live hidden_count = found.size - @limit
+  live named_hits = found.count(it => it is :three_way(_, _, _, _))
 
   <ol class="clashes">
-    for at, clash in trial.clashes[..min(@limit, trial.clashes.size)] key at {
+    for at, clash in found[..min(@limit, found.size)] key at {
       <li>
         <p>{explain(clash, radios)}</p>
         <ul>
           for order, (position, part) in parts(clash) key order {
             radio = radios[position]
             <li>
-              <span class="tag" class.on-trial={position == trial.position}>"{position + 1}"</span>
+              <span class="tag" class.on-trial={position == tried}>"{position + 1}"</span>
               " {radio.name} "
               <span class="muted">"on {radio.channel} {part} · {radio.installer}"</span>
             </li>
@@ -31,6 +32,10 @@ pub view ClashList(radios: List<Mounted>, trial: Trial, on.show: Span) {
   </ol>
   if @hidden_count > 0 {
     <button on.click={@limit += 20}>"Show more ({@hidden_count} left)"</button>
+  }
+  if count > found.size {
+    all_hits = @named_hits + count - found.size
+    <small class="muted">"{@named_hits} of the {all_hits.with_commas()} three-way hits are named."</small>
   }
 }
 

@@ -23,7 +23,9 @@ pub view Verdict(site: Survey, trial: Trial, on.pick: Text, on.show: Span, on.do
       <ClashList
         key={trial.channel.id}
         radios={site.lineup}
-        trial={trial}
+        found={trial.clashes}
+        count={trial.clash_count}
+        tried={trial.position}
         on.show={on.show(value)}
       />
     }
@@ -49,7 +51,7 @@ pub view Verdict(site: Survey, trial: Trial, on.pick: Text, on.show: Span, on.do
 
 view Headline(trial: Trial, is_full: Bool) {
   live details = trial.channel.details
-  live count = trial.clashes.size
+  live count = trial.clash_count
 
   <hgroup role="status">
     <h2>
