@@ -5,6 +5,7 @@
 :root {
   --clean: light-dark(#12703f, #5fd394);
   --clash: light-dark(#c0262d, #ff8585);
+  --caution: light-dark(#7b3fc4, #c5a3ff);  /* A warning. Amber is taken, by the stray signals. */
   --transmit: light-dark(#1d5fb8, #7db2ff);
   --receive: light-dark(#0b7f86, #4fd0d6);
   --spare: light-dark(#b9c1cd, #4d5766);

@@ -4,7 +4,7 @@ import server/backend { User }
 import ../share/clashes { Clash }
 import ../share/lineup { Mounted }
 import ../share/signals { Tuning }
-import ../share/three_way { Mixes }
+import ../share/three_way { Hits, Mixes }
 import ./access
 import ./account
 import ./channels { Channel, is_on_offer }
@@ -38,6 +38,7 @@ pub data Trial {
 pub data Survey {
   mast: Mast,
   radios: List<ListedRadio>,
+  warnings: Hits,  // Those that the mast already has, which refer to `radios`.
   moving: ListedRadio?,
   is_full: Bool,  // This is false during a move, which needs no more room.
   choices: List<Choice>,
@@ -51,6 +52,7 @@ pub data Summary {
   mast: Mast,
   radio_count: Int,
   my_radio_count: Int,
+  warning_count: Int,
   is_full: Bool,
   clean_count: Int,
   channel_count: Int,
@@ -70,6 +72,7 @@ export query of_all_masts(user: User, db: State) -> List<Summary> {
       mast: masts.shown(id, saved),
       radio_count: mounted.size,
       my_radio_count: mounted.count(radio => radio.installer_id == user.id),
+      warning_count: three_way.find(others.staying).count,
       is_full: others.is_full,
       clean_count: choices.count(choice => choice.status is :clean),
       channel_count: choices.size,
@@ -121,7 +124,8 @@ export query of_mast(user: User, db: State, id: Text, channel_id: Text, moving_i
   prove if is_valid(db) { are_marked_against(choices, others.staying) }
   prove if is_valid(db) { marks_are_true(db, id, moving?.radio.id, choices) }
 
-  survey = Survey { mast, radios: listed, moving, is_full: others.is_full, choices, lineup }
+  warnings = three_way.find(lineup.map(it => it.tuning))
+  survey = Survey { mast, radios: listed, warnings, moving, is_full: others.is_full, choices, lineup }
   if moving_at is none and not moving_id.is_empty() {
     return Survey { ..survey, notice: "That radio has been removed, or isn't yours to move." }
   }

@@ -1,4 +1,4 @@
-// Names the radios behind each clash.
+// Names the radios behind each clash, or each warning.
 import ../../share/clashes { Clash }
 import ../../share/lineup { Mounted, explain }
 import ../../share/spectrum { Span }
@@ -7,12 +7,12 @@ import ./close_up { CloseUp }
 const shown_at_first = 3
 
 // `count` includes any that weren't named, and `tried` is the position of the radio on trial.
-pub view ClashList(radios: List<Mounted>, found: List<Clash>, count: Int, tried: Int, on.show: Span) {
+pub view ClashList(radios: List<Mounted>, found: List<Clash>, count: Int, tried: Int?, on.show: Span, is_warning: Bool = false) {
   var limit = shown_at_first
   live hidden_count = found.size - @limit
   live named_hits = found.count(it => it is :three_way(_, _, _, _))
 
-  <ol class="clashes">
+  <ol class={if is_warning { "warnings" } else { "clashes" }}>
     for at, clash in found[..min(@limit, found.size)] key at {
       <li>
         <p>{explain(clash, radios)}</p>
@@ -26,7 +26,7 @@ pub view ClashList(radios: List<Mounted>, found: List<Clash>, count: Int, tried:
             </li>
           }
         </ul>
-        <CloseUp clash={clash} tunings={radios.map(it => it.tuning)} on.show={on.show(value)}/>
+        <CloseUp clash={clash} is_warning={is_warning} tunings={radios.map(it => it.tuning)} on.show={on.show(value)}/>
       </li>
     }
   </ol>

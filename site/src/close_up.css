@@ -4,3 +4,4 @@ small { display: block; font-variant-numeric: tabular-nums }
 .target { fill: var(--receive); fill-opacity: .35; stroke: var(--receive) }
 .target.is-transmit { fill: var(--transmit); stroke: var(--transmit) }
 .signal { fill: var(--clash); fill-opacity: .4; stroke: var(--clash) }
+.signal.is-warning { fill: var(--caution); stroke: var(--caution); stroke-dasharray: 3 2 }

@@ -4,7 +4,7 @@ import ../../share/signals { Megahertz, Tuning }
 import ../../share/spectrum { Span }
 import ./frequency_line { Mark }
 
-pub view CloseUp(clash: Clash, tunings: [Tuning], on.show: Span) {
+pub view CloseUp(clash: Clash, is_warning: Bool, tunings: [Tuning], on.show: Span) {
   (signal, target) = clash.bands(tunings)
   span = spectrum.covering([signal, target]) else panic("there are two bands")
   least_clear = clash.least_clear(tunings)
@@ -24,7 +24,7 @@ pub view CloseUp(clash: Clash, tunings: [Tuning], on.show: Span) {
         y="1"
         height="34"
       />
-      <Mark class="signal" band={signal} span={span} y="14" height="21"/>
+      <Mark class="signal" class.is-warning={is_warning} band={signal} span={span} y="14" height="21"/>
     </svg>
     <span>
       if clash is :mix(doubled, other, _) { <small>{sum(tunings[doubled], tunings[other])}</small> }

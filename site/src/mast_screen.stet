@@ -4,6 +4,7 @@ import ../../share/spectrum { Span }
 import ../../src/account
 import ../../src/survey
 import ./channel_picker { ChannelPicker }
+import ./clash_list { ClashList }
 import ./layout { Shell }
 import ./mast_header { MastHeader }
 import ./mast_history { MastHistory }
@@ -53,6 +54,22 @@ view MastScreen(
       }
     </div>
   </div>
+  if @site.warnings.count > 0 {
+    <section class="stack mast-warnings">
+      <hgroup>
+        <h2>"{@site.warnings.count.with_noun("warning", "warnings")} on this mast"</h2>
+        <p>"Three transmitters can mix and deafen a receiver. That stops nothing on a standard mast."</p>
+      </hgroup>
+      <ClashList
+        radios={@site.radios.map(it => it.mounted)}
+        found={@site.warnings.named}
+        count={@site.warnings.count}
+        tried={none}
+        is_warning={true}
+        on.show={show(value)}
+      />
+    </section>
+  }
   <section>
     <h2>"Radios on this mast"</h2>
     <RadioTable all={@site.radios} is_one_mast={true} empty="There are no radios here yet."/>
