@@ -87,6 +87,27 @@ test "a channel that would clash on a full mast is still marked, and its clash i
   })
 }
 
+test "a trial with no clash on a full mast names its warnings, but nothing is offered" {
+  set_time_limit(2m)
+  play(() => {
+    site = set_up(60)
+
+    // R1 + 900.000 − R60 is 898.525 MHz. The next such signal is 25 kHz higher, and out of reach.
+    site.edit_channel("F 70", it => { it.tuning = tuned(900_000, 898_475) })
+    tab = site.bo.open_tab("/masts/{site.id}")
+    tab.click("Try F 70, no clash, but the mast is full")
+    expect tab.texts(css(".verdict .warnings p"))
+      == ["R1 + New radio − R60 makes a signal at 898.525 MHz, which deafens New radio."]
+    expect marked(tab, "clean") == [] and tab.count(css(".picker .has-warning")) == 0
+    expect tab.texts(css(".verdict h3")) == ["1 warning"]
+      and not tab.is_visible("Add radio on F 70")
+
+    site.make_strict()
+    expect becomes_true(5s, () => tab.is_visible("F 70 would cause 1 clash"))
+    expect marked(tab, "clash") == ["F 70"] and tab.count(css(".suggestions")) == 0
+  })
+}
+
 test "a radio on a full mast moves as on any other, with its marks and suggestions" {
   set_time_limit(2m)
   play(() => {

@@ -1,4 +1,4 @@
-// The clean channels to offer in place of one that clashes.
+// The clean channels to offer in place of one that clashes, or has a warning.
 import ../share/clashes { is_clean }
 import ../share/signals { Frequency, Tuning }
 import ./channels { Channel, are_distinct }

@@ -22,15 +22,16 @@ import ./validity { is_valid }
 // `no_room` is for a channel that has no clash, on a mast that's full.
 pub type Status = clean | clash | in_use | no_room
 
-// A permitted channel, and how it would do on this mast.
-pub data Choice { channel: Channel, status: Status }
+// A permitted channel, and how it would do on this mast. Only a clean one has a warning.
+pub data Choice { channel: Channel, status: Status, has_warning: Bool = false }
 
-// `position` and the clashes refer to the survey's lineup.
+// `position`, the clashes and the warnings refer to the survey's lineup.
 pub data Trial {
   channel: Channel,
   position: Int,
   clashes: List<Clash>,
   clash_count: Int,  // This includes the three-way hits that there were too many to name.
+  warnings: Hits,    // Those that the radio takes part in. A trial that clashes has none.
   suggestions: List<Channel>,
 }
 
@@ -125,7 +126,16 @@ export query of_mast(user: User, db: State, id: Text, channel_id: Text, moving_i
   prove if is_valid(db) { marks_are_true(db, id, moving?.radio.id, choices) }
 
   warnings = three_way.find(lineup.map(it => it.tuning))
-  survey = Survey { mast, radios: listed, warnings, moving, is_full: others.is_full, choices, lineup }
+  survey = Survey {
+    mast,
+    radios: listed,
+    warnings,
+    moving,
+    is_full: others.is_full,
+    choices,
+    lineup,
+  }
+
   if moving_at is none and not moving_id.is_empty() {
     return Survey { ..survey, notice: "That radio has been removed, or isn't yours to move." }
   }
@@ -175,20 +185,28 @@ fn with_trial(
   }
 
   (position, tunings) = (moving_at else survey.lineup.size, lineup.map(it => it.tuning))
-  var found = clashes.find(tunings), clash_count = found.size
+  hits = three_way.find(tunings, involving: position)
+  var found = clashes.find(tunings), clash_count = found.size, warnings = Hits {}
   if survey.mast.details.is_strict {
-    hits = three_way.find(tunings, involving: position)
     found += hits.named
     clash_count += hits.count
+  } else if found.is_empty() {
+    warnings = hits
   }
 
-  clean = survey.choices.filter(it => it.status is :clean).map(it => it.channel)
+  // A suggestion has to be better than what was tried, so a warning isn't offered for a warning.
+  better = survey.choices
+    .filter(
+      it => it.status is :clean and (clash_count > 0 or (warnings.count > 0 and not it.has_warning))
+    )
+    .map(it => it.channel)
   trial = Trial {
     channel: tried,
     position,
-    suggestions: if found.is_empty() { [] } else { suggest(staying, clean, tuning.transmit) },
+    suggestions: suggest(staying, better, tuning.transmit),
     clashes: found,
     clash_count,
+    warnings,
   }
 
   Survey { ..survey, lineup, trial }
@@ -217,12 +235,17 @@ fn choices_for(plan: [Channel], others: Neighbors) -> List<Choice> {
   mixes = Mixes.of(others.staying)
   plan
     .filter(channel => channel.details.is_permitted)
-    .map(channel => Choice { channel, status: status_of(channel, others, mixes) })
+    .map(channel => choice_of(channel, others, mixes))
 }
 
-fn status_of(channel: Channel, others: Neighbors, mixes: Mixes) -> Status {
-  if others.ids_in_use.has(channel.id) { return :in_use }
-  if not clashes.fits(others.staying, channel.details.tuning) { return :clash }
-  if others.is_strict and mixes.would_involve(channel.details.tuning) { return :clash }
-  if others.is_full { :no_room } else { :clean }
+fn choice_of(channel: Channel, others: Neighbors, mixes: Mixes) -> Choice {
+  tuning = channel.details.tuning
+  if others.ids_in_use.has(channel.id) { return Choice { channel, status: :in_use } }
+  has_hit = mixes.would_involve(tuning)
+  if (has_hit and others.is_strict) or not clashes.fits(others.staying, tuning) {
+    return Choice { channel, status: :clash }
+  }
+
+  if others.is_full { return Choice { channel, status: :no_room } }
+  Choice { channel, status: :clean, has_warning: has_hit }
 }

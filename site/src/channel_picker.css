@@ -21,3 +21,4 @@ input[type=search] { flex: 1; width: 8rem }
 .channel[aria-pressed=true] { box-shadow: 0 0 0 2px var(--tint) }
 .is-clean { --tint: var(--clean) }
 .is-clash { --tint: var(--clash) }
+.has-warning { --tint: var(--caution) }

@@ -3,11 +3,12 @@ import icons { Icon }
 import text_search
 import ../../src/survey { Choice, Status, Survey }
 
-table label(status: Status) -> Str {
-  :clean   => "clean"
-  :clash   => "would clash"
-  :in_use  => "in use"
-  :no_room => "no clash, but the mast is full"
+table label(status: Status, has_warning: Bool) -> Str {
+  :clean   | false => "clean"
+  :clean   | true  => "clean, with a warning"
+  :clash   | _     => "would clash"
+  :in_use  | _     => "in use"
+  :no_room | _     => "no clash, but the mast is full"
 }
 
 pub view ChannelPicker(site: Survey, on.pick: Text, on.cancel) {
@@ -69,17 +70,19 @@ fn matches(choice: Choice, search: Str) -> Bool {
 
 pub view ChannelChip(choice: Choice, verb: Str = "Try", ...button) {
   live details = choice.channel.details
+  live mark = label(choice.status, choice.has_warning)
 
   <button
     type="button"
     class="plain channel is-{choice.status.name}"
-    aria-label="{verb} {@details.name}, {label(choice.status)}"
-    data-tip="{@details.name}: {label(choice.status)}"
+    class.has-warning={choice.has_warning}
+    aria-label="{verb} {@details.name}, {@mark}"
+    data-tip="{@details.name}: {@mark}"
     ...
   >
     <strong>{@details.name}</strong>
     match choice.status {
-      :clean => <Icon name={icons.check}/>
+      :clean => <Icon name={if choice.has_warning { icons.triangle_alert } else { icons.check }}/>
       :clash => <Icon name={icons.zap}/>
       :in_use => <Icon name={icons.radio_tower}/>
       :no_room => <Icon name={icons.ban}/>

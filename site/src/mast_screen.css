@@ -7,3 +7,4 @@
 .guide { padding: 1.25rem; border: 1px dashed var(--spare); border-radius: .65rem }
 .is-clean { color: var(--clean) }
 .is-clash { color: var(--clash) }
+.has-warning { color: var(--caution) }

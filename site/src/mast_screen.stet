@@ -50,7 +50,7 @@ view MastScreen(
           <button on.click={end_trial()}>"Start again"</button>
         </div>
       } else {
-        <Guide is_full={@site.is_full}/>
+        <Guide is_full={@site.is_full} is_strict={@site.mast.details.is_strict}/>
       }
     </div>
   </div>
@@ -77,16 +77,23 @@ view MastScreen(
   <MastHistory mast_id={id}/>
 }
 
-view Guide(is_full: Bool) {
+view Guide(is_full: Bool, is_strict: Bool) {
   <div class="stack guide">
     <h2>"Choose a channel to see what it would do here"</h2>
     <p class="muted">
       "Two transmitters can mix and make a stray signal, at twice one's frequency minus the other's. If that lands in a receiver's channel, the receiver is deafened."
     </p>
+    <p class="muted">
+      "Three can do the same, at two frequencies added, minus the third. "
+      if is_strict { "This mast is strict, so that's a clash too." } else { "On this mast, that's only a warning." }
+    </p>
     if is_full {
       <p class="row muted"><Icon name={icons.ban}/>"No clash, but the mast is full"</p>
     } else {
       <p class="row is-clean"><Icon name={icons.check}/>"Clean, and ready to use"</p>
+      if not is_strict {
+        <p class="row has-warning"><Icon name={icons.triangle_alert}/>"Clean, with a warning. Try it to see why"</p>
+      }
     }
     <p class="row is-clash"><Icon name={icons.zap}/>"Would clash. Try it to see why"</p>
     <p class="row muted"><Icon name={icons.radio_tower}/>"Already in use on this mast"</p>

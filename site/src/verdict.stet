@@ -5,21 +5,34 @@ import widgets/toasts
 import ../../share/spectrum { Span }
 import ../../src/channels { Channel }
 import ../../src/radios { Radio }
-import ../../src/survey { Choice, Survey, Trial }
+import ../../src/survey { Survey, Trial }
 import ./channel_picker { ChannelChip }
 import ./clash_list { ClashList }
 import ./layout { Field, NoteField }
 
 pub view Verdict(site: Survey, trial: Trial, on.pick: Text, on.show: Span, on.done) {
   live has_clash = not trial.clashes.is_empty()
+  live has_warning = trial.warnings.count > 0
   live is_clean = not @has_clash and not site.is_full
 
-  <div class="card stack verdict" class.is-clean={@is_clean} class.is-clash={@has_clash}>
+  <div class="card stack verdict" class.is-clean={@is_clean} class.is-clash={@has_clash} class.has-warning={@has_warning}>
     <Headline trial={trial} is_full={site.is_full}/>
+    if (@has_clash or @has_warning) and not site.is_full {
+      <Suggestions site={site} trial={trial} on.pick={on.pick(value)}/>
+    }
+    if @has_warning {
+      <h3>{trial.warnings.count.with_noun("warning", "warnings")}</h3>
+      <ClashList
+        key={trial.channel.id}
+        radios={site.lineup}
+        found={trial.warnings.named}
+        count={trial.warnings.count}
+        tried={trial.position}
+        is_warning={true}
+        on.show={on.show(value)}
+      />
+    }
     if @has_clash {
-      if not site.is_full {
-        <Suggestions all={trial.suggestions} on.pick={on.pick(value)}/>
-      }
       <ClashList
         key={trial.channel.id}
         radios={site.lineup}
@@ -59,6 +72,8 @@ view Headline(trial: Trial, is_full: Bool) {
         <Icon name={icons.zap}/>"{@details.name} would cause {@count.with_noun("clash", "clashes")}"
       } else if is_full {
         <Icon name={icons.ban}/>"{@details.name} has no clash, but the mast is full"
+      } else if trial.warnings.count > 0 {
+        <Icon name={icons.triangle_alert}/>"{@details.name} is clean, with a warning"
       } else {
         <Icon name={icons.circle_check}/>"{@details.name} is clean"
       }
@@ -68,17 +83,22 @@ view Headline(trial: Trial, is_full: Bool) {
   </hgroup>
 }
 
-view Suggestions(all: [Channel], on.pick: Text) {
-  if all.is_empty() {
+view Suggestions(site: Survey, trial: Trial, on.pick: Text) {
+  live has_warning = trial.warnings.count > 0
+
+  if trial.suggestions.is_empty() and @has_warning {
+    <p class="muted">"No other channel is clean here with no warning."</p>
+  } else if trial.suggestions.is_empty() {
     <p class="alert warning">
       "No other channel is clean here. Try another mast, or ask an engineer for more channels."
     </p>
   } else {
-    <h3>"Nearest clean channels"</h3>
+    <h3>"Nearest clean channels" if @has_warning { " with no warning" }</h3>
     <div class="chips suggestions">
-      for channel in all {
+      for channel in trial.suggestions {
+        choice = site.choices.first_where(it => it.channel == channel) else panic("a suggestion is one of the choices")
         <ChannelChip
-          choice={Choice { channel, status: :clean }}
+          choice={choice}
           verb="Switch to"
           on.click={on.pick(channel.id)}
         />
