@@ -3,8 +3,9 @@
 import test_tabs { BrowserTab, css }
 import server/scenarios
 import ../share/signals { Megahertz, tuned }
-import ./hill { set_up, set_up_empty }
+import ./hill { set_up, set_up_empty, trio_plan }
 import ./main { play }
+import ./state { Name }
 
 with scenarios, test_tabs
 
@@ -205,5 +206,49 @@ test "an empty mast's line shows the plan's channels" {
     site = set_up()
     tab = site.bo.open_tab("/masts/{site.quarry_id}")
     expect tab.count(css(".lane-receive .spare")) == 6 and tab.count(css(".line .mark")) == 0
+  })
+}
+
+test "a three-way hit is drawn from its three transmitters, as a warning or as a clash" {
+  play(() => {
+    site = set_up_empty(trio_plan)
+    (is_strict, kind, other_kind) = each((false, "warning", "clash"), (true, "clash", "warning"))
+    site.make_strict(is_strict: is_strict)
+    for name in ["P", "Q"] { site.ann.send(site.adding(Name(name), name)) }
+    tab = site.bo.open_tab("/masts/{site.id}?channel={site.channel("R").id}")
+    expect tab.count(css(".{kind}-lines .cause")) == 3 and tab.count(css(".line .hit")) == 1
+    expect tab.count(css(".{other_kind}-lines")) == 0
+
+    // The other two three-way signals hit nothing.
+    tab.click("All")
+    expect tab.attribute(css(".lane-three-way .is-{kind}"), "data-tip")
+      == "Q + New radio − P = 459.500 MHz, 75 kHz wide"
+    expect tab.count(css(".lane-three-way .mark")) == 1
+    tab.press_in("7 of 7 stray signals in view", "enter")
+    expect hill.rows(tab).has("Q + New radio − P | 459.500 | 75")
+
+    // The close-up shows 200 kHz from 459.400 MHz, and the two bands touch at 459.5375 MHz.
+    tab.click(css(".close-up"))
+    expect tab.attribute(css(".lane-three-way .mark"), "x") == "31.250%"
+    expect (tab.attribute(css(".line .hit"), "x1") else "").starts_with("68.5")
+  })
+}
+
+test "a mast's own warnings are drawn, and during a trial they're faded and stay where they are" {
+  play(() => {
+    site = set_up_empty(trio_plan + [(Name("S"), tuned(440_000, 459_480))])
+    for name in ["P", "Q", "R"] { site.ann.send(site.adding(Name(name), name)) }
+    tab = site.ann.open_tab("/masts/{site.id}")
+    expect tab.count(css(".warning-lines")) == 1 and tab.count(css(".line .is-faded")) == 0
+
+    // This is a second hit by the same signal.
+    tab.click("Try S, clean, with a warning")
+    expect tab.count(css(".warning-lines")) == 2 and tab.count(css(".warning-lines.is-faded")) == 1
+    expect tips_in(tab, "three-way") == ["Q + R − P = 459.500 MHz, 75 kHz wide"]
+
+    tab.visit("/masts/{site.id}?moving={site.radio("R").radio.id}")
+    tab.click("Try S, clean")
+    expect tab.attribute(css(".lane-three-way .is-faded"), "data-tip")
+      == "Q + R − P = 459.500 MHz, 75 kHz wide"
   })
 }

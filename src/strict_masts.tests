@@ -177,6 +177,7 @@ test "a trial counts every hit and names fifty, after all of its other clashes" 
     for left in [83, 63, 43, 23, 3] { tab.click("Show more ({left} left)") }
     sentences = tab.texts(css(".clashes p"))
     expect Set.of(sentences).size == 86 and sentences[36..].all(it => it.contains(" + "))
+    expect tab.count(css(".clash-lines")) == 86
   })
 }
 

@@ -82,7 +82,7 @@ test "a mast's warnings are all counted, and fifty are named" {
     expect tab.is_visible("190 warnings on this mast")
     expect tab.is_visible("50 of the 190 three-way hits are named.")
     for left in [47, 27, 7] { tab.click("Show more ({left} left)") }
-    expect Set.of(mast_warnings(tab)).size == 50
+    expect Set.of(mast_warnings(tab)).size == 50 and tab.count(css(".warning-lines")) == 50
   })
 }
 

@@ -16,6 +16,7 @@ text { text-anchor: middle }
 .mark { fill: currentColor; fill-opacity: .7; stroke: currentColor; stroke-width: 1.5; cursor: zoom-in }
 .mark.is-faded { opacity: .35 }
 .mark.is-clash { color: var(--clash); opacity: 1 }
+.mark.is-warning { color: var(--caution) }
 .mark:hover { stroke-width: 4; opacity: 1 }
 .spare { fill: var(--spare); stroke: var(--spare); stroke-width: .3 }
 
@@ -25,5 +26,10 @@ text { text-anchor: middle }
 .number text { fill: var(--background); font-weight: 650 }
 
 .clash-lines { stroke: var(--clash) }
+.warning-lines { stroke: var(--caution) }
+.warning-lines.is-faded { opacity: .35 }
 .cause { stroke-width: 1.5; stroke-linecap: round }
 .hit { stroke-width: 16; stroke-linecap: round; stroke-opacity: .25 }
+
+/* A warning is dashed, so that it doesn't take color to tell it from a clash. */
+.warning-lines line { stroke-dasharray: 4 3; stroke-linecap: butt }

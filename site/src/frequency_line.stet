@@ -4,6 +4,7 @@ import ../../share/clashes { Clash }
 import ../../share/signals { Band, Tuning }
 import ../../share/spectrum { Span, Stray }
 import ../../src/survey { Survey }
+import ./named_hits { NamedHit }
 
 const mark_height = 26
 const stray_top = 82
@@ -21,13 +22,13 @@ fn Lane.band(self, tuning: Tuning) -> Band {
 }
 
 // `on.zoom` gets the frequency of a mark that's clicked.
-pub view FrequencyLine(site: Survey, strays: [Stray], span: Span, on.zoom: Int) {
+pub view FrequencyLine(site: Survey, strays: [Stray], hits: [NamedHit], span: Span, on.zoom: Int) {
   var window_width = Window.size().0
 
   // This only has to be near enough to space the labels by.
   live pixels = (@window_width - 150).clamp(300, 1_000)
   live tunings = site.lineup.map(it => it.tuning)
-  live found: List<Clash> = site.trial?.clashes else []
+  live found: List<Clash> = (site.trial?.clashes else []).filter(it => it is not :three_way(_, _, _, _))
 
   task follow_width {
     loop {
@@ -47,7 +48,17 @@ pub view FrequencyLine(site: Survey, strays: [Stray], span: Span, on.zoom: Int) 
     for at, clash in @found[..min(@found.size, most_clash_lines)] key at {
       <ClashLines clash={clash} tunings={@tunings} span={span}/>
     }
+    for at, hit in hits.reversed() key at {
+      <ClashLines
+        clash={hit.clash}
+        tunings={hit.tunings}
+        span={span}
+        is_warning={hit.is_warning}
+        is_faded={hit.is_faded}
+      />
+    }
     <StrayLane site={site} strays={strays} found={@found} span={span} on.zoom={on.zoom(value)}/>
+    <HitSignals hits={hits} span={span} on.zoom={on.zoom(value)}/>
     for lane in Lane.all {
       <g class="lane-{lane.name}">
         <Tags lane={lane} site={site} span={span} pixels={@pixels}/>
@@ -122,6 +133,27 @@ view StrayLane(site: Survey, strays: [Stray], found: [Clash], span: Span, on.zoo
   </g>
 }
 
+// The first are drawn last, so that a trial's are on top.
+view HitSignals(hits: [NamedHit], span: Span, on.zoom: Int) {
+  <g class="lane-three-way">
+    for at, hit in named_hits.one_for_each_signal(hits).reversed() key at {
+      if not span.shows(hit.signal) { continue }
+      <Mark
+        class="mark"
+        class.is-clash={not hit.is_warning}
+        class.is-warning={hit.is_warning}
+        class.is-faded={hit.is_faded}
+        band={hit.signal}
+        span={span}
+        y={stray_top}
+        height={mark_height}
+        data-tip="{hit.sum} = {hit.signal.label()}"
+        on.click={on.zoom(hit.signal.center)}
+      />
+    }
+  </g>
+}
+
 // A band, drawn to scale.
 pub view Mark(band: Band, span: Span, ...rect) {
   width = span.percent_of(band.width)
@@ -163,11 +195,11 @@ view Tags(lane: Lane, site: Survey, span: Span, pixels: Int) {
 }
 
 // Joins the transmitters behind a clash to their signal, and that to what it lands on.
-view ClashLines(clash: Clash, tunings: [Tuning], span: Span) {
+view ClashLines(clash: Clash, tunings: [Tuning], span: Span, is_warning: Bool = false, is_faded: Bool = false) {
   x = span.percent_at(spectrum.place_of(clash, tunings))
   below_transmitters = Lane.transmit.top + mark_height
 
-  <g class="clash-lines">
+  <g class={if is_warning { "warning-lines" } else { "clash-lines" }} class.is-faded={is_faded}>
     match clash {
       :mix(a, b, _) => <MixLines sources={[a, b]} x={x} tunings={tunings} span={span}/>
       :three_way(a, b, c, _) => <MixLines sources={[a, b, c]} x={x} tunings={tunings} span={span}/>

@@ -7,6 +7,7 @@ h2 { flex: 1 0 10rem }
 .is-stray { --tint: var(--stray) }
 .is-receive { --tint: var(--receive) }
 .is-clash { --tint: var(--clash) }
+.is-warning { --tint: var(--caution) }
 .is-spare { --tint: var(--spare) }
 
 /* These heights match the lanes in frequency_line.stet. */

@@ -4,6 +4,7 @@ import ../../share/signals { Band, Tuning }
 import ../../share/spectrum { Span, around, channel_bands }
 import ../../src/survey { Survey }
 import ./frequency_line { FrequencyLine }
+import ./named_hits
 import ./stray_table { StrayTable }
 
 // `chosen` is none until the person picks a span, and until then the line follows the trial.
@@ -11,6 +12,8 @@ pub view SpectrumCard(site: Survey, edit chosen: Span?) {
   var is_listing = false
   live tunings = site.lineup.map(it => it.tuning)
   live strays = spectrum.strays(@tunings)
+  live hits = named_hits.on_screen(site)
+  live hit_signals = named_hits.one_for_each_signal(@hits)
 
   // A mast with no radios shows the plan's channels, so the screen doesn't jump at the first trial.
   live bands = channel_bands(
@@ -24,6 +27,7 @@ pub view SpectrumCard(site: Survey, edit chosen: Span?) {
 
   shown = @span else return
   in_view = @strays.filter(it => shown.shows(it.band))
+  hits_in_view = @hit_signals.filter(it => shown.shows(it.signal))
 
   <figure id="spectrum" class="card stack">
     <div class="row">
@@ -37,6 +41,7 @@ pub view SpectrumCard(site: Survey, edit chosen: Span?) {
       <FrequencyLine
         site={site}
         strays={@strays}
+        hits={@hits}
         span={shown}
         on.zoom={@chosen = around(value, shown.size() / 4)}
       />
@@ -46,27 +51,29 @@ pub view SpectrumCard(site: Survey, edit chosen: Span?) {
       <span class="key is-stray">"Stray signal"</span>
       <span class="key is-receive">"Receive"</span>
       <span class="key is-clash">"Clash"</span>
+      if not site.mast.details.is_strict { <span class="key is-warning">"Warning"</span> }
       <span class="key is-spare">"Unused channel"</span>
       <button
         class="ghost small end"
         aria-expanded={@is_listing}
         on.click={@is_listing = not @is_listing}
       >
-        "{in_view.size} of {@strays.size} stray signals in view"
+        "{in_view.size + hits_in_view.size} of {@strays.size + @hit_signals.size} stray signals in view"
         <Icon name={if @is_listing { icons.chevron_up } else { icons.chevron_down }}/>
       </button>
     </div>
-    if @is_listing { <StrayTable strays={in_view} radios={site.lineup}/> }
+    if @is_listing { <StrayTable strays={in_view} hits={hits_in_view} radios={site.lineup}/> }
   </figure>
 }
 
 // The cluster that has the first deafened receiver, or the radio on trial, or the most radios.
 fn usual_span(site: Survey, tunings: [Tuning], bands: [Band]) -> Span? {
   spans = spectrum.clusters(bands)
-  trial = site.trial else return spans.max_by(span => bands.count(band => span.shows(band)))
-  focus = match trial.clashes.first() {
-    some(clash) => clash.bands(tunings).1
-    none => trial.channel.details.tuning.transmit_band()
+  found = if site.trial is some(trial) { trial.clashes + trial.warnings.named } else { site.warnings.named }
+  focus = match (found.first(), site.trial) {
+    (some(clash), _) => clash.bands(tunings).1
+    (none, some(trial)) => trial.channel.details.tuning.transmit_band()
+    (none, none) => return spans.max_by(span => bands.count(band => span.shows(band)))
   }
 
   spans.first_where(span => span.shows(focus))
