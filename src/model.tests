@@ -21,6 +21,16 @@ const first_plan: List<Setting> = [
   Setting { transmit: 150_000, receive: 156_000, width: 12 },  // This mixes below zero.
 ]
 
+// These make three-way hits, some by just a kilohertz, and no other clashes.
+const three_way_plan: List<Setting> = [
+  Setting { transmit: 453_000, receive: 459_550, width: 25 },  // The first three just reach this.
+  Setting { transmit: 456_100, receive: 470_000, width: 25 },
+  Setting { transmit: 456_400, receive: 469_151, width: 25 },  // One mix just misses this.
+  Setting { transmit: 440_000, receive: 459_480, width: 25 },
+  Setting { transmit: 150_000, receive: 155_450, width: 25 },  // The last two mix below zero.
+  Setting { transmit: 151_000, receive: 155_100, width: 25 },
+]
+
 type ChannelNumber = Int where 0 <= it < 6
 type RadioNumber = Int where 0 <= it < 6
 type NewWidth = Int where 23 <= it <= 27
@@ -29,9 +39,10 @@ type Step =
   | place(RadioNumber, ChannelNumber)  // This adds the radio, or moves it if it's there.
   | remove(RadioNumber)
   | revise(ChannelNumber, NewWidth, is_permitted: Bool)
+  | switch(is_strict: Bool)  // This is for Hill. Quarry is always standard.
 
 // `channel_of` has each radio that's up. Radios 0 to 3 are on Hill, and the others on Quarry.
-data Model { plan: List<Setting>, channel_of: Map<Int, Int> = Map() }
+data Model { plan: List<Setting>, channel_of: Map<Int, Int> = Map(), is_strict: Bool = false }
 
 fn is_on_hill(radio: Int) -> Bool { radio < 4 }
 
@@ -50,7 +61,39 @@ fn harms(a: Setting, b: Setting, victim: Setting) -> Bool {
     or meet((-high, -low), heard)
 }
 
+fn hits(a: Setting, b: Setting, c: Setting, victim: Setting) -> Bool {
+  (first, second, third) =
+    (edges(a.transmit, a.width), edges(b.transmit, b.width), edges(c.transmit, c.width))
+  (low, high) = (first.0 + second.0 - third.1, first.1 + second.1 - third.0)
+  heard = edges(victim.receive, victim.width)
+  meet((low, high), heard) or meet((-high, -low), heard)
+}
+
+// The four radios in each three-way hit. Only Hill has enough radios for one.
+fn Model.all_hits(self) -> List<[Int; 4]> {
+  up = [0, 1, 2, 3].filter(radio => @channel_of.has(radio))
+  var found = List<[Int; 4]>()
+  for a in up {
+    for b in up.filter(it => it > a) {
+      for c in up.filter(it => it != a and it != b) {
+        for victim in up {
+          if hits(@setting(a), @setting(b), @setting(c), @setting(victim)) {
+            found.push([a, b, c, victim])
+          }
+        }
+      }
+    }
+  }
+
+  found
+}
+
+fn Model.setting(self, radio: Int) -> Setting {
+  @plan[@channel_of.get(radio) else panic("it's up")]
+}
+
 fn Model.has_clash(self) -> Bool {
+  if @is_strict and not @all_hits().is_empty() { return true }
   for a, first in @channel_of {
     for b, second in @channel_of {
       for victim, third in @channel_of {
@@ -77,9 +120,16 @@ fn Model.after(self, step: Step) -> Model? {
       width,
       is_permitted,
     }
+    :switch(is_strict) => next.is_strict = is_strict
   }
 
   if next.has_clash() { none } else { next }
+}
+
+// How many warnings the radio would take part in. One that would be refused has none.
+fn Model.warnings(self, radio: RadioNumber, channel: ChannelNumber) -> Int {
+  next = @after(:place(radio, channel)) else return 0
+  next.all_hits().count(hit => hit.has(radio))
 }
 
 // The permitted channels' marks, by name, for adding or moving this radio.
@@ -113,6 +163,7 @@ fn send(site: Hill, model: Model, step: Step) {
       it.tuning.width = width
       it.is_permitted = is_permitted
     })
+    :switch(is_strict) => site.make_strict(is_strict: is_strict)
   }
 }
 
@@ -123,14 +174,28 @@ fn expect_same_screen(site: Hill, model: Model, radio: RadioNumber, tried: Chann
   )
   marks = model.marks(radio)
   expect Map.of(screen.choices, it => (Text(it.channel.details.name), it.status)) == marks
+  warned = List
+    .filled_by(6, channel => channel)
+    .filter(channel => marks.get("{channel}") == :clean and model.warnings(radio, channel) > 0)
+    .map(channel => "{channel}")
+  expect screen.choices
+      .filter(it => it.has_warning)
+      .map(it => Text(it.channel.details.name))
+      .sorted()
+    == warned
+  expect screen.warnings.count == if is_on_hill(radio) { model.all_hits().size } else { 0 }
   expect (screen.trial is not none) == model.plan[tried].is_permitted
 
   trial = screen.trial else return
   is_clean = model.after(:place(radio, tried)) is not none
   expect trial.clashes.is_empty() == is_clean
+  expect trial.warnings.count == model.warnings(radio, tried)
 
   // With six channels, there's room to suggest every clean one.
-  offered = marks.keys().filter(name => not is_clean and marks.get(name) == :clean)
+  offered = marks.keys().filter(
+    name => marks.get(name) == :clean
+      and (not is_clean or (model.warnings(radio, tried) > 0 and not warned.has(name)))
+  )
   expect trial.suggestions.map(it => Text(it.details.name)).sorted() == offered
 }
 
@@ -142,13 +207,35 @@ test "the server accepts, refuses, marks and suggests just what a plain model do
   turns: [Turn; 8],
 ) with scenarios {
   set_time_limit(5m)
+  compare(first_plan, first_channels, turns)
+}
+
+test "it does so too where three-way hits are common, and Hill may start strict" (
+  is_strict: Bool,
+  first_channel: ChannelNumber,
+  turns: [Turn; 8],
+) with scenarios {
+  set_time_limit(5m)
+
+  // The first radios are on different channels, so that most of them go up.
+  first_channels = List.filled_by(6, radio => ChannelNumber((first_channel + radio) % 6))
+  compare(three_way_plan, first_channels, turns, is_strict: is_strict)
+}
+
+fn compare(
+  plan: [Setting],
+  first_channels: [ChannelNumber],
+  turns: [Turn],
+  is_strict: Bool = false,
+) {
   play(() => {
     site = set_up_empty(List.filled_by(6, at => {
-      Setting { transmit, receive, width, .. } = first_plan[at]
+      Setting { transmit, receive, width, .. } = plan[at]
       (state.Name("{at}"), tuned(transmit, receive, width))
     }))
 
-    var model = Model { plan: first_plan }
+    site.make_strict(is_strict: is_strict)
+    var model = Model { plan, is_strict }
     filling = List.filled_by(6, radio => Turn {
       step: :place(radio, first_channels[radio]),
       radio,

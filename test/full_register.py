@@ -2,6 +2,7 @@
 """Fills the built server's plan and twenty masts to their limits, and races real requests."""
 import json
 import os
+import random
 import subprocess
 import tempfile
 import time
@@ -9,9 +10,11 @@ import urllib.error
 import urllib.request
 from collections import Counter
 from concurrent.futures import ThreadPoolExecutor
+from itertools import combinations
 
 URL = os.environ["URL"]
 ADMIN = {"email": "admin@example.com", "password": "a-long-test-password"}
+MOST_SECONDS = {"survey/of_mast": 2, "survey/of_all_masts": 5}
 opener = urllib.request.build_opener(urllib.request.ProxyHandler({}))
 headers = {"content-type": "application/json", "origin": URL}
 
@@ -34,7 +37,9 @@ def call(name, **arguments):
 def timed(name, **arguments):
     start = time.monotonic()
     result = call(name, **arguments)
-    print(f"{name}: {time.monotonic() - start:.3f} s")
+    seconds = time.monotonic() - start
+    print(f"{name}: {seconds:.3f} s")
+    assert seconds < MOST_SECONDS.get(name, 60), f"{name} is too slow"
     return result
 
 
@@ -123,7 +128,63 @@ def check_full_register(plan):
     check_widest_channel(mast_ids[0], plan[451])
 
 
-def main():
+def add_channel(name, transmit, receive):
+    """The frequencies are in kilohertz, and the channel is 1 kHz wide."""
+    tuning = {"transmit": transmit / 1000, "receive": receive / 1000, "width": 1}
+    call("channels/add", details={"name": name, "tuning": tuning})
+
+
+def add_mast(name, channels, is_strict):
+    mast_id = call("masts/add", details={"name": name, "is_strict": is_strict})
+    for number, channel in enumerate(channels):
+        assert add_radio(mast_id, channel, f"Radio {number}") is None
+    return mast_id
+
+
+def count_hits(radios):
+    """Each radio is its two frequencies. Four widths of 1 kHz reach 2 kHz."""
+    heard = Counter(receive + offset for _, receive in radios for offset in range(-2, 3))
+    sent = [transmit for transmit, _ in radios]
+    return sum(heard[abs(a + b - c)] for a, b in combinations(sent, 2) for c in set(sent) - {a, b})
+
+
+def check_three_way():
+    # Scattered transmitters make the most different signals, and none gets near any receiver.
+    for number, transmit in enumerate(random.Random(1).sample(range(2_000_000, 2_150_000), 940)):
+        add_channel(f"Scattered {number}", transmit, 9_000_000 + 10 * number)
+
+    # One from the first group plus one from the second, less one from the third, is near 500 MHz.
+    crowd = [(start + n, 500_010) for start in (280_000, 330_000, 110_000) for n in range(20)]
+    for number, radio in enumerate(crowd):
+        add_channel(f"Crowd {number}", *radio)
+    plan = [listed["channel"] for listed in call("channels/list")]
+    crowded, scattered = plan[:60], plan[60:]
+
+    mast_ids = [add_mast(f"Mast {n:02}", scattered[n::15][:60], n % 2 == 0) for n in range(20)]
+    assert [room(it) for it in timed("survey/of_all_masts")] == [(60, True, 0)] * 20
+    for mast_id in mast_ids[:2]:
+        survey = timed("survey/of_mast", id=mast_id, channel_id=scattered[2]["id"], moving_id="")
+        assert marks(survey) == {"in_use": 60, "no_room": 940}
+        assert survey["trial"]["clash_count"] == survey["trial"]["warnings"]["count"] == 0
+
+    mast_id = add_mast("Crowded", crowded, False)
+    assert timed("survey/of_all_masts")[0]["warning_count"] == count_hits(crowd) > 80_000
+    radios = call("survey/of_mast", id=mast_id, channel_id="", moving_id="")["radios"]
+    [moving] = [it["radio"] for it in radios if it["mounted"]["channel"] == "Crowd 0"]
+    moving_id, own_id = moving["id"], moving["channel_id"]
+    survey = timed("survey/of_mast", id=mast_id, channel_id=own_id, moving_id=moving_id)
+    standing, tried = survey["warnings"], survey["trial"]["warnings"]
+    assert (standing["count"], len(standing["named"])) == (count_hits(crowd), 50)
+    assert (tried["count"], len(tried["named"])) == (count_hits(crowd) - count_hits(crowd[1:]), 50)
+
+
+def check_plain_plan():
+    plan = fill_plan()
+    check_full_register(plan)
+    check_race(plan)
+
+
+def on_new_server(check):
     with tempfile.TemporaryDirectory() as data:
         settings = {"DATA": data, "ADMIN_EMAIL": ADMIN["email"], "ADMIN_PASSWORD": ADMIN["password"]}
         server = subprocess.Popen(
@@ -131,14 +192,14 @@ def main():
         )
         try:
             wait_until_up()
+            headers.pop("cookie", None)
             call("account/sign_in", **ADMIN)
-            plan = fill_plan()
-            check_full_register(plan)
-            check_race(plan)
+            check()
         finally:
             server.terminate()
             server.wait()
 
 
 if __name__ == "__main__":
-    main()
+    on_new_server(check_plain_plan)
+    on_new_server(check_three_way)
