@@ -19,7 +19,7 @@ pub fn Clash.pair(self) -> (Int, Int) {
 
 // The signal that does the harm, and the band that it lands on.
 pub fn Clash.bands(self, radios: [Tuning]) -> (Band, Band) {
-  claim if has_clash(radios, self) {
+  claim if happens(radios, self) {
     (result.0.center - result.1.center).abs() == distance(radios, self)
   }
 
@@ -42,6 +42,7 @@ pub fn Clash.least_clear(self, radios: [Tuning]) -> Int {
 
 // ## What a clash is
 
+// These are the clashes on any mast, strict or not.
 pub spec fn has_clash(radios: [Tuning], clash: Clash) -> Bool {
   match clash {
     :mix(a, b, victim) => are_two(radios, a, b)
@@ -54,6 +55,19 @@ pub spec fn has_clash(radios: [Tuning], clash: Clash) -> Bool {
       and radios[a].transmit_band().overlaps(radios[b].transmit_band())
     :three_way(_, _, _, _) => false
   }
+}
+
+pub spec fn is_hit(radios: [Tuning], clash: Clash) -> Bool {
+  :three_way(a, b, c, victim) = clash else return false
+  a < b
+    and are_two(radios, a, c)
+    and are_two(radios, b, c)
+    and 0 <= victim < radios.size
+    and three_way_stray(radios[a], radios[b], radios[c]).reaches(radios[victim].receive_band())
+}
+
+pub spec fn happens(radios: [Tuning], clash: Clash) -> Bool {
+  has_clash(radios, clash) or is_hit(radios, clash)
 }
 
 spec fn are_two(radios: [Tuning], a: Int, b: Int) -> Bool {
@@ -214,10 +228,10 @@ pub proof fn removing_a_radio_is_safe(radios: [Tuning], at: Int) {
 // it's enough to clear the clash, and a kilohertz less isn't. `retuned` is the same radios on any
 // other frequencies.
 pub proof fn least_clear_is_exact(radios: [Tuning], clash: Clash, retuned: [Tuning]) {
-  require has_clash(radios, clash)
+  require happens(radios, clash)
   require retuned.size == radios.size
     and every at, radio in radios { retuned[at].width == radio.width }
-  claim has_clash(retuned, clash) == (distance(retuned, clash) < clash.least_clear(radios))
+  claim happens(retuned, clash) == (distance(retuned, clash) < clash.least_clear(radios))
 }
 
 // How many kilohertz the harmful signal is from the frequency that it harms.

@@ -133,3 +133,36 @@ pub proof fn direct_hit_is_exact(source: Tuning, victim: Tuning) {
       and has_point(victim.receive, victim.width, start)
   }
 }
+
+// Whether a point of each of three transmitters mixes into the victim's channel.
+spec fn three_mix_into(radios: (Tuning, Tuning, Tuning), victim: Tuning, a: Int, b: Int, c: Int) -> Bool {
+  has_point(radios.0.transmit, radios.0.width, a)
+    and has_point(radios.1.transmit, radios.1.width, b)
+    and has_point(radios.2.transmit, radios.2.width, c)
+    and has_point(victim.receive, victim.width, (a + b - c).abs())
+}
+
+// A three-way signal is exactly as wide as the mixes that its three channels can make.
+pub proof fn three_way_stray_is_exact(first: Tuning, second: Tuning, third: Tuning, victim: Tuning) {
+  claim three_way_stray(first, second, third).reaches(victim.receive_band()) == any a: Int {
+    any b: Int {
+      any c: Int { three_mix_into((first, second, third), victim, a, b, c) }
+    }
+  }
+
+  if three_way_stray(first, second, third).reaches(victim.receive_band()) {
+    // Move each point in turn as far as it can go toward the middle of the victim's channel.
+    middle = 2 * (first.transmit.units + second.transmit.units - third.transmit.units)
+    gap = (if middle < 0 { -2 * victim.receive.units } else { 2 * victim.receive.units }) - middle
+    a = max(-first.width, min(gap, first.width))
+    b = max(-second.width, min(gap - a, second.width))
+    c = max(-third.width, min(gap - a - b, third.width))
+    prove three_mix_into(
+      (first, second, third),
+      victim,
+      2 * first.transmit.units + a,
+      2 * second.transmit.units + b,
+      2 * third.transmit.units - c,
+    )
+  }
+}

@@ -38,7 +38,7 @@ pub fn channel_bands(radios: [Tuning]) -> List<Band> {
 // Where to mark a clash, which is the middle of the stretch that its two bands share.
 pub fn place_of(clash: Clash, radios: [Tuning]) -> Int {
   // The mark is on the signal that does the harm, and on the channel that's harmed.
-  claim if clashes.has_clash(radios, clash) {
+  claim if clashes.happens(radios, clash) {
     is_on(clash.bands(radios).0, result) and is_on(clash.bands(radios).1, result)
   }
 
