@@ -135,7 +135,13 @@ pub proof fn direct_hit_is_exact(source: Tuning, victim: Tuning) {
 }
 
 // Whether a point of each of three transmitters mixes into the victim's channel.
-spec fn three_mix_into(radios: (Tuning, Tuning, Tuning), victim: Tuning, a: Int, b: Int, c: Int) -> Bool {
+spec fn three_mix_into(
+  radios: (Tuning, Tuning, Tuning),
+  victim: Tuning,
+  a: Int,
+  b: Int,
+  c: Int,
+) -> Bool {
   has_point(radios.0.transmit, radios.0.width, a)
     and has_point(radios.1.transmit, radios.1.width, b)
     and has_point(radios.2.transmit, radios.2.width, c)
@@ -143,7 +149,12 @@ spec fn three_mix_into(radios: (Tuning, Tuning, Tuning), victim: Tuning, a: Int,
 }
 
 // A three-way signal is exactly as wide as the mixes that its three channels can make.
-pub proof fn three_way_stray_is_exact(first: Tuning, second: Tuning, third: Tuning, victim: Tuning) {
+pub proof fn three_way_stray_is_exact(
+  first: Tuning,
+  second: Tuning,
+  third: Tuning,
+  victim: Tuning,
+) {
   claim three_way_stray(first, second, third).reaches(victim.receive_band()) == any a: Int {
     any b: Int {
       any c: Int { three_mix_into((first, second, third), victim, a, b, c) }

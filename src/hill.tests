@@ -59,7 +59,9 @@ pub fn set_up_sample() -> Hill {
   Hill { id: ids[0], quarry_id: ids[2], engineer, ann: joined("ann"), bo: joined("bo") }
 }
 
-pub fn Hill.mast(self) -> masts.Details { @engineer.send(Server.survey.of_mast(@id, "", "")).mast.details }
+pub fn Hill.mast(self) -> masts.Details {
+  @engineer.send(Server.survey.of_mast(@id, "", "")).mast.details
+}
 
 pub fn Hill.switching(self, is_strict: Bool) -> ExportCall<masts.Details> {
   details = @mast()

@@ -7,7 +7,14 @@ import ./close_up { CloseUp }
 const shown_at_first = 3
 
 // `count` includes any that weren't named, and `tried` is the position of the radio on trial.
-pub view ClashList(radios: List<Mounted>, found: List<Clash>, count: Int, tried: Int?, on.show: Span, is_warning: Bool = false) {
+pub view ClashList(
+  radios: List<Mounted>,
+  found: List<Clash>,
+  count: Int,
+  tried: Int?,
+  on.show: Span,
+  is_warning: Bool = false,
+) {
   var limit = shown_at_first
   live hidden_count = found.size - @limit
   live named_hits = found.count(it => it is :three_way(_, _, _, _))
@@ -26,7 +33,12 @@ pub view ClashList(radios: List<Mounted>, found: List<Clash>, count: Int, tried:
             </li>
           }
         </ul>
-        <CloseUp clash={clash} is_warning={is_warning} tunings={radios.map(it => it.tuning)} on.show={on.show(value)}/>
+        <CloseUp
+          clash={clash}
+          is_warning={is_warning}
+          tunings={radios.map(it => it.tuning)}
+          on.show={on.show(value)}
+        />
       </li>
     }
   </ol>
@@ -35,7 +47,9 @@ pub view ClashList(radios: List<Mounted>, found: List<Clash>, count: Int, tried:
   }
   if count > found.size {
     all_hits = @named_hits + count - found.size
-    <small class="muted">"{@named_hits} of the {all_hits.with_commas()} three-way hits are named."</small>
+    <small class="muted">
+      "{@named_hits} of the {all_hits.with_commas()} three-way hits are named."
+    </small>
   }
 }
 

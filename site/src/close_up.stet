@@ -24,7 +24,14 @@ pub view CloseUp(clash: Clash, is_warning: Bool, tunings: [Tuning], on.show: Spa
         y="1"
         height="34"
       />
-      <Mark class="signal" class.is-warning={is_warning} band={signal} span={span} y="14" height="21"/>
+      <Mark
+        class="signal"
+        class.is-warning={is_warning}
+        band={signal}
+        span={span}
+        y="14"
+        height="21"
+      />
     </svg>
     <span>
       if clash is :mix(doubled, other, _) { <small>{sum(tunings[doubled], tunings[other])}</small> }

@@ -28,7 +28,8 @@ pub view FrequencyLine(site: Survey, strays: [Stray], hits: [NamedHit], span: Sp
   // This only has to be near enough to space the labels by.
   live pixels = (@window_width - 150).clamp(300, 1_000)
   live tunings = site.lineup.map(it => it.tuning)
-  live found: List<Clash> = (site.trial?.clashes else []).filter(it => it is not :three_way(_, _, _, _))
+  live found: List<Clash> =
+    (site.trial?.clashes else []).filter(it => it is not :three_way(_, _, _, _))
 
   task follow_width {
     loop {
@@ -195,7 +196,13 @@ view Tags(lane: Lane, site: Survey, span: Span, pixels: Int) {
 }
 
 // Joins the transmitters behind a clash to their signal, and that to what it lands on.
-view ClashLines(clash: Clash, tunings: [Tuning], span: Span, is_warning: Bool = false, is_faded: Bool = false) {
+view ClashLines(
+  clash: Clash,
+  tunings: [Tuning],
+  span: Span,
+  is_warning: Bool = false,
+  is_faded: Bool = false,
+) {
   x = span.percent_at(spectrum.place_of(clash, tunings))
   below_transmitters = Lane.transmit.top + mark_height
 

@@ -58,7 +58,9 @@ view MastScreen(
     <section class="stack mast-warnings">
       <hgroup>
         <h2>"{@site.warnings.count.with_noun("warning", "warnings")} on this mast"</h2>
-        <p>"Three transmitters can mix and deafen a receiver. That stops nothing on a standard mast."</p>
+        <p>
+          "Three transmitters can mix and deafen a receiver. That stops nothing on a standard mast."
+        </p>
       </hgroup>
       <ClashList
         radios={@site.radios.map(it => it.mounted)}
@@ -85,14 +87,20 @@ view Guide(is_full: Bool, is_strict: Bool) {
     </p>
     <p class="muted">
       "Three can do the same, at two frequencies added, minus the third. "
-      if is_strict { "This mast is strict, so that's a clash too." } else { "On this mast, that's only a warning." }
+      if is_strict {
+        "This mast is strict, so that's a clash too."
+      } else {
+        "On this mast, that's only a warning."
+      }
     </p>
     if is_full {
       <p class="row muted"><Icon name={icons.ban}/>"No clash, but the mast is full"</p>
     } else {
       <p class="row is-clean"><Icon name={icons.check}/>"Clean, and ready to use"</p>
       if not is_strict {
-        <p class="row has-warning"><Icon name={icons.triangle_alert}/>"Clean, with a warning. Try it to see why"</p>
+        <p class="row has-warning">
+          <Icon name={icons.triangle_alert}/>"Clean, with a warning. Try it to see why"
+        </p>
       }
     }
     <p class="row is-clash"><Icon name={icons.zap}/>"Would clash. Try it to see why"</p>

@@ -57,7 +57,9 @@ view MastCard(summary: Summary) {
         }
         if @details.is_strict { <span class="badge">"Strict"</span> }
         if summary.warning_count > 0 {
-          <span class="badge caution">{summary.warning_count.with_noun("warning", "warnings")}</span>
+          <span class="badge caution">
+            {summary.warning_count.with_noun("warning", "warnings")}
+          </span>
         }
       </div>
       <div>

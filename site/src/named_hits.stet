@@ -19,10 +19,17 @@ pub fn on_screen(site: Survey) -> List<NamedHit> {
   saved = site.radios.map(it => it.mounted)
   standing = among(site.warnings.named, saved, is_warning: true, is_faded: site.trial is not none)
   trial = site.trial else return standing
-  among(trial.clashes, site.lineup) + among(trial.warnings.named, site.lineup, is_warning: true) + standing
+  among(trial.clashes, site.lineup)
+    + among(trial.warnings.named, site.lineup, is_warning: true)
+    + standing
 }
 
-fn among(found: [Clash], radios: [Mounted], is_warning: Bool = false, is_faded: Bool = false) -> List<NamedHit> {
+fn among(
+  found: [Clash],
+  radios: [Mounted],
+  is_warning: Bool = false,
+  is_faded: Bool = false,
+) -> List<NamedHit> {
   tunings = radios.map(it => it.tuning)
   found.filter_map(clash => {
     :three_way(a, b, c, _) = clash else return none

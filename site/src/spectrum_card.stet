@@ -62,14 +62,21 @@ pub view SpectrumCard(site: Survey, edit chosen: Span?) {
         <Icon name={if @is_listing { icons.chevron_up } else { icons.chevron_down }}/>
       </button>
     </div>
-    if @is_listing { <StrayTable strays={in_view} hits={hits_in_view} radios={site.lineup}/> }
+    if @is_listing {
+      <StrayTable strays={in_view} hits={hits_in_view} radios={site.lineup}/>
+    }
   </figure>
 }
 
 // The cluster that has the first deafened receiver, or the radio on trial, or the most radios.
 fn usual_span(site: Survey, tunings: [Tuning], bands: [Band]) -> Span? {
   spans = spectrum.clusters(bands)
-  found = if site.trial is some(trial) { trial.clashes + trial.warnings.named } else { site.warnings.named }
+  found = if site.trial is some(trial) {
+    trial.clashes + trial.warnings.named
+  } else {
+    site.warnings.named
+  }
+
   focus = match (found.first(), site.trial) {
     (some(clash), _) => clash.bands(tunings).1
     (none, some(trial)) => trial.channel.details.tuning.transmit_band()

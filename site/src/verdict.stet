@@ -15,7 +15,12 @@ pub view Verdict(site: Survey, trial: Trial, on.pick: Text, on.show: Span, on.do
   live has_warning = trial.warnings.count > 0
   live is_clean = not @has_clash and not site.is_full
 
-  <div class="card stack verdict" class.is-clean={@is_clean} class.is-clash={@has_clash} class.has-warning={@has_warning}>
+  <div
+    class="card stack verdict"
+    class.is-clean={@is_clean}
+    class.is-clash={@has_clash}
+    class.has-warning={@has_warning}
+  >
     <Headline trial={trial} is_full={site.is_full}/>
     if (@has_clash or @has_warning) and not site.is_full {
       <Suggestions site={site} trial={trial} on.pick={on.pick(value)}/>
@@ -93,15 +98,14 @@ view Suggestions(site: Survey, trial: Trial, on.pick: Text) {
       "No other channel is clean here. Try another mast, or ask an engineer for more channels."
     </p>
   } else {
-    <h3>"Nearest clean channels" if @has_warning { " with no warning" }</h3>
+    <h3>
+      "Nearest clean channels" if @has_warning { " with no warning" }
+    </h3>
     <div class="chips suggestions">
       for channel in trial.suggestions {
-        choice = site.choices.first_where(it => it.channel == channel) else panic("a suggestion is one of the choices")
-        <ChannelChip
-          choice={choice}
-          verb="Switch to"
-          on.click={on.pick(channel.id)}
-        />
+        choice = site.choices.first_where(it => it.channel == channel)
+          else panic("a suggestion is one of the choices")
+        <ChannelChip choice={choice} verb="Switch to" on.click={on.pick(channel.id)}/>
       }
     </div>
   }
