@@ -320,3 +320,13 @@ pub proof fn hit_is_new_or_old(radios: [Tuning], newcomer: Tuning) {
   claim has_hit(radios + [newcomer], none)
     == (has_hit(radios, none) or has_hit(radios + [newcomer], radios.size))
 }
+
+pub proof fn count_decides(radios: [Tuning], involving: Int?) {
+  claim every hits: Hits {
+    if hits.are_those_of(radios, involving) {
+      (hits.count > 0) == has_hit(radios, involving)
+        and hits.named.is_empty() == (hits.count == 0)
+        and hits.count >= 0
+    }
+  }
+}

@@ -8,6 +8,7 @@ import ./history
 import ./mast_check
 import ./naming
 import ./state { Name, State }
+import ./validity
 
 const max_channels = 1_000
 
@@ -114,7 +115,15 @@ export mutation update(
   }
 
   db.channels.put(id, row_to_save(db, id, details))
-  for radio in db.radios_using(id) { mast_check.refuse_clashes(db, radio.mast_id) }
+  affected = db.radios_using(id)
+  for done, radio in affected {
+    invariant every earlier in affected[..done] { validity.is_clean(db, earlier.mast_id) }
+
+    mast_check.refuse_clashes(db, radio.mast_id)
+  }
+
+  prove identical(db.masts, (old db).masts) and identical(db.radios, (old db).radios)
+  prove validity.changed_masts_are_clean(old db, db)
   details
 }
 

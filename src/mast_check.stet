@@ -22,7 +22,8 @@ pub fn refuse_clashes(db: State, mast_id: Str) {
 
   if not db.is_clean(mast_id) {
     mast = db.masts.get(mast_id) else panic("every radio is on a listed mast")
-    fail calls.invalid("That would leave a clash on {mast.name}. {first_clash(db, mast_id)}").with_code("clash")
+    fail calls.invalid("That would leave a clash on {mast.name}. {first_clash(db, mast_id)}")
+      .with_code("clash")
   }
 }
 
@@ -31,7 +32,9 @@ pub fn refuse_warnings(db: State, mast_id: Str) {
   claim succeeds == db.is_clean(mast_id)
 
   if not db.is_clean(mast_id) {
-    fail calls.invalid("This mast can't be strict while it has a warning. {first_clash(db, mast_id)}").with_code("clash")
+    fail calls.invalid(
+      "This mast can't be strict while it has a warning. {first_clash(db, mast_id)}"
+    ).with_code("clash")
   }
 }
 

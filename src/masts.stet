@@ -31,12 +31,33 @@ export mutation update(
   id: Text,
   change: Edit<Details>,
 ) -> Details {
+  // The mast is as the reply says, and the history gains an entry just when it was switched.
+  claim if succeeds {
+    db.masts.row(id) is some(mast) and shown(id, mast).details == result
+  }
+
+  claim if succeeds {
+    if result.is_strict == (old db).is_strict(id) {
+      identical(db.history, (old db).history)
+    } else {
+      any key: (Text, Text) {
+        key.0 == id
+          and (old db).history.row(key) is none
+          and db.history.row(key)?.what
+            == if result.is_strict {
+              state.Happening.made_strict
+            } else {
+              state.Happening.made_standard
+            }
+      }
+    }
+  }
+
   saved = access.mast(db, id)
   details = change.over(shown(id, saved).details)
   save(edit db, id, details)
   if details.is_strict != saved.is_strict {
     history.record_switch(edit db, edit tx, id, details.is_strict)
-    if details.is_strict { mast_check.refuse_warnings(db, id) }
   }
 
   details
@@ -61,5 +82,7 @@ fn save(edit db: State, id: Str, details: Details) {
     fail calls.invalid("There's already a mast called {other.name}.", field: "name")
   }
 
+  was_strict = db.is_strict(id)
   db.masts.put(id, state.Mast { name, location, is_strict })
+  if is_strict and not was_strict { mast_check.refuse_warnings(db, id) }
 }

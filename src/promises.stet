@@ -3,13 +3,15 @@
 import calls { Seen }
 import unicode
 import server/backend { Tx, User }
+import ../share/signals { Tuning }
 import ./channels { Channel }
 import ./history
 import ./naming
+import ./neighbors
 import ./radios { Details }
 import ./state { State }
-import ./survey { Choice, Survey }
-import ./validity { is_valid }
+import ./survey { Survey }
+import ./validity { Hit, is_valid, tunings_on }
 
 // A mast's card counts the marks that its screen has for a new radio, and is full when that is.
 pub fn card_matches_screen(user: User, db: State, at: Int, tried_id: Text) -> Bool {
@@ -23,11 +25,12 @@ pub fn card_matches_screen(user: User, db: State, at: Int, tried_id: Text) -> Bo
     and card.channel_count == screen.choices.size
     and card.radio_count == screen.radios.size
     and card.is_full == screen.is_full
+    and card.warning_count == screen.warnings.count
 }
 
 // The three ways in which a mast's screen calls a channel clean.
 fn calls_clean(screen: Survey, channel: Channel) -> Bool {
-  if screen.choices.has(Choice { channel, status: :clean }) { return true }
+  if screen.choices.any(it => it.channel == channel and it.status is :clean) { return true }
   trial = screen.trial else return false
   trial.suggestions.has(channel)
     or (trial.channel == channel and trial.clashes.is_empty() and not screen.is_full)
@@ -52,6 +55,13 @@ pub fn clean_channel_takes_a_new_radio(
   if not naming.is_readable(details.name) { return true }
   if db.radios.find(it => it.name, (mast_id, unicode.name_key(details.name))) is not none {
     return true
+  }
+
+  prove if is_valid(db) { channels.is_on_offer(db, channel) }
+  prove every id: Text {
+    if is_valid(db) and neighbors.is_on_trial(db, none, id) {
+      neighbors.would_fit(db, mast_id, id, channel.details.tuning) and not screen.is_full
+    }
   }
 
   radios.add(user, edit db, edit tx, mast_id, Seen.of(channel), details) catch _ { return false }
@@ -80,4 +90,75 @@ pub fn clean_channel_takes_a_moving_radio(
   }
 
   db.radios.get(moving_id)?.channel_id == channel.id
+}
+
+// The same three ways, for a channel that's called clean with no warning.
+fn calls_quiet(screen: Survey, channel: Channel) -> Bool {
+  if screen.choices.any(
+    it => it.channel == channel and it.status is :clean and not it.has_warning
+  ) {
+    return true
+  }
+
+  trial = screen.trial else return false
+  if trial.warnings.count > 0 { return trial.suggestions.has(channel) }
+  trial.channel == channel and trial.clashes.is_empty()
+}
+
+// Adding or moving a radio to such a channel brings no new three-way hit, on any mast.
+pub fn quiet_channel_brings_no_hit(
+  user: User,
+  edit db: State,
+  edit tx: Tx,
+  mast_id: Text,
+  tried_id: Text,
+  moving_id: Text,
+  channel: Channel,
+  details: Details,
+) {
+  claim if is_valid(old db) and succeeds { has_no_new_hit(old db, db, mast_id) }
+
+  spec before = db
+  screen = survey.of_mast(user, db, mast_id, tried_id, moving_id)
+  if not calls_quiet(screen, channel) { return }
+  spec moved_id = screen.moving?.radio.id
+  prove every id: Text {
+    if is_valid(before) and neighbors.is_on_trial(before, moved_id, id) {
+      not neighbors.would_take_part(before, mast_id, id, channel.details.tuning)
+    }
+  }
+
+  if screen.moving is some(moving) {
+    radios.move(user, edit db, edit tx, Seen.of(moving.radio), Seen.of(channel))
+  } else {
+    radios.add(user, edit db, edit tx, mast_id, Seen.of(channel), details)
+  }
+
+  prove every id: Text {
+    if only_retunes(before, db, mast_id, id, channel.details.tuning)
+        and not neighbors.would_take_part(before, mast_id, id, channel.details.tuning) {
+      has_no_new_hit(before, db, mast_id)
+    }
+  } by {
+    validity.hit_is_new_or_old(tunings_on(before, mast_id), id, channel.details.tuning)
+  }
+}
+
+spec fn has_no_new_hit(before: State, after: State, mast_id: Str) -> Bool {
+  every hit: Hit {
+    if hit.is_on(tunings_on(after, mast_id)) { hit.is_on(tunings_on(before, mast_id)) }
+  }
+}
+
+spec fn only_retunes(
+  before: State,
+  after: State,
+  mast_id: Str,
+  radio_id: Text,
+  tuning: Tuning,
+) -> Bool {
+  every id: Text {
+    tunings_on(after, mast_id).get(id)
+      == tunings_on(before, mast_id).with_entry(radio_id, tuning).get(id)
+  }
 }

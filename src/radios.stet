@@ -49,6 +49,9 @@ pub fn listed_on(db: State, user: User, mast_id: Str) -> List<ListedRadio> {
   claim if db.masts.row(mast_id) is not none { succeeds }
   claim if succeeds { lists_mast(db, user, mast_id, result) }
   claim if succeeds { result.size == db.radios_on(mast_id).size }
+  claim if succeeds and db.tunings_of(mast_id) returns tunings {
+    result.map(it => it.mounted.tuning) == tunings
+  }
 
   rows = access.radios_on(db, mast_id)
   var found = List<ListedRadio>()

@@ -10,7 +10,7 @@ import ../share/signals { Tuning }
 import ../share/three_way
 import ./naming { is_readable }
 import ./roles { Role }
-import ./validity { has_no_clash, is_valid, tunings_on }
+import ./validity { is_valid, tunings_on }
 
 // A form shows the message that follows each `where`.
 pub type UserName = Text
@@ -138,14 +138,18 @@ pub fn State.channel_of(self, radio: Radio) -> Channel {
   @channels.get(radio.channel_id) else panic("every radio is on a listed channel")
 }
 
+pub fn State.tunings_of(self, mast_id: Str) -> List<Tuning> {
+  @radios_on(mast_id).map(((_, radio)) => @channel_of(radio).tuning)
+}
+
 pub fn State.is_strict(self, mast_id: Str) -> Bool { @masts.get(mast_id)?.is_strict == true }
 
 pub fn State.is_clean(self, mast_id: Str) -> Bool {
-  claim result == has_no_clash(tunings_on(self, mast_id))
+  claim result == validity.is_clean(self, mast_id)
 
-  radios = @radios_on(mast_id)
-  tunings = radios.map(((_, radio)) => @channel_of(radio).tuning)
-  proof validity.list_decides(tunings_on(self, mast_id), radios.map(((id, _)) => id), tunings)
+  tunings = @tunings_of(mast_id)
+  spec ids = @radios_on(mast_id).map(((id, _)) => id)
+  proof validity.list_decides(tunings_on(self, mast_id), ids, tunings)
   proof clashes.clean_means_no_clash(tunings)
   clashes.find(tunings).is_empty()
     and (not @is_strict(mast_id) or three_way.find(tunings).count == 0)

@@ -14,10 +14,10 @@ import ./radios { ListedRadio }
 import ./state { State }
 import ./suggestions { suggest }
 import ./survey_spec {
-  marks_are_true, movable_id, names_every_clash, offers_the_plan, suggests_nearest_clean,
-  verdict_is_true,
+  is_marked_right, marks_are_true, movable_id, names_every_clash, offers_the_plan,
+  suggests_nearest_clean, verdict_is_true,
 }
-import ./validity { is_valid }
+import ./validity { is_strict, is_valid }
 
 // `no_room` is for a channel that has no clash, on a mast that's full.
 pub type Status = clean | clash | in_use | no_room
@@ -73,7 +73,7 @@ export query of_all_masts(user: User, db: State) -> List<Summary> {
       mast: masts.shown(id, saved),
       radio_count: mounted.size,
       my_radio_count: mounted.count(radio => radio.installer_id == user.id),
-      warning_count: three_way.find(others.staying).count,
+      warning_count: warnings_on(db, id).count,
       is_full: others.is_full,
       clean_count: choices.count(choice => choice.status is :clean),
       channel_count: choices.size,
@@ -93,6 +93,11 @@ export query of_mast(user: User, db: State, id: Text, channel_id: Text, moving_i
     result.is_full == lacks_room(db, id, result.moving?.radio.id)
   }
 
+  claim if succeeds { result.mast.details.is_strict == is_strict(db, id) }
+  claim if succeeds {
+    result.warnings.are_those_of(result.radios.map(it => it.mounted.tuning), none)
+  }
+
   claim if succeeds { offers_the_plan(db, result.choices) }
   claim if succeeds and is_valid(db) {
     marks_are_true(db, id, result.moving?.radio.id, result.choices)
@@ -108,7 +113,13 @@ export query of_mast(user: User, db: State, id: Text, channel_id: Text, moving_i
   claim if succeeds and is_valid(db) and result.trial is some(trial) {
     trial.channel.id == channel_id
       and is_on_offer(db, trial.channel)
-      and names_every_clash(result.radios, result.moving?.radio.id, result.lineup, trial)
+      and names_every_clash(
+        result.radios,
+        result.moving?.radio.id,
+        result.lineup,
+        is_strict(db, id),
+        trial,
+      )
       and verdict_is_true(db, id, result.moving?.radio.id, trial)
       and suggests_nearest_clean(result.choices, trial)
   }
@@ -123,9 +134,11 @@ export query of_mast(user: User, db: State, id: Text, channel_id: Text, moving_i
   choices = choices_for(channels.plan(db), others)
   prove offers_the_plan(db, choices)
   prove if is_valid(db) { are_marked_against(choices, others.staying) }
+  proof survey_spec.neighbors_decide(db, id, moving?.radio.id, others, choices)
   prove if is_valid(db) { marks_are_true(db, id, moving?.radio.id, choices) }
 
-  warnings = three_way.find(lineup.map(it => it.tuning))
+  warnings = warnings_on(db, id)
+  prove warnings.are_those_of(listed.map(it => it.mounted.tuning), none)
   survey = Survey {
     mast,
     radios: listed,
@@ -152,6 +165,8 @@ export query of_mast(user: User, db: State, id: Text, channel_id: Text, moving_i
   reply
 }
 
+fn warnings_on(db: State, mast_id: Str) -> Hits { three_way.find(db.tunings_of(mast_id)) }
+
 // `staying` has the tunings of all the radios but the one on trial.
 fn with_trial(
   survey: Survey,
@@ -171,7 +186,13 @@ fn with_trial(
   claim identical(result, Survey { ..survey, lineup: result.lineup, trial: result.trial })
   claim result.trial is some(made)
     and made.channel == tried
-    and names_every_clash(survey.radios, survey.moving?.radio.id, result.lineup, made)
+    and names_every_clash(
+      survey.radios,
+      survey.moving?.radio.id,
+      result.lineup,
+      survey.mast.details.is_strict,
+      made,
+    )
   claim if clashes.is_clean(staying) and are_marked_against(survey.choices, staying) {
     result.trial is some(made) and suggests_nearest_clean(survey.choices, made)
   }
@@ -184,32 +205,52 @@ fn with_trial(
     lineup.push(Mounted { name: "New radio", installer, channel, tuning })
   }
 
-  (position, tunings) = (moving_at else survey.lineup.size, lineup.map(it => it.tuning))
-  hits = three_way.find(tunings, involving: position)
-  var found = clashes.find(tunings), clash_count = found.size, warnings = Hits {}
-  if survey.mast.details.is_strict {
-    found += hits.named
-    clash_count += hits.count
-  } else if found.is_empty() {
-    warnings = hits
+  position = moving_at else survey.lineup.size
+  trial = findings(tried, position, lineup.map(it => it.tuning), survey.mast.details.is_strict)
+  suggestions = suggestions_for(trial, survey.choices, staying)
+  Survey { ..survey, lineup, trial: Trial { ..trial, suggestions } }
+}
+
+// This leaves the suggestions empty.
+fn findings(channel: Channel, position: Int, tunings: [Tuning], strictly: Bool) -> Trial {
+  claim result.channel == channel and result.position == position and result.suggestions.is_empty()
+  claim survey_spec.finds_just_what_there_is(tunings, strictly, result)
+
+  (found, hits) = (clashes.find(tunings), three_way.find(tunings, involving: position))
+  (clashing, warnings) = if strictly {
+    (hits, Hits {})
+  } else {
+    (Hits {}, if found.is_empty() { hits } else { Hits {} })
   }
 
-  // A suggestion has to be better than what was tried, so a warning isn't offered for a warning.
-  better = survey.choices
-    .filter(
-      it => it.status is :clean and (clash_count > 0 or (warnings.count > 0 and not it.has_warning))
-    )
-    .map(it => it.channel)
+  spec (others, named) = (found, clashing.named)
   trial = Trial {
-    channel: tried,
+    channel,
     position,
-    suggestions: suggest(staying, better, tuning.transmit),
-    clashes: found,
-    clash_count,
+    clashes: found + clashing.named,
+    clash_count: found.size + clashing.count,
     warnings,
+    suggestions: [],
   }
 
-  Survey { ..survey, lineup, trial }
+  prove trial.clashes[..others.size] == others and trial.clashes[others.size..] == named
+  prove survey_spec.has_hits_from(others.size, tunings, strictly, trial)
+  trial
+}
+
+// A suggestion has to be better than what was tried, so a warning isn't offered for a warning.
+fn suggestions_for(trial: Trial, choices: [Choice], staying: [Tuning]) -> List<Channel> {
+  proved require channels.are_distinct(choices.map(it => it.channel))
+  claim if clashes.is_clean(staying) and are_marked_against(choices, staying) {
+    suggests_nearest_clean(choices, Trial { ..trial, suggestions: result })
+  }
+
+  (has_clash, has_warning) = (not trial.clashes.is_empty(), trial.warnings.count > 0)
+  better = choices
+    .filter(it => it.status is :clean and (has_clash or (has_warning and not it.has_warning)))
+    .map(it => it.channel)
+  prove channels.are_distinct(better)
+  suggest(staying, better, trial.channel.details.tuning.transmit)
 }
 
 spec fn are_marked_against(choices: [Choice], staying: [Tuning]) -> Bool {
@@ -221,16 +262,22 @@ spec fn are_marked_against(choices: [Choice], staying: [Tuning]) -> Bool {
 
 fn choices_for(plan: [Channel], others: Neighbors) -> List<Choice> {
   // A channel is marked clean just when there's room, and it's unused and would create no clash.
-  claim if clashes.is_clean(others.staying) {
+  claim if three_way.is_allowed(others.staying, others.is_strict) {
     every choice in result {
       (choice.status is :clean)
         == (not others.is_full
           and not others.ids_in_use.has(choice.channel.id)
-          and clashes.is_clean(others.staying + [choice.channel.details.tuning]))
+          and three_way.is_allowed(
+            others.staying + [choice.channel.details.tuning],
+            others.is_strict,
+          ))
     }
   }
 
   claim if channels.are_distinct(plan) { channels.are_distinct(result.map(it => it.channel)) }
+  claim if three_way.is_allowed(others.staying, others.is_strict) {
+    every choice in result { is_marked_right(choice, others) }
+  }
 
   mixes = Mixes.of(others.staying)
   plan
@@ -239,8 +286,15 @@ fn choices_for(plan: [Channel], others: Neighbors) -> List<Choice> {
 }
 
 fn choice_of(channel: Channel, others: Neighbors, mixes: Mixes) -> Choice {
+  proved require mixes.are_among(others.staying)
+  claim result.channel == channel
+  claim if three_way.is_allowed(others.staying, others.is_strict) {
+    is_marked_right(result, others)
+  }
+
   tuning = channel.details.tuning
   if others.ids_in_use.has(channel.id) { return Choice { channel, status: :in_use } }
+  proof three_way.hit_is_new_or_old(others.staying, tuning)
   has_hit = mixes.would_involve(tuning)
   if (has_hit and others.is_strict) or not clashes.fits(others.staying, tuning) {
     return Choice { channel, status: :clash }

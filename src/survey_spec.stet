@@ -3,14 +3,15 @@
 import server/backend { User }
 import ../share/clashes { Clash }
 import ../share/lineup { Mounted }
-import ../share/signals
+import ../share/signals { Tuning }
+import ../share/three_way { Hits }
 import ./channels { Channel, is_on_offer }
-import ./neighbors { is_in_use, is_on_trial, lacks_room, would_fit }
+import ./neighbors { Neighbors, is_in_use, is_on_trial, lacks_room, would_fit, would_take_part }
 import ./radios { ListedRadio }
 import ./roles { Role }
 import ./state { State }
 import ./survey { Choice, Status, Survey, Trial }
-import ./validity { lists_all, tunings_on }
+import ./validity { is_strict, is_valid, lists_all, tunings_on }
 
 // It's a move just when that radio is on this mast, and is the user's to change.
 pub spec fn movable_id(db: State, user: User, mast_id: Str, radio_id: Text) -> Text? {
@@ -33,6 +34,9 @@ pub spec fn marks_are_true(db: State, mast_id: Str, moving_id: Text?, choices: [
     every choice in choices {
       if is_on_trial(db, moving_id, radio_id) {
         choice.status == true_status(db, mast_id, moving_id, radio_id, choice.channel)
+          and choice.has_warning
+            == (choice.status is :clean
+              and would_take_part(db, mast_id, radio_id, choice.channel.details.tuning))
       }
     }
   }
@@ -50,29 +54,33 @@ pub spec fn true_status(
   if lacks_room(db, mast_id, moving_id) { :no_room } else { :clean }
 }
 
-// A trial finds no clash just when saving it would leave none.
+// A trial finds no clash just when saving it would leave none. It then has warnings just when the
+// radio would take part in a hit.
 pub spec fn verdict_is_true(db: State, mast_id: Str, moving_id: Text?, trial: Trial) -> Bool {
   every radio_id: Text {
     if is_on_trial(db, moving_id, radio_id) {
       trial.clashes.is_empty() == would_fit(db, mast_id, radio_id, trial.channel.details.tuning)
+        and (trial.warnings.count > 0)
+          == (trial.clashes.is_empty()
+            and would_take_part(db, mast_id, radio_id, trial.channel.details.tuning))
     }
   }
 }
 
-// There are up to five different suggestions, nearest first, and each is marked clean. If the trial
-// clashes, a channel that's marked clean is only left out for five that are at least as near.
+// There are up to five different suggestions, nearest first, and each is marked as better than what
+// was tried. Such a channel is only left out for five that are at least as near.
 pub spec fn suggests_nearest_clean(choices: [Choice], trial: Trial) -> Bool {
   wanted = trial.channel.details.tuning.transmit
-  every channel in trial.suggestions { choices.has(Choice { channel, status: :clean }) }
+  every channel in trial.suggestions {
+    any choice in choices { choice.channel == channel and is_better(choice, trial) }
+  }
     and trial.suggestions.size <= 5
     and channels.are_distinct(trial.suggestions)
     and every at in 1..trial.suggestions.size {
       distance(trial.suggestions[at - 1], wanted) <= distance(trial.suggestions[at], wanted)
     }
     and every choice in choices {
-      if choice.status is :clean
-          and not trial.clashes.is_empty()
-          and not trial.suggestions.has(choice.channel) {
+      if is_better(choice, trial) and not trial.suggestions.has(choice.channel) {
         trial.suggestions.size == 5 and every chosen in trial.suggestions {
           distance(chosen, wanted) <= distance(choice.channel, wanted)
         }
@@ -80,16 +88,23 @@ pub spec fn suggests_nearest_clean(choices: [Choice], trial: Trial) -> Bool {
     }
 }
 
+// Any clean channel is better than a clash, but only one with no warning is better than a warning.
+spec fn is_better(choice: Choice, trial: Trial) -> Bool {
+  choice.status is :clean
+    and (not trial.clashes.is_empty() or (trial.warnings.count > 0 and not choice.has_warning))
+}
+
 spec fn distance(channel: Channel, wanted: signals.Frequency) -> Int {
   (channel.details.tuning.transmit.units - wanted.units).abs()
 }
 
 // The lineup is the mast's radios, with the one on trial added or retuned, and the trial has just
-// the clashes among those, once each.
+// the clashes among those, once each. Its hits are its warnings or, on a strict mast, more clashes.
 pub spec fn names_every_clash(
   listed: [ListedRadio],
   moving_id: Text?,
   lineup: [Mounted],
+  strictly: Bool,
   trial: Trial,
 ) -> Bool {
   at = trial.position
@@ -105,35 +120,111 @@ pub spec fn names_every_clash(
   is_in_place
     and lineup[at].tuning == trial.channel.details.tuning
     and every other, row in listed { other == at or lineup[other] == row.mounted }
-    and clashes.has_no_repeats(trial.clashes)
-    and every clash: Clash {
-      trial.clashes.has(clash) == clashes.has_clash(lineup.map(it => it.tuning), clash)
-    }
+    and finds_just_what_there_is(lineup.map(it => it.tuning), strictly, trial)
+}
+
+pub spec fn finds_just_what_there_is(tunings: [Tuning], strictly: Bool, trial: Trial) -> Bool {
+  any at in 0..=trial.clashes.size { has_hits_from(at, tunings, strictly, trial) }
+}
+
+// The clashes before `at` are those that any mast would have, and the rest are three-way hits.
+pub spec fn has_hits_from(at: Int, tunings: [Tuning], strictly: Bool, trial: Trial) -> Bool {
+  others = trial.clashes[..at]
+  hits = Hits { count: trial.clash_count - at, named: trial.clashes[at..] }
+  clashes.has_no_repeats(others)
+    and every clash: Clash { others.has(clash) == clashes.has_clash(tunings, clash) }
+    and has_the_hits_if(strictly, hits, tunings, trial.position)
+    and has_the_hits_if(not strictly and others.is_empty(), trial.warnings, tunings, trial.position)
+}
+
+spec fn has_the_hits_if(are_wanted: Bool, hits: Hits, tunings: [Tuning], position: Int) -> Bool {
+  if are_wanted { hits.are_those_of(tunings, position) } else { hits == Hits {} }
 }
 
 // ## What follows
 
+// This is what a mark has to be, in terms of the radios that it was tried against.
+pub spec fn is_marked_right(choice: Choice, others: Neighbors) -> Bool {
+  tunings = others.staying + [choice.channel.details.tuning]
+  status: Status = if others.ids_in_use.has(choice.channel.id) {
+    :in_use
+  } else if not three_way.is_allowed(tunings, others.is_strict) {
+    :clash
+  } else if others.is_full {
+    :no_room
+  } else {
+    :clean
+  }
+
+  choice.status == status
+    and choice.has_warning == (status is :clean and three_way.has_hit(tunings, others.staying.size))
+}
+
+pub proof fn neighbors_decide(
+  db: State,
+  mast_id: Str,
+  moving_id: Text?,
+  others: Neighbors,
+  choices: [Choice],
+) {
+  require others.are_those_on(db, mast_id, moving_id)
+  claim if every choice in choices { is_marked_right(choice, others) } {
+    marks_are_true(db, mast_id, moving_id, choices)
+  }
+}
+
 pub proof fn lineup_decides(db: State, user: User, mast_id: Str, reply: Survey) {
   require radios.lists_mast(db, user, mast_id, reply.radios)
   require reply.trial is some(trial)
-    and names_every_clash(reply.radios, reply.moving?.radio.id, reply.lineup, trial)
-  claim reply.trial is some(trial) and verdict_is_true(db, mast_id, reply.moving?.radio.id, trial)
+    and names_every_clash(
+      reply.radios,
+      reply.moving?.radio.id,
+      reply.lineup,
+      is_strict(db, mast_id),
+      trial,
+    )
+  claim if is_valid(db) {
+    reply.trial is some(trial) and verdict_is_true(db, mast_id, reply.moving?.radio.id, trial)
+  }
 
   trial = reply.trial else return
   (mast, tuning) = (tunings_on(db, mast_id), trial.channel.details.tuning)
   (ids, tunings) = (reply.radios.map(it => it.radio.id), reply.lineup.map(it => it.tuning))
   prove lists_all(mast, ids, reply.radios.map(it => it.mounted.tuning))
-  clashes.clean_means_no_clash(tunings)
-  prove trial.clashes.is_empty() == clashes.is_clean(tunings)
+  findings_decide(tunings, is_strict(db, mast_id), trial)
   prove every id: Text {
     if is_on_trial(db, reply.moving?.radio.id, id) {
-      clashes.is_clean(tunings) == would_fit(db, mast_id, id, tuning)
+      clashes.is_clean(tunings) == validity.has_no_clash(mast.with_entry(id, tuning))
+        and three_way.has_hit(tunings, trial.position) == would_take_part(db, mast_id, id, tuning)
     }
   } by {
-    if reply.moving is none {
-      validity.list_decides(mast.with_entry(id, tuning), ids + [id], tunings)
-    } else {
-      validity.list_decides(mast.with_entry(id, tuning), ids, tunings)
+    if is_on_trial(db, reply.moving?.radio.id, id) {
+      all_ids = if reply.moving is none { ids + [id] } else { ids }
+      validity.list_decides(mast.with_entry(id, tuning), all_ids, tunings)
+      validity.list_has_the_hits(mast.with_entry(id, tuning), all_ids, tunings, trial.position)
     }
   }
+
+  // On a strict mast there was no hit before, so any that there is now involves this radio.
+  prove every id: Text {
+    if is_valid(db) {
+      would_fit(db, mast_id, id, tuning)
+        == (validity.has_no_clash(mast.with_entry(id, tuning))
+          and not (is_strict(db, mast_id) and would_take_part(db, mast_id, id, tuning)))
+    }
+  } by {
+    validity.hit_is_new_or_old(mast, id, tuning)
+  }
+}
+
+proof fn findings_decide(tunings: [Tuning], strictly: Bool, trial: Trial) {
+  require tunings.size <= Size.max_items() and finds_just_what_there_is(tunings, strictly, trial)
+  claim trial.clashes.is_empty()
+    == (clashes.is_clean(tunings) and not (strictly and three_way.has_hit(tunings, trial.position)))
+  claim (trial.warnings.count > 0)
+    == (trial.clashes.is_empty() and three_way.has_hit(tunings, trial.position))
+
+  clashes.clean_means_no_clash(tunings)
+  three_way.count_decides(tunings, trial.position)
+  prove every at in 1..=trial.clashes.size { trial.clashes[..at].has(trial.clashes[0]) }
 }
