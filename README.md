@@ -1,9 +1,10 @@
 # Radio Site Channel Check
 
-A channel register for shared radio masts. Two transmitters can make a stray signal at twice one's frequency minus the other's, and deafen a receiver beside them. This app finds that before anyone climbs the mast.
+A channel register for shared radio masts. Two transmitters can make a stray signal at twice one's frequency minus the other's, and deafen a receiver beside them. So can three, at two frequencies added, minus the third. This app finds that before anyone climbs the mast.
 
 - **Engineers** list the masts and the permitted channels, and invite installers.
 - **Installers** open a mast, where each channel is marked as clean, clashing or in use. Trying one draws it and its stray signals on a frequency line, names the radios behind each clash, and offers the nearest clean channels. They can then add a radio, or move one of their own. A mast with 60 radios says that it's full, and offers nothing for a new one.
+- A **three-way hit** is a warning on a standard mast, where it's marked, listed and drawn but stops nothing. An engineer can make a mast **strict**, and there it's a clash like any other.
 - The count of stray signals under the line opens a table of those in view, and what makes each.
 - Each mast has a history, and each radio can have a private note. If an engineer changes an installer's note, the history says so, to that installer and engineers only.
 - Screens follow other people's changes.
@@ -16,29 +17,30 @@ Two radios on a mast also clash if their transmit channels overlap, though they 
 
     ADMIN_EMAIL=you@example.com ADMIN_PASSWORD=choose-a-long-one stet run --watch
 
-Open http://127.0.0.1:8081 and sign in. To look around, press **Load a sample register**, open Beacon Hill, and try UHF 8. Invite others under People. With no mail settings, `stet run` prints their links, as a built server does with SMTP=log. The server starts without an admin too, but nobody can sign in until there is one. Any admin can demote or disable another.
+Open http://127.0.0.1:8081 and sign in. To look around, press **Load a sample register**, open Beacon Hill, and try UHF 8 for a clash, or UHF 16 for a warning. Invite others under People. With no mail settings, `stet run` prints their links, as a built server does with SMTP=log. The server starts without an admin too, but nobody can sign in until there is one. Any admin can demote or disable another.
 
     stet prove             # proves the claims
     stet test --scripts    # runs the tests, which need Node 22.15 or later and Python 3.9 or later
     stet accept            # records the saved types, after they change
 
-Start reading at share/signals.stet and share/clashes.stet, which say what a clash is, and then src/state.stet, which has the saved data and its rules. src/validity.stet, src/survey_spec.stet, src/promises.stet and src/privacy.stet only state what's proved, and never run. The rest of the server is in src/, and the page is in site/.
+Start reading at share/signals.stet, share/clashes.stet and share/three_way.stet, which say what a clash and a hit are, and then src/state.stet, which has the saved data and its rules. src/validity.stet, src/survey_spec.stet, src/promises.stet and src/privacy.stet only state what's proved, and never run. The rest of the server is in src/, and the page is in site/.
 
 ## What's proved
 
 The proofs are about calls that return, and don't rule out a panic. Those about the server trust Stet's store and sign-in, and stop at the reply.
 
 About the arithmetic, for any radios at all (share/):
-- A stray signal reaches a receiver just when some point of one transmitter's channel and some point of the other's mix into the receiver's channel. So no kilohertz is missed, and no signal is treated as wider than it is. Points are half a kilohertz apart, since a channel of odd width ends on a half. Likewise, a transmitter reaches a receiver just when their channels have a point in common.
+- A stray signal reaches a receiver just when some point of one transmitter's channel and some point of the other's mix into the receiver's channel. So no kilohertz is missed, and no signal is treated as wider than it is. Points are half a kilohertz apart, since a channel of odd width ends on a half. The same goes for a three-way signal and its three channels. Likewise, a transmitter reaches a receiver just when their channels have a point in common.
 - No two transmitters on a clean mast share any part of their channels, and two are only said to overlap if they do share some.
-- The search reports every clash that there is, once, and no others.
-- A clash's sentence names the radios that cause it, and the one that's deafened. The place that's worked out for its mark is on both of the bands that meet, to within half a kilohertz.
-- The distance that's worked out for a clash is enough to clear that clash, and a kilohertz less isn't. The sentence about two overlapping transmitters gives that distance.
-- Whether a mast is clean doesn't depend on the order of its radios, and removing one leaves it clean.
+- The search reports every clash that there is, once, and no others. The one for three-way hits counts each once, and names 50 different ones, or all if there are fewer.
+- The quick check that marks the channels says that a radio would take part in a hit just when it would.
+- A clash's or a hit's sentence names the radios that cause it, and the one that's deafened. The place that's worked out for its mark is on both of the bands that meet, to within half a kilohertz.
+- The distance that's worked out for a clash or a hit is enough to clear it, and a kilohertz less isn't. The sentence about two overlapping transmitters gives that distance.
+- Whether a mast is clean doesn't depend on the order of its radios, and removing one leaves it clean. For three-way hits, that's proved of the saved rows, which have no order.
 
 About every change that the server can make (src/state.stet and src/validity.stet):
-- No mast is ever left with a clash. Each addition, move and channel edit checks that on every call. The proof is that those checks are enough: they miss no radio, and no mast that the change affects.
-- Installers change only their own radios, and only engineers change masts and channels.
+- No mast is ever left with a clash, and no strict mast with a three-way hit. Each addition, move, channel edit and switch to strict checks that on every call. The proof is that those checks are enough: they miss no radio, and no mast that the change affects.
+- Installers change only their own radios, and only engineers change masts and channels, which includes making a mast strict or standard.
 - A radio stays with whoever added it, on its mast, and is never put on a withdrawn channel.
 - No change leaves a radio on a mast or a channel that isn't listed, or takes a mast past 60 radios.
 - Every note belongs to its radio's installer and goes when the radio does. Only they or an engineer can change it.
@@ -50,16 +52,20 @@ About adding, moving, editing or removing a radio (src/radios.stet):
 - If it's accepted, that radio is added, moved or removed as was asked, or has the name that the edit's reply gives. No other radio or its note changes, nor any mast or channel.
 - An edit only makes a history entry for a new name, or for a change to someone else's note.
 
-Rows that another build saved are checked at the start, and it's proved that the check lets through no clash, no unlisted mast or channel, and no note that isn't its radio's installer's. The sample gets the same check each time it's loaded.
+An accepted edit to a mast (src/masts.stet) adds the right entry to its history if it switches between strict and standard, and otherwise adds none.
 
-About the replies that an installer gets, for a new radio or a move (src/survey_spec.stet and src/promises.stet):
+Rows that another build saved are checked at the start, and it's proved that the check lets through no clash, no hit on a strict mast, no unlisted mast or channel, and no note that isn't its radio's installer's. The sample gets the same check each time it's loaded.
+
+About the replies that an installer gets, for a new radio or a move (src/survey_spec.stet and src/promises.stet). Here a three-way hit is a clash on a strict mast, and on no other:
 - Every listed mast has a card and a screen. The screen has all of the mast's radios and all of the permitted channels, as they're saved, and no others.
-- A channel is marked in use just when a radio on that mast is on it. Any other is marked as clashing just when saving the radio on it would leave the mast with a clash. The rest are marked clean, unless the mast is full.
+- A channel is marked in use just when a radio on that mast is on it. Any other is marked as clashing just when saving the radio on it would leave the mast with a clash. The rest are marked clean, unless the mast is full. A clean one has a warning just when the radio would take part in a hit there.
+- The screen has the exact number of the hits that the mast already has, and names up to 50 of them.
 - A mast is called full just when it has 60 radios or more and the radio is a new one. It then has no clean mark and no suggestion.
-- A trial lists just the clashes that saving it would make, once each, and points to the right radios for each.
-- There are at most five suggestions, all different and nearest first, and each is marked clean. When a trial clashes, a channel that's marked clean is only left out for five that are at least as near.
-- A channel that's suggested, marked clean or found clean by a trial is then accepted, if the register hasn't changed meanwhile and the installer has changes left that day. A new radio also needs a free, readable name. It's never refused for lack of room. The radio is saved on the channel that the installer saw.
-- A mast's card has the same numbers of radios, channels and clean marks as its screen has for a new radio, and is full just when that is.
+- A trial lists just the clashes that saving it would make, once each, and points to the right radios for each. Of over 50 three-way hits it names 50, and its count is exact. With no clash, its warnings are the hits that the radio would take part in, in the same way.
+- There are at most five suggestions, all different and nearest first, and each is marked clean. When a trial clashes, a channel that's marked clean is only left out for five that are at least as near. When it has a warning, the same goes for the clean channels with no warning, and no other is suggested.
+- A channel that's suggested, marked clean or found clean by a trial is then accepted, if the register hasn't changed meanwhile and the installer has changes left that day. A new radio also needs a free, readable name. It's never refused for lack of room. The radio is saved on the channel that the installer saw. That includes a channel with a warning.
+- Adding or moving a radio to a channel that's offered as clean with no warning brings that mast no new hit, if the register hasn't changed meanwhile.
+- A mast's card has the same numbers of radios, warnings, channels and clean marks as its screen has for a new radio, and is full just when that is.
 
 About private notes (src/access.stet, src/history.stet and src/privacy.stet):
 - Only one function can open a note, and it gives nothing to anyone but the note's owner and engineers.
@@ -72,22 +78,22 @@ About private notes (src/access.stet, src/history.stet and src/privacy.stet):
 
 ## What's only tested
 
-- That the other changes are accepted when they should be, such as a removal or a harmless channel edit. src/model.tests plays generated changes and trials on the server, and on a plain model with its own arithmetic.
+- That the other changes are accepted when they should be, such as a removal, a harmless channel edit, one that only makes a warning, or making a mast standard. Also that a new mast is strict just when that was asked for. src/model.tests plays generated changes and trials on the server, and on a plain model with its own arithmetic.
 - That changes which race are made one at a time. Other scenes cover lost replies, restarts, stale screens and direct calls by the wrong person.
 - That each addition, move, renaming, retuning and removal gets the right entry in the history, and that the entries are in order.
 - That a note is saved as it was typed, and that its owner and engineers do see it.
 - That another installer can't tell in any other way that a note was changed, as from the history's pages, cursors or ids. src/access.tests plays a scene with the change and without it, and compares every reply.
 - That no other call gives away a note, and that installers can't learn an email address.
-- Everything on the page, including the drawing, the rest of a clash's wording, and that it shows the marks and distances as they were worked out.
-- The limits. test/full_register.py runs the built server with 1,000 channels and 20 masts of 60 radios. There a trial took about 0.05 s, and the list of masts 0.6 to 0.8 s, since it checks every channel on every mast.
+- Everything on the page, including the drawing, the rest of a clash's wording, and that it shows the marks, warnings and distances as they were worked out.
+- The limits. test/full_register.py runs the built server with 1,000 channels and 20 masts of 60 radios, strict and standard, and one with 89,400 warnings. It fails if a trial takes 2 s or the list of masts 5 s. A trial took about 0.1 s, and the list 1 to 1.4 s, since it checks every channel on every mast.
 
 ## Limits
 
-- **A clean channel can still deafen someone.** The app knows nothing of power, filters, harmonics or mixes of three transmitters, so "clean" means only what NOTES.md says. In the sample, UHF 16 is clean on Beacon Hill, yet UHF 16 + Water works − City taxis is 459.500 MHz, where City taxis receives.
+- **A clean channel can still deafen someone.** The app knows nothing of power, filters, harmonics or any mix but 2 × A − B and A + B − C, so "clean" means only what NOTES.md says. On a standard mast, a channel with a warning is still clean.
 - **The history is kept for good, in memory.** An installer gets 2,000 changes a day, and engineers have no limit. A script at an installer's limit could fill a 256 MB server in a few months, and a full server can refuse to remove a mast until it's given more memory.
 - **One installer may take all 60 places** on a mast.
 - **Names that only look alike are accepted,** such as "UHF 1" with one space and with two. Two people may have the very same name, and a clash or the history then can't tell them apart. A clash does give each radio's number and channel.
-- **It's meant for up to about 100 masts.** There's no limit, and the list of masts has no pages. It checks every channel on each mast, again after every change. With 1,000 channels and 60 radios on each, 100 masts took 3 s and 600 took 15 s.
+- **It's meant for up to about 100 masts.** There's no limit, and the list of masts has no pages. It checks every channel on each mast, again after every change. With 1,000 channels and 60 radios on each, 100 masts took about 5 s.
 - **Timing isn't hidden.** An installer's history is slower for each entry about a note that it has to skip, by about 0.03 s for 88,000.
 
 ## Stet's parts
@@ -101,7 +107,7 @@ The page uses Stet's look, data tables, dialogs, menus, toasts, tooltips and ico
 ## Putting it online
 Stet's pages are experimental, and `stet doc KNOWN.pages` lists their known bugs.
 
-For a hosting service, run `stet release --verify --target x86_64-linux-gnu` and then `stet deploy docker`, which adds a Dockerfile and out/backup. Ship everything in out/, and give it these settings. `stet doc DEPLOY BACKUPS` has the rest. Back up before an upgrade: once the history has an entry about a note, a release from before those entries can't open the register.
+For a hosting service, run `stet release --verify --target x86_64-linux-gnu` and then `stet deploy docker`, which adds a Dockerfile and out/backup. Ship everything in out/, and give it these settings. `stet doc DEPLOY BACKUPS` has the rest. Back up before an upgrade: a release from before strict masts, or before the history's entries about notes, may refuse a register that this one has changed.
 - HOST=0.0.0.0 serves other machines, and PORT is 8080 by default. HOSTS lists the names that people call it by, separated by commas, such as notes.example.com or a router's nas.lan or nas.fritz.box. The server refuses any other, apart from an address or a local name such as localhost.
 - STET_BEHIND_PROXY=https says that a proxy in front of it handles TLS. With no proxy, as on a local network, set it to `none`. Passwords and cookies then travel unencrypted.
 - DATA is the folder that it saves in, which has to be on a disk that lasts. After the first start, set DATA_THERE=1, so that it won't start empty if that disk is missing. Back it up with `out/backup --from FOLDER --to NEW_FOLDER`, and never with cp.

@@ -3,7 +3,7 @@ import ./clashes { Clash, has_no_repeats, is_hit }
 import ./coverage { Coverage, meet }
 import ./signals { Band, Tuning, three_way_stray }
 
-// A mast can have millions of hits, so only some are named.
+// A mast can have many thousands of hits, so only some are named.
 const most_named = 50
 
 pub data Hits { count: Int = 0, named: List<Clash> = [] }
