@@ -1,7 +1,8 @@
 # Notes
 
 ## Open questions
-There are none.
+1. **Is a usual channel suggested where it isn't clean?** The ticket says to begin with the installer's usual channels, and makes no exception. But a suggestion must never create a clash or be refused. So one that would clash here, is in use here or has been withdrawn is left out, and nothing says why.
+2. **After a warning, is a usual channel suggested if it has a warning too?** For now, no. Those suggestions are offered as having no warning, and so must never bring a new three-way hit. After a clash it is suggested, with both marks.
 
 ## Settled questions
 The brief left these open, and the owner has confirmed each answer.
@@ -40,6 +41,8 @@ The brief left these open, and the owner has confirmed each answer.
 - A channel that's suggested or marked clean never creates a clash of any kind.
 - Nor is it refused for lack of room, unless the register has changed since.
 - On any mast, a channel that's offered as clean with no warning never brings a new three-way hit.
+- There are never more than five suggestions, and no channel is among them twice.
+- An installer with no radio on another mast is suggested just the nearest clean channels.
 - Trying a radio saves nothing.
 
 ### The register
@@ -53,7 +56,9 @@ The brief left these open, and the owner has confirmed each answer.
 ## Other rules that you'd notice
 - A stray signal can deafen any receiver on its mast, including those of the two radios that make it. Masts don't affect each other.
 - If twice one frequency minus the other is below zero, the stray signal is that far above zero. So 150 and 460 MHz make one at 160 MHz. A three-way signal is the same, and its close-up then gives the sum as C − (A + B).
-- Suggestions are the five clean, permitted channels whose transmit frequencies are nearest to the one that was tried. After a clash, any that has a warning is marked so. After a warning, only those with no warning are suggested.
+- Suggestions are up to five clean, permitted channels: the installer's usual ones, and then the others. Each group begins with the transmit frequency that's nearest to the tried one, and a tie goes to the lower frequency, and then to the older channel. After a clash, any that has a warning is marked so. After a warning, only those with no warning are suggested. A radio that's moving is never suggested the channel that it's on.
+- An installer's *usual channels* are those that their own radios are on, on other masts, and that transmit within 10 MHz of the tried channel, or exactly 10. For a new radio the installer is whoever tries it, even an engineer. For a move it's the radio's installer, whoever moves it.
+- A usual suggestion says where it's used, to a screen reader too, as in "used on Harbor Light and 1 more". The mast that's named is the first in the list of masts. An open trial follows changes on those masts.
 - A mast is standard unless an engineer makes it strict, and its card and screen say when it's strict. A switch is in the history, for everyone. Adding a mast as strict is no switch, and makes no entry.
 - A standard mast's screen lists the warnings that it has, and its card gives their number, if any. That list stays as it is during a trial, apart from the trial's own.
 - A clean channel is marked "clean, with a warning" if the tried radio would take part in a hit there, as a transmitter or as the one deafened. In a move, its old channel is left out. The channel still counts as clean, and trying it names just those hits and keeps the form. A trial that clashes names no warnings.
