@@ -196,7 +196,7 @@ fn expect_same_screen(site: Hill, model: Model, radio: RadioNumber, tried: Chann
     name => marks.get(name) == :clean
       and (not is_clean or (model.warnings(radio, tried) > 0 and not warned.has(name)))
   )
-  expect trial.suggestions.map(it => Text(it.details.name)).sorted() == offered
+  expect trial.suggestions.map(it => Text(it.channel.details.name)).sorted() == offered
 }
 
 // Each step is followed by a trial.

@@ -32,7 +32,7 @@ pub fn card_matches_screen(user: User, db: State, at: Int, tried_id: Text) -> Bo
 fn calls_clean(screen: Survey, channel: Channel) -> Bool {
   if screen.choices.any(it => it.channel == channel and it.status is :clean) { return true }
   trial = screen.trial else return false
-  trial.suggestions.has(channel)
+  trial.suggestions.any(it => it.channel == channel)
     or (trial.channel == channel and trial.clashes.is_empty() and not screen.is_full)
 }
 
@@ -101,7 +101,7 @@ fn calls_quiet(screen: Survey, channel: Channel) -> Bool {
   }
 
   trial = screen.trial else return false
-  if trial.warnings.count > 0 { return trial.suggestions.has(channel) }
+  if trial.warnings.count > 0 { return trial.suggestions.any(it => it.channel == channel) }
   trial.channel == channel and trial.clashes.is_empty()
 }
 

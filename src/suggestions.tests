@@ -6,9 +6,11 @@ fn channel(transmit: Int, is_permitted: Bool = true) -> Channel {
   Channel { id: "{transmit}", details: channels.Details { name: "Any", tuning, is_permitted } }
 }
 
-fn suggested(plan: [Channel]) -> List<Text> {
+// `used` has the transmit frequencies of the installer's radios on another mast.
+fn suggested(plan: [Channel], used: [Int] = []) -> List<Text> {
   radios = [tuned(453_000, 459_500), tuned(456_000, 462_500)]
-  suggest(radios, plan, 452.5).map(it => it.id)
+  elsewhere = used.map(it => Use { channel_id: "{it}", mast: "Quarry" })
+  suggest(radios, plan, 452.5, elsewhere).map(it => it.channel.id)
 }
 
 test "the five nearest clean channels are suggested, from either side" {
@@ -20,4 +22,34 @@ test "the five nearest clean channels are suggested, from either side" {
 test "nothing is suggested if every channel clashes or is withdrawn" {
   expect suggested([channel(452_500), channel(452_700, is_permitted: false)]).is_empty()
   expect suggested([]).is_empty()
+}
+
+test "usual channels come first, nearest first, and the lower wins a tie" {
+  plan = [451_000, 452_100, 452_300, 452_400, 452_700, 452_800, 454_000].map(it => channel(it))
+  expect suggested(plan) == ["452400", "452300", "452700", "452800", "452100"]
+  expect suggested(plan, used: [454_000, 451_000, 452_700])
+    == ["452700", "451000", "454000", "452400", "452300"]
+}
+
+test "of more than five usual channels, the nearest five are suggested" {
+  used = [450_600, 450_700, 450_800, 450_900, 451_000, 452_100]
+  expect suggested((used[..] + [452_400]).map(it => channel(it)), used: used)
+    == ["452100", "451000", "450900", "450800", "450700"]
+}
+
+test "a usual channel is up to exactly 10 MHz away, on either side" {
+  used = [442_499, 442_500]
+  expect suggested((used[..] + [452_400]).map(it => channel(it)), used: used)
+    == ["442500", "452400", "442499"]
+
+  // Harbor receives on 462.500 MHz, so this mast is an empty one.
+  plan = [452_400, 462_500, 462_501].map(it => channel(it))
+  elsewhere = plan[1..].map(it => Use { channel_id: it.id, mast: "Quarry" })
+  expect suggest([], plan, 452.5, elsewhere).map(it => (it.channel.id, it.used_on.size))
+    == [("462500", 1), ("452400", 0), ("462501", 0)]
+}
+
+test "a usual channel isn't suggested if it clashes or is withdrawn" {
+  plan = [channel(452_400), channel(452_500), channel(452_700, is_permitted: false)]
+  expect suggested(plan, used: [452_500, 452_700]) == ["452400"]
 }

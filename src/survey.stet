@@ -12,11 +12,12 @@ import ./masts { Mast }
 import ./neighbors { Neighbors, lacks_room }
 import ./radios { ListedRadio }
 import ./state { State }
-import ./suggestions { suggest }
+import ./suggestions { Suggestion, suggest }
 import ./survey_spec {
   is_marked_right, marks_are_true, movable_id, names_every_clash, offers_the_plan,
-  suggests_nearest_clean, verdict_is_true,
+  suggests_usual_then_nearest, verdict_is_true,
 }
+import ./usual { Use }
 import ./validity { is_strict, is_valid }
 
 // `no_room` is for a channel that has no clash, on a mast that's full.
@@ -32,7 +33,7 @@ pub data Trial {
   clashes: List<Clash>,
   clash_count: Int,  // This includes the three-way hits that there were too many to name.
   warnings: Hits,    // Those that the radio takes part in. A trial that clashes has none.
-  suggestions: List<Channel>,
+  suggestions: List<Suggestion>,
 }
 
 // This is one reply, so that every part of a screen is from the same moment.
@@ -121,7 +122,11 @@ export query of_mast(user: User, db: State, id: Text, channel_id: Text, moving_i
         trial,
       )
       and verdict_is_true(db, id, result.moving?.radio.id, trial)
-      and suggests_nearest_clean(result.choices, trial)
+      and suggests_usual_then_nearest(
+        result.choices,
+        usual.elsewhere(db, survey_spec.installer_of(db, user, result.moving?.radio.id), id),
+        trial,
+      )
   }
 
   mast = masts.shown(id, access.mast(db, id))
@@ -160,7 +165,9 @@ export query of_mast(user: User, db: State, id: Text, channel_id: Text, moving_i
 
   tried = choices.first_where(it => it.channel.id == channel_id)
     else return Survey { ..survey, notice: "That channel is no longer permitted." }
-  reply = with_trial(survey, tried.channel, moving_at, others.staying, account.name_of(db, user.id))
+  elsewhere = usual.elsewhere(db, usual.installer_id(db, user, moving?.radio.id), id)
+  user_name = account.name_of(db, user.id)
+  reply = with_trial(survey, tried.channel, moving_at, others.staying, elsewhere, user_name)
   proof survey_spec.lineup_decides(db, user, id, reply)
   reply
 }
@@ -173,6 +180,7 @@ fn with_trial(
   tried: Channel,
   moving_at: Size?,
   staying: [Tuning],
+  elsewhere: [Use],
   installer: Str,
 ) -> Survey {
   proved require channels.are_distinct(survey.choices.map(it => it.channel))
@@ -194,7 +202,7 @@ fn with_trial(
       made,
     )
   claim if clashes.is_clean(staying) and are_marked_against(survey.choices, staying) {
-    result.trial is some(made) and suggests_nearest_clean(survey.choices, made)
+    result.trial is some(made) and suggests_usual_then_nearest(survey.choices, elsewhere, made)
   }
 
   (channel, tuning) = (tried.details.name, tried.details.tuning)
@@ -207,7 +215,7 @@ fn with_trial(
 
   position = moving_at else survey.lineup.size
   trial = findings(tried, position, lineup.map(it => it.tuning), survey.mast.details.is_strict)
-  suggestions = suggestions_for(trial, survey.choices, staying)
+  suggestions = suggestions_for(trial, survey.choices, staying, elsewhere)
   Survey { ..survey, lineup, trial: Trial { ..trial, suggestions } }
 }
 
@@ -239,10 +247,15 @@ fn findings(channel: Channel, position: Int, tunings: [Tuning], strictly: Bool) 
 }
 
 // A suggestion has to be better than what was tried, so a warning isn't offered for a warning.
-fn suggestions_for(trial: Trial, choices: [Choice], staying: [Tuning]) -> List<Channel> {
+fn suggestions_for(
+  trial: Trial,
+  choices: [Choice],
+  staying: [Tuning],
+  elsewhere: [Use],
+) -> List<Suggestion> {
   proved require channels.are_distinct(choices.map(it => it.channel))
   claim if clashes.is_clean(staying) and are_marked_against(choices, staying) {
-    suggests_nearest_clean(choices, Trial { ..trial, suggestions: result })
+    suggests_usual_then_nearest(choices, elsewhere, Trial { ..trial, suggestions: result })
   }
 
   (has_clash, has_warning) = (not trial.clashes.is_empty(), trial.warnings.count > 0)
@@ -250,7 +263,7 @@ fn suggestions_for(trial: Trial, choices: [Choice], staying: [Tuning]) -> List<C
     .filter(it => it.status is :clean and (has_clash or (has_warning and not it.has_warning)))
     .map(it => it.channel)
   prove channels.are_distinct(better)
-  suggest(staying, better, trial.channel.details.tuning.transmit)
+  suggest(staying, better, trial.channel.details.tuning.transmit, elsewhere)
 }
 
 spec fn are_marked_against(choices: [Choice], staying: [Tuning]) -> Bool {

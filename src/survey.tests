@@ -11,7 +11,7 @@ test "a trial finds the clash and the clean channels, and saves nothing" {
     trial = survey.trial else never
     expect survey.lineup.map(it => it.name) == ["Taxi", "Harbor", "New radio"]
     expect trial.clashes == [:mix(1, 0, 2)]
-    expect trial.suggestions.map(it => it.details.name) == ["D", "E", "V"]
+    expect trial.suggestions.map(it => it.channel.details.name) == ["D", "E", "V"]
     expect site.saved() == ["Taxi on A", "Harbor on B"]
   })
 }
@@ -33,7 +33,7 @@ test "a radio that's moving is left out of the check, and isn't offered its own 
     asking = Server.survey.of_mast(site.id, site.channel("B").id, site.radio("Taxi").radio.id)
     trial = site.ann.send(asking).trial else never
     expect trial.position == 0 and trial.clashes == [:overlap(0, 1)]
-    expect trial.suggestions.map(it => it.details.name) == ["E", "D", "F", "C", "V"]
+    expect trial.suggestions.map(it => it.channel.details.name) == ["E", "D", "F", "C", "V"]
     expect site.bo.send(asking).moving is none
   })
 }

@@ -3,14 +3,16 @@
 import server/backend { User }
 import ../share/clashes { Clash }
 import ../share/lineup { Mounted }
-import ../share/signals { Tuning }
+import ../share/signals { Frequency, Tuning }
 import ../share/three_way { Hits }
 import ./channels { Channel, is_on_offer }
 import ./neighbors { Neighbors, is_in_use, is_on_trial, lacks_room, would_fit, would_take_part }
 import ./radios { ListedRadio }
 import ./roles { Role }
 import ./state { State }
+import ./suggestions { Suggestion }
 import ./survey { Choice, Status, Survey, Trial }
+import ./usual { Use }
 import ./validity { is_strict, is_valid, lists_all, tunings_on }
 
 // It's a move just when that radio is on this mast, and is the user's to change.
@@ -67,25 +69,54 @@ pub spec fn verdict_is_true(db: State, mast_id: Str, moving_id: Text?, trial: Tr
   }
 }
 
-// There are up to five different suggestions, nearest first, and each is marked as better than what
-// was tried. Such a channel is only left out for five that are at least as near.
-pub spec fn suggests_nearest_clean(choices: [Choice], trial: Trial) -> Bool {
+// There are up to five different suggestions, in order, and each is marked as better than what was
+// tried. Such a channel is only left out for five that may come before it.
+pub spec fn suggests_usual_then_nearest(choices: [Choice], elsewhere: [Use], trial: Trial) -> Bool {
   wanted = trial.channel.details.tuning.transmit
-  every channel in trial.suggestions {
+  offered = trial.suggestions.map(it => it.channel)
+  every channel in offered {
     any choice in choices { choice.channel == channel and is_better(choice, trial) }
   }
-    and trial.suggestions.size <= 5
-    and channels.are_distinct(trial.suggestions)
-    and every at in 1..trial.suggestions.size {
-      distance(trial.suggestions[at - 1], wanted) <= distance(trial.suggestions[at], wanted)
-    }
+    and offered.size <= 5
+    and channels.are_distinct(offered)
+    and every at in 1..offered.size { may_precede(offered[at - 1], offered[at], wanted, elsewhere) }
     and every choice in choices {
-      if is_better(choice, trial) and not trial.suggestions.has(choice.channel) {
-        trial.suggestions.size == 5 and every chosen in trial.suggestions {
-          distance(chosen, wanted) <= distance(choice.channel, wanted)
-        }
+      if is_better(choice, trial) and not offered.has(choice.channel) {
+        offered.size == 5
+          and every chosen in offered { may_precede(chosen, choice.channel, wanted, elsewhere) }
       }
     }
+    and every chosen in trial.suggestions { is_marked_usual_right(chosen, wanted, elsewhere) }
+}
+
+// A usual channel comes before any other, and apart from that the nearer one comes first.
+pub spec fn may_precede(a: Channel, b: Channel, wanted: Frequency, elsewhere: [Use]) -> Bool {
+  if is_usual(a, wanted, elsewhere) == is_usual(b, wanted, elsewhere) {
+    distance(a, wanted) <= distance(b, wanted)
+  } else {
+    is_usual(a, wanted, elsewhere)
+  }
+}
+
+spec fn is_usual(channel: Channel, wanted: Frequency, elsewhere: [Use]) -> Bool {
+  distance(channel, wanted) <= 10_000 and any used in elsewhere { used.channel_id == channel.id }
+}
+
+// A usual channel names just the masts where it's used, and any other names none.
+pub spec fn is_marked_usual_right(chosen: Suggestion, wanted: Frequency, elsewhere: [Use]) -> Bool {
+  if not is_usual(chosen.channel, wanted, elsewhere) { return chosen.used_on.is_empty() }
+  every mast: Text {
+    chosen.used_on.has(mast) == elsewhere.has(Use { channel_id: chosen.channel.id, mast })
+  }
+}
+
+// Whose usual channels a trial has.
+pub spec fn installer_of(db: State, user: User, moving_id: Text?) -> Text {
+  if moving_id is some(id) and db.radios.row(id) is some(radio) {
+    radio.installer_id
+  } else {
+    user.id
+  }
 }
 
 // Any clean channel is better than a clash, but only one with no warning is better than a warning.
@@ -94,7 +125,7 @@ spec fn is_better(choice: Choice, trial: Trial) -> Bool {
     and (not trial.clashes.is_empty() or (trial.warnings.count > 0 and not choice.has_warning))
 }
 
-spec fn distance(channel: Channel, wanted: signals.Frequency) -> Int {
+spec fn distance(channel: Channel, wanted: Frequency) -> Int {
   (channel.details.tuning.transmit.units - wanted.units).abs()
 }
 

@@ -102,7 +102,8 @@ view Suggestions(site: Survey, trial: Trial, on.pick: Text) {
       "Nearest clean channels" if @has_warning { " with no warning" }
     </h3>
     <div class="chips suggestions">
-      for channel in trial.suggestions {
+      for suggestion in trial.suggestions key suggestion.channel.id {
+        channel = suggestion.channel
         choice = site.choices.first_where(it => it.channel == channel)
           else panic("a suggestion is one of the choices")
         <ChannelChip choice={choice} verb="Switch to" on.click={on.pick(channel.id)}/>
