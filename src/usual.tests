@@ -1,5 +1,5 @@
 // An installer's usual channels, through the page. Every trial is on Beacon Hill.
-import calls { Seen }
+import calls { Edit, Seen }
 import test_tabs { BrowserTab, css }
 import server/scenarios { TestClient, wait }
 import ../share/signals { tuned }
@@ -37,24 +37,35 @@ fn offered(tab: BrowserTab) -> List<Text> {
   tab.texts(css(".suggestions strong"))
 }
 
+fn marks(tab: BrowserTab) -> List<Text> { tab.texts(css(".used-on")) }
+
+// What a screen reader says of each suggestion.
+fn spoken(tab: BrowserTab) -> List<Text> {
+  List.filled_by(tab.count(css(".suggestions button")), at => {
+    tab.attribute(css(".suggestions button:nth-child({at + 1})"), "aria-label") else never
+  })
+}
+
 fn uhf(numbers: [Int]) -> List<Text> { numbers.map(it => "UHF {it}") }
 
 test "a trial begins with the installer's own channels from other masts" {
   play(() => {
     site = set_up_sample()
     tab = trying(site, site.ann, "UHF 8")
-    expect offered(tab) == uhf([9, 6, 5, 11, 12])
+    expect offered(tab) == uhf([9, 6, 5, 11, 12]) and marks(tab) == []
     eves = trying(site, site.engineer, "UHF 8")
     expect offered(eves) == uhf([3, 24, 9, 6, 5])
+    expect marks(eves) == ["used on Harbor Light", "used on Harbor Light"]
 
     add(site, site.ann, "UHF 15", "Old Quarry")
-    expect offered(tab) == uhf([15, 9, 6, 5, 11])
+    expect offered(tab) == uhf([15, 9, 6, 5, 11]) and marks(tab) == ["used on Old Quarry"]
     bos = trying(site, site.bo, "UHF 8")
-    expect offered(bos) == uhf([9, 6, 5, 11, 12])
+    expect offered(bos) == uhf([9, 6, 5, 11, 12]) and marks(bos) == []
 
     add(site, site.ann, "UHF 9", "Old Quarry")
     add(site, site.ann, "VHF 4", "Old Quarry")
     expect offered(tab) == uhf([9, 15, 6, 5, 11])
+    expect marks(tab) == ["used on Old Quarry", "used on Old Quarry"]
     tab.click("Try UHF 16, clean, with a warning")
     expect offered(tab) == uhf([15, 9, 17, 18, 19])
     tab.click("Try UHF 5, clean")
@@ -63,10 +74,22 @@ test "a trial begins with the installer's own channels from other masts" {
     add(site, site.ann, "UHF 15", "Harbor Light")
     tab.click("Try UHF 8, would clash")
     expect offered(tab) == uhf([9, 15, 6, 5, 11])
+    expect marks(tab) == ["used on Old Quarry", "used on Harbor Light and 1 more"]
+    expect spoken(tab) == [
+      "Switch to UHF 9, clean, used on Old Quarry",
+      "Switch to UHF 15, clean, used on Harbor Light and 1 more",
+      "Switch to UHF 6, clean",
+      "Switch to UHF 5, clean",
+      "Switch to UHF 11, clean",
+    ]
 
     site.ann.send(site.adding("Depot", "UHF 5"))
     move = trying(site, site.engineer, "UHF 8", moving: "Depot")
     expect offered(move) == uhf([9, 15, 6, 11, 12])
+    expect marks(move) == ["used on Old Quarry", "used on Harbor Light and 1 more"]
+    move.click("Switch to UHF 15, clean, used on Harbor Light and 1 more")
+    move.click("Move to UHF 15")
+    expect site.saved().has("Depot on UHF 15")
   })
 }
 
@@ -78,9 +101,35 @@ test "a channel is usual at exactly 10 MHz, and not once it's edited to be furth
     add(site, site.bo, "Edge", "Old Quarry")
     tab = trying(site, site.bo, "UHF 8")
     expect offered(tab) == ["Edge", "UHF 9", "UHF 6", "UHF 5", "UHF 11"]
+    expect marks(tab) == ["used on Old Quarry"]
 
     site.edit_channel("Edge", it => { it.tuning.transmit = 463.526 })
-    expect offered(tab) == uhf([9, 6, 5, 11, 12])
+    expect offered(tab) == uhf([9, 6, 5, 11, 12]) and marks(tab) == []
+  })
+}
+
+test "the mark follows the other masts, counts only the installer's, and names the first listed" {
+  play(() => {
+    site = set_up_sample()
+    for name in ["mill", "Abbey"] {
+      _ = site.engineer.send(Server.masts.add(masts.Details { name: state.Name(name) }))
+    }
+
+    add(site, site.bo, "UHF 15", "Abbey")
+    for mast in ["Old Quarry", "mill", "Harbor Light"] { add(site, site.ann, "UHF 15", mast) }
+    tab = trying(site, site.ann, "UHF 8")
+    expect marks(tab) == ["used on Harbor Light and 2 more"]
+
+    harbor = mast_named(site, "Harbor Light")
+    renaming = Edit.of(harbor.details, masts.Details { ..harbor.details, name: "Pier" })
+    _ = site.engineer.send(Server.masts.update(harbor.id, renaming))
+    expect offered(tab)[0] == "UHF 15" and marks(tab) == ["used on mill and 2 more"]
+
+    site.ann.send(site.removing("UHF 15 at mill"))
+    expect offered(tab)[0] == "UHF 15" and marks(tab) == ["used on Old Quarry and 1 more"]
+    site.engineer.send(site.moving("UHF 15 at Old Quarry", "UHF 17"))
+    expect offered(tab) == uhf([15, 17, 9, 6, 5])
+    expect marks(tab) == ["used on Pier", "used on Old Quarry"]
   })
 }
 
@@ -105,6 +154,7 @@ test "a usual channel with a warning is offered after a clash, and only on a sta
     expect offered(trying(site, site.ann, "UHF 16")) == uhf([17, 18, 19, 20, 24])
     tab = trying(site, site.ann, "UHF 8")
     expect offered(tab) == uhf([23, 9, 6, 5, 11])
+    expect spoken(tab)[0] == "Switch to UHF 23, clean, with a warning, used on Old Quarry"
     site.make_strict()
     expect offered(tab) == uhf([9, 6, 5, 11, 12])
   })

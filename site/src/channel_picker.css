@@ -6,6 +6,7 @@ input[type=search] { flex: 1; width: 8rem }
   display: grid;
   grid-template-columns: minmax(0, 1fr) auto;
   align-items: center;
+  align-content: start;
   gap: 0 .25rem;
   padding: .35rem .5rem;
   border: 1px solid color-mix(in srgb, var(--tint) 30%, transparent);
@@ -17,6 +18,7 @@ input[type=search] { flex: 1; width: 8rem }
 }
 .channel strong { overflow: hidden; text-overflow: ellipsis; white-space: nowrap }
 .channel small { font-variant-numeric: tabular-nums }
+.used-on { grid-column: 1 / -1; margin-top: .2rem; color: var(--foreground); font-size: .75rem; line-height: 1.25; white-space: normal; overflow-wrap: anywhere }
 .channel:hover { border-color: var(--tint) }
 .channel[aria-pressed=true] { box-shadow: 0 0 0 2px var(--tint) }
 .is-clean { --tint: var(--clean) }

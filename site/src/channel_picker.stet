@@ -68,9 +68,16 @@ fn matches(choice: Choice, search: Str) -> Bool {
   text_search.contains("{details.name} {details.tuning.transmit} {details.tuning.receive}", search)
 }
 
-pub view ChannelChip(choice: Choice, verb: Str = "Try", ...button) {
+fn usual_mark(masts: [Text]) -> Text? {
+  first = try masts.first()
+  if masts.size == 1 { "used on {first}" } else { "used on {first} and {masts.size - 1} more" }
+}
+
+// `used_on` is for a suggestion that's one of the installer's usual channels.
+pub view ChannelChip(choice: Choice, verb: Str = "Try", used_on: [Text] = [], ...button) {
   live details = choice.channel.details
-  live mark = label(choice.status, choice.has_warning)
+  live usual = usual_mark(used_on)
+  live mark = label(choice.status, choice.has_warning) + (@usual.map(it => ", {it}") else "")
 
   <button
     type="button"
@@ -88,5 +95,6 @@ pub view ChannelChip(choice: Choice, verb: Str = "Try", ...button) {
       :no_room => <Icon name={icons.ban}/>
     }
     <small>"{@details.tuning.transmit}"</small>
+    if @usual is some(usual) { <span class="used-on">{usual}</span> }
   </button>
 }
