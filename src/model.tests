@@ -146,6 +146,30 @@ fn Model.marks(self, radio: RadioNumber) -> Map<Text, Status> {
   found
 }
 
+// Puts the channels that are offered in order, with where each usual one is used. Every radio is
+// Ann's.
+fn Model.suggestions(self, radio: Int, tried: Int, offered: [Text]) -> List<(Text, List<Text>)> {
+  var usual = List<(Text, List<Text>)>(), others = List<(Text, List<Text>)>()
+  by_distance = List
+    .filled_by(
+      6,
+      at => ((@plan[at].transmit - @plan[tried].transmit).abs(), @plan[at].transmit, at),
+    )
+    .sorted()
+  for (distance, _, channel) in by_distance {
+    if not offered.has("{channel}") { continue }
+    is_used_elsewhere =
+      @channel_of.any((other, used) => used == channel and is_on_hill(other) != is_on_hill(radio))
+    if is_used_elsewhere and distance <= 10_000 {
+      usual.push(("{channel}", [if is_on_hill(radio) { "Quarry" } else { "Hill" }]))
+    } else {
+      others.push(("{channel}", []))
+    }
+  }
+
+  usual + others
+}
+
 fn mast_of(site: Hill, radio: Int) -> Text {
   if is_on_hill(radio) { site.id } else { site.quarry_id }
 }
@@ -196,7 +220,8 @@ fn expect_same_screen(site: Hill, model: Model, radio: RadioNumber, tried: Chann
     name => marks.get(name) == :clean
       and (not is_clean or (model.warnings(radio, tried) > 0 and not warned.has(name)))
   )
-  expect trial.suggestions.map(it => Text(it.channel.details.name)).sorted() == offered
+  expect trial.suggestions.map(it => (Text(it.channel.details.name), it.used_on))
+    == model.suggestions(radio, tried, offered)
 }
 
 // Each step is followed by a trial.

@@ -53,3 +53,25 @@ test "a usual channel isn't suggested if it clashes or is withdrawn" {
   plan = [channel(452_400), channel(452_500), channel(452_700, is_permitted: false)]
   expect suggested(plan, used: [452_500, 452_700]) == ["452400"]
 }
+
+type Slot = Int where 0 <= it < 12
+
+// The slots are 2.5 MHz apart, so there are many ties, and channels at exactly 10 MHz.
+test "the usual channels are followed by the five that anyone else would get" (
+  tried: Slot,
+  is_used: [Bool; 12],
+) {
+  plan = List.filled_by(12, slot => channel(440_000 + 2_500 * slot))
+  wanted = plan[tried].details.tuning.transmit
+  used = List.filled_by(12, slot => slot).filter(slot => is_used[slot])
+  usual = used
+    .filter(slot => (slot - tried).abs() <= 4)
+    .sorted_by(slot => ((slot - tried).abs(), slot))
+    .map(slot => plan[slot])
+  nearest = suggest([], plan, wanted, []).map(it => it.channel)
+
+  elsewhere = used.map(slot => Use { channel_id: plan[slot].id, mast: "Quarry" })
+  found = suggest([], plan, wanted, elsewhere)
+  expect found.map(it => it.channel) == (usual + nearest.filter(it => not usual.has(it)))[..5]
+  expect found.all(it => it.used_on.size == usual.count(channel => channel == it.channel))
+}

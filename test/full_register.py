@@ -89,6 +89,18 @@ def check_race(plan):
         assert len(refusals) == 3 and all("leave a clash" in it for it in refusals), refusals
 
 
+def check_usual_channels(plan):
+    """Tries a busy mast whose radios are each one channel above those on the twenty others."""
+    # This leaves out plan[451], which check_widest_channel has removed.
+    own_id = add_mast("Usual", plan[1:450:15] + plan[466::15][:29], False)
+    radios = [it for it in call("radios/list") if it["mast_id"] != own_id]
+    survey = timed("survey/of_mast", id=own_id, channel_id=plan[301]["id"], moving_id="")
+    assert [(it["channel"], it["used_on"]) for it in survey["trial"]["suggestions"]] == [
+        (plan[at], sorted(it["mast"] for it in radios if it["radio"]["channel_id"] == plan[at]["id"]))
+        for at in (300, 315, 285, 330, 270)
+    ]
+
+
 def check_widest_channel(mast_id, unused):
     """Widens a channel in the middle of a full mast's, so that it overlaps most of them."""
     wide = unused["details"] | {"tuning": {"transmit": 411, "receive": 2000, "width": 20000}}
@@ -181,6 +193,7 @@ def check_three_way():
 def check_plain_plan():
     plan = fill_plan()
     check_full_register(plan)
+    check_usual_channels(plan)
     check_race(plan)
 
 
