@@ -11,6 +11,7 @@ import ./neighbors
 import ./radios { Details }
 import ./state { State }
 import ./survey { Survey }
+import ./survey_spec
 import ./validity { Hit, is_valid, tunings_on }
 
 // A mast's card counts the marks that its screen has for a new radio, and is full when that is.
@@ -26,6 +27,36 @@ pub fn card_matches_screen(user: User, db: State, at: Int, tried_id: Text) -> Bo
     and card.radio_count == screen.radios.size
     and card.is_full == screen.is_full
     and card.warning_count == screen.warnings.count
+}
+
+// An installer with no radio on another mast gets the nearest channels, and none is called usual.
+pub fn newcomer_gets_the_nearest(
+  user: User,
+  db: State,
+  mast_id: Text,
+  tried_id: Text,
+  moving_id: Text,
+) -> Survey {
+  claim if succeeds
+      and is_valid(db)
+      and result.trial is some(trial)
+      and has_none_elsewhere(
+        db,
+        survey_spec.installer_of(db, user, result.moving?.radio.id),
+        mast_id,
+      ) {
+    survey_spec.suggests_nearest_clean(result.choices, trial)
+  }
+
+  survey.of_mast(user, db, mast_id, tried_id, moving_id)
+}
+
+spec fn has_none_elsewhere(db: State, installer_id: Str, mast_id: Str) -> Bool {
+  every id: Text {
+    if db.radios.row(id) is some(radio) and radio.installer_id == installer_id {
+      radio.mast_id == mast_id
+    }
+  }
 }
 
 // The three ways in which a mast's screen calls a channel clean.

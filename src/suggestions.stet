@@ -47,7 +47,7 @@ pub fn suggest(
     .filter(
       channel => channel.details.is_permitted and clashes.fits(radios, channel.details.tuning)
     )
-    .map(channel => Suggestion { channel, used_on: used_on(channel, wanted, elsewhere) })
+    .map(channel => suggestion_of(channel, wanted, elsewhere))
   found.sort_by(it => (it.used_on.is_empty(), distance(it.channel, wanted)))
   found.truncate(max_suggestions)
   found
@@ -57,9 +57,13 @@ spec fn is_good(radios: [Tuning], channel: Channel) -> Bool {
   channel.details.is_permitted and is_clean(radios + [channel.details.tuning])
 }
 
-fn used_on(channel: Channel, wanted: Frequency, elsewhere: [Use]) -> List<Text> {
-  if distance(channel, wanted) > usual_reach { return [] }
-  elsewhere.filter(it => it.channel_id == channel.id).map(it => it.mast)
+fn suggestion_of(channel: Channel, wanted: Frequency, elsewhere: [Use]) -> Suggestion {
+  claim result.channel == channel and is_marked_usual_right(result, wanted, elsewhere)
+  claim result.used_on.is_empty() != survey_spec.is_usual(channel, wanted, elsewhere)
+
+  if distance(channel, wanted) > usual_reach { return Suggestion { channel, used_on: [] } }
+  used_on = elsewhere.filter(it => it.channel_id == channel.id).map(it => it.mast)
+  Suggestion { channel, used_on }
 }
 
 fn distance(channel: Channel, wanted: Frequency) -> Int {

@@ -89,6 +89,24 @@ pub spec fn suggests_usual_then_nearest(choices: [Choice], elsewhere: [Use], tri
     and every chosen in trial.suggestions { is_marked_usual_right(chosen, wanted, elsewhere) }
 }
 
+// Distance alone decides: they're nearest first, and one is only left out for five at least as
+// near.
+pub spec fn suggests_nearest_clean(choices: [Choice], trial: Trial) -> Bool {
+  wanted = trial.channel.details.tuning.transmit
+  offered = trial.suggestions.map(it => it.channel)
+  every chosen in trial.suggestions { chosen.used_on.is_empty() }
+    and every at in 1..offered.size {
+      distance(offered[at - 1], wanted) <= distance(offered[at], wanted)
+    }
+    and every choice in choices {
+      if is_better(choice, trial) and not offered.has(choice.channel) {
+        offered.size == 5 and every chosen in offered {
+          distance(chosen, wanted) <= distance(choice.channel, wanted)
+        }
+      }
+    }
+}
+
 // A usual channel comes before any other, and apart from that the nearer one comes first.
 pub spec fn may_precede(a: Channel, b: Channel, wanted: Frequency, elsewhere: [Use]) -> Bool {
   if is_usual(a, wanted, elsewhere) == is_usual(b, wanted, elsewhere) {
@@ -98,7 +116,7 @@ pub spec fn may_precede(a: Channel, b: Channel, wanted: Frequency, elsewhere: [U
   }
 }
 
-spec fn is_usual(channel: Channel, wanted: Frequency, elsewhere: [Use]) -> Bool {
+pub spec fn is_usual(channel: Channel, wanted: Frequency, elsewhere: [Use]) -> Bool {
   distance(channel, wanted) <= 10_000 and any used in elsewhere { used.channel_id == channel.id }
 }
 

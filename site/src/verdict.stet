@@ -106,7 +106,12 @@ view Suggestions(site: Survey, trial: Trial, on.pick: Text) {
         channel = suggestion.channel
         choice = site.choices.first_where(it => it.channel == channel)
           else panic("a suggestion is one of the choices")
-        <ChannelChip choice={choice} verb="Switch to" used_on={suggestion.used_on} on.click={on.pick(channel.id)}/>
+        <ChannelChip
+          choice={choice}
+          verb="Switch to"
+          used_on={suggestion.used_on}
+          on.click={on.pick(channel.id)}
+        />
       }
     </div>
   }
