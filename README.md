@@ -3,7 +3,7 @@
 A channel register for shared radio masts. Two transmitters can make a stray signal at twice one's frequency minus the other's, and deafen a receiver beside them. So can three, at two frequencies added, minus the third. This app finds that before anyone climbs the mast.
 
 - **Engineers** list the masts and the permitted channels, and invite installers.
-- **Installers** open a mast, where each channel is marked as clean, clashing or in use. Trying one draws it and its stray signals on a frequency line, names the radios behind each clash, and offers the nearest clean channels. They can then add a radio, or move one of their own. A mast with 60 radios says that it's full, and offers nothing for a new one.
+- **Installers** open a mast, where each channel is marked as clean, clashing or in use. Trying one draws it and its stray signals on a frequency line, names the radios behind each clash, and offers the nearest clean channels. Those that the installer already uses on other masts, within 10 MHz, come first and say where. They can then add a radio, or move one of their own. A mast with 60 radios says that it's full, and offers nothing for a new one.
 - A **three-way hit** is a warning on a standard mast, where it's marked, listed and drawn but stops nothing. An engineer can make a mast **strict**, and there it's a clash like any other.
 - The count of stray signals under the line opens a table of those in view, and what makes each.
 - Each mast has a history, and each radio can have a private note. If an engineer changes an installer's note, the history says so, to that installer and engineers only.
@@ -62,7 +62,9 @@ About the replies that an installer gets, for a new radio or a move (src/survey_
 - The screen has the exact number of the hits that the mast already has, and names up to 50 of them.
 - A mast is called full just when it has 60 radios or more and the radio is a new one. It then has no clean mark and no suggestion.
 - A trial lists just the clashes that saving it would make, once each, and points to the right radios for each. Of over 50 three-way hits it names 50, and its count is exact. With no clash, its warnings are the hits that the radio would take part in, in the same way.
-- There are at most five suggestions, all different and nearest first, and each is marked clean. When a trial clashes, a channel that's marked clean is only left out for five that are at least as near. When it has a warning, the same goes for the clean channels with no warning, and no other is suggested.
+- There are at most five suggestions, all different, and each is marked clean, even a usual one. The usual ones come first, and each group is nearest first. When a trial clashes, a channel that's marked clean is only left out for five that may come before it in that order. When it has a warning, the same goes for the clean channels with no warning, and no other is suggested. With neither, nothing is.
+- A suggestion is called usual just when it's within 10 MHz and the installer has a radio on it on another mast, and it comes with the names of just those masts. For a move, that's the radio's installer. Which name is first, and the number after it, are only tested.
+- An installer with no radio on another mast gets the nearest of those channels, and none is called usual. How ties go is only tested, for anyone.
 - A channel that's suggested, marked clean or found clean by a trial is then accepted, if the register hasn't changed meanwhile and the installer has changes left that day. A new radio also needs a free, readable name. It's never refused for lack of room. The radio is saved on the channel that the installer saw. That includes a channel with a warning.
 - Adding or moving a radio to a channel that's offered as clean with no warning brings that mast no new hit, if the register hasn't changed meanwhile.
 - A mast's card has the same numbers of radios, warnings, channels and clean marks as its screen has for a new radio, and is full just when that is.
@@ -85,7 +87,7 @@ About private notes (src/access.stet, src/history.stet and src/privacy.stet):
 - That another installer can't tell in any other way that a note was changed, as from the history's pages, cursors or ids. src/access.tests plays a scene with the change and without it, and compares every reply.
 - That no other call gives away a note, and that installers can't learn an email address.
 - Everything on the page, including the drawing, the rest of a clash's wording, and that it shows the marks, warnings and distances as they were worked out.
-- The limits. test/full_register.py runs the built server with 1,000 channels and 20 masts of 60 radios, strict and standard, and one with 89,400 warnings. It fails if a trial takes 2 s or the list of masts 5 s. A trial took about 0.1 s, and the list 1 to 1.4 s, since it checks every channel on every mast.
+- The limits. test/full_register.py runs the built server with 1,000 channels and 20 masts of 60 radios, strict and standard, and one with 89,400 warnings. It fails if a trial takes 2 s or the list of masts 5 s. A trial took about 0.1 s, also with all of those radios the installer's own, and the list 1 to 1.4 s, since it checks every channel on every mast.
 
 ## Limits
 
