@@ -27,16 +27,16 @@ Start reading at share/signals.stet, share/clashes.stet and share/three_way.stet
 
 ## What's proved
 
-The proofs are about calls that return, and don't rule out a panic. Those about the server trust Stet's store and sign-in, and stop at the reply.
+The proofs cover the arithmetic, what the server saves and what it replies. They trust Stet's store and sign-in, and don't rule out a panic. What the page shows of a reply is only tested, so a "screen" or a "card" here means the reply for it.
 
 About the arithmetic, for any radios at all (share/):
 - A stray signal reaches a receiver just when some point of one transmitter's channel and some point of the other's mix into the receiver's channel. So no kilohertz is missed, and no signal is treated as wider than it is. Points are half a kilohertz apart, since a channel of odd width ends on a half. The same goes for a three-way signal and its three channels. Likewise, a transmitter reaches a receiver just when their channels have a point in common.
 - No two transmitters on a clean mast share any part of their channels, and two are only said to overlap if they do share some.
-- The search reports every clash that there is, once, and no others. The one for three-way hits counts each once, and names 50 different ones, or all if there are fewer.
+- Every clash is reported once, and nothing else is. Every three-way hit is counted once, and 50 different ones are named, or all if there are fewer.
 - The quick check that marks the channels says that a radio would take part in a hit just when it would.
 - A clash's or a hit's sentence names the radios that cause it, and the one that's deafened. The place that's worked out for its mark is on both of the bands that meet, to within half a kilohertz.
 - The distance that's worked out for a clash or a hit is enough to clear it, and a kilohertz less isn't. The sentence about two overlapping transmitters gives that distance.
-- Whether a mast is clean doesn't depend on the order of its radios, and removing one leaves it clean. For three-way hits, that's proved of the saved rows, which have no order.
+- Whether a mast is clean doesn't depend on the order that its radios were added in, and removing one leaves it clean.
 
 About every change that the server can make (src/state.stet and src/validity.stet):
 - No mast is ever left with a clash, and no strict mast with a three-way hit. Each addition, move, channel edit and switch to strict checks that on every call. The proof is that those checks are enough: they miss no radio, and no mast that the change affects.
@@ -49,12 +49,13 @@ About every change that the server can make (src/state.stet and src/validity.ste
 - No new name is saved without passing the test that it can be read. Which names pass is only tested.
 
 About adding, moving, editing or removing a radio (src/radios.stet):
-- If it's accepted, that radio is added, moved or removed as was asked, or has the name that the edit's reply gives. No other radio or its note changes, nor any mast or channel.
+- An accepted addition, move or removal does what was asked. After an edit, the radio has the name that the reply gives.
+- No other radio or its note changes, nor any mast or channel.
 - An edit only makes a history entry for a new name, or for a change to someone else's note.
 
 An accepted edit to a mast (src/masts.stet) adds the right entry to its history if it switches between strict and standard, and otherwise adds none.
 
-Rows that another build saved are checked at the start, and it's proved that the check lets through no clash, no hit on a strict mast, no unlisted mast or channel, and no note that isn't its radio's installer's. The sample gets the same check each time it's loaded.
+A register that another version saved is checked when the server starts. It's proved that the check lets through no clash, no hit on a strict mast, no unlisted mast or channel, and no note that isn't its radio's installer's. The sample gets the same check each time it's loaded.
 
 About the replies that an installer gets, for a new radio or a move (src/survey_spec.stet and src/promises.stet). Here a three-way hit is a clash on a strict mast, and on no other:
 - Every listed mast has a card and a screen. The screen has all of the mast's radios and all of the permitted channels, as they're saved, and no others.
@@ -62,17 +63,21 @@ About the replies that an installer gets, for a new radio or a move (src/survey_
 - The screen has the exact number of the hits that the mast already has, and names up to 50 of them.
 - A mast is called full just when it has 60 radios or more and the radio is a new one. It then has no clean mark and no suggestion.
 - A trial lists just the clashes that saving it would make, once each, and points to the right radios for each. Of over 50 three-way hits it names 50, and its count is exact. With no clash, its warnings are the hits that the radio would take part in, in the same way.
-- There are at most five suggestions, all different, and each is marked clean, even a usual one. The usual ones come first, and each group is nearest first. When a trial clashes, a channel that's marked clean is only left out for five that may come before it in that order. When it has a warning, the same goes for the clean channels with no warning, and no other is suggested. With neither, nothing is.
-- A suggestion is called usual just when it's within 10 MHz and the installer has a radio on it on another mast, and it comes with the names of just those masts. For a move, that's the radio's installer. Which name is first, and the number after it, are only tested.
-- An installer with no radio on another mast gets the nearest of those channels, and none is called usual. How ties go is only tested, for anyone.
-- A channel that's suggested, marked clean or found clean by a trial is then accepted, if the register hasn't changed meanwhile and the installer has changes left that day. A new radio also needs a free, readable name. It's never refused for lack of room. The radio is saved on the channel that the installer saw. That includes a channel with a warning.
-- Adding or moving a radio to a channel that's offered as clean with no warning brings that mast no new hit, if the register hasn't changed meanwhile.
+- After a clash, the suggestions are chosen from the clean channels. After a warning, they're chosen from the clean ones with no warning. Otherwise there are none.
+- Five different channels are suggested, or all of those if there are fewer. The installer's usual ones come first, and then the others, each nearest first. How ties go is only tested.
+- A suggestion is called *usual* just when it transmits within 10 MHz of the tried channel, and the installer has a radio on it on another mast. For a move, that's the radio's installer. It comes with the names of just those masts. Which name is first, and the number after it, are only tested.
+- An installer with no radio on another mast gets just the nearest, and none is called usual.
 - A mast's card has the same numbers of radios, warnings, channels and clean marks as its screen has for a new radio, and is full just when that is.
+
+About adding or moving a radio after such a reply, **as long as the register hasn't changed meanwhile**:
+- A channel that's suggested, marked clean or found clean by a trial is accepted, even if it has a warning. The installer needs changes left that day, and a new radio needs a free, readable name. The radio is saved on the channel that the installer saw.
+- A channel that's offered as clean with no warning brings that mast no new hit. If someone else gets in first on a standard mast, it may bring one and still be accepted.
 
 About private notes (src/access.stet, src/history.stet and src/privacy.stet):
 - Only one function can open a note, and it gives nothing to anyone but the note's owner and engineers.
 - What a note says makes no difference to the reply, or the refusal, that another installer gets from the lists of radios, masts and channels, a mast's screen or history, or an edit to a radio's name and note. That says nothing of timing.
-- No page of history that an installer gets has an entry about someone else's note. Recording such an entry uses up none of the store's ids, so it leaves no gap in those that others see.
+- No page of history that an installer gets has an entry about someone else's note. **It isn't proved that the installer can't tell that there was one, and today they sometimes can.** The id of an entry about their own note shows how many were hidden from them on that mast ([REVIEWS.md](REVIEWS.md), bug 1).
+- Recording a hidden entry leaves no gap in the ids that everyone sees, such as those of radios and of the other history entries.
 
 ## What's only checked as it runs
 
@@ -81,10 +86,12 @@ About private notes (src/access.stet, src/history.stet and src/privacy.stet):
 ## What's only tested
 
 - That the other changes are accepted when they should be, such as a removal, a harmless channel edit, one that only makes a warning, or making a mast standard. Also that a new mast is strict just when that was asked for. src/model.tests plays generated changes and trials on the server, and on a plain model with its own arithmetic.
+- That a channel, or a series of them, is saved with the frequencies and width that the engineer typed. The proofs go by what's saved.
+- Who may invite people, give out roles and disable accounts. The proofs go by the role that someone has.
 - That changes which race are made one at a time. Other scenes cover lost replies, restarts, stale screens and direct calls by the wrong person.
 - That each addition, move, renaming, retuning and removal gets the right entry in the history, and that the entries are in order.
 - That a note is saved as it was typed, and that its owner and engineers do see it.
-- That another installer can't tell in any other way that a note was changed, as from the history's pages, cursors or ids. src/access.tests plays a scene with the change and without it, and compares every reply.
+- That the history's pages, cursors and ids don't show that a note was changed, to another installer who has no entry about a note of their own. src/access.tests plays a scene with the change and without it, and compares every reply.
 - That no other call gives away a note, and that installers can't learn an email address.
 - Everything on the page, including the drawing, the rest of a clash's wording, and that it shows the marks, warnings and distances as they were worked out.
 - The limits. test/full_register.py runs the built server with 1,000 channels and 20 masts of 60 radios, strict and standard, and one with 89,400 warnings. It fails if a trial takes 2 s or the list of masts 5 s. A trial took about 0.1 s, also with all of those radios the installer's own, and the list 1 to 1.4 s, since it checks every channel on every mast.
