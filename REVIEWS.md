@@ -37,3 +37,45 @@ The other gaps that README.md names are as it says, and could still hurt someone
 - A visitor, and an engineer acting on other people's accounts. Demoting and disabling someone whose screen was open, and then signing in there as someone else.
 - Eight callers adding at once while the server was killed, a restart under an open form, and opening a register that was saved before strict masts.
 - A trial with 6,962 clashes, an edit to a channel that 100 masts use, and a list of 300 masts.
+
+## 2027-01-08, a second review, of commit be4aa09
+
+I looked where the review above didn't: upgrades, damaged data, mail, invitations, the drawing, and forms on a bad network. I ran the built server, by direct calls and in Chromium, and found four more bugs. None lets a new clash be saved. The numbers go on from those above, which I didn't try again.
+
+### Bugs
+
+**3. Mending an old register as NOTES.md says can leave a clash on another mast, where channels are then wrongly called clean.**
+- *Input.* With a build of commit 401a4a9, from before overlaps were clashes, load the sample and add two channels, 25 kHz wide. Wide transmits on 453.010 and receives on 470 MHz, and Pier on 453.160 and 471 MHz. Add a radio on Wide at Beacon Hill, and one on Pier at Harbor Light. Today's build refuses that register, and names a radio on Beacon Hill. Follow NOTES.md: put the `skip-invariants:` line in state.through, start, and remove the radio on Wide. Then delete state.through, and restart.
+- *Right answer.* Harbor Light's overlap is refused or pointed out too. NOTES.md gives those steps as the way to mend the register, and says "No two transmitters on a mast overlap."
+- *What it did.* It started with no word of Harbor Light, whose card says "25 of 32 channels clean". Trying VHF 1 there says "VHF 1 would cause 1 clash", which is the old overlap, and then offers VHF 1 itself under "Nearest clean channels". Adding a radio on it by a direct call is refused. The first refusal's log did say "there may be others", but no start names them.
+
+**4. With radios named in Hebrew, the table of stray signals shows each 2 × A − B with the radios swapped.**
+- *Input.* On an empty mast with the sample's plan, add מוניות (Taxis) on UHF 1, and אוטובוס (Bus) on UHF 10. Press the count of stray signals, under the line.
+- *Right answer.* The row for 452.325 MHz has "2 ×" beside Taxis, since that's 2 × 453.000 − 453.675. These names are accepted, and README.md says that the table gives what makes each signal.
+- *What it did.* From left to right, that row is drawn as 2 × Bus − Taxis, which is 454.350 MHz. The row for 454.350 is drawn as 2 × Taxis − Bus. Read from the right, each ends in "× 2" beside the wrong radio too. The page's text is in the right order, so it only shows in a browser or a picture.
+
+**5. With wide channels, the frequency line can open away from the trial's only clash.**
+- *Input.* Add three channels, each 20,000 kHz wide, which transmit and receive on 5000 and 6000, 5032 and 6032, and 5033 and 7000 MHz. Put radios on the first two at Old Quarry, and try the third.
+- *Right answer.* The line shows the clash, which is marked at 5032.5 MHz. NOTES.md says "The line opens on the first clash or warning."
+- *What it did.* It opened on 4976–5024 MHz, around the one radio that has no part in it. It had no clash mark, and only a sliver of the two clashing channels, with no numbers. The verdict below was right.
+
+**6. A suggested channel is refused as "changed" when it hasn't changed.**
+- *Input.* On the sample's Beacon Hill, Ann tries UHF 9 and types a name. Eve edits UHF 9 to transmit on 453.530 and receive on 460.030 MHz. Ann's screen now shows two clashes, so she takes the suggestion UHF 6, and presses "Add radio on UHF 6".
+- *Right answer.* It's added. Nothing has changed since UHF 6 was suggested, and README.md says that a suggestion is then accepted.
+- *What it did.* It said "That wasn't saved, because this has changed since you opened it." A second press worked. It's the same if Eve only renames the channel that was tried first.
+
+### For the owner to decide
+
+- **Channels' names are cut to about six letters in the grid,** even on a wide screen. A series called "Block 0" shows as rows of "Block …", told apart only by frequency or a tooltip.
+- **A width typed as 12,500 is saved as 12,500 kHz,** in an English browser, though someone who writes a decimal comma means 12.5. Both 12,5 and 12.500 are refused.
+- **An invitation outlives the admin who sent it.** An admin invited another admin and was then disabled, and that link still worked. Whoever disables an admin has to check People for those.
+- **Nobody is told of an invitation that the mail relay rejects.** The call succeeds, and only the server's log says that it gave up.
+
+### What else I tried, and found right
+
+- The drawing, in 120 trials on six masts with channels up to 200 kHz wide. Every transmitter, receiver and stray signal was where the scale says, every tooltip's sum was true, and a trial's clash or warning was in view.
+- Upgrading 100 masts of 60 radios, which took 2 s, or 9 s if all were strict. At that size, searches and the tables took under a second. A trial took 0.2 s in the browser, and 1.2 s with its processor slowed fourfold.
+- A data file that was cut short, altered or missing, and a second server on the same folder. Each refused to start, and said why.
+- Invitations that were repeated, withdrawn, disabled or used twice, and two admins demoting each other at once, 30 times. Mail that a relay deferred arrived five minutes later, though the server was killed meanwhile.
+- Six callers renaming one radio and editing its note, before and after a kill. The history was whole and in order, for its installer, an engineer and another installer.
+- Two engineers editing one channel or mast, an addition while offline or slow, and a move or a removal that loses a race. No private note showed after signing out and pressing Back, or to the next person who signed in.
