@@ -1,0 +1,79 @@
+// Mending a register that an older release saved with clashes, by the steps in NOTES.md.
+import test_tabs { BrowserTab, css }
+import server/scenarios { anonymous, checkpoint, start }
+import ./account { joined, mailed_code, signed_in }
+import ./hill { Hill, marked }
+import ./main { play_on }
+import ./reset
+import ./survey
+
+with scenarios, test_tabs
+
+// Commit 401a4a9 saved this, before overlaps were clashes. It has the sample, and two more radios:
+// Wide link overlaps City taxis on Beacon Hill, and Pier office overlaps Ferry crew on Harbor
+// Light.
+const head: [u8] = embed "../test/old_register/state.0"
+const journal: [u8] = embed "../test/old_register/state.1"
+const end: [u8] = embed "../test/old_register/state.end"
+
+// The scene is given Harbor Light. A simulated start doesn't test the rows, so it's as if the
+// `skip-invariants:` line were there.
+fn play_old_register(scene: fn(Hill)) {
+  files: [(Str, [u8])] = [
+    ("data/state.0", head),
+    ("data/state.1", journal),
+    ("data/state.end", end),
+  ]
+  play_on(files, () => {
+    // Nor can a simulation check a real password's hash.
+    since = checkpoint()
+    anonymous().send(Server.reset.send_link("admin@example.com"))
+    anonymous().send(Server.reset.set_password(mailed_code("admin", since), "a-password"))
+
+    engineer = signed_in("admin")
+    ids = engineer.send(Server.survey.of_all_masts()).map(it => it.mast.id)
+    scene(Hill { id: ids[1], quarry_id: ids[2], engineer, ann: joined("ann"), bo: joined("bo") })
+  })
+}
+
+// What each mast's card says of clashes, and of its room.
+fn cards(site: Hill) -> List<List<Text>> {
+  tab = site.ann.open_tab("/")
+  [1, 2, 3]
+    .map(number => {
+      card = ".mast-cards li:nth-child({number})"
+      tab.texts(css("{card} .badge")).filter(it => it.contains("clash"))
+        + tab.texts(css("{card} .room"))
+    })
+    .list()
+}
+
+const overlap = "Ferry crew and Pier office would transmit on overlapping channels, "
+  + "at 453.150 and 453.160 MHz. They need to be 25 kHz apart."
+
+test "a mast that the log didn't name shows its clash, and offers nothing until it's mended" {
+  set_time_limit(2m)
+  play_old_register(site => {
+    site.engineer.send(site.removing("Wide link"))
+    start([])
+    expect cards(site)[1] == ["1 clash", "0 of 32 channels clean"]
+    expect cards(site).map(it => it.size) == [1, 2, 1]
+
+    tab = site.ann.open_tab("/masts/{site.id}")
+    expect tab.is_visible("1 clash on this mast")
+      and tab.texts(css(".mast-clashes .clashes p")) == [overlap]
+    expect marked(tab, "clean") == []
+    tab.click("Try VHF 1, would clash")
+    expect tab.count(css(".suggestions button")) == 0 and not tab.is_visible("Add radio on VHF 1")
+    expect site.ann.send(site.adding("Taxi", "VHF 1")) fails e and e.code == "clash"
+
+    site.engineer.send(site.removing("Pier office"))
+    start([])
+    expect cards(site).map(it => it.size) == [1, 1, 1]
+    tab.reload()
+    expect tab.count(css(".mast-clashes")) == 0
+    tab.type("Radio name", "Taxi")
+    tab.click("Add radio on VHF 1")
+    expect site.saved().has("Taxi on VHF 1")
+  })
+}

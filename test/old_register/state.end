@@ -1,0 +1,2 @@
+
+1538907636 11050 12 2 4797
