@@ -12,7 +12,7 @@ import ./radios { Details }
 import ./state { State }
 import ./survey { Survey }
 import ./survey_spec
-import ./validity { Hit, is_valid, tunings_on }
+import ./validity { Hit, tunings_on }
 
 // A mast's card counts the marks that its screen has for a new radio, and is full when that is.
 pub fn card_matches_screen(user: User, db: State, at: Int, tried_id: Text) -> Bool {
@@ -38,7 +38,6 @@ pub fn newcomer_gets_the_nearest(
   moving_id: Text,
 ) -> Survey {
   claim if succeeds
-      and is_valid(db)
       and result.trial is some(trial)
       and has_none_elsewhere(
         db,
@@ -78,7 +77,7 @@ pub fn clean_channel_takes_a_new_radio(
   channel: Channel,
   details: Details,
 ) -> Bool fails nothing {
-  claim if is_valid(old db) { result }
+  claim result
 
   if not history.has_changes_left(db, tx) { return true }
   screen = survey.of_mast(user, db, mast_id, tried_id, "") catch _ { return true }
@@ -88,9 +87,9 @@ pub fn clean_channel_takes_a_new_radio(
     return true
   }
 
-  prove if is_valid(db) { channels.is_on_offer(db, channel) }
+  prove channels.is_on_offer(db, channel)
   prove every id: Text {
-    if is_valid(db) and neighbors.is_on_trial(db, none, id) {
+    if neighbors.is_on_trial(db, none, id) {
       neighbors.would_fit(db, mast_id, id, channel.details.tuning) and not screen.is_full
     }
   }
@@ -109,7 +108,7 @@ pub fn clean_channel_takes_a_moving_radio(
   moving_id: Text,
   channel: Channel,
 ) -> Bool fails nothing {
-  claim if is_valid(old db) { result }
+  claim result
 
   if not history.has_changes_left(db, tx) { return true }
   screen = survey.of_mast(user, db, mast_id, tried_id, moving_id) catch _ { return true }
@@ -147,14 +146,14 @@ pub fn quiet_channel_brings_no_hit(
   channel: Channel,
   details: Details,
 ) {
-  claim if is_valid(old db) and succeeds { has_no_new_hit(old db, db, mast_id) }
+  claim if succeeds { has_no_new_hit(old db, db, mast_id) }
 
   spec before = db
   screen = survey.of_mast(user, db, mast_id, tried_id, moving_id)
   if not calls_quiet(screen, channel) { return }
   spec moved_id = screen.moving?.radio.id
   prove every id: Text {
-    if is_valid(before) and neighbors.is_on_trial(before, moved_id, id) {
+    if neighbors.is_on_trial(before, moved_id, id) {
       not neighbors.would_take_part(before, mast_id, id, channel.details.tuning)
     }
   }

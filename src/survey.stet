@@ -18,7 +18,7 @@ import ./survey_spec {
   suggests_usual_then_nearest, verdict_is_true,
 }
 import ./usual { Use }
-import ./validity { is_strict, is_valid }
+import ./validity { is_strict }
 
 // `no_room` is for a channel that has no clash, on a mast that's full.
 pub type Status = clean | clash | in_use | no_room
@@ -100,7 +100,9 @@ export query of_mast(user: User, db: State, id: Text, channel_id: Text, moving_i
   }
 
   claim if succeeds { offers_the_plan(db, result.choices) }
-  claim if succeeds and is_valid(db) {
+
+  // These hold even of a register that's being mended, where a mast may have a clash already.
+  claim if succeeds {
     marks_are_true(db, id, result.moving?.radio.id, result.choices)
   }
 
@@ -111,7 +113,7 @@ export query of_mast(user: User, db: State, id: Text, channel_id: Text, moving_i
     (result.trial is not none) == (db.channels.row(channel_id)?.is_permitted == true)
   }
 
-  claim if succeeds and is_valid(db) and result.trial is some(trial) {
+  claim if succeeds and result.trial is some(trial) {
     trial.channel.id == channel_id
       and is_on_offer(db, trial.channel)
       and names_every_clash(
@@ -138,9 +140,9 @@ export query of_mast(user: User, db: State, id: Text, channel_id: Text, moving_i
   others = neighbors.on(db, id, moving?.radio.id)
   choices = choices_for(channels.plan(db), others)
   prove offers_the_plan(db, choices)
-  prove if is_valid(db) { are_marked_against(choices, others.staying) }
+  prove are_marked_against(choices, others.staying)
   proof survey_spec.neighbors_decide(db, id, moving?.radio.id, others, choices)
-  prove if is_valid(db) { marks_are_true(db, id, moving?.radio.id, choices) }
+  prove marks_are_true(db, id, moving?.radio.id, choices)
 
   warnings = warnings_on(db, id)
   prove warnings.are_those_of(listed.map(it => it.mounted.tuning), none)
