@@ -33,13 +33,14 @@ The brief left these open, and the owner has confirmed each answer.
 
 ### Clashes
 - No mast is ever left with a clash, whether by two additions at once, by a move to another channel, or by an edit to a channel that's in use.
-- No two transmitters on a mast overlap.
+- No two transmitters on a mast overlap, except in an old register that's still being mended.
+- While a mast has a clash, its card and screen say so, and the screen names the radios.
 - A strict mast never has a three-way hit, even when changes, or the switch to strict, are made at once. So that switch is refused while the mast has one, and none of the edit is saved.
 - On a standard mast, a three-way hit stops nothing, and a mast can always be made standard.
 - Clashes are tested in whole kilohertz, across each channel's full width.
 - The order that radios were added in makes no difference.
 - A channel that's suggested or marked clean never creates a clash of any kind.
-- Nor is it refused for lack of room, unless the register has changed since.
+- It's accepted, unless the register has changed since, even in a register that's being mended. The installer still needs a free, readable name and changes left that day.
 - On any mast, a channel that's offered as clean with no warning never brings a new three-way hit.
 - There are never more than five suggestions, and no channel is among them twice.
 - An installer with no radio on another mast is suggested just the nearest clean channels.
@@ -75,5 +76,9 @@ The brief left these open, and the owner has confirmed each answer.
 - Who sees a note's entry goes by their role today, so an engineer who becomes an installer no longer sees the ones that they made.
 - A series adds up to 200 channels, and adds none if any is refused.
 - Editing a channel's frequencies or width changes them for every radio on it.
-- A register that was saved with overlapping transmitters on a mast is refused at the start, and left as it is. The log names the rule, "no mast has a clash", and the id of a radio on that mast. To mend it, put the log's `skip-invariants:` line in DATA/state.through, start the server and remove one of the two radios.
+- A register that was saved with overlapping transmitters is refused at the first start, and left as it is. The log names the rule, "no mast has a clash", and a radio on just one of the masts that have one. To mend it:
+  1. Put the log's `skip-invariants:` line in DATA/state.through, start the server, and delete that file.
+  2. Sign in as an engineer. Under Masts, open each mast whose card counts a clash, and move or remove a radio in each clash that its screen names.
+  3. Go on until no card counts a clash. A restart doesn't check again, so go by the cards.
+- A mast that has a clash lists it at the top of its screen, and draws it on the frequency line. No channel is clean there, but for a move that leaves it with no clash at all. A trial says how many clashes it "would leave", which includes those.
 - The sample can only be loaded while there are no masts or channels, and its radios belong to whoever loads it.

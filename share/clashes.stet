@@ -224,6 +224,10 @@ pub proof fn removing_a_radio_is_safe(radios: [Tuning], at: Int) {
   claim is_clean(radios[..at] + radios[at + 1..])
 }
 
+pub proof fn adding_a_radio_mends_nothing(radios: [Tuning], newcomer: Tuning) {
+  claim if is_clean(radios + [newcomer]) { is_clean(radios) }
+}
+
 // The distance that a clash asks for is just what decides it. So it's more than the two have now,
 // it's enough to clear the clash, and a kilohertz less isn't. `retuned` is the same radios on any
 // other frequencies.

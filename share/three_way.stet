@@ -321,6 +321,10 @@ pub proof fn hit_is_new_or_old(radios: [Tuning], newcomer: Tuning) {
     == (has_hit(radios, none) or has_hit(radios + [newcomer], radios.size))
 }
 
+pub proof fn own_hit_is_a_hit(radios: [Tuning], at: Int) {
+  claim if has_hit(radios, at) { has_hit(radios, none) }
+}
+
 pub proof fn count_decides(radios: [Tuning], involving: Int?) {
   claim every hits: Hits {
     if hits.are_those_of(radios, involving) {

@@ -64,6 +64,8 @@ test "a mast that the log didn't name shows its clash, and offers nothing until 
       and tab.texts(css(".mast-clashes .clashes p")) == [overlap]
     expect marked(tab, "clean") == []
     tab.click("Try VHF 1, would clash")
+    expect tab.is_visible("VHF 1 would leave 1 clash")
+    expect tab.is_visible("No other channel is clean here while the mast has a clash.")
     expect tab.count(css(".suggestions button")) == 0 and not tab.is_visible("Add radio on VHF 1")
     expect site.ann.send(site.adding("Taxi", "VHF 1")) fails e and e.code == "clash"
 
@@ -75,5 +77,26 @@ test "a mast that the log didn't name shows its clash, and offers nothing until 
     tab.type("Radio name", "Taxi")
     tab.click("Add radio on VHF 1")
     expect site.saved().has("Taxi on VHF 1")
+  })
+}
+
+test "every mast's clash is on its card, and a move can mend one" {
+  set_time_limit(2m)
+  play_old_register(site => {
+    expect cards(site).map(it => it[0]) == ["1 clash", "1 clash", "32 of 32 channels clean"]
+    tab = site.engineer.open_tab("/masts/{site.id}")
+    expect tab.count(css(".clash-lines")) == 1
+
+    // Moving this one would leave the overlap as it is.
+    tab.click("Change Dock cranes")
+    tab.click("Move to another channel")
+    expect marked(tab, "clean") == []
+
+    tab.click("Change Pier office")
+    tab.click("Move to another channel")
+    tab.click("Try VHF 1, clean")
+    tab.click("Move to VHF 1")
+    expect tab.count(css(".mast-clashes")) == 0 and tab.count(css(".clash-lines")) == 0
+    expect cards(site).map(it => it.size) == [2, 1, 1]
   })
 }

@@ -1,18 +1,25 @@
 // The radios that a channel is tried against. Every mark, count and suggestion gets them from here.
+import ../share/clashes
 import ../share/signals { Tuning }
 import ../share/three_way
 import ./access
 import ./state { State, max_radios_on_mast }
-import ./validity { has_hit, is_allowed, is_strict, is_valid, lists_all, tunings_on }
+import ./validity { has_hit, is_allowed, is_strict, lists_all, tunings_on }
 
 // A radio that's moving isn't among those `staying`, but its channel is still in use. It keeps its
 // place too, so a mast is only ever full for a new radio.
-pub data Neighbors { ids_in_use: List<Text>, staying: List<Tuning>, is_full: Bool, is_strict: Bool }
+pub data Neighbors {
+  ids_in_use: List<Text>,
+  staying: List<Tuning>,
+  has_clash: Bool,  // Whether those clash among themselves, as they may in an old register.
+  is_full: Bool,
+  is_strict: Bool,
+}
 
 // `moving_id` is none for a new radio.
 pub fn on(db: State, mast_id: Str, moving_id: Text?) -> Neighbors {
   claim result.are_those_on(db, mast_id, moving_id)
-  claim if is_valid(db) { three_way.is_allowed(result.staying, result.is_strict) }
+  claim result.has_clash != three_way.is_allowed(result.staying, result.is_strict)
 
   var radios = access.radios_on(db, mast_id)
   ids_in_use = radios.map(((_, radio)) => radio.channel_id)
@@ -23,8 +30,6 @@ pub fn on(db: State, mast_id: Str, moving_id: Text?) -> Neighbors {
   spec others = if moving_id is some(id) { mast.without(id) } else { mast }
   spec ids = radios.map(((id, _)) => id)
   prove lists_all(others, ids, staying)
-  proof validity.list_decides(others, ids, staying)
-  proof validity.part_is_clean(others, mast)
   prove every radio_id: Text {
     every tuning: Tuning {
       if is_on_trial(db, moving_id, radio_id) { stand_in(staying, db, mast_id, radio_id, tuning) }
@@ -38,7 +43,11 @@ pub fn on(db: State, mast_id: Str, moving_id: Text?) -> Neighbors {
   }
 
   is_full = moving_id is none and db.radios.count_by(it => it.mast, mast_id) >= max_radios_on_mast
-  Neighbors { ids_in_use, staying, is_full, is_strict: db.is_strict(mast_id) }
+  strictly = db.is_strict(mast_id)
+  proof clashes.clean_means_no_clash(staying)
+  has_clash =
+    not clashes.find(staying).is_empty() or (strictly and three_way.find(staying).count > 0)
+  Neighbors { ids_in_use, staying, has_clash, is_full, is_strict: strictly }
 }
 
 pub spec fn Neighbors.are_those_on(self, db: State, mast_id: Str, moving_id: Text?) -> Bool {

@@ -26,7 +26,17 @@ pub fn card_matches_screen(user: User, db: State, at: Int, tried_id: Text) -> Bo
     and card.channel_count == screen.choices.size
     and card.radio_count == screen.radios.size
     and card.is_full == screen.is_full
+    and card.clash_count == screen.clash_count
     and card.warning_count == screen.warnings.count
+}
+
+// A mast's card counts a clash just when the mast has one. So when no card does, it's all mended.
+pub fn cards_show_every_clash(user: User, db: State) -> List<survey.Summary> {
+  claim succeeds and every card in result {
+    (card.clash_count == 0) == validity.is_clean(db, card.mast.id)
+  }
+
+  survey.of_all_masts(user, db)
 }
 
 // An installer with no radio on another mast gets the nearest channels, and none is called usual.

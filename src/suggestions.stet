@@ -21,8 +21,9 @@ pub fn suggest(
   elsewhere: [Use],
 ) -> List<Suggestion> {
   // A suggested channel is permitted, and never creates a clash, even if it's a usual one.
+  claim every chosen in result { plan.has(chosen.channel) }
   claim if is_clean(radios) {
-    every chosen in result { plan.has(chosen.channel) and is_good(radios, chosen.channel) }
+    every chosen in result { is_good(radios, chosen.channel) }
   }
 
   // A clean channel is only left out for five others that may come before it.

@@ -11,6 +11,7 @@ import ./channels { Channel, is_on_offer }
 import ./masts { Mast }
 import ./neighbors { Neighbors, lacks_room }
 import ./radios { ListedRadio }
+import ./standing
 import ./state { State }
 import ./suggestions { Suggestion, suggest }
 import ./survey_spec {
@@ -40,7 +41,10 @@ pub data Trial {
 pub data Survey {
   mast: Mast,
   radios: List<ListedRadio>,
-  warnings: Hits,  // Those that the mast already has, which refer to `radios`.
+  // These three are what the mast already has, and refer to `radios`.
+  clashes: List<Clash>,
+  clash_count: Int,
+  warnings: Hits,
   moving: ListedRadio?,
   is_full: Bool,  // This is false during a move, which needs no more room.
   choices: List<Choice>,
@@ -54,6 +58,7 @@ pub data Summary {
   mast: Mast,
   radio_count: Int,
   my_radio_count: Int,
+  clash_count: Int,
   warning_count: Int,
   is_full: Bool,
   clean_count: Int,
@@ -70,11 +75,13 @@ export query of_all_masts(user: User, db: State) -> List<Summary> {
     mounted = access.radios_on(db, id).map(((_, radio)) => radio)
     others = neighbors.on(db, id, none)
     choices = choices_for(plan, others)
+    found = standing.on(db, id)
     Summary {
       mast: masts.shown(id, saved),
       radio_count: mounted.size,
       my_radio_count: mounted.count(radio => radio.installer_id == user.id),
-      warning_count: warnings_on(db, id).count,
+      clash_count: found.clash_count,
+      warning_count: found.warnings.count,
       is_full: others.is_full,
       clean_count: choices.count(choice => choice.status is :clean),
       channel_count: choices.size,
@@ -96,7 +103,11 @@ export query of_mast(user: User, db: State, id: Text, channel_id: Text, moving_i
 
   claim if succeeds { result.mast.details.is_strict == is_strict(db, id) }
   claim if succeeds {
-    result.warnings.are_those_of(result.radios.map(it => it.mounted.tuning), none)
+    standing.Standing {
+      clashes: result.clashes,
+      clash_count: result.clash_count,
+      warnings: result.warnings,
+    }.is_that_of(result.radios.map(it => it.mounted.tuning), is_strict(db, id))
   }
 
   claim if succeeds { offers_the_plan(db, result.choices) }
@@ -144,12 +155,15 @@ export query of_mast(user: User, db: State, id: Text, channel_id: Text, moving_i
   proof survey_spec.neighbors_decide(db, id, moving?.radio.id, others, choices)
   prove marks_are_true(db, id, moving?.radio.id, choices)
 
-  warnings = warnings_on(db, id)
-  prove warnings.are_those_of(listed.map(it => it.mounted.tuning), none)
+  found = standing.on(db, id)
+  prove listed.map(it => it.mounted.tuning) == db.tunings_of(id)
+  prove found.is_that_of(listed.map(it => it.mounted.tuning), is_strict(db, id))
   survey = Survey {
     mast,
     radios: listed,
-    warnings,
+    clashes: found.clashes,
+    clash_count: found.clash_count,
+    warnings: found.warnings,
     moving,
     is_full: others.is_full,
     choices,
@@ -173,8 +187,6 @@ export query of_mast(user: User, db: State, id: Text, channel_id: Text, moving_i
   proof survey_spec.lineup_decides(db, user, id, reply)
   reply
 }
-
-fn warnings_on(db: State, mast_id: Str) -> Hits { three_way.find(db.tunings_of(mast_id)) }
 
 // `staying` has the tunings of all the radios but the one on trial.
 fn with_trial(
@@ -203,7 +215,7 @@ fn with_trial(
       survey.mast.details.is_strict,
       made,
     )
-  claim if clashes.is_clean(staying) and are_marked_against(survey.choices, staying) {
+  claim if are_marked_against(survey.choices, staying) {
     result.trial is some(made) and suggests_usual_then_nearest(survey.choices, elsewhere, made)
   }
 
@@ -226,7 +238,9 @@ fn findings(channel: Channel, position: Int, tunings: [Tuning], strictly: Bool) 
   claim result.channel == channel and result.position == position and result.suggestions.is_empty()
   claim survey_spec.finds_just_what_there_is(tunings, strictly, result)
 
-  (found, hits) = (clashes.find(tunings), three_way.find(tunings, involving: position))
+  // Any hit at all would have a strict mast refuse the radio.
+  involving: Int? = if strictly { none } else { position }
+  (found, hits) = (clashes.find(tunings), three_way.find(tunings, involving))
   (clashing, warnings) = if strictly {
     (hits, Hits {})
   } else {
@@ -256,7 +270,7 @@ fn suggestions_for(
   elsewhere: [Use],
 ) -> List<Suggestion> {
   proved require channels.are_distinct(choices.map(it => it.channel))
-  claim if clashes.is_clean(staying) and are_marked_against(choices, staying) {
+  claim if are_marked_against(choices, staying) {
     suggests_usual_then_nearest(choices, elsewhere, Trial { ..trial, suggestions: result })
   }
 
@@ -265,6 +279,12 @@ fn suggestions_for(
     .filter(it => it.status is :clean and (has_clash or (has_warning and not it.has_warning)))
     .map(it => it.channel)
   prove channels.are_distinct(better)
+  prove every choice in choices {
+    if clashes.is_clean(staying + [choice.channel.details.tuning]) { clashes.is_clean(staying) }
+  } by {
+    clashes.adding_a_radio_mends_nothing(staying, choice.channel.details.tuning)
+  }
+
   suggest(staying, better, trial.channel.details.tuning.transmit, elsewhere)
 }
 
@@ -276,23 +296,31 @@ spec fn are_marked_against(choices: [Choice], staying: [Tuning]) -> Bool {
 }
 
 fn choices_for(plan: [Channel], others: Neighbors) -> List<Choice> {
-  // A channel is marked clean just when there's room, and it's unused and would create no clash.
-  claim if three_way.is_allowed(others.staying, others.is_strict) {
-    every choice in result {
-      (choice.status is :clean)
-        == (not others.is_full
-          and not others.ids_in_use.has(choice.channel.id)
-          and three_way.is_allowed(
-            others.staying + [choice.channel.details.tuning],
-            others.is_strict,
-          ))
+  proved require others.has_clash != three_way.is_allowed(others.staying, others.is_strict)
+
+  // A channel is marked clean just when there's room, and it's unused and would leave no clash.
+  claim every choice in result {
+    (choice.status is :clean)
+      == (not others.is_full
+        and not others.ids_in_use.has(choice.channel.id)
+        and three_way.is_allowed(
+          others.staying + [choice.channel.details.tuning],
+          others.is_strict,
+        ))
+  }
+
+  claim every choice in result {
+    plan.has(choice.channel) and choice.channel.details.is_permitted
+  }
+
+  claim every channel in plan {
+    if channel.details.is_permitted {
+      any choice in result { choice.channel == channel }
     }
   }
 
   claim if channels.are_distinct(plan) { channels.are_distinct(result.map(it => it.channel)) }
-  claim if three_way.is_allowed(others.staying, others.is_strict) {
-    every choice in result { is_marked_right(choice, others) }
-  }
+  claim every choice in result { is_marked_right(choice, others) }
 
   mixes = Mixes.of(others.staying)
   plan
@@ -302,14 +330,16 @@ fn choices_for(plan: [Channel], others: Neighbors) -> List<Choice> {
 
 fn choice_of(channel: Channel, others: Neighbors, mixes: Mixes) -> Choice {
   proved require mixes.are_among(others.staying)
-  claim result.channel == channel
-  claim if three_way.is_allowed(others.staying, others.is_strict) {
-    is_marked_right(result, others)
-  }
+  proved require others.has_clash != three_way.is_allowed(others.staying, others.is_strict)
+  claim result.channel == channel and is_marked_right(result, others)
 
   tuning = channel.details.tuning
   if others.ids_in_use.has(channel.id) { return Choice { channel, status: :in_use } }
   proof three_way.hit_is_new_or_old(others.staying, tuning)
+  proof clashes.adding_a_radio_mends_nothing(others.staying, tuning)
+
+  // The checks below only look at what the radio itself would take part in.
+  if others.has_clash { return Choice { channel, status: :clash } }
   has_hit = mixes.would_involve(tuning)
   if (has_hit and others.is_strict) or not clashes.fits(others.staying, tuning) {
     return Choice { channel, status: :clash }

@@ -37,3 +37,31 @@ test "a radio that's moving is left out of the check, and isn't offered its own 
     expect site.bo.send(asking).moving is none
   })
 }
+
+// No release saves this, but the store can be told to start on any rows at all.
+test "a hit that a strict mast already has is a clash, whatever is tried there" {
+  var db = State {}
+  db.masts.insert("hill", state.Mast { name: "Hill", is_strict: true })
+  for (name, tuning) in hill.trio_plan {
+    db.channels.insert(name, state.Channel { name, tuning, is_permitted: true })
+    db.radios.insert(name, state.Radio {
+      name,
+      mast_id: "hill",
+      channel_id: name,
+      installer_id: "ann",
+    })
+  }
+
+  hit: Clash = :three_way(1, 2, 0, 0)
+  expect standing.on(db, "hill")
+    == standing.Standing { clashes: [hit], clash_count: 1, warnings: Hits {} }
+
+  far = Channel {
+    id: "V",
+    details: channels.Details { name: "V", tuning: signals.tuned(165_000, 170_000) },
+  }
+
+  expect choices_for([far], neighbors.on(db, "hill", none))[0].status == :clash
+  expect choices_for([far], neighbors.on(db, "hill", "P"))[0].status == :clean
+  expect findings(far, 3, db.tunings_of("hill") + [far.details.tuning], true).clashes == [hit]
+}

@@ -13,7 +13,7 @@ import ./state { State }
 import ./suggestions { Suggestion }
 import ./survey { Choice, Status, Survey, Trial }
 import ./usual { Use }
-import ./validity { is_strict, is_valid, lists_all, tunings_on }
+import ./validity { is_strict, lists_all, tunings_on }
 
 // It's a move just when that radio is on this mast, and is the user's to change.
 pub spec fn movable_id(db: State, user: User, mast_id: Str, radio_id: Text) -> Text? {
@@ -182,12 +182,12 @@ pub spec fn has_hits_from(at: Int, tunings: [Tuning], strictly: Bool, trial: Tri
   hits = Hits { count: trial.clash_count - at, named: trial.clashes[at..] }
   clashes.has_no_repeats(others)
     and every clash: Clash { others.has(clash) == clashes.has_clash(tunings, clash) }
-    and has_the_hits_if(strictly, hits, tunings, trial.position)
+    and has_the_hits_if(strictly, hits, tunings, none)
     and has_the_hits_if(not strictly and others.is_empty(), trial.warnings, tunings, trial.position)
 }
 
-spec fn has_the_hits_if(are_wanted: Bool, hits: Hits, tunings: [Tuning], position: Int) -> Bool {
-  if are_wanted { hits.are_those_of(tunings, position) } else { hits == Hits {} }
+spec fn has_the_hits_if(are_wanted: Bool, hits: Hits, tunings: [Tuning], involving: Int?) -> Bool {
+  if are_wanted { hits.are_those_of(tunings, involving) } else { hits == Hits {} }
 }
 
 // ## What follows
@@ -232,9 +232,7 @@ pub proof fn lineup_decides(db: State, user: User, mast_id: Str, reply: Survey) 
       is_strict(db, mast_id),
       trial,
     )
-  claim if is_valid(db) {
-    reply.trial is some(trial) and verdict_is_true(db, mast_id, reply.moving?.radio.id, trial)
-  }
+  claim reply.trial is some(trial) and verdict_is_true(db, mast_id, reply.moving?.radio.id, trial)
 
   trial = reply.trial else return
   (mast, tuning) = (tunings_on(db, mast_id), trial.channel.details.tuning)
@@ -243,7 +241,7 @@ pub proof fn lineup_decides(db: State, user: User, mast_id: Str, reply: Survey) 
   findings_decide(tunings, is_strict(db, mast_id), trial)
   prove every id: Text {
     if is_on_trial(db, reply.moving?.radio.id, id) {
-      clashes.is_clean(tunings) == validity.has_no_clash(mast.with_entry(id, tuning))
+      three_way.is_allowed(tunings, is_strict(db, mast_id)) == would_fit(db, mast_id, id, tuning)
         and three_way.has_hit(tunings, trial.position) == would_take_part(db, mast_id, id, tuning)
     }
   } by {
@@ -253,27 +251,17 @@ pub proof fn lineup_decides(db: State, user: User, mast_id: Str, reply: Survey) 
       validity.list_has_the_hits(mast.with_entry(id, tuning), all_ids, tunings, trial.position)
     }
   }
-
-  // On a strict mast there was no hit before, so any that there is now involves this radio.
-  prove every id: Text {
-    if is_valid(db) {
-      would_fit(db, mast_id, id, tuning)
-        == (validity.has_no_clash(mast.with_entry(id, tuning))
-          and not (is_strict(db, mast_id) and would_take_part(db, mast_id, id, tuning)))
-    }
-  } by {
-    validity.hit_is_new_or_old(mast, id, tuning)
-  }
 }
 
 proof fn findings_decide(tunings: [Tuning], strictly: Bool, trial: Trial) {
   require tunings.size <= Size.max_items() and finds_just_what_there_is(tunings, strictly, trial)
-  claim trial.clashes.is_empty()
-    == (clashes.is_clean(tunings) and not (strictly and three_way.has_hit(tunings, trial.position)))
+  claim trial.clashes.is_empty() == three_way.is_allowed(tunings, strictly)
   claim (trial.warnings.count > 0)
     == (trial.clashes.is_empty() and three_way.has_hit(tunings, trial.position))
 
   clashes.clean_means_no_clash(tunings)
   three_way.count_decides(tunings, trial.position)
+  three_way.count_decides(tunings, none)
+  three_way.own_hit_is_a_hit(tunings, trial.position)
   prove every at in 1..=trial.clashes.size { trial.clashes[..at].has(trial.clashes[0]) }
 }

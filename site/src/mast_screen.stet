@@ -32,6 +32,23 @@ view MastScreen(
 
   <title>{@site.mast.details.name}</title>
   <MastHeader mast={@site.mast} may_change={@is_engineer}/>
+  if @site.clash_count > 0 {
+    <section class="card stack mast-clashes">
+      <hgroup>
+        <h2 class="is-clash">"{@site.clash_count.with_noun("clash", "clashes")} on this mast"</h2>
+        <p>
+          "Nothing can be added here until that's mended. Move or remove a radio in each clash."
+        </p>
+      </hgroup>
+      <ClashList
+        radios={@site.radios.map(it => it.mounted)}
+        found={@site.clashes}
+        count={@site.clash_count}
+        tried={none}
+        on.show={show(value)}
+      />
+    </section>
+  }
   <SpectrumCard site={@site} chosen={edit @span}/>
   <div class="bench" id="try">
     <ChannelPicker site={@site} on.pick={try_channel(value)} on.cancel={end_trial()}/>

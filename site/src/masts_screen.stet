@@ -56,6 +56,9 @@ view MastCard(summary: Summary) {
           <span class="badge primary">"{summary.my_radio_count} yours"</span>
         }
         if @details.is_strict { <span class="badge">"Strict"</span> }
+        if summary.clash_count > 0 {
+          <span class="badge clashing">{summary.clash_count.with_noun("clash", "clashes")}</span>
+        }
         if summary.warning_count > 0 {
           <span class="badge caution">
             {summary.warning_count.with_noun("warning", "warnings")}

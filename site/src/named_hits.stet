@@ -18,7 +18,7 @@ pub data NamedHit {
 pub fn on_screen(site: Survey) -> List<NamedHit> {
   saved = site.radios.map(it => it.mounted)
   standing = among(site.warnings.named, saved, is_warning: true, is_faded: site.trial is not none)
-  trial = site.trial else return standing
+  trial = site.trial else return among(site.clashes, saved) + standing
   among(trial.clashes, site.lineup)
     + among(trial.warnings.named, site.lineup, is_warning: true)
     + standing

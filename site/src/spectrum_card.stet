@@ -74,7 +74,7 @@ fn usual_span(site: Survey, tunings: [Tuning], bands: [Band]) -> Span? {
   found = if site.trial is some(trial) {
     trial.clashes + trial.warnings.named
   } else {
-    site.warnings.named
+    site.clashes + site.warnings.named
   }
 
   focus = match (found.first(), site.trial) {

@@ -21,7 +21,7 @@ pub view Verdict(site: Survey, trial: Trial, on.pick: Text, on.show: Span, on.do
     class.is-clash={@has_clash}
     class.has-warning={@has_warning}
   >
-    <Headline trial={trial} is_full={site.is_full}/>
+    <Headline trial={trial} is_full={site.is_full} needs_mending={site.clash_count > 0}/>
     if (@has_clash or @has_warning) and not site.is_full {
       <Suggestions site={site} trial={trial} on.pick={on.pick(value)}/>
     }
@@ -67,14 +67,16 @@ pub view Verdict(site: Survey, trial: Trial, on.pick: Text, on.show: Span, on.do
   </div>
 }
 
-view Headline(trial: Trial, is_full: Bool) {
+view Headline(trial: Trial, is_full: Bool, needs_mending: Bool) {
   live details = trial.channel.details
   live count = trial.clash_count
+  live verb = if needs_mending { "leave" } else { "cause" }
 
   <hgroup role="status">
     <h2>
       if @count > 0 {
-        <Icon name={icons.zap}/>"{@details.name} would cause {@count.with_noun("clash", "clashes")}"
+        <Icon name={icons.zap}/>
+        "{@details.name} would {@verb} {@count.with_noun("clash", "clashes")}"
       } else if is_full {
         <Icon name={icons.ban}/>"{@details.name} has no clash, but the mast is full"
       } else if trial.warnings.count > 0 {
@@ -93,6 +95,8 @@ view Suggestions(site: Survey, trial: Trial, on.pick: Text) {
 
   if trial.suggestions.is_empty() and @has_warning {
     <p class="muted">"No other channel is clean here with no warning."</p>
+  } else if trial.suggestions.is_empty() and site.clash_count > 0 {
+    <p class="alert warning">"No other channel is clean here while the mast has a clash."</p>
   } else if trial.suggestions.is_empty() {
     <p class="alert warning">
       "No other channel is clean here. Try another mast, or ask an engineer for more channels."

@@ -1,0 +1,55 @@
+#!/usr/bin/env python3
+"""Follows NOTES.md's steps for mending a register, since only a built server refuses one."""
+import os
+import re
+import shutil
+import subprocess
+from contextlib import contextmanager
+from pathlib import Path
+
+from full_register import call, wait_until_up
+
+DATA = Path("data")
+PROGRAM = {"args": [os.environ["PROGRAM"]], "env": os.environ | {"DATA": str(DATA.absolute())}}
+
+
+@contextmanager
+def server():
+    running = subprocess.Popen(**PROGRAM, stderr=subprocess.DEVNULL)
+    try:
+        wait_until_up()
+        call("account/sign_in", email="admin@example.com", password="a-password")
+        yield
+    finally:
+        running.terminate()
+        running.wait()
+
+
+def clashing_masts():
+    return [card["mast"] for card in call("survey/of_all_masts") if card["clash_count"]]
+
+
+def mend(mast):
+    """Removes the newer radio of the first clash that the mast's screen names, and returns its name."""
+    screen = call("survey/of_mast", id=mast["id"], channel_id="", moving_id="")
+    radio = screen["radios"][max(screen["clashes"][0]["overlap"])]["radio"]
+    call("radios/remove", seen=radio)
+    return radio["name"]
+
+
+# src/mending.tests says what's in this.
+shutil.copytree(Path(__file__).parent / "old_register", DATA)
+refusal = subprocess.run(**PROGRAM, capture_output=True, text=True, timeout=60)
+assert refusal.returncode == 2 and "no mast has a clash" in refusal.stderr, refusal
+
+(DATA / "state.through").write_text(re.search(r"skip-invariants: \w+", refusal.stderr)[0])
+with server():
+    assert [mast["details"]["name"] for mast in clashing_masts()] == ["Beacon Hill", "Harbor Light"]
+    assert mend(clashing_masts()[0]) == "Wide link"
+
+(DATA / "state.through").unlink()
+with server():
+    assert [mend(mast) for mast in clashing_masts()] == ["Pier office"]
+
+with server():
+    assert clashing_masts() == []
