@@ -3,8 +3,9 @@ import calls { Edit, Seen }
 import tasks
 import test_tabs { css }
 import server/scenarios { TestClient, kill, start }
+import server/two_worlds
 import ../share/signals { tuned }
-import ./hill { Hill, set_up_empty }
+import ./hill { Hill, set_up_empty, set_up_sample }
 import ./main { play }
 import ./history
 import ./masts
@@ -160,4 +161,57 @@ test "an engineer who becomes an installer can't see their edits to notes, and i
 
     expect site.saved() == ["City taxis on A", "Crane on A"]
   })
+}
+
+// At Old Quarry, Ann has Taxi and Bo has Ferry. Eve changes the note on each radio in `secret` in
+// one world, and only Taxi's in the other. Ann then reads every page.
+fn expect_same_for_ann(secret: [Str], page_sizes: [Int]) {
+  two_worlds.run(
+    play,
+    worlds => {
+      sample = set_up_sample()
+      site = Hill { ..sample, id: sample.quarry_id }
+      site.ann.send(site.adding("Taxi", "UHF 1"))
+      site.bo.send(site.adding("Ferry", "UHF 2"))
+      _ = worlds.secretly_either(
+        owner: site.bo,
+        outsiders: [site.ann],
+        () => change_notes(site, secret, skipped: ""),
+        () => change_notes(site, secret, skipped: "Ferry"),
+      )
+
+      expect replies(site, site.ann).map(it => it.entries.size) == page_sizes
+    },
+    except: ["POST /_calls/sample/load"],
+  )
+}
+
+// Saving a note unchanged takes just as long, which keeps the clock the same.
+fn change_notes(site: Hill, names: [Str], skipped: Str) -> scenarios.Reply {
+  for at, name in names {
+    edit_radio(site, site.engineer, name, it => {
+      if name != skipped { it.note = "Rack {at}" }
+    })
+  }
+
+  site.engineer.post_call(Server.history.of_mast(site.id, ""))
+}
+
+fn replies(site: Hill, person: TestClient) -> List<history.HistoryPage> {
+  var found: List<history.HistoryPage> = [person.send(Server.history.of_mast(site.id, ""))]
+  while found.last()?.next is some(cursor) {
+    found.push(person.send(Server.history.of_mast(site.id, cursor)))
+  }
+
+  found
+}
+
+test "the entry about an installer's own note doesn't count the changes to someone else's" {
+  set_time_limit(5m)
+  expect_same_for_ann(["Ferry", "Ferry", "Ferry", "Taxi"], [3])
+}
+
+test "nor does a page's cursor, when the two notes are changed by turns" {
+  set_time_limit(5m)
+  expect_same_for_ann(List.filled_by(24, at => if at % 2 == 0 { "Ferry" } else { "Taxi" }), [10, 4])
 }
