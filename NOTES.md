@@ -29,7 +29,7 @@ The brief left these open, and the owner has confirmed each answer.
 - Only engineers change the masts, including whether one is strict, and the channel plan. They can also change any radio, and invite installers. An admin is an engineer who also gives out roles.
 - A radio's private note belongs to its installer, and goes when the radio does. It's seen only by them and by engineers.
 - Whenever someone else changes an installer's note, the mast's history says who, with none of the note's words. Only that installer and engineers see the entry, also after the radio is removed.
-- Nothing that another installer can read shows what a note says, or that it was changed. For them the history reads, and divides into pages, as if it had never been touched.
+- Nothing that another installer can read shows what a note says, or that it was changed. For them the history reads, and divides into pages, as if it had never been touched. That includes its ids and cursors, and the entries that are already saved.
 
 ### Clashes
 - No mast is ever left with a clash, whether by two additions at once, by a move to another channel, or by an edit to a channel that's in use.

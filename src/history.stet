@@ -20,7 +20,8 @@ export query of_mast(user: User, db: State, id: Text, cursor: Text) -> HistoryPa
     every entry in result.entries {
       any key: (Text, Text) {
         db.history.row(key) is some(event)
-          and (entry.id, entry.deed) == (key.1, deed(event))
+          and (entry.at, entry.person, entry.deed)
+            == (event.at, account.name_of(db, event.user_id), deed(event))
           and if event.what is :note_changed(installer_id) { installer_id == user.id }
       }
     }
@@ -79,7 +80,8 @@ pub fn record_switch(edit db: State, edit tx: Tx, mast_id: Str, is_strict: Bool)
 }
 
 // This is the mast's newest id from the store, and then a count. So it sorts after every entry so
-// far, and before any id that the store gives out later.
+// far, and before any id that the store gives out later. The count takes in what's hidden, so
+// access.history never shows it.
 fn hidden_id(db: State, mast_id: Str) -> Text {
   claim db.history.row((mast_id, result)) is none
 

@@ -163,16 +163,23 @@ test "an engineer who becomes an installer can't see their edits to notes, and i
   })
 }
 
-// At Old Quarry, Ann has Taxi and Bo has Ferry. Eve changes the note on each radio in `secret` in
-// one world, and only Taxi's in the other. Ann then reads every page.
-fn expect_same_for_ann(secret: [Str], page_sizes: [Int]) {
+fn set_up_quarry() -> Hill {
+  sample = set_up_sample()
+  site = Hill { ..sample, id: sample.quarry_id }
+  site.ann.send(site.adding("Taxi", "UHF 1"))
+  site.bo.send(site.adding("Ferry", "UHF 2"))
+  site
+}
+
+const by_turns: List<Text> = List.filled_by(24, at => if at % 2 == 0 { "Ferry" } else { "Taxi" })
+
+// Eve changes the note on each radio in `secret` in one world, and only Taxi's in the other. Ann
+// then reads every page.
+fn expect_same_for_ann(secret: [Text], page_sizes: [Int]) {
   two_worlds.run(
     play,
     worlds => {
-      sample = set_up_sample()
-      site = Hill { ..sample, id: sample.quarry_id }
-      site.ann.send(site.adding("Taxi", "UHF 1"))
-      site.bo.send(site.adding("Ferry", "UHF 2"))
+      site = set_up_quarry()
       _ = worlds.secretly_either(
         owner: site.bo,
         outsiders: [site.ann],
@@ -181,13 +188,15 @@ fn expect_same_for_ann(secret: [Str], page_sizes: [Int]) {
       )
 
       expect replies(site, site.ann).map(it => it.entries.size) == page_sizes
+      ferry = site.radio("Ferry").radio
+      _ = site.ann.post_call(Server.survey.of_mast(site.id, ferry.channel_id, ferry.id))
     },
     except: ["POST /_calls/sample/load"],
   )
 }
 
 // Saving a note unchanged takes just as long, which keeps the clock the same.
-fn change_notes(site: Hill, names: [Str], skipped: Str) -> scenarios.Reply {
+fn change_notes(site: Hill, names: [Text], skipped: Str) -> scenarios.Reply {
   for at, name in names {
     edit_radio(site, site.engineer, name, it => {
       if name != skipped { it.note = "Rack {at}" }
@@ -213,5 +222,16 @@ test "the entry about an installer's own note doesn't count the changes to someo
 
 test "nor does a page's cursor, when the two notes are changed by turns" {
   set_time_limit(5m)
-  expect_same_for_ann(List.filled_by(24, at => if at % 2 == 0 { "Ferry" } else { "Taxi" }), [10, 4])
+  expect_same_for_ann(by_turns, [10, 4])
+}
+
+test "an engineer sees every one of those changes" {
+  set_time_limit(2m)
+  play(() => {
+    site = set_up_quarry()
+    _ = change_notes(site, by_turns, skipped: "")
+    expect pages(site, site.engineer).flat_map(it => it).reversed()
+      == ["ann added Taxi on UHF 1", "bo added Ferry on UHF 2"]
+        + by_turns.map(name => "eve changed the note on {name}")
+  })
 }
