@@ -1,0 +1,64 @@
+// Tables that have more rows than a page.
+import calls { Seen }
+import test_tabs { BrowserTab, css }
+import server/scenarios { wait }
+import ../share/signals { tuned }
+import ./hill { Hill, set_up_empty, set_up_sample }
+import ./main { play }
+import ./masts
+import ./state { Name }
+
+with scenarios, test_tabs
+
+// Each row's first cell, from the first page to the last.
+fn reachable(tab: BrowserTab) -> List<Text> {
+  if tab.is_visible("Page 1") { tab.click("Page 1") }
+  var found = tab.texts(css("tbody td:first-child"))
+  while tab.is_visible("Next page") and tab.is_enabled("Next page") {
+    tab.click("Next page")
+    found += tab.texts(css("tbody td:first-child"))
+  }
+
+  found
+}
+
+// Ann has this many radios on Hill, called R1 and so on, with no clash or warning.
+fn set_up_row(count: Int) -> Hill {
+  plan = List.filled_by(count, at => (Name("R{at + 1}"), tuned(400_000 + 25 * at, 900_000)))
+  site = set_up_empty(plan)
+  for (name, _) in plan { site.ann.send(site.adding(name, name)) }
+  site
+}
+
+test "an installer's fifteen radios can all be reached, at ten to a page" {
+  set_time_limit(2m)
+  play(() => {
+    sample = set_up_sample()
+    for number in 1..=15 {
+      id = sample.engineer.send(Server.masts.add(masts.Details { name: "Mast {number}" }))
+      site = Hill { ..sample, id }
+      site.ann.send(site.adding("Taxi {number}", "UHF 1"))
+      site.bo.send(site.adding("Bus {number}", "UHF 10"))
+    }
+
+    tab = sample.ann.open_tab("/radios")
+    tab.click("Everyone's")
+    tab.type("Rows per page", "10")
+    tab.click("Mine")
+    expect tab.is_visible("1–10 of 15")
+    expect reachable(tab) == List.filled_by(15, at => "Taxi {at + 1}")
+  })
+}
+
+test "so can a mast's, when someone removes the twenty-sixth" {
+  set_time_limit(2m)
+  play(() => {
+    site = set_up_row(26)
+    tab = site.bo.open_tab("/masts/{site.id}")
+    tab.type("Rows per page", "10")
+    site.ann.send(site.removing("R26"))
+    wait(5s)
+    expect tab.is_visible("1–10 of 25")
+    expect reachable(tab) == List.filled_by(25, at => "{at + 1} R{at + 1}")
+  })
+}
