@@ -3,6 +3,7 @@ import calls { Seen }
 import test_tabs { BrowserTab, css }
 import server/scenarios { wait }
 import ../share/signals { tuned }
+import ./channels
 import ./hill { Hill, set_up_empty, set_up_sample }
 import ./main { play }
 import ./masts
@@ -60,5 +61,36 @@ test "so can a mast's, when someone removes the twenty-sixth" {
     wait(5s)
     expect tab.is_visible("1–10 of 25")
     expect reachable(tab) == List.filled_by(25, at => "{at + 1} R{at + 1}")
+  })
+}
+
+// It has `total` rows, all of which can be reached, and it gives that count if any is out of sight.
+fn expect_whole(tab: BrowserTab, total: Int) {
+  expect Set.of(reachable(tab)).size == total
+  shown = tab.count(css("tbody tr"))
+  expect shown == total or tab.is_visible("{total - shown + 1}–{total} of {total}")
+}
+
+test "every table leads to all of its rows, however many are left and whichever page it's on" {
+  set_time_limit(5m)
+  page_size = each("10", "25", "50")
+  play(() => {
+    site = set_up_row(27)
+    tabs = [
+      site.ann.open_tab("/radios"),
+      site.bo.open_tab("/radios?everyone=true"),
+      site.engineer.open_tab("/masts/{site.id}"),
+      site.bo.open_tab("/channels"),
+    ]
+    for tab in tabs { tab.type("Rows per page", page_size) }
+
+    // Each check leaves its table on the last page.
+    for left in reverse 9..27 {
+      name = "R{left + 1}"
+      site.ann.send(site.removing(name))
+      site.engineer.send(Server.channels.remove(Seen.of(site.channel(name))))
+      wait(5s)
+      for tab in tabs { expect_whole(tab, left) }
+    }
   })
 }
