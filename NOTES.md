@@ -52,6 +52,7 @@ The brief left these open, and the owner has confirmed each answer.
 - A radio keeps its installer and its mast.
 - A mast's history is never rewritten. It goes only when the mast does.
 - An installer adds, moves, renames or removes radios at most 2,000 times in a day, which begins at midnight UTC. Engineers have no limit.
+- Every radio can be reached in its table. A table that shows only some of its rows says so, and leads to the rest.
 - Every new name shows as something, and has no control character or mark that changes the direction of text.
 
 ## Other rules that you'd notice

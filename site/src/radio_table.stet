@@ -74,7 +74,8 @@ pub view RadioTable(all: List<ListedRadio>, empty: Str, is_one_mast: Bool = fals
       }
     }
   </data_table.Table>
-  if all.size > (data_table.Query {}).page_size { <data_table.Footer table={@table}/> }
+  // A short list needs no footer, as long as all of it is showing.
+  if @table.page.size < all.size or all.size > (data_table.Query {}).page_size { <data_table.Footer table={@table}/> }
   if @by_id.get(@editing_id) is some(listed) {
     <EditRadioDialog listed={listed} on.close={@editing_id = ""}/>
   }
