@@ -33,9 +33,9 @@ function connect(browser) {
   })
 }
 
-async function openTab(browser) {
+async function openTab(browser, log) {
   const send = connect(browser)
-  const { targetId } = await send("Target.createTarget", { url: `${ORIGIN}/healthz` })
+  const { targetId } = await send("Target.createTarget", { url: "about:blank" })
   const { sessionId } = await send("Target.attachToTarget", { targetId, flatten: true })
 
   // `code` runs in the page, so it can only use its arguments.
@@ -47,6 +47,17 @@ async function openTab(browser) {
     return result.value
   }
 
+  // Calls an export, and throws its message if it's refused.
+  async function call(name, values = {}) {
+    const [isAccepted, result] = await run(async (name, values) => {
+      const headers = { "content-type": "application/json" }
+      const reply = await fetch(`/_calls/${name}`, { method: "POST", headers, body: JSON.stringify(values) })
+      return [reply.ok, JSON.parse(await reply.text() || "null")]
+    }, name, values)
+    if (!isAccepted) throw new Error(result.message)
+    return result
+  }
+
   const onFirst = (code, selector, text) => until(`${selector} ${text}`, () => run(
     `(selector, text) => {
       const found = [...document.querySelectorAll(selector)]
@@ -54,26 +65,41 @@ async function openTab(browser) {
       return found && ((${code})(found) ?? true)
     }`, selector, text))
 
+  // Sends these mouse events to an element's middle, once it has stopped moving.
+  async function point(selector, text, types) {
+    const { x, y } = await onFirst(async it => {
+      it.scrollIntoView({ block: "center", behavior: "instant" })
+      const before = it.getBoundingClientRect()
+      await new Promise(resolve => setTimeout(resolve, 300))
+      const { x, y, width, height } = it.getBoundingClientRect()
+      return x === before.x && y === before.y && width > 0 && { x: x + width / 2, y: y + height / 2 }
+    }, selector, text)
+    for (const type of types) {
+      const button = type === "mouseMoved" ? "none" : "left"
+      await send("Input.dispatchMouseEvent", { type, x, y, button, clickCount: 1 }, sessionId)
+    }
+  }
+
   return {
     run,
-    visit: path => send("Page.navigate", { url: ORIGIN + path }, sessionId),
     waitFor: (selector, text = "") => onFirst(() => {}, selector, text),
-    click: (selector, text = "") => onFirst(it => it.click(), selector, text),
+    hover: selector => point(selector, "", ["mouseMoved"]),
+    click: (selector, text = "") => point(selector, text, ["mouseMoved", "mousePressed", "mouseReleased"]),
 
-    // Returns the export's result, or its refusal.
-    call: (name, values = {}) => run(async (name, values) => {
-      const headers = { "content-type": "application/json" }
-      const reply = await fetch(`/_calls/${name}`, { method: "POST", headers, body: JSON.stringify(values) })
-      return JSON.parse(await reply.text() || "null")
-    }, name, values),
+    call,
 
-    async hover(selector) {
-      const box = await onFirst(it => {
-        it.scrollIntoView({ block: "center", behavior: "instant" })
-        return it.getBoundingClientRect().toJSON()
-      }, selector, "")
-      const [x, y] = [box.x + box.width / 2, box.y + box.height / 2]
-      await send("Input.dispatchMouseEvent", { type: "mouseMoved", x, y }, sessionId)
+    async visit(path) {
+      await send("Page.navigate", { url: ORIGIN + path }, sessionId)
+      await until(path, () => run(path => location.href.endsWith(path) && document.readyState === "complete", path))
+    },
+
+    // Invites an engineer, and signs in as them.
+    async becomeEngineer(name) {
+      const account = { email: "engineer@example.com", password: ADMIN.password }
+      await call("people/invite", { name, email: account.email, role: "engineer" })
+      const code = await until("the invitation", async () => log().match(/\/reset#([\w.-]+)/)[1])
+      await call("reset/set_password", { code, password: account.password })
+      await call("account/sign_in", account)
     },
   }
 }
@@ -84,16 +110,18 @@ export async function inChromium(check) {
     .find(name => name && spawnSync(name, ["--version"]).status === 0)
   if (!chromium) return writeFileSync(SKIP_FILE, "Chromium isn't installed.")
 
-  const env = { ...process.env, DATA: "data", ADMIN_EMAIL: ADMIN.email, ADMIN_PASSWORD: ADMIN.password }
+  const env = { ...process.env, DATA: "data", SMTP: "log", ADMIN_EMAIL: ADMIN.email, ADMIN_PASSWORD: ADMIN.password }
   const flags = ["--headless", "--remote-debugging-pipe", "--user-data-dir=profile", "--no-proxy-server",
     "--disable-background-networking", "--window-size=1600,1200"]
   if (process.getuid() === 0) flags.push("--no-sandbox")  // Chromium won't start as root otherwise.
-  const server = spawn(PROGRAM, { env, stdio: "ignore" })
+  const server = spawn(PROGRAM, { env })
+  let log = ""
+  for (const output of [server.stdout, server.stderr]) output.on("data", text => log += text)
   const browser = spawn(chromium, flags, { stdio: ["ignore", "ignore", "ignore", "pipe", "pipe"] })
   const ends = [server, browser].map(it => once(it, "exit"))
   try {
     await until("the server", async () => (await fetch(`${ORIGIN}/healthz`)).ok)
-    const tab = await openTab(browser)
+    const tab = await openTab(browser, () => log)
     await tab.visit("/")
     await tab.waitFor("form")
     await tab.call("account/sign_in", ADMIN)
