@@ -71,6 +71,7 @@ The brief left these open, and the owner has confirmed each answer.
 - Frequencies are from 1 to 100,000 MHz, and widths from 1 to 20,000 kHz. A mast holds up to 60 radios and the plan up to 1,000 channels.
 - A full mast's card says "Full", and its gauge is empty. For a new radio, its screen says that it's full, marks and suggests nothing as clean, and shows no form. A channel can still be tried, and one with no clash is marked "no clash, but the mast is full". Its trial names its warnings. A move needs no room, so it has its usual marks and suggestions.
 - Someone who loses a mast's last place to another is told why, and what they typed is back in the form if there's room again.
+- Every sum and sentence, in a tooltip too, has its parts from left to right, whatever script the names are in. Each name in it reads in its own direction, which is that of its first letter.
 - A register that has an unreadable name still opens, and such a radio can be moved or removed. The name has to be retyped before its form can be saved.
 - Changing the note on your own radio makes no entry in the history, and nor does saving a note unchanged. No edit to a note counts toward the day's changes.
 - Someone else's edit to both name and note makes the renaming's entry, which everyone sees, and then the note's, which has the new name.

@@ -17,7 +17,7 @@ pub data Stray { doubled: Int, other: Int, band: Band }
 // As in "2 × Harbor − Taxi".
 pub fn Stray.sum(self, radios: [Mounted]) -> Text {
   (a, b) = (radios[@doubled], radios[@other])
-  signals.stray_sum(a.tuning, b.tuning, a.name, b.name)
+  signals.stray_sum(a.tuning, b.tuning, a.label(), b.label())
 }
 
 pub fn strays(radios: [Tuning]) -> List<Stray> {

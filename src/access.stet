@@ -4,6 +4,7 @@ import calls
 import server/backend { User }
 import server/private_rows
 import server/store
+import ../share/direction { isolated }
 import ./roles { Role }
 import ./state { Channel, Event, Mast, NoteText, Radio, State }
 
@@ -25,7 +26,7 @@ pub fn channel(db: State, id: Str) -> Channel {
 pub fn channel_to_use(db: State, id: Str) -> Channel {
   found = channel(db, id)
   if not found.is_permitted {
-    fail calls.invalid("{found.name} has been withdrawn. Choose another channel.")
+    fail calls.invalid("{isolated(found.name)} has been withdrawn. Choose another channel.")
   }
 
   found
@@ -79,7 +80,8 @@ fn shown_ids(db: State, user: User, mast_id: Str, saved_ids: [Text]) -> List<Tex
   ids.reversed()
 }
 
-// This is none unless it names an entry that this user sees, so a guess at a hidden one tells nothing.
+// This is none unless it names an entry that this user sees, so a guess at a hidden one tells
+// nothing.
 fn key_shown_as(db: State, user: User, mast_id: Str, shown_id: Str) -> (Text, Text)? {
   (public_id, some(number)) = shown_id.cut('-') else {
     return if db.history.has((mast_id, shown_id)) { (mast_id, shown_id) } else { none }
@@ -93,7 +95,11 @@ fn key_shown_as(db: State, user: User, mast_id: Str, shown_id: Str) -> (Text, Te
 fn notes_seen_after(db: State, user: User, mast_id: Str, public_id: Str) -> List<Text> {
   db.history.all()
     .with_prefix((mast_id, "{public_id}-"))
-    .filter_map(row => if row.read(event => may_see(user, event)) { some(row.key().1) } else { none })
+    .filter_map(row => if row.read(event => may_see(user, event)) {
+      some(row.key().1)
+    } else {
+      none
+    })
 }
 
 // That a note was changed is as private as the note.

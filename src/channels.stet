@@ -2,6 +2,7 @@
 import calls { Edit, Seen }
 import unicode
 import server/backend { Staff, Tx, User }
+import ../share/direction { isolated }
 import ../share/signals { Frequency, Megahertz, Tuning }
 import ./access
 import ./history
@@ -165,7 +166,7 @@ fn row_to_save(db: State, id: Str, details: Details) -> state.Channel {
   naming.refuse_unreadable(name)
   if db.channels.find(it => it.name, unicode.name_key(name)) is some((other_id, other))
       and other_id != id {
-    fail calls.invalid("There's already a channel called {other.name}.", field: "name")
+    fail calls.invalid("There's already a channel called {isolated(other.name)}.", field: "name")
   }
 
   state.Channel { name, tuning, is_permitted }

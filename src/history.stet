@@ -1,6 +1,7 @@
 // Who did what to a mast, and to the radios on it.
 import calls
 import server/backend { Tx, User }
+import ../share/direction { isolated }
 import ./access
 import ./account
 import ./roles { Role }
@@ -39,13 +40,14 @@ export query of_mast(user: User, db: State, id: Text, cursor: Text) -> HistoryPa
 }
 
 fn deed(event: Event) -> Text {
+  radio = isolated(event.radio)
   match event.what {
-    :added(channel) => "added {event.radio} on {channel}"
-    :moved(from, to) => "moved {event.radio} from {from} to {to}"
-    :renamed(to) => "renamed {event.radio} to {to}"
-    :retuned(channel) => "retuned {event.radio} by editing {channel}"
-    :removed(channel) => "removed {event.radio} from {channel}"
-    :note_changed(_) => "changed the note on {event.radio}"
+    :added(channel) => "added {radio} on {isolated(channel)}"
+    :moved(from, to) => "moved {radio} from {isolated(from)} to {isolated(to)}"
+    :renamed(to) => "renamed {radio} to {isolated(to)}"
+    :retuned(channel) => "retuned {radio} by editing {isolated(channel)}"
+    :removed(channel) => "removed {radio} from {isolated(channel)}"
+    :note_changed(_) => "changed the note on {radio}"
     :made_strict => "made the mast strict"
     :made_standard => "made the mast standard"
   }

@@ -2,6 +2,7 @@
 // any radio that was added a moment earlier, and a refusal undoes the whole change.
 import calls
 import ../share/clashes
+import ../share/direction { isolated }
 import ../share/lineup { Mounted }
 import ../share/three_way
 import ./account
@@ -22,8 +23,9 @@ pub fn refuse_clashes(db: State, mast_id: Str) {
 
   if not db.is_clean(mast_id) {
     mast = db.masts.get(mast_id) else panic("every radio is on a listed mast")
-    fail calls.invalid("That would leave a clash on {mast.name}. {first_clash(db, mast_id)}")
-      .with_code("clash")
+    fail calls.invalid(
+      "That would leave a clash on {isolated(mast.name)}. {first_clash(db, mast_id)}"
+    ).with_code("clash")
   }
 }
 

@@ -2,6 +2,7 @@
 import calls { Edit, Seen }
 import unicode
 import server/backend { Staff, Tx }
+import ../share/direction { isolated }
 import ./access
 import ./history
 import ./mast_check
@@ -79,7 +80,7 @@ fn save(edit db: State, id: Str, details: Details) {
   naming.refuse_unreadable(name)
   if db.masts.find(it => it.name, unicode.name_key(name)) is some((other_id, other))
       and other_id != id {
-    fail calls.invalid("There's already a mast called {other.name}.", field: "name")
+    fail calls.invalid("There's already a mast called {isolated(other.name)}.", field: "name")
   }
 
   was_strict = db.is_strict(id)

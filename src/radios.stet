@@ -3,6 +3,7 @@ import calls { Edit, Seen }
 import unicode
 import server/backend { Tx, User }
 import server/private_rows { Private }
+import ../share/direction { isolated }
 import ../share/lineup { Mounted }
 import ./access
 import ./channels { Channel, is_on_offer }
@@ -287,6 +288,9 @@ fn check_name(db: State, id: Str, mast_id: Str, name: Str) {
   naming.refuse_unreadable(name)
   namesake = db.radios.find(it => it.name, (mast_id, unicode.name_key(name)))
   if namesake is some((other_id, other)) and other_id != id {
-    fail calls.invalid("This mast already has a radio called {other.name}.", field: "name")
+    fail calls.invalid(
+      "This mast already has a radio called {isolated(other.name)}.",
+      field: "name",
+    )
   }
 }

@@ -117,7 +117,7 @@ async function checkEverySentence(tab) {
   await tab.becomeEngineer(ann)
 
   // The first three make a three-way hit, the fourth mixes, the fifth overlaps and the last is clean.
-  const tunings = [[453, 459.55], [456.1, 470], [456.4, 480], [440, 459.2], [453.01, 456.1], [165, 170]]
+  const tunings = [[453, 459.55], [456.1, 470], [456.4, 480], [440, 459.2], [453.01, 456.1], [445, 490]]
   for (const [at, name] of [p, q, r, s, t, u].entries()) {
     const [transmit, receive] = tunings[at]
     await tab.call("channels/add", { details: { name, tuning: { transmit, receive, width: 25 } } })
@@ -137,7 +137,7 @@ async function checkEverySentence(tab) {
   await add(water, r, id)
   await add(cab, q, towerId)
   await add(cab, u, id)
-  await edit("channels/update", channel(u).id, channel(u).details, { tuning: { transmit: 165, receive: 170, width: 12 } })
+  await edit("channels/update", channel(u).id, channel(u).details, { tuning: { transmit: 445, receive: 490, width: 12 } })
   channel(u).details.tuning.width = 12
   await tab.call("radios/remove", { seen: (await tab.call("radios/list")).findLast(it => it.radio.name === cab).radio })
   await add(bus, u, towerId)
@@ -148,7 +148,7 @@ async function checkEverySentence(tab) {
   await look("#spectrum td", "×")
   await tab.hover(".lane-three-way rect")
   await look("[role=tooltip]", "459.500")
-  for (const [name, sample] of [[s, "would mix"], [t, "overlapping"], [u, "is clean"]]) {
+  for (const [name, sample] of [[s, "used on"], [t, "overlapping"], [u, "is clean"]]) {
     await tab.click(".picker button", name)
     await look(".verdict", sample)
   }

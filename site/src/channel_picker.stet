@@ -1,6 +1,7 @@
 // Every permitted channel, marked with how it would do on this mast.
 import icons { Icon }
 import text_search
+import ../../share/direction { isolated }
 import ../../src/survey { Choice, Status, Survey }
 
 table label(status: Status, has_warning: Bool) -> Str {
@@ -22,7 +23,11 @@ pub view ChannelPicker(site: Survey, on.pick: Text, on.cancel) {
     <div class="row">
       <hgroup>
         <h2>
-          if site.moving is some(moving) { "Move {moving.radio.name}" } else { "Try a radio" }
+          if site.moving is some(moving) {
+            "Move {isolated(moving.radio.name)}"
+          } else {
+            "Try a radio"
+          }
         </h2>
         if not site.is_full {
           <p>"{@clean_count} of {site.choices.size.with_noun("channel", "channels")} clean"</p>
@@ -70,7 +75,11 @@ fn matches(choice: Choice, search: Str) -> Bool {
 
 fn usual_mark(masts: [Text]) -> Text? {
   first = try masts.first()
-  if masts.size == 1 { "used on {first}" } else { "used on {first} and {masts.size - 1} more" }
+  if masts.size == 1 {
+    "used on {isolated(first)}"
+  } else {
+    "used on {isolated(first)} and {masts.size - 1} more"
+  }
 }
 
 // `used_on` is for a suggestion that's one of the installer's usual channels.
@@ -84,7 +93,7 @@ pub view ChannelChip(choice: Choice, verb: Str = "Try", used_on: [Text] = [], ..
     class="plain channel is-{choice.status.name}"
     class.has-warning={choice.has_warning}
     aria-label="{verb} {@details.name}, {@mark}"
-    data-tip="{@details.name}: {@mark}"
+    data-tip="{isolated(@details.name)}: {@mark}"
     ...
   >
     <strong>{@details.name}</strong>

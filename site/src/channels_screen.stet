@@ -5,6 +5,7 @@ import icons { Icon }
 import extra/data_table { DataTable, column }
 import widgets/dialog
 import widgets/menus { MenuItem }
+import ../../share/direction { isolated }
 import ../../share/signals { Megahertz }
 import ../../src/account
 import ../../src/channels { Channel, ListedChannel }
@@ -32,7 +33,7 @@ fn Row.new(listed: ListedChannel) -> Row {
     receive: details.tuning.receive,
     width: details.tuning.width,
     status: if details.is_permitted { "Permitted" } else { "Withdrawn" },
-    masts: listed.masts.join(", "),
+    masts: listed.masts.map(it => isolated(it)).join(", "),
   }
 }
 
@@ -93,7 +94,7 @@ view ChannelMenu(channel: Channel, on.open) {
 
   fn remove() {
     if await dialog.confirm(
-      "Remove {@name} from the plan?",
+      "Remove {isolated(@name)} from the plan?",
       accept: "Remove",
       is_destructive: true,
     ) {

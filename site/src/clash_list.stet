@@ -1,5 +1,6 @@
 // Names the radios behind each clash, or each warning.
 import ../../share/clashes { Clash }
+import ../../share/direction { isolated }
 import ../../share/lineup { Mounted, explain }
 import ../../share/spectrum { Span }
 import ./close_up { CloseUp }
@@ -28,8 +29,10 @@ pub view ClashList(
             radio = radios[position]
             <li>
               <span class="tag" class.on-trial={position == tried}>"{position + 1}"</span>
-              " {radio.name} "
-              <span class="muted">"on {radio.channel} {part} · {radio.installer}"</span>
+              " {radio.label()} "
+              <span class="muted">
+                "on {isolated(radio.channel)} {part} · {isolated(radio.installer)}"
+              </span>
             </li>
           }
         </ul>

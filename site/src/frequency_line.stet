@@ -105,7 +105,7 @@ view RadioLane(lane: Lane, site: Survey, span: Span, on.zoom: Int) {
       span={span}
       y={lane.top}
       height={mark_height}
-      data-tip="{radio.name} {lane.verb} at {band.label()}"
+      data-tip="{radio.label()} {lane.verb} at {band.label()}"
       on.click={on.zoom(band.center)}
     />
   }

@@ -3,6 +3,7 @@ import calls
 import icons { Icon }
 import router
 import widgets/dialog
+import ../../share/direction { isolated }
 import ../../src/masts { Mast }
 import ./mast_dialogs { EditMastDialog }
 
@@ -11,7 +12,7 @@ pub view MastHeader(mast: Mast, may_change: Bool) {
   var is_editing = false
 
   fn remove() {
-    question = "Remove {mast.details.name} and its history?"
+    question = "Remove {isolated(mast.details.name)} and its history?"
     if await dialog.confirm(question, accept: "Remove", is_destructive: true) {
       await Server.masts.remove(@decision.seen)
       router.push("/")

@@ -1,5 +1,6 @@
 // What has happened on a mast, newest first.
 import widgets/relative_time { RelativeTime }
+import ../../share/direction { isolated }
 import ../../src/history
 
 pub view MastHistory(mast_id: Text) {
@@ -13,7 +14,7 @@ pub view MastHistory(mast_id: Text) {
       <ul class="list">
         for entry in page.entries {
           <li>
-            <p><strong>{entry.person}</strong> " {entry.deed}"</p>
+            <p><strong>{isolated(entry.person)}</strong> " {entry.deed}"</p>
             <RelativeTime class="muted" at={entry.at} is_past={true}/>
           </li>
         }

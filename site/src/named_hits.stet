@@ -33,8 +33,8 @@ fn among(
   tunings = radios.map(it => it.tuning)
   found.filter_map(clash => {
     :three_way(a, b, c, _) = clash else return none
-    names = (radios[a].name[..], radios[b].name[..], radios[c].name[..])
-    sum = signals.three_way_sum(tunings[a], tunings[b], tunings[c], names)
+    (first, second, third) = (radios[a].label(), radios[b].label(), radios[c].label())
+    sum = signals.three_way_sum(tunings[a], tunings[b], tunings[c], (first, second, third))
     NamedHit { clash, tunings, sum, signal: clash.bands(tunings).0, is_warning, is_faded }
   })
 }

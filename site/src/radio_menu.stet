@@ -3,6 +3,7 @@ import calls
 import editing { Draft }
 import widgets/dialog { Dialog }
 import widgets/menus { MenuItem, MenuLink }
+import ../../share/direction { isolated }
 import ../../src/radios { ListedRadio }
 import ./layout { DialogButtons, Field, NoteField, RowMenu }
 
@@ -13,7 +14,7 @@ pub view RadioMenu(listed: ListedRadio, on.open) {
   fn remove() {
     detail = "Someone else may then take its channel, or one that would clash with it."
     if await dialog.confirm(
-      "Remove {@name} from {listed.mast}?",
+      "Remove {isolated(@name)} from {isolated(listed.mast)}?",
       detail: detail,
       accept: "Remove",
       is_destructive: true,

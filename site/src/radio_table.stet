@@ -1,6 +1,7 @@
 // A table of radios, with a menu on those that the user may change.
 import fields
 import extra/data_table { column }
+import ../../share/direction { isolated }
 import ../../share/signals { Megahertz }
 import ../../src/radios { ListedRadio }
 import ./radio_menu { EditRadioDialog, RadioMenu }
@@ -61,7 +62,7 @@ pub view RadioTable(all: List<ListedRadio>, empty: Str, is_one_mast: Bool = fals
       match field {
         "name" => {
           if is_one_mast { <span class="tag">"{row.number}"</span> " " }
-          "{row.name}"
+          "{isolated(row.name)}"
           if not listed.details.note.is_blank() {
             <small class="note">{listed.details.note}</small>
           }
@@ -74,8 +75,11 @@ pub view RadioTable(all: List<ListedRadio>, empty: Str, is_one_mast: Bool = fals
       }
     }
   </data_table.Table>
+
   // A short list needs no footer, as long as all of it is showing.
-  if @table.page.size < all.size or all.size > (data_table.Query {}).page_size { <data_table.Footer table={@table}/> }
+  if @table.page.size < all.size or all.size > (data_table.Query {}).page_size {
+    <data_table.Footer table={@table}/>
+  }
   if @by_id.get(@editing_id) is some(listed) {
     <EditRadioDialog listed={listed} on.close={@editing_id = ""}/>
   }

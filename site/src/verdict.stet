@@ -2,6 +2,7 @@
 import calls
 import icons { Icon }
 import widgets/toasts
+import ../../share/direction { isolated }
 import ../../share/spectrum { Span }
 import ../../src/channels { Channel }
 import ../../src/radios { Radio }
@@ -76,13 +77,13 @@ view Headline(trial: Trial, is_full: Bool, needs_mending: Bool) {
     <h2>
       if @count > 0 {
         <Icon name={icons.zap}/>
-        "{@details.name} would {@verb} {@count.with_noun("clash", "clashes")}"
+        "{isolated(@details.name)} would {@verb} {@count.with_noun("clash", "clashes")}"
       } else if is_full {
-        <Icon name={icons.ban}/>"{@details.name} has no clash, but the mast is full"
+        <Icon name={icons.ban}/>"{isolated(@details.name)} has no clash, but the mast is full"
       } else if trial.warnings.count > 0 {
-        <Icon name={icons.triangle_alert}/>"{@details.name} is clean, with a warning"
+        <Icon name={icons.triangle_alert}/>"{isolated(@details.name)} is clean, with a warning"
       } else {
-        <Icon name={icons.circle_check}/>"{@details.name} is clean"
+        <Icon name={icons.circle_check}/>"{isolated(@details.name)} is clean"
       }
     </h2>
     tuning = @details.tuning
@@ -153,7 +154,7 @@ view AddForm(mast_id: Text, channel: Channel, is_clean: Bool, on.done) {
       autocomplete="off"
     />
     <NoteField name="note"/>
-    <button class="primary">"Add radio on {channel.details.name}"</button>
+    <button class="primary">"Add radio on {isolated(channel.details.name)}"</button>
   </form>
 }
 
@@ -163,13 +164,15 @@ view MoveButton(radio: Radio, channel: Channel, on.done) {
 
   fn move() {
     await Server.radios.move(@radio_decision.seen, @channel_decision.seen)
-    toasts.show("{radio.name} has been moved.", kind: :success)
+    toasts.show("{isolated(radio.name)} has been moved.", kind: :success)
     await on.done()
   }
 
   if radio.channel_id == channel.id {
-    <p class="muted">"{radio.name} is on this channel now."</p>
+    <p class="muted">"{isolated(radio.name)} is on this channel now."</p>
   } else {
-    <button class="primary" on.click={await move()}>"Move to {channel.details.name}"</button>
+    <button class="primary" on.click={await move()}>
+      "Move to {isolated(channel.details.name)}"
+    </button>
   }
 }
