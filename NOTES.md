@@ -70,6 +70,7 @@ The brief left these open, and the owner has confirmed each answer.
 - No two masts have the same name, nor two channels, nor two radios on one mast. Capitals and spaces at the ends make no difference.
 - Frequencies are from 1 to 100,000 MHz, and widths from 1 to 20,000 kHz. A mast holds up to 60 radios and the plan up to 1,000 channels.
 - A full mast's card says "Full", and its gauge is empty. For a new radio, its screen says that it's full, marks and suggests nothing as clean, and shows no form. A channel can still be tried, and one with no clash is marked "no clash, but the mast is full". Its trial names its warnings. A move needs no room, so it has its usual marks and suggestions.
+- If a channel is edited while someone is trying it, their next press to add or move a radio there is stopped, and says that it has changed. Choosing another channel ends that, and keeps what they typed.
 - Someone who loses a mast's last place to another is told why, and what they typed is back in the form if there's room again.
 - Every sum and sentence, in a tooltip too, has its parts from left to right, whatever script the names are in. Each name in it reads in its own direction, which is that of its first letter.
 - A register that has an unreadable name still opens, and such a radio can be moved or removed. The name has to be retyped before its form can be saved.

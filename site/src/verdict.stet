@@ -1,5 +1,5 @@
 // What a trial found, and the form that makes it real.
-import calls
+import calls { Seen }
 import icons { Icon }
 import widgets/toasts
 import ../../share/direction { isolated }
@@ -125,12 +125,14 @@ view Suggestions(site: Survey, trial: Trial, on.pick: Text) {
 // This is hidden and not removed while there's a clash or no room, so that what's been typed is
 // still there if someone else takes the channel or the last place first.
 view AddForm(mast_id: Text, channel: Channel, is_clean: Bool, on.done) {
-  live decision = calls.deciding_on(channel)
+  var seen_channel: Seen<Channel>? = none
 
+  <ChannelDecision key={channel.id} channel={channel} on.see={@seen_channel = value}/>
   <form
     hidden={not is_clean}
     on.submit={
-      await Server.radios.add(mast_id, @decision.seen, form) catch refusal {
+      seen = @seen_channel else panic("it's set as the form is drawn")
+      await Server.radios.add(mast_id, seen, form) catch refusal {
         if refusal.code != "clash" and refusal.code != "full" { fail refusal }
 
         // This form is about to be hidden, so the reason has to show somewhere else.
@@ -156,6 +158,18 @@ view AddForm(mast_id: Text, channel: Channel, is_clean: Bool, on.done) {
     <NoteField name="note"/>
     <button class="primary">"Add radio on {isolated(channel.details.name)}"</button>
   </form>
+}
+
+// The form stays from one channel to the next, to keep what's typed, and this starts over. So an
+// edit to one channel doesn't stop another from being added.
+view ChannelDecision(channel: Channel, on.see: Seen<Channel>) {
+  live decision = calls.deciding_on(channel)
+
+  task report {
+    restart on channel
+
+    on.see(@decision.seen)
+  }
 }
 
 view MoveButton(radio: Radio, channel: Channel, on.done) {
