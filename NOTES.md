@@ -60,6 +60,7 @@ The brief left these open, and the owner has confirmed each answer.
 - If twice one frequency minus the other is below zero, the stray signal is that far above zero. So 150 and 460 MHz make one at 160 MHz. A three-way signal is the same, and its close-up then gives the sum as C − (A + B).
 - Suggestions are up to five clean, permitted channels: the installer's usual ones, and then the others. Each group begins with the transmit frequency that's nearest to the tried one, and a tie goes to the lower frequency, and then to the older channel. After a clash, any that has a warning is marked so. After a warning, only those with no warning are suggested. A radio that's moving is never suggested the channel that it's on.
 - An installer's *usual channels* are those that their own radios are on, on other masts, and that transmit within 10 MHz of the tried channel, or exactly 10. For a new radio the installer is whoever tries it, even an engineer. For a move it's the radio's installer, whoever moves it.
+- Suggestions are headed "Usual and nearest clean channels" if any is a usual one, and otherwise "Nearest clean channels". After a warning, "with no warning" follows.
 - A usual suggestion says where it's used, to a screen reader too, as in "used on Harbor Light and 1 more". The mast that's named is the first in the list of masts. An open trial follows changes on those masts.
 - A mast is standard unless an engineer makes it strict, and its card and screen say when it's strict. A switch is in the history, for everyone. Adding a mast as strict is no switch, and makes no entry.
 - A standard mast's screen lists the warnings that it has, and its card gives their number, if any. That list stays as it is during a trial, apart from the trial's own.

@@ -168,3 +168,17 @@ test "a radio that's moving isn't offered the channel that it's on, though that'
     expect offered(trying(site, site.ann, "UHF 8", moving: "Depot")) == uhf([9, 6, 11, 12, 3])
   })
 }
+
+test "the heading says when there's a usual channel among the suggestions" {
+  play(() => {
+    site = set_up_sample()
+    (eves, anns) = (trying(site, site.engineer, "UHF 8"), trying(site, site.ann, "UHF 8"))
+    expect offered(eves) == uhf([3, 24, 9, 6, 5]) and offered(anns) == uhf([9, 6, 5, 11, 12])
+    expect eves.texts(css(".verdict h3")) == ["Usual and nearest clean channels"]
+    expect anns.texts(css(".verdict h3")) == ["Nearest clean channels"]
+
+    for tab in [eves, anns] { tab.click("Try UHF 16, clean, with a warning") }
+    expect eves.texts(css(".verdict h3"))[0] == "Usual and nearest clean channels with no warning"
+    expect anns.texts(css(".verdict h3"))[0] == "Nearest clean channels with no warning"
+  })
+}

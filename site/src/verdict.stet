@@ -93,6 +93,7 @@ view Headline(trial: Trial, is_full: Bool, needs_mending: Bool) {
 
 view Suggestions(site: Survey, trial: Trial, on.pick: Text) {
   live has_warning = trial.warnings.count > 0
+  live has_usual = trial.suggestions.any(it => not it.used_on.is_empty())
 
   if trial.suggestions.is_empty() and @has_warning {
     <p class="muted">"No other channel is clean here with no warning."</p>
@@ -104,7 +105,8 @@ view Suggestions(site: Survey, trial: Trial, on.pick: Text) {
     </p>
   } else {
     <h3>
-      "Nearest clean channels" if @has_warning { " with no warning" }
+      if @has_usual { "Usual and nearest clean channels" } else { "Nearest clean channels" }
+      if @has_warning { " with no warning" }
     </h3>
     <div class="chips suggestions">
       for suggestion in trial.suggestions key suggestion.channel.id {
