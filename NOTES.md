@@ -1,8 +1,7 @@
 # Notes
 
 ## Open questions
-1. **Is a usual channel suggested where it isn't clean?** The ticket says to begin with the installer's usual channels, and makes no exception. But a suggestion must never create a clash or be refused. So one that would clash here, is in use here or has been withdrawn is left out, and nothing says why.
-2. **After a warning, is a usual channel suggested if it has a warning too?** For now, no. Those suggestions are offered as having no warning, and so must never bring a new three-way hit. After a clash it is suggested, with both marks.
+There are none.
 
 ## Settled questions
 The brief left these open, and the owner has confirmed each answer.
@@ -19,6 +18,9 @@ The brief left these open, and the owner has confirmed each answer.
 10. **Does a full mast say so, and has an installer a share of it?** It says so from the start. There are no shares, and one installer may take all 60 places.
 11. **Are names that only look alike refused?** No, and nor are two people with one name. Engineers type all but the radios' names, and a clash gives each radio's number and channel.
 12. **How many masts will there be?** Up to about 100. There's no limit, and the list has no pages.
+13. **Is a usual channel suggested where it isn't clean?** No. One that clashes, is in use or has been withdrawn is left out, and nothing says why.
+14. **After a warning, is a usual channel suggested if it has a warning too?** No. After a clash it is, with both marks.
+15. **What if someone else's change brings a warning to a channel that was offered with none?** On a standard mast, whoever loses that race still gets their radio, and the mast lists the warnings.
 
 ## Rules that always hold
 
@@ -32,7 +34,7 @@ The brief left these open, and the owner has confirmed each answer.
 - Nothing that another installer can read shows what a note says, or that it was changed. For them the history reads, and divides into pages, as if it had never been touched. That includes its ids and cursors, and the entries that are already saved.
 
 ### Clashes
-- No mast is ever left with a clash, whether by two additions at once, by a move to another channel, or by an edit to a channel that's in use.
+- No mast is ever left with a clash by an addition, or two at once, by a move to another channel, or by an edit to a channel that's in use.
 - No two transmitters on a mast overlap, except in an old register that's still being mended.
 - While a mast has a clash, its card and screen say so, and the screen names the radios.
 - A strict mast never has a three-way hit, even when changes, or the switch to strict, are made at once. So that switch is refused while the mast has one, and none of the edit is saved.
@@ -40,8 +42,8 @@ The brief left these open, and the owner has confirmed each answer.
 - Clashes are tested in whole kilohertz, across each channel's full width.
 - The order that radios were added in makes no difference.
 - A channel that's suggested or marked clean never creates a clash of any kind.
-- It's accepted, unless the register has changed since, even in a register that's being mended. The installer still needs a free, readable name and changes left that day.
-- On any mast, a channel that's offered as clean with no warning never brings a new three-way hit.
+- Such a channel is accepted, even in a register that's being mended, unless that has changed since. The installer still needs a free, readable name and changes left that day.
+- On any mast, a channel that's offered as clean with no warning never brings a new three-way hit, as long as the register hasn't changed.
 - There are never more than five suggestions, and no channel is among them twice.
 - An installer with no radio on another mast is suggested just the nearest clean channels.
 - Trying a radio saves nothing.
@@ -66,7 +68,7 @@ The brief left these open, and the owner has confirmed each answer.
 - A standard mast's screen lists the warnings that it has, and its card gives their number, if any. That list stays as it is during a trial, apart from the trial's own.
 - A clean channel is marked "clean, with a warning" if the tried radio would take part in a hit there, as a transmitter or as the one deafened. In a move, its old channel is left out. The channel still counts as clean, and trying it names just those hits and keeps the form. A trial that clashes names no warnings.
 - Of over 50 three-way hits, the exact number is given and 50 are named. Other clashes are all named, and come first.
-- The frequency line draws each hit that's named, and its signal is in the count and the table of stray signals, once. No other three-way signal is. The line opens on the first clash or warning, and during a trial the mast's own warnings are faded.
+- The frequency line draws each hit that's named, and its signal is in the count and the table of stray signals, once. No other three-way signal is. The line opens on the first clash or warning, though with very wide channels it can miss, and during a trial the mast's own warnings are faded.
 - Radios on a withdrawn channel stay where they are, and still count in every check.
 - No two masts have the same name, nor two channels, nor two radios on one mast. Capitals and spaces at the ends make no difference.
 - Frequencies are from 1 to 100,000 MHz, and widths from 1 to 20,000 kHz. A mast holds up to 60 radios and the plan up to 1,000 channels.
