@@ -86,5 +86,5 @@ The brief left these open, and the owner has confirmed each answer.
   1. Put the log's `skip-invariants:` line in DATA/state.through, start the server, and delete that file.
   2. Sign in as an engineer. Under Masts, open each mast whose card counts a clash, and move or remove a radio in each clash that its screen names.
   3. Go on until no card counts a clash. A restart doesn't check again, so go by the cards.
-- A mast that has a clash lists it at the top of its screen, and draws it on the frequency line. No channel is clean there, but for a move that leaves it with no clash at all. A trial says how many clashes it "would leave", which includes those.
+- A mast that has a clash lists it at the top of its screen, and draws it on the frequency line. No channel is clean there, but for a move that leaves it with no clash at all. A trial says how many clashes it "would leave", which includes those. An edit to a channel that it uses is refused too, unless that ends them all.
 - The sample can only be loaded while there are no masts or channels, and its radios belong to whoever loads it.

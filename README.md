@@ -56,7 +56,7 @@ About adding, moving, editing or removing a radio (src/radios.stet):
 
 An accepted edit to a mast (src/masts.stet) adds the right entry to its history if it switches between strict and standard, and otherwise adds none.
 
-A register that another version saved is checked when the server starts. It's proved that the check lets through no clash, no hit on a strict mast, no unlisted mast or channel, and no note that isn't its radio's installer's. The sample gets the same check each time it's loaded. Whoever runs the server can skip the check, to mend the register, so the proofs about replies and what follows them don't rest on it.
+A register that another version saved is checked when the server starts. It's proved that the check lets through no clash, no hit on a strict mast, no unlisted mast or channel, and no note that isn't its radio's installer's. The sample gets the same check each time it's loaded. Whoever runs the server can skip the check, to mend the register, so the proofs below about replies don't rest on it.
 
 About the replies that an installer gets, for a new radio or a move (src/survey_spec.stet and src/promises.stet). Here a three-way hit is a clash on a strict mast, and on no other:
 - Every listed mast has a card and a screen. The screen has all of the mast's radios and all of the permitted channels, as they're saved, and no others.
