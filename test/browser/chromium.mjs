@@ -47,15 +47,30 @@ async function openTab(browser, log) {
     return result.value
   }
 
+  async function open(url) {
+    await send("Page.navigate", { url }, sessionId)
+    await until(url, () => run(url => location.href === url && document.readyState === "complete", url))
+  }
+
+  const headers = { "content-type": "application/json", origin: ORIGIN }
+  const post = (name, values) => fetch(`${ORIGIN}/_calls/${name}`, { method: "POST", headers, body: JSON.stringify(values) })
+
   // Calls an export, and throws its message if it's refused.
   async function call(name, values = {}) {
-    const [isAccepted, result] = await run(async (name, values) => {
-      const headers = { "content-type": "application/json" }
-      const reply = await fetch(`/_calls/${name}`, { method: "POST", headers, body: JSON.stringify(values) })
-      return [reply.ok, JSON.parse(await reply.text() || "null")]
-    }, name, values)
-    if (!isAccepted) throw new Error(result.message)
+    const reply = await post(name, values)
+    const result = JSON.parse(await reply.text() || "null")
+    if (!reply.ok) throw new Error(result.message)
     return result
+  }
+
+  // An open page would reload itself for the new user, in a race with the next visit.
+  async function signIn(account) {
+    await open("about:blank")
+    const pairs = (await post("account/sign_in", account)).headers.getSetCookie().map(it => it.split(";")[0])
+    headers.cookie = pairs.join("; ")
+    for (const [, name, value] of pairs.map(it => it.match(/^([^=]*)=(.*)$/))) {
+      await send("Network.setCookie", { url: ORIGIN, name, value, secure: name.startsWith("__") }, sessionId)
+    }
   }
 
   const onFirst = (code, selector, text) => until(`${selector} ${text}`, () => run(
@@ -87,11 +102,8 @@ async function openTab(browser, log) {
     click: (selector, text = "") => point(selector, text, ["mouseMoved", "mousePressed", "mouseReleased"]),
 
     call,
-
-    async visit(path) {
-      await send("Page.navigate", { url: ORIGIN + path }, sessionId)
-      await until(path, () => run(path => location.href.endsWith(path) && document.readyState === "complete", path))
-    },
+    signIn,
+    visit: path => open(ORIGIN + path),
 
     // Invites an engineer, and signs in as them.
     async becomeEngineer(name) {
@@ -99,7 +111,7 @@ async function openTab(browser, log) {
       await call("people/invite", { name, email: account.email, role: "engineer" })
       const code = await until("the invitation", async () => log().match(/\/reset#([\w.-]+)/)[1])
       await call("reset/set_password", { code, password: account.password })
-      await call("account/sign_in", account)
+      await signIn(account)
     },
   }
 }
@@ -122,9 +134,7 @@ export async function inChromium(check) {
   try {
     await until("the server", async () => (await fetch(`${ORIGIN}/healthz`)).ok)
     const tab = await openTab(browser, () => log)
-    await tab.visit("/")
-    await tab.waitFor("form")
-    await tab.call("account/sign_in", ADMIN)
+    await tab.signIn(ADMIN)
     await check(tab)
   } finally {
     server.kill()
