@@ -3,7 +3,7 @@
 import test_tabs { BrowserTab, css }
 import server/scenarios
 import ../share/signals { Megahertz, tuned }
-import ./hill { set_up, set_up_empty, trio_plan }
+import ./hill { set_up, set_up_empty, set_up_sample, trio_plan }
 import ./main { play }
 import ./state { Name }
 
@@ -250,5 +250,19 @@ test "a mast's own warnings are drawn, and during a trial they're faded and stay
     tab.click("Try S, clean")
     expect tab.attribute(css(".lane-three-way .is-faded"), "data-tip")
       == "Q + R − P = 459.500 MHz, 75 kHz wide"
+  })
+}
+
+test "the table has a three-way signal in its place among the others" {
+  play(() => {
+    site = set_up_sample()
+    tab = site.ann.open_tab("/masts/{site.id}")
+    tab.click("Try UHF 16, clean, with a warning")
+    tab.click("9 of 21 stray signals in view")
+    signals = tab.texts(css("#spectrum td")).chunks(3).map(row => row.join(" | "))
+    expect signals.size == 9
+    expect signals[0] == "2 × City taxis − Bus control | 452.325 | 75"
+    expect signals[7] == "Water works + New radio − City taxis | 459.500 | 75"
+    expect signals[8] == "2 × Water works − City taxis | 460.000 | 75"
   })
 }

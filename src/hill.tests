@@ -63,6 +63,21 @@ pub fn Hill.mast(self) -> masts.Details {
   @engineer.send(Server.survey.of_mast(@id, "", "")).mast.details
 }
 
+pub fn Hill.mast_named(self, name: Str) -> masts.Mast {
+  @engineer.send(Server.survey.of_all_masts())
+      .map(it => it.mast)
+      .first_where(it => it.details.name == name)
+    else panic("no such mast")
+}
+
+pub fn Hill.rename_mast(self, name: Str, to: Name) {
+  masts.Mast { id, details } = @mast_named(name)
+  _ = @engineer.send(Server.masts.update(id, Edit.of(details, masts.Details {
+    ..details,
+    name: to,
+  })))
+}
+
 pub fn Hill.switching(self, is_strict: Bool) -> ExportCall<masts.Details> {
   details = @mast()
   Server.masts.update(@id, Edit.of(details, masts.Details { ..details, is_strict }))
@@ -93,6 +108,18 @@ pub fn Hill.adding(self, name: Name, channel: Str) -> ExportCall<()> {
 
 pub fn Hill.moving(self, name: Str, channel: Str) -> ExportCall<()> {
   Server.radios.move(Seen.of(@radio(name).radio), Seen.of(@channel(channel)))
+}
+
+// The edit starts from the radio's name and note as they are now.
+pub fn Hill.editing(
+  self,
+  name: Str,
+  make_edit: fn(edit radios.Details),
+) -> ExportCall<radios.Details> {
+  listed = @radio(name)
+  var details = copy listed.details
+  make_edit(edit details)
+  Server.radios.update(listed.radio.id, Edit.of(listed.details, details))
 }
 
 pub fn Hill.removing(self, name: Str) -> ExportCall<()> {

@@ -1,7 +1,7 @@
 import test_tabs { css }
-import server/scenarios { anonymous }
+import server/scenarios { anonymous, becomes_true }
 import ./account { joined, signed_in }
-import ./hill { set_up }
+import ./hill { set_up, set_up_sample }
 import ./main { play }
 import ./people { invited }
 import ./survey
@@ -73,5 +73,24 @@ test "each mast's card counts its radios, and the permitted channels that are cl
     expect tab.texts(css(".mast-cards .badge")) == ["3 radios", "2 yours", "0 radios"]
     expect tab.texts(css(".room")) == ["1 of 6 channels clean", "6 of 6 channels clean"]
     expect (tab.attribute(css("li:first-child .gauge > div"), "style") else "").contains(" 16%")
+  })
+}
+
+test "a search that finds no mast says so" with test_tabs {
+  play(() => {
+    tab = set_up_sample().ann.open_tab("/")
+    tab.type("Find a mast", "zzz")
+    expect tab.is_visible("No mast matches that.") and tab.count(css(".mast-cards li")) == 0
+  })
+}
+
+test "an open mast that's removed says so, and leads to the others" with test_tabs {
+  play(() => {
+    site = set_up_sample()
+    tab = site.ann.open_tab("/masts/{site.quarry_id}")
+    site.engineer.send(Server.masts.remove(Seen.of(site.mast_named("Old Quarry"))))
+    expect becomes_true(5s, () => tab.is_visible("That mast isn't in the register any more."))
+    tab.click("Go to the masts")
+    expect tab.texts(css(".mast-cards h2")) == ["Beacon Hill", "Harbor Light"]
   })
 }

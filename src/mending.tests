@@ -5,6 +5,7 @@ import ./account { joined, mailed_code, signed_in }
 import ./hill { Hill, marked }
 import ./main { play_on }
 import ./reset
+import ./screens { card }
 import ./survey
 
 with scenarios, test_tabs
@@ -41,9 +42,9 @@ fn cards(site: Hill) -> List<List<Text>> {
   tab = site.ann.open_tab("/")
   [1, 2, 3]
     .map(number => {
-      card = ".mast-cards li:nth-child({number})"
-      tab.texts(css("{card} .badge")).filter(it => it.contains("clash"))
-        + tab.texts(css("{card} .room"))
+      item = ".mast-cards li:nth-child({number})"
+      tab.texts(css("{item} .badge")).filter(it => it.contains("clash"))
+        + tab.texts(css("{item} .room"))
     })
     .list()
 }
@@ -98,5 +99,19 @@ test "every mast's clash is on its card, and a move can mend one" {
     tab.click("Move to VHF 1")
     expect tab.count(css(".mast-clashes")) == 0 and tab.count(css(".clash-lines")) == 0
     expect cards(site).map(it => it.size) == [2, 1, 1]
+  })
+}
+
+test "a channel on a mast that has a clash can only be edited to end it" {
+  set_time_limit(2m)
+  play_old_register(site => {
+    site.edit_channel("UHF 25", it => { it.name = "Spare" })
+    expect site.edit_channel("UHF 24", it => { it.name = "Cranes" }) fails e
+      and e.message == "That would leave a clash on Harbor Light. {overlap}"
+
+    site.edit_channel("Pier", it => { it.tuning.transmit = 453.175 })
+    tab = site.ann.open_tab("/")
+    expect card(tab, "Harbor Light") == ["3 radios", "25 of 32 channels clean"]
+    expect card(tab, "Beacon Hill") == ["5 radios", "1 clash", "0 of 32 channels clean"]
   })
 }

@@ -1,6 +1,8 @@
-import test_tabs
+import test_tabs { css }
 import server/scenarios
 import ./account { signed_in }
+import ./hill { rows, set_up_sample }
+import ./history
 import ./main { play }
 import ./masts
 import ./people
@@ -40,5 +42,46 @@ test "an engineer is told why such a name is refused" with scenarios, test_tabs 
 
     tab.click("Save")
     expect tab.is_visible(why)
+  })
+}
+
+test "a radio can't be renamed to another's name on its own mast, but can to one elsewhere"
+    with scenarios {
+  play(() => {
+    site = set_up_sample()
+    expect site.engineer.send(site.editing("City taxis", it => {
+      it.name = "bus control "
+    })) fails e and e.message == "This mast already has a radio called Bus control."
+
+    _ = site.engineer.send(site.editing("City taxis", it => { it.name = "Ferry crew" }))
+    expect site.saved().filter(it => it.starts_with("Ferry crew"))
+      == ["Ferry crew on UHF 1", "Ferry crew on UHF 3"]
+  })
+}
+
+test "a mast can't be renamed to another's name, but its own can change its capitals"
+    with scenarios {
+  play(() => {
+    site = set_up_sample()
+    expect site.rename_mast("Beacon Hill", "harbor light") fails e
+      and e.message == "There's already a mast called Harbor Light."
+    site.rename_mast("Beacon Hill", "BEACON HILL")
+    expect site.mast().name == "BEACON HILL"
+  })
+}
+
+test "so it is with a channel, and the history keeps the name that it had"
+    with scenarios, test_tabs {
+  play(() => {
+    site = set_up_sample()
+    earlier_history = site.engineer.send(Server.history.of_mast(site.id, ""))
+    expect site.edit_channel("UHF 10", it => { it.name = "uhf 2" }) fails e
+      and e.message == "There's already a channel called UHF 2."
+    site.edit_channel("UHF 10", it => { it.name = "uhf 10" })
+    expect site.engineer.send(Server.history.of_mast(site.id, "")) == earlier_history
+
+    tab = site.engineer.open_tab("/masts/{site.id}")
+    expect rows(tab)[1] == "2 Bus control | uhf 10 | 453.675 | 460.175 | 25 | eve"
+    expect tab.texts(css(".history li p")).has("eve added Bus control on UHF 10")
   })
 }

@@ -2,8 +2,11 @@
 import test_tabs { css }
 import server/scenarios { becomes_true, wait }
 import ../share/signals { tuned }
-import ./hill { marked, set_up }
+import ./channels
+import ./hill { marked, set_up, set_up_sample }
+import ./history
 import ./main { play }
+import ./screens { suggested }
 
 with scenarios, test_tabs
 
@@ -173,5 +176,45 @@ test "every clash is listed, of whatever kind, three at first" {
     tab.click("Show more (1 left)")
     expect tab.count(css(".clashes p")) == 4
     expect tab.is_visible("Harbor and New radio would mix at 452.500 MHz and deafen New radio.")
+  })
+}
+
+test "of two suggestions that transmit on one frequency, the older channel comes first" {
+  play(() => {
+    site = set_up_sample()
+    twin = channels.Details { name: "A twin", tuning: tuned(453_600, 470_000) }
+    site.engineer.send(Server.channels.add(twin))
+    tab = site.ann.open_tab("/masts/{site.id}")
+    tab.click("Try UHF 8, would clash")
+    expect suggested(tab) == ["UHF 9", "A twin", "UHF 6", "UHF 5", "UHF 11"]
+  })
+}
+
+test "a move to the channel that a radio is on isn't offered, and changes nothing" {
+  play(() => {
+    site = set_up_sample()
+    tab = site.engineer.open_tab("/masts/{site.id}")
+    tab.click("Change City taxis")
+    tab.click("Move to another channel")
+    tab.click("Try UHF 1, in use")
+    expect tab.is_visible("UHF 1 is clean") and tab.is_visible("City taxis is on this channel now.")
+    expect tab.count(css(".verdict button")) == 0
+    tab.click("End trial")
+    expect tab.is_visible("Try a radio") and tab.is_visible("21 of 30 channels clean")
+
+    earlier_history = site.engineer.send(Server.history.of_mast(site.id, ""))
+    site.engineer.send(site.moving("City taxis", "UHF 1"))
+    expect site.engineer.send(Server.history.of_mast(site.id, "")) == earlier_history
+  })
+}
+
+test "a search that finds no clean channel says so" {
+  play(() => {
+    site = set_up_sample()
+    tab = site.ann.open_tab("/masts/{site.id}")
+    tab.type("Find a channel", "UHF 22")
+    expect not tab.is_visible("No channel matches that.")
+    tab.click("Only clean")
+    expect tab.is_visible("No channel matches that.")
   })
 }

@@ -1,0 +1,12 @@
+// What scenes read from the screens.
+import test_tabs { BrowserTab, css }
+
+// The badges on a mast's card, and then what it says of the mast's room.
+pub fn card(tab: BrowserTab, mast: Str) -> List<Text> {
+  at = tab.texts(css(".mast-cards h2")).find_where(it => it == mast) else panic("no such card")
+  item = ".mast-cards li:nth-child({at + 1})"
+  tab.texts(css("{item} .badge")) + tab.texts(css("{item} .room"))
+}
+
+// The names of the channels that a trial suggests.
+pub fn suggested(tab: BrowserTab) -> List<Text> { tab.texts(css(".suggestions strong")) }
