@@ -1,10 +1,9 @@
 // The checks that end every change to what's on a mast. Changes are made one at a time, so they see
 // any radio that was added a moment earlier, and a refusal undoes the whole change.
 import calls
-import ../share/clashes
+import ../share/clashes { Clash }
 import ../share/direction { isolated }
 import ../share/lineup { Mounted }
-import ../share/three_way
 import ./account
 import ./state { Radio, State }
 
@@ -21,10 +20,10 @@ pub fn mounted(db: State, radio: Radio) -> Mounted {
 pub fn refuse_clashes(db: State, mast_id: Str) {
   claim succeeds == db.is_clean(mast_id)
 
-  if not db.is_clean(mast_id) {
+  if db.first_clash(mast_id) is some(clash) {
     mast = db.masts.get(mast_id) else panic("every radio is on a listed mast")
     fail calls.invalid(
-      "That would leave a clash on {isolated(mast.name)}. {first_clash(db, mast_id)}"
+      "That would leave a clash on {isolated(mast.name)}. {explain(db, mast_id, clash)}"
     ).with_code("clash")
   }
 }
@@ -33,9 +32,9 @@ pub fn refuse_clashes(db: State, mast_id: Str) {
 pub fn refuse_warnings(db: State, mast_id: Str) {
   claim succeeds == db.is_clean(mast_id)
 
-  if not db.is_clean(mast_id) {
+  if db.first_clash(mast_id) is some(clash) {
     fail calls.invalid(
-      "This mast can't be strict while it has a warning. {first_clash(db, mast_id)}"
+      "This mast can't be strict while it has a warning. {explain(db, mast_id, clash)}"
     ).with_code("clash")
   }
 }
@@ -48,8 +47,6 @@ pub fn refuse_overfilling(db: State, mast_id: Str) {
   }
 }
 
-fn first_clash(db: State, mast_id: Str) -> Text {
-  radios = db.radios_on(mast_id).map(((_, radio)) => mounted(db, radio))
-  tunings = radios.map(radio => radio.tuning)
-  lineup.explain(clashes.find(tunings).first() else three_way.find(tunings).named[0], radios)
+fn explain(db: State, mast_id: Str, clash: Clash) -> Text {
+  lineup.explain(clash, db.radios_on(mast_id).map(((_, radio)) => mounted(db, radio)))
 }

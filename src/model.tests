@@ -207,13 +207,14 @@ fn expect_same_screen(site: Hill, model: Model, radio: RadioNumber, tried: Chann
       .map(it => Text(it.channel.details.name))
       .sorted()
     == warned
-  expect screen.warnings.count == if is_on_hill(radio) { model.all_hits().size } else { 0 }
+  expect screen.found.value.warnings.count
+    == if is_on_hill(radio) { model.all_hits().size } else { 0 }
   expect (screen.trial is not none) == model.plan[tried].is_permitted
 
   trial = screen.trial else return
   is_clean = model.after(:place(radio, tried)) is not none
-  expect trial.clashes.is_empty() == is_clean
-  expect trial.warnings.count == model.warnings(radio, tried)
+  expect trial.found.value.clashes.is_empty() == is_clean
+  expect trial.found.value.warnings.count == model.warnings(radio, tried)
 
   // With six channels, there's room to suggest every clean one.
   offered = marks.keys().filter(

@@ -1,5 +1,5 @@
 // The radios that a channel is tried against. Every mark, count and suggestion gets them from here.
-import ../share/clashes
+import ../share/findings
 import ../share/signals { Tuning }
 import ../share/three_way
 import ./access
@@ -44,9 +44,7 @@ pub fn on(db: State, mast_id: Str, moving_id: Text?) -> Neighbors {
 
   is_full = moving_id is none and db.radios.count_by(it => it.mast, mast_id) >= max_radios_on_mast
   strictly = db.is_strict(mast_id)
-  proof clashes.clean_means_no_clash(staying)
-  has_clash =
-    not clashes.find(staying).is_empty() or (strictly and three_way.find(staying).count > 0)
+  has_clash = findings.first_clash(staying, strictly) is not none
   Neighbors { ids_in_use, staying, has_clash, is_full, is_strict: strictly }
 }
 

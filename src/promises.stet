@@ -26,8 +26,8 @@ pub fn card_matches_screen(user: User, db: State, at: Int, tried_id: Text) -> Bo
     and card.channel_count == screen.choices.size
     and card.radio_count == screen.radios.size
     and card.is_full == screen.is_full
-    and card.clash_count == screen.clash_count
-    and card.warning_count == screen.warnings.count
+    and card.clash_count == screen.found.value.clash_count
+    and card.warning_count == screen.found.value.warnings.count
 }
 
 // A mast's card counts a clash just when the mast has one. So when no card does, it's all mended.
@@ -73,7 +73,7 @@ fn calls_clean(screen: Survey, channel: Channel) -> Bool {
   if screen.choices.any(it => it.channel == channel and it.status is :clean) { return true }
   trial = screen.trial else return false
   trial.suggestions.any(it => it.channel == channel)
-    or (trial.channel == channel and trial.clashes.is_empty() and not screen.is_full)
+    or (trial.channel == channel and trial.found.value.clashes.is_empty() and not screen.is_full)
 }
 
 // A radio is accepted on a channel that was called clean, if its name will do. So a full mast
@@ -141,8 +141,11 @@ fn calls_quiet(screen: Survey, channel: Channel) -> Bool {
   }
 
   trial = screen.trial else return false
-  if trial.warnings.count > 0 { return trial.suggestions.any(it => it.channel == channel) }
-  trial.channel == channel and trial.clashes.is_empty()
+  if trial.found.value.warnings.count > 0 {
+    return trial.suggestions.any(it => it.channel == channel)
+  }
+
+  trial.channel == channel and trial.found.value.clashes.is_empty()
 }
 
 // Adding or moving a radio to such a channel brings no new three-way hit, on any mast.

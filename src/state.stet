@@ -5,7 +5,8 @@ import server/members
 import server/private_rows { Private }
 import server/saved_state
 import server/store
-import ../share/clashes
+import ../share/clashes { Clash }
+import ../share/findings { Findings }
 import ../share/signals { Tuning }
 import ../share/three_way
 import ./naming { is_readable }
@@ -139,20 +140,37 @@ pub fn State.channel_of(self, radio: Radio) -> Channel {
 }
 
 pub fn State.tunings_of(self, mast_id: Str) -> List<Tuning> {
-  @radios_on(mast_id).map(((_, radio)) => @channel_of(radio).tuning)
+  // So a check of this list is a check of the mast.
+  claim three_way.is_allowed(result, @is_strict(mast_id)) == validity.is_clean(self, mast_id)
+
+  tunings = @radios_on(mast_id).map(((_, radio)) => @channel_of(radio).tuning)
+  spec ids = @radios_on(mast_id).map(((id, _)) => id)
+  proof validity.list_decides(tunings_on(self, mast_id), ids, tunings)
+  tunings
 }
 
 pub fn State.is_strict(self, mast_id: Str) -> Bool { @masts.get(mast_id)?.is_strict == true }
 
+// No change leaves a clash, but a register that an older release saved can have some until it's
+// mended. This and `first_clash` refer to the radios by their positions in `radios_on`.
+pub fn State.findings_on(self, mast_id: Str) -> Findings {
+  claim (result.clash_count == 0) == validity.is_clean(self, mast_id)
+  claim result.are_those_of(@tunings_of(mast_id), validity.is_strict(self, mast_id), none)
+
+  (tunings, strictly) = (@tunings_of(mast_id), @is_strict(mast_id))
+  found = findings.among(tunings, strictly)
+  proof findings.give_the_verdict(found, tunings, strictly, none)
+  found
+}
+
+pub fn State.first_clash(self, mast_id: Str) -> Clash? {
+  findings.first_clash(@tunings_of(mast_id), @is_strict(mast_id))
+}
+
 pub fn State.is_clean(self, mast_id: Str) -> Bool {
   claim result == validity.is_clean(self, mast_id)
 
-  tunings = @tunings_of(mast_id)
-  spec ids = @radios_on(mast_id).map(((id, _)) => id)
-  proof validity.list_decides(tunings_on(self, mast_id), ids, tunings)
-  proof clashes.clean_means_no_clash(tunings)
-  clashes.find(tunings).is_empty()
-    and (not @is_strict(mast_id) or three_way.find(tunings).count == 0)
+  @first_clash(mast_id) is none
 }
 
 // This reads the whole register, so it's too slow for every change.

@@ -1,17 +1,18 @@
 // What's on a mast, and what would happen with one more radio, or with one on another channel.
 // Nothing here is saved.
+import format { Flat }
 import server/backend { User }
-import ../share/clashes { Clash }
+import ../share/clashes
+import ../share/findings { Findings }
 import ../share/lineup { Mounted }
 import ../share/signals { Tuning }
-import ../share/three_way { Hits, Mixes }
+import ../share/three_way { Mixes }
 import ./access
 import ./account
 import ./channels { Channel, is_on_offer }
 import ./masts { Mast }
 import ./neighbors { Neighbors, lacks_room }
 import ./radios { ListedRadio }
-import ./standing
 import ./state { State }
 import ./suggestions { Suggestion, suggest }
 import ./survey_spec {
@@ -27,24 +28,20 @@ pub type Status = clean | clash | in_use | no_room
 // A permitted channel, and how it would do on this mast. Only a clean one has a warning.
 pub data Choice { channel: Channel, status: Status, has_warning: Bool = false }
 
-// `position`, the clashes and the warnings refer to the survey's lineup.
+// `position` and `found` refer to the survey's lineup.
 pub data Trial {
   channel: Channel,
   position: Int,
-  clashes: List<Clash>,
-  clash_count: Int,  // This includes the three-way hits that there were too many to name.
-  warnings: Hits,    // Those that the radio takes part in. A trial that clashes has none.
+  found: Flat<Findings>,
   suggestions: List<Suggestion>,
 }
 
-// This is one reply, so that every part of a screen is from the same moment.
+// This is one reply, so that every part of a screen is from the same moment. A Flat field is sent
+// as its own fields, and read by `.value`.
 pub data Survey {
   mast: Mast,
   radios: List<ListedRadio>,
-  // These three are what the mast already has, and refer to `radios`.
-  clashes: List<Clash>,
-  clash_count: Int,
-  warnings: Hits,
+  found: Flat<Findings>,  // What the mast has already. It refers to `radios`.
   moving: ListedRadio?,
   is_full: Bool,  // This is false during a move, which needs no more room.
   choices: List<Choice>,
@@ -75,7 +72,7 @@ export query of_all_masts(user: User, db: State) -> List<Summary> {
     mounted = access.radios_on(db, id).map(((_, radio)) => radio)
     others = neighbors.on(db, id, none)
     choices = choices_for(plan, others)
-    found = standing.on(db, id)
+    found = db.findings_on(id)
     Summary {
       mast: masts.shown(id, saved),
       radio_count: mounted.size,
@@ -103,11 +100,11 @@ export query of_mast(user: User, db: State, id: Text, channel_id: Text, moving_i
 
   claim if succeeds { result.mast.details.is_strict == is_strict(db, id) }
   claim if succeeds {
-    standing.Standing {
-      clashes: result.clashes,
-      clash_count: result.clash_count,
-      warnings: result.warnings,
-    }.is_that_of(result.radios.map(it => it.mounted.tuning), is_strict(db, id))
+    result.found.value.are_those_of(
+      result.radios.map(it => it.mounted.tuning),
+      is_strict(db, id),
+      none,
+    )
   }
 
   claim if succeeds { offers_the_plan(db, result.choices) }
@@ -155,15 +152,13 @@ export query of_mast(user: User, db: State, id: Text, channel_id: Text, moving_i
   proof survey_spec.neighbors_decide(db, id, moving?.radio.id, others, choices)
   prove marks_are_true(db, id, moving?.radio.id, choices)
 
-  found = standing.on(db, id)
+  found = db.findings_on(id)
   prove listed.map(it => it.mounted.tuning) == db.tunings_of(id)
-  prove found.is_that_of(listed.map(it => it.mounted.tuning), is_strict(db, id))
+  prove found.are_those_of(listed.map(it => it.mounted.tuning), is_strict(db, id), none)
   survey = Survey {
     mast,
     radios: listed,
-    clashes: found.clashes,
-    clash_count: found.clash_count,
-    warnings: found.warnings,
+    found: Flat(found),
     moving,
     is_full: others.is_full,
     choices,
@@ -228,38 +223,10 @@ fn with_trial(
   }
 
   position = moving_at else survey.lineup.size
-  trial = findings(tried, position, lineup.map(it => it.tuning), survey.mast.details.is_strict)
+  found = findings.among(lineup.map(it => it.tuning), survey.mast.details.is_strict, position)
+  trial = Trial { channel: tried, position, found: Flat(found), suggestions: [] }
   suggestions = suggestions_for(trial, survey.choices, staying, elsewhere)
   Survey { ..survey, lineup, trial: Trial { ..trial, suggestions } }
-}
-
-// This leaves the suggestions empty.
-fn findings(channel: Channel, position: Int, tunings: [Tuning], strictly: Bool) -> Trial {
-  claim result.channel == channel and result.position == position and result.suggestions.is_empty()
-  claim survey_spec.finds_just_what_there_is(tunings, strictly, result)
-
-  // Any hit at all would have a strict mast refuse the radio.
-  involving: Int? = if strictly { none } else { position }
-  (found, hits) = (clashes.find(tunings), three_way.find(tunings, involving))
-  (clashing, warnings) = if strictly {
-    (hits, Hits {})
-  } else {
-    (Hits {}, if found.is_empty() { hits } else { Hits {} })
-  }
-
-  spec (others, named) = (found, clashing.named)
-  trial = Trial {
-    channel,
-    position,
-    clashes: found + clashing.named,
-    clash_count: found.size + clashing.count,
-    warnings,
-    suggestions: [],
-  }
-
-  prove trial.clashes[..others.size] == others and trial.clashes[others.size..] == named
-  prove survey_spec.has_hits_from(others.size, tunings, strictly, trial)
-  trial
 }
 
 // A suggestion has to be better than what was tried, so a warning isn't offered for a warning.
@@ -274,7 +241,8 @@ fn suggestions_for(
     suggests_usual_then_nearest(choices, elsewhere, Trial { ..trial, suggestions: result })
   }
 
-  (has_clash, has_warning) = (not trial.clashes.is_empty(), trial.warnings.count > 0)
+  (has_clash, has_warning) =
+    (not trial.found.value.clashes.is_empty(), trial.found.value.warnings.count > 0)
   better = choices
     .filter(it => it.status is :clean and (has_clash or (has_warning and not it.has_warning)))
     .map(it => it.channel)

@@ -10,7 +10,7 @@ test "a trial finds the clash and the clean channels, and saves nothing" {
     survey = site.bo.send(Server.survey.of_mast(site.id, site.channel("C").id, ""))
     trial = survey.trial else never
     expect survey.lineup.map(it => it.name) == ["Taxi", "Harbor", "New radio"]
-    expect trial.clashes == [:mix(1, 0, 2)]
+    expect trial.found.value.clashes == [:mix(1, 0, 2)]
     expect trial.suggestions.map(it => it.channel.details.name) == ["D", "E", "V"]
     expect site.saved() == ["Taxi on A", "Harbor on B"]
   })
@@ -32,7 +32,7 @@ test "a radio that's moving is left out of the check, and isn't offered its own 
     site = set_up()
     asking = Server.survey.of_mast(site.id, site.channel("B").id, site.radio("Taxi").radio.id)
     trial = site.ann.send(asking).trial else never
-    expect trial.position == 0 and trial.clashes == [:overlap(0, 1)]
+    expect trial.position == 0 and trial.found.value.clashes == [:overlap(0, 1)]
     expect trial.suggestions.map(it => it.channel.details.name) == ["E", "D", "F", "C", "V"]
     expect site.bo.send(asking).moving is none
   })
@@ -52,9 +52,9 @@ test "a hit that a strict mast already has is a clash, whatever is tried there" 
     })
   }
 
-  hit: Clash = :three_way(1, 2, 0, 0)
-  expect standing.on(db, "hill")
-    == standing.Standing { clashes: [hit], clash_count: 1, warnings: Hits {} }
+  hit: clashes.Clash = :three_way(1, 2, 0, 0)
+  expect db.findings_on("hill")
+    == Findings { clashes: [hit], clash_count: 1, warnings: three_way.Hits {} }
 
   far = Channel {
     id: "V",
@@ -63,5 +63,5 @@ test "a hit that a strict mast already has is a clash, whatever is tried there" 
 
   expect choices_for([far], neighbors.on(db, "hill", none))[0].status == :clash
   expect choices_for([far], neighbors.on(db, "hill", "P"))[0].status == :clean
-  expect findings(far, 3, db.tunings_of("hill") + [far.details.tuning], true).clashes == [hit]
+  expect findings.among(db.tunings_of("hill") + [far.details.tuning], true, 3).clashes == [hit]
 }

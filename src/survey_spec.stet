@@ -1,10 +1,10 @@
 // What the reply for a mast's screen has to say, in terms of the saved rows. survey.of_mast claims
 // all of this.
 import server/backend { User }
-import ../share/clashes { Clash }
+import ../share/findings
 import ../share/lineup { Mounted }
-import ../share/signals { Frequency, Tuning }
-import ../share/three_way { Hits }
+import ../share/signals { Frequency }
+import ../share/three_way
 import ./channels { Channel, is_on_offer }
 import ./neighbors { Neighbors, is_in_use, is_on_trial, lacks_room, would_fit, would_take_part }
 import ./radios { ListedRadio }
@@ -61,9 +61,10 @@ pub spec fn true_status(
 pub spec fn verdict_is_true(db: State, mast_id: Str, moving_id: Text?, trial: Trial) -> Bool {
   every radio_id: Text {
     if is_on_trial(db, moving_id, radio_id) {
-      trial.clashes.is_empty() == would_fit(db, mast_id, radio_id, trial.channel.details.tuning)
-        and (trial.warnings.count > 0)
-          == (trial.clashes.is_empty()
+      trial.found.value.clashes.is_empty()
+          == would_fit(db, mast_id, radio_id, trial.channel.details.tuning)
+        and (trial.found.value.warnings.count > 0)
+          == (trial.found.value.clashes.is_empty()
             and would_take_part(db, mast_id, radio_id, trial.channel.details.tuning))
     }
   }
@@ -140,7 +141,8 @@ pub spec fn installer_of(db: State, user: User, moving_id: Text?) -> Text {
 // Any clean channel is better than a clash, but only one with no warning is better than a warning.
 spec fn is_better(choice: Choice, trial: Trial) -> Bool {
   choice.status is :clean
-    and (not trial.clashes.is_empty() or (trial.warnings.count > 0 and not choice.has_warning))
+    and (not trial.found.value.clashes.is_empty()
+      or (trial.found.value.warnings.count > 0 and not choice.has_warning))
 }
 
 spec fn distance(channel: Channel, wanted: Frequency) -> Int {
@@ -169,25 +171,7 @@ pub spec fn names_every_clash(
   is_in_place
     and lineup[at].tuning == trial.channel.details.tuning
     and every other, row in listed { other == at or lineup[other] == row.mounted }
-    and finds_just_what_there_is(lineup.map(it => it.tuning), strictly, trial)
-}
-
-pub spec fn finds_just_what_there_is(tunings: [Tuning], strictly: Bool, trial: Trial) -> Bool {
-  any at in 0..=trial.clashes.size { has_hits_from(at, tunings, strictly, trial) }
-}
-
-// The clashes before `at` are those that any mast would have, and the rest are three-way hits.
-pub spec fn has_hits_from(at: Int, tunings: [Tuning], strictly: Bool, trial: Trial) -> Bool {
-  others = trial.clashes[..at]
-  hits = Hits { count: trial.clash_count - at, named: trial.clashes[at..] }
-  clashes.has_no_repeats(others)
-    and every clash: Clash { others.has(clash) == clashes.has_clash(tunings, clash) }
-    and has_the_hits_if(strictly, hits, tunings, none)
-    and has_the_hits_if(not strictly and others.is_empty(), trial.warnings, tunings, trial.position)
-}
-
-spec fn has_the_hits_if(are_wanted: Bool, hits: Hits, tunings: [Tuning], involving: Int?) -> Bool {
-  if are_wanted { hits.are_those_of(tunings, involving) } else { hits == Hits {} }
+    and trial.found.value.are_those_of(lineup.map(it => it.tuning), strictly, at)
 }
 
 // ## What follows
@@ -238,7 +222,7 @@ pub proof fn lineup_decides(db: State, user: User, mast_id: Str, reply: Survey) 
   (mast, tuning) = (tunings_on(db, mast_id), trial.channel.details.tuning)
   (ids, tunings) = (reply.radios.map(it => it.radio.id), reply.lineup.map(it => it.tuning))
   prove lists_all(mast, ids, reply.radios.map(it => it.mounted.tuning))
-  findings_decide(tunings, is_strict(db, mast_id), trial)
+  findings.give_the_verdict(trial.found.value, tunings, is_strict(db, mast_id), trial.position)
   prove every id: Text {
     if is_on_trial(db, reply.moving?.radio.id, id) {
       three_way.is_allowed(tunings, is_strict(db, mast_id)) == would_fit(db, mast_id, id, tuning)
@@ -251,17 +235,4 @@ pub proof fn lineup_decides(db: State, user: User, mast_id: Str, reply: Survey) 
       validity.list_has_the_hits(mast.with_entry(id, tuning), all_ids, tunings, trial.position)
     }
   }
-}
-
-proof fn findings_decide(tunings: [Tuning], strictly: Bool, trial: Trial) {
-  require tunings.size <= Size.max_items() and finds_just_what_there_is(tunings, strictly, trial)
-  claim trial.clashes.is_empty() == three_way.is_allowed(tunings, strictly)
-  claim (trial.warnings.count > 0)
-    == (trial.clashes.is_empty() and three_way.has_hit(tunings, trial.position))
-
-  clashes.clean_means_no_clash(tunings)
-  three_way.count_decides(tunings, trial.position)
-  three_way.count_decides(tunings, none)
-  three_way.own_hit_is_a_hit(tunings, trial.position)
-  prove every at in 1..=trial.clashes.size { trial.clashes[..at].has(trial.clashes[0]) }
 }

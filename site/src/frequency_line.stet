@@ -29,7 +29,7 @@ pub view FrequencyLine(site: Survey, strays: [Stray], hits: [NamedHit], span: Sp
   live pixels = (@window_width - 150).clamp(300, 1_000)
   live tunings = site.lineup.map(it => it.tuning)
   live found: List<Clash> =
-    (site.trial?.clashes else site.clashes).filter(it => it is not :three_way(_, _, _, _))
+    (site.trial?.found else site.found).value.clashes.filter(it => it is not :three_way(_, _, _, _))
 
   task follow_width {
     loop {

@@ -20,6 +20,7 @@ view MastScreen(
 ) at "/masts/{id}" in Shell {
   live site = await Server.survey.of_mast(id, @channel, @moving)
   live is_engineer = await Server.account.is_engineer()
+  live found = @site.found.value
   var span: Span? = none
 
   fn try_channel(channel_id: Str) { (@channel, @span) = (channel_id, none) }
@@ -32,18 +33,18 @@ view MastScreen(
 
   <title>{@site.mast.details.name}</title>
   <MastHeader mast={@site.mast} may_change={@is_engineer}/>
-  if @site.clash_count > 0 {
+  if @found.clash_count > 0 {
     <section class="card stack mast-clashes">
       <hgroup>
-        <h2 class="is-clash">"{@site.clash_count.with_noun("clash", "clashes")} on this mast"</h2>
+        <h2 class="is-clash">"{@found.clash_count.with_noun("clash", "clashes")} on this mast"</h2>
         <p>
           "Nothing can be added here until that's mended. Move or remove a radio in each clash."
         </p>
       </hgroup>
       <ClashList
         radios={@site.radios.map(it => it.mounted)}
-        found={@site.clashes}
-        count={@site.clash_count}
+        found={@found.clashes}
+        count={@found.clash_count}
         tried={none}
         on.show={show(value)}
       />
@@ -71,18 +72,18 @@ view MastScreen(
       }
     </div>
   </div>
-  if @site.warnings.count > 0 {
+  if @found.warnings.count > 0 {
     <section class="stack mast-warnings">
       <hgroup>
-        <h2>"{@site.warnings.count.with_noun("warning", "warnings")} on this mast"</h2>
+        <h2>"{@found.warnings.count.with_noun("warning", "warnings")} on this mast"</h2>
         <p>
           "Three transmitters can mix and deafen a receiver. That stops nothing on a standard mast."
         </p>
       </hgroup>
       <ClashList
         radios={@site.radios.map(it => it.mounted)}
-        found={@site.warnings.named}
-        count={@site.warnings.count}
+        found={@found.warnings.named}
+        count={@found.warnings.count}
         tried={none}
         is_warning={true}
         on.show={show(value)}

@@ -17,10 +17,15 @@ pub data NamedHit {
 // The trial's come first. During a trial, the warnings that the mast already has are faded.
 pub fn on_screen(site: Survey) -> List<NamedHit> {
   saved = site.radios.map(it => it.mounted)
-  standing = among(site.warnings.named, saved, is_warning: true, is_faded: site.trial is not none)
-  trial = site.trial else return among(site.clashes, saved) + standing
-  among(trial.clashes, site.lineup)
-    + among(trial.warnings.named, site.lineup, is_warning: true)
+  standing = among(
+    site.found.value.warnings.named,
+    saved,
+    is_warning: true,
+    is_faded: site.trial is not none,
+  )
+  trial = site.trial else return among(site.found.value.clashes, saved) + standing
+  among(trial.found.value.clashes, site.lineup)
+    + among(trial.found.value.warnings.named, site.lineup, is_warning: true)
     + standing
 }
 

@@ -72,9 +72,9 @@ pub view SpectrumCard(site: Survey, edit chosen: Span?) {
 fn usual_span(site: Survey, tunings: [Tuning], bands: [Band]) -> Span? {
   spans = spectrum.clusters(bands)
   found = if site.trial is some(trial) {
-    trial.clashes + trial.warnings.named
+    trial.found.value.clashes + trial.found.value.warnings.named
   } else {
-    site.clashes + site.warnings.named
+    site.found.value.clashes + site.found.value.warnings.named
   }
 
   focus = match (found.first(), site.trial) {

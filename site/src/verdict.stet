@@ -12,8 +12,9 @@ import ./clash_list { ClashList }
 import ./layout { Field, NoteField }
 
 pub view Verdict(site: Survey, trial: Trial, on.pick: Text, on.show: Span, on.done) {
-  live has_clash = not trial.clashes.is_empty()
-  live has_warning = trial.warnings.count > 0
+  live found = trial.found.value
+  live has_clash = not @found.clashes.is_empty()
+  live has_warning = @found.warnings.count > 0
   live is_clean = not @has_clash and not site.is_full
 
   <div
@@ -22,17 +23,21 @@ pub view Verdict(site: Survey, trial: Trial, on.pick: Text, on.show: Span, on.do
     class.is-clash={@has_clash}
     class.has-warning={@has_warning}
   >
-    <Headline trial={trial} is_full={site.is_full} needs_mending={site.clash_count > 0}/>
+    <Headline
+      trial={trial}
+      is_full={site.is_full}
+      needs_mending={site.found.value.clash_count > 0}
+    />
     if (@has_clash or @has_warning) and not site.is_full {
       <Suggestions site={site} trial={trial} on.pick={on.pick(value)}/>
     }
     if @has_warning {
-      <h3>{trial.warnings.count.with_noun("warning", "warnings")}</h3>
+      <h3>{@found.warnings.count.with_noun("warning", "warnings")}</h3>
       <ClashList
         key={trial.channel.id}
         radios={site.lineup}
-        found={trial.warnings.named}
-        count={trial.warnings.count}
+        found={@found.warnings.named}
+        count={@found.warnings.count}
         tried={trial.position}
         is_warning={true}
         on.show={on.show(value)}
@@ -42,8 +47,8 @@ pub view Verdict(site: Survey, trial: Trial, on.pick: Text, on.show: Span, on.do
       <ClashList
         key={trial.channel.id}
         radios={site.lineup}
-        found={trial.clashes}
-        count={trial.clash_count}
+        found={@found.clashes}
+        count={@found.clash_count}
         tried={trial.position}
         on.show={on.show(value)}
       />
@@ -70,7 +75,7 @@ pub view Verdict(site: Survey, trial: Trial, on.pick: Text, on.show: Span, on.do
 
 view Headline(trial: Trial, is_full: Bool, needs_mending: Bool) {
   live details = trial.channel.details
-  live count = trial.clash_count
+  live count = trial.found.value.clash_count
   live verb = if needs_mending { "leave" } else { "cause" }
 
   <hgroup role="status">
@@ -80,7 +85,7 @@ view Headline(trial: Trial, is_full: Bool, needs_mending: Bool) {
         "{isolated(@details.name)} would {@verb} {@count.with_noun("clash", "clashes")}"
       } else if is_full {
         <Icon name={icons.ban}/>"{isolated(@details.name)} has no clash, but the mast is full"
-      } else if trial.warnings.count > 0 {
+      } else if trial.found.value.warnings.count > 0 {
         <Icon name={icons.triangle_alert}/>"{isolated(@details.name)} is clean, with a warning"
       } else {
         <Icon name={icons.circle_check}/>"{isolated(@details.name)} is clean"
@@ -92,12 +97,12 @@ view Headline(trial: Trial, is_full: Bool, needs_mending: Bool) {
 }
 
 view Suggestions(site: Survey, trial: Trial, on.pick: Text) {
-  live has_warning = trial.warnings.count > 0
+  live has_warning = trial.found.value.warnings.count > 0
   live has_usual = trial.suggestions.any(it => not it.used_on.is_empty())
 
   if trial.suggestions.is_empty() and @has_warning {
     <p class="muted">"No other channel is clean here with no warning."</p>
-  } else if trial.suggestions.is_empty() and site.clash_count > 0 {
+  } else if trial.suggestions.is_empty() and site.found.value.clash_count > 0 {
     <p class="alert warning">"No other channel is clean here while the mast has a clash."</p>
   } else if trial.suggestions.is_empty() {
     <p class="alert warning">
