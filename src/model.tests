@@ -5,9 +5,10 @@ import server/scenarios
 import ../share/signals { tuned }
 import ./hill { Hill, set_up_empty }
 import ./main { play }
+import ./marks { Status }
 import ./radios
 import ./state
-import ./survey { Status }
+import ./survey
 
 // These are so few, and so close together, that changes often meet and clash. All are in kilohertz.
 data Setting { transmit: Int, receive: Int, width: Int, is_permitted: Bool = true }

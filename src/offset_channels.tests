@@ -8,8 +8,9 @@ import ./channels
 import ./hill { Hill, set_up_empty }
 import ./history
 import ./main { play }
+import ./marks { Status }
 import ./state { Name }
-import ./survey { Status }
+import ./survey
 
 with scenarios
 

@@ -68,6 +68,27 @@ spec fn has_none_elsewhere(db: State, installer_id: Str, mast_id: Str) -> Bool {
   }
 }
 
+// A suggested channel is permitted, and never creates a clash, even if it's a usual one.
+pub fn suggestions_are_safe(
+  user: User,
+  db: State,
+  mast_id: Text,
+  tried_id: Text,
+  moving_id: Text,
+) -> Survey {
+  claim if succeeds and result.trial is some(trial) {
+    every chosen in trial.suggestions {
+      channels.is_on_offer(db, chosen.channel) and every id: Text {
+        if neighbors.is_on_trial(db, result.moving?.radio.id, id) {
+          neighbors.would_fit(db, mast_id, id, chosen.channel.details.tuning)
+        }
+      }
+    }
+  }
+
+  survey.of_mast(user, db, mast_id, tried_id, moving_id)
+}
+
 // The three ways in which a mast's screen calls a channel clean.
 fn calls_clean(screen: Survey, channel: Channel) -> Bool {
   if screen.choices.any(it => it.channel == channel and it.status is :clean) { return true }

@@ -1,8 +1,9 @@
 // The clean channels to offer in place of one that clashes, or has a warning.
-import ../share/clashes { is_clean }
-import ../share/signals { Frequency, Tuning }
+import ../share/signals { Frequency }
 import ./channels { Channel, are_distinct }
-import ./survey_spec { is_marked_usual_right, may_precede }
+import ./marks { Choice }
+import ./survey { Trial }
+import ./survey_spec { is_marked_usual_right, may_precede, suggests_usual_then_nearest }
 import ./usual { Use }
 
 const max_suggestions = 5
@@ -13,26 +14,30 @@ const usual_reach = 10_000
 // `used_on` names the masts that make it one of the installer's usual channels, if it is one.
 pub data Suggestion { channel: Channel, used_on: List<Text> }
 
-// Returns the clean, permitted channels that are nearest to `wanted`, with the usual ones first.
-pub fn suggest(
-  radios: [Tuning],
-  plan: [Channel],
-  wanted: Frequency,
-  elsewhere: [Use],
-) -> List<Suggestion> {
-  // A suggested channel is permitted, and never creates a clash, even if it's a usual one.
-  claim every chosen in result { plan.has(chosen.channel) }
-  claim if is_clean(radios) {
-    every chosen in result { is_good(radios, chosen.channel) }
-  }
+// The marks have already said which channels are clean, so this goes by them. A suggestion has to
+// be better than what was tried, so a warning isn't offered for a warning.
+pub fn suggest(trial: Trial, choices: [Choice], elsewhere: [Use]) -> List<Suggestion> {
+  proved require are_distinct(choices.map(it => it.channel))
+  claim suggests_usual_then_nearest(choices, elsewhere, Trial { ..trial, suggestions: result })
 
-  // A clean channel is only left out for five others that may come before it.
-  claim if is_clean(radios) {
-    every channel in plan {
-      if is_good(radios, channel) and not result.map(it => it.channel).has(channel) {
-        result.size == 5
-          and every chosen in result { may_precede(chosen.channel, channel, wanted, elsewhere) }
-      }
+  found = trial.found.value
+  (has_clash, has_warning) = (not found.clashes.is_empty(), found.warnings.count > 0)
+  better = choices
+    .filter(it => it.status is :clean and (has_clash or (has_warning and not it.has_warning)))
+    .map(it => it.channel)
+  prove are_distinct(better)
+  best_of(better, trial.channel.details.tuning.transmit, elsewhere)
+}
+
+// Returns the channels that are nearest to `wanted`, with the usual ones first.
+fn best_of(better: [Channel], wanted: Frequency, elsewhere: [Use]) -> List<Suggestion> {
+  claim every chosen in result { better.has(chosen.channel) }
+
+  // A channel is only left out for five others that may come before it.
+  claim every channel in better {
+    if not result.map(it => it.channel).has(channel) {
+      result.size == 5
+        and every chosen in result { may_precede(chosen.channel, channel, wanted, elsewhere) }
     }
   }
 
@@ -42,20 +47,12 @@ pub fn suggest(
   }
 
   claim every chosen in result { is_marked_usual_right(chosen, wanted, elsewhere) }
-  claim if are_distinct(plan) { are_distinct(result.map(it => it.channel)) }
+  claim if are_distinct(better) { are_distinct(result.map(it => it.channel)) }
 
-  var found = plan
-    .filter(
-      channel => channel.details.is_permitted and clashes.fits(radios, channel.details.tuning)
-    )
-    .map(channel => suggestion_of(channel, wanted, elsewhere))
+  var found = better.map(channel => suggestion_of(channel, wanted, elsewhere))
   found.sort_by(it => (it.used_on.is_empty(), distance(it.channel, wanted)))
   found.truncate(max_suggestions)
   found
-}
-
-spec fn is_good(radios: [Tuning], channel: Channel) -> Bool {
-  channel.details.is_permitted and is_clean(radios + [channel.details.tuning])
 }
 
 fn suggestion_of(channel: Channel, wanted: Frequency, elsewhere: [Use]) -> Suggestion {

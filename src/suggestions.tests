@@ -1,4 +1,7 @@
-import ../share/signals { tuned }
+import format { Flat }
+import ../share/findings
+import ../share/signals { Tuning, tuned }
+import ./neighbors { Neighbors }
 
 // Its id is its transmit frequency.
 fn channel(transmit: Int, is_permitted: Bool = true) -> Channel {
@@ -6,11 +9,32 @@ fn channel(transmit: Int, is_permitted: Bool = true) -> Channel {
   Channel { id: "{transmit}", details: channels.Details { name: "Any", tuning, is_permitted } }
 }
 
+// What's suggested on a mast with these radios, after a trial on `wanted` that clashes.
+fn after_a_clash(
+  radios: [Tuning],
+  plan: [Channel],
+  wanted: Frequency,
+  elsewhere: [Use],
+) -> List<Suggestion> {
+  tried = channel(wanted.units)
+  found = findings.among([tried.details.tuning, tried.details.tuning], false, 1)
+  trial = Trial { channel: tried, position: 1, found: Flat(found), suggestions: [] }
+  others = Neighbors {
+    ids_in_use: [],
+    staying: radios,
+    has_clash: false,
+    is_full: false,
+    is_strict: false,
+  }
+
+  suggest(trial, marks.for_plan(plan, others), elsewhere)
+}
+
 // `used` has the transmit frequencies of the installer's radios on another mast.
 fn suggested(plan: [Channel], used: [Int] = []) -> List<Text> {
   radios = [tuned(453_000, 459_500), tuned(456_000, 462_500)]
   elsewhere = used.map(it => Use { channel_id: "{it}", mast: "Quarry" })
-  suggest(radios, plan, 452.5, elsewhere).map(it => it.channel.id)
+  after_a_clash(radios, plan, 452.5, elsewhere).map(it => it.channel.id)
 }
 
 test "the five nearest clean channels are suggested, from either side" {
@@ -45,7 +69,7 @@ test "a usual channel is up to exactly 10 MHz away, on either side" {
   // Harbor receives on 462.500 MHz, so this mast is an empty one.
   plan = [452_400, 462_500, 462_501].map(it => channel(it))
   elsewhere = plan[1..].map(it => Use { channel_id: it.id, mast: "Quarry" })
-  expect suggest([], plan, 452.5, elsewhere).map(it => (it.channel.id, it.used_on.size))
+  expect after_a_clash([], plan, 452.5, elsewhere).map(it => (it.channel.id, it.used_on.size))
     == [("462500", 1), ("452400", 0), ("462501", 0)]
 }
 
@@ -68,10 +92,10 @@ test "the usual channels are followed by the five that anyone else would get" (
     .filter(slot => (slot - tried).abs() <= 4)
     .sorted_by(slot => ((slot - tried).abs(), slot))
     .map(slot => plan[slot])
-  nearest = suggest([], plan, wanted, []).map(it => it.channel)
+  nearest = after_a_clash([], plan, wanted, []).map(it => it.channel)
 
   elsewhere = used.map(slot => Use { channel_id: plan[slot].id, mast: "Quarry" })
-  found = suggest([], plan, wanted, elsewhere)
+  found = after_a_clash([], plan, wanted, elsewhere)
   expect found.map(it => it.channel) == (usual + nearest.filter(it => not usual.has(it)))[..5]
   expect found.all(it => it.used_on.size == usual.count(channel => channel == it.channel))
 }

@@ -2,31 +2,23 @@
 // Nothing here is saved.
 import format { Flat }
 import server/backend { User }
-import ../share/clashes
 import ../share/findings { Findings }
 import ../share/lineup { Mounted }
-import ../share/signals { Tuning }
-import ../share/three_way { Mixes }
 import ./access
 import ./account
 import ./channels { Channel, is_on_offer }
+import ./marks { Choice }
 import ./masts { Mast }
-import ./neighbors { Neighbors, lacks_room }
+import ./neighbors { lacks_room }
 import ./radios { ListedRadio }
 import ./state { State }
 import ./suggestions { Suggestion, suggest }
 import ./survey_spec {
-  is_marked_right, marks_are_true, movable_id, names_every_clash, offers_the_plan,
-  suggests_usual_then_nearest, verdict_is_true,
+  marks_are_true, movable_id, names_every_clash, offers_the_plan, suggests_usual_then_nearest,
+  verdict_is_true,
 }
 import ./usual { Use }
 import ./validity { is_strict }
-
-// `no_room` is for a channel that has no clash, on a mast that's full.
-pub type Status = clean | clash | in_use | no_room
-
-// A permitted channel, and how it would do on this mast. Only a clean one has a warning.
-pub data Choice { channel: Channel, status: Status, has_warning: Bool = false }
 
 // `position` and `found` refer to the survey's lineup.
 pub data Trial {
@@ -71,7 +63,7 @@ export query of_all_masts(user: User, db: State) -> List<Summary> {
   access.all_masts(db).map(((id, saved)) => {
     mounted = access.radios_on(db, id).map(((_, radio)) => radio)
     others = neighbors.on(db, id, none)
-    choices = choices_for(plan, others)
+    choices = marks.for_plan(plan, others)
     found = db.findings_on(id)
     Summary {
       mast: masts.shown(id, saved),
@@ -146,9 +138,8 @@ export query of_mast(user: User, db: State, id: Text, channel_id: Text, moving_i
   lineup = listed.map(it => it.mounted)
   moving = moving_at.map(at => listed[at])
   others = neighbors.on(db, id, moving?.radio.id)
-  choices = choices_for(channels.plan(db), others)
+  choices = marks.for_plan(channels.plan(db), others)
   prove offers_the_plan(db, choices)
-  prove are_marked_against(choices, others.staying)
   proof survey_spec.neighbors_decide(db, id, moving?.radio.id, others, choices)
   prove marks_are_true(db, id, moving?.radio.id, choices)
 
@@ -178,17 +169,15 @@ export query of_mast(user: User, db: State, id: Text, channel_id: Text, moving_i
     else return Survey { ..survey, notice: "That channel is no longer permitted." }
   elsewhere = usual.elsewhere(db, usual.installer_id(db, user, moving?.radio.id), id)
   user_name = account.name_of(db, user.id)
-  reply = with_trial(survey, tried.channel, moving_at, others.staying, elsewhere, user_name)
+  reply = with_trial(survey, tried.channel, moving_at, elsewhere, user_name)
   proof survey_spec.lineup_decides(db, user, id, reply)
   reply
 }
 
-// `staying` has the tunings of all the radios but the one on trial.
 fn with_trial(
   survey: Survey,
   tried: Channel,
   moving_at: Size?,
-  staying: [Tuning],
   elsewhere: [Use],
   installer: Str,
 ) -> Survey {
@@ -210,9 +199,7 @@ fn with_trial(
       survey.mast.details.is_strict,
       made,
     )
-  claim if are_marked_against(survey.choices, staying) {
-    result.trial is some(made) and suggests_usual_then_nearest(survey.choices, elsewhere, made)
-  }
+  claim result.trial is some(made) and suggests_usual_then_nearest(survey.choices, elsewhere, made)
 
   (channel, tuning) = (tried.details.name, tried.details.tuning)
   var lineup = copy survey.lineup
@@ -225,94 +212,6 @@ fn with_trial(
   position = moving_at else survey.lineup.size
   found = findings.among(lineup.map(it => it.tuning), survey.mast.details.is_strict, position)
   trial = Trial { channel: tried, position, found: Flat(found), suggestions: [] }
-  suggestions = suggestions_for(trial, survey.choices, staying, elsewhere)
+  suggestions = suggest(trial, survey.choices, elsewhere)
   Survey { ..survey, lineup, trial: Trial { ..trial, suggestions } }
-}
-
-// A suggestion has to be better than what was tried, so a warning isn't offered for a warning.
-fn suggestions_for(
-  trial: Trial,
-  choices: [Choice],
-  staying: [Tuning],
-  elsewhere: [Use],
-) -> List<Suggestion> {
-  proved require channels.are_distinct(choices.map(it => it.channel))
-  claim if are_marked_against(choices, staying) {
-    suggests_usual_then_nearest(choices, elsewhere, Trial { ..trial, suggestions: result })
-  }
-
-  (has_clash, has_warning) =
-    (not trial.found.value.clashes.is_empty(), trial.found.value.warnings.count > 0)
-  better = choices
-    .filter(it => it.status is :clean and (has_clash or (has_warning and not it.has_warning)))
-    .map(it => it.channel)
-  prove channels.are_distinct(better)
-  prove every choice in choices {
-    if clashes.is_clean(staying + [choice.channel.details.tuning]) { clashes.is_clean(staying) }
-  } by {
-    clashes.adding_a_radio_mends_nothing(staying, choice.channel.details.tuning)
-  }
-
-  suggest(staying, better, trial.channel.details.tuning.transmit, elsewhere)
-}
-
-spec fn are_marked_against(choices: [Choice], staying: [Tuning]) -> Bool {
-  every choice in choices {
-    choice.channel.details.is_permitted
-      and if choice.status is :clean { clashes.is_clean(staying + [choice.channel.details.tuning]) }
-  }
-}
-
-fn choices_for(plan: [Channel], others: Neighbors) -> List<Choice> {
-  proved require others.has_clash != three_way.is_allowed(others.staying, others.is_strict)
-
-  // A channel is marked clean just when there's room, and it's unused and would leave no clash.
-  claim every choice in result {
-    (choice.status is :clean)
-      == (not others.is_full
-        and not others.ids_in_use.has(choice.channel.id)
-        and three_way.is_allowed(
-          others.staying + [choice.channel.details.tuning],
-          others.is_strict,
-        ))
-  }
-
-  claim every choice in result {
-    plan.has(choice.channel) and choice.channel.details.is_permitted
-  }
-
-  claim every channel in plan {
-    if channel.details.is_permitted {
-      any choice in result { choice.channel == channel }
-    }
-  }
-
-  claim if channels.are_distinct(plan) { channels.are_distinct(result.map(it => it.channel)) }
-  claim every choice in result { is_marked_right(choice, others) }
-
-  mixes = Mixes.of(others.staying)
-  plan
-    .filter(channel => channel.details.is_permitted)
-    .map(channel => choice_of(channel, others, mixes))
-}
-
-fn choice_of(channel: Channel, others: Neighbors, mixes: Mixes) -> Choice {
-  proved require mixes.are_among(others.staying)
-  proved require others.has_clash != three_way.is_allowed(others.staying, others.is_strict)
-  claim result.channel == channel and is_marked_right(result, others)
-
-  tuning = channel.details.tuning
-  if others.ids_in_use.has(channel.id) { return Choice { channel, status: :in_use } }
-  proof three_way.hit_is_new_or_old(others.staying, tuning)
-  proof clashes.adding_a_radio_mends_nothing(others.staying, tuning)
-
-  // The checks below only look at what the radio itself would take part in.
-  if others.has_clash { return Choice { channel, status: :clash } }
-  has_hit = mixes.would_involve(tuning)
-  if (has_hit and others.is_strict) or not clashes.fits(others.staying, tuning) {
-    return Choice { channel, status: :clash }
-  }
-
-  if others.is_full { return Choice { channel, status: :no_room } }
-  Choice { channel, status: :clean, has_warning: has_hit }
 }

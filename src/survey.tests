@@ -1,6 +1,9 @@
 import server/scenarios
 import ./hill { set_up }
 import ./main { play }
+import ../share/clashes
+import ../share/three_way
+import ../share/signals
 
 with scenarios
 
@@ -61,7 +64,7 @@ test "a hit that a strict mast already has is a clash, whatever is tried there" 
     details: channels.Details { name: "V", tuning: signals.tuned(165_000, 170_000) },
   }
 
-  expect choices_for([far], neighbors.on(db, "hill", none))[0].status == :clash
-  expect choices_for([far], neighbors.on(db, "hill", "P"))[0].status == :clean
+  expect marks.for_plan([far], neighbors.on(db, "hill", none))[0].status == :clash
+  expect marks.for_plan([far], neighbors.on(db, "hill", "P"))[0].status == :clean
   expect findings.among(db.tunings_of("hill") + [far.details.tuning], true, 3).clashes == [hit]
 }

@@ -6,12 +6,13 @@ import ../share/lineup { Mounted }
 import ../share/signals { Frequency }
 import ../share/three_way
 import ./channels { Channel, is_on_offer }
+import ./marks { Choice, Status }
 import ./neighbors { Neighbors, is_in_use, is_on_trial, lacks_room, would_fit, would_take_part }
 import ./radios { ListedRadio }
 import ./roles { Role }
 import ./state { State }
 import ./suggestions { Suggestion }
-import ./survey { Choice, Status, Survey, Trial }
+import ./survey { Survey, Trial }
 import ./usual { Use }
 import ./validity { is_strict, lists_all, tunings_on }
 

@@ -2,7 +2,8 @@
 import icons { Icon }
 import text_search
 import ../../share/direction { isolated }
-import ../../src/survey { Choice, Status, Survey }
+import ../../src/marks { Choice, Status }
+import ../../src/survey { Survey }
 
 table label(status: Status, has_warning: Bool) -> Str {
   :clean   | false => "clean"
