@@ -146,6 +146,8 @@ pub fn clean_channel_takes_a_moving_radio(
   moving = screen.moving else return true
   if not calls_clean(screen, channel) { return true }
 
+  prove channels.is_on_offer(db, channel)
+  prove neighbors.would_fit(db, mast_id, moving_id, channel.details.tuning)
   radios.move(user, edit db, edit tx, Seen.of(moving.radio), Seen.of(channel)) catch _ {
     return false
   }

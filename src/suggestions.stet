@@ -2,8 +2,8 @@
 import ../share/signals { Frequency }
 import ./channels { Channel, are_distinct }
 import ./marks { Choice }
-import ./survey { Trial }
 import ./survey_spec { is_marked_usual_right, may_precede, suggests_usual_then_nearest }
+import ./trials { Trial }
 import ./usual { Use }
 
 const max_suggestions = 5

@@ -1,32 +1,21 @@
-// What's on a mast, and what would happen with one more radio, or with one on another channel.
-// Nothing here is saved.
+// The replies for the list of masts and for one mast's screen. Nothing here is saved.
 import format { Flat }
 import server/backend { User }
 import ../share/findings { Findings }
 import ../share/lineup { Mounted }
 import ./access
-import ./account
-import ./channels { Channel, is_on_offer }
+import ./channels { is_on_offer }
 import ./marks { Choice }
 import ./masts { Mast }
-import ./neighbors { lacks_room }
+import ./neighbors
 import ./radios { ListedRadio }
 import ./state { State }
-import ./suggestions { Suggestion, suggest }
 import ./survey_spec {
-  marks_are_true, movable_id, names_every_clash, offers_the_plan, suggests_usual_then_nearest,
-  verdict_is_true,
+  names_every_clash, shows_the_mast, suggests_usual_then_nearest, verdict_is_true,
 }
-import ./usual { Use }
+import ./trials { Trial, with_trial }
+import ./usual
 import ./validity { is_strict }
-
-// `position` and `found` refer to the survey's lineup.
-pub data Trial {
-  channel: Channel,
-  position: Int,
-  found: Flat<Findings>,
-  suggestions: List<Suggestion>,
-}
 
 // This is one reply, so that every part of a screen is from the same moment. A Flat field is sent
 // as its own fields, and read by `.value`.
@@ -81,30 +70,7 @@ export query of_all_masts(user: User, db: State) -> List<Summary> {
 // Tries `channel_id` for a new radio, or for the one that's `moving_id`. Either may be blank.
 export query of_mast(user: User, db: State, id: Text, channel_id: Text, moving_id: Text) -> Survey {
   claim succeeds == (db.masts.row(id) is not none)
-  claim if succeeds { radios.lists_mast(db, user, id, result.radios) }
-  claim if succeeds {
-    result.moving?.radio.id == movable_id(db, user, id, moving_id)
-  }
-
-  claim if succeeds {
-    result.is_full == lacks_room(db, id, result.moving?.radio.id)
-  }
-
-  claim if succeeds { result.mast.details.is_strict == is_strict(db, id) }
-  claim if succeeds {
-    result.found.value.are_those_of(
-      result.radios.map(it => it.mounted.tuning),
-      is_strict(db, id),
-      none,
-    )
-  }
-
-  claim if succeeds { offers_the_plan(db, result.choices) }
-
-  // These hold even of a register that's being mended, where a mast may have a clash already.
-  claim if succeeds {
-    marks_are_true(db, id, result.moving?.radio.id, result.choices)
-  }
+  claim if succeeds { shows_the_mast(db, user, id, moving_id, result) }
 
   // A permitted channel is always tried, unless the radio that was to move can't.
   claim if succeeds
@@ -131,87 +97,52 @@ export query of_mast(user: User, db: State, id: Text, channel_id: Text, moving_i
       )
   }
 
+  screen = without_trial(db, user, id, moving_id)
+  if screen.moving is none and not moving_id.is_empty() {
+    return Survey { ..screen, notice: "That radio has been removed, or isn't yours to move." }
+  }
+
+  if channel_id.is_empty() { return screen }
+  prove if db.channels.row(channel_id) is some(saved) and saved.is_permitted {
+    is_on_offer(db, channels.shown(channel_id, saved))
+  }
+
+  tried = screen.choices.first_where(it => it.channel.id == channel_id)
+    else return Survey { ..screen, notice: "That channel is no longer permitted." }
+  with_trial(db, user, screen, tried.channel)
+}
+
+// The marks are for the radio that's `moving_id`, if the user may move it, and otherwise for a new
+// one.
+fn without_trial(db: State, user: User, id: Str, moving_id: Text) -> Survey {
+  claim succeeds == (db.masts.row(id) is not none)
+  claim if succeeds { shows_the_mast(db, user, id, moving_id, result) }
+  claim if succeeds {
+    result.mast.id == id
+      and result.trial is none
+      and channels.are_distinct(result.choices.map(it => it.channel))
+  }
+
   mast = masts.shown(id, access.mast(db, id))
   listed = radios.with_notes(db, user, radios.listed_on(db, user, id))
-  prove radios.lists_mast(db, user, id, listed)
-  moving_at = listed.find_where(it => it.radio.id == moving_id and it.may_change)
-  lineup = listed.map(it => it.mounted)
-  moving = moving_at.map(at => listed[at])
+  found = db.findings_on(id)
+  moving = listed.first_where(it => it.radio.id == moving_id and it.may_change)
   others = neighbors.on(db, id, moving?.radio.id)
   choices = marks.for_plan(channels.plan(db), others)
-  prove offers_the_plan(db, choices)
-  proof survey_spec.neighbors_decide(db, id, moving?.radio.id, others, choices)
-  prove marks_are_true(db, id, moving?.radio.id, choices)
 
-  found = db.findings_on(id)
+  prove radios.lists_mast(db, user, id, listed)
   prove listed.map(it => it.mounted.tuning) == db.tunings_of(id)
   prove found.are_those_of(listed.map(it => it.mounted.tuning), is_strict(db, id), none)
-  survey = Survey {
+  prove survey_spec.offers_the_plan(db, choices)
+  proof survey_spec.neighbors_decide(db, id, moving?.radio.id, others, choices)
+  prove survey_spec.marks_are_true(db, id, moving?.radio.id, choices)
+  Survey {
     mast,
     radios: listed,
     found: Flat(found),
     moving,
     is_full: others.is_full,
     choices,
-    lineup,
+    lineup: listed.map(it => it.mounted),
   }
-
-  if moving_at is none and not moving_id.is_empty() {
-    return Survey { ..survey, notice: "That radio has been removed, or isn't yours to move." }
-  }
-
-  if channel_id.is_empty() { return survey }
-  prove if db.channels.row(channel_id) is some(saved) and saved.is_permitted {
-    is_on_offer(db, channels.shown(channel_id, saved))
-  }
-
-  tried = choices.first_where(it => it.channel.id == channel_id)
-    else return Survey { ..survey, notice: "That channel is no longer permitted." }
-  elsewhere = usual.elsewhere(db, usual.installer_id(db, user, moving?.radio.id), id)
-  user_name = account.name_of(db, user.id)
-  reply = with_trial(survey, tried.channel, moving_at, elsewhere, user_name)
-  proof survey_spec.lineup_decides(db, user, id, reply)
-  reply
-}
-
-fn with_trial(
-  survey: Survey,
-  tried: Channel,
-  moving_at: Size?,
-  elsewhere: [Use],
-  installer: Str,
-) -> Survey {
-  proved require channels.are_distinct(survey.choices.map(it => it.channel))
-  proved require survey.lineup == survey.radios.map(it => it.mounted)
-  proved require if moving_at is some(at) {
-    at < survey.radios.size and survey.moving?.radio.id == survey.radios[at].radio.id
-  } else {
-    survey.moving is none
-  }
-
-  claim identical(result, Survey { ..survey, lineup: result.lineup, trial: result.trial })
-  claim result.trial is some(made)
-    and made.channel == tried
-    and names_every_clash(
-      survey.radios,
-      survey.moving?.radio.id,
-      result.lineup,
-      survey.mast.details.is_strict,
-      made,
-    )
-  claim result.trial is some(made) and suggests_usual_then_nearest(survey.choices, elsewhere, made)
-
-  (channel, tuning) = (tried.details.name, tried.details.tuning)
-  var lineup = copy survey.lineup
-  if moving_at is some(at) {
-    lineup[at] = Mounted { ..lineup[at], channel, tuning }
-  } else {
-    lineup.push(Mounted { name: "New radio", installer, channel, tuning })
-  }
-
-  position = moving_at else survey.lineup.size
-  found = findings.among(lineup.map(it => it.tuning), survey.mast.details.is_strict, position)
-  trial = Trial { channel: tried, position, found: Flat(found), suggestions: [] }
-  suggestions = suggest(trial, survey.choices, elsewhere)
-  Survey { ..survey, lineup, trial: Trial { ..trial, suggestions } }
 }

@@ -59,7 +59,7 @@ test "a hit that a strict mast already has is a clash, whatever is tried there" 
   expect db.findings_on("hill")
     == Findings { clashes: [hit], clash_count: 1, warnings: three_way.Hits {} }
 
-  far = Channel {
+  far = channels.Channel {
     id: "V",
     details: channels.Details { name: "V", tuning: signals.tuned(165_000, 170_000) },
   }

@@ -12,12 +12,34 @@ import ./radios { ListedRadio }
 import ./roles { Role }
 import ./state { State }
 import ./suggestions { Suggestion }
-import ./survey { Survey, Trial }
+import ./survey { Survey }
+import ./trials { Trial }
 import ./usual { Use }
 import ./validity { is_strict, lists_all, tunings_on }
 
+// This is all of the reply but its trial. It holds even of a register that's being mended, where a
+// mast may have a clash already.
+pub spec fn shows_the_mast(
+  db: State,
+  user: User,
+  mast_id: Str,
+  asked_to_move: Text,
+  reply: Survey,
+) -> Bool {
+  moving_id = reply.moving?.radio.id
+  tunings = reply.radios.map(it => it.mounted.tuning)
+  radios.lists_mast(db, user, mast_id, reply.radios)
+    and reply.mast.details.is_strict == is_strict(db, mast_id)
+    and reply.found.value.are_those_of(tunings, is_strict(db, mast_id), none)
+    and moving_id == movable_id(db, user, mast_id, asked_to_move)
+    and (if reply.moving is some(moving) { reply.radios.has(moving) })
+    and reply.is_full == lacks_room(db, mast_id, moving_id)
+    and offers_the_plan(db, reply.choices)
+    and marks_are_true(db, mast_id, moving_id, reply.choices)
+}
+
 // It's a move just when that radio is on this mast, and is the user's to change.
-pub spec fn movable_id(db: State, user: User, mast_id: Str, radio_id: Text) -> Text? {
+spec fn movable_id(db: State, user: User, mast_id: Str, radio_id: Text) -> Text? {
   radio = try db.radios.row(radio_id)
   may_move = radio.installer_id == user.id or user.role >= Role.engineer.rank()
   if radio.mast_id == mast_id and may_move { radio_id } else { none }
@@ -150,8 +172,7 @@ spec fn distance(channel: Channel, wanted: Frequency) -> Int {
   (channel.details.tuning.transmit.units - wanted.units).abs()
 }
 
-// The lineup is the mast's radios, with the one on trial added or retuned, and the trial has just
-// the clashes among those, once each. Its hits are its warnings or, on a strict mast, more clashes.
+// The trial has just the clashes and the warnings among its lineup, once each.
 pub spec fn names_every_clash(
   listed: [ListedRadio],
   moving_id: Text?,
@@ -159,7 +180,18 @@ pub spec fn names_every_clash(
   strictly: Bool,
   trial: Trial,
 ) -> Bool {
-  at = trial.position
+  is_lineup_for(listed, moving_id, trial.channel, lineup, trial.position)
+    and trial.found.value.are_those_of(lineup.map(it => it.tuning), strictly, trial.position)
+}
+
+// The lineup is the mast's radios, with the one on trial added or retuned, at `at`.
+pub spec fn is_lineup_for(
+  listed: [ListedRadio],
+  moving_id: Text?,
+  tried: Channel,
+  lineup: [Mounted],
+  at: Int,
+) -> Bool {
   is_in_place = if moving_id is some(id) {
     lineup.size == listed.size
       and 0 <= at < listed.size
@@ -170,9 +202,8 @@ pub spec fn names_every_clash(
   }
 
   is_in_place
-    and lineup[at].tuning == trial.channel.details.tuning
+    and lineup[at].tuning == tried.details.tuning
     and every other, row in listed { other == at or lineup[other] == row.mounted }
-    and trial.found.value.are_those_of(lineup.map(it => it.tuning), strictly, at)
 }
 
 // ## What follows

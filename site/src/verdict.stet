@@ -6,7 +6,8 @@ import ../../share/direction { isolated }
 import ../../share/spectrum { Span }
 import ../../src/channels { Channel }
 import ../../src/radios { Radio }
-import ../../src/survey { Survey, Trial }
+import ../../src/survey { Survey }
+import ../../src/trials { Trial }
 import ./channel_picker { ChannelChip }
 import ./clash_list { ClashList }
 import ./layout { Field, NoteField }
