@@ -5,6 +5,7 @@ import server/backend { User }
 import server/private_rows
 import server/store
 import ../share/direction { isolated }
+import ./history_ids
 import ./roles { Role }
 import ./state { Channel, Event, Mast, NoteText, Radio, State }
 
@@ -38,9 +39,7 @@ pub fn radios_on(db: State, mast_id: Str) -> List<(Text, Radio)> { db.radios_on(
 
 pub fn radios_using(db: State, channel_id: Str) -> List<Radio> { db.radios_using(channel_id) }
 
-// What's hidden is left out before the page is cut, so it takes no place on one. The saved id of a
-// note's entry counts what's hidden, so neither an item nor a cursor has that. A cursor is the id
-// that its page's last item is shown with.
+// A page of the entries that this user may see. Nothing in it shows that there are others.
 pub fn history(
   db: State,
   user: User,
@@ -48,58 +47,7 @@ pub fn history(
   cursor: Str,
   limit: Int,
 ) -> store.Page<(Text, Event)> {
-  page = db.history.all()
-    .under(mast_id)
-    .before(key_shown_as(db, user, mast_id, cursor))
-    .reversed()
-    .page("", limit, (key, event) => if may_see(user, event) { some((key.1, event)) } else { none })
-  ids = shown_ids(db, user, mast_id, page.items.map(it => it.0))
-  store.Page {
-    items: List.filled_by(page.items.size, at => (ids[at], page.items[at].1)),
-    next: if page.next is none { none } else { ids.last() },
-  }
-}
-
-// A note's entry is shown as "PUBLIC-2" if it's the second that this user sees after the public
-// entry with that id. `saved_ids` are a page's, so they're newest first and none is skipped.
-fn shown_ids(db: State, user: User, mast_id: Str, saved_ids: [Text]) -> List<Text> {
-  var ids = List<Text>(), number = 0
-  for saved_id in reverse saved_ids {
-    (public_id, count) = saved_id.cut('-')
-    number = if count is none {
-      0
-    } else if ids.is_empty() {
-      notes_seen_after(db, user, mast_id, public_id).count(it => it <= saved_id)
-    } else {
-      number + 1
-    }
-
-    ids.push(if number == 0 { saved_id } else { "{public_id}-{number}" })
-  }
-
-  ids.reversed()
-}
-
-// This is none unless it names an entry that this user sees, so a guess at a hidden one tells
-// nothing.
-fn key_shown_as(db: State, user: User, mast_id: Str, shown_id: Str) -> (Text, Text)? {
-  (public_id, some(number)) = shown_id.cut('-') else {
-    return if db.history.has((mast_id, shown_id)) { (mast_id, shown_id) } else { none }
-  }
-
-  at = try (try number.to_int()).checked_sub(1)
-  (mast_id, try notes_seen_after(db, user, mast_id, public_id).get(at))
-}
-
-// The saved ids of the entries that this user sees between a public one and the next, oldest first.
-fn notes_seen_after(db: State, user: User, mast_id: Str, public_id: Str) -> List<Text> {
-  db.history.all()
-    .with_prefix((mast_id, "{public_id}-"))
-    .filter_map(row => if row.read(event => may_see(user, event)) {
-      some(row.key().1)
-    } else {
-      none
-    })
+  history_ids.page(db, mast_id, cursor, limit, event => may_see(user, event))
 }
 
 // That a note was changed is as private as the note.

@@ -4,6 +4,7 @@ import server/backend { Tx, User }
 import ../share/direction { isolated }
 import ./access
 import ./account
+import ./history_ids
 import ./roles { Role }
 import ./state { Event, Happening, Radio, State, author_day, max_daily_changes }
 
@@ -70,7 +71,12 @@ pub fn record(edit db: State, edit tx: Tx, radio: Radio, what: Happening) {
   }
 
   event = Event { at: tx.now, user_id: tx.user_id, radio: radio.name, what }
-  id = if what is :note_changed(_) { hidden_id(db, radio.mast_id) } else { tx.new_id() }
+  id = if what is :note_changed(_) {
+    history_ids.new_private(db, radio.mast_id)
+  } else {
+    tx.new_id()
+  }
+
   db.history.insert((radio.mast_id, id), event)
 }
 
@@ -79,16 +85,4 @@ pub fn record_switch(edit db: State, edit tx: Tx, mast_id: Str, is_strict: Bool)
   what: Happening = if is_strict { :made_strict } else { :made_standard }
   event = Event { at: tx.now, user_id: tx.user_id, radio: "", what }
   db.history.insert((mast_id, tx.new_id()), event)
-}
-
-// This is the mast's newest id from the store, and then a count. So it sorts after every entry so
-// far, and before any id that the store gives out later. The count takes in what's hidden, so
-// access.history never shows it.
-fn hidden_id(db: State, mast_id: Str) -> Text {
-  claim db.history.row((mast_id, result)) is none
-
-  newest = db.history.all().under(mast_id).reversed().limit(1).keys().first()?.1 else ""
-  id = "{newest.cut('-').0}-{db.history.count_under(mast_id).zero_pad(16)}"
-  if db.history.has((mast_id, id)) { panic("a mast's count of entries only grows") }
-  id
 }
