@@ -2,8 +2,9 @@ import test_tabs { css }
 import server/scenarios
 import ../share/signals { tuned }
 import ./account { joined, signed_in }
-import ./hill { rows, set_up }
+import ./hill { set_up }
 import ./main { play }
+import ./screens { rows }
 
 with scenarios
 

@@ -5,6 +5,7 @@ import server/scenarios
 import ../share/signals { Megahertz, tuned }
 import ./hill { set_up, set_up_empty, set_up_sample, trio_plan }
 import ./main { play }
+import ./screens { rows }
 import ./state { Name }
 
 with scenarios, test_tabs
@@ -225,7 +226,7 @@ test "a three-way hit is drawn from its three transmitters, as a warning or as a
       == "Q + New radio − P = 459.500 MHz, 75 kHz wide"
     expect tab.count(css(".lane-three-way .mark")) == 1
     tab.press_in("7 of 7 stray signals in view", "enter")
-    expect hill.rows(tab).has("Q + New radio − P | 459.500 | 75")
+    expect rows(tab).has("Q + New radio − P | 459.500 | 75")
 
     // The close-up shows 200 kHz from 459.400 MHz, and the two bands touch at 459.5375 MHz.
     tab.click(css(".close-up"))

@@ -4,9 +4,10 @@ import test_tabs { BrowserTab, css }
 import server/scenarios { becomes_true, wait }
 import ../share/signals { tuned }
 import ./channels { Series }
-import ./hill { Hill, marked, set_up_empty }
+import ./hill { Hill, set_up_empty }
 import ./main { play }
 import ./radios { Details }
+import ./screens { card, marked, suggested }
 
 with scenarios, test_tabs
 
@@ -23,8 +24,6 @@ fn set_up(radio_count: Int) -> Hill {
   site
 }
 
-fn card(tab: BrowserTab) -> List<Text> { tab.texts(css("li:first-child .room")) }
-
 fn gauge(tab: BrowserTab) -> Text {
   tab.attribute(css("li:first-child .gauge > div"), "style") else never
 }
@@ -36,7 +35,8 @@ test "an open card says Full when its mast fills, and counts again when there's 
   play(() => {
     site = set_up(59)
     tab = site.bo.open_tab("/")
-    expect card(tab) == ["11 of 70 channels clean"] and gauge(tab).contains(" 15%")
+    expect card(tab, "Hill") == ["59 radios", "11 of 70 channels clean"]
+      and gauge(tab).contains(" 15%")
     site.ann.send(site.adding("R60", "F 60"))
     wait(5s)
     expect tab.texts(css(".room")) == ["Full", "70 of 70 channels clean"]
@@ -44,11 +44,11 @@ test "an open card says Full when its mast fills, and counts again when there's 
 
     site.ann.send(site.moving("R1", "F 61"))
     wait(5s)
-    expect card(tab) == ["Full"]
+    expect card(tab, "Hill") == ["60 radios", "Full"]
     site.ann.send(site.removing("R60"))
-    expect becomes_true(5s, () => card(tab) == ["11 of 70 channels clean"])
+    expect becomes_true(5s, () => card(tab, "Hill") == ["59 radios", "11 of 70 channels clean"])
     site.bo.send(site.adding("Ferry", "F 60"))
-    expect becomes_true(5s, () => card(tab) == ["Full"])
+    expect becomes_true(5s, () => card(tab, "Hill") == ["60 radios", "1 yours", "Full"])
   })
 }
 
@@ -116,7 +116,7 @@ test "a radio on a full mast moves as on any other, with its marks and suggestio
     expect marked(tab, "clean") == List.filled_by(10, at => "F {61 + at}")
     expect tab.is_visible("10 of 70 channels clean") and not tab.is_visible(notice)
     tab.click("Try F 2, in use")
-    expect tab.texts(css(".suggestions strong")) == ["F 61", "F 62", "F 63", "F 64", "F 65"]
+    expect suggested(tab) == ["F 61", "F 62", "F 63", "F 64", "F 65"]
     tab.click("Switch to F 61, clean")
     expect tab.is_visible("F 61 is clean")
     tab.click("Move to F 61")

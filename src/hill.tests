@@ -1,7 +1,6 @@
 // The register that scenes start from. On Hill, Ann has Taxi on A and Harbor on B, whose stray
 // signals are at 450.000 and 459.000 MHz. Quarry is empty.
 import calls { Edit, ExportCall, Seen }
-import test_tabs { BrowserTab, css }
 import server/scenarios { TestClient }
 import ../share/signals { Tuning, tuned }
 import ./account { joined, signed_in }
@@ -131,16 +130,4 @@ pub fn Hill.edit_channel(self, name: Str, make_edit: fn(edit channels.Details)) 
   var details = copy channel.details
   make_edit(edit details)
   _ = @engineer.send(Server.channels.update(channel.id, Edit.of(channel.details, details)))
-}
-
-// The rows of the table on a screen, with bars between the cells that have text.
-pub fn rows(tab: BrowserTab) -> List<Text> {
-  cells = tab.texts(css("tbody td"))
-  width = cells.size / tab.count(css("tbody tr"))
-  cells.chunks(width).map(row => row.filter(cell => not cell.is_blank()).join(" | "))
-}
-
-// The names of the channels that a mast's screen marks with this status.
-pub fn marked(tab: BrowserTab, status: Str) -> List<Text> {
-  tab.texts(css(".picker .is-{status} strong"))
 }

@@ -2,10 +2,10 @@
 import test_tabs { BrowserTab, css }
 import server/scenarios { anonymous, checkpoint, start }
 import ./account { joined, mailed_code, signed_in }
-import ./hill { Hill, marked }
+import ./hill { Hill }
 import ./main { play_on }
 import ./reset
-import ./screens { card }
+import ./screens { card, marked }
 import ./survey
 
 with scenarios, test_tabs
@@ -37,16 +37,9 @@ fn play_old_register(scene: fn(Hill)) {
   })
 }
 
-// What each mast's card says of clashes, and of its room.
-fn cards(site: Hill) -> List<List<Text>> {
-  tab = site.ann.open_tab("/")
-  [1, 2, 3]
-    .map(number => {
-      item = ".mast-cards li:nth-child({number})"
-      tab.texts(css("{item} .badge")).filter(it => it.contains("clash"))
-        + tab.texts(css("{item} .room"))
-    })
-    .list()
+fn clashing_masts(tab: BrowserTab) -> List<Text> {
+  masts: List<Text> = ["Beacon Hill", "Harbor Light", "Old Quarry"]
+  masts.filter(mast => card(tab, mast).any(it => it.contains("clash")))
 }
 
 const overlap = "Ferry crew and Pier office would transmit on overlapping channels, "
@@ -57,8 +50,9 @@ test "a mast that the log didn't name shows its clash, and offers nothing until 
   play_old_register(site => {
     site.engineer.send(site.removing("Wide link"))
     start([])
-    expect cards(site)[1] == ["1 clash", "0 of 32 channels clean"]
-    expect cards(site).map(it => it.size) == [1, 2, 1]
+    cards = site.ann.open_tab("/")
+    expect card(cards, "Harbor Light") == ["3 radios", "1 clash", "0 of 32 channels clean"]
+    expect clashing_masts(cards) == ["Harbor Light"]
 
     tab = site.ann.open_tab("/masts/{site.id}")
     expect tab.is_visible("1 clash on this mast")
@@ -72,7 +66,7 @@ test "a mast that the log didn't name shows its clash, and offers nothing until 
 
     site.engineer.send(site.removing("Pier office"))
     start([])
-    expect cards(site).map(it => it.size) == [1, 1, 1]
+    expect clashing_masts(site.ann.open_tab("/")) == []
     tab.reload()
     expect tab.count(css(".mast-clashes")) == 0
     tab.type("Radio name", "Taxi")
@@ -84,7 +78,9 @@ test "a mast that the log didn't name shows its clash, and offers nothing until 
 test "every mast's clash is on its card, and a move can mend one" {
   set_time_limit(2m)
   play_old_register(site => {
-    expect cards(site).map(it => it[0]) == ["1 clash", "1 clash", "32 of 32 channels clean"]
+    cards = site.ann.open_tab("/")
+    for mast in ["Beacon Hill", "Harbor Light"] { expect card(cards, mast).has("1 clash") }
+    expect card(cards, "Old Quarry") == ["0 radios", "32 of 32 channels clean"]
     tab = site.engineer.open_tab("/masts/{site.id}")
     expect tab.count(css(".clash-lines")) == 1
 
@@ -98,7 +94,7 @@ test "every mast's clash is on its card, and a move can mend one" {
     tab.click("Try VHF 1, clean")
     tab.click("Move to VHF 1")
     expect tab.count(css(".mast-clashes")) == 0 and tab.count(css(".clash-lines")) == 0
-    expect cards(site).map(it => it.size) == [2, 1, 1]
+    expect clashing_masts(site.ann.open_tab("/")) == ["Beacon Hill"]
   })
 }
 

@@ -1,11 +1,12 @@
 import test_tabs { css }
 import server/scenarios
 import ./account { signed_in }
-import ./hill { rows, set_up_sample }
+import ./hill { set_up_sample }
 import ./history
 import ./main { play }
 import ./masts
 import ./people
+import ./screens { rows }
 
 test "names in any script are readable, even with the joiners that they need" {
   expect is_readable(

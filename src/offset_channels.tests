@@ -8,11 +8,10 @@ import ./channels
 import ./hill { Hill, set_up_empty }
 import ./history
 import ./main { play }
-import ./marks { Status }
+import ./screens { marked, suggested }
 import ./state { Name }
-import ./survey
 
-with scenarios
+with scenarios, test_tabs
 
 const plan: List<(Name, Tuning)> = [
   ("W", tuned(453_000, 459_500)),
@@ -26,14 +25,7 @@ fn with_taxi_on_w(more_channels: [(Name, Tuning)] = []) -> Hill {
   site
 }
 
-// The names of the channels that have this status on a mast, from the lowest to the highest.
-fn marked(site: Hill, mast_id: Str, status: Status) -> List<Text> {
-  choices = site.bo.send(Server.survey.of_mast(mast_id, "", "")).choices
-  choices.filter(it => it.status == status).map(it => Text(it.channel.details.name))
-}
-
-test "a channel that overlaps a transmitter is marked as clashing, and isn't suggested"
-    with test_tabs {
+test "a channel that overlaps a transmitter is marked as clashing, and isn't suggested" {
   play(() => {
     site = with_taxi_on_w()
     tab = site.bo.open_tab("/")
@@ -42,7 +34,7 @@ test "a channel that overlaps a transmitter is marked as clashing, and isn't sug
     tab.visit("/masts/{site.id}")
     tab.click("Try W, in use")
     expect tab.texts(css(".close-up small")) == ["0 kHz apart, where 25 kHz is needed"]
-    expect tab.texts(css(".suggestions strong")) == ["Y"]
+    expect suggested(tab) == ["Y"]
 
     tab.click("Try X, would clash")
     expect tab.texts(css(".clashes p")) == [
@@ -51,7 +43,7 @@ test "a channel that overlaps a transmitter is marked as clashing, and isn't sug
     expect tab.texts(css(".clashes ul li"))
       == ["1 Taxi on W transmits · ann", "2 New radio on X also transmits · bo"]
     expect tab.texts(css(".close-up small")) == ["12 kHz apart, where 25 kHz is needed"]
-    expect tab.texts(css(".suggestions strong")) == ["Y"]
+    expect suggested(tab) == ["Y"]
   })
 }
 
@@ -72,8 +64,9 @@ test "transmit channels may touch on either side, but not share a kilohertz" {
       ("24 below", tuned(452_976, 459_476)),
       ("25 below", tuned(452_975, 459_475)),
     ])
-    expect marked(site, site.id, :clash) == ["24 below", "X", "24 above"]
-    expect marked(site, site.id, :clean) == ["25 below", "Y"]
+    tab = site.bo.open_tab("/masts/{site.id}")
+    expect marked(tab, "clash") == ["24 below", "X", "24 above"]
+    expect marked(tab, "clean") == ["25 below", "Y"]
   })
 }
 
@@ -86,8 +79,9 @@ test "a wide and a narrow transmitter need half of each one's width between them
     ]
     site = set_up_empty(plan + more_channels)
     site.ann.send(site.adding("Link", "Wide"))
-    expect marked(site, site.id, :clash) == ["W", "X", "Y", "105 above"]
-    expect marked(site, site.id, :clean) == ["106 above"]
+    tab = site.bo.open_tab("/masts/{site.id}")
+    expect marked(tab, "clash") == ["W", "X", "Y", "105 above"]
+    expect marked(tab, "clean") == ["106 above"]
   })
 }
 
@@ -143,7 +137,9 @@ test "of a move and a channel edit at once that would overlap together, exactly 
 test "sharing only a receive frequency is no clash, and nor is an overlap with another mast" {
   play(() => {
     site = with_taxi_on_w([("Same receiver", tuned(454_000, 459_500))])
-    expect marked(site, site.id, :clean) == ["Y", "Same receiver"]
-    expect marked(site, site.quarry_id, :clean) == ["W", "X", "Y", "Same receiver"]
+    tab = site.bo.open_tab("/masts/{site.id}")
+    expect marked(tab, "clean") == ["Y", "Same receiver"]
+    tab.visit("/masts/{site.quarry_id}")
+    expect marked(tab, "clean") == ["W", "X", "Y", "Same receiver"]
   })
 }

@@ -1,11 +1,11 @@
 import test_tabs { open_tab }
 import server/scenarios { TestClient, anonymous, checkpoint }
 import ./account { mailed_code, signed_in }
-import ./hill { rows }
 import ./main { play }
 import ./people
 import ./reset
 import ./roles { Role }
+import ./screens { rows }
 
 // Returns someone whom the admin has invited, and their account's id.
 pub fn invited(name: Str, role: Role = :installer) -> (TestClient, Text) {

@@ -1,8 +1,9 @@
 // The tables of radios, as people use them.
 import test_tabs { css }
 import server/scenarios
-import ./hill { rows, set_up }
+import ./hill { set_up }
 import ./main { play }
+import ./screens { rows }
 
 with scenarios, test_tabs
 

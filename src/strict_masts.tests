@@ -3,9 +3,10 @@ import tasks
 import test_tabs { css }
 import server/scenarios { becomes_true, kill, start }
 import ../share/signals { tuned }
-import ./hill { marked, set_up_empty, set_up_sample, trio_plan }
+import ./hill { set_up_empty, set_up_sample, trio_plan }
 import ./history
 import ./main { play }
+import ./screens { marked, suggested }
 import ./state { Name }
 
 with scenarios, test_tabs
@@ -128,8 +129,7 @@ test "a hit on a strict mast is a clash on its card, in its marks and in a trial
 
     tab.click("Try UHF 22, would clash")
     expect not marked(tab, "clean").has("UHF 23")
-    expect tab.texts(css(".suggestions strong"))
-      == ["UHF 20", "UHF 24", "UHF 19", "UHF 18", "UHF 15"]
+    expect suggested(tab) == ["UHF 20", "UHF 24", "UHF 19", "UHF 18", "UHF 15"]
   })
 }
 

@@ -3,10 +3,10 @@ import test_tabs { css }
 import server/scenarios { becomes_true, wait }
 import ../share/signals { tuned }
 import ./channels
-import ./hill { marked, set_up, set_up_sample }
+import ./hill { set_up, set_up_sample }
 import ./history
 import ./main { play }
-import ./screens { suggested }
+import ./screens { marked, suggested }
 
 with scenarios, test_tabs
 
@@ -26,7 +26,7 @@ test "an installer sees who is behind a clash, and takes a suggested channel" {
       "3 New radio on F is subtracted · bo",
       "1 Taxi on A is deafened · ann",
     ]
-    expect tab.texts(css(".suggestions strong")) == ["D", "E", "V"]
+    expect suggested(tab) == ["D", "E", "V"]
     expect tab.texts(css(".suggestions small")) == ["452.700", "455.950", "165.000"]
 
     tab.click("Switch to D, clean")

@@ -9,6 +9,7 @@ import ./radios { Details }
 import ./masts
 import ./survey
 import ./channels
+import ./screens { suggested }
 
 with scenarios, test_tabs
 
@@ -31,13 +32,7 @@ fn trying(site: Hill, user: TestClient, channel: Str, moving: Str = "") -> Brows
   user.open_tab("/masts/{site.id}?channel={site.channel(channel).id}&moving={moving_id}")
 }
 
-// What's suggested, once the screen has had time to follow any change.
-fn offered(tab: BrowserTab) -> List<Text> {
-  wait(5s)
-  tab.texts(css(".suggestions strong"))
-}
-
-fn marks(tab: BrowserTab) -> List<Text> { tab.texts(css(".used-on")) }
+fn used_on(tab: BrowserTab) -> List<Text> { tab.texts(css(".used-on")) }
 
 // What a screen reader says of each suggestion.
 fn spoken(tab: BrowserTab) -> List<Text> {
@@ -52,29 +47,32 @@ test "a trial begins with the installer's own channels from other masts" {
   play(() => {
     site = set_up_sample()
     tab = trying(site, site.ann, "UHF 8")
-    expect offered(tab) == uhf([9, 6, 5, 11, 12]) and marks(tab) == []
+    expect suggested(tab) == uhf([9, 6, 5, 11, 12]) and used_on(tab) == []
     eves = trying(site, site.engineer, "UHF 8")
-    expect offered(eves) == uhf([3, 24, 9, 6, 5])
-    expect marks(eves) == ["used on Harbor Light", "used on Harbor Light"]
+    expect suggested(eves) == uhf([3, 24, 9, 6, 5])
+    expect used_on(eves) == ["used on Harbor Light", "used on Harbor Light"]
 
     add(site, site.ann, "UHF 15", "Old Quarry")
-    expect offered(tab) == uhf([15, 9, 6, 5, 11]) and marks(tab) == ["used on Old Quarry"]
+    wait(5s)
+    expect suggested(tab) == uhf([15, 9, 6, 5, 11]) and used_on(tab) == ["used on Old Quarry"]
     bos = trying(site, site.bo, "UHF 8")
-    expect offered(bos) == uhf([9, 6, 5, 11, 12]) and marks(bos) == []
+    expect suggested(bos) == uhf([9, 6, 5, 11, 12]) and used_on(bos) == []
 
     add(site, site.ann, "UHF 9", "Old Quarry")
     add(site, site.ann, "VHF 4", "Old Quarry")
-    expect offered(tab) == uhf([9, 15, 6, 5, 11])
-    expect marks(tab) == ["used on Old Quarry", "used on Old Quarry"]
+    wait(5s)
+    expect suggested(tab) == uhf([9, 15, 6, 5, 11])
+    expect used_on(tab) == ["used on Old Quarry", "used on Old Quarry"]
     tab.click("Try UHF 16, clean, with a warning")
-    expect offered(tab) == uhf([15, 9, 17, 18, 19])
+    expect suggested(tab) == uhf([15, 9, 17, 18, 19])
     tab.click("Try UHF 5, clean")
-    expect offered(tab) == [] and tab.is_visible("UHF 5 is clean")
+    expect suggested(tab) == [] and tab.is_visible("UHF 5 is clean")
 
     add(site, site.ann, "UHF 15", "Harbor Light")
     tab.click("Try UHF 8, would clash")
-    expect offered(tab) == uhf([9, 15, 6, 5, 11])
-    expect marks(tab) == ["used on Old Quarry", "used on Harbor Light and 1 more"]
+    wait(5s)
+    expect suggested(tab) == uhf([9, 15, 6, 5, 11])
+    expect used_on(tab) == ["used on Old Quarry", "used on Harbor Light and 1 more"]
     expect spoken(tab) == [
       "Switch to UHF 9, clean, used on Old Quarry",
       "Switch to UHF 15, clean, used on Harbor Light and 1 more",
@@ -85,8 +83,8 @@ test "a trial begins with the installer's own channels from other masts" {
 
     site.ann.send(site.adding("Depot", "UHF 5"))
     move = trying(site, site.engineer, "UHF 8", moving: "Depot")
-    expect offered(move) == uhf([9, 15, 6, 11, 12])
-    expect marks(move) == ["used on Old Quarry", "used on Harbor Light and 1 more"]
+    expect suggested(move) == uhf([9, 15, 6, 11, 12])
+    expect used_on(move) == ["used on Old Quarry", "used on Harbor Light and 1 more"]
     move.click("Switch to UHF 15, clean, used on Harbor Light and 1 more")
     move.click("Move to UHF 15")
     expect site.saved().has("Depot on UHF 15")
@@ -100,11 +98,12 @@ test "a channel is usual at exactly 10 MHz, and not once it's edited to be furth
     site.engineer.send(Server.channels.add(edge))
     add(site, site.bo, "Edge", "Old Quarry")
     tab = trying(site, site.bo, "UHF 8")
-    expect offered(tab) == ["Edge", "UHF 9", "UHF 6", "UHF 5", "UHF 11"]
-    expect marks(tab) == ["used on Old Quarry"]
+    expect suggested(tab) == ["Edge", "UHF 9", "UHF 6", "UHF 5", "UHF 11"]
+    expect used_on(tab) == ["used on Old Quarry"]
 
     site.edit_channel("Edge", it => { it.tuning.transmit = 463.526 })
-    expect offered(tab) == uhf([9, 6, 5, 11, 12]) and marks(tab) == []
+    wait(5s)
+    expect suggested(tab) == uhf([9, 6, 5, 11, 12]) and used_on(tab) == []
   })
 }
 
@@ -118,18 +117,21 @@ test "the mark follows the other masts, counts only the installer's, and names t
     add(site, site.bo, "UHF 15", "Abbey")
     for mast in ["Old Quarry", "mill", "Harbor Light"] { add(site, site.ann, "UHF 15", mast) }
     tab = trying(site, site.ann, "UHF 8")
-    expect marks(tab) == ["used on Harbor Light and 2 more"]
+    expect used_on(tab) == ["used on Harbor Light and 2 more"]
 
     harbor = mast_named(site, "Harbor Light")
     renaming = Edit.of(harbor.details, masts.Details { ..harbor.details, name: "Pier" })
     _ = site.engineer.send(Server.masts.update(harbor.id, renaming))
-    expect offered(tab)[0] == "UHF 15" and marks(tab) == ["used on mill and 2 more"]
+    wait(5s)
+    expect suggested(tab)[0] == "UHF 15" and used_on(tab) == ["used on mill and 2 more"]
 
     site.ann.send(site.removing("UHF 15 at mill"))
-    expect offered(tab)[0] == "UHF 15" and marks(tab) == ["used on Old Quarry and 1 more"]
+    wait(5s)
+    expect suggested(tab)[0] == "UHF 15" and used_on(tab) == ["used on Old Quarry and 1 more"]
     site.engineer.send(site.moving("UHF 15 at Old Quarry", "UHF 17"))
-    expect offered(tab) == uhf([15, 17, 9, 6, 5])
-    expect marks(tab) == ["used on Pier", "used on Old Quarry"]
+    wait(5s)
+    expect suggested(tab) == uhf([15, 17, 9, 6, 5])
+    expect used_on(tab) == ["used on Pier", "used on Old Quarry"]
   })
 }
 
@@ -138,12 +140,15 @@ test "a usual channel isn't offered if it would clash here, is in use here or is
     site = set_up_sample()
     tab = trying(site, site.ann, "UHF 8")
     for channel in uhf([8, 10, 22]) { add(site, site.ann, channel, "Old Quarry") }
-    expect offered(tab) == uhf([9, 6, 5, 11, 12])
+    wait(5s)
+    expect suggested(tab) == uhf([9, 6, 5, 11, 12])
 
     add(site, site.ann, "UHF 15", "Harbor Light")
-    expect offered(tab) == uhf([15, 9, 6, 5, 11])
+    wait(5s)
+    expect suggested(tab) == uhf([15, 9, 6, 5, 11])
     site.edit_channel("UHF 15", it => { it.is_permitted = false })
-    expect offered(tab) == uhf([9, 6, 5, 11, 12])
+    wait(5s)
+    expect suggested(tab) == uhf([9, 6, 5, 11, 12])
   })
 }
 
@@ -151,12 +156,13 @@ test "a usual channel with a warning is offered after a clash, and only on a sta
   play(() => {
     site = set_up_sample()
     add(site, site.ann, "UHF 23", "Old Quarry")
-    expect offered(trying(site, site.ann, "UHF 16")) == uhf([17, 18, 19, 20, 24])
+    expect suggested(trying(site, site.ann, "UHF 16")) == uhf([17, 18, 19, 20, 24])
     tab = trying(site, site.ann, "UHF 8")
-    expect offered(tab) == uhf([23, 9, 6, 5, 11])
+    expect suggested(tab) == uhf([23, 9, 6, 5, 11])
     expect spoken(tab)[0] == "Switch to UHF 23, clean, with a warning, used on Old Quarry"
     site.make_strict()
-    expect offered(tab) == uhf([9, 6, 5, 11, 12])
+    wait(5s)
+    expect suggested(tab) == uhf([9, 6, 5, 11, 12])
   })
 }
 
@@ -165,7 +171,7 @@ test "a radio that's moving isn't offered the channel that it's on, though that'
     site = set_up_sample()
     site.ann.send(site.adding("Depot", "UHF 5"))
     add(site, site.ann, "UHF 5", "Old Quarry")
-    expect offered(trying(site, site.ann, "UHF 8", moving: "Depot")) == uhf([9, 6, 11, 12, 3])
+    expect suggested(trying(site, site.ann, "UHF 8", moving: "Depot")) == uhf([9, 6, 11, 12, 3])
   })
 }
 
@@ -173,7 +179,7 @@ test "the heading says when there's a usual channel among the suggestions" {
   play(() => {
     site = set_up_sample()
     (eves, anns) = (trying(site, site.engineer, "UHF 8"), trying(site, site.ann, "UHF 8"))
-    expect offered(eves) == uhf([3, 24, 9, 6, 5]) and offered(anns) == uhf([9, 6, 5, 11, 12])
+    expect suggested(eves) == uhf([3, 24, 9, 6, 5]) and suggested(anns) == uhf([9, 6, 5, 11, 12])
     expect eves.texts(css(".verdict h3")) == ["Usual and nearest clean channels"]
     expect anns.texts(css(".verdict h3")) == ["Nearest clean channels"]
 

@@ -4,13 +4,10 @@ import server/scenarios { becomes_true }
 import ../share/signals { tuned }
 import ./hill { set_up_empty, set_up_sample, trio_plan }
 import ./main { play }
+import ./screens { card, suggested }
 import ./state { Name }
 
 with scenarios, test_tabs
-
-fn card(tab: BrowserTab) -> List<Text> {
-  tab.texts(css(".mast-cards li:first-child .badge")) + tab.texts(css("li:first-child .room"))
-}
 
 fn mast_warnings(tab: BrowserTab) -> List<Text> { tab.texts(css(".mast-warnings .warnings p")) }
 
@@ -20,8 +17,6 @@ fn marked_with_warning(tab: BrowserTab) -> List<Text> {
   tab.texts(css(".picker .has-warning strong"))
 }
 
-fn suggested(tab: BrowserTab) -> List<Text> { tab.texts(css(".suggestions strong")) }
-
 const couriers_warning =
   "Water works + Couriers − City taxis makes a signal at 459.500 MHz, which deafens City taxis."
 
@@ -29,20 +24,23 @@ test "an open card and screen follow the warnings that a mast has" {
   play(() => {
     site = set_up_sample()
     (cards, tab) = (site.bo.open_tab("/"), site.bo.open_tab("/masts/{site.id}"))
-    expect card(cards) == ["4 radios", "21 of 30 channels clean"]
+    expect card(cards, "Beacon Hill") == ["4 radios", "21 of 30 channels clean"]
     expect tab.count(css(".mast-warnings")) == 0
 
     site.ann.send(site.adding("Couriers", "UHF 16"))
     expect becomes_true(
       5s,
-      () => card(cards) == ["5 radios", "1 warning", "20 of 30 channels clean"],
+      () => card(cards, "Beacon Hill") == ["5 radios", "1 warning", "20 of 30 channels clean"],
     )
     expect tab.is_visible("1 warning on this mast") and mast_warnings(tab) == [couriers_warning]
 
     site.ann.send(site.moving("Couriers", "UHF 17"))
     expect becomes_true(5s, () => not cards.is_visible("1 warning") and mast_warnings(tab) == [])
     site.make_strict()
-    expect becomes_true(5s, () => card(cards) == ["5 radios", "Strict", "15 of 30 channels clean"])
+    expect becomes_true(
+      5s,
+      () => card(cards, "Beacon Hill") == ["5 radios", "Strict", "15 of 30 channels clean"],
+    )
 
     site.make_strict(is_strict: false)
     site.edit_channel("UHF 17", it => { it.tuning.transmit = 456 })
