@@ -55,13 +55,13 @@ test "no reply to another installer depends on a private note" with scenarios {
   two_worlds.run(play, worlds => {
     site = hill.set_up()
     taxi = site.radio("Taxi")
+    guess = site.editing("Taxi", _ => {})
     _ = worlds.secretly(owner: site.ann, outsiders: [site.bo], () => {
-      noted = radios.Details { name: "Taxi", note: "The gate code is 4711" }
-      site.ann.post_call(Server.radios.update(taxi.radio.id, Edit.of(taxi.details, noted)))
+      site.ann.post_call(site.editing("Taxi", it => { it.note = "The gate code is 4711" }))
     })
 
     _ = site.bo.post_call(Server.survey.of_mast(site.id, taxi.radio.channel_id, taxi.radio.id))
-    _ = site.bo.post_call(Server.radios.update(taxi.radio.id, Edit.of(taxi.details, taxi.details)))
+    _ = site.bo.post_call(guess)
     _ = site.bo.post_call(Server.history.of_mast(site.id, ""))
     _ = site.bo.post_call(Server.sample.load())
   })
@@ -77,8 +77,10 @@ test "no reply to another installer shows that an engineer changed a note" with 
     _ = worlds.secretly_either(
       owner: site.ann,
       outsiders: [site.bo],
-      () => site.engineer.post_call(editing(taxi, radios.Details { name, note: "Rack 4" })),
-      () => site.engineer.post_call(editing(taxi, radios.Details { name })),
+      () => site.engineer.post_call(site.editing("Taxi", it => {
+        it = radios.Details { name, note: "Rack 4" }
+      })),
+      () => site.engineer.post_call(site.editing("Taxi", it => { it.name = name })),
     )
 
     // This brings the hidden entry to the end of Bo's first page, and then past it.
@@ -106,8 +108,8 @@ test "a change at the same moment as an engineer's edit to a note doesn't show i
     _ = worlds.secretly_either(
       owner: site.ann,
       outsiders: [site.bo],
-      () => edit_as_bo_adds(site, editing(taxi, radios.Details { name: "Taxi", note: "Rack 4" })),
-      () => edit_as_bo_adds(site, editing(taxi, taxi.details)),
+      () => edit_as_bo_adds(site, site.editing("Taxi", it => { it.note = "Rack 4" })),
+      () => edit_as_bo_adds(site, site.editing("Taxi", _ => {})),
     )
 
     _ = site.bo.post_call(Server.survey.of_mast(site.id, taxi.radio.channel_id, taxi.radio.id))
@@ -125,13 +127,6 @@ fn edit_as_bo_adds(site: hill.Hill, call: calls.ExportCall<radios.Details>) -> s
   })
 
   replies[0]
-}
-
-fn editing(
-  listed: radios.ListedRadio,
-  details: radios.Details,
-) -> calls.ExportCall<radios.Details> {
-  Server.radios.update(listed.radio.id, Edit.of(listed.details, details))
 }
 
 // List what a lower role may use after `except`, so that a route that's added later is refused too.

@@ -1,28 +1,12 @@
 // A mast at its limit of 60 radios, through the page.
-import calls { Seen }
 import test_tabs { BrowserTab, css }
 import server/scenarios { becomes_true, wait }
 import ../share/signals { tuned }
-import ./channels { Series }
-import ./hill { Hill, set_up_empty }
+import ./hill { set_up_row }
 import ./main { play }
-import ./radios { Details }
 import ./screens { card, marked, suggested }
 
 with scenarios, test_tabs
-
-// The plan is F 1 to F 70, which never clash with each other. Ann has R1 on F 1, and so on.
-fn set_up(radio_count: Int) -> Hill {
-  site = set_up_empty([])
-  series = Series { prefix: "F", count: 70, spacing: 25, first: tuned(400_000, 420_000) }
-  site.engineer.send(Server.channels.add_series(series))
-  for at, listed in site.ann.send(Server.channels.list())[..radio_count] {
-    details = Details { name: "R{at + 1}" }
-    site.ann.send(Server.radios.add(site.id, Seen.of(listed.channel), details))
-  }
-
-  site
-}
 
 fn gauge(tab: BrowserTab) -> Text {
   tab.attribute(css("li:first-child .gauge > div"), "style") else never
@@ -33,7 +17,7 @@ const notice = "This mast is full at 60 radios."
 test "an open card says Full when its mast fills, and counts again when there's room" {
   set_time_limit(2m)
   play(() => {
-    site = set_up(59)
+    site = set_up_row(59, 70)
     tab = site.bo.open_tab("/")
     expect card(tab, "Hill") == ["59 radios", "11 of 70 channels clean"]
       and gauge(tab).contains(" 15%")
@@ -55,7 +39,7 @@ test "an open card says Full when its mast fills, and counts again when there's 
 test "a full mast offers a new radio nothing, but a channel can still be tried" {
   set_time_limit(2m)
   play(() => {
-    site = set_up(60)
+    site = set_up_row(60, 70)
     tab = site.bo.open_tab("/masts/{site.id}")
     expect marked(tab, "clean") == [] and marked(tab, "clash") == []
     expect tab.is_visible(notice) and not tab.is_visible("Clean, and ready to use")
@@ -77,7 +61,7 @@ test "a full mast offers a new radio nothing, but a channel can still be tried" 
 test "a channel that would clash on a full mast is still marked, and its clash is named" {
   set_time_limit(2m)
   play(() => {
-    site = set_up(60)
+    site = set_up_row(60, 70)
     site.edit_channel("F 70", it => { it.tuning.transmit = 419.975 })
     tab = site.bo.open_tab("/masts/{site.id}")
     tab.click("Try F 70, would clash")
@@ -90,7 +74,7 @@ test "a channel that would clash on a full mast is still marked, and its clash i
 test "a trial with no clash on a full mast names its warnings, but nothing is offered" {
   set_time_limit(2m)
   play(() => {
-    site = set_up(60)
+    site = set_up_row(60, 70)
 
     // R1 + 900.000 − R60 is 898.525 MHz. The next such signal is 25 kHz higher, and out of reach.
     site.edit_channel("F 70", it => { it.tuning = tuned(900_000, 898_475) })
@@ -111,7 +95,7 @@ test "a trial with no clash on a full mast names its warnings, but nothing is of
 test "a radio on a full mast moves as on any other, with its marks and suggestions" {
   set_time_limit(2m)
   play(() => {
-    site = set_up(60)
+    site = set_up_row(60, 70)
     tab = site.ann.open_tab("/masts/{site.id}?moving={site.radio("R1").radio.id}")
     expect marked(tab, "clean") == List.filled_by(10, at => "F {61 + at}")
     expect tab.is_visible("10 of 70 channels clean") and not tab.is_visible(notice)
@@ -128,7 +112,7 @@ test "a radio on a full mast moves as on any other, with its marks and suggestio
 test "a link to move someone else's radio doesn't make a full mast's channels clean" {
   set_time_limit(2m)
   play(() => {
-    site = set_up(60)
+    site = set_up_row(60, 70)
     tab = site.bo.open_tab("/masts/{site.id}?moving={site.radio("R1").radio.id}")
     expect marked(tab, "clean") == [] and tab.is_visible(notice)
   })
@@ -137,7 +121,7 @@ test "a link to move someone else's radio doesn't make a full mast's channels cl
 test "whoever loses the last place is told why, and keeps what they typed until there's room" {
   set_time_limit(2m)
   play(() => {
-    site = set_up(59)
+    site = set_up_row(59, 70)
     tab = site.bo.open_tab("/masts/{site.id}")
     tab.click("Try F 61, clean")
     tab.type("Radio name", "Ferry")

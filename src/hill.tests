@@ -43,6 +43,17 @@ pub fn set_up_empty(permitted: [(Name, Tuning)]) -> Hill {
   Hill { id, quarry_id, engineer, ann: joined("ann"), bo: joined("bo") }
 }
 
+// The plan is F 1, F 2 and so on, which make no clash or warning together. On Hill, Ann has R1 on
+// F 1, and so on.
+pub fn set_up_row(radio_count: Int, channel_count: channels.Count) -> Hill {
+  hill = set_up_empty([])
+  first = tuned(400_000, 420_000)
+  series = channels.Series { prefix: "F", count: channel_count, spacing: 25, first }
+  hill.engineer.send(Server.channels.add_series(series))
+  for number in 1..=radio_count { hill.ann.send(hill.adding("R{number}", "F {number}")) }
+  hill
+}
+
 // Radios on P, Q and R make a three-way hit: Q + R − P is 459.500 MHz, 50 kHz from P's receiver.
 pub const trio_plan: List<(Name, Tuning)> = [
   ("P", tuned(453_000, 459_550)),
@@ -101,8 +112,15 @@ pub fn Hill.saved(self) -> List<Text> {
   @engineer.send(Server.radios.list()).map(it => "{it.radio.name} on {it.mounted.channel}")
 }
 
-pub fn Hill.adding(self, name: Name, channel: Str) -> ExportCall<()> {
-  Server.radios.add(@id, Seen.of(@channel(channel)), radios.Details { name })
+// It goes on Hill, unless `mast_id` is another's.
+pub fn Hill.adding(
+  self,
+  name: Name,
+  channel: Str,
+  mast_id: Text? = none,
+  note: state.NoteText = "",
+) -> ExportCall<()> {
+  Server.radios.add(mast_id else @id, Seen.of(@channel(channel)), radios.Details { name, note })
 }
 
 pub fn Hill.moving(self, name: Str, channel: Str) -> ExportCall<()> {

@@ -1,10 +1,9 @@
-import calls { Edit, Seen }
+import calls { Seen }
 import test_tabs { css }
 import server/scenarios { kill, start, wait }
 import ./hill { set_up }
 import ./main { play }
 import ./masts
-import ./radios
 import ./survey
 
 with scenarios
@@ -17,11 +16,7 @@ test "the history says who did what, newest first, ten at a time" with test_tabs
       site.bo.send(site.removing("Ferry"))
     }
 
-    taxi = site.radio("Taxi")
-    _ = site.ann.send(Server.radios.update(taxi.radio.id, Edit.of(taxi.details, radios.Details {
-      name: "Cab",
-    })))
-
+    _ = site.ann.send(site.editing("Taxi", it => { it.name = "Cab" }))
     site.engineer.send(site.moving("Cab", "V"))
     site.edit_channel("V", it => { it.tuning.width = 20 })
     expect site.bo.send(site.adding("Refused", "V")) fails _
@@ -57,10 +52,8 @@ test "one installer can't go on adding to the history until the server is full" 
   play(() => {
     site = set_up()
     site.bo.send(site.adding("1", "D"))
-    id = copy site.radio("1").radio.id
     for number in 2..=2_000 {
-      (was, now) = (radios.Details { name: "{number - 1}" }, radios.Details { name: "{number}" })
-      _ = site.bo.send(Server.radios.update(id, Edit.of(was, now)))
+      _ = site.bo.send(site.editing("{number - 1}", it => { it.name = "{number}" }))
     }
 
     kill()

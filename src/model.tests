@@ -1,12 +1,10 @@
 // Plays generated changes on the real server and on a plain model, and compares them after each.
 // The model is written from NOTES.md, and shares none of the server's arithmetic.
-import calls { Edit, Seen }
 import server/scenarios
 import ../share/signals { tuned }
 import ./hill { Hill, set_up_empty }
 import ./main { play }
 import ./marks { Status }
-import ./radios
 import ./state
 import ./survey
 
@@ -179,10 +177,8 @@ fn send(site: Hill, model: Model, step: Step) {
   match step {
     :place(radio, channel) if model.channel_of.has(radio) =>
       site.ann.send(site.moving("{radio}", "{channel}"))
-    :place(radio, channel) => {
-      (seen, details) = (Seen.of(site.channel("{channel}")), radios.Details { name: "{radio}" })
-      site.ann.send(Server.radios.add(mast_of(site, radio), seen, details))
-    }
+    :place(radio, channel) =>
+      site.ann.send(site.adding("{radio}", "{channel}", mast_id: mast_of(site, radio)))
     :remove(radio) => if model.channel_of.has(radio) { site.ann.send(site.removing("{radio}")) }
     :revise(channel, width, is_permitted) => site.edit_channel("{channel}", it => {
       it.tuning.width = width

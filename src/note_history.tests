@@ -1,5 +1,5 @@
 // What the history says when a radio's private note is changed, and to whom.
-import calls { Edit, Seen }
+import calls { Seen }
 import tasks
 import test_tabs { css }
 import server/scenarios { TestClient, kill, start }
@@ -19,21 +19,13 @@ with scenarios, test_tabs
 // Ann has City taxis, which has a note.
 fn set_up() -> Hill {
   site = set_up_empty([("A", tuned(453_000, 459_500))])
-  details = Details { name: "City taxis", note: "Call the depot first" }
-  site.ann.send(Server.radios.add(site.id, Seen.of(site.channel("A")), details))
+  site.ann.send(site.adding("City taxis", "A", note: "Call the depot first"))
   site
 }
 
-fn edit_radio(site: Hill, person: TestClient, name: Str, make_edit: fn(edit Details)) {
-  listed = site.radio(name)
-  var details = copy listed.details
-  make_edit(edit details)
-  _ = person.send(Server.radios.update(listed.radio.id, Edit.of(listed.details, details)))
-}
-
 // Each page of the history, as this person reads it by pressing Older.
-fn pages(site: Hill, person: TestClient) -> List<List<Text>> {
-  tab = person.open_tab("/masts/{site.id}")
+fn pages(mast_id: Str, person: TestClient) -> List<List<Text>> {
+  tab = person.open_tab("/masts/{mast_id}")
   var found: List<List<Text>> = [tab.texts(css(".history li p"))]
   while tab.is_visible("Older") {
     tab.click("Older")
@@ -51,35 +43,38 @@ test "an engineer's change to a note is in the history, for its installer and en
   set_time_limit(2m)
   play(() => {
     (site, (eve, _)) = (set_up(), invited("eve", :engineer))
-    edit_radio(site, site.ann, "City taxis", it => { it.note = "Rack 4" })
-    edit_radio(site, eve, "City taxis", _ => {})
+    _ = site.ann.send(site.editing("City taxis", it => { it.note = "Rack 4" }))
+    _ = eve.send(site.editing("City taxis", _ => {}))
     for person in [copy site.ann, copy site.bo, copy eve] {
-      expect pages(site, person) == [[added]]
+      expect pages(site.id, person) == [[added]]
     }
 
-    edit_radio(site, eve, "City taxis", it => { it.note = "" })
-    for person in [copy site.ann, copy eve] { expect pages(site, person) == [[noted, added]] }
-    expect pages(site, site.bo) == [[added]]
+    _ = eve.send(site.editing("City taxis", it => { it.note = "" }))
+    for person in [copy site.ann, copy eve] { expect pages(site.id, person) == [[noted, added]] }
+    expect pages(site.id, site.bo) == [[added]]
 
     for number in 1..=24 {
-      edit_radio(site, eve, "City taxis", it => { it.note = "Rack {number}" })
+      _ = eve.send(site.editing("City taxis", it => { it.note = "Rack {number}" }))
     }
 
     ten = List.filled(10, Text(noted))
-    expect pages(site, site.ann) == [ten, ten, ten[..5] + [Text(added)]]
-    expect pages(site, site.bo) == [[added]]
+    expect pages(site.id, site.ann) == [ten, ten, ten[..5] + [Text(added)]]
+    expect pages(site.id, site.bo) == [[added]]
 
-    edit_radio(site, eve, "City taxis", it => { it = Details { name: "Town taxis", note: "Shed" } })
+    _ = eve.send(site.editing("City taxis", it => {
+      it = Details { name: "Town taxis", note: "Shed" }
+    }))
+
     site.ann.send(site.removing("Town taxis"))
     kill()
     start([])
     (removed, renamed) = ("ann removed Town taxis from A", "eve renamed City taxis to Town taxis")
     newest: List<Text> = [removed, "eve changed the note on Town taxis", renamed]
     for person in [copy site.ann, copy eve] {
-      expect pages(site, person) == [newest + ten[..7], ten, ten[..8] + [Text(added)]]
+      expect pages(site.id, person) == [newest + ten[..7], ten, ten[..8] + [Text(added)]]
     }
 
-    expect pages(site, site.bo) == [[removed, renamed, added]]
+    expect pages(site.id, site.bo) == [[removed, renamed, added]]
   })
 }
 
@@ -90,16 +85,17 @@ test "entries that are hidden between and beyond the others don't shorten or add
     rename_count = each(9, 10)
     for number in 1..=rename_count {
       name = copy site.engineer.send(Server.radios.list())[0].radio.name
-      edit_radio(site, site.engineer, name, it => { it.note = "Before {number}" })
-      edit_radio(site, site.engineer, name, it => { it = Details { name: "Cab {number}" } })
+      _ = site.engineer.send(site.editing(name, it => { it.note = "Before {number}" }))
+      _ = site.engineer.send(site.editing(name, it => { it = Details { name: "Cab {number}" } }))
     }
 
-    seen = pages(site, site.bo)
+    seen = pages(site.id, site.bo)
     expect seen.map(it => it.size) == if rename_count == 9 { [10] } else { [10, 1] }
     expect not seen.any(page => page.any(entry => entry.contains("note")))
 
     // Ann has each one in its place: a note, a renaming, and that edit's own change to the note.
-    deeds = pages(site, site.ann).flat_map(it => it).reversed()[1..].map(it => it.contains("note"))
+    deeds =
+      pages(site.id, site.ann).flat_map(it => it).reversed()[1..].map(it => it.contains("note"))
     expect deeds == List.filled_by(3 * rename_count, at => at % 3 != 1)
   })
 }
@@ -113,14 +109,14 @@ test "an engineer's own note makes no entry, and nor does a blank one left blank
 
     // The sample's radios are the admin's, and have never had a note.
     site.engineer.send(Server.sample.load())
-    beacon = Hill { ..site, id: site.radio("City taxis").mast_id }
-    before = pages(beacon, site.engineer)
+    beacon_id = site.mast_named("Beacon Hill").id
+    before = pages(beacon_id, site.engineer)
     (eve, _) = invited("eve", :engineer)
-    edit_radio(site, eve, "City taxis", _ => {})
-    edit_radio(site, site.engineer, "Bus control", it => { it.note = "Rack 4" })
-    expect pages(beacon, site.engineer) == before
-    edit_radio(site, eve, "Water works", it => { it.note = "Rack 5" })
-    expect pages(beacon, site.engineer)[0][0] == "eve changed the note on Water works"
+    _ = eve.send(site.editing("City taxis", _ => {}))
+    _ = site.engineer.send(site.editing("Bus control", it => { it.note = "Rack 4" }))
+    expect pages(beacon_id, site.engineer) == before
+    _ = eve.send(site.editing("Water works", it => { it.note = "Rack 5" }))
+    expect pages(beacon_id, site.engineer)[0][0] == "eve changed the note on Water works"
   })
 }
 
@@ -128,13 +124,8 @@ test "of two engineers who change a note at once, only the one whose edit is sav
   set_time_limit(2m)
   play(() => {
     site = set_up()
-    listed = site.radio("City taxis")
     (people, names) = ([invited("eve", :engineer).0, invited("flo", :engineer).0], ["eve", "flo"])
-    edits = names.map(name => {
-      details = Details { ..listed.details, note: "{name}" }
-      Server.radios.update(listed.radio.id, Edit.of(listed.details, details))
-    })
-
+    edits = names.map(name => site.editing("City taxis", it => { it.note = "{name}" }))
     _ = simulate(only: [], () => tasks.map_index(2, i => people[i].post_call(edits[i])))
     entries = site.ann.send(Server.history.of_mast(site.id, "")).entries
     expect entries.map(it => "{it.person} {it.deed}")
@@ -146,28 +137,21 @@ test "an engineer who becomes an installer can't see their edits to notes, and i
   set_time_limit(5m)
   play(() => {
     (site, (eve, eve_id)) = (set_up(), invited("eve", :engineer))
-    listed = site.radio("City taxis")
-    var saved = copy listed.details
     for number in 1..=2_000 {
-      details = Details { ..saved, note: "Rack {number}" }
-      saved = eve.send(Server.radios.update(listed.radio.id, Edit.of(saved, details)))
+      _ = eve.send(site.editing("City taxis", it => { it.note = "Rack {number}" }))
     }
 
     site.engineer.send(Server.people.set_role(eve_id, :installer))
-    expect pages(site, eve) == [[added]]
-    eve.send(Server.radios.add(site.quarry_id, Seen.of(site.channel("A")), Details {
-      name: "Crane",
-    }))
-
+    expect pages(site.id, eve) == [[added]]
+    eve.send(site.adding("Crane", "A", mast_id: site.quarry_id))
     expect site.saved() == ["City taxis on A", "Crane on A"]
   })
 }
 
 fn set_up_quarry() -> Hill {
-  sample = set_up_sample()
-  site = Hill { ..sample, id: sample.quarry_id }
-  site.ann.send(site.adding("Taxi", "UHF 1"))
-  site.bo.send(site.adding("Ferry", "UHF 2"))
+  site = set_up_sample()
+  site.ann.send(site.adding("Taxi", "UHF 1", mast_id: site.quarry_id))
+  site.bo.send(site.adding("Ferry", "UHF 2", mast_id: site.quarry_id))
   site
 }
 
@@ -189,7 +173,7 @@ fn expect_same_for_ann(secret: [Text], page_sizes: [Int]) {
 
       expect replies(site, site.ann).map(it => it.entries.size) == page_sizes
       ferry = site.radio("Ferry").radio
-      _ = site.ann.post_call(Server.survey.of_mast(site.id, ferry.channel_id, ferry.id))
+      _ = site.ann.post_call(Server.survey.of_mast(site.quarry_id, ferry.channel_id, ferry.id))
     },
     except: ["POST /_calls/sample/load"],
   )
@@ -198,18 +182,18 @@ fn expect_same_for_ann(secret: [Text], page_sizes: [Int]) {
 // Saving a note unchanged takes just as long, which keeps the clock the same.
 fn change_notes(site: Hill, names: [Text], skipped: Str) -> scenarios.Reply {
   for at, name in names {
-    edit_radio(site, site.engineer, name, it => {
+    _ = site.engineer.send(site.editing(name, it => {
       if name != skipped { it.note = "Rack {at}" }
-    })
+    }))
   }
 
-  site.engineer.post_call(Server.history.of_mast(site.id, ""))
+  site.engineer.post_call(Server.history.of_mast(site.quarry_id, ""))
 }
 
 fn replies(site: Hill, person: TestClient) -> List<history.HistoryPage> {
-  var found: List<history.HistoryPage> = [person.send(Server.history.of_mast(site.id, ""))]
+  var found: List<history.HistoryPage> = [person.send(Server.history.of_mast(site.quarry_id, ""))]
   while found.last()?.next is some(cursor) {
-    found.push(person.send(Server.history.of_mast(site.id, cursor)))
+    found.push(person.send(Server.history.of_mast(site.quarry_id, cursor)))
   }
 
   found
@@ -230,7 +214,7 @@ test "an engineer sees every one of those changes" {
   play(() => {
     site = set_up_quarry()
     _ = change_notes(site, by_turns, skipped: "")
-    expect pages(site, site.engineer).flat_map(it => it).reversed()
+    expect pages(site.quarry_id, site.engineer).flat_map(it => it).reversed()
       == ["ann added Taxi on UHF 1", "bo added Ferry on UHF 2"]
         + by_turns.map(name => "eve changed the note on {name}")
   })

@@ -2,12 +2,10 @@
 import calls { Seen }
 import test_tabs { BrowserTab, css }
 import server/scenarios { wait }
-import ../share/signals { tuned }
 import ./channels
-import ./hill { Hill, set_up_empty, set_up_sample }
+import ./hill { set_up_row, set_up_sample }
 import ./main { play }
 import ./masts
-import ./state { Name }
 
 with scenarios, test_tabs
 
@@ -23,26 +21,17 @@ fn reachable(tab: BrowserTab) -> List<Text> {
   found
 }
 
-// Ann has this many radios on Hill, called R1 and so on, with no clash or warning.
-fn set_up_row(count: Int) -> Hill {
-  plan = List.filled_by(count, at => (Name("R{at + 1}"), tuned(400_000 + 25 * at, 900_000)))
-  site = set_up_empty(plan)
-  for (name, _) in plan { site.ann.send(site.adding(name, name)) }
-  site
-}
-
 test "an installer's fifteen radios can all be reached, at ten to a page" {
   set_time_limit(2m)
   play(() => {
-    sample = set_up_sample()
+    site = set_up_sample()
     for number in 1..=15 {
-      id = sample.engineer.send(Server.masts.add(masts.Details { name: "Mast {number}" }))
-      site = Hill { ..sample, id }
-      site.ann.send(site.adding("Taxi {number}", "UHF 1"))
-      site.bo.send(site.adding("Bus {number}", "UHF 10"))
+      id = site.engineer.send(Server.masts.add(masts.Details { name: "Mast {number}" }))
+      site.ann.send(site.adding("Taxi {number}", "UHF 1", mast_id: id))
+      site.bo.send(site.adding("Bus {number}", "UHF 10", mast_id: id))
     }
 
-    tab = sample.ann.open_tab("/radios")
+    tab = site.ann.open_tab("/radios")
     tab.click("Everyone's")
     tab.type("Rows per page", "10")
     tab.click("Mine")
@@ -54,7 +43,7 @@ test "an installer's fifteen radios can all be reached, at ten to a page" {
 test "so can a mast's, when someone removes the twenty-sixth" {
   set_time_limit(2m)
   play(() => {
-    site = set_up_row(26)
+    site = set_up_row(26, 26)
     tab = site.bo.open_tab("/masts/{site.id}")
     tab.type("Rows per page", "10")
     site.ann.send(site.removing("R26"))
@@ -75,7 +64,7 @@ test "every table leads to all of its rows, however many are left and whichever 
   set_time_limit(5m)
   page_size = each("10", "25", "50")
   play(() => {
-    site = set_up_row(27)
+    site = set_up_row(27, 27)
     tabs = [
       site.ann.open_tab("/radios"),
       site.bo.open_tab("/radios?everyone=true"),
@@ -86,9 +75,8 @@ test "every table leads to all of its rows, however many are left and whichever 
 
     // Each check leaves its table on the last page.
     for left in reverse 9..27 {
-      name = "R{left + 1}"
-      site.ann.send(site.removing(name))
-      site.engineer.send(Server.channels.remove(Seen.of(site.channel(name))))
+      site.ann.send(site.removing("R{left + 1}"))
+      site.engineer.send(Server.channels.remove(Seen.of(site.channel("F {left + 1}"))))
       wait(5s)
       for tab in tabs { expect_whole(tab, left) }
     }

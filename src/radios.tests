@@ -43,8 +43,7 @@ test "a move is checked without the channel that the radio leaves" {
 test "only its installer or an engineer can change a radio" {
   play(() => {
     site = set_up()
-    taxi = site.radio("Taxi")
-    renaming = Server.radios.update(taxi.radio.id, Edit.of(taxi.details, Details { name: "Cab" }))
+    renaming = site.editing("Taxi", it => { it.name = "Cab" })
     refusal = "You can only change your own radios."
     expect site.bo.send(renaming) fails e and e.message == refusal
     expect site.bo.send(site.moving("Taxi", "V")) fails e and e.message == refusal
@@ -117,10 +116,7 @@ test "a screen that's out of date can't decide on a channel or a radio that has 
 test "an edit to a channel can't leave a clash on any mast that uses it" {
   play(() => {
     site = set_up()
-    site.bo.send(Server.radios.add(site.quarry_id, Seen.of(site.channel("D")), Details {
-      name: "Crane",
-    }))
-
+    site.bo.send(site.adding("Crane", "D", mast_id: site.quarry_id))
     site.bo.send(site.adding("Ferry", "D"))
 
     // D receives 100 kHz from its own stray with B, which is 50 kHz wider than D is.
@@ -160,19 +156,12 @@ test "a mast or a channel can't be removed while a radio uses it" {
 test "a full mast refuses another radio and says why, but its radios can still move" {
   set_time_limit(2m)
   play(() => {
-    site = hill.set_up_empty([])
-    series = channels.Series { prefix: "", count: 61, spacing: 25, first: tuned(400_000, 900_000) }
-    site.engineer.send(Server.channels.add_series(series))
-    for listed in site.bo.send(Server.channels.list())[..60] {
-      details = Details { name: listed.channel.details.name }
-      site.ann.send(Server.radios.add(site.id, Seen.of(listed.channel), details))
-    }
-
-    expect site.bo.send(site.adding("Ferry", "61")) fails e
+    site = hill.set_up_row(60, 61)
+    expect site.bo.send(site.adding("Ferry", "F 61")) fails e
       and e.message == "This mast can't take any more radios."
-    site.ann.send(site.moving("1", "61"))
-    site.ann.send(site.removing("2"))
-    site.bo.send(site.adding("Ferry", "1"))
+    site.ann.send(site.moving("R1", "F 61"))
+    site.ann.send(site.removing("R2"))
+    site.bo.send(site.adding("Ferry", "F 1"))
     expect site.saved().size == 60
   })
 }

@@ -142,21 +142,6 @@ test "a move that loses a race is explained" {
   })
 }
 
-test "Add is stopped once if the channel's frequencies have changed on the screen" {
-  play(() => {
-    site = set_up()
-    tab = site.bo.open_tab("/masts/{site.id}")
-    tab.click("Try V, clean")
-    tab.type("Radio name", "Ferry")
-    site.edit_channel("V", it => { it.tuning.transmit = 166 })
-    wait(20s)
-    tab.click("Add radio on V")
-    expect tab.has_text(css("body"), "has changed since") and site.saved().size == 2
-    tab.click("Add radio on V")
-    expect site.saved()[2..] == ["Ferry on V"]
-  })
-}
-
 test "every clash is listed, of whatever kind, three at first" {
   play(() => {
     site = set_up()

@@ -1,30 +1,19 @@
 // An installer's usual channels, through the page. Every trial is on Beacon Hill.
-import calls { Edit, Seen }
 import test_tabs { BrowserTab, css }
 import server/scenarios { TestClient, wait }
 import ../share/signals { tuned }
 import ./hill { Hill, set_up_sample }
 import ./main { play }
-import ./radios { Details }
 import ./masts
-import ./survey
 import ./channels
 import ./screens { suggested }
 
 with scenarios, test_tabs
 
-fn mast_named(site: Hill, name: Str) -> masts.Mast {
-  site.engineer.send(Server.survey.of_all_masts())
-      .map(it => it.mast)
-      .first_where(it => it.details.name == name)
-    else panic("no such mast")
-}
-
 // The radio is named for its channel and mast, as in "UHF 15 at Old Quarry".
 fn add(site: Hill, installer: TestClient, channel: Str, mast: Str) {
-  (seen, details) =
-    (Seen.of(site.channel(channel)), Details { name: state.Name("{channel} at {mast}") })
-  installer.send(Server.radios.add(mast_named(site, mast).id, seen, details))
+  name = state.Name("{channel} at {mast}")
+  installer.send(site.adding(name, channel, mast_id: site.mast_named(mast).id))
 }
 
 fn trying(site: Hill, user: TestClient, channel: Str, moving: Str = "") -> BrowserTab {
@@ -119,9 +108,7 @@ test "the mark follows the other masts, counts only the installer's, and names t
     tab = trying(site, site.ann, "UHF 8")
     expect used_on(tab) == ["used on Harbor Light and 2 more"]
 
-    harbor = mast_named(site, "Harbor Light")
-    renaming = Edit.of(harbor.details, masts.Details { ..harbor.details, name: "Pier" })
-    _ = site.engineer.send(Server.masts.update(harbor.id, renaming))
+    site.rename_mast("Harbor Light", "Pier")
     wait(5s)
     expect suggested(tab)[0] == "UHF 15" and used_on(tab) == ["used on mill and 2 more"]
 
