@@ -1,37 +1,15 @@
 #!/usr/bin/env python3
 """Fills the built server's plan and twenty masts to their limits, and races real requests."""
-import json
-import os
 import random
-import subprocess
 import tempfile
 import time
-import urllib.error
-import urllib.request
 from collections import Counter
 from concurrent.futures import ThreadPoolExecutor
 from itertools import combinations
 
-URL = os.environ["URL"]
-ADMIN = {"email": "admin@example.com", "password": "a-long-test-password"}
+from built_server.client import Refused, call, running
+
 MOST_SECONDS = {"survey/of_mast": 2, "survey/of_all_masts": 5}
-opener = urllib.request.build_opener(urllib.request.ProxyHandler({}))
-headers = {"content-type": "application/json", "origin": URL}
-
-
-class Refused(Exception):
-    pass
-
-
-def call(name, **arguments):
-    request = urllib.request.Request(f"{URL}/_calls/{name}", json.dumps(arguments).encode(), headers)
-    try:
-        with opener.open(request, timeout=60) as reply:
-            if cookies := reply.headers.get_all("set-cookie"):
-                headers["cookie"] = "; ".join(cookie.split(";")[0] for cookie in cookies)
-            return json.loads(reply.read() or "null")
-    except urllib.error.HTTPError as error:
-        raise Refused(error.read().decode()) from None
 
 
 def timed(name, **arguments):
@@ -41,15 +19,6 @@ def timed(name, **arguments):
     print(f"{name}: {seconds:.3f} s")
     assert seconds < MOST_SECONDS.get(name, 60), f"{name} is too slow"
     return result
-
-
-def wait_until_up():
-    for _ in range(300):
-        try:
-            return opener.open(f"{URL}/healthz").close()
-        except OSError:
-            time.sleep(0.1)
-    raise SystemExit("The server didn't start.")
 
 
 def add_radio(mast_id, channel, name):
@@ -197,22 +166,6 @@ def check_plain_plan():
     check_race(plan)
 
 
-def on_new_server(check):
-    with tempfile.TemporaryDirectory() as data:
-        settings = {"DATA": data, "ADMIN_EMAIL": ADMIN["email"], "ADMIN_PASSWORD": ADMIN["password"]}
-        server = subprocess.Popen(
-            [os.environ["PROGRAM"]], env=os.environ | settings, stderr=subprocess.DEVNULL
-        )
-        try:
-            wait_until_up()
-            headers.pop("cookie", None)
-            call("account/sign_in", **ADMIN)
-            check()
-        finally:
-            server.terminate()
-            server.wait()
-
-
-if __name__ == "__main__":
-    on_new_server(check_plain_plan)
-    on_new_server(check_three_way)
+for check in check_plain_plan, check_three_way:
+    with tempfile.TemporaryDirectory() as data, running(data):
+        check()

@@ -1,28 +1,12 @@
 #!/usr/bin/env python3
 """Follows NOTES.md's steps for mending a register, since only a built server refuses one."""
-import os
 import re
 import shutil
-import subprocess
-from contextlib import contextmanager
 from pathlib import Path
 
-from full_register import call, wait_until_up
+from built_server.client import call, refused_start, running
 
-DATA = Path("data")
-PROGRAM = {"args": [os.environ["PROGRAM"]], "env": os.environ | {"DATA": str(DATA.absolute())}}
-
-
-@contextmanager
-def server():
-    running = subprocess.Popen(**PROGRAM, stderr=subprocess.DEVNULL)
-    try:
-        wait_until_up()
-        call("account/sign_in", email="admin@example.com", password="a-password")
-        yield
-    finally:
-        running.terminate()
-        running.wait()
+DATA = Path("data").absolute()
 
 
 def clashing_masts():
@@ -39,17 +23,17 @@ def mend(mast):
 
 # src/mending.tests says what's in this.
 shutil.copytree(Path(__file__).parent / "old_register", DATA)
-refusal = subprocess.run(**PROGRAM, capture_output=True, text=True, timeout=60)
+refusal = refused_start(DATA)
 assert refusal.returncode == 2 and "no mast has a clash" in refusal.stderr, refusal
 
 (DATA / "state.through").write_text(re.search(r"skip-invariants: \w+", refusal.stderr)[0])
-with server():
+with running(DATA):
     assert [mast["details"]["name"] for mast in clashing_masts()] == ["Beacon Hill", "Harbor Light"]
     assert mend(clashing_masts()[0]) == "Wide link"
 
 (DATA / "state.through").unlink()
-with server():
+with running(DATA):
     assert [mend(mast) for mast in clashing_masts()] == ["Pier office"]
 
-with server():
+with running(DATA):
     assert clashing_masts() == []
