@@ -26,34 +26,11 @@ pub fn stray(doubled: Tuning, other: Tuning) -> Band {
   }
 }
 
-// The sum that gives that signal's frequency, with these labels for the two transmitters.
-pub fn stray_sum(doubled: Tuning, other: Tuning, doubled_label: Str, other_label: Str) -> Text {
-  if 2 * doubled.transmit.units >= other.transmit.units {
-    "2 × {doubled_label} − {other_label}"
-  } else {
-    "{other_label} − 2 × {doubled_label}"
-  }
-}
-
 // The stray signal at two transmitters' frequencies added, minus a third's.
 pub fn three_way_stray(first: Tuning, second: Tuning, subtracted: Tuning) -> Band {
   Band {
     center: (first.transmit.units + second.transmit.units - subtracted.transmit.units).abs(),
     width: first.width + second.width + subtracted.width,
-  }
-}
-
-// The sum that gives that signal's frequency, with these labels for the three transmitters.
-pub fn three_way_sum(
-  first: Tuning,
-  second: Tuning,
-  subtracted: Tuning,
-  labels: (Str, Str, Str),
-) -> Text {
-  if first.transmit.units + second.transmit.units >= subtracted.transmit.units {
-    "{labels.0} + {labels.1} − {labels.2}"
-  } else {
-    "{labels.2} − ({labels.0} + {labels.1})"
   }
 }
 

@@ -1,7 +1,7 @@
 // What a frequency line shows, and where. Frequencies here are in kilohertz.
 import ./clashes { Clash }
 import ./lineup { Mounted }
-import ./signals { Band, Megahertz, Tuning, stray }
+import ./signals { Band, Megahertz, Tuning, stray, three_way_stray }
 
 // Channels that are further apart than this are looked at separately, as VHF and UHF are.
 const widest_gap = 30_000
@@ -11,20 +11,64 @@ const narrowest_span = 200
 // The part of the spectrum that's in view.
 pub data Span { low: Int, high: Int } where 0 <= low < high
 
-// `doubled` and `other` are the positions of the radios that make it.
-pub data Stray { doubled: Int, other: Int, band: Band }
+// The positions of the radios that make a stray signal.
+pub type Sources =
+  | two_way(doubled: Int, other: Int)
+  | three_way(first: Int, second: Int, subtracted: Int)
 
-// As in "2 × Harbor − Taxi".
-pub fn Stray.sum(self, radios: [Mounted]) -> Text {
-  (a, b) = (radios[@doubled], radios[@other])
-  signals.stray_sum(a.tuning, b.tuning, a.label(), b.label())
+// If more is subtracted than added, the mix is below zero, and `band` is as far above it.
+pub data Stray { sources: Sources, band: Band, is_below_zero: Bool }
+
+fn Stray.of(sources: Sources, radios: [Tuning]) -> Stray {
+  match sources {
+    :two_way(a, b) => Stray {
+      sources,
+      band: stray(radios[a], radios[b]),
+      is_below_zero: 2 * radios[a].transmit.units < radios[b].transmit.units,
+    }
+    :three_way(a, b, c) => Stray {
+      sources,
+      band: three_way_stray(radios[a], radios[b], radios[c]),
+      is_below_zero: radios[a].transmit.units + radios[b].transmit.units < radios[c].transmit.units,
+    }
+  }
 }
 
+// This is none if a transmitter does the harm by itself.
+pub fn Stray.behind(clash: Clash, radios: [Tuning]) -> Stray? {
+  match clash {
+    :mix(a, b, _) => Stray.of(:two_way(a, b), radios)
+    :three_way(a, b, c, _) => Stray.of(:three_way(a, b, c), radios)
+    :direct(_, _) | :overlap(_, _) => none
+  }
+}
+
+pub fn Stray.is_two_way(self) -> Bool { @sources is :two_way(_, _) }
+
+// As in "2 × Harbor − Taxi".
+pub fn Stray.named_sum(self, radios: [Mounted]) -> Text { @sum(at => radios[at].label()) }
+
+// As in "2 × 456.000 − 453.000 = 459.000 MHz".
+pub fn Stray.worked_sum(self, radios: [Tuning]) -> Text {
+  terms = @sum(at => "{radios[at].transmit}")
+  "{terms} = {Megahertz.units(@band.center)} MHz"
+}
+
+fn Stray.sum(self, label: fn(Int) -> Text) -> Text {
+  match (@sources, @is_below_zero) {
+    (:two_way(a, b), false) => "2 × {label(a)} − {label(b)}"
+    (:two_way(a, b), true) => "{label(b)} − 2 × {label(a)}"
+    (:three_way(a, b, c), false) => "{label(a)} + {label(b)} − {label(c)}"
+    (:three_way(a, b, c), true) => "{label(c)} − ({label(a)} + {label(b)})"
+  }
+}
+
+// Every two-way signal.
 pub fn strays(radios: [Tuning]) -> List<Stray> {
   var found = List<Stray>()
-  for doubled, a in radios {
-    for other, b in radios {
-      if doubled != other { found.push(Stray { doubled, other, band: stray(a, b) }) }
+  for doubled in 0..radios.size {
+    for other in 0..radios.size {
+      if doubled != other { found.push(Stray.of(:two_way(doubled, other), radios)) }
     }
   }
 

@@ -6,6 +6,12 @@ test "each ordered pair of radios makes a stray signal" {
     == [450_000, 741_000, 459_000, 747_000, 123_000, 126_000]
 }
 
+test "the sum for a mix that's below zero is turned round" {
+  radios = [tuned(150_000, 155_000), tuned(460_000, 465_000)]
+  expect Stray.behind(:mix(0, 1, 0), radios)?.worked_sum(radios)
+    == "460.000 − 2 × 150.000 = 160.000 MHz"
+}
+
 test "VHF and UHF channels get a span each" {
   bands = channel_bands([tuned(453_000, 459_500), tuned(165_000, 170_000)])
   expect clusters(bands).map(it => it.label()) == ["164–171 MHz", "452–461 MHz"]

@@ -1,16 +1,15 @@
 // Draws a mast's transmitters, their stray signals and its receivers, in three lanes over one axis.
 // Places across are percentages and places down are pixels, so text keeps its size at any width.
-import ../../share/clashes { Clash }
+import ../../share/lineup { Mounted }
 import ../../share/signals { Band, Tuning }
-import ../../share/spectrum { Span, Stray }
+import ../../share/spectrum { Span }
 import ../../src/survey { Survey }
-import ./named_hits { NamedHit }
+import ./plot { Link, Plot, Signal }
 
 const mark_height = 26
 const stray_top = 82
 const axis_y = 194
 const tag_spacing = 22
-const most_clash_lines = 100  // A very wide channel can cause thousands, which would be a blur.
 
 table Lane | top: Int | tag_y: Int | verb: Str {
   transmit | 34       | 11         | "transmits"
@@ -22,14 +21,15 @@ fn Lane.band(self, tuning: Tuning) -> Band {
 }
 
 // `on.zoom` gets the frequency of a mark that's clicked.
-pub view FrequencyLine(site: Survey, strays: [Stray], hits: [NamedHit], span: Span, on.zoom: Int) {
+pub view FrequencyLine(site: Survey, plot: Plot, span: Span, on.zoom: Int) {
   var window_width = Window.size().0
 
   // This only has to be near enough to space the labels by.
   live pixels = (@window_width - 150).clamp(300, 1_000)
-  live tunings = site.lineup.map(it => it.tuning)
-  live found: List<Clash> =
-    (site.trial?.found else site.found).value.clashes.filter(it => it is not :three_way(_, _, _, _))
+  live two_way = plot.signals.filter(it => it.stray.is_two_way())
+
+  // The first are drawn last, so that a trial's are on top.
+  live three_way = plot.signals[@two_way.size..].reversed()
 
   task follow_width {
     loop {
@@ -46,20 +46,13 @@ pub view FrequencyLine(site: Survey, strays: [Stray], hits: [NamedHit], span: Sp
     aria-label="Channels and stray signals, {span.label()}"
   >
     <Axis span={span} pixels={@pixels}/>
-    for at, clash in @found[..min(@found.size, most_clash_lines)] key at {
-      <ClashLines clash={clash} tunings={@tunings} span={span}/>
-    }
-    for at, hit in hits.reversed() key at {
-      <ClashLines
-        clash={hit.clash}
-        tunings={hit.tunings}
-        span={span}
-        is_warning={hit.is_warning}
-        is_faded={hit.is_faded}
-      />
-    }
-    <StrayLane site={site} strays={strays} found={@found} span={span} on.zoom={on.zoom(value)}/>
-    <HitSignals hits={hits} span={span} on.zoom={on.zoom(value)}/>
+    for at, link in plot.links key at { <ClashLines link={link} span={span}/> }
+    <g class="lane-stray">
+      <SignalMarks signals={@two_way} radios={site.lineup} span={span} on.zoom={on.zoom(value)}/>
+    </g>
+    <g class="lane-three-way">
+      <SignalMarks signals={@three_way} radios={site.lineup} span={span} on.zoom={on.zoom(value)}/>
+    </g>
     for lane in Lane.all {
       <g class="lane-{lane.name}">
         <Tags lane={lane} site={site} span={span} pixels={@pixels}/>
@@ -111,48 +104,23 @@ view RadioLane(lane: Lane, site: Survey, span: Span, on.zoom: Int) {
   }
 }
 
-// During a trial, the stray signals that it has no part in are faded.
-view StrayLane(site: Survey, strays: [Stray], found: [Clash], span: Span, on.zoom: Int) {
-  live clashing = Set.of(found.filter(it => it is :mix(_, _, _)).map(it => it.pair()))
-
-  <g class="lane-stray">
-    for at, signal in strays key at {
-      if not span.shows(signal.band) { continue }
-      (a, b) = (signal.doubled, signal.other)
-      <Mark
-        class="mark"
-        class.is-clash={@clashing.has((a, b))}
-        class.is-faded={site.trial is some(trial) and trial.position != a and trial.position != b}
-        band={signal.band}
-        span={span}
-        y={stray_top}
-        height={mark_height}
-        data-tip="{signal.sum(site.lineup)} = {signal.band.label()}"
-        on.click={on.zoom(signal.band.center)}
-      />
-    }
-  </g>
-}
-
-// The first are drawn last, so that a trial's are on top.
-view HitSignals(hits: [NamedHit], span: Span, on.zoom: Int) {
-  <g class="lane-three-way">
-    for at, hit in named_hits.one_for_each_signal(hits).reversed() key at {
-      if not span.shows(hit.signal) { continue }
-      <Mark
-        class="mark"
-        class.is-clash={not hit.is_warning}
-        class.is-warning={hit.is_warning}
-        class.is-faded={hit.is_faded}
-        band={hit.signal}
-        span={span}
-        y={stray_top}
-        height={mark_height}
-        data-tip="{hit.sum} = {hit.signal.label()}"
-        on.click={on.zoom(hit.signal.center)}
-      />
-    }
-  </g>
+view SignalMarks(signals: [Signal], radios: [Mounted], span: Span, on.zoom: Int) {
+  for at, signal in signals key at {
+    band = signal.stray.band
+    if not span.shows(band) { continue }
+    <Mark
+      class="mark"
+      class.is-clash={signal.is_clash}
+      class.is-warning={signal.is_warning}
+      class.is-faded={signal.is_faded}
+      band={band}
+      span={span}
+      y={stray_top}
+      height={mark_height}
+      data-tip="{signal.stray.named_sum(radios)} = {band.label()}"
+      on.click={on.zoom(band.center)}
+    />
+  }
 }
 
 // A band, drawn to scale.
@@ -196,13 +164,8 @@ view Tags(lane: Lane, site: Survey, span: Span, pixels: Int) {
 }
 
 // Joins the transmitters behind a clash to their signal, and that to what it lands on.
-view ClashLines(
-  clash: Clash,
-  tunings: [Tuning],
-  span: Span,
-  is_warning: Bool = false,
-  is_faded: Bool = false,
-) {
+view ClashLines(link: Link, span: Span) {
+  Link { clash, tunings, is_warning, is_faded } = link
   x = span.percent_at(spectrum.place_of(clash, tunings))
   below_transmitters = Lane.transmit.top + mark_height
 

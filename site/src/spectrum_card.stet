@@ -1,38 +1,31 @@
 // A mast's frequency line, with the buttons that choose which part of it is in view.
 import icons { Icon }
-import ../../share/signals { Band, Tuning }
+import ../../share/signals { Band }
 import ../../share/spectrum { Span, around, channel_bands }
 import ../../src/survey { Survey }
 import ./frequency_line { FrequencyLine }
-import ./named_hits
+import ./plot { Plot, Signal }
 import ./stray_table { StrayTable }
 
 // `chosen` is none until the person picks a span, and until then the line follows the trial.
 pub view SpectrumCard(site: Survey, edit chosen: Span?) {
   var is_listing = false
   live tunings = site.lineup.map(it => it.tuning)
-  live strays = spectrum.strays(@tunings)
-  live hits = named_hits.on_screen(site)
-  live hit_signals = named_hits.one_for_each_signal(@hits)
+  live plot = Plot.of(site)
 
   // A mast with no radios shows the plan's channels, so the screen doesn't jump at the first trial.
   live bands = channel_bands(
     if @tunings.is_empty() { site.choices.map(it => it.channel.details.tuning) } else { @tunings }
   )
-  live span = if @chosen is some(picked) {
-    some(picked)
-  } else {
-    usual_span(site, @tunings, @bands)
-  }
+  live span = if @chosen is some(picked) { some(picked) } else { opening_span(@bands, @plot.focus) }
 
   shown = @span else return
-  in_view = @strays.filter(it => shown.shows(it.band))
-  hits_in_view = @hit_signals.filter(it => shown.shows(it.signal))
+  in_view = @plot.signals.map(it => it.stray).filter(it => shown.shows(it.band))
 
   <figure id="spectrum" class="card stack">
     <div class="row">
       <h2>"Frequency line"</h2>
-      <Controls bands={@bands} strays={@strays} span={shown} on.choose={@chosen = value}/>
+      <Controls bands={@bands} signals={@plot.signals} span={shown} on.choose={@chosen = value}/>
     </div>
     <div class="lanes">
       <div class="lane-names wide-only" aria-hidden="true">
@@ -40,8 +33,7 @@ pub view SpectrumCard(site: Survey, edit chosen: Span?) {
       </div>
       <FrequencyLine
         site={site}
-        strays={@strays}
-        hits={@hits}
+        plot={@plot}
         span={shown}
         on.zoom={@chosen = around(value, shown.size() / 4)}
       />
@@ -58,36 +50,27 @@ pub view SpectrumCard(site: Survey, edit chosen: Span?) {
         aria-expanded={@is_listing}
         on.click={@is_listing = not @is_listing}
       >
-        "{in_view.size + hits_in_view.size} of {@strays.size + @hit_signals.size} stray signals in view"
+        "{in_view.size} of {@plot.signals.size} stray signals in view"
         <Icon name={if @is_listing { icons.chevron_up } else { icons.chevron_down }}/>
       </button>
     </div>
     if @is_listing {
-      <StrayTable strays={in_view} hits={hits_in_view} radios={site.lineup}/>
+      <StrayTable strays={in_view} radios={site.lineup}/>
     }
   </figure>
 }
 
-// The cluster that has the first deafened receiver, or the radio on trial, or the most radios.
-fn usual_span(site: Survey, tunings: [Tuning], bands: [Band]) -> Span? {
+// The cluster that has the focus or, if there's none, the most channels.
+fn opening_span(bands: [Band], focus: Band?) -> Span? {
   spans = spectrum.clusters(bands)
-  found = if site.trial is some(trial) {
-    trial.found.value.clashes + trial.found.value.warnings.named
-  } else {
-    site.found.value.clashes + site.found.value.warnings.named
-  }
-
-  focus = match (found.first(), site.trial) {
-    (some(clash), _) => clash.bands(tunings).1
-    (none, some(trial)) => trial.channel.details.tuning.transmit_band()
-    (none, none) => return spans.max_by(span => bands.count(band => span.shows(band)))
-  }
-
-  spans.first_where(span => span.shows(focus))
+  wanted = focus else return spans.max_by(span => bands.count(band => span.shows(band)))
+  spans.first_where(span => span.shows(wanted))
 }
 
-view Controls(bands: [Band], strays: [spectrum.Stray], span: Span, on.choose: Span) {
-  live whole = spectrum.covering(bands + strays.map(it => it.band)) else span
+view Controls(bands: [Band], signals: [Signal], span: Span, on.choose: Span) {
+  // A three-way signal is only drawn on a receiver, so the bands bring it into view.
+  live two_way = signals.filter(it => it.stray.is_two_way()).map(it => it.stray.band)
+  live whole = spectrum.covering(bands + @two_way) else span
 
   fn pan(direction: Int) {
     on.choose(around(span.center() + direction * span.size() / 3, span.size()))

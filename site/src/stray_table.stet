@@ -2,22 +2,26 @@
 import fields
 import extra/data_table { DataTable, column }
 import ../../share/lineup { Mounted }
-import ../../share/signals { Band, Megahertz }
+import ../../share/signals { Megahertz }
 import ../../share/spectrum { Stray }
-import ./named_hits { NamedHit }
 
 data Row { id: Text, sum: Text, frequency: Megahertz, width: Int }
 
 Row is fields.Fields
 
-fn Row.new(id: Str, sum: Str, signal: Band) -> Row {
-  Row { id, sum, frequency: Megahertz.units(signal.center), width: signal.width }
+fn Row.new(id: Str, stray: Stray, radios: [Mounted]) -> Row {
+  Row {
+    id,
+    sum: stray.named_sum(radios),
+    frequency: Megahertz.units(stray.band.center),
+    width: stray.band.width,
+  }
 }
 
-pub view StrayTable(strays: List<Stray>, hits: List<NamedHit>, radios: List<Mounted>) {
-  live two_way = strays.map(it => Row("{it.doubled} {it.other}", it.sum(radios), it.band))
-  live three_way = List.filled_by(hits.size, at => Row("{at}", hits[at].sum, hits[at].signal))
-  live rows = (@two_way + @three_way).sorted_by(it => it.frequency.units)
+pub view StrayTable(strays: List<Stray>, radios: List<Mounted>) {
+  live rows = List
+    .filled_by(strays.size, at => Row("{at}", strays[at], radios))
+    .sorted_by(it => it.frequency.units)
   live columns = [
     column("sum", "Made by", cell_class: "wrap"),
     column("frequency", "Frequency (MHz)"),
