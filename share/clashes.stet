@@ -74,7 +74,9 @@ spec fn are_two(radios: [Tuning], a: Int, b: Int) -> Bool {
   0 <= a < radios.size and 0 <= b < radios.size and a != b
 }
 
-pub spec fn is_clean(radios: [Tuning]) -> Bool {
+// Whether these radios could share a standard mast. This ignores three-way hits, and
+// three_way.is_allowed adds them for a strict one.
+pub spec fn is_clean_as_standard(radios: [Tuning]) -> Bool {
   every a in 0..radios.size {
     every b in 0..radios.size { a == b or does_no_harm(radios[a], radios[b], radios) }
   }
@@ -146,10 +148,10 @@ fn of_pair(radios: [Tuning], a: Int, b: Int) -> List<Clash> {
   found
 }
 
-// Whether a clean mast would stay clean with one more radio. This looks only at what the newcomer
-// takes part in, so it's quick enough to ask of every channel in the plan.
+// Whether a clean standard mast would stay clean with one more radio. This looks only at what the
+// newcomer takes part in, so it's quick enough to ask of every channel in the plan.
 pub fn fits(radios: [Tuning], newcomer: Tuning) -> Bool {
-  claim if is_clean(radios) { result == is_clean(radios + [newcomer]) }
+  claim if is_clean_as_standard(radios) { result == is_clean_as_standard(radios + [newcomer]) }
 
   radios.all(
     radio => gets_along(radio, newcomer, [newcomer]) and gets_along(radio, newcomer, radios)
@@ -178,7 +180,7 @@ fn is_deafened(victim: Tuning, radios: [Tuning]) -> Bool {
 // ## What follows
 
 pub proof fn clean_means_no_clash(radios: [Tuning]) {
-  claim is_clean(radios) == every clash: Clash { not has_clash(radios, clash) }
+  claim is_clean_as_standard(radios) == every clash: Clash { not has_clash(radios, clash) }
 
   if every clash: Clash { not has_clash(radios, clash) } {
     prove every a in 0..radios.size {
@@ -197,7 +199,7 @@ spec fn transmits_in(radio: Tuning, half: Int) -> Bool {
 }
 
 pub proof fn clean_transmitters_share_nothing(radios: [Tuning], a: Int, b: Int, half: Int) {
-  require is_clean(radios) and are_two(radios, a, b)
+  require is_clean_as_standard(radios) and are_two(radios, a, b)
   claim not (transmits_in(radios[a], half) and transmits_in(radios[b], half))
 }
 
@@ -216,16 +218,16 @@ pub proof fn clashing_transmitters_share_something(radios: [Tuning], a: Int, b: 
 
 pub proof fn order_makes_no_difference(radios: [Tuning], reordered: [Tuning]) {
   require is_permutation(radios, reordered)
-  claim is_clean(radios) == is_clean(reordered)
+  claim is_clean_as_standard(radios) == is_clean_as_standard(reordered)
 }
 
 pub proof fn removing_a_radio_is_safe(radios: [Tuning], at: Int) {
-  require is_clean(radios) and 0 <= at < radios.size
-  claim is_clean(radios[..at] + radios[at + 1..])
+  require is_clean_as_standard(radios) and 0 <= at < radios.size
+  claim is_clean_as_standard(radios[..at] + radios[at + 1..])
 }
 
 pub proof fn adding_a_radio_mends_nothing(radios: [Tuning], newcomer: Tuning) {
-  claim if is_clean(radios + [newcomer]) { is_clean(radios) }
+  claim if is_clean_as_standard(radios + [newcomer]) { is_clean_as_standard(radios) }
 }
 
 // The distance that a clash asks for is just what decides it. So it's more than the two have now,

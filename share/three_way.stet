@@ -24,7 +24,7 @@ pub spec fn has_hit(radios: [Tuning], involving: Int?) -> Bool {
 }
 
 pub spec fn is_allowed(radios: [Tuning], is_strict: Bool) -> Bool {
-  clashes.is_clean(radios) and not (is_strict and has_hit(radios, none))
+  clashes.is_clean_as_standard(radios) and not (is_strict and has_hit(radios, none))
 }
 
 // The count is the length of a list that has each hit once, and the first 50 of those are named.

@@ -6,7 +6,7 @@ import server/private_rows
 import server/store
 import ../share/direction { isolated }
 import ./history_ids
-import ./roles { Role }
+import ./roles { Role, is_engineer }
 import ./state { Channel, Event, Mast, NoteText, Radio, State }
 
 // Masts are shared, so everyone who is signed in sees every mast, channel and radio.
@@ -53,12 +53,12 @@ pub fn history(
 // That a note was changed is as private as the note.
 fn may_see(user: User, event: Event) -> Bool {
   :note_changed(installer_id) = event.what else return true
-  installer_id == user.id or user.role >= Role.engineer.rank()
+  installer_id == user.id or is_engineer(user.role)
 }
 
 // Lists ask this too, so the page offers only what the server would allow.
 pub fn may_change(user: User, radio: Radio) -> Bool {
-  radio.installer_id == user.id or user.role >= Role.engineer.rank()
+  radio.installer_id == user.id or is_engineer(user.role)
 }
 
 pub fn radio_to_change(db: State, user: User, id: Str) -> Radio {
@@ -74,7 +74,6 @@ pub fn note(db: State, user: User, radio_id: Str) -> NoteText {
     or user.role >= Role.engineer.rank()
 
   stored = db.notes.get(radio_id) else return ""
-  reader =
-    private_rows.read_as(if user.role >= Role.engineer.rank() { stored.owner } else { user.id })
+  reader = private_rows.read_as(if is_engineer(user.role) { stored.owner } else { user.id })
   stored.read(reader)?.text else ""
 }

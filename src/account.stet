@@ -18,7 +18,7 @@ pub fn set_name(edit db: State, user_id: Str, name: UserName) {
 
 export query my_name(user: User, db: State) -> Text { name_of(db, user.id) }
 
-export query is_engineer(user: User) -> Bool { user.role >= Role.engineer.rank() }
+export query is_engineer(user: User) -> Bool { roles.is_engineer(user.role) }
 export query is_admin(user: User) -> Bool { user.role >= Role.admin.rank() }
 
 // The page calls this twice: the first call mails a code, and the second brings it. Without that, a

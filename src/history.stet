@@ -56,7 +56,7 @@ fn deed(event: Event) -> Text {
 
 // Engineers have no limit, since one edit to a channel makes an entry for every radio on it.
 pub fn has_changes_left(db: State, tx: Tx) -> Bool {
-  tx.role >= Role.engineer.rank()
+  roles.is_engineer(tx.role)
     or db.history.count_by(it => it.author_day, author_day(tx.user_id, tx.now)) < max_daily_changes
 }
 

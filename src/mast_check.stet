@@ -28,7 +28,9 @@ pub fn refuse_clashes(db: State, mast_id: Str) {
   }
 }
 
-// This is for a mast that has just been made strict, so any clash was a warning until now.
+// This is for a mast that has just been made strict, where what it finds was usually a warning
+// until now. In a register that's being mended it may be an older clash, which is refused in the
+// same words.
 pub fn refuse_warnings(db: State, mast_id: Str) {
   claim succeeds == db.is_clean(mast_id)
 

@@ -16,6 +16,10 @@ claim every role: Role {
   (role.rank() >= Role.engineer.rank()) == (role is not :installer)
 }
 
+// An admin is an engineer too. The store's rules and the claims have their own test, so that a slip
+// here can't change them along with the code.
+pub fn is_engineer(rank: Int) -> Bool { rank >= Role.engineer.rank() }
+
 pub fn with_rank(rank: Int) -> Role {
   Role.all.filter(role => role.rank() <= rank).max_by(role => role.rank()) else :installer
 }

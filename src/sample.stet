@@ -75,6 +75,8 @@ fn add_radio(edit db: State, edit tx: Tx, mast_id: Str, name: Name, channel_name
   history.record(edit db, edit tx, radio, :added(channel.name))
 }
 
+// The sample is fixed, so this never fails. It's here for the proof that every change keeps the
+// rules in state.stet: the prover doesn't work the sample out, and goes by these claims instead.
 fn check_every_mast(db: State) {
   claim every id: Text {
     if db.radios.row(id) is some(radio) { db.is_clean(radio.mast_id) }

@@ -309,7 +309,7 @@ pub State is saved_state.Stored {
     proved require kept_listed
     if not are_listed { return }
 
-    // Removing a radio needs no check, as clashes.removing_a_radio_is_safe proves. Nor does a new
+    // Removing a radio needs no check, as validity.part_is_clean proves. Nor does a new
     // channel, since any radio on it has just been put there.
     are_clean = radios.all_new_values(
       before.radios,

@@ -132,7 +132,7 @@ pub spec fn lists_all(mast: SpecMap<Text, Tuning>, ids: [Text], tunings: [Tuning
 
 pub proof fn list_decides(mast: SpecMap<Text, Tuning>, ids: [Text], tunings: [Tuning]) {
   require lists_all(mast, ids, tunings)
-  claim clashes.is_clean(tunings) == has_no_clash(mast)
+  claim clashes.is_clean_as_standard(tunings) == has_no_clash(mast)
   claim three_way.has_hit(tunings, none) == has_hit(mast, none)
 
   list_has_the_hits(mast, ids, tunings, none)
