@@ -13,6 +13,7 @@ import ./state { State }
 import ./survey { Survey }
 import ./survey_spec
 import ./validity { Hit, tunings_on }
+import ./usual
 
 // A mast's card counts the marks that its screen has for a new radio, and is full when that is.
 pub fn card_matches_screen(user: User, db: State, at: Int, tried_id: Text) -> Bool {
@@ -57,7 +58,12 @@ pub fn newcomer_gets_the_nearest(
     survey_spec.suggests_nearest_clean(result.choices, trial)
   }
 
-  survey.of_mast(user, db, mast_id, tried_id, moving_id)
+  screen = survey.of_mast(user, db, mast_id, tried_id, moving_id)
+  spec installer_id = survey_spec.installer_of(db, user, screen.moving?.radio.id)
+  spec uses = usual.elsewhere(db, installer_id, mast_id)
+  prove if not uses.is_empty() { uses.has(uses[0]) }
+  prove if has_none_elsewhere(db, installer_id, mast_id) { uses.is_empty() }
+  screen
 }
 
 spec fn has_none_elsewhere(db: State, installer_id: Str, mast_id: Str) -> Bool {
