@@ -1,4 +1,4 @@
-// Mending a register that an older release saved with clashes, by the steps in NOTES.md.
+// Mending a register that an older release saved with clashes, by the steps in README.md.
 import test_tabs { BrowserTab, css }
 import server/scenarios { anonymous, checkpoint, start }
 import ./account { joined, mailed_code, signed_in }

@@ -1,5 +1,5 @@
 #!/usr/bin/env python3
-"""Follows NOTES.md's steps for mending a register, since only a built server refuses one."""
+"""Follows README.md's steps for mending a register, since only a built server refuses one."""
 import re
 import shutil
 from pathlib import Path
