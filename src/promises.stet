@@ -12,8 +12,8 @@ import ./radios { Details }
 import ./state { State }
 import ./survey { Survey }
 import ./survey_spec
-import ./validity { Hit, tunings_on }
 import ./usual
+import ./validity { Hit, tunings_on }
 
 // A mast's card counts the marks that its screen has for a new radio, and is full when that is.
 pub fn card_matches_screen(user: User, db: State, at: Int, tried_id: Text) -> Bool {

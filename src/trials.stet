@@ -5,6 +5,7 @@ import ../share/findings { Findings }
 import ../share/lineup { Mounted }
 import ./account
 import ./channels { Channel }
+import ./radios
 import ./state { State }
 import ./suggestions { Suggestion, suggest }
 import ./survey { Survey }
@@ -13,7 +14,6 @@ import ./survey_spec {
 }
 import ./usual
 import ./validity { is_strict }
-import ./radios
 
 // `position` and `found` refer to the survey's lineup.
 pub data Trial {
